@@ -1,0 +1,78 @@
+// One server's round-trip estimate, and the wait that follows from it. The arithmetic is that of
+// TCP's retransmission timer (RFC 6298).
+
+// A steady server's variance falls to nothing. Without this margin, its next reply would time out
+// for being a moment late.
+const min_margin = 10ms
+
+// The operator's settings. `initial` is the estimate of a server that hasn't been measured.
+pub data Timing { initial: Duration, floor: Duration, ceiling: Duration }
+  where 0s < initial and 0s < floor <= ceiling
+
+pub fn Timing.allows(self, wait: Duration) -> Bool { @floor <= wait <= @ceiling }
+
+// As in TCP, `variance` is the smoothed distance of the samples from the estimate, not its square.
+pub type Estimate {
+  pub readonly smoothed: Duration,
+  pub readonly variance: Duration,
+  pub readonly wait: Duration,
+  pub readonly is_measured: Bool,
+}
+
+// How a request ended. An `error` is anything but a reply or a timeout, such as a refused
+// connection or a 503.
+pub type Event = reply(round_trip: Duration, was_resent: Bool) | timeout | error
+
+pub fn computed_wait(smoothed: Duration, variance: Duration, timing: Timing) -> Duration {
+  claim timing.floor <= result <= timing.ceiling
+
+  (smoothed + max(variance * 4, min_margin)).clamp(timing.floor, timing.ceiling)
+}
+
+pub fn Estimate.initial(timing: Timing) -> Estimate {
+  claim result.smoothed == timing.initial and not result.is_measured
+  claim timing.floor <= result.wait <= timing.ceiling
+
+  variance = timing.initial / 2
+  wait = computed_wait(timing.initial, variance, timing)
+  Estimate { smoothed: timing.initial, variance, wait, is_measured: false }
+}
+
+// Returns the estimate that follows this one once a request has ended.
+pub fn Estimate.after(self, event: Event, timing: Timing) -> Estimate {
+  proved require timing.allows(@wait)
+  claim timing.floor <= result.wait <= timing.ceiling
+
+  // Karn's rule: only a reply to a request that was sent once is a sample.
+  claim if event is :reply(_, false) {
+    result.is_measured and result.wait == computed_wait(result.smoothed, result.variance, timing)
+  } else {
+    result.smoothed == @smoothed
+      and result.variance == @variance
+      and result.wait == if event is :timeout { min(@wait * 2, timing.ceiling) } else { @wait }
+  }
+
+  // Trouble never makes the tool less patient with a server.
+  claim if event is not :reply(_, false) { result.wait >= @wait }
+
+  match event {
+    :reply(round_trip, false) => @with_sample(round_trip, timing)
+    :reply(_, true) | :error => self
+    :timeout => Estimate { ..self, wait: min(@wait * 2, timing.ceiling) }
+  }
+}
+
+fn Estimate.with_sample(self, sample: Duration, timing: Timing) -> Estimate {
+  // A sample moves the estimate toward itself, and never past.
+  claim min(@smoothed, sample) <= result.smoothed <= max(@smoothed, sample)
+
+  (smoothed, variance) = if @is_measured {
+    gap = sample - @smoothed
+    (@smoothed + gap / 8, @variance + (gap.abs() - @variance) / 4)
+  } else {
+    (sample, sample / 2)
+  }
+
+  wait = computed_wait(smoothed, variance, timing)
+  Estimate { smoothed, variance, wait, is_measured: true }
+}
