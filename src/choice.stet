@@ -1,0 +1,49 @@
+// Which server is the most promising for a query.
+
+// What's known of a server, best first.
+// - `unmeasured`: this query can measure it. It may be the fastest, and only asking will tell.
+// - `working`: with its estimate.
+// - `failing`: its last request failed, and it isn't due another chance yet. With its wait, which
+//   is what asking it is likely to cost.
+pub type Standing = unmeasured | working(Duration) | failing(Duration)
+
+// A server that the query may still be sent to. `is_ready` says whether it may be sent right now.
+pub data Candidate {
+  server: Int,
+  standing: Standing,
+  times_asked: Int,
+  in_flight: Int,
+  is_ready: Bool,
+}
+
+// Lower is better. A retry goes to a working server that hasn't had this query before one that has.
+fn Candidate.rank(self) -> (Int, Int, Duration, Int) {
+  match @standing {
+    :unmeasured => (0, 0, 0s, @in_flight)
+    :working(estimate) => (1, @times_asked, estimate, @in_flight)
+    :failing(wait) => (2, 0, wait, @in_flight)
+  }
+}
+
+fn Candidate.is_failing(self) -> Bool { @standing is :failing(_) }
+
+// Returns none if the query has to wait. It does so for a working server that isn't ready, rather
+// than go to a failing one. The first in the list wins a tie.
+pub fn choose(candidates: [Candidate]) -> Candidate? {
+  claim if result is some(chosen) { candidates.has(chosen) and chosen.is_ready }
+
+  // A query is never held back while a working server is ready for it.
+  claim if result is none {
+    every other in candidates { other.is_failing() or not other.is_ready }
+  }
+
+  // It goes to a failing server only when there's no other kind.
+  claim if result is some(chosen) and chosen.is_failing() {
+    every other in candidates { other.is_failing() }
+  }
+
+  are_all_failing = candidates.all(candidate => candidate.is_failing())
+  candidates
+    .filter(candidate => candidate.is_ready and (are_all_failing or not candidate.is_failing()))
+    .min_by(candidate => candidate.rank())
+}
