@@ -17,6 +17,7 @@ pub type Estimate {
   pub readonly variance: Duration,
   pub readonly wait: Duration,
   pub readonly is_measured: Bool,
+  pub readonly has_just_failed: Bool = false,  // the last request to end got no reply
 }
 
 // How a request ended. An `error` is anything but a reply or a timeout, such as a refused
@@ -57,8 +58,9 @@ pub fn Estimate.after(self, event: Event, timing: Timing) -> Estimate {
 
   match event {
     :reply(round_trip, false) => @with_sample(round_trip, timing)
-    :reply(_, true) | :error => self
-    :timeout => Estimate { ..self, wait: min(@wait * 2, timing.ceiling) }
+    :reply(_, true) => Estimate { ..self, has_just_failed: false }
+    :timeout => Estimate { ..self, wait: min(@wait * 2, timing.ceiling), has_just_failed: true }
+    :error => Estimate { ..self, has_just_failed: true }
   }
 }
 

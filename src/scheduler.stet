@@ -1,0 +1,141 @@
+// Decides where and when each query is sent, and learns from how each request ends. It reads no
+// clock and sends nothing itself. A server is known by its place in the operator's list.
+import ./cache { Cache, Capacity }
+import ./choice { Candidate, Standing }
+import ./estimate { Event, Timing }
+import ./pace { Pace, Rate }
+
+// After a failure, a server is passed over for this many of its waits. So one that's down takes
+// little of the run's time, and one that lost a single request is soon back in use.
+const waits_of_rest = 4
+
+// The most times that one query is sent to one server.
+pub type Attempts = Int where it >= 1
+
+pub data Policy { timing: Timing, cache_size: Capacity, attempts: Attempts }
+
+// What's kept of a server even when it's dropped from the cache. Its pace has to be, or being
+// dropped would give it a fresh allowance.
+pub type Server {
+  pace: Pace,
+  last_ended: MonotonicTime = MonotonicTime.distant_past(),
+  pub readonly requests: Int = 0,
+  pub readonly failures: Int = 0,
+}
+
+pub type Scheduler {
+  pub readonly cache: Cache,
+  pub readonly servers: List<Server>,
+  pub readonly attempts: Attempts,
+}
+
+// How often a query has gone to one server, and when the latest of those waits runs out.
+data Sends { count: Int, deadline: MonotonicTime }
+
+// The lookup of one name. It has at most one request in flight.
+pub type Query { sends: Map<Int, Sends> }
+
+pub fn Query.new() -> Query { Query { sends: Map() } }
+
+pub fn Query.times_sent_to(self, server: Int) -> Int { @sends.get(server)?.count else 0 }
+
+// Permission to send one request, which goes back to `Scheduler.end` when the request has ended.
+pub unique type Ticket {
+  pub readonly server: Int,
+  pub readonly wait: Duration,
+  pub readonly is_resend: Bool,
+  begun_at: MonotonicTime,
+}
+
+// After `hold`, ask again when that time has passed or any request has ended.
+pub type Turn = send(Ticket) | hold(Duration) | give_up
+
+pub type Ending = reply | timeout | error
+
+pub fn Scheduler.new(rates: [Rate], policy: Policy) -> Scheduler {
+  Scheduler {
+    cache: Cache.new(policy.timing, policy.cache_size),
+    servers: rates.map(rate => Server { pace: Pace.new(rate) }),
+    attempts: policy.attempts,
+  }
+}
+
+pub fn Scheduler.begin(edit self, edit query: Query, now: MonotonicTime) -> Turn {
+  candidates = @candidates(query, now)
+  if candidates.is_empty() { return :give_up }
+  chosen = choice.choose(candidates) else return :hold(@time_until_change(query, now))
+
+  server = chosen.server
+  wait = @cache.estimate(server).wait
+  is_resend = not query.sends.is_empty()
+  query.sends[server] = Sends { count: chosen.times_asked + 1, deadline: now + wait }
+  @cache.mark_used(server)
+  @servers[server].pace.begin(now)
+  @servers[server].requests += 1
+  :send(Ticket { server, wait, is_resend, begun_at: now })
+}
+
+pub fn Scheduler.end(edit self, take ticket: Ticket, ending: Ending, now: MonotonicTime) {
+  event: Event = match ending {
+    :reply => :reply(now - ticket.begun_at, ticket.is_resend)
+    :timeout => :timeout
+    :error => :error
+  }
+
+  @cache.record(ticket.server, event)
+
+  edit server = @servers[ticket.server]
+  server.pace.end(now)
+  server.last_ended = now
+  if ending is not :reply { server.failures += 1 }
+}
+
+fn Scheduler.candidates(self, query: Query, now: MonotonicTime) -> List<Candidate> {
+  var candidates = List<Candidate>()
+  for server, state in @servers {
+    times_asked = query.times_sent_to(server)
+    if times_asked >= @attempts { continue }
+
+    // A server that fails at once isn't asked again any sooner than a silent one would be.
+    is_too_soon = query.sends.get(server) is some(sends) and now < sends.deadline
+    candidates.push(Candidate {
+      server,
+      standing: @standing(server, query, now),
+      times_asked,
+      in_flight: state.pace.in_flight,
+      is_ready: not is_too_soon and state.pace.has_room(now),
+    })
+  }
+
+  candidates
+}
+
+// A server that's unmeasured, or due another chance, is tried with one request at a time.
+fn Scheduler.standing(self, server: Int, query: Query, now: MonotonicTime) -> Standing {
+  estimate = @cache.estimate(server)
+  is_idle = @servers[server].pace.in_flight == 0
+  if estimate.has_just_failed {
+    if not is_idle or now < @end_of_rest(server) { return :failing(estimate.wait) }
+  } else if not estimate.is_measured and is_idle and query.sends.is_empty() {
+    // Dropping one server just to measure another would go on forever.
+    if @cache.has(server) or not @cache.is_full() { return :unmeasured }
+  }
+
+  :working(estimate.smoothed)
+}
+
+fn Scheduler.end_of_rest(self, server: Int) -> MonotonicTime {
+  @servers[server].last_ended + @cache.estimate(server).wait * waits_of_rest
+}
+
+// Returns how long it is until time alone may change the choice for this query.
+fn Scheduler.time_until_change(self, query: Query, now: MonotonicTime) -> Duration {
+  var delays = List<Duration>()
+  for server, state in @servers {
+    if state.pace.time_until_release(now) is some(delay) { delays.push(delay) }
+    if @cache.estimate(server).has_just_failed { delays.push(@end_of_rest(server) - now) }
+  }
+
+  for _, sends in query.sends { delays.push(sends.deadline - now) }
+  delays.filter(delay => delay > 0s).min() else forever
+}

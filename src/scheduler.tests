@@ -1,0 +1,96 @@
+const timing = Timing { initial: 300ms, floor: 200ms, ceiling: 5s }
+
+// A scheduler and a clock that the test moves.
+type Bench { scheduler: Scheduler, now: MonotonicTime }
+
+fn Bench.new(rates: [Rate], cache_size: Capacity = 8) -> Bench {
+  policy = Policy { timing, cache_size, attempts: 2 }
+  Bench { scheduler: Scheduler.new(rates, policy), now: Clock.monotonic() }
+}
+
+fn Bench.begin(edit self, edit query: Query) -> Ticket {
+  :send(ticket) = @scheduler.begin(edit query, @now) else panic("the query wasn't sent")
+  ticket
+}
+
+// Sends the query, ends the request after `delay`, and returns the server that it went to.
+fn Bench.send(edit self, edit query: Query, ending: Ending, delay: Duration) -> Int {
+  ticket = @begin(edit query)
+  server = ticket.server
+  @now += delay
+  @scheduler.end(ticket, ending, @now)
+  server
+}
+
+fn Bench.send_new(edit self, ending: Ending, delay: Duration) -> Int {
+  var query = Query.new()
+  @send(edit query, ending, delay)
+}
+
+fn Bench.hold(edit self, edit query: Query) -> Duration? {
+  if @scheduler.begin(edit query, @now) is :hold(delay) { delay } else { none }
+}
+
+test "each server is measured once, and then the fastest is used" {
+  var bench = Bench.new([100, 100, 100])
+  expect bench.send_new(:reply, 50ms) == 0
+  expect bench.send_new(:reply, 10ms) == 1
+  expect bench.send_new(:reply, 80ms) == 2
+  expect bench.send_new(:reply, 10ms) == 1
+}
+
+test "a query that has moved to another server isn't a sample there" {
+  var bench = Bench.new([100, 100]), query = Query.new()
+  expect bench.send(edit query, :timeout, 900ms) == 0
+  expect bench.send(edit query, :reply, 10ms) == 1
+  expect bench.scheduler.cache.estimate(1) == estimate.Estimate.initial(timing)
+  expect bench.scheduler.servers.map(server => (server.requests, server.failures))
+    == [(1, 1), (1, 0)]
+}
+
+test "a query is given up once every server has had its attempts" {
+  var bench = Bench.new([100, 100]), query = Query.new()
+  for server in [0, 1, 0, 1] { expect bench.send(edit query, :timeout, 2s) == server }
+  expect bench.scheduler.begin(edit query, bench.now) is :give_up
+}
+
+test "after an error, the same server isn't asked until the wait has run out" {
+  var bench = Bench.new([100]), query = Query.new()
+  _ = bench.send(edit query, :error, 100ms)
+  expect bench.hold(edit query) == 800ms
+  bench.now += 800ms
+  expect bench.begin(edit query).wait == 900ms
+}
+
+test "a fast server that failed is rested, and then gets one request at a time until it replies" {
+  var bench = Bench.new([100, 100])
+  _ = bench.send_new(:reply, 10ms)
+  _ = bench.send_new(:reply, 100ms)
+  expect bench.send_new(:timeout, 200ms) == 0
+
+  bench.now += 1599ms
+  expect bench.send_new(:reply, 1ms) == 1
+
+  var query = Query.new()
+  ticket = bench.begin(edit query)
+  expect ticket.server == 0 and ticket.wait == 400ms
+  expect bench.send_new(:reply, 10ms) == 1
+
+  bench.scheduler.end(ticket, :reply, bench.now)
+  expect bench.send_new(:reply, 10ms) == 0
+}
+
+test "being dropped from the cache gives a server no fresh allowance" {
+  var bench = Bench.new([1, 1], cache_size: 1), query = Query.new()
+  expect bench.send_new(:reply, 10ms) == 0
+  expect bench.send_new(:reply, 10ms) == 1
+  expect not bench.scheduler.cache.has(0)
+  expect bench.hold(edit query) == 990ms
+}
+
+test "a full cache keeps its fast server, and gives up a slow one for an unknown one" {
+  var bench = Bench.new([100, 100], cache_size: 1)
+  expect bench.send_new(:reply, 290ms) == 0
+  expect bench.send_new(:reply, 800ms) == 0
+  expect bench.send_new(:reply, 10ms) == 1
+}
