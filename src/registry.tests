@@ -1,0 +1,87 @@
+import client
+import fake_net
+import sim
+import test_peers { Step, response_steps, send, with_peers }
+
+with fake_net, Http = client.new_pool(quiet: true)
+
+data Exchange { outcome: Outcome, took: Duration, request_lines: List<Text> }
+
+// Asks a server that takes these steps when it gets a request, and waits 500 ms for it.
+fn exchange(steps: [Step], name: Str = "a", dials: List<fake_net.ConnectOutcome> = []) -> Exchange {
+  sim.set_max_delay(0ms)
+  fake_net.Network.set_faults(fake_net.no_faults)
+  site = web.site("http://mirror:80/records")
+  var request_lines = List<Text>()
+  run = with_peers(
+    1m,
+    [test_peers.Server { port: 80, dials }],
+    [],
+    (_, received) => {
+      request = test_peers.read_http_message(edit received) else return []
+      request_lines.push(request.lines()[0])
+      copy steps
+    },
+    () => {
+      start = Clock.monotonic()
+      outcome = ask(site, name, 500ms)
+      (outcome, Clock.monotonic() - start)
+    },
+  )
+
+  (outcome, took) = run.result else panic("the request never ended")
+  Exchange { outcome, took, request_lines }
+}
+
+const close = Step { action: :close }
+const half_a_reply = "HTTP/1.1 200 OK\r\ncontent-length: 8\r\n\r\nhalf"
+
+test "a 200 is the record, and the name is escaped in the path" {
+  expect exchange(response_steps(30, 200, "v=1"), name: "a b/c?d") == Exchange {
+    outcome: :answer(:record(copy "v=1".bytes, false)),
+    took: 30ms,
+    request_lines: ["GET /records/a%20b%2Fc%3Fd HTTP/1.1"],
+  }
+}
+
+test "a 404 is an answer, and any other status is an error" {
+  expect exchange(response_steps(0, 404, "")).outcome == :answer(:no_such_record)
+
+  status = each(206, 301, 403, 429, 500, 503)
+  result = exchange(response_steps(0, status, ""))
+  expect result.outcome == :error("it responded with status {status}")
+  expect result.request_lines.size == 1
+}
+
+test "the wait covers connecting, the headers and the body" {
+  drip = [send(0, half_a_reply), send(300, "."), send(300, "..."), close]
+  for result in [
+    exchange([], dials: [:silent]),
+    exchange(response_steps(300, 200, "late"), dials: [:delay(300)]),
+    exchange([]),
+    exchange(drip),
+  ] {
+    expect result.outcome == :timeout and result.took == 500ms
+  }
+}
+
+test "a broken reply is an error, and the request isn't sent again" {
+  for result in [
+    exchange([close]),
+    exchange([Step { action: :reset }]),
+    exchange([send(0, half_a_reply), close]),
+    exchange([send(0, "not HTTP\r\n\r\n"), close]),
+  ] {
+    expect result.outcome is :error(_) and result.request_lines.size == 1
+  }
+}
+
+test "a record with no length is marked" {
+  expect exchange([send(0, "HTTP/1.0 200 OK\r\n\r\nv=1"), close]).outcome
+    == :answer(:record(copy "v=1".bytes, true))
+}
+
+test "a name can't climb out of the server's path" {
+  expect not can_ask_for(each("", ".", "..", "a/../b"))
+  expect can_ask_for(each("a.example", "10.0.0.0/8", "..a", "é"))
+}
