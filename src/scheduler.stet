@@ -2,7 +2,7 @@
 // clock and sends nothing itself. A server is known by its place in the operator's list.
 import ./cache { Cache, Capacity }
 import ./choice { Candidate, Standing }
-import ./estimate { Event, Timing }
+import ./estimate { Estimate, Event, Timing }
 import ./pace { Pace, Rate }
 
 // After a failure, a server is passed over for this many of its waits. So one that's down takes
@@ -52,6 +52,8 @@ pub type Turn = send(Ticket) | hold(Duration) | give_up
 
 pub type Ending = reply | timeout | error
 
+pub data Summary { estimate: Estimate, is_cached: Bool, requests: Int, failures: Int }
+
 pub fn Scheduler.new(rates: [Rate], policy: Policy) -> Scheduler {
   Scheduler {
     cache: Cache.new(policy.timing, policy.cache_size),
@@ -90,6 +92,15 @@ pub fn Scheduler.end(edit self, take ticket: Ticket, ending: Ending, now: Monoto
   if ending is not :reply { server.failures += 1 }
 }
 
+pub fn Scheduler.summaries(self) -> List<Summary> {
+  List.filled_by(@servers.size, server => Summary {
+    estimate: @cache.estimate(server),
+    is_cached: @cache.has(server),
+    requests: @servers[server].requests,
+    failures: @servers[server].failures,
+  })
+}
+
 fn Scheduler.candidates(self, query: Query, now: MonotonicTime) -> List<Candidate> {
   var candidates = List<Candidate>()
   for server, state in @servers {
@@ -110,7 +121,8 @@ fn Scheduler.candidates(self, query: Query, now: MonotonicTime) -> List<Candidat
   candidates
 }
 
-// A server that's unmeasured, or due another chance, is tried with one request at a time.
+// Only an idle server is put first to be measured, or given another chance after a failure, so
+// either costs just one request.
 fn Scheduler.standing(self, server: Int, query: Query, now: MonotonicTime) -> Standing {
   estimate = @cache.estimate(server)
   is_idle = @servers[server].pace.in_flight == 0

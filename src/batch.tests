@@ -1,0 +1,158 @@
+// Whole batches, against scripted servers on a simulated network.
+import client
+import fake_net
+import sim
+import test_peers { Step, response_steps, with_peers }
+import ./estimate { Estimate, Timing }
+
+with fake_net, Http = client.new_pool(quiet: true)
+
+const timing = Timing { initial: 300ms, floor: 200ms, ceiling: 5s }
+const policy = Policy { timing, cache_size: 8, attempts: 4 }
+const first_port = 8000
+
+fn sites() -> [web.Site; 3] {
+  [web.site("http://mirror:8000"), web.site("http://mirror:8001"), web.site("http://mirror:8002")]
+}
+
+type Milliseconds = Int where 0 <= it <= 6000
+
+// What a server does with one request.
+type Reaction = reply(Milliseconds) | not_found | unavailable | hang_up | ignore
+
+// A server goes through `script`, and then starts it again. The last of its `dials` repeats.
+data Fake { script: List<Reaction>, rate: Rate = 1000, dials: List<fake_net.ConnectOutcome> = [] }
+
+// A request as its server saw it.
+data Arrival { server: Int, name: Text, at_ms: Int }
+
+data Run { results: Results, arrivals: List<Arrival> }
+
+fn url_of(server: Int) -> Text { "mirror {server}" }
+
+fn record_at(server: Int, name: Str) -> Text { "{name} from {server}" }
+
+fn steps_for(reaction: Reaction, record: Str) -> List<Step> {
+  match reaction {
+    :reply(delay) => response_steps(delay, 200, record)
+    :not_found => response_steps(5, 404, "")
+    :unavailable => response_steps(5, 503, "")
+    :hang_up => [Step { after_ms: 5, action: :close }]
+    :ignore => []
+  }
+}
+
+// Looks up the names n0, n1 and so on.
+fn run_batch(fakes: [Fake], count: Int, parallel: Parallel = 1, rules: Policy = policy) -> Run {
+  sim.set_max_delay(0ms)
+  fake_net.Network.set_faults(fake_net.no_faults)
+  var mirrors = List<Mirror>(), servers = List<test_peers.Server>(), arrivals = List<Arrival>()
+  for server, fake in fakes {
+    mirrors.push(Mirror { url: url_of(server), site: sites()[server], rate: fake.rate })
+    servers.push(test_peers.Server { port: first_port + server, dials: fake.dials })
+  }
+
+  names: List<Text> = List.filled_by(count, at => "n{at}")
+  played = with_peers(
+    24h,
+    servers,
+    [],
+    (event, received) => {
+      request = test_peers.read_http_message(edit received) else return []
+      name = (request.words().get(1) else panic("a request has a path")).trim_prefix("/")
+      server = event.port - first_port
+      script = fakes[server].script
+      reaction = script[arrivals.count(earlier => earlier.server == server) % script.size]
+      arrivals.push(Arrival { server, name, at_ms: event.at_ms })
+      steps_for(reaction, record_at(server, name))
+    },
+    () => run(mirrors, names, rules, parallel),
+  )
+
+  Run { results: played.result else panic("the batch never ended"), arrivals }
+}
+
+fn Run.times(self) -> List<Int> { @arrivals.map(arrival => arrival.at_ms) }
+
+fn Run.route(self) -> List<Int> { @arrivals.map(arrival => arrival.server) }
+
+fn Run.numbers(self, server: Int) -> (Duration, Duration, Duration, Int) {
+  summary = @results.servers[server]
+  (summary.estimate.smoothed, summary.estimate.variance, summary.estimate.wait, summary.failures)
+}
+
+fn Run.found_all(self) -> Bool {
+  @results.lookups.all(lookup => lookup.outcome is :answer(:record(_, _)))
+}
+
+// The most requests that reached this server in any one second.
+fn Run.peak_rate(self, server: Int) -> Int {
+  times = @arrivals.filter(arrival => arrival.server == server).map(arrival => arrival.at_ms)
+  times.map(start => times.count(time => start <= time < start + 1000)).max() else 0
+}
+
+test "the fastest server gets the batch, once each has been measured" {
+  run = run_batch([Fake { script: [:reply(250)] }, Fake { script: [:reply(20)] }], 5)
+  expect run.route() == [0, 1, 1, 1, 1] and run.found_all()
+  expect run.numbers(0) == (250ms, 125ms, 750ms, 0)
+}
+
+test "a silent server's wait doubles up to the ceiling, and then the name is given up" {
+  run = run_batch([Fake { script: [:ignore] }], 1, rules: Policy { ..policy, attempts: 6 })
+  expect run.times() == [0, 900, 2700, 6300, 11_300, 16_300]
+  expect run.results.lookups == [Lookup { name: "n0", server: url_of(0), outcome: :timeout }]
+  expect run.numbers(0) == (300ms, 150ms, 5s, 6)
+}
+
+test "a reply to a resent request leaves the estimate and the doubled wait alone" {
+  lossy = Fake { script: [:reply(100), :ignore, :reply(7), :reply(100)] }
+  resent = run_batch([lossy], 2)
+  expect resent.times() == [0, 100, 400] and resent.found_all()
+  expect resent.numbers(0) == (100ms, 50ms, 600ms, 1)
+  expect run_batch([lossy], 3).numbers(0) == (100ms, 37500us, 250ms, 1)
+}
+
+test "a server that's slower than its first wait is still measured" {
+  run = run_batch([Fake { script: [:reply(1500)] }], 2)
+  expect run.times() == [0, 900, 2400] and run.found_all()
+  expect run.numbers(0) == (1500ms, 750ms, 4500ms, 1)
+}
+
+test "a query moves on when the wait runs out, and at once after an error" {
+  fakes = [
+    Fake { script: [:ignore] },
+    Fake { script: [:unavailable] },
+    Fake { script: [:reply(9)] },
+  ]
+  run = run_batch(fakes, 1)
+  expect run.route() == [0, 1, 2] and run.times() == [0, 900, 905]
+  expect run.results.lookups[0].server == url_of(2)
+  expect run.numbers(1) == (300ms, 150ms, 900ms, 1) and run.numbers(2) == (300ms, 150ms, 900ms, 0)
+}
+
+// Until its first timeout it has the initial estimate, which is the better one, so it gets a query
+// from each of the four tasks.
+test "a server that's down takes little of a long batch" {
+  run = run_batch([Fake { script: [:ignore] }, Fake { script: [:reply(400)] }], 100, parallel: 4)
+  expect run.found_all() and run.results.servers[0].requests == 4
+}
+
+test "a dropped server starts again from the initial estimate and wait" {
+  fakes = [Fake { script: [:reply(10), :ignore, :ignore] }, Fake { script: [:ignore, :reply(10)] }]
+  run = run_batch(fakes, 2, rules: Policy { ..policy, cache_size: 1 })
+  expect run.route() == [0, 0, 1, 0, 1] and run.times() == [0, 10, 210, 1110, 2010]
+  expect not run.results.servers[0].is_cached and run.numbers(0) == (300ms, 150ms, 900ms, 2)
+}
+
+test "what a fast server's limit can't take goes to a slower one" {
+  fakes = [Fake { script: [:reply(10)], rate: 5 }, Fake { script: [:reply(100)], rate: 3 }]
+  run = run_batch(fakes, 40, parallel: 16)
+  expect run.found_all() and run.peak_rate(0) == 5 and run.peak_rate(1) == 3
+  expect run.times().max() == 4400
+}
+
+test "requests that were slow to connect don't bunch up with later ones" {
+  dials: List<fake_net.ConnectOutcome> = [:delay(800), :delay(800), :delay(0)]
+  run = run_batch([Fake { script: [:reply(10)], rate: 2, dials }], 4, parallel: 4)
+  expect run.times() == [800, 800, 1810, 1810]
+}
