@@ -42,10 +42,15 @@ fn steps_for(reaction: Reaction, record: Str) -> List<Step> {
   }
 }
 
-// Looks up the names n0, n1 and so on.
+// Like `play`, with no delays but those in the scripts, so that times are exact.
 fn run_batch(fakes: [Fake], count: Int, parallel: Parallel = 1, rules: Policy = policy) -> Run {
   sim.set_max_delay(0ms)
   fake_net.Network.set_faults(fake_net.no_faults)
+  play(fakes, count, parallel, rules)
+}
+
+// Looks up the names n0, n1 and so on.
+fn play(fakes: [Fake], count: Int, parallel: Parallel, rules: Policy) -> Run {
   var mirrors = List<Mirror>(), servers = List<test_peers.Server>(), arrivals = List<Arrival>()
   for server, fake in fakes {
     mirrors.push(Mirror { url: url_of(server), site: sites()[server], rate: fake.rate })
@@ -155,4 +160,71 @@ test "requests that were slow to connect don't bunch up with later ones" {
   dials: List<fake_net.ConnectOutcome> = [:delay(800), :delay(800), :delay(0)]
   run = run_batch([Fake { script: [:reply(10)], rate: 2, dials }], 4, parallel: 4)
   expect run.times() == [800, 800, 1810, 1810]
+}
+
+type SmallRate = Int where 1 <= it <= 4
+type Few = Int where 1 <= it <= 3
+type BatchSize = Int where 0 <= it <= 8
+
+data Drawn {
+  script: List<Reaction>,
+  last: Reaction,
+  rate: SmallRate,
+  connect_ms: List<Milliseconds>,
+}
+
+fn Drawn.fake(self) -> Fake {
+  dials = @connect_ms.map(delay => fake_net.ConnectOutcome.delay(delay))
+  Fake { script: @script + [@last], rate: @rate, dials }
+}
+
+test "whatever the servers do, none is flooded and every name is accounted for" (
+  drawn: [Drawn; 3],
+  server_count: Few,
+  count: BatchSize,
+  parallel: SmallRate,
+  cache_size: Few,
+  attempts: Few,
+) {
+  fakes = drawn[..server_count].map(server => server.fake())
+  run = run_batch(fakes, count, parallel, Policy { timing, cache_size, attempts })
+  summaries = run.results.servers
+  expect summaries.count(summary => summary.is_cached) <= cache_size
+  for server, fake in fakes {
+    expect run.peak_rate(server) <= fake.rate
+    expect run.route().count(asked => asked == server) <= summaries[server].requests
+    expect 200ms <= summaries[server].estimate.wait <= 5s
+  }
+
+  expect run.results.lookups.size == count
+  var answers = 0
+  for at, lookup in run.results.lookups {
+    expect lookup.name == "n{at}"
+    asked =
+      run.arrivals.filter(arrival => arrival.name == lookup.name).map(arrival => arrival.server)
+    for server, fake in fakes {
+      times_asked = asked.count(other => other == server)
+      expect times_asked <= attempts
+
+      // A request that times out while it's connecting never arrives.
+      if lookup.outcome is not :answer(_) and fake.dials.is_empty() {
+        expect times_asked == attempts
+      }
+    }
+
+    :answer(answer) = lookup.outcome else continue
+    answers += 1
+    giver = asked.last() else panic("an answer came from nowhere")
+    expect lookup.server == url_of(giver)
+    if answer is :record(body, _) { expect body == record_at(giver, lookup.name).bytes }
+  }
+
+  expect summaries.sum(summary => summary.requests - summary.failures) == answers
+}
+
+test "in any order of tasks, and whatever the network loses, no server is flooded" {
+  fakes = [Fake { script: [:reply(10), :ignore], rate: 2 }, Fake { script: [:reply(50)], rate: 1 }]
+  run = simulate(() => play(fakes, 6, 4, Policy { ..policy, cache_size: 1 }))
+  expect run.results.lookups.map(lookup => lookup.name) == ["n0", "n1", "n2", "n3", "n4", "n5"]
+  expect run.peak_rate(0) <= 2 and run.peak_rate(1) <= 1
 }

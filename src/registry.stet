@@ -1,4 +1,5 @@
 // One request to a registry server: GET URL/NAME.
+import tasks
 import web
 
 // A record is `may_be_cut_short` if its server gave no length, and just closed the connection.
@@ -17,7 +18,11 @@ pub fn ask(site: web.Site, name: Str, wait: Duration) -> Outcome {
   // Each request has a connection of its own. On a pooled one, the HTTP client may resend a GET
   // unseen by the rate limit and by Karn's rule, and only some samples would include connecting.
   request = web.Request { timeout: wait, headers: [("connection", "close")] }
-  outcome_of(web.Client { site }.send(path_of(name), request))
+  client = web.Client { site }
+
+  // The deadline holds even if the client gets stuck somewhere that its own timeout doesn't cover.
+  :whole(sent) = tasks.within(wait, () => client.send(path_of(name), request)) else return :timeout
+  outcome_of(sent)
 }
 
 fn outcome_of(take sent: web.SendResult) -> Outcome {
