@@ -1,0 +1,68 @@
+// What the operator gives: the list of servers, and the batch of names.
+import json { Json }
+import settings
+import system
+import web
+import ./batch { Mirror }
+import ./pace { Rate }
+import ./registry
+
+// One entry in the file of servers.
+pub data Entry is Json { url: system.Setting, max_per_second: Rate }
+
+// Servers and lines are numbered from 1.
+pub type Problem =
+  | no_servers
+  | bad_url(server: Int)
+  | repeated_server(server: Int, first: Int)
+  | bad_name(line: Int)
+
+pub Problem is Shown {
+  fn text(self) -> LogLine {
+    match self {
+      :no_servers => "no servers are listed"
+      :bad_url(server) =>
+        "server {server} needs an http or https URL, with no user name or fragment"
+      :repeated_server(server, first) => "server {server} is the same as server {first}"
+      :bad_name(line) => "line {line} of the names has . or .. as a whole part, so it can't be sent"
+    }
+  }
+}
+
+// A server that's listed twice is refused, since it would get its limit twice over.
+pub fn mirrors(entries: [Entry]) -> List<Mirror> {
+  if entries.is_empty() { fail Problem.no_servers }
+
+  var found = List<Mirror>(), numbers = Map<Text, Int>()
+  for at, entry in entries {
+    number = at + 1
+    url = settings.parse_url(entry.url) else fail Problem.bad_url(number)
+    site = web.site(url) catch _ { fail Problem.bad_url(number) }
+    first = numbers.get_or_insert(identity(url) else fail Problem.bad_url(number), number)
+    if first != number { fail Problem.repeated_server(number, first) }
+    found.push(Mirror { url: copy Str(entry.url), site, rate: entry.max_per_second })
+  }
+
+  found
+}
+
+// The host, port and path of a URL, spelled one way.
+fn identity(url: Str) -> Text? {
+  parts = try Url.raw_parts(url)
+  host = (try parts.host).lower_ascii()
+  port = parts.port else if (try parts.scheme).equals_no_case_ascii("https") { 443 } else { 80 }
+  "{host}:{port}{parts.path.trim_suffix("/")}"
+}
+
+// Reads one name from each line that isn't blank, and keeps the first of any that's repeated.
+pub fn names(text: Str) -> List<Text> {
+  var found = Set<Text>()
+  for at, line in text.trim_prefix("\u{feff}").lines() {
+    name = line.trim()
+    if name.is_empty() { continue }
+    if not registry.can_ask_for(name) { fail Problem.bad_name(at + 1) }
+    found.add(name)
+  }
+
+  found.keys()
+}

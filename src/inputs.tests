@@ -1,0 +1,29 @@
+fn listed(urls: [system.Setting]) -> List<Text> {
+  mirrors(urls.map(url => Entry { url, max_per_second: 1 })).map(mirror => mirror.url)
+}
+
+test "servers differ by host, port or path" {
+  expect listed(["http://a", "http://b", "https://a", "http://a:81", "http://a/eu"])
+    == ["http://a", "http://b", "https://a", "http://a:81", "http://a/eu"]
+}
+
+test "a server can't be listed twice, however it's spelled" {
+  expect listed(["http://a/x", "http://b", "http://a/x"]) fails :repeated_server(3, 1)
+  expect listed(["http://a", "http://A:80/"]) fails :repeated_server(2, 1)
+  expect listed(["https://a:443/x/", "https://a/x?key=1"]) fails :repeated_server(2, 1)
+}
+
+test "there has to be a server, and each needs a URL" {
+  expect listed([]) fails :no_servers
+  expect listed(["http://a", "a:80"]) fails :bad_url(2)
+  expect listed(["ftp://a"]) fails :bad_url(1)
+  expect listed(["http://ann:secret@a"]) fails :bad_url(1)
+  expect listed(["http://a/../b"]) fails :bad_url(1)
+}
+
+test "names are trimmed, and blank lines and repeats are dropped" {
+  expect names("\u{feff}b\r\n\n  a c \nb\nB") == ["b", "a c", "B"]
+  expect names("").is_empty()
+}
+
+test "a name that can't be sent is refused" { expect names("a\n\n../b\n") fails :bad_name(3) }
