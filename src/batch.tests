@@ -1,11 +1,10 @@
 // Whole batches, against scripted servers on a simulated network.
-import client
 import fake_net
 import sim
 import test_peers { Step, response_steps, with_peers }
 import ./estimate { Estimate, Timing }
 
-with fake_net, Http = client.new_pool(quiet: true)
+with fake_net
 
 const timing = Timing { initial: 300ms, floor: 200ms, ceiling: 5s }
 const policy = Policy { timing, cache_size: 8, attempts: 4 }

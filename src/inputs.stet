@@ -15,6 +15,7 @@ pub type Problem =
   | no_servers
   | bad_url(server: Int)
   | repeated_server(server: Int, first: Int)
+  | names_not_utf8
   | bad_name(line: Int)
 
 pub Problem is Shown {
@@ -24,6 +25,7 @@ pub Problem is Shown {
       :bad_url(server) =>
         "server {server} needs an http or https URL, with no user name or fragment"
       :repeated_server(server, first) => "server {server} is the same as server {first}"
+      :names_not_utf8 => "the names aren't UTF-8"
       :bad_name(line) => "line {line} of the names has . or .. as a whole part, so it can't be sent"
     }
   }
@@ -55,7 +57,8 @@ fn identity(url: Str) -> Text? {
 }
 
 // Reads one name from each line that isn't blank, and keeps the first of any that's repeated.
-pub fn names(text: Str) -> List<Text> {
+pub fn names(contents: [u8]) -> List<Text> {
+  text = contents.utf8() else fail Problem.names_not_utf8
   var found = Set<Text>()
   for at, line in text.trim_prefix("\u{feff}").lines() {
     name = line.trim()

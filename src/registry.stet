@@ -1,4 +1,5 @@
 // One request to a registry server: GET URL/NAME.
+import client
 import tasks
 import web
 
@@ -18,11 +19,14 @@ pub fn ask(site: web.Site, name: Str, wait: Duration) -> Outcome {
   // Each request has a connection of its own. On a pooled one, the HTTP client may resend a GET
   // unseen by the rate limit and by Karn's rule, and only some samples would include connecting.
   request = web.Request { timeout: wait, headers: [("connection", "close")] }
-  client = web.Client { site }
+  api = web.Client { site }
 
-  // The deadline holds even if the client gets stuck somewhere that its own timeout doesn't cover.
-  :whole(sent) = tasks.within(wait, () => client.send(path_of(name), request)) else return :timeout
-  outcome_of(sent)
+  // Failures go in the report, and not in the log.
+  with Http = client.new_pool(quiet: true) {
+    // The deadline holds even if the client gets stuck somewhere that its timeout doesn't cover.
+    :whole(sent) = tasks.within(wait, () => api.send(path_of(name), request)) else return :timeout
+    outcome_of(sent)
+  }
 }
 
 fn outcome_of(take sent: web.SendResult) -> Outcome {

@@ -1,9 +1,8 @@
-import client
 import fake_net
 import sim
 import test_peers { Step, response_steps, send, with_peers }
 
-with fake_net, Http = client.new_pool(quiet: true)
+with fake_net
 
 data Exchange { outcome: Outcome, took: Duration, request_lines: List<Text> }
 
