@@ -37,6 +37,13 @@ pub spec fn Pace.places_held(self, now: MonotonicTime) -> Int {
   @in_flight + count_recent(@end_times, max(rate_limit.micros_of(now), @ended.last_seen_micros()))
 }
 
+// True if this is `before`, except that one request that was in flight has ended at `now`.
+pub spec fn Pace.has_ended_one(self, before: Pace, now: MonotonicTime) -> Bool {
+  @rate == before.rate
+    and @in_flight == before.in_flight - 1
+    and @end_times == before.end_times + [now]
+}
+
 pub fn Pace.new(rate: Rate) -> Pace {
   claim result.rate == rate and result.in_flight == 0
 
@@ -66,8 +73,7 @@ pub fn Pace.begin(edit self, now: MonotonicTime) {
 
 pub fn Pace.end(edit self, now: MonotonicTime) {
   require @in_flight > 0
-  claim @rate == old @rate and @in_flight == old @in_flight - 1
-  claim @end_times == old @end_times + [now]
+  claim @has_ended_one(old self, now)
 
   spec before = @ended
   if @ended.try_take(limit_of(@rate), now) is :wait(_) { panic("`begin` kept a place for this") }

@@ -62,7 +62,49 @@ pub fn Scheduler.new(rates: [Rate], policy: Policy) -> Scheduler {
   }
 }
 
+spec fn Scheduler.pace(self, server: Int) -> Pace { @servers[server].pace }
+
+spec fn Scheduler.keeps_other_servers(self, before: Scheduler, used: Int) -> Bool {
+  @servers.size == before.servers.size and every other in 0..@servers.size {
+    other == used or identical(@servers[other], before.servers[other])
+  }
+}
+
 pub fn Scheduler.begin(edit self, edit query: Query, now: MonotonicTime) -> Turn {
+  claim @cache.timing == old @cache.timing and @cache.capacity == old @cache.capacity
+  claim (result is :give_up)
+    == every server in 0..@servers.size { (old query).times_sent_to(server) >= @attempts }
+  claim if result is not :send(_) { identical(self, old self) and identical(query, old query) }
+
+  // The request gets its server's wait, and no estimate changes except by being dropped.
+  claim if result is :send(ticket) {
+    @cache.timing.floor <= ticket.wait <= @cache.timing.ceiling
+      and ticket.wait == (old @cache).estimate(ticket.server).wait
+      and @cache.estimate(ticket.server) == (old @cache).estimate(ticket.server)
+      and @cache.keeps_or_drops_others(old @cache, ticket.server)
+  }
+
+  // Every send of a query but its first is marked, whichever server it goes to.
+  claim if result is :send(ticket) {
+    ticket.is_resend == not (old query).sends.is_empty() and not query.sends.is_empty()
+  }
+
+  claim if result is :send(ticket) {
+    every server: Int {
+      query.times_sent_to(server)
+        == (old query).times_sent_to(server) + if server == ticket.server { 1 } else { 0 }
+    }
+  }
+
+  // The request takes one more place, and that's within its server's limit.
+  claim if result is :send(ticket) {
+    0 <= ticket.server < @servers.size
+      and @pace(ticket.server).places_held(now)
+        == (old self).pace(ticket.server).places_held(now) + 1
+      and @pace(ticket.server).places_held(now) <= (old self).pace(ticket.server).rate
+      and @keeps_other_servers(old self, ticket.server)
+  }
+
   candidates = @candidates(query, now)
   if candidates.is_empty() { return :give_up }
   chosen = choice.choose(candidates) else return :hold(@time_until_change(query, now))
@@ -78,6 +120,32 @@ pub fn Scheduler.begin(edit self, edit query: Query, now: MonotonicTime) -> Turn
 }
 
 pub fn Scheduler.end(edit self, take ticket: Ticket, ending: Ending, now: MonotonicTime) {
+  spec used = (old ticket).server
+  spec before = (old @cache).estimate(used)
+  claim @cache.timing == old @cache.timing and @cache.capacity == old @cache.capacity
+  claim @cache.keeps_or_drops_others(old @cache, used)
+  claim @keeps_other_servers(old self, used)
+
+  // Karn's rule, and the doubling of the wait.
+  claim if ending is :reply and not (old ticket).is_resend {
+    after = @cache.estimate(used)
+    after.is_measured
+      and after.wait == estimate.computed_wait(after.smoothed, after.variance, @cache.timing)
+  } else {
+    after = @cache.estimate(used)
+    after.smoothed == before.smoothed
+      and after.variance == before.variance
+      and after.wait
+        == if ending is :timeout {
+          min(before.wait * 2, @cache.timing.ceiling)
+        } else {
+          before.wait
+        }
+  }
+
+  // However it ended, the request goes on holding its place.
+  claim @pace(used).has_ended_one((old self).pace(used), now)
+
   event: Event = match ending {
     :reply => :reply(now - ticket.begun_at, ticket.is_resend)
     :timeout => :timeout
@@ -102,6 +170,14 @@ pub fn Scheduler.summaries(self) -> List<Summary> {
 }
 
 fn Scheduler.candidates(self, query: Query, now: MonotonicTime) -> List<Candidate> {
+  claim result.is_empty()
+    == every server in 0..@servers.size { query.times_sent_to(server) >= @attempts }
+  claim every candidate in result {
+    0 <= candidate.server < @servers.size
+      and candidate.times_asked == query.times_sent_to(candidate.server)
+      and if candidate.is_ready { @pace(candidate.server).has_room(now) }
+  }
+
   var candidates = List<Candidate>()
   for server, state in @servers {
     times_asked = query.times_sent_to(server)
