@@ -122,6 +122,12 @@ test "a server that's slower than its first wait is still measured" {
   expect run.numbers(0) == (1500ms, 750ms, 4500ms, 1)
 }
 
+test "a steady server that slows down a little has no timeouts" {
+  script = List.filled(40, Reaction.reply(400)) + List.filled(8, Reaction.reply(480))
+  run = run_batch([Fake { script }], 48, parallel: 8)
+  expect run.found_all() and run.results.servers[0].failures == 0
+}
+
 test "a query moves on when the wait runs out, and at once after an error" {
   fakes = [
     Fake { script: [:ignore] },

@@ -1,10 +1,6 @@
 // One server's round-trip estimate, and the wait that follows from it. The arithmetic is that of
 // TCP's retransmission timer (RFC 6298).
 
-// A steady server's variance falls to nothing. Without this margin, its next reply would time out
-// for being a moment late.
-const min_margin = 10ms
-
 // The operator's settings. `initial` is the estimate of a server that hasn't been measured.
 pub data Timing { initial: Duration, floor: Duration, ceiling: Duration }
   where 0s < initial and 0s < floor <= ceiling
@@ -24,10 +20,15 @@ pub type Estimate {
 // connection or a 503.
 pub type Event = reply(round_trip: Duration, was_resent: Bool) | timeout | error
 
+// The margin is at least half of the estimate. Requests that overlap give nearly equal samples, so
+// the variance falls to almost nothing, and a reply that was a moment late would time out.
 pub fn computed_wait(smoothed: Duration, variance: Duration, timing: Timing) -> Duration {
   claim timing.floor <= result <= timing.ceiling
 
-  (smoothed + max(variance * 4, min_margin)).clamp(timing.floor, timing.ceiling)
+  // A reply that takes as long as expected is waited for, unless the ceiling forbids it.
+  claim result >= min(smoothed, timing.ceiling)
+
+  (smoothed + max(variance * 4, smoothed / 2)).clamp(timing.floor, timing.ceiling)
 }
 
 pub fn Estimate.initial(timing: Timing) -> Estimate {

@@ -25,7 +25,7 @@ test "a computed wait stops at the floor and at the ceiling" {
 }
 
 test "a steady server keeps a margin" {
-  expect after_all(List.filled(200, Event.reply(500ms, false))).wait == 510ms
+  expect after_all(List.filled(200, Event.reply(500ms, false))).wait == 750ms
 }
 
 test "timeouts double the wait up to the ceiling" {
