@@ -1,10 +1,7 @@
 # Notes
 
 ## Open questions about the spec
-- **Has a query that moves to another server been "sent more than once"?** Taken as yes. Only a reply to a name's very first send is measured, which keeps Karn's rule under either reading. The price is that a server learns nothing from the retries that it answers.
-- **What do the servers speak?** The spec only says HTTP. Taken as `GET URL/NAME`, where 200 carries the record and 404 says that there's none.
-- **Is one mirror's 404 final?** Taken as yes, since mirrors hold the same records. A mirror that lags behind can so hide a record, and the report names the server that said it.
-- **Is a failure count forgotten with the estimate?** Taken as no. It covers the whole run, and has no say in which server is chosen.
+None.
 
 ## Rules that must always hold
 1. A reply to a request that was sent more than once never changes a server's estimate or its variance.
@@ -15,6 +12,10 @@
 6. Every name is reported once, a record with the server that really gave it, and no name is given up before every server has been asked for it.
 
 ## Other rules
+- A record is asked for as `GET URL/NAME`, where 200 carries the record and 404 says that there's none.
+- One mirror's 404 is final, so a mirror that lags behind can hide a record. The report names the server that said it.
+- A name that has moved to another server has been sent more than once. So a server learns nothing from the retries that it answers.
+- A failure count covers the whole run, even if its server is dropped from the cache. It has no say in which server is chosen.
 - The computed wait is the estimate plus four variances, or plus half the estimate if that's more. A server's first sample replaces the initial estimate. Later ones move the estimate by an eighth of the difference, and the variance by a quarter.
 - Each request has a new connection, so a sample and a wait cover connecting, TLS and the whole body. A request that times out is closed, and its late reply is never read.
 - Only a 200 or a 404 is a reply. Any other status, a broken connection or a record over 16 MiB is a failure that leaves the estimate and the wait alone. Redirects aren't followed, and Retry-After isn't read.
