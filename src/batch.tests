@@ -9,23 +9,43 @@ with fake_net
 const timing = Timing { initial: 300ms, floor: 200ms, ceiling: 5s }
 const policy = Policy { timing, cache_size: 8, attempts: 4 }
 const first_port = 8000
+const defaults = Policy { timing: Timing { ..timing, ceiling: 10s }, cache_size: 16, attempts: 4 }
 
-fn sites() -> [web.Site; 3] {
-  [web.site("http://mirror:8000"), web.site("http://mirror:8001"), web.site("http://mirror:8002")]
+// A URL's port can't be computed.
+fn site_of(server: Int) -> web.Site {
+  urls: List<Url> = [
+    "http://mirror:8000", "http://mirror:8001", "http://mirror:8002", "http://mirror:8003",
+    "http://mirror:8004", "http://mirror:8005", "http://mirror:8006", "http://mirror:8007",
+    "http://mirror:8008", "http://mirror:8009", "http://mirror:8010", "http://mirror:8011",
+    "http://mirror:8012", "http://mirror:8013", "http://mirror:8014", "http://mirror:8015",
+    "http://mirror:8016",
+  ]
+  web.site(urls[server]) catch e { panic("a mirror has a bad URL: {e}") }
 }
 
 type Milliseconds = Int where 0 <= it <= 6000
 
 // What a server does with one request.
-type Reaction = reply(Milliseconds) | not_found | unavailable | hang_up | ignore
+type Reaction = reply(Milliseconds) | not_found(Milliseconds) | unavailable | hang_up | ignore
 
-// A server goes through `script`, and then starts it again. The last of its `dials` repeats.
-data Fake { script: List<Reaction>, rate: Rate = 1000, dials: List<fake_net.ConnectOutcome> = [] }
+// A server goes through `script`, and then starts it again, but `special` is what it does with
+// every request for one name. The last of its `dials` repeats.
+data Fake {
+  script: List<Reaction>,
+  special: (Text, Reaction)? = none,
+  rate: Rate = 1000,
+  dials: List<fake_net.ConnectOutcome> = [],
+}
+
+fn Fake.reaction(self, name: Str, earlier_requests: Int) -> Reaction {
+  if @special is some((special, reaction)) and special == name { return reaction }
+  @script[earlier_requests % @script.size]
+}
 
 // A request as its server saw it.
 data Arrival { server: Int, name: Text, at_ms: Int }
 
-data Run { results: Results, arrivals: List<Arrival> }
+data Run { results: Results, took: Duration, arrivals: List<Arrival> }
 
 fn url_of(server: Int) -> Text { "mirror {server}" }
 
@@ -34,7 +54,7 @@ fn record_at(server: Int, name: Str) -> Text { "{name} from {server}" }
 fn steps_for(reaction: Reaction, record: Str) -> List<Step> {
   match reaction {
     :reply(delay) => response_steps(delay, 200, record)
-    :not_found => response_steps(5, 404, "")
+    :not_found(delay) => response_steps(delay, 404, "")
     :unavailable => response_steps(5, 503, "")
     :hang_up => [Step { after_ms: 5, action: :close }]
     :ignore => []
@@ -52,7 +72,7 @@ fn run_batch(fakes: [Fake], count: Int, parallel: Parallel = 1, rules: Policy = 
 fn play(fakes: [Fake], count: Int, parallel: Parallel, rules: Policy) -> Run {
   var mirrors = List<Mirror>(), servers = List<test_peers.Server>(), arrivals = List<Arrival>()
   for server, fake in fakes {
-    mirrors.push(Mirror { url: url_of(server), site: sites()[server], rate: fake.rate })
+    mirrors.push(Mirror { url: url_of(server), site: site_of(server), rate: fake.rate })
     servers.push(test_peers.Server { port: first_port + server, dials: fake.dials })
   }
 
@@ -65,15 +85,19 @@ fn play(fakes: [Fake], count: Int, parallel: Parallel, rules: Policy) -> Run {
       request = test_peers.read_http_message(edit received) else return []
       name = (request.words().get(1) else panic("a request has a path")).trim_prefix("/")
       server = event.port - first_port
-      script = fakes[server].script
-      reaction = script[arrivals.count(earlier => earlier.server == server) % script.size]
+      reaction = fakes[server].reaction(name, arrivals.count(earlier => earlier.server == server))
       arrivals.push(Arrival { server, name, at_ms: event.at_ms })
       steps_for(reaction, record_at(server, name))
     },
-    () => run(mirrors, names, rules, parallel),
+    () => {
+      start = Clock.monotonic()
+      results = run(mirrors, names, rules, parallel)
+      (results, Clock.monotonic() - start)
+    },
   )
 
-  Run { results: played.result else panic("the batch never ended"), arrivals }
+  (results, took) = played.result else panic("the batch never ended")
+  Run { results, took, arrivals }
 }
 
 fn Run.times(self) -> List<Int> { @arrivals.map(arrival => arrival.at_ms) }
@@ -165,6 +189,51 @@ test "requests that were slow to connect don't bunch up with later ones" {
   dials: List<fake_net.ConnectOutcome> = [:delay(800), :delay(800), :delay(0)]
   run = run_batch([Fake { script: [:reply(10)], rate: 2, dials }], 4, parallel: 4)
   expect run.times() == [800, 800, 1810, 1810]
+}
+
+test "a record that's slow on a fast server is found" {
+  fake = Fake { script: [:reply(20)], special: ("n100", :reply(500)) }
+  expect run_batch([fake], 1000, parallel: 8, rules: defaults).found_all()
+}
+
+test "a slow record is found, one name at a time, within its attempts" {
+  fake = Fake { script: [:reply(20)], special: ("n5", :reply(2000)), rate: 100 }
+  run = run_batch([fake], 10, rules: defaults)
+  expect run.found_all() and run.arrivals.count(arrival => arrival.name == "n5") <= 4
+}
+
+test "a name is found when there are more slow servers than the cache holds" {
+  (count, cache_size) = each((17, 16), (2, 1))
+  fakes = List.filled(count, Fake { script: [:reply(1200)], rate: 100 })
+  run = run_batch(fakes, 1, rules: Policy { ..defaults, cache_size })
+  expect run.found_all() and run.took == 1200ms
+  expect run.route() == [0, 1] and run.results.lookups[0].server == url_of(0)
+}
+
+test "a 404 that comes after the last wait has run out is the answer" {
+  fake = Fake { script: [:not_found(1200)], rate: 100 }
+  run = run_batch([fake], 1, rules: Policy { ..defaults, attempts: 1 })
+  expect run.results.lookups[0].outcome == :answer(:no_such_record) and run.route() == [0]
+}
+
+test "a reply that takes longer than the ceiling isn't waited for" {
+  rules = Policy { ..defaults, timing: Timing { ..timing, ceiling: 1s }, attempts: 2 }
+  run = run_batch([Fake { script: [:reply(1500)], rate: 100 }], 1, rules: rules)
+  expect run.results.lookups[0].outcome == :timeout and run.took == 1900ms
+  expect run.numbers(0) == (300ms, 150ms, 1s, 2) and run.results.servers[0].requests == 2
+}
+
+test "the run doesn't wait for a silent server once another has answered" {
+  fakes = [Fake { script: [:ignore], rate: 100 }, Fake { script: [:reply(20)], rate: 100 }]
+  run = run_batch(fakes, 1, rules: Policy { ..defaults, attempts: 1 })
+  expect run.found_all() and run.results.lookups[0].server == url_of(1)
+  expect run.times() == [0, 900] and run.took == 920ms
+  expect run.numbers(0) == (300ms, 150ms, 1800ms, 1) and run.numbers(1) == (300ms, 150ms, 900ms, 0)
+}
+
+test "a name whose requests all end in errors is given up at the last error" {
+  run = run_batch([Fake { script: [:unavailable] }], 1, rules: defaults)
+  expect run.times() == [0, 900, 1800, 2700] and run.took == 2705ms
 }
 
 type SmallRate = Int where 1 <= it <= 4
