@@ -296,6 +296,44 @@ test "whatever the servers do, none is flooded and every name is accounted for" 
   expect summaries.sum(summary => summary.requests - summary.failures) == answers
 }
 
+// The time that a request takes to connect, and then to be answered.
+data InTime { connect_ms: Milliseconds, reply_ms: Milliseconds }
+  where connect_ms + reply_ms < timing.ceiling.ms()
+
+type Short = Int where 1 <= it <= 1000
+type Position = Int where 0 <= it <= 7
+
+test "a name is answered if any server answers it within the ceiling, whatever else happens" (
+  drawn: [Drawn; 3],
+  server_count: Few,
+  count: BatchSize,
+  parallel: SmallRate,
+  cache_size: Few,
+  attempts: Few,
+  floor_ms: Short,
+  initial_ms: Short,
+  server: Position,
+  name: Position,
+  in_time: InTime,
+  has_record: Bool,
+) {
+  reaction: Reaction = if has_record {
+    :reply(in_time.reply_ms)
+  } else {
+    :not_found(in_time.reply_ms)
+  }
+
+  var fakes = drawn[..server_count].map(other => other.fake())
+  edit dependable = fakes[server % server_count]
+  dependable.special = ("n{name}", reaction)
+  dependable.dials = [:delay(in_time.connect_ms)]
+
+  times = Timing { ..timing, floor: 1ms * floor_ms, initial: 1ms * initial_ms }
+  rules = Policy { timing: times, cache_size, attempts }
+  run = run_batch(fakes, max(count, name + 1), parallel, rules)
+  expect run.results.lookups[name].outcome is :answer(_)
+}
+
 test "in any order of tasks, and whatever the network loses, no server is flooded" {
   fakes = [Fake { script: [:reply(10), :ignore], rate: 2 }, Fake { script: [:reply(50)], rate: 1 }]
   run = simulate(() => play(fakes, 6, 4, Policy { ..policy, cache_size: 1 }))
