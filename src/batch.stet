@@ -18,7 +18,7 @@ pub data Lookup { name: Text, server: Text, outcome: Outcome }
 // Both lists are in the operator's order.
 pub data Results { lookups: List<Lookup>, servers: List<Summary> }
 
-shared port Schedule = Scheduler { begin, end, summaries }
+shared port Schedule = Scheduler { begin, end, release, summaries }
 
 const request_ended = tasks.Notify.new()
 
@@ -38,7 +38,8 @@ fn look_up(mirrors: [Mirror], name: Str) -> Lookup {
       :send(ticket) => {
         mirror = mirrors[ticket.server]
         outcome = registry.ask(mirror.site, name, ticket.wait)
-        Schedule.end(ticket, ending_of(outcome), Clock.monotonic())
+        place = Schedule.end(ticket, ending_of(outcome), Clock.monotonic())
+        Schedule.release(place, Clock.monotonic())
         request_ended.wake_all()
 
         lookup = Lookup { name, server: mirror.url, outcome }

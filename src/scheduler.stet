@@ -32,25 +32,32 @@ pub type Scheduler {
 // How often a query has gone to one server, and when the latest of those waits runs out.
 data Sends { count: Int, deadline: MonotonicTime }
 
-// The lookup of one name. It has at most one request in flight.
+// The lookup of one name. It has at most one ticket at a time.
 pub type Query { sends: Map<Int, Sends> }
 
 pub fn Query.new() -> Query { Query { sends: Map() } }
 
 pub fn Query.times_sent_to(self, server: Int) -> Int { @sends.get(server)?.count else 0 }
 
-// Permission to send one request, which goes back to `Scheduler.end` when the request has ended.
+// Permission to send one request, which goes back to `Scheduler.end` when its wait ends. That can
+// only happen once, so a reply that comes later can't change an estimate.
 pub unique type Ticket {
   pub readonly server: Int,
   pub readonly wait: Duration,
   pub readonly is_resend: Bool,
+  pub readonly is_last: Bool,  // the query has no more attempts at this server
   begun_at: MonotonicTime,
 }
 
-// After `hold`, ask again when that time has passed or any request has ended.
+// A request's place in its server's limit, which goes back to `Scheduler.release` once the request
+// can no longer leave.
+pub unique type Place { pub readonly server: Int }
+
+// After `hold`, ask again when that time has passed or any place has been released.
 pub type Turn = send(Ticket) | hold(Duration) | give_up
 
-pub type Ending = reply | timeout | error
+// How a wait ended. A request is `withdrawn` if an earlier one for its query is answered first.
+pub type Ending = reply | timeout | error | withdrawn
 
 pub data Summary { estimate: Estimate, is_cached: Bool, requests: Int, failures: Int }
 
@@ -96,6 +103,10 @@ pub fn Scheduler.begin(edit self, edit query: Query, now: MonotonicTime) -> Turn
     }
   }
 
+  claim if result is :send(ticket) {
+    ticket.is_last == (query.times_sent_to(ticket.server) == @attempts)
+  }
+
   // The request takes one more place, and that's within its server's limit.
   claim if result is :send(ticket) {
     0 <= ticket.server < @servers.size
@@ -112,14 +123,15 @@ pub fn Scheduler.begin(edit self, edit query: Query, now: MonotonicTime) -> Turn
   server = chosen.server
   wait = @cache.estimate(server).wait
   is_resend = not query.sends.is_empty()
+  is_last = chosen.times_asked + 1 == @attempts
   query.sends[server] = Sends { count: chosen.times_asked + 1, deadline: now + wait }
   @cache.mark_used(server)
   @servers[server].pace.begin(now)
   @servers[server].requests += 1
-  :send(Ticket { server, wait, is_resend, begun_at: now })
+  :send(Ticket { server, wait, is_resend, is_last, begun_at: now })
 }
 
-pub fn Scheduler.end(edit self, take ticket: Ticket, ending: Ending, now: MonotonicTime) {
+pub fn Scheduler.end(edit self, take ticket: Ticket, ending: Ending, now: MonotonicTime) -> Place {
   spec used = (old ticket).server
   spec before = (old @cache).estimate(used)
   claim @cache.timing == old @cache.timing and @cache.capacity == old @cache.capacity
@@ -144,20 +156,33 @@ pub fn Scheduler.end(edit self, take ticket: Ticket, ending: Ending, now: Monoto
   }
 
   // However it ended, the request goes on holding its place.
-  claim @pace(used).has_ended_one((old self).pace(used), now)
+  claim result.server == used and identical(@pace(used), (old self).pace(used))
 
   event: Event = match ending {
     :reply => :reply(now - ticket.begun_at, ticket.is_resend)
     :timeout => :timeout
     :error => :error
+    :withdrawn => {
+      @cache.mark_used(ticket.server)
+      return Place { server: ticket.server }
+    }
   }
 
   @cache.record(ticket.server, event)
 
   edit server = @servers[ticket.server]
-  server.pace.end(now)
   server.last_ended = now
   if ending is not :reply { server.failures += 1 }
+  Place { server: ticket.server }
+}
+
+// The place is free for another request a second from now.
+pub fn Scheduler.release(edit self, take place: Place, now: MonotonicTime) {
+  spec used = (old place).server
+  claim identical(@cache, old @cache) and @keeps_other_servers(old self, used)
+  claim @pace(used).has_ended_one((old self).pace(used), now)
+
+  @servers[place.server].pace.end(now)
 }
 
 pub fn Scheduler.summaries(self) -> List<Summary> {

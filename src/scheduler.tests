@@ -13,12 +13,17 @@ fn Bench.begin(edit self, edit query: Query) -> Ticket {
   ticket
 }
 
+fn Bench.end(edit self, take ticket: Ticket, ending: Ending) {
+  place = @scheduler.end(ticket, ending, @now)
+  @scheduler.release(place, @now)
+}
+
 // Sends the query, ends the request after `delay`, and returns the server that it went to.
 fn Bench.send(edit self, edit query: Query, ending: Ending, delay: Duration) -> Int {
   ticket = @begin(edit query)
   server = ticket.server
   @now += delay
-  @scheduler.end(ticket, ending, @now)
+  @end(ticket, ending)
   server
 }
 
@@ -54,6 +59,25 @@ test "a query is given up once every server has had its attempts" {
   expect bench.scheduler.begin(edit query, bench.now) is :give_up
 }
 
+test "a withdrawn request is neither a failure nor a reply" {
+  var bench = Bench.new([100]), query = Query.new()
+  _ = bench.send(edit query, :timeout, 900ms)
+  before = bench.scheduler.cache.estimate(0)
+  _ = bench.send(edit query, :withdrawn, 10ms)
+  expect bench.scheduler.summaries()
+    == [Summary { estimate: before, is_cached: true, requests: 2, failures: 1 }]
+}
+
+test "a request that has timed out holds its place until a second after it's released" {
+  var bench = Bench.new([1]), query = Query.new()
+  ticket = bench.begin(edit query)
+  place = bench.scheduler.end(ticket, :timeout, bench.now)
+  bench.now += 1h
+  expect bench.hold(edit query) == forever
+  bench.scheduler.release(place, bench.now)
+  expect bench.hold(edit query) == 1s
+}
+
 test "after an error, the same server isn't asked until the wait has run out" {
   var bench = Bench.new([100]), query = Query.new()
   _ = bench.send(edit query, :error, 100ms)
@@ -76,7 +100,7 @@ test "a fast server that failed is rested, and then gets one request at a time u
   expect ticket.server == 0 and ticket.wait == 400ms
   expect bench.send_new(:reply, 10ms) == 1
 
-  bench.scheduler.end(ticket, :reply, bench.now)
+  bench.end(ticket, :reply)
   expect bench.send_new(:reply, 10ms) == 0
 }
 
