@@ -3,7 +3,7 @@
 import tasks
 import web
 import ./pace { Rate }
-import ./registry { Outcome }
+import ./registry { Gate, Outcome }
 import ./scheduler { Ending, Policy, Query, Scheduler, Summary }
 
 pub data Mirror { url: Text, site: web.Site, rate: Rate }
@@ -19,6 +19,12 @@ pub data Lookup { name: Text, server: Text, outcome: Outcome }
 pub data Results { lookups: List<Lookup>, servers: List<Summary> }
 
 shared port Schedule = Scheduler { begin, end, release, summaries }
+
+type OpenGate {}
+
+OpenGate is Gate {
+  fn pass(self) -> Bool { true }
+}
 
 const request_ended = tasks.Notify.new()
 
@@ -37,7 +43,7 @@ fn look_up(mirrors: [Mirror], name: Str) -> Lookup {
     match Schedule.begin(edit query, Clock.monotonic()) {
       :send(ticket) => {
         mirror = mirrors[ticket.server]
-        outcome = registry.ask(mirror.site, name, ticket.wait)
+        outcome = with Gate = OpenGate {} { registry.ask(mirror.site, name, ticket.wait) }
         place = Schedule.end(ticket, ending_of(outcome), Clock.monotonic())
         Schedule.release(place, Clock.monotonic())
         request_ended.wake_all()

@@ -2,7 +2,17 @@ import fake_net
 import sim
 import test_peers { Step, response_steps, send, with_peers }
 
-with fake_net
+// `asked_at` has the time of each call.
+shared type FakeGate { is_open: Bool = true, asked_at: List<MonotonicTime> = [] }
+
+FakeGate is Gate {
+  fn pass(edit self) -> Bool {
+    @asked_at.push(Clock.monotonic())
+    @is_open
+  }
+}
+
+with fake_net, Gate = FakeGate {}
 
 data Exchange { outcome: Outcome, took: Duration, request_lines: List<Text> }
 
@@ -73,6 +83,18 @@ test "a broken reply is an error, and the request isn't sent again" {
   ] {
     expect result.outcome is :error(_) and result.request_lines.size == 1
   }
+}
+
+test "the gate is asked once the request has connected" {
+  start = Clock.monotonic()
+  expect exchange(response_steps(30, 200, "v=1"), dials: [:delay(200)]).outcome is :answer(_)
+  expect Gate.asked_at == [start + 200ms]
+}
+
+test "a request doesn't leave through a closed gate" {
+  Gate.is_open = false
+  result = exchange(response_steps(30, 200, "v=1"))
+  expect result.outcome is :error(_) and result.request_lines.is_empty()
 }
 
 test "a record with no length is marked" {
