@@ -43,7 +43,17 @@ fn Fake.reaction(self, name: Str, earlier_requests: Int) -> Reaction {
 }
 
 // A request as its server saw it.
-data Arrival { server: Int, name: Text, at_ms: Int }
+data Arrival { server: Int, name: Text, at_ms: Int, reaction: Reaction }
+
+// How long its server took to answer it, if it did.
+fn Arrival.delay_ms(self) -> Int? {
+  match @reaction {
+    :reply(delay) | :not_found(delay) => delay
+    :unavailable | :hang_up | :ignore => none
+  }
+}
+
+fn Arrival.answered_at_ms(self) -> Int? { @at_ms + try @delay_ms() }
 
 data Run { results: Results, took: Duration, arrivals: List<Arrival> }
 
@@ -86,7 +96,7 @@ fn play(fakes: [Fake], count: Int, parallel: Parallel, rules: Policy) -> Run {
       name = (request.words().get(1) else panic("a request has a path")).trim_prefix("/")
       server = event.port - first_port
       reaction = fakes[server].reaction(name, arrivals.count(earlier => earlier.server == server))
-      arrivals.push(Arrival { server, name, at_ms: event.at_ms })
+      arrivals.push(Arrival { server, name, at_ms: event.at_ms, reaction })
       steps_for(reaction, record_at(server, name))
     },
     () => {
@@ -142,7 +152,7 @@ test "a reply to a resent request leaves the estimate and the doubled wait alone
 
 test "a server that's slower than its first wait is still measured" {
   run = run_batch([Fake { script: [:reply(1500)] }], 2)
-  expect run.times() == [0, 900, 2400] and run.found_all()
+  expect run.times() == [0, 900, 1500] and run.found_all()
   expect run.numbers(0) == (1500ms, 750ms, 4500ms, 1)
 }
 
@@ -236,6 +246,61 @@ test "a name whose requests all end in errors is given up at the last error" {
   expect run.times() == [0, 900, 1800, 2700] and run.took == 2705ms
 }
 
+test "a late reply gives the record, and leaves the timeout's mark on its server" {
+  (attempts, requests) = each((1, 1), (4, 2))
+  delay = each(901, 1500, 2699)
+  run = run_batch([Fake { script: [:reply(delay), :ignore] }], 1, rules: Policy {
+    ..policy,
+    attempts,
+  })
+
+  expect run.found_all() and run.took == 1ms * delay and run.results.servers[0].requests == requests
+  expect run.numbers(0) == (300ms, 150ms, 1800ms, 1)
+}
+
+test "a late reply is taken while its name is held back, or after the resends have failed" {
+  fake =
+    each(Fake { script: [:reply(1200)], rate: 1 }, Fake { script: [:reply(1200), :unavailable] })
+  run = run_batch([fake], 1, rules: Policy { ..policy, attempts: 2 })
+  expect run.found_all() and run.took == 1200ms
+}
+
+test "a request that breaks after its wait is one failure, and isn't waited for any longer" {
+  fake = Fake { script: [:hang_up], dials: [:delay(2000)] }
+  run = run_batch([fake], 1, rules: Policy { ..policy, attempts: 1 })
+  expect run.results.lookups[0].outcome == :timeout and run.took == 2005ms
+  expect run.numbers(0) == (300ms, 150ms, 1800ms, 1)
+}
+
+// The waits are 900, 1800, 3600 and 7200 ms, and the limit adds a second between them.
+test "open requests don't delay a resend, even at a limit of one" {
+  silent = run_batch([Fake { script: [:ignore], rate: 1 }], 1, rules: defaults)
+  expect silent.times() == [0, 1900, 4700, 9300] and silent.took == 9300ms + 10s
+}
+
+test "nor do requests that never connect" {
+  run = run_batch([Fake { script: [:ignore], rate: 1, dials: [:silent] }], 1, rules: defaults)
+  expect run.results.servers[0].requests == 4 and run.took == 9300ms + 10s
+}
+
+test "a last attempt that connects after its wait doesn't bunch up with later requests" {
+  fake = Fake { script: [:reply(10)], rate: 1, dials: [:delay(1800), :delay(0)] }
+  run = run_batch([fake], 2, parallel: 2, rules: Policy { ..policy, attempts: 1 })
+  expect run.found_all() and run.times() == [1800, 2810]
+}
+
+test "an earlier attempt that hasn't connected by the end of its wait never leaves" {
+  fake = Fake { script: [:reply(10)], rate: 1, dials: [:delay(1800), :delay(0)] }
+  run = run_batch([fake], 1)
+  expect run.found_all() and run.times() == [1900]
+}
+
+test "a high ceiling covers a slow connection and a slow reply" {
+  rules = Policy { ..policy, timing: Timing { ..timing, ceiling: 1m }, attempts: 1 }
+  run = run_batch([Fake { script: [:reply(6000)], dials: [:delay(9000)] }], 1, rules: rules)
+  expect run.found_all() and run.took == 15s
+}
+
 type SmallRate = Int where 1 <= it <= 4
 type Few = Int where 1 <= it <= 3
 type BatchSize = Int where 0 <= it <= 8
@@ -271,11 +336,11 @@ test "whatever the servers do, none is flooded and every name is accounted for" 
   }
 
   expect run.results.lookups.size == count
-  var answers = 0
+  var answers = 0, prompt_answers = 0
   for at, lookup in run.results.lookups {
     expect lookup.name == "n{at}"
-    asked =
-      run.arrivals.filter(arrival => arrival.name == lookup.name).map(arrival => arrival.server)
+    requests = run.arrivals.filter(arrival => arrival.name == lookup.name)
+    asked = requests.map(request => request.server)
     for server, fake in fakes {
       times_asked = asked.count(other => other == server)
       expect times_asked <= attempts
@@ -288,12 +353,31 @@ test "whatever the servers do, none is flooded and every name is accounted for" 
 
     :answer(answer) = lookup.outcome else continue
     answers += 1
-    giver = asked.last() else panic("an answer came from nowhere")
-    expect lookup.server == url_of(giver)
-    if answer is :record(body, _) { expect body == record_at(giver, lookup.name).bytes }
+    sources = requests.filter(request => {
+      lookup.server == url_of(request.server) and match answer {
+        :record(body, _) =>
+          request.reaction is :reply(_) and body == record_at(request.server, lookup.name).bytes
+        :no_such_record => request.reaction is :not_found(_)
+      }
+    })
+
+    answered_at = sources.filter_map(source => source.answered_at_ms()).min()
+      else panic("an answer came from nowhere")
+
+    // It's the first answer to have come. Time spent connecting would hide when a wait began.
+    if fakes.any(fake => not fake.dials.is_empty()) { continue }
+    in_time = requests.filter(request => request.delay_ms() is some(delay) and delay < 5000)
+    for request in in_time {
+      expect request.answered_at_ms() is some(time) and answered_at <= time
+    }
+
+    if requests.last() is some(last) and last.delay_ms() is some(delay) and delay < 200 {
+      prompt_answers += 1
+    }
   }
 
-  expect summaries.sum(summary => summary.requests - summary.failures) == answers
+  // Each request is a failure, except one whose wait was ended by its name's answer.
+  expect prompt_answers <= summaries.sum(summary => summary.requests - summary.failures) <= answers
 }
 
 // The time that a request takes to connect, and then to be answered.

@@ -53,7 +53,7 @@ pub unique type Ticket {
 // can no longer leave.
 pub unique type Place { pub readonly server: Int }
 
-// After `hold`, ask again when that time has passed or any place has been released.
+// After `hold`, ask again when that time has passed or after any `end` or `release`.
 pub type Turn = send(Ticket) | hold(Duration) | give_up
 
 // How a wait ended. A request is `withdrawn` if an earlier one for its query is answered first.

@@ -73,6 +73,10 @@ async def main():
     assert silent["wait_ms"] == min(900 * 2 ** silent["failures"], 10_000), silent
     assert working["estimate_ms"] >= 50, working
 
+    # Each reply comes after its wait has run out.
+    (slow,) = await run_batch([Mirror(100, 1.2)], 4, "--attempts", "1", "--ceiling", "1m")
+    assert slow["requests"] == 4, slow
+
     count = int(sys.argv[1]) if len(sys.argv) > 1 else 5000
     many = [Mirror(1_000_000, 0) for _ in range(50)]
     servers = await run_batch(many, count, "--parallel", "128")
