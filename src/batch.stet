@@ -10,8 +10,8 @@ import ./scheduler { Ending, Place, Policy, Query, Scheduler, Summary, Ticket }
 
 pub data Mirror { url: Text, site: web.Site, rate: Rate }
 
-// How many names are looked up at once. Each needs a socket, and a process that ran out of those
-// would blame the servers.
+// How many names are looked up at once. Each needs a socket or more, and time spent waiting for
+// one is blamed on the server.
 pub type Parallel = Int where 1 <= it <= 512
 
 // `server` is the URL of the server that answered, or else of the last one that was asked.

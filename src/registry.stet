@@ -20,8 +20,39 @@ pub port Gate {
   pass() -> Bool
 }
 
-// Sends one request, and abandons it if the whole reply hasn't come within `limit`.
+// How many requests have a socket, or are trying to get one.
+type SocketCount { count: Int = 0 }
+
+fn SocketCount.in_use(self) -> Int { @count }
+
+fn SocketCount.add(edit self) { @count += 1 }
+
+fn SocketCount.remove(edit self) {
+  @count -= 1
+  socket_freed.wake_all()
+}
+
+shared port Sockets = SocketCount { in_use, add, remove }
+
+default Sockets = SocketCount {}
+
+const socket_freed = tasks.Notify.new()
+
+// Sends one request, and abandons it if the whole reply hasn't come within `limit`. If other
+// requests have taken all of the process's sockets, it first waits for one of them to close.
 pub fn ask(site: web.Site, name: Str, limit: Duration) -> Outcome {
+  loop {
+    others_before = Sockets.in_use()
+    Sockets.add()
+    sent = send_once(site, name, limit)
+    Sockets.remove()
+    others = Sockets.in_use()
+    if sent is not :not_sent(:too_many) or others_before + others == 0 { return outcome_of(sent) }
+    if not socket_freed.wait_until(() => Sockets.in_use() < max(others, 1)) { return :timeout }
+  }
+}
+
+fn send_once(site: web.Site, name: Str, limit: Duration) -> web.SendResult {
   // Each request has a connection of its own. On a pooled one, the HTTP client may resend a GET
   // unseen by the rate limit and by Karn's rule, and only some samples would include connecting.
   request = web.Request { timeout: limit, headers: [("connection", "close")] }
@@ -32,8 +63,9 @@ pub fn ask(site: web.Site, name: Str, limit: Duration) -> Outcome {
   // Failures go in the report, and not in the log.
   with Net = GatedNet {}, Http = client.new_pool(quiet: true) {
     // The deadline holds even if the client gets stuck somewhere that its timeout doesn't cover.
-    :whole(sent) = tasks.within(limit, () => api.send(path_of(name), request)) else return :timeout
-    outcome_of(sent)
+    :whole(sent) =
+      tasks.within(limit, () => api.send(path_of(name), request)) else return :timed_out
+    sent
   }
 }
 

@@ -97,6 +97,39 @@ test "a request doesn't leave through a closed gate" {
   expect result.outcome is :error(_) and result.request_lines.is_empty()
 }
 
+test "a request that finds no socket waits for another to close, and then gets its whole limit" {
+  sim.set_max_delay(0ms)
+  fake_net.Network.set_faults(fake_net.no_faults)
+  site = web.site("http://mirror:80/records")
+  run = with_peers(
+    1m,
+    [test_peers.Server { port: 80 }],
+    [],
+    (_, received) => {
+      if test_peers.read_http_message(edit received) is none { return [] }
+      response_steps(400, 404, "")
+    },
+    () => {
+      start = Clock.monotonic()
+      outcomes = tasks.map_index(3, at => {
+        _ = tasks.sleep(1ms * at)
+        if at > 0 { Net.connect.answer_next(:too_many) }
+        ask(site, "a", 500ms)
+      })
+
+      (outcomes, Clock.monotonic() - start)
+    },
+  )
+
+  expect run.result == (List.filled(3, Outcome.answer(:no_such_record)), 1200ms)
+}
+
+test "with no other request to wait for, having no socket is an error" {
+  Net.connect.answer_next(:too_many)
+  result = exchange([])
+  expect result.outcome is :error(_) and result.took == 0s
+}
+
 test "a record with no length is marked" {
   expect exchange([send(0, "HTTP/1.0 200 OK\r\n\r\nv=1"), close]).outcome
     == :answer(:record(copy "v=1".bytes, true))

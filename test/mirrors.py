@@ -5,6 +5,7 @@ import asyncio
 import bisect
 import json
 import os
+import resource
 import sys
 import time
 
@@ -34,7 +35,7 @@ class Mirror:
         return max(bisect.bisect_left(times, start + 1) - at for at, start in enumerate(times))
 
 
-async def run_batch(mirrors, count, *options):
+async def run_batch(mirrors, count, *options, max_files=None):
     """Checks that every record is right, and returns the report's lines for the servers."""
     listeners = []
     for mirror in mirrors:
@@ -43,11 +44,16 @@ async def run_batch(mirrors, count, *options):
     with open("servers.json", "w") as file:
         json.dump([{"url": mirror.url, "max_per_second": mirror.rate} for mirror in mirrors], file)
 
+    def limit_files():
+        if max_files:
+            resource.setrlimit(resource.RLIMIT_NOFILE, (max_files, max_files))
+
     names = [f"n{at}" for at in range(count)]
     pipe = asyncio.subprocess.PIPE
     start = time.monotonic()
     tool = await asyncio.create_subprocess_exec(
-        os.environ["PROGRAM"], "servers.json", *options, stdin=pipe, stdout=pipe
+        os.environ["PROGRAM"], "servers.json", *options,
+        stdin=pipe, stdout=pipe, preexec_fn=limit_files,
     )
     output, _ = await tool.communicate("\n".join(names).encode())
     print(f"{count} names, {len(mirrors)} servers: {time.monotonic() - start:.1f} s")
@@ -76,6 +82,11 @@ async def main():
     # Each reply comes after its wait has run out.
     (slow,) = await run_batch([Mirror(100, 1.2)], 4, "--attempts", "1", "--ceiling", "1m")
     assert slow["requests"] == 4, slow
+
+    # There are enough sockets for one request for each name, but not for all that stay open.
+    crowded = [Mirror(1000, None), Mirror(1000, None), Mirror(1000, None), Mirror(1000, 0.05)]
+    options = ["--parallel", "64", "--attempts", "1", "--ceiling", "5s"]
+    await run_batch(crowded, 64, *options, max_files=100)
 
     count = int(sys.argv[1]) if len(sys.argv) > 1 else 5000
     many = [Mirror(1_000_000, 0) for _ in range(50)]
