@@ -53,6 +53,8 @@ pub fn Flights.status(self, number: Int) -> Status {
 
 // Returns whether a request that has connected may be written.
 pub fn Flights.leave(edit self, number: Int) -> Bool {
+  claim result == (old @flights)[number].is_open()
+
   edit flight = @flights[number]
   if not flight.is_open() { return false }
   flight.stage = :sent
@@ -65,7 +67,9 @@ pub fn Flights.leave(edit self, number: Int) -> Bool {
 // so it's dropped, unless it's the name's last chance at that server.
 pub fn Flights.end_wait(edit self, number: Int, take place: Place, is_last: Bool) -> Place? {
   // A request never gives up its place while it could still leave.
-  claim if result is not none { @flights[number].stage is not :connecting }
+  claim if result is not none and (old @flights)[number].stage is :connecting {
+    not @flights[number].is_open()
+  }
 
   // A server's last chance is never cut short, and nor is a request that has left.
   claim if is_last or (old @flights)[number].stage is not :connecting {
@@ -87,6 +91,13 @@ pub fn Flights.end_wait(edit self, number: Int, take place: Place, is_last: Bool
 
 // Notes that a request has closed, and returns its place if it had kept that.
 pub fn Flights.close(edit self, number: Int, take outcome: Outcome) -> Place? {
+  // An answer to an open request is kept, with its server, however late it is.
+  claim if (old @flights)[number].is_open() and (old outcome) is :answer(answer) {
+    @reply == Reply { server: (old @flights)[number].server, answer }
+  } else {
+    @reply == old @reply
+  }
+
   if @flights[number].is_open() {
     match take outcome {
       :answer(answer) => {

@@ -156,7 +156,8 @@ pub fn Scheduler.end(edit self, take ticket: Ticket, ending: Ending, now: Monoto
   }
 
   // However it ended, the request goes on holding its place.
-  claim result.server == used and identical(@pace(used), (old self).pace(used))
+  claim result.server == used
+  claim every server in 0..@servers.size { identical(@pace(server), (old self).pace(server)) }
 
   event: Event = match ending {
     :reply => :reply(now - ticket.begun_at, ticket.is_resend)
