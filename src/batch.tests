@@ -301,6 +301,13 @@ test "a high ceiling covers a slow connection and a slow reply" {
   expect run.found_all() and run.took == 15s
 }
 
+// The runtime gives up on one try at connecting after 10 s.
+test "a high ceiling covers a server that takes no connection for a while" {
+  rules = Policy { ..policy, timing: Timing { ..timing, ceiling: 1m }, attempts: 1 }
+  run = run_batch([Fake { script: [:reply(10)], dials: [:silent, :delay(5000)] }], 1, rules: rules)
+  expect run.found_all() and run.times() == [15_000]
+}
+
 type SmallRate = Int where 1 <= it <= 4
 type Few = Int where 1 <= it <= 3
 type BatchSize = Int where 0 <= it <= 8
