@@ -1,15 +1,19 @@
 # Notes
 
 ## Open questions about the spec
-None.
+- **What if a server takes no connections, and its limit is low?** A name's last attempt there keeps its place in the limit for up to the ceiling, since it might still connect and be answered. Other names that need that server wait for the place, so they can take more than one ceiling longer to be given up than their waits alone would. Rules 5 and 7 were put first.
+- **Does a name count toward `--parallel` while it only waits for a late reply?** Taken as yes. So the extra ceiling is for each name, and a batch that nobody answers takes one more for every `--parallel` names.
+- **Is a late reply a sample if its name was sent just once?** Taken as no. The request has already counted as a timeout, and the doubled wait lets a later one be measured.
+- **Has a server answered if its record is over 16 MiB?** Taken as no, so such a name is unanswered.
 
 ## Rules that must always hold
-1. A reply to a request that was sent more than once never changes a server's estimate or its variance.
+1. However late a reply comes, it changes no estimate or variance if its name was sent more than once.
 2. Every wait lies between the floor and the ceiling.
 3. Each timeout doubles that server's wait, up to the ceiling, and only a reply to a request that was sent once brings it back to the computed value.
 4. No more estimates are kept than the cache holds, and a server that was dropped starts again from the initial estimate.
 5. No server is sent more requests in any one second than its limit, even if it was dropped from the cache meanwhile.
 6. Every name is reported once, a record with the server that really gave it, and no name is given up before every server has been asked for it.
+7. A name is never unanswered if some server answers every request for it in less than the ceiling.
 
 ## Other rules
 - A record is asked for as `GET URL/NAME`, where 200 carries the record and 404 says that there's none.
@@ -17,14 +21,19 @@ None.
 - A name that has moved to another server has been sent more than once. So a server learns nothing from the retries that it answers.
 - A failure count covers the whole run, even if its server is dropped from the cache. It has no say in which server is chosen.
 - The computed wait is the estimate plus four variances, or plus half the estimate if that's more. A server's first sample replaces the initial estimate. Later ones move the estimate by an eighth of the difference, and the variance by a quarter.
-- Each request has a new connection, so a sample and a wait cover connecting, TLS and the whole body. A request that times out is closed, and its late reply is never read.
+- Each request has a new connection, so a sample and a wait cover connecting, TLS and the whole body.
+- A request whose wait runs out is a timeout and a failure, and stays open until the ceiling, counted from its beginning. A late reply gives the name its answer, and a late error only closes the request. Neither changes what's known of the server.
+- A request that's still connecting when its wait runs out is closed, unless it's the name's last attempt at that server. Connecting includes the TLS handshake, which never gets more than 25 s.
+- The first answer to come is the one that's reported, and the name's other requests are closed at once. One that was still within its wait counts as a request, but not as a failure.
+- A name that has used all of its attempts is given up as soon as none of its requests is open.
+- If open requests have taken all of the process's sockets, a new one waits for a socket. That counts as connecting, but not toward the ceiling.
 - Only a 200 or a 404 is a reply. Any other status, a broken connection or a record over 16 MiB is a failure that leaves the estimate and the wait alone. Redirects aren't followed, and Retry-After isn't read.
 - An unmeasured server gets one name first, if it's in the cache or the cache has room. Otherwise the lowest estimate wins, then the fewest requests in flight, then the first in the list. A retry prefers the servers that have had that name the fewest times.
-- After a failure, a server is passed over for four of its waits, and then gets one request at a time until it replies. It's still used for a name that has no other server left.
+- After a failure, a server is passed over for four of its waits, and then gets one request at a time until it replies within a wait. It's still used for a name that has no other server left.
 - When the best server is at its limit, the name goes to the next best that isn't failing, or else waits.
 - After an error, a name may go to another server at once, but not to the same one until that request's wait has run out.
-- A request counts against its server's limit from its beginning until a second after its end, so a slow server gets well under its limit. Each run counts for itself.
-- A server is used when a request to it begins or ends. One that's dropped with a request in flight has that request's ending applied to the initial estimate.
+- A request counts against its server's limit from its beginning until a second after its wait ends, so a slow server gets well under its limit. A last attempt that's still connecting then counts until a second after it closes. For as long as it counts, less that second, it's *in flight*. Each run counts for itself.
+- A server is used when a request to it begins, or that request's wait ends. One that's dropped with a request in flight has that request's ending applied to the initial estimate.
 - A list that has the same host, port and path twice is refused. Two host names for one machine count as two servers. URLs are printed whole, with any query.
 - Names are trimmed, blank lines are skipped, and a repeated name is looked up and reported once. A name with `.` or `..` as a whole part refuses the batch before anything is sent.
 - Records are held in memory until the end, and a run that's interrupted prints nothing.
