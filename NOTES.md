@@ -23,7 +23,7 @@
 - The computed wait is the estimate plus four variances, or plus half the estimate if that's more. A server's first sample replaces the initial estimate. Later ones move the estimate by an eighth of the difference, and the variance by a quarter.
 - Each request has a new connection, so a sample and a wait cover connecting, TLS and the whole body.
 - A request whose wait runs out is a timeout and a failure, and stays open until the ceiling, counted from its beginning. A late reply gives the name its answer, and a late error only closes the request. Neither changes what's known of the server.
-- A request that's still connecting when its wait runs out is closed, unless it's the name's last attempt at that server. Connecting includes the TLS handshake, which never gets more than 25 s.
+- A request that's still connecting when its wait runs out is closed, unless it's the name's last attempt at that server. Connecting includes writing the request, and the TLS handshake, which never gets more than 25 s.
 - The first answer to come is the one that's reported, and the name's other requests are closed at once. One that was still within its wait counts as a request, but not as a failure.
 - A name that has used all of its attempts is given up as soon as none of its requests is open.
 - If open requests have taken all of the process's sockets, a new one waits for a socket. That counts as connecting, but not toward the ceiling.

@@ -22,7 +22,16 @@ pub data Results { lookups: List<Lookup>, servers: List<Summary> }
 
 shared port Schedule = Scheduler { begin, end, release, summaries }
 
-shared port Requests = Flights { add, has_reply, take_reply, status, leave, end_wait, close }
+shared port Requests = Flights {
+  add,
+  has_reply,
+  take_reply,
+  status,
+  may_leave,
+  mark_sent,
+  end_wait,
+  close,
+}
 
 const schedule_changed = tasks.Notify.new()
 
@@ -119,5 +128,7 @@ fn release(take place: Place?) {
 type RequestGate { number: Int }
 
 RequestGate is Gate {
-  fn pass(self) -> Bool { Requests.leave(@number) }
+  fn pass(self) -> Bool { Requests.may_leave(@number) }
+
+  fn mark_sent(self) { Requests.mark_sent(@number) }
 }

@@ -431,3 +431,12 @@ test "in any order of tasks, and whatever the network loses, no server is floode
   expect run.results.lookups.map(lookup => lookup.name) == ["n0", "n1", "n2", "n3", "n4", "n5"]
   expect run.peak_rate(0) <= 2 and run.peak_rate(1) <= 1
 }
+
+test "a request whose write stalls past its wait doesn't bunch up with a later one" {
+  fakes = [Fake { script: [:reply(10), :ignore], rate: 2 }, Fake { script: [:reply(50)], rate: 1 }]
+  run = simulate(
+    replay: "slow(Net.write, 1, 1500ms), lost_request(Http.send, 1)",
+    () => play(fakes, 6, 4, Policy { ..policy, cache_size: 1 }),
+  )
+  expect run.peak_rate(0) <= 2 and run.peak_rate(1) <= 1
+}

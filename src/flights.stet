@@ -5,7 +5,8 @@ import tasks
 import ./registry { Answer, Outcome }
 import ./scheduler { Place }
 
-// A `dropped` request is no longer wanted, though its task may not have closed it yet.
+// A request is `connecting` until all of it has been written. A `dropped` one is no longer wanted,
+// though its task may not have closed it yet.
 type Stage = connecting | sent | dropped | failed(Outcome) | answered
 
 // `stop` is woken when it's dropped. It only has its `place` if it has to keep that until it
@@ -52,13 +53,16 @@ pub fn Flights.status(self, number: Int) -> Status {
 }
 
 // Returns whether a request that has connected may be written.
-pub fn Flights.leave(edit self, number: Int) -> Bool {
-  claim result == (old @flights)[number].is_open()
+pub fn Flights.may_leave(self, number: Int) -> Bool {
+  claim result == @flights[number].is_open()
 
-  edit flight = @flights[number]
-  if not flight.is_open() { return false }
-  flight.stage = :sent
-  true
+  @status(number) is :open
+}
+
+pub fn Flights.mark_sent(edit self, number: Int) {
+  claim @flights[number].is_open() == (old @flights)[number].is_open()
+
+  if @flights[number].stage is :connecting { @flights[number].stage = :sent }
 }
 
 // Returns the place of a request whose wait has ended, or none if the request has to keep it.

@@ -15,9 +15,11 @@ fn path_of(name: Str) -> Url { "/{name}" }
 // False for a name such as "..", which would ask for something other than a record.
 pub fn can_ask_for(name: Str) -> Bool { path_of(name).is_valid() }
 
-// Asked once a request has its connection, just before any of it is written.
+// `pass` is asked once a request has its connection, just before it's written. A write can stall,
+// so the request hasn't left until `mark_sent`.
 pub port Gate {
   pass() -> Bool
+  mark_sent()
 }
 
 // How many requests have a socket, or are trying to get one.
@@ -74,7 +76,14 @@ type GatedNet {}
 
 GatedNet is Net {
   fn write(self, conn: net.Conn, bytes: [u8]) -> Net.write {
-    if Gate.pass() { Net.write(conn, bytes) } else { :closed }
+    if not Gate.pass() { return :closed }
+    written = Net.write(conn, bytes)
+    match written {
+      :sent => Gate.mark_sent()
+      :closed | :timed_out | :canceled | :malformed => {}
+    }
+
+    written
   }
 
   forward listen,

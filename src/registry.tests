@@ -2,14 +2,16 @@ import fake_net
 import sim
 import test_peers { Step, response_steps, send, with_peers }
 
-// `asked_at` has the time of each call.
-shared type FakeGate { is_open: Bool = true, asked_at: List<MonotonicTime> = [] }
+// `asked_at` has the time of each call of `pass`.
+shared type FakeGate { is_open: Bool = true, asked_at: List<MonotonicTime> = [], sent: Int = 0 }
 
 FakeGate is Gate {
   fn pass(edit self) -> Bool {
     @asked_at.push(Clock.monotonic())
     @is_open
   }
+
+  fn mark_sent(edit self) { @sent += 1 }
 }
 
 with fake_net, Gate = FakeGate {}
@@ -88,13 +90,13 @@ test "a broken reply is an error, and the request isn't sent again" {
 test "the gate is asked once the request has connected" {
   start = Clock.monotonic()
   expect exchange(response_steps(30, 200, "v=1"), dials: [:delay(200)]).outcome is :answer(_)
-  expect Gate.asked_at == [start + 200ms]
+  expect Gate.asked_at == [start + 200ms] and Gate.sent == 1
 }
 
 test "a request doesn't leave through a closed gate" {
   Gate.is_open = false
   result = exchange(response_steps(30, 200, "v=1"))
-  expect result.outcome is :error(_) and result.request_lines.is_empty()
+  expect result.outcome is :error(_) and result.request_lines.is_empty() and Gate.sent == 0
 }
 
 test "a request that finds no socket waits for another to close, and then gets its whole limit" {
