@@ -78,17 +78,16 @@ spec fn Scheduler.keeps_other_servers(self, before: Scheduler, used: Int) -> Boo
 }
 
 pub fn Scheduler.begin(edit self, edit query: Query, now: MonotonicTime) -> Turn {
-  claim @cache.timing == old @cache.timing and @cache.capacity == old @cache.capacity
   claim (result is :give_up)
     == every server in 0..@servers.size { (old query).times_sent_to(server) >= @attempts }
   claim if result is not :send(_) { identical(self, old self) and identical(query, old query) }
 
-  // The request gets its server's wait, and no estimate changes except by being dropped.
+  // The request gets its server's wait, and counts as a use of that server.
   claim if result is :send(ticket) {
     @cache.timing.floor <= ticket.wait <= @cache.timing.ceiling
       and ticket.wait == (old @cache).estimate(ticket.server).wait
       and @cache.estimate(ticket.server) == (old @cache).estimate(ticket.server)
-      and @cache.keeps_or_drops_others(old @cache, ticket.server)
+      and @cache.is_after_use(old @cache, ticket.server)
   }
 
   // Every send of a query but its first is marked, whichever server it goes to.
@@ -134,8 +133,7 @@ pub fn Scheduler.begin(edit self, edit query: Query, now: MonotonicTime) -> Turn
 pub fn Scheduler.end(edit self, take ticket: Ticket, ending: Ending, now: MonotonicTime) -> Place {
   spec used = (old ticket).server
   spec before = (old @cache).estimate(used)
-  claim @cache.timing == old @cache.timing and @cache.capacity == old @cache.capacity
-  claim @cache.keeps_or_drops_others(old @cache, used)
+  claim @cache.is_after_use(old @cache, used)
   claim @keeps_other_servers(old self, used)
 
   // Karn's rule, and the doubling of the wait.
