@@ -24,6 +24,8 @@ pub type Event = reply(round_trip: Duration, was_resent: Bool) | timeout | error
 // the variance falls to almost nothing, and a reply that was a moment late would time out.
 pub fn computed_wait(smoothed: Duration, variance: Duration, timing: Timing) -> Duration {
   claim timing.floor <= result <= timing.ceiling
+  claim result
+    == max(timing.floor, min(timing.ceiling, max(smoothed + variance * 4, smoothed + smoothed / 2)))
 
   // A reply that takes as long as expected is waited for, unless the ceiling forbids it.
   claim result >= min(smoothed, timing.ceiling)
@@ -33,11 +35,26 @@ pub fn computed_wait(smoothed: Duration, variance: Duration, timing: Timing) -> 
 
 pub fn Estimate.initial(timing: Timing) -> Estimate {
   claim result.smoothed == timing.initial and not result.is_measured
+  claim result.variance == timing.initial / 2 and not result.has_just_failed
+  claim result.wait == computed_wait(result.smoothed, result.variance, timing)
   claim timing.floor <= result.wait <= timing.ceiling
 
   variance = timing.initial / 2
   wait = computed_wait(timing.initial, variance, timing)
   Estimate { smoothed: timing.initial, variance, wait, is_measured: false }
+}
+
+// True if this is `before` with one more sample. The first replaces the initial estimate. A later
+// one moves the estimate by an eighth of the difference, and the variance by a quarter.
+pub spec fn Estimate.has_learned(self, before: Estimate, sample: Duration) -> Bool {
+  distance = max(sample - before.smoothed, before.smoothed - sample)
+  @is_measured
+    and if before.is_measured {
+      @smoothed == before.smoothed + (sample - before.smoothed) / 8
+        and @variance == before.variance + (distance - before.variance) / 4
+    } else {
+      @smoothed == sample and @variance == sample / 2
+    }
 }
 
 // Returns the estimate that follows this one once a request has ended.
@@ -46,10 +63,12 @@ pub fn Estimate.after(self, event: Event, timing: Timing) -> Estimate {
   claim timing.floor <= result.wait <= timing.ceiling
 
   // Karn's rule: only a reply to a request that was sent once is a sample.
-  claim if event is :reply(_, false) {
-    result.is_measured and result.wait == computed_wait(result.smoothed, result.variance, timing)
+  claim if event is :reply(sample, false) {
+    result.has_learned(self, sample)
+      and result.wait == computed_wait(result.smoothed, result.variance, timing)
   } else {
     result.smoothed == @smoothed
+      and result.is_measured == @is_measured
       and result.variance == @variance
       and result.wait == if event is :timeout { min(@wait * 2, timing.ceiling) } else { @wait }
   }

@@ -38,6 +38,11 @@ pub spec fn Pace.places_held(self, now: MonotonicTime) -> Int {
   @in_flight + count_recent(@end_times, max(rate_limit.micros_of(now), @ended.last_seen_micros()))
 }
 
+// True if this is `before`, except that one more request is in flight.
+pub spec fn Pace.has_begun_one(self, before: Pace) -> Bool {
+  @rate == before.rate and @in_flight == before.in_flight + 1 and @end_times == before.end_times
+}
+
 // True if this is `before`, except that one request that was in flight has ended at `now`.
 pub spec fn Pace.has_ended_one(self, before: Pace, now: MonotonicTime) -> Bool {
   @rate == before.rate
@@ -65,8 +70,7 @@ pub fn Pace.time_until_release(self, now: MonotonicTime) -> Duration? {
 
 pub fn Pace.begin(edit self, now: MonotonicTime) {
   proved require @has_room(now)
-  claim @rate == old @rate and @in_flight == old @in_flight + 1
-  claim @end_times == old @end_times
+  claim @has_begun_one(old self)
   claim @places_held(now) <= @rate
 
   @in_flight += 1

@@ -28,6 +28,14 @@ pub type Scheduler {
   pub readonly servers: List<Server>,
   pub readonly attempts: Attempts,
 }
+  // The operator's settings never change.
+  claim every method {
+    @attempts == old @attempts
+      and @cache.timing == old @cache.timing
+      and @cache.capacity == old @cache.capacity
+      and @servers.size == old @servers.size
+      and every server in 0..@servers.size { @pace(server).rate == (old self).pace(server).rate }
+  }
 
 // How often a query has gone to one server, and when the latest of those waits runs out.
 data Sends { count: Int, deadline: MonotonicTime }
@@ -35,7 +43,11 @@ data Sends { count: Int, deadline: MonotonicTime }
 // The lookup of one name. It has at most one ticket at a time.
 pub type Query { sends: Map<Int, Sends> }
 
-pub fn Query.new() -> Query { Query { sends: Map() } }
+pub fn Query.new() -> Query {
+  claim result.sends.is_empty()
+
+  Query { sends: Map() }
+}
 
 pub fn Query.times_sent_to(self, server: Int) -> Int { @sends.get(server)?.count else 0 }
 
@@ -62,6 +74,14 @@ pub type Ending = reply | timeout | error | withdrawn
 pub data Summary { estimate: Estimate, is_cached: Bool, requests: Int, failures: Int }
 
 pub fn Scheduler.new(rates: [Rate], policy: Policy) -> Scheduler {
+  claim result.attempts == policy.attempts and result.servers.size == rates.size
+  claim result.cache.timing == policy.timing and result.cache.capacity == policy.cache_size
+  claim every server in 0..rates.size {
+    not result.cache.has(server)
+      and result.pace(server).rate == rates[server]
+      and result.counts(server) == (0, 0)
+  }
+
   Scheduler {
     cache: Cache.new(policy.timing, policy.cache_size),
     servers: rates.map(rate => Server { pace: Pace.new(rate) }),
@@ -70,6 +90,11 @@ pub fn Scheduler.new(rates: [Rate], policy: Policy) -> Scheduler {
 }
 
 spec fn Scheduler.pace(self, server: Int) -> Pace { @servers[server].pace }
+
+// A server's requests and failures.
+spec fn Scheduler.counts(self, server: Int) -> (Int, Int) {
+  (@servers[server].requests, @servers[server].failures)
+}
 
 spec fn Scheduler.keeps_other_servers(self, before: Scheduler, used: Int) -> Bool {
   @servers.size == before.servers.size and every other in 0..@servers.size {
@@ -106,9 +131,18 @@ pub fn Scheduler.begin(edit self, edit query: Query, now: MonotonicTime) -> Turn
     ticket.is_last == (query.times_sent_to(ticket.server) == @attempts)
   }
 
+  // The request is timed from now, and counted once.
+  claim if result is :send(ticket) {
+    (requests, failures) = (old self).counts(ticket.server)
+    ticket.begun_at == now
+      and @servers[ticket.server].requests == requests + 1
+      and @servers[ticket.server].failures == failures
+  }
+
   // The request takes one more place, and that's within its server's limit.
   claim if result is :send(ticket) {
     0 <= ticket.server < @servers.size
+      and @pace(ticket.server).has_begun_one((old self).pace(ticket.server))
       and @pace(ticket.server).places_held(now)
         == (old self).pace(ticket.server).places_held(now) + 1
       and @pace(ticket.server).places_held(now) <= (old self).pace(ticket.server).rate
@@ -136,14 +170,15 @@ pub fn Scheduler.end(edit self, take ticket: Ticket, ending: Ending, now: Monoto
   claim @cache.is_after_use(old @cache, used)
   claim @keeps_other_servers(old self, used)
 
-  // Karn's rule, and the doubling of the wait.
+  // Karn's rule, and the doubling of the wait. A sample is the time since the request began.
   claim if ending is :reply and not (old ticket).is_resend {
     after = @cache.estimate(used)
-    after.is_measured
+    after.has_learned(before, now - (old ticket).begun_at)
       and after.wait == estimate.computed_wait(after.smoothed, after.variance, @cache.timing)
   } else {
     after = @cache.estimate(used)
     after.smoothed == before.smoothed
+      and after.is_measured == before.is_measured
       and after.variance == before.variance
       and after.wait
         == if ending is :timeout {
@@ -151,6 +186,14 @@ pub fn Scheduler.end(edit self, take ticket: Ticket, ending: Ending, now: Monoto
         } else {
           before.wait
         }
+  }
+
+  // A timeout or an error is one failure, and nothing else is.
+  claim every server in 0..@servers.size {
+    (requests, failures) = (old self).counts(server)
+    has_failed = server == used and ending is :timeout | :error
+    @servers[server].requests == requests
+      and @servers[server].failures == failures + if has_failed { 1 } else { 0 }
   }
 
   // However it ended, the request goes on holding its place.
@@ -180,11 +223,19 @@ pub fn Scheduler.release(edit self, take place: Place, now: MonotonicTime) {
   spec used = (old place).server
   claim identical(@cache, old @cache) and @keeps_other_servers(old self, used)
   claim @pace(used).has_ended_one((old self).pace(used), now)
+  claim @counts(used) == (old self).counts(used)
 
   @servers[place.server].pace.end(now)
 }
 
 pub fn Scheduler.summaries(self) -> List<Summary> {
+  claim result.size == @servers.size
+  claim every server, summary in result {
+    summary.estimate == @cache.estimate(server)
+      and summary.is_cached == @cache.has(server)
+      and (summary.requests, summary.failures) == @counts(server)
+  }
+
   List.filled_by(@servers.size, server => Summary {
     estimate: @cache.estimate(server),
     is_cached: @cache.has(server),
