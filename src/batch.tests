@@ -272,6 +272,26 @@ test "a request that breaks after its wait is one failure, and isn't waited for 
   expect run.numbers(0) == (300ms, 150ms, 1800ms, 1)
 }
 
+test "a request stays open while the name's others time out, fail or are closed unsent" {
+  other = each(
+    Fake { script: [:ignore] },
+    Fake { script: [:unavailable] },
+    Fake { script: [:hang_up] },
+    Fake { script: [:ignore], dials: [:silent] },
+  )
+
+  run = run_batch([Fake { script: [:reply(4900), :ignore, :ignore, :ignore] }, other], 1)
+  expect run.found_all() and run.took == 4900ms and run.results.lookups[0].server == url_of(0)
+}
+
+test "the first answer is reported, and the request that it overtakes isn't a failure" {
+  run = run_batch([Fake { script: [:not_found(1000)] }, Fake { script: [:reply(101)] }], 1)
+  expect run.times() == [0, 900] and run.took == 1s
+  expect run.results.lookups
+    == [Lookup { name: "n0", server: url_of(0), outcome: :answer(:no_such_record) }]
+  expect run.numbers(1) == (300ms, 150ms, 900ms, 0)
+}
+
 // The waits are 900, 1800, 3600 and 7200 ms, and the limit adds a second between them.
 test "open requests don't delay a resend, even at a limit of one" {
   silent = run_batch([Fake { script: [:ignore], rate: 1 }], 1, rules: defaults)

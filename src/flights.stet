@@ -30,20 +30,69 @@ pub type Status = open | answered | overtaken | failed(Outcome)
 
 // `reply` is the first to have come.
 pub type Flights { flights: List<Flight> = [], reply: Reply? = none }
+  // Once a name has its answer, none of its requests is open.
+  claim if @reply is not none {
+    every flight in @flights { not flight.is_open() }
+  }
 
-pub fn Flights.new() -> Flights { Flights {} }
+  // The first answer is never replaced.
+  claim every method except [take_reply] {
+    if old @reply is not none { @reply == old @reply }
+  }
 
+  // Nothing but a request's closing gives an answer.
+  claim every method except [close, take_reply] { @reply == old @reply }
+
+  // A request keeps its number and its server, and one that has ended never changes again.
+  claim every method {
+    @flights.size >= old @flights.size and every number, before in old @flights {
+      @flights[number].server == before.server
+        and @flights[number].stop == before.stop
+        and (before.is_open() or @flights[number].stage == before.stage)
+    }
+  }
+
+// True if every request but `number` is exactly as it was in `before`.
+spec fn Flights.keeps_others(self, before: Flights, number: Int) -> Bool {
+  @flights.size == before.flights.size and every other in 0..@flights.size {
+    other == number or identical(@flights[other], before.flights[other])
+  }
+}
+
+pub fn Flights.new() -> Flights {
+  claim result.flights.is_empty() and result.reply is none
+
+  Flights {}
+}
+
+// A request for a name that already has its answer is dropped from the start.
 pub fn Flights.add(edit self, server: Int) -> Job {
+  claim result.number == old @flights.size and @flights.size == old @flights.size + 1
+  claim every number, before in old @flights { identical(@flights[number], before) }
+  claim result.server == server and @flights[result.number].server == server
+  claim result.stop == @flights[result.number].stop
+  claim @reply is not none or @flights[result.number].stage is :connecting
+
   stop = tasks.Notify.new()
-  @flights.push(Flight { server, stop })
+  @flights.push(Flight { server, stop, stage: if @has_reply() { :dropped } else { :connecting } })
   Job { number: @flights.size - 1, server, stop }
 }
 
 pub fn Flights.has_reply(self) -> Bool { @reply is not none }
 
-pub fn Flights.take_reply(edit self) -> Reply? { @reply.take() }
+pub fn Flights.take_reply(edit self) -> Reply? {
+  claim result == old @reply
+
+  @reply.take()
+}
 
 pub fn Flights.status(self, number: Int) -> Status {
+  // Only a request's own answer can make it a reply, and so a sample.
+  claim (result is :answered) == (@flights[number].stage is :answered)
+  claim (result is :open) == @flights[number].is_open()
+  claim (result is :overtaken) == (@flights[number].stage is :dropped and @reply is not none)
+  claim if @flights[number].stage is :failed(outcome) { result == :failed(outcome) }
+
   match @flights[number].stage {
     :connecting | :sent => :open
     :dropped => if @has_reply() { :overtaken } else { :failed(:timeout) }
@@ -54,13 +103,15 @@ pub fn Flights.status(self, number: Int) -> Status {
 
 // Returns whether a request that has connected may be written.
 pub fn Flights.may_leave(self, number: Int) -> Bool {
-  claim result == @flights[number].is_open()
+  claim result == (@flights[number].stage is :connecting | :sent)
 
   @status(number) is :open
 }
 
 pub fn Flights.mark_sent(edit self, number: Int) {
-  claim @flights[number].is_open() == (old @flights)[number].is_open()
+  claim (@flights[number].stage is :sent) == (old @flights)[number].is_open()
+  claim identical(@flights[number].place, (old @flights)[number].place)
+  claim @keeps_others(old self, number)
 
   if @flights[number].stage is :connecting { @flights[number].stage = :sent }
 }
@@ -80,6 +131,16 @@ pub fn Flights.end_wait(edit self, number: Int, take place: Place, is_last: Bool
     @flights[number].stage == (old @flights)[number].stage
   }
 
+  // The end of one request's wait does nothing to another.
+  claim @keeps_others(old self, number)
+
+  // The place is never lost. Only a last chance that's still connecting keeps it, for `close`.
+  claim if is_last and (old @flights)[number].stage is :connecting {
+    result is none and identical(@flights[number].place, some(old place))
+  } else {
+    identical(result, some(old place))
+  }
+
   edit flight = @flights[number]
   if flight.stage is :connecting {
     if is_last {
@@ -95,11 +156,30 @@ pub fn Flights.end_wait(edit self, number: Int, take place: Place, is_last: Bool
 
 // Notes that a request has closed, and returns its place if it had kept that.
 pub fn Flights.close(edit self, number: Int, take outcome: Outcome) -> Place? {
-  // An answer to an open request is kept, with its server, however late it is.
+  // An answer to an open request is kept, with its server, however late it is. A failure, or an
+  // answer to a request that was dropped, does nothing to the name's other requests.
   claim if (old @flights)[number].is_open() and (old outcome) is :answer(answer) {
     @reply == Reply { server: (old @flights)[number].server, answer }
+      and @flights[number].stage is :answered
   } else {
-    @reply == old @reply
+    @reply == old @reply and @keeps_others(old self, number)
+  }
+
+  claim if (old @flights)[number].is_open() and (old outcome) is not :answer(_) {
+    @flights[number].stage == :failed(old outcome)
+  }
+
+  // An answer drops the other open requests, so they count as overtaken and not as failures.
+  claim every other, before in old @flights {
+    if other != number and before.is_open() and @reply is not none {
+      @flights[other].stage is :dropped
+    }
+  }
+
+  // It gives up its own place, once, and no other request's.
+  claim identical(result, (old @flights)[number].place) and @flights[number].place is none
+  claim every other, before in old @flights {
+    other == number or identical(@flights[other].place, before.place)
   }
 
   if @flights[number].is_open() {
