@@ -40,9 +40,36 @@ default Sockets = SocketCount {}
 
 const socket_freed = tasks.Notify.new()
 
+spec fn is_answer(sent: web.SendResult) -> Bool {
+  sent is :response(response) and response.status is 200 | 404
+}
+
+// True if `outcome` is the answer that's in this response.
+spec fn reports(outcome: Outcome, sent: web.SendResult) -> Bool {
+  sent is :response(response) and match outcome {
+    :answer(:record(body, _)) => response.status == 200 and body == response.body
+    :answer(:no_such_record) => response.status == 404
+    :timeout | :error(_) => false
+  }
+}
+
 // Sends one request, and abandons it if the whole reply hasn't come within `limit`. If other
 // requests have taken all of the process's sockets, it first waits for one of them to close.
 pub fn ask(site: web.Site, name: Str, limit: Duration) -> Outcome {
+  // It's tried again only if it found no socket, so it leaves at most once.
+  claim before send_once(to, asked, given) {
+    identical(to, site)
+      and asked == name
+      and given == limit
+      and every send_once(_, _, _) returned earlier { earlier is :not_sent(:too_many) }
+  }
+
+  // An answer is never lost or made up.
+  claim every send_once(_, _, _) returned sent { not is_answer(sent) or reports(result, sent) }
+  claim if result is :answer(_) {
+    any send_once(_, _, _) returned sent { is_answer(sent) and reports(result, sent) }
+  }
+
   loop {
     others_before = Sockets.in_use()
     Sockets.add()
@@ -55,20 +82,29 @@ pub fn ask(site: web.Site, name: Str, limit: Duration) -> Outcome {
 }
 
 fn send_once(site: web.Site, name: Str, limit: Duration) -> web.SendResult {
+  // The gate only sees `Net.write`, so the HTTP client mustn't write in any other way.
+  claim never uses Net.write except [Net.write]
+
+  // Failures go in the report, and not in the log.
+  with Net = GatedNet {}, Http = client.new_pool(quiet: true) {
+    // The deadline holds even if the client gets stuck somewhere that its timeout doesn't cover.
+    :whole(sent) = tasks.within(limit, () => get(site, name, limit)) else return :timed_out
+    sent
+  }
+}
+
+fn get(site: web.Site, name: Str, limit: Duration) -> web.SendResult {
+  // A retry or a redirect would be a request that the rate limit hadn't counted.
+  claim Http.send.calls.size <= 1
+  claim before web.Client.send(_, _, call) { call.max_redirects == 0 and call.timeout == limit }
+
   // Each request has a connection of its own. On a pooled one, the HTTP client may resend a GET
   // unseen by the rate limit and by Karn's rule, and only some samples would include connecting.
   request = web.Request { timeout: limit, headers: [("connection", "close")] }
 
   // Without `connect_timeout`, a TLS handshake would get 10 s however long the limit is.
   api = web.Client { site, network: web.Network { connect_timeout: limit } }
-
-  // Failures go in the report, and not in the log.
-  with Net = GatedNet {}, Http = client.new_pool(quiet: true) {
-    // The deadline holds even if the client gets stuck somewhere that its timeout doesn't cover.
-    :whole(sent) =
-      tasks.within(limit, () => api.send(path_of(name), request)) else return :timed_out
-    sent
-  }
+  api.send(path_of(name), request)
 }
 
 // The HTTP client doesn't say when it has connected, so this watches for its writes.
@@ -76,6 +112,11 @@ type GatedNet {}
 
 GatedNet is Net {
   fn write(self, conn: net.Conn, bytes: [u8]) -> Net.write {
+    // Nothing is written without leave, and a request has left just when its write has finished.
+    claim before Net.write(_, _) { last Gate.pass returned true }
+    claim before Gate.mark_sent() { Net.write returned :sent }
+    claim if result is :sent { Gate.mark_sent called }
+
     if not Gate.pass() { return :closed }
     written = Net.write(conn, bytes)
     match written {
