@@ -3,7 +3,7 @@
 import queue
 import tasks
 import web
-import ./flights { Flights, Job }
+import ./flights { Flights, Job, Status }
 import ./pace { Rate }
 import ./registry { Gate, Outcome }
 import ./scheduler { Ending, Place, Policy, Query, Scheduler, Summary, Ticket }
@@ -38,6 +38,11 @@ const schedule_changed = tasks.Notify.new()
 pub fn run(mirrors: [Mirror], names: [Text], policy: Policy, parallel: Parallel) -> Results {
   require not mirrors.is_empty()
 
+  // There's no way around the claims of `send` and `ask`.
+  claim never uses Requests.add except [send]
+  claim never uses Schedule.end except [send]
+  claim never uses registry.ask except [ask]
+
   ceiling = policy.timing.ceiling
   with Schedule = Scheduler.new(mirrors.map(mirror => mirror.rate), policy) {
     lookups = tasks.map(names, max_tasks: parallel, name => look_up(mirrors, name, ceiling))
@@ -54,32 +59,62 @@ fn look_up(mirrors: [Mirror], name: Str, ceiling: Duration) -> Lookup {
       max_tasks: tasks.unlimited,
       start => send_in_turn(start, closed),
       job => {
-        ask(mirrors[job.server].site, name, job, ceiling)
+        ask(mirrors, name, job, ceiling)
         closed.wake_all()
       },
     ) catch _ {
       panic("a request's task was stopped")
     }
 
-    (server, outcome) = match Requests.take_reply() {
-      some(reply) => (reply.server, Outcome.answer(take reply.answer))
-      none => last_failure else panic("every server is asked before a query is given up")
-    }
-
-    Lookup { name, server: mirrors[server].url, outcome }
+    conclude(mirrors, name, last_failure)
   }
+}
+
+fn conclude(mirrors: [Mirror], name: Str, take last_failure: (Int, Outcome)?) -> Lookup {
+  claim result.name == name
+
+  // A name that has an answer is reported with it, and with the server that gave it.
+  claim Requests.take_reply.calls.size == 1
+  claim every Requests.take_reply() returned first {
+    first is not some(reply)
+      or (result.server == mirrors[reply.server].url and result.outcome == :answer(reply.answer))
+  }
+
+  (server, outcome) = match Requests.take_reply() {
+    some(reply) => (reply.server, Outcome.answer(take reply.answer))
+    none => last_failure else panic("every server is asked before a query is given up")
+  }
+
+  Lookup { name, server: mirrors[server].url, outcome }
 }
 
 // Starts a name's requests when the scheduler says, until one is answered or none is left to send.
 // Returns the last server whose wait ended without an answer, and why.
 fn send_in_turn(start: fn(take Job) -> Bool, closed: tasks.Notify) -> (Int, Outcome)? {
+  // It stops only once the name has an answer, or the scheduler has given it up.
+  claim Requests.has_reply returned true
+    or any Schedule.begin(_, _) returned turn { turn is :give_up }
+
+  // The scheduler sees all of the name's sends as one query, with one ticket at a time. So a ticket
+  // that isn't marked as a resend has ended before the name is sent again.
+  claim Query.new.calls.size == 1
+  claim before Schedule.begin(_, _) {
+    after Schedule.begin(_, _) returned :send(_) { Schedule.end called }
+  }
+
+  // The scheduler is told the time afresh at each turn. The requests' own tasks read the clock too.
+  claim before Schedule.begin(_, now) {
+    last Clock.monotonic returned time
+      and time == now
+      and after Schedule.begin(_, _) returned _ { Clock.monotonic called }
+  } except [start]
+
   var query = Query.new(), last_failure: (Int, Outcome)? = none
   while not Requests.has_reply() {
     match Schedule.begin(edit query, Clock.monotonic()) {
       :send(ticket) => {
-        job = Requests.add(ticket.server)
-        if not start(job) { panic("nothing cancels a batch") }
-        if wait_for(job, ticket, closed) is some(failure) { last_failure = (job.server, failure) }
+        server = ticket.server
+        if send(ticket, start, closed) is some(failure) { last_failure = (server, failure) }
       }
       :hold(delay) => _ = tasks.cancel_on_wake(closed, () => schedule_changed.wait(delay))
       :give_up => break
@@ -89,11 +124,38 @@ fn send_in_turn(start: fn(take Job) -> Bool, closed: tasks.Notify) -> (Int, Outc
   last_failure
 }
 
-// Waits for a request for as long as its ticket says, and tells the scheduler how that ended.
+// True if this is how a wait ended, for a request that then stood so.
+spec fn is_ending_of(ending: Ending, status: Status) -> Bool {
+  match ending {
+    :reply => status is :answered
+    :withdrawn => status is :overtaken
+    :timeout => status is :open | :failed(:timeout)
+    :error => status is :failed(outcome) and outcome is not :timeout
+  }
+}
+
+// Starts a request, waits for as long as its ticket says, and tells the scheduler how that ended.
 // Returns the failure, if it was one.
-fn wait_for(job: Job, take ticket: Ticket, closed: tasks.Notify) -> Outcome? {
-  _ = closed.wait_until(ticket.wait, () => Requests.status(job.number) is not :open)
-  (ending, failure): (Ending, Outcome?) = match Requests.status(job.number) {
+fn send(take ticket: Ticket, start: fn(take Job) -> Bool, closed: tasks.Notify) -> Outcome? {
+  // A ticket is good for one request, to its own server and with its own wait.
+  claim Requests.add.calls.size == 1 and Schedule.end.calls.size == 1
+  claim before Requests.add(server) { server == (old ticket).server }
+  claim before wait_for(job, wait, _) { Requests.add returned job and wait == (old ticket).wait }
+
+  // The scheduler is told how that wait ended, and a time that was read once it had.
+  claim before Schedule.end(_, ending, now) {
+    (last wait_for returned status and is_ending_of(ending, status))
+      and after wait_for(_, _, _) returned _ { Clock.monotonic returned now }
+  } except [start]
+
+  // A last chance is treated as one.
+  claim before Requests.end_wait(number, _, is_last) {
+    last Requests.add returned job and number == job.number and is_last == (old ticket).is_last
+  }
+
+  job = Requests.add(ticket.server)
+  if not start(job) { panic("nothing cancels a batch") }
+  (ending, failure): (Ending, Outcome?) = match wait_for(job, ticket.wait, closed) {
     :answered => (:reply, none)
     :overtaken => (:withdrawn, none)
     :open | :failed(:timeout) => (:timeout, :timeout)
@@ -107,11 +169,37 @@ fn wait_for(job: Job, take ticket: Ticket, closed: tasks.Notify) -> Outcome? {
   failure
 }
 
-fn ask(site: web.Site, name: Str, job: Job, ceiling: Duration) {
+fn wait_for(job: Job, wait: Duration, closed: tasks.Notify) -> Status {
+  claim last Requests.status(number) returned status and number == job.number and status == result
+
+  _ = closed.wait_until(wait, () => Requests.status(job.number) is not :open)
+  Requests.status(job.number)
+}
+
+fn ask(mirrors: [Mirror], name: Str, job: Job, ceiling: Duration) {
+  // The name is asked for at most once, at the job's server, which has until the ceiling to answer.
+  claim registry.ask.calls.size <= 1
+  claim before registry.ask(site, asked, limit) {
+    identical(site, mirrors[job.server].site) and asked == name and limit == ceiling
+  }
+
+  // An open request is always asked, and it's closed with just what came of that.
+  claim registry.ask called
+    or any Requests.status(number) returned status { number == job.number and status is not :open }
+  claim Requests.close.calls.size == 1
+  claim before Requests.close(number, outcome) {
+    number == job.number
+      and (registry.ask called or outcome is :timeout)
+      and every registry.ask(_, _, _) returned got { got == outcome }
+  }
+
+  // This outlasts the wait, so it tells the scheduler nothing of a reply.
+  claim never uses Schedule except [Schedule.release]
+
   // It may have been dropped before this task began, and then `stop` has already been woken.
   outcome: Outcome = if Requests.status(job.number) is :open {
     with Gate = RequestGate { number: job.number } {
-      tasks.cancel_on_wake(job.stop, () => registry.ask(site, name, ceiling))
+      tasks.cancel_on_wake(job.stop, () => registry.ask(mirrors[job.server].site, name, ceiling))
     }
   } else {
     :timeout
@@ -121,6 +209,9 @@ fn ask(site: web.Site, name: Str, job: Job, ceiling: Duration) {
 }
 
 fn release(take place: Place?) {
+  claim Schedule.release.calls.size == if (old place) is none { 0 } else { 1 }
+  claim before Schedule.release(_, now) { Clock.monotonic returned now }
+
   Schedule.release(take place else return, Clock.monotonic())
   schedule_changed.wake_all()
 }
