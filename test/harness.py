@@ -1,0 +1,67 @@
+# What the scripts share: a mirror on a real socket, and a run of the built tool.
+import asyncio
+import bisect
+import json
+import os
+import resource
+import time
+
+
+class Mirror:
+    """Replies after `delay` seconds, or never if that's None."""
+
+    scheme = "http"
+
+    def __init__(self, rate, delay):
+        self.rate, self.delay, self.arrivals = rate, delay, []
+
+    async def serve(self, reader, writer):
+        try:
+            name = (await reader.readuntil(b"\r\n\r\n")).split()[1][1:]
+            self.arrivals.append(time.monotonic())
+            if self.delay is None:
+                await reader.read()
+            else:
+                await asyncio.sleep(self.delay)
+                body = name + b" at " + self.url.encode()
+                writer.write(b"HTTP/1.1 200 OK\r\nContent-Length: %d\r\n\r\n%s" % (len(body), body))
+        except (asyncio.IncompleteReadError, ConnectionError):
+            pass  # The tool stopped waiting.
+        writer.close()
+
+    def peak_rate(self):
+        times = self.arrivals
+        return max(bisect.bisect_left(times, start + 1) - at for at, start in enumerate(times))
+
+
+async def run_batch(mirrors, count, *options, max_files=None):
+    """Checks that every record is right, and returns the report's lines for the servers."""
+    listeners = []
+    for mirror in mirrors:
+        listeners.append(await asyncio.start_server(mirror.serve, "127.0.0.1", 0, backlog=1024))
+        mirror.url = f"{mirror.scheme}://127.0.0.1:{listeners[-1].sockets[0].getsockname()[1]}"
+    with open("servers.json", "w") as file:
+        json.dump([{"url": mirror.url, "max_per_second": mirror.rate} for mirror in mirrors], file)
+
+    def limit_files():
+        if max_files:
+            resource.setrlimit(resource.RLIMIT_NOFILE, (max_files, max_files))
+
+    names = [f"n{at}" for at in range(count)]
+    pipe = asyncio.subprocess.PIPE
+    start = time.monotonic()
+    tool = await asyncio.create_subprocess_exec(
+        os.environ["PROGRAM"], "servers.json", *options,
+        stdin=pipe, stdout=pipe, preexec_fn=limit_files,
+    )
+    output, _ = await tool.communicate("\n".join(names).encode())
+    print(f"{count} names, {len(mirrors)} servers: {time.monotonic() - start:.1f} s")
+    for listener in listeners:
+        listener.close()
+
+    assert tool.returncode == 0, output[-2000:]
+    lines = [json.loads(line) for line in output.splitlines()]
+    assert len(lines) == count + len(mirrors)
+    for name, line in zip(names, lines):
+        assert line["name"] == name and line["record"] == f"{name} at {line['server']}", line
+    return lines[count:]
