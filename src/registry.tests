@@ -99,10 +99,11 @@ test "a request doesn't leave through a closed gate" {
   expect result.outcome is :error(_) and result.request_lines.is_empty() and Gate.sent == 0
 }
 
-test "a request that finds no socket waits for another to close, and then gets its whole limit" {
+// Makes three requests, a millisecond apart, to a server that takes 400 ms. Each calls `prepare`
+// first, with its number. Returns how long it took for all of them to be answered.
+fn time_three(site: web.Site, prepare: concurrent fn(Int)) -> Duration {
   sim.set_max_delay(0ms)
   fake_net.Network.set_faults(fake_net.no_faults)
-  site = web.site("http://mirror:80/records")
   run = with_peers(
     1m,
     [test_peers.Server { port: 80 }],
@@ -115,7 +116,7 @@ test "a request that finds no socket waits for another to close, and then gets i
       start = Clock.monotonic()
       outcomes = tasks.map_index(3, at => {
         _ = tasks.sleep(1ms * at)
-        if at > 0 { Net.connect.answer_next(:too_many) }
+        prepare(at)
         ask(site, "a", 500ms)
       })
 
@@ -123,7 +124,28 @@ test "a request that finds no socket waits for another to close, and then gets i
     },
   )
 
-  expect run.result == (List.filled(3, Outcome.answer(:no_such_record)), 1200ms)
+  (outcomes, took) = run.result else panic("the requests never ended")
+  expect outcomes == List.filled(3, Outcome.answer(:no_such_record))
+  took
+}
+
+test "a request that finds no socket waits for another to close, and then gets its whole limit" {
+  site = web.site("http://mirror:80/records")
+  expect time_three(site, at => if at > 0 { Net.connect.answer_next(:too_many) }) == 1200ms
+}
+
+test "with an https server, requests leave file descriptors for TLS" {
+  (max_files, took) = each((1024, 402ms), (36, 800ms), (34, 1200ms), (10, 1200ms))
+  Process.resource_limit.answer_next(:ok(max_files, max_files))
+  site = web.site("https://mirror:80/records")
+  leave_files_for_tls([web.site("http://other"), site])
+  expect time_three(site, _ => {}) == took
+}
+
+test "with none, the limit on open files isn't looked at" {
+  site = web.site("http://mirror:80/records")
+  leave_files_for_tls([site])
+  expect Process.resource_limit never called and time_three(site, _ => {}) == 402ms
 }
 
 test "with no other request to wait for, having no socket is an error" {

@@ -61,6 +61,14 @@ async def main():
     (summary,) = await run_batch([slow], 1, "--floor", "2s", "--attempts", "2")
     assert len(slow.arrivals) == 1 and summary["estimate_ms"] == 300, summary
 
+    # The requests could take every file descriptor, and TLS needs some to load its roots.
+    options = ["--parallel", "64", "--attempts", "1", "--ceiling", "5s"]
+    await run_batch([SecureMirror(1000, 0.05)], 64, *options, max_files=50)
+
+    # Here they run out later, when the roots are loaded again.
+    crowded = [SecureMirror(1000, None), SecureMirror(1000, None), SecureMirror(1000, 0.05)]
+    await run_batch(crowded, 64, *options, max_files=100)
+
 
 if not shutil.which("openssl") or sys.version_info < (3, 11):
     with open(os.environ["SKIP_FILE"], "w") as file:
