@@ -407,6 +407,107 @@ test "whatever the servers do, none is flooded and every name is accounted for" 
   expect prompt_answers <= summaries.sum(summary => summary.requests - summary.failures) <= answers
 }
 
+// What NOTES.md says is known of a server, in microseconds, for the settings in `timing`.
+data Known {
+  server: Int,
+  estimate: Int = 300_000,
+  variance: Int = 150_000,
+  wait: Int = 900_000,
+  is_measured: Bool = false,
+}
+
+fn Known.learn(edit self, sample: Int) {
+  if @is_measured {
+    @variance += ((sample - @estimate).abs() - @variance) / 4
+    @estimate += (sample - @estimate) / 8
+  } else {
+    @estimate = sample
+    @variance = sample / 2
+  }
+
+  @is_measured = true
+  @wait = (@estimate + max(4 * @variance, @estimate / 2)).clamp(200_000, 5_000_000)
+}
+
+// `cache` is in order of use, and `failed` has the server of each failure.
+data Model { cache: List<Known> = [], failed: List<Int> = [] }
+
+// Works out the report from what the servers saw of a batch that went one name at a time. Returns
+// none if that depends on the order of two things that came in the same millisecond.
+fn replay(arrivals: [Arrival], cache_size: Int) -> Model? {
+  var model = Model {}, last_end = 0, resend_times = Set<Int>(), late_answers = Set<Int>()
+  for at, request in arrivals {
+    expect request.at_ms >= last_end
+    var known = Known { server: request.server }
+    if model.cache.find_where(kept => kept.server == request.server) is some(found) {
+      known = model.cache.remove(found)
+    } else if model.cache.size == cache_size {
+      _ = model.cache.remove(0)
+    }
+
+    earlier = arrivals[..at].filter(other => other.name == request.name)
+    own_end = if request.reaction is :unavailable | :hang_up { 5 } else { request.delay_ms() }
+    deadline = request.at_ms + known.wait.ceil_div(1000)
+    var ends: List<(Int, Ending)> = [(deadline, :timeout)]
+    if own_end is some(delay) {
+      ends.push((request.at_ms + delay, if request.delay_ms() is none { :error } else { :reply }))
+    }
+
+    for other in earlier {
+      if other.delay_ms() == 5000 { return none }
+      if other.delay_ms() is some(delay) and delay < 5000 {
+        ends.push((other.at_ms + delay, :withdrawn))
+      }
+    }
+
+    (end, ending) = ends.min_by(each => each.0) else panic("a wait always ends")
+    if ends.any(other => other.0 == end and other.1 != ending) { return none }
+    if ending is :reply and earlier.is_empty() { known.learn((end - request.at_ms) * 1000) }
+    if ending is :timeout { known.wait = min(known.wait * 2, 5_000_000) }
+    if ending is :timeout | :error { model.failed.push(request.server) }
+    model.cache.push(known)
+    last_end = end
+
+    // A name that's held back can be sent when a wait, a place in the limit or a rest runs out.
+    resend_times.extend([deadline, end + 1000, end + (4 * known.wait).ceil_div(1000)])
+    if ending is :timeout and request.answered_at_ms() is some(time) { late_answers.add(time) }
+
+    // A resend that begins just as its name is answered is a request, but no server sees it.
+    if late_answers.has_any(resend_times) { return none }
+  }
+
+  model
+}
+
+test "a resend that's overtaken before it leaves counts as a request, and not as a failure" {
+  fakes = [Fake { script: [:reply(1000)] }, Fake { script: [:ignore], dials: [:delay(500)] }]
+  run = run_batch(fakes, 1)
+  expect run.route() == [0] and run.took == 1s
+  expect run.results.servers.map(summary => (summary.requests, summary.failures))
+    == [(1, 1), (1, 0)]
+}
+
+test "the report has just the estimates, waits and counts that follow from what the servers saw" (
+  drawn: [Drawn; 3],
+  server_count: Few,
+  count: BatchSize,
+  cache_size: Few,
+  attempts: Few,
+) {
+  fakes = drawn[..server_count].map(server => Fake { ..server.fake(), dials: [] })
+  run = run_batch(fakes, count, rules: Policy { timing, cache_size, attempts })
+  model = replay(run.arrivals, cache_size) else return
+  for server, summary in run.results.servers {
+    kept = model.cache.first_where(known => known.server == server)
+    known = kept else Known { server }
+    failures = model.failed.count(failed => failed == server)
+    expect run.numbers(server)
+      == (1us * known.estimate, 1us * known.variance, 1us * known.wait, failures)
+    expect summary.requests == run.route().count(asked => asked == server)
+    expect summary.is_cached == (kept is not none)
+  }
+}
+
 // The time that a request takes to connect, and then to be answered.
 data InTime { connect_ms: Milliseconds, reply_ms: Milliseconds }
   where connect_ms + reply_ms < timing.ceiling.ms()
