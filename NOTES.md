@@ -4,6 +4,7 @@
 - **What if a server takes no connections, and its limit is low?** A name's last attempt there keeps its place in the limit for up to the ceiling, since it might still connect and be answered. Other names that need that server wait for the place, so they can take more than one ceiling longer to be given up than their waits alone would. Rules 5 and 7 were put first.
 - **Does a name count toward `--parallel` while it only waits for a late reply?** Taken as yes. So the extra ceiling is for each name, and a batch that nobody answers takes one more for every `--parallel` names.
 - **Is a late reply a sample if its name was sent just once?** Taken as no. The request has already counted as a timeout, and the doubled wait lets a later one be measured.
+- **Does the limit count requests as they leave, or as they arrive?** Taken as when they leave. One that's answered within its wait has arrived before it gives up its place. But one that's still on its way when its wait ends can reach the server less than a second before a later one, and the tool can't see that.
 - **Has a server answered if its record is over 16 MiB?** Taken as no, so such a name is unanswered.
 
 ## Rules that must always hold

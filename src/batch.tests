@@ -55,7 +55,25 @@ fn Arrival.delay_ms(self) -> Int? {
 
 fn Arrival.answered_at_ms(self) -> Int? { @at_ms + try @delay_ms() }
 
-data Run { results: Results, took: Duration, arrivals: List<Arrival> }
+// A request as it left the tool.
+data Departure { server: Int, at_ms: Int }
+
+// A request has left once all of it has been written.
+fn departures_in(traffic: [fake_net.Traffic]) -> List<Departure> {
+  var departures = List<Departure>(), written = Map<Int, List<u8>>()
+  for event in traffic {
+    (:client, :sent(bytes)) = (event.side, event.kind) else continue
+    edit unfinished = written.get_or_insert(event.connection, [])
+    unfinished.extend(bytes)
+    while test_peers.read_http_message(edit unfinished) is not none {
+      departures.push(Departure { server: event.port - first_port, at_ms: event.at })
+    }
+  }
+
+  departures
+}
+
+data Run { results: Results, took: Duration, arrivals: List<Arrival>, departures: List<Departure> }
 
 fn url_of(server: Int) -> Text { "mirror {server}" }
 
@@ -107,7 +125,7 @@ fn play(fakes: [Fake], count: Int, parallel: Parallel, rules: Policy) -> Run {
   )
 
   (results, took) = played.result else panic("the batch never ended")
-  Run { results, took, arrivals }
+  Run { results, took, arrivals, departures: departures_in(played.traffic) }
 }
 
 fn Run.times(self) -> List<Int> { @arrivals.map(arrival => arrival.at_ms) }
@@ -123,10 +141,18 @@ fn Run.found_all(self) -> Bool {
   @results.lookups.all(lookup => lookup.outcome is :answer(:record(_, _)))
 }
 
+fn most_in_a_second(times_ms: [Int]) -> Int {
+  times_ms.map(start => times_ms.count(time => start <= time < start + 1000)).max() else 0
+}
+
 // The most requests that reached this server in any one second.
 fn Run.peak_rate(self, server: Int) -> Int {
-  times = @arrivals.filter(arrival => arrival.server == server).map(arrival => arrival.at_ms)
-  times.map(start => times.count(time => start <= time < start + 1000)).max() else 0
+  most_in_a_second(@arrivals.filter(each => each.server == server).map(each => each.at_ms))
+}
+
+// The most that were sent to it. That's the same, unless some were held up on their way.
+fn Run.peak_sent(self, server: Int) -> Int {
+  most_in_a_second(@departures.filter(each => each.server == server).map(each => each.at_ms))
 }
 
 test "the fastest server gets the batch, once each has been measured" {
@@ -357,7 +383,7 @@ test "whatever the servers do, none is flooded and every name is accounted for" 
   summaries = run.results.servers
   expect summaries.count(summary => summary.is_cached) <= cache_size
   for server, fake in fakes {
-    expect run.peak_rate(server) <= fake.rate
+    expect run.peak_rate(server) <= fake.rate and run.peak_sent(server) == run.peak_rate(server)
     expect run.route().count(asked => asked == server) <= summaries[server].requests
     expect 200ms <= summaries[server].estimate.wait <= 5s
   }
@@ -550,7 +576,8 @@ test "in any order of tasks, and whatever the network loses, no server is floode
   fakes = [Fake { script: [:reply(10), :ignore], rate: 2 }, Fake { script: [:reply(50)], rate: 1 }]
   run = simulate(() => play(fakes, 6, 4, Policy { ..policy, cache_size: 1 }))
   expect run.results.lookups.map(lookup => lookup.name) == ["n0", "n1", "n2", "n3", "n4", "n5"]
-  expect run.peak_rate(0) <= 2 and run.peak_rate(1) <= 1
+  expect run.peak_sent(0) <= 2 and run.peak_sent(1) <= 1
+  expect run.arrivals.size <= run.departures.size
 }
 
 test "a request whose write stalls past its wait doesn't bunch up with a later one" {
