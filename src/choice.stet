@@ -42,6 +42,19 @@ pub fn choose(candidates: [Candidate]) -> Candidate? {
     every other in candidates { other.is_failing() }
   }
 
+  // No ready server is more promising. One that needs measuring comes first, then one that has had
+  // the query fewer times, and then the one with the lowest estimate.
+  claim if result is some(chosen) and chosen.standing is :working(estimate) {
+    every other in candidates {
+      not other.is_ready or match other.standing {
+        :unmeasured => false
+        :working(other_estimate) => chosen.times_asked < other.times_asked
+          or (chosen.times_asked == other.times_asked and estimate <= other_estimate)
+        :failing(_) => true
+      }
+    }
+  }
+
   are_all_failing = candidates.all(candidate => candidate.is_failing())
   candidates
     .filter(candidate => candidate.is_ready and (are_all_failing or not candidate.is_failing()))

@@ -73,6 +73,8 @@ pub fn Estimate.after(self, event: Event, timing: Timing) -> Estimate {
       and result.wait == if event is :timeout { min(@wait * 2, timing.ceiling) } else { @wait }
   }
 
+  claim result.has_just_failed == (event is :timeout | :error)
+
   // Trouble never makes the tool less patient with a server.
   claim if event is not :reply(_, false) { result.wait >= @wait }
 

@@ -102,10 +102,21 @@ spec fn Scheduler.keeps_other_servers(self, before: Scheduler, used: Int) -> Boo
   }
 }
 
+spec fn Scheduler.is_free_for(self, query: Query, server: Int, now: MonotonicTime) -> Bool {
+  not query.sends.has(server)
+    and not @cache.estimate(server).has_just_failed
+    and @pace(server).has_room(now)
+}
+
 pub fn Scheduler.begin(edit self, edit query: Query, now: MonotonicTime) -> Turn {
   claim (result is :give_up)
     == every server in 0..@servers.size { (old query).times_sent_to(server) >= @attempts }
   claim if result is not :send(_) { identical(self, old self) and identical(query, old query) }
+
+  // A query is never held back from a server that could take it and hasn't just failed.
+  claim every server in 0..@servers.size {
+    if (old self).is_free_for(old query, server, now) { result is :send(_) }
+  }
 
   // The request gets its server's wait, and counts as a use of that server.
   claim if result is :send(ticket) {
@@ -250,7 +261,15 @@ fn Scheduler.candidates(self, query: Query, now: MonotonicTime) -> List<Candidat
   claim every candidate in result {
     0 <= candidate.server < @servers.size
       and candidate.times_asked == query.times_sent_to(candidate.server)
+      and (candidate.standing is not :working(smoothed)
+        or smoothed == @cache.estimate(candidate.server).smoothed)
       and if candidate.is_ready { @pace(candidate.server).has_room(now) }
+  }
+
+  claim every server in 0..@servers.size {
+    if @is_free_for(query, server, now) {
+      any candidate in result { candidate.is_ready and candidate.standing is not :failing(_) }
+    }
   }
 
   var candidates = List<Candidate>()
