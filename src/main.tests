@@ -125,6 +125,12 @@ test "bad input is refused before anything is sent" {
     write_file("servers", "[{entry("far")}, {entry("far")}]")
     expect refusal("servers names") == "regquery: server 2 is the same as server 1"
 
+    write_file("servers", "[]")
+    expect refusal("servers names") == "regquery: no servers are listed"
+
+    write_file("servers", `[{"url": "ftp://a", "max_per_second": 1}]`)
+    expect refusal("servers names").starts_with("regquery: server 1 needs an http or https URL")
+
     write_file(
       "servers",
       each(`[{"url": "http://a"}]`, `[{"url": "http://a", "max_per_second": 0}]`),

@@ -53,6 +53,12 @@ echo alpha | expect_exit 1 timeout 50 "$PROGRAM" two --attempts 1 --ceiling 1m -
 expect_exit 0 timeout 50 "$PROGRAM" one --floor 30s --ceiling 1m < /dev/null
 server a 30000 0 false | diff - out
 
+# A report that can't be written isn't taken for a success.
+if [ -c /dev/full ]; then
+  expect_exit 3 sh -c '"$PROGRAM" one < /dev/null > /dev/full'
+  expect_text err 'output was lost'
+fi
+
 expect_exit 2 "$PROGRAM" missing
 expect_text err 'no such file or folder'
 
