@@ -139,6 +139,13 @@ test "bad input is refused before anything is sent" {
   })
 }
 
+test "a name that can't be sent isn't blamed on the servers" {
+  with_tool(() => {
+    name = each("%2e%2e", "%252e", "a%2F..%2Fb", "..?", "a%00", "x%C0", "a\u{0}b")
+    expect refusal("servers", input: "a\n{name}").starts_with("regquery: line 2 of the names")
+  })
+}
+
 test "a reader that goes away ends the tool with 141" {
   with_tool(() => {
     process = start_command("servers names")
