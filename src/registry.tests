@@ -163,3 +163,36 @@ test "a name can't climb out of the server's path" {
   expect not can_ask_for(each("", ".", "..", "a/../b"))
   expect can_ask_for(each("a.example", "10.0.0.0/8", "..a", "é"))
 }
+
+// What has a meaning in a path, before or after it's decoded.
+const pieces: List<Text> = [
+  "a",
+  "é",
+  ".",
+  "..",
+  "/",
+  "\\",
+  ";",
+  "?",
+  "#",
+  " ",
+  "\u{0}",
+  "%",
+  "%25",
+  "%2e",
+  "%2F",
+  "%00",
+  "%C0",
+]
+
+type Piece = Int where 0 <= it < pieces.size
+type Spelling = List<Piece> where 1 <= it.size <= 4
+
+test "a name is accepted just when it can be sent, and it arrives as itself" (spelling: Spelling) {
+  name = spelling.map(piece => pieces[piece]).join("")
+  sent = exchange(response_steps(0, 404, ""), name).request_lines
+  expect sent.size == if can_ask_for(name) { 1 } else { 0 }
+  for line in sent {
+    expect line.percent_decode() == concat(["GET /records/{name} HTTP/1.1"])
+  }
+}
