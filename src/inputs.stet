@@ -26,7 +26,7 @@ pub Problem is Shown {
         "server {server} needs an http or https URL, with no user name or fragment"
       :repeated_server(server, first) => "server {server} is the same as server {first}"
       :names_not_utf8 => "the names aren't UTF-8"
-      :bad_name(line) => "line {line} of the names has . or .. as a whole part, so it can't be sent"
+      :bad_name(line) => "line {line} of the names can't be sent: it has a NUL, %00, %C0 or %C1, or . or .. as a part"
     }
   }
 }

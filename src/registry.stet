@@ -13,8 +13,13 @@ pub type Outcome = answer(Answer) | timeout | error(Text)
 
 fn path_of(name: Str) -> Url { "/{name}" }
 
-// False for a name such as "..", which would ask for something other than a record.
-pub fn can_ask_for(name: Str) -> Bool { path_of(name).is_valid() }
+// False for a name that the HTTP client won't send to any host, such as ".." or "%2e%2e", which a
+// server could take for something other than a record.
+pub fn can_ask_for(name: Str) -> Bool {
+  path = path_of(name)
+  client.validate_url("http://mirror{Str(path)}") catch _ { return false }
+  path.is_valid()
+}
 
 // `pass` is asked once a request has its connection, just before it's written. A write can stall,
 // so the request hasn't left until `mark_sent`.

@@ -161,7 +161,7 @@ test "a record with no length is marked" {
 
 test "a name can't climb out of the server's path" {
   expect not can_ask_for(each("", ".", "..", "a/../b"))
-  expect can_ask_for(each("a.example", "10.0.0.0/8", "..a", "é"))
+  expect can_ask_for(each("a.example", "10.0.0.0/8", "..a", "é", "50%", "a".repeat(100_000)))
 }
 
 // What has a meaning in a path, before or after it's decoded.
