@@ -200,6 +200,12 @@ test "a query moves on when the wait runs out, and at once after an error" {
   expect run.numbers(1) == (300ms, 150ms, 900ms, 1) and run.numbers(2) == (300ms, 150ms, 900ms, 0)
 }
 
+test "a name takes turns between failing servers that have the same wait" {
+  fakes = [Fake { script: [:ignore] }, Fake { script: [:ignore, :reply(10)] }]
+  run = run_batch(fakes, 1, rules: Policy { ..policy, timing: Timing { ..timing, floor: 5s } })
+  expect run.route() == [0, 1, 0, 1] and run.found_all()
+}
+
 // Until its first timeout it has the initial estimate, which is the better one, so it gets a query
 // from each of the four tasks.
 test "a server that's down takes little of a long batch" {
