@@ -55,6 +55,17 @@ pub fn choose(candidates: [Candidate]) -> Candidate? {
     }
   }
 
+  // Among failing servers, none that's ready costs less to ask, or as little and has had the query
+  // fewer times.
+  claim if result is some(chosen) and chosen.standing is :failing(wait) {
+    every other in candidates {
+      not other.is_ready
+        or other.standing is not :failing(other_wait)
+        or wait < other_wait
+        or (wait == other_wait and chosen.times_asked <= other.times_asked)
+    }
+  }
+
   are_all_failing = candidates.all(candidate => candidate.is_failing())
   candidates
     .filter(candidate => candidate.is_ready and (are_all_failing or not candidate.is_failing()))
