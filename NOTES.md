@@ -29,7 +29,7 @@
 - A name that has used all of its attempts is given up as soon as none of its requests is open.
 - If open requests have taken all of the process's sockets, a new one waits for a socket. That counts as connecting, but not toward the ceiling. If any server is https, requests only get half of the limit on open files, after 32 are set aside, since TLS needs the rest.
 - Only a 200 or a 404 is a reply. Any other status, a broken connection or a record over 16 MiB is a failure that leaves the estimate and the wait alone. Redirects aren't followed, and Retry-After isn't read.
-- An unmeasured server gets one name first, if it's in the cache or the cache has room. Otherwise the lowest estimate wins, then the fewest requests in flight, then the first in the list. A retry prefers the servers that have had that name the fewest times.
+- An unmeasured server gets one name first, if it's in the cache or the cache has room. Otherwise the lowest estimate wins, then the fewest requests in flight, then the first in the list. A retry prefers the servers that have had that name the fewest times. If all that are left are failing, the shortest wait comes before that.
 - After a failure, a server is passed over for four of its waits, and then gets one request at a time until it replies within a wait. It's still used for a name that has no other server left.
 - When the best server is at its limit, the name goes to the next best that isn't failing, or else waits.
 - After an error, a name may go to another server at once, but not to the same one until that request's wait has run out.

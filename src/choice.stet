@@ -17,11 +17,12 @@ pub data Candidate {
 }
 
 // Lower is better. A retry goes to a working server that hasn't had this query before one that has.
-fn Candidate.rank(self) -> (Int, Int, Duration, Int) {
+// Among failing servers the wait comes first, since it's likely to be spent for nothing.
+fn Candidate.rank(self) -> (Int, Int, Duration, Int, Int) {
   match @standing {
-    :unmeasured => (0, 0, 0s, @in_flight)
-    :working(estimate) => (1, @times_asked, estimate, @in_flight)
-    :failing(wait) => (2, 0, wait, @in_flight)
+    :unmeasured => (0, 0, 0s, 0, @in_flight)
+    :working(estimate) => (1, @times_asked, estimate, 0, @in_flight)
+    :failing(wait) => (2, 0, wait, @times_asked, @in_flight)
   }
 }
 
