@@ -13,6 +13,26 @@ test "a server can't be listed twice, however it's spelled" {
   expect listed(["https://a:443/x/", "https://a/x?key=1"]) fails :repeated_server(2, 1)
 }
 
+// Each row is one server.
+const spellings: List<List<system.Setting>> = [
+  ["http://a.example/~b", "http://a.example/%7Eb", "http://A.example./%7e%62/"],
+  ["http://a.example/~B"],
+  ["http://a.example/b%2fc", "http://a.example/b%2Fc"],
+  ["http://a.example/b/c"],
+  ["http://[::1]", "http://[0::1]:80", "http://[0:0:0:0:0:0:0.0.0.1]/"],
+  ["http://[1::]"],
+]
+
+test "two URLs are refused just when they spell the same server" {
+  (one, other) = (each(0..spellings.size), each(0..spellings.size))
+  urls = [each(spellings[one]), each(spellings[other])]
+  if one == other {
+    expect listed(urls) fails :repeated_server(2, 1)
+  } else {
+    expect listed(urls).size == 2
+  }
+}
+
 test "there has to be a server, and each needs a URL" {
   expect listed([]) fails :no_servers
   expect listed(["http://a", "a:80"]) fails :bad_url(2)
