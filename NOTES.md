@@ -35,6 +35,6 @@
 - After an error, a name may go to another server at once, but not to the same one until that request's wait has run out.
 - A request counts against its server's limit from its beginning until a second after its wait ends, so a slow server gets well under its limit. A last attempt that's still connecting then counts until a second after it closes. For as long as it counts, less that second, it's *in flight*. Each run counts for itself.
 - A server is used when a request to it begins, or that request's wait ends. One that's dropped with a request in flight has that request's ending applied to the initial estimate.
-- A list that has the same host, port and path twice is refused. Two host names for one machine count as two servers. URLs are printed whole, with any query.
+- A list that has the same host, port and path twice is refused, whatever their escapes, and with or without a last dot or slash. Two host names for one machine count as two servers. URLs are printed whole, with any query.
 - Names are trimmed, blank lines are skipped, and a repeated name is looked up and reported once. A name that the HTTP client won't send refuses the batch before anything is sent. That's one with `.` or `..` as a whole part, even spelled as `%2e`, or with a NUL, `%00`, `%C0` or `%C1`.
 - Records are held in memory until the end, and a run that's interrupted prints nothing.

@@ -51,9 +51,17 @@ pub fn mirrors(entries: [Entry]) -> List<Mirror> {
 // The host, port and path of a URL, spelled one way.
 fn identity(url: Str) -> Text? {
   parts = try Url.raw_parts(url)
-  host = (try parts.host).lower_ascii()
+  host = match Url.host_kind(try parts.host) {
+    some(:v6(high, low)) => "[{high}:{low}]"
+    else => (try parts.host).trim_suffix(".").lower_ascii()
+  }
+
   port = parts.port else if (try parts.scheme).equals_no_case_ascii("https") { 443 } else { 80 }
-  "{host}:{port}{parts.path.trim_suffix("/")}"
+  segments = parts.path.trim_suffix("/").split('/').map(segment => {
+    (segment.bytes.percent_decode() else copy segment.bytes).percent_encode()
+  })
+
+  "{host}:{port}{segments.join("/")}"
 }
 
 // Reads one name from each line that isn't blank, and keeps the first of any that's repeated.
