@@ -2,6 +2,7 @@
 import fake_net
 import sim
 import test_peers { Step, response_steps, with_peers }
+import unix { Process }
 import ./estimate { Estimate, Timing }
 
 with fake_net
@@ -358,6 +359,19 @@ test "a high ceiling covers a server that takes no connection for a while" {
   rules = Policy { ..policy, timing: Timing { ..timing, ceiling: 1m }, attempts: 1 }
   run = run_batch([Fake { script: [:reply(10)], dials: [:silent, :delay(5000)] }], 1, rules: rules)
   expect run.found_all() and run.times() == [15_000]
+}
+
+fn allow_sockets(count: Int) {
+  max_files = 32 + 2 * count
+  Process.resource_limit.answer_next(:ok(max_files, max_files))
+  registry.leave_files_for_tls([web.site("https://mirror:8000")])
+}
+
+test "time spent waiting for a socket isn't blamed on the server" {
+  allow_sockets(1)
+  run = run_batch([Fake { script: [:reply(400)] }], 4, parallel: 4)
+  expect run.found_all() and run.numbers(0).0 == 400ms and run.numbers(0).3 == 0
+  expect run.times() == [0, 400, 800, 1200]
 }
 
 type SmallRate = Int where 1 <= it <= 4

@@ -27,6 +27,11 @@ async def main():
     options = ["--parallel", "64", "--attempts", "1", "--ceiling", "5s"]
     await run_batch(crowded, 64, *options, max_files=100)
 
+    # Most of the names wait longer than the floor for a socket, and that isn't the server's doing.
+    options = ["--parallel", "512", "--floor", "5s"]
+    (steady,) = await run_batch([Mirror(1000, 0.5)], 512, *options, max_files=50)
+    assert steady["requests"] == 512 and steady["failures"] == 0, steady
+
     count = int(sys.argv[1]) if len(sys.argv) > 1 else 5000
     many = [Mirror(1_000_000, 0) for _ in range(50)]
     servers = await run_batch(many, count, "--parallel", "128")
