@@ -453,6 +453,31 @@ test "whatever the servers do, none is flooded and every name is accounted for" 
   expect prompt_answers <= summaries.sum(summary => summary.requests - summary.failures) <= answers
 }
 
+type Prompt = Int where 0 <= it < timing.floor.ms()
+
+// A server with no delay is silent, so its requests keep their sockets until the ceiling.
+test "however few sockets there are, a server is judged only by what it did" (
+  delays: [Prompt?; 3],
+  server_count: Few,
+  count: BatchSize,
+  parallel: SmallRate,
+  attempts: Few,
+  sockets: Few,
+) {
+  fakes = delays[..server_count].map(delay => {
+    Fake { script: [if delay is some(ms) { :reply(ms) } else { :ignore }] }
+  })
+
+  allow_sockets(sockets)
+  run = run_batch(fakes, count, parallel, Policy { ..policy, attempts })
+  for server, summary in run.results.servers {
+    expect summary.requests == run.route().count(asked => asked == server)
+    delay = delays[server] else continue
+    expect run.found_all() and summary.failures == 0
+    expect not summary.estimate.is_measured or summary.estimate.smoothed == 1ms * delay
+  }
+}
+
 // What NOTES.md says is known of a server, in microseconds, for the settings in `timing`.
 data Known {
   server: Int,
