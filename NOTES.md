@@ -27,7 +27,7 @@
 - A request that's still connecting when its wait runs out is closed, unless it's the name's last attempt at that server. Connecting includes writing the request, and the TLS handshake, which never gets more than 25 s.
 - The first answer to come is the one that's reported, and the name's other requests are closed at once. One that was still within its wait counts as a request, but not as a failure.
 - A name that has used all of its attempts is given up as soon as none of its requests is open.
-- If open requests have taken all of the process's sockets, a new one waits for a socket. That counts as connecting, but not toward the ceiling. If any server is https, requests only get half of the limit on open files, after 32 are set aside, since TLS needs the rest.
+- Open requests may take the process's limit on open files less 16, or half of it less 16 if any server is https, since TLS needs the rest. When they have, names wait for one to close, which can take up to the ceiling. That time isn't part of any wait or sample. If sockets run out sooner, as when the process inherits many open files, a request waits for one, and that counts as connecting, but not toward the ceiling.
 - Only a 200 or a 404 is a reply. Any other status, a broken connection or a record over 16 MiB is a failure that leaves the estimate and the wait alone. Redirects aren't followed, and Retry-After isn't read.
 - An unmeasured server gets one name first, if it's in the cache or the cache has room. Otherwise the lowest estimate wins, then the fewest requests in flight, then the first in the list. A retry prefers the servers that have had that name the fewest times. If all that are left are failing, the shortest wait comes before that.
 - After a failure, a server is passed over for four of its waits, and then gets one request at a time until it replies within a wait. It's still used for a name that has no other server left.

@@ -6,12 +6,12 @@ import web
 import ./flights { Flights, Job, Status }
 import ./pace { Rate }
 import ./registry { Gate, Outcome }
+import ./room { MaxOpen, Room }
 import ./scheduler { Ending, Place, Policy, Query, Scheduler, Summary, Ticket }
 
 pub data Mirror { url: Text, site: web.Site, rate: Rate }
 
-// How many names are looked up at once. Each needs a socket or more, and time spent waiting for
-// one is blamed on the server.
+// How many names are looked up at once. Each needs a socket or more.
 pub type Parallel = Int where 1 <= it <= 512
 
 // `server` is the URL of the server that answered, or else of the last one that was asked.
@@ -33,9 +33,18 @@ shared port Requests = Flights {
   close,
 }
 
-const schedule_changed = tasks.Notify.new()
+shared port Sockets = Room { is_left, occupy, vacate }
 
-pub fn run(mirrors: [Mirror], names: [Text], policy: Policy, parallel: Parallel) -> Results {
+const schedule_changed = tasks.Notify.new()
+const socket_freed = tasks.Notify.new()
+
+pub fn run(
+  mirrors: [Mirror],
+  names: [Text],
+  policy: Policy,
+  parallel: Parallel,
+  max_open: MaxOpen,
+) -> Results {
   require not mirrors.is_empty()
 
   // There's no way around the claims of `send` and `ask`.
@@ -44,7 +53,8 @@ pub fn run(mirrors: [Mirror], names: [Text], policy: Policy, parallel: Parallel)
   claim never uses registry.ask except [ask]
 
   ceiling = policy.timing.ceiling
-  with Schedule = Scheduler.new(mirrors.map(mirror => mirror.rate), policy) {
+  with Schedule = Scheduler.new(mirrors.map(mirror => mirror.rate), policy),
+      Sockets = Room.new(max_open) {
     lookups = tasks.map(names, max_tasks: parallel, name => look_up(mirrors, name, ceiling))
     Results { lookups, servers: Schedule.summaries() }
   }
@@ -109,8 +119,20 @@ fn send_in_turn(start: fn(take Job) -> Bool, closed: tasks.Notify) -> (Int, Outc
       and after Schedule.begin(_, _) returned _ { Clock.monotonic called }
   } except [start]
 
+  // No wait begins until there's a socket for its request, so a server is never blamed for that.
+  claim before Schedule.begin(_, _) {
+    last Sockets.is_left returned true
+      and after Schedule.begin(_, _) returned _ { Sockets.is_left called }
+  }
+
   var query = Query.new(), last_failure: (Int, Outcome)? = none
   while not Requests.has_reply() {
+    // An answer closes a request too, so that ends this wait.
+    if not Sockets.is_left() {
+      _ = socket_freed.wait()
+      continue
+    }
+
     match Schedule.begin(edit query, Clock.monotonic()) {
       :send(ticket) => {
         server = ticket.server
@@ -139,6 +161,7 @@ spec fn is_ending_of(ending: Ending, status: Status) -> Bool {
 fn send(take ticket: Ticket, start: fn(take Job) -> Bool, closed: tasks.Notify) -> Outcome? {
   // A ticket is good for one request, to its own server and with its own wait.
   claim Requests.add.calls.size == 1 and Schedule.end.calls.size == 1
+  claim Sockets.occupy.calls.size == 1
   claim before Requests.add(server) { server == (old ticket).server }
   claim before wait_for(job, wait, _) { Requests.add returned job and wait == (old ticket).wait }
 
@@ -153,6 +176,7 @@ fn send(take ticket: Ticket, start: fn(take Job) -> Bool, closed: tasks.Notify) 
     last Requests.add returned job and number == job.number and is_last == (old ticket).is_last
   }
 
+  Sockets.occupy()
   job = Requests.add(ticket.server)
   if not start(job) { panic("nothing cancels a batch") }
   (ending, failure): (Ending, Outcome?) = match wait_for(job, ticket.wait, closed) {
@@ -186,7 +210,7 @@ fn ask(mirrors: [Mirror], name: Str, job: Job, ceiling: Duration) {
   // An open request is always asked, and it's closed with just what came of that.
   claim registry.ask called
     or any Requests.status(number) returned status { number == job.number and status is not :open }
-  claim Requests.close.calls.size == 1
+  claim Requests.close.calls.size == 1 and Sockets.vacate.calls.size == 1
   claim before Requests.close(number, outcome) {
     number == job.number
       and (registry.ask called or outcome is :timeout)
@@ -206,6 +230,8 @@ fn ask(mirrors: [Mirror], name: Str, job: Job, ceiling: Duration) {
   }
 
   release(Requests.close(job.number, outcome))
+  Sockets.vacate()
+  socket_freed.wake_all()
 }
 
 fn release(take place: Place?) {

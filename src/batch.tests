@@ -2,7 +2,6 @@
 import fake_net
 import sim
 import test_peers { Step, response_steps, with_peers }
-import unix { Process }
 import ./estimate { Estimate, Timing }
 
 with fake_net
@@ -91,14 +90,26 @@ fn steps_for(reaction: Reaction, record: Str) -> List<Step> {
 }
 
 // Like `play`, with no delays but those in the scripts, so that times are exact.
-fn run_batch(fakes: [Fake], count: Int, parallel: Parallel = 1, rules: Policy = policy) -> Run {
+fn run_batch(
+  fakes: [Fake],
+  count: Int,
+  parallel: Parallel = 1,
+  rules: Policy = policy,
+  sockets: MaxOpen = 1000,
+) -> Run {
   sim.set_max_delay(0ms)
   fake_net.Network.set_faults(fake_net.no_faults)
-  play(fakes, count, parallel, rules)
+  play(fakes, count, parallel, rules, sockets)
 }
 
 // Looks up the names n0, n1 and so on.
-fn play(fakes: [Fake], count: Int, parallel: Parallel, rules: Policy) -> Run {
+fn play(
+  fakes: [Fake],
+  count: Int,
+  parallel: Parallel,
+  rules: Policy,
+  sockets: MaxOpen = 1000,
+) -> Run {
   var mirrors = List<Mirror>(), servers = List<test_peers.Server>(), arrivals = List<Arrival>()
   for server, fake in fakes {
     mirrors.push(Mirror { url: url_of(server), site: site_of(server), rate: fake.rate })
@@ -120,7 +131,7 @@ fn play(fakes: [Fake], count: Int, parallel: Parallel, rules: Policy) -> Run {
     },
     () => {
       start = Clock.monotonic()
-      results = run(mirrors, names, rules, parallel)
+      results = run(mirrors, names, rules, parallel, sockets)
       (results, Clock.monotonic() - start)
     },
   )
@@ -361,17 +372,12 @@ test "a high ceiling covers a server that takes no connection for a while" {
   expect run.found_all() and run.times() == [15_000]
 }
 
-fn allow_sockets(count: Int) {
-  max_files = 32 + 2 * count
-  Process.resource_limit.answer_next(:ok(max_files, max_files))
-  registry.leave_files_for_tls([web.site("https://mirror:8000")])
-}
-
 test "time spent waiting for a socket isn't blamed on the server" {
-  allow_sockets(1)
-  run = run_batch([Fake { script: [:reply(400)] }], 4, parallel: 4)
+  (sockets, times): (MaxOpen, List<Int>) =
+    each((1, [0, 400, 800, 1200]), (2, [0, 0, 400, 400]), (4, [0, 0, 0, 0]))
+  run = run_batch([Fake { script: [:reply(400)] }], 4, parallel: 4, sockets: sockets)
   expect run.found_all() and run.numbers(0).0 == 400ms and run.numbers(0).3 == 0
-  expect run.times() == [0, 400, 800, 1200]
+  expect run.times() == times
 }
 
 type SmallRate = Int where 1 <= it <= 4
@@ -397,9 +403,16 @@ test "whatever the servers do, none is flooded and every name is accounted for" 
   parallel: SmallRate,
   cache_size: Few,
   attempts: Few,
+  sockets: Few?,
 ) {
   fakes = drawn[..server_count].map(server => server.fake())
-  run = run_batch(fakes, count, parallel, Policy { timing, cache_size, attempts })
+  run = run_batch(
+    fakes,
+    count,
+    parallel,
+    Policy { timing, cache_size, attempts },
+    sockets else 1000,
+  )
   summaries = run.results.servers
   expect summaries.count(summary => summary.is_cached) <= cache_size
   for server, fake in fakes {
@@ -468,8 +481,7 @@ test "however few sockets there are, a server is judged only by what it did" (
     Fake { script: [if delay is some(ms) { :reply(ms) } else { :ignore }] }
   })
 
-  allow_sockets(sockets)
-  run = run_batch(fakes, count, parallel, Policy { ..policy, attempts })
+  run = run_batch(fakes, count, parallel, Policy { ..policy, attempts }, sockets)
   for server, summary in run.results.servers {
     expect summary.requests == run.route().count(asked => asked == server)
     delay = delays[server] else continue
@@ -599,6 +611,7 @@ test "a name is answered if any server answers it within the ceiling, whatever e
   name: Position,
   in_time: InTime,
   has_record: Bool,
+  sockets: Few?,
 ) {
   reaction: Reaction = if has_record {
     :reply(in_time.reply_ms)
@@ -613,7 +626,7 @@ test "a name is answered if any server answers it within the ceiling, whatever e
 
   times = Timing { ..timing, floor: 1ms * floor_ms, initial: 1ms * initial_ms }
   rules = Policy { timing: times, cache_size, attempts }
-  run = run_batch(fakes, max(count, name + 1), parallel, rules)
+  run = run_batch(fakes, max(count, name + 1), parallel, rules, sockets else 1000)
   expect run.results.lookups[name].outcome is :answer(_)
 }
 
@@ -623,6 +636,12 @@ test "in any order of tasks, and whatever the network loses, no server is floode
   expect run.results.lookups.map(lookup => lookup.name) == ["n0", "n1", "n2", "n3", "n4", "n5"]
   expect run.peak_sent(0) <= 2 and run.peak_sent(1) <= 1
   expect run.arrivals.size <= run.departures.size
+}
+
+test "in any order of tasks, names share a few sockets and are all found" {
+  fakes = [Fake { script: [:ignore] }, Fake { script: [:reply(50)] }]
+  run = simulate(only: [], () => play(fakes, 6, 4, policy, sockets: 2))
+  expect run.found_all()
 }
 
 test "a request whose write stalls past its wait doesn't bunch up with a later one" {

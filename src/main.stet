@@ -8,8 +8,8 @@ import ./batch { Mirror, Results }
 import ./cache
 import ./estimate { Timing }
 import ./inputs
-import ./registry
 import ./report
+import ./room
 import ./scheduler { Policy }
 
 type Span = Duration where it >= 1ms, "has to be at least 1ms"
@@ -55,8 +55,8 @@ fn main() -> u8 {
   mirrors = read_mirrors() catch e { return io.report(2, "regquery: {e}") }
   names = read_names(options.names?.path()) catch e { return io.report(2, "regquery: {e}") }
 
-  registry.leave_files_for_tls(mirrors.map(mirror => mirror.site))
-  results = batch.run(mirrors, names, options.policy(), options.parallel)
+  max_open = room.max_open(mirrors.map(mirror => mirror.site))
+  results = batch.run(mirrors, names, options.policy(), options.parallel, max_open)
   print_report(mirrors, results) catch e { return io.report(3, "regquery: output was lost: {e}") }
   if results.lookups.all(lookup => lookup.outcome is :answer(:record(_, _))) { 0 } else { 1 }
 }

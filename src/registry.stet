@@ -2,7 +2,6 @@
 import client
 import net
 import tasks
-import unix { Process }
 import web
 
 // A record is `may_be_cut_short` if its server gave no length, and just closed the connection.
@@ -28,14 +27,10 @@ pub port Gate {
   mark_sent()
 }
 
-// How many requests have a socket, or are trying to get one, and the most that may.
-type SocketCount { count: Int = 0, max_count: Int = tasks.unlimited }
+// How many requests have a socket, or are trying to get one.
+type SocketCount { count: Int = 0 }
 
 fn SocketCount.in_use(self) -> Int { @count }
-
-fn SocketCount.has_room(self) -> Bool { @count < @max_count }
-
-fn SocketCount.limit_to(edit self, max_count: Int) { @max_count = max_count }
 
 fn SocketCount.add(edit self) { @count += 1 }
 
@@ -44,23 +39,11 @@ fn SocketCount.remove(edit self) {
   socket_freed.wake_all()
 }
 
-shared port Sockets = SocketCount { in_use, has_room, limit_to, add, remove }
+shared port Sockets = SocketCount { in_use, add, remove }
 
 default Sockets = SocketCount {}
 
 const socket_freed = tasks.Notify.new()
-
-// The runtime, the TLS helper and loading the roots take about half of these.
-const spare_files = 32
-
-// TLS loads its roots again and again. If it finds no file descriptor for that, it fails just as if
-// there were no roots, so a request can't tell that it should wait and try again. So with an https
-// server, requests never take all of the descriptors. A handshake can need two.
-pub fn leave_files_for_tls(sites: [web.Site]) {
-  if not sites.any(site => site.destination()?.tls == true) { return }
-  :ok(max_files, _) = Process.resource_limit(:files) else return
-  Sockets.limit_to(max((max_files - spare_files) / 2, 1))
-}
 
 spec fn is_answer(sent: web.SendResult) -> Bool {
   sent is :response(response) and response.status is 200 | 404
@@ -75,8 +58,8 @@ spec fn reports(outcome: Outcome, sent: web.SendResult) -> Bool {
   }
 }
 
-// Sends one request, and abandons it if the whole reply hasn't come within `limit`. If other
-// requests have taken all of the sockets that they may, it first waits for one of them to close.
+// Sends one request, and abandons it if the whole reply hasn't come within `limit`. If it finds no
+// socket, as when the process inherited many open files, it waits for another request to close.
 pub fn ask(site: web.Site, name: Str, limit: Duration) -> Outcome {
   // It's tried again only if it found no socket, so it leaves at most once.
   claim before send_once(to, asked, given) {
@@ -93,7 +76,6 @@ pub fn ask(site: web.Site, name: Str, limit: Duration) -> Outcome {
   }
 
   loop {
-    if not socket_freed.wait_until(() => Sockets.has_room()) { return :timeout }
     others_before = Sockets.in_use()
     Sockets.add()
     sent = send_once(site, name, limit)

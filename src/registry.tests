@@ -134,20 +134,6 @@ test "a request that finds no socket waits for another to close, and then gets i
   expect time_three(site, at => if at > 0 { Net.connect.answer_next(:too_many) }) == 1200ms
 }
 
-test "with an https server, requests leave file descriptors for TLS" {
-  (max_files, took) = each((1024, 402ms), (36, 800ms), (34, 1200ms), (10, 1200ms))
-  Process.resource_limit.answer_next(:ok(max_files, max_files))
-  site = web.site("https://mirror:80/records")
-  leave_files_for_tls([web.site("http://other"), site])
-  expect time_three(site, _ => {}) == took
-}
-
-test "with none, the limit on open files isn't looked at" {
-  site = web.site("http://mirror:80/records")
-  leave_files_for_tls([site])
-  expect Process.resource_limit never called and time_three(site, _ => {}) == 402ms
-}
-
 test "with no other request to wait for, having no socket is an error" {
   Net.connect.answer_next(:too_many)
   result = exchange([])
