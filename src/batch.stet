@@ -171,7 +171,8 @@ fn send(take ticket: Ticket, start: fn(take Job) -> Bool, closed: tasks.Notify) 
       and after wait_for(_, _, _) returned _ { Clock.monotonic returned now }
   } except [start]
 
-  // A last chance is treated as one.
+  // The request has its say before its place is given up, and a last chance is treated as one.
+  claim Requests.end_wait.calls.size == 1
   claim before Requests.end_wait(number, _, is_last) {
     last Requests.add returned job and number == job.number and is_last == (old ticket).is_last
   }

@@ -103,6 +103,10 @@ fn get(site: web.Site, name: Str, limit: Duration) -> web.SendResult {
   claim Http.send.calls.size <= 1
   claim before web.Client.send(_, _, call) { call.max_redirects == 0 and call.timeout == limit }
 
+  // It asks this site for this name, and returns just what came of that.
+  claim before web.Client.send(api, path, _) { identical(api.site, site) and path == path_of(name) }
+  claim web.Client.send returned result
+
   // Each request has a connection of its own. On a pooled one, the HTTP client may resend a GET
   // unseen by the rate limit and by Karn's rule, and only some samples would include connecting.
   request = web.Request { timeout: limit, headers: [("connection", "close")] }

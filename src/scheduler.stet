@@ -118,6 +118,12 @@ pub fn Scheduler.begin(edit self, edit query: Query, now: MonotonicTime) -> Turn
     if (old self).is_free_for(old query, server, now) { result is :send(_) }
   }
 
+  // It goes to the server that `choose` picks from all of the candidates.
+  claim before choice.choose(offered) { Scheduler.candidates returned offered }
+  claim if result is :send(ticket) {
+    last choice.choose returned chosen and chosen?.server == ticket.server
+  }
+
   // The request gets its server's wait, and counts as a use of that server.
   claim if result is :send(ticket) {
     @cache.timing.floor <= ticket.wait <= @cache.timing.ceiling
