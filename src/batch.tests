@@ -365,6 +365,12 @@ test "a high ceiling covers a slow connection and a slow reply" {
   expect run.found_all() and run.took == 15s
 }
 
+test "a long wait runs for all of its length" {
+  rules = Policy { ..policy, timing: Timing { ..timing, floor: 10m, ceiling: 1h }, attempts: 2 }
+  run = run_batch(List.filled(2, Fake { script: [:ignore] }), 1, rules: rules)
+  expect run.times() == [0, 600_000, 1_200_000, 2_400_000] and run.took == 100m
+}
+
 // The runtime gives up on one try at connecting after 10 s.
 test "a high ceiling covers a server that takes no connection for a while" {
   rules = Policy { ..policy, timing: Timing { ..timing, ceiling: 1m }, attempts: 1 }

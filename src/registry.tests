@@ -140,6 +140,13 @@ test "with no other request to wait for, having no socket is an error" {
   expect result.outcome is :error(_) and result.took == 0s
 }
 
+test "a record comes through whole up to 16 MiB, and a larger one is an error" {
+  largest = "x".repeat(16 << 20)
+  outcome = exchange(response_steps(0, 200, largest)).outcome
+  expect outcome is :answer(:record(body, false)) and body == largest.bytes
+  expect exchange(response_steps(0, 200, largest + "x")).outcome is :error(_)
+}
+
 test "a record with no length is marked" {
   expect exchange([send(0, "HTTP/1.0 200 OK\r\n\r\nv=1"), close]).outcome
     == :answer(:record(copy "v=1".bytes, true))
