@@ -2,13 +2,6 @@
 
 ## Open questions about the spec
 - **Should a forgotten server be tried before a slow one that's known to work?** Taken as yes, since it starts afresh. So with more servers than the cache holds, and none faster than the initial estimate, dead ones are tried over and over. With 17 silent servers and one that takes 400 ms, 100 names take minutes, and 8 s with `--cache-size 18`. The alternative is to let failure counts break the tie, or to make the default cache as large as the list.
-- **What if a server takes no connections, and its limit is low?** A name's last attempt there keeps its place in the limit for up to the ceiling, since it might still connect and be answered. Other names that need that server wait for the place, so they can take more than one ceiling longer to be given up than their waits alone would. Rules 5 and 7 were put first. At a limit of one and the default options, 8 names take over 5 minutes to be given up.
-- **Does a name count toward `--parallel` while it only waits for a late reply?** Taken as yes. So the extra ceiling is for each name, and a batch that nobody answers takes one more for every `--parallel` names.
-- **Is a late reply a sample if its name was sent just once?** Taken as no. The request has already counted as a timeout, and the doubled wait lets a later one be measured.
-- **Does the limit count requests as they leave, or as they arrive?** Taken as when they leave. One that's answered within its wait has arrived before it gives up its place. But one that's still on its way when its wait ends can reach the server less than a second before a later one, and the tool can't see that.
-- **Has a server answered if its record is over 16 MiB?** Taken as no, so such a name is unanswered.
-- **Does rule 7 cover a TLS handshake of over 25 s?** Taken as no, since the HTTP client allows none longer. It only matters with a higher ceiling than that.
-- **Should one name that can't be sent refuse the whole batch?** Taken as yes. The alternative is to report that name as unanswered, and look up the rest.
 
 ## Rules that must always hold
 1. However late a reply comes, it changes no estimate or variance if its name was sent more than once.
@@ -17,7 +10,7 @@
 4. No more estimates are kept than the cache holds, and a server that was dropped starts again from the initial estimate.
 5. No server is sent more requests in any one second than its limit, even if it was dropped from the cache meanwhile.
 6. Every name is reported once, a record with the server that really gave it, and no name is given up before every server has been asked for it.
-7. A name is never unanswered if some server answers every request for it in less than the ceiling.
+7. A name is never unanswered if some server answers every request for it in less than the ceiling. A record over 16 MiB isn't an answer, and nor is one behind a TLS handshake of over 25 s.
 
 ## Other rules
 - A record is asked for as `GET URL/NAME`, where 200 carries the record and 404 says that there's none.
@@ -26,18 +19,20 @@
 - A failure count covers the whole run, even if its server is dropped from the cache. It has no say in which server is chosen.
 - The computed wait is the estimate plus four variances, or plus half the estimate if that's more. A server's first sample replaces the initial estimate. Later ones move the estimate by an eighth of the difference, and the variance by a quarter.
 - Each request has a new connection, so a sample and a wait cover connecting, TLS and the whole body.
-- A request whose wait runs out is a timeout and a failure, and stays open until the ceiling, counted from its beginning. A late reply gives the name its answer, and a late error only closes the request. Neither changes what's known of the server.
+- A request whose wait runs out is a timeout and a failure, and stays open until the ceiling, counted from its beginning. A late reply gives the name its answer, and a late error only closes the request. Neither changes what's known of the server, so a late reply is never a sample, even if its name was sent just once.
 - A request that's still connecting when its wait runs out is closed, unless it's the name's last attempt at that server. Connecting includes writing the request, and the TLS handshake, which never gets more than 25 s.
 - The first answer to come is the one that's reported, and the name's other requests are closed at once. One that was still within its wait counts as a request, but not as a failure.
-- A name that has used all of its attempts is given up as soon as none of its requests is open.
+- A name that has used all of its attempts is given up as soon as none of its requests is open. It counts toward `--parallel` while it only waits for a late reply, so a batch that nobody answers takes one more ceiling for every `--parallel` names.
 - Open requests may take the process's limit on open files less 16, or half of it less 16 if any server is https, since TLS needs the rest. When they have, names wait for one to close, which can take up to the ceiling. That time isn't part of any wait or sample. If sockets run out sooner, as when the process inherits many open files, a request waits for one, and that counts as connecting, but not toward the ceiling.
 - Only a 200 or a 404 is a reply. Any other status, a broken connection or a record over 16 MiB is a failure that leaves the estimate and the wait alone. Redirects aren't followed, and Retry-After isn't read. No compression is asked for, and a body that comes compressed anyway is reported as it came.
 - An unmeasured server gets one name first, if it's in the cache or the cache has room. Otherwise the lowest estimate wins, then the fewest requests in flight, then the first in the list. A retry prefers the servers that have had that name the fewest times. If all that are left are failing, the shortest wait comes before that.
 - After a failure, a server is passed over for four of its waits, and then gets one request at a time. Any reply within its wait ends that, even to a request that began before the failure. It's still used for a name that has no other server left.
 - When the best server is at its limit, the name goes to the next best that isn't failing, or else waits.
 - After an error, a name may go to another server at once, but not to the same one until that request's wait has run out.
-- A request counts against its server's limit from its beginning until a second after its wait ends, so a slow server gets well under its limit. A last attempt that's still connecting then counts until a second after it closes. For as long as it counts, less that second, it's *in flight*. Each run counts for itself.
+- A request counts against its server's limit from its beginning until a second after its wait ends, so a slow server gets well under its limit. For as long as it counts, less that second, it's *in flight*. Each run counts for itself.
+- A last attempt that's still connecting when its wait ends keeps its place in the limit until a second after it closes. Other names wait for that place, so with a limit of one and a server that takes no connections, 8 names take over 5 minutes to be given up.
+- The limit counts requests as they leave. One that's still on its way when its wait ends can reach the server less than a second before a later one.
 - A server is used when a request to it begins, or that request's wait ends. One that's dropped with a request in flight has that request's ending applied to the initial estimate.
 - A list that has the same host, port and path twice is refused, whatever their escapes, and with or without a last dot or slash. Two host names for one machine count as two servers. URLs are printed whole, with any query.
-- Names are trimmed, blank lines are skipped, and a repeated name is looked up and reported once. A name that the HTTP client won't send refuses the batch before anything is sent. That's one with `.` or `..` as a whole part, even spelled as `%2e`, or with a NUL, `%00`, `%C0` or `%C1`.
+- Names are trimmed, blank lines are skipped, and a repeated name is looked up and reported once. One name that the HTTP client won't send refuses the whole batch before anything is sent. That's one with `.` or `..` as a whole part, even spelled as `%2e`, or with a NUL, `%00`, `%C0` or `%C1`.
 - Records are held in memory until the end, and a run that's interrupted prints nothing.
