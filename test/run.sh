@@ -31,13 +31,16 @@ refused() {
   echo "{\"name\":\"$1\",\"status\":\"unanswered\",\"server\":\"$URL/$2\",\"error\":\"$error\"}"
 }
 
-# Takes the server's path, its wait, how many requests it refused, and whether it's cached.
+# Takes the server's path, its wait, how many requests it refused, whether it's cached, and its
+# estimate if that isn't 300.
 server() {
-  times="\"estimate_ms\":300,\"variance_ms\":150,\"wait_ms\":$2"
+  estimate=${5:-300}
+  times="\"estimate_ms\":$estimate,\"variance_ms\":$((estimate / 2)),\"wait_ms\":$2"
   echo "{\"server\":\"$URL/$1\",$times,\"failures\":$3,\"requests\":$3,\"cached\":$4}"
 }
 
-entry() { echo "{\"url\": \"$URL/$1\", \"max_per_second\": 100}"; }
+# Takes the server's path, and its limit if that isn't 100.
+entry() { echo "{\"url\": \"$URL/$1\", \"max_per_second\": ${2:-100}}"; }
 echo "[$(entry a)]" > one
 echo "[$(entry a), $(entry b)]" > two
 
@@ -52,6 +55,44 @@ echo alpha | expect_exit 1 timeout 50 "$PROGRAM" two --attempts 1 --ceiling 1m -
 
 expect_exit 0 timeout 50 "$PROGRAM" one --floor 30s --ceiling 1m < /dev/null
 server a 30000 0 false | diff - out
+
+# When every server is failing, each still gets every name, whether or not it's in the cache.
+one_by_one() { expect_exit 1 timeout 50 "$PROGRAM" "$@" --attempts 1 --parallel 1; }
+
+echo "[$(entry a), $(entry b), $(entry c)]" > three
+printf 'alpha\nbeta\n' | one_by_one three --cache-size 2
+{
+  refused alpha c; refused beta c
+  server a 900 2 false; server b 900 2 true; server c 900 2 true
+} | diff - out
+
+echo "[$(entry m1)$(for n in $(seq 2 17); do echo ", $(entry "m$n")"; done)]" > seventeen
+printf 'alpha\nbeta\n' | one_by_one seventeen
+{
+  refused alpha m17; refused beta m17
+  server m1 900 2 false
+  for n in $(seq 2 17); do server "m$n" 900 2 true; done
+} | diff - out
+
+echo alpha | expect_exit 1 timeout 50 "$PROGRAM" two --attempts 2 --cache-size 1 \
+  --initial-estimate 100ms
+{ refused alpha b; server a 300 2 false 100; server b 300 2 true 100; } | diff - out
+
+echo "[$(entry a 1), $(entry b 1)]" > limited
+printf 'alpha\nbeta\ngamma\n' | one_by_one limited --cache-size 1
+{
+  refused alpha b; refused beta b; refused gamma b
+  server a 900 3 false; server b 900 3 true
+} | diff - out
+
+# One name that can't be sent refuses the batch, and so does a server that's listed twice.
+printf 'alpha\n%%2e%%2e\nbeta\n' | expect_exit 2 "$PROGRAM" one
+expect_text err 'line 2'
+diff /dev/null out
+
+echo "[$(entry '~b'), $(entry %7Eb)]" > twice
+echo alpha | expect_exit 2 "$PROGRAM" twice
+diff /dev/null out
 
 # A report that can't be written isn't taken for a success.
 if [ -c /dev/full ]; then
