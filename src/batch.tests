@@ -18,7 +18,7 @@ fn site_of(server: Int) -> web.Site {
     "http://mirror:8004", "http://mirror:8005", "http://mirror:8006", "http://mirror:8007",
     "http://mirror:8008", "http://mirror:8009", "http://mirror:8010", "http://mirror:8011",
     "http://mirror:8012", "http://mirror:8013", "http://mirror:8014", "http://mirror:8015",
-    "http://mirror:8016",
+    "http://mirror:8016", "http://mirror:8017",
   ]
   web.site(urls[server]) catch e { panic("a mirror has a bad URL: {e}") }
 }
@@ -223,6 +223,35 @@ test "a name takes turns between failing servers that have the same wait" {
 test "a server that's down takes little of a long batch" {
   run = run_batch([Fake { script: [:ignore] }, Fake { script: [:reply(400)] }], 100, parallel: 4)
   expect run.found_all() and run.results.servers[0].requests == 4
+}
+
+const dead = Fake { script: [:ignore], rate: 100 }
+const healthy = Fake { script: [:reply(400)], rate: 100 }
+
+test "silent servers are passed over when there are more than the cache holds" {
+  silent = List.filled(17, dead)
+  run = run_batch(each(silent + [healthy], [healthy] + silent), 100, parallel: 8, rules: defaults)
+  expect run.found_all() and run.took <= 15s
+}
+
+test "so are servers that give errors" {
+  fakes = List.filled(17, Fake { script: [:unavailable], rate: 100 }) + [healthy]
+  run = run_batch(fakes, 100, parallel: 8, rules: defaults)
+  expect run.found_all() and run.results.servers.sum(summary => summary.requests) <= 200
+}
+
+test "a server that failed and was dropped is passed over, and reported as starting afresh" {
+  run = run_batch([dead, healthy], 5, rules: Policy { ..defaults, cache_size: 1 })
+  expect run.found_all() and run.results.lookups.all(lookup => lookup.server == url_of(1))
+  expect run.numbers(0) == (300ms, 150ms, 900ms, 1)
+  expect run.results.servers[0].requests == 1 and not run.results.servers[0].is_cached
+}
+
+test "a server that failed and was dropped gets another chance" {
+  recovering = Fake { script: [Reaction.ignore] + List.filled(60, Reaction.reply(20)), rate: 100 }
+  run = run_batch([recovering, healthy], 60, rules: Policy { ..defaults, cache_size: 1 })
+  expect run.found_all() and run.arrivals.filter(each => each.server == 0)[1].at_ms >= 900 + 3000
+  expect run.results.lookups[50..].all(lookup => lookup.server == url_of(0))
 }
 
 test "a dropped server starts again from the initial estimate and wait" {
