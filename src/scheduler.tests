@@ -118,3 +118,44 @@ test "a full cache keeps its fast server, and gives up a slow one for an unknown
   expect bench.send_new(:reply, 800ms) == 0
   expect bench.send_new(:reply, 10ms) == 1
 }
+
+type Few = Int where 1 <= it <= 4
+type Pause = Int where 0 <= it <= 2000
+
+// One request. It's for a new name if the last was answered or given up.
+data Step { pause_ms: Pause, ending: Ending }
+
+test "whatever the cache holds, a server that has just failed gets only names with no other left" (
+  server_count: Few,
+  cache_size: Few,
+  steps: List<Step>,
+) {
+  var bench = Bench.new(List.filled(server_count, Rate(100)), cache_size), query = Query.new()
+  servers = List.filled_by(server_count, server => server)
+  var rests_until = Map<Int, MonotonicTime>()  // for each server whose last request failed
+  for step in steps {
+    bench.now += 1ms * step.pause_ms
+    left = servers.filter(server => query.times_sent_to(server) < 2)
+    if left.is_empty() {
+      query = Query.new()
+      continue
+    }
+
+    :send(ticket) = bench.scheduler.begin(edit query, bench.now) else continue
+
+    (server, wait) = (ticket.server, ticket.wait)
+    if rests_until.get(server) is some(time) and bench.now < time {
+      expect left.all(other => rests_until.has(other))
+    }
+
+    bench.end(ticket, step.ending)
+    match step.ending {
+      :timeout | :error => rests_until[server] = bench.now + wait * 4
+      :reply => {
+        _ = rests_until.swap_remove(server)
+        query = Query.new()
+      }
+      :withdrawn => query = Query.new()
+    }
+  }
+}
