@@ -1,16 +1,18 @@
 # Notes
 
 ## Open questions about the spec
-- **Should a forgotten server be tried before a slow one that's known to work?** Taken as yes, since it starts afresh. So with more servers than the cache holds, and none faster than the initial estimate, dead ones are tried over and over. With 17 silent servers and one that takes 400 ms, 100 names take minutes, and 8 s with `--cache-size 18`. The alternative is to let failure counts break the tie, or to make the default cache as large as the list.
+None.
 
 ## Rules that must always hold
 1. However late a reply comes, it changes no estimate or variance if its name was sent more than once.
 2. Every wait lies between the floor and the ceiling.
 3. Each timeout doubles that server's wait, up to the ceiling, and only a reply to a request that was sent once brings it back to the computed value.
-4. No more estimates are kept than the cache holds, and a server that was dropped starts again from the initial estimate.
+4. No more estimates are kept than the cache holds, and a server that was dropped starts again from the initial estimate, variance and wait.
 5. No server is sent more requests in any one second than its limit, even if it was dropped from the cache meanwhile.
 6. Every name is reported once, a record with the server that really gave it, and no name is given up before every server has been asked for it.
 7. A name is never unanswered if some server answers every request for it in less than the ceiling. A record over 16 MiB isn't an answer, and nor is one behind a TLS handshake of over 25 s.
+8. A server whose last request failed is treated as failing, whether or not it's in the cache.
+9. Passing a server over never loses a name that it would have answered.
 
 ## Other rules
 - A record is asked for as `GET URL/NAME`, where 200 carries the record and 404 says that there's none.
@@ -25,8 +27,9 @@
 - A name that has used all of its attempts is given up as soon as none of its requests is open. It counts toward `--parallel` while it only waits for a late reply, so a batch that nobody answers takes one more ceiling for every `--parallel` names.
 - Open requests may take the process's limit on open files less 16, or half of it less 16 if any server is https, since TLS needs the rest. When they have, names wait for one to close, which can take up to the ceiling. That time isn't part of any wait or sample. If sockets run out sooner, as when the process inherits many open files, a request waits for one, and that counts as connecting, but not toward the ceiling.
 - Only a 200 or a 404 is a reply. Any other status, a broken connection or a record over 16 MiB is a failure that leaves the estimate and the wait alone. Redirects aren't followed, and Retry-After isn't read. No compression is asked for, and a body that comes compressed anyway is reported as it came.
-- An unmeasured server gets one name first, if it's in the cache or the cache has room. Otherwise the lowest estimate wins, then the fewest requests in flight, then the first in the list. A retry prefers the servers that have had that name the fewest times. If all that are left are failing, the shortest wait comes before that.
-- After a failure, a server is passed over for four of its waits, and then gets one request at a time. Any reply within its wait ends that, even to a request that began before the failure. It's still used for a name that has no other server left.
+- An unmeasured server gets one name first, if it's in the cache or the cache has room. Otherwise the lowest estimate wins, then the fewest requests in flight, then the first in the list. A retry prefers the servers that have had that name the fewest times. If all that are left are failing, the lowest penalty comes before that.
+- A failure gives a server a *penalty*, which is the wait that it's left with. Being dropped from the cache doesn't lower that, and each further timeout doubles it, up to the ceiling.
+- After a failure, a server is passed over for four times its penalty, and then gets one request at a time. Any reply within its wait ends that, even to a request that began before the failure. It's still used for a name that has no other server left.
 - When the best server is at its limit, the name goes to the next best that isn't failing, or else waits.
 - After an error, a name may go to another server at once, but not to the same one until that request's wait has run out.
 - A request counts against its server's limit from its beginning until a second after its wait ends, so a slow server gets well under its limit. For as long as it counts, less that second, it's *in flight*. Each run counts for itself.

@@ -3,8 +3,8 @@
 // What's known of a server, best first.
 // - `unmeasured`: this query can measure it. It may be the fastest, and only asking will tell.
 // - `working`: with its estimate.
-// - `failing`: its last request failed, and it isn't due another chance yet. With its wait, which
-//   is what asking it is likely to cost.
+// - `failing`: its last request failed, and it isn't due another chance yet. With its penalty,
+//   which is its wait unless it has been dropped from the cache.
 pub type Standing = unmeasured | working(Duration) | failing(Duration)
 
 // A server that the query may still be sent to. `is_ready` says whether it may be sent right now.
@@ -17,12 +17,12 @@ pub data Candidate {
 }
 
 // Lower is better. A retry goes to a working server that hasn't had this query before one that has.
-// Among failing servers the wait comes first, since it's likely to be spent for nothing.
+// Among failing servers the penalty comes first, since a wait is likely to be spent for nothing.
 fn Candidate.rank(self) -> (Int, Int, Duration, Int, Int) {
   match @standing {
     :unmeasured => (0, 0, 0s, 0, @in_flight)
     :working(estimate) => (1, @times_asked, estimate, 0, @in_flight)
-    :failing(wait) => (2, 0, wait, @times_asked, @in_flight)
+    :failing(penalty) => (2, 0, penalty, @times_asked, @in_flight)
   }
 }
 
@@ -56,14 +56,14 @@ pub fn choose(candidates: [Candidate]) -> Candidate? {
     }
   }
 
-  // Among failing servers, none that's ready costs less to ask, or as little and has had the query
+  // Among failing servers, none that's ready has a lower penalty, or the same and has had the query
   // fewer times.
-  claim if result is some(chosen) and chosen.standing is :failing(wait) {
+  claim if result is some(chosen) and chosen.standing is :failing(penalty) {
     every other in candidates {
       not other.is_ready
-        or other.standing is not :failing(other_wait)
-        or wait < other_wait
-        or (wait == other_wait and chosen.times_asked <= other.times_asked)
+        or other.standing is not :failing(other_penalty)
+        or penalty < other_penalty
+        or (penalty == other_penalty and chosen.times_asked <= other.times_asked)
     }
   }
 

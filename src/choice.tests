@@ -33,7 +33,7 @@ test "when the best server isn't ready, a slower one will do, and a failing one 
   expect chosen([busy, failing]) is none
 }
 
-test "when all are failing, the shortest wait is chosen" {
+test "when all are failing, the lowest penalty is chosen" {
   expect chosen([ready(:failing(5s)), failing]) == 1
   expect chosen([ready(:failing(5s)), Candidate { ..failing, is_ready: false }]) == 0
 }

@@ -13,7 +13,6 @@ pub type Estimate {
   pub readonly variance: Duration,
   pub readonly wait: Duration,
   pub readonly is_measured: Bool,
-  pub readonly has_just_failed: Bool = false,  // the last request to end got no reply
 }
 
 // How a request ended. An `error` is anything but a reply or a timeout, such as a refused
@@ -35,7 +34,7 @@ pub fn computed_wait(smoothed: Duration, variance: Duration, timing: Timing) -> 
 
 pub fn Estimate.initial(timing: Timing) -> Estimate {
   claim result.smoothed == timing.initial and not result.is_measured
-  claim result.variance == timing.initial / 2 and not result.has_just_failed
+  claim result.variance == timing.initial / 2
   claim result.wait == computed_wait(result.smoothed, result.variance, timing)
   claim timing.floor <= result.wait <= timing.ceiling
 
@@ -73,16 +72,13 @@ pub fn Estimate.after(self, event: Event, timing: Timing) -> Estimate {
       and result.wait == if event is :timeout { min(@wait * 2, timing.ceiling) } else { @wait }
   }
 
-  claim result.has_just_failed == (event is :timeout | :error)
-
   // Trouble never makes the tool less patient with a server.
   claim if event is not :reply(_, false) { result.wait >= @wait }
 
   match event {
     :reply(round_trip, false) => @with_sample(round_trip, timing)
-    :reply(_, true) => Estimate { ..self, has_just_failed: false }
-    :timeout => Estimate { ..self, wait: min(@wait * 2, timing.ceiling), has_just_failed: true }
-    :error => Estimate { ..self, has_just_failed: true }
+    :timeout => Estimate { ..self, wait: min(@wait * 2, timing.ceiling) }
+    :reply(_, true) | :error => self
   }
 }
 

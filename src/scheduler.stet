@@ -5,20 +5,24 @@ import ./choice { Candidate, Standing }
 import ./estimate { Estimate, Event, Timing }
 import ./pace { Pace, Rate }
 
-// After a failure, a server is passed over for this many of its waits. So one that's down takes
-// little of the run's time, and one that lost a single request is soon back in use.
-const waits_of_rest = 4
+// After a failure, a server is passed over for this many times its penalty. So one that's down
+// takes little of the run's time, and one that lost a single request is soon back in use.
+const penalties_of_rest = 4
 
 // The most times that one query is sent to one server.
 pub type Attempts = Int where it >= 1
 
 pub data Policy { timing: Timing, cache_size: Capacity, attempts: Attempts }
 
-// What's kept of a server even when it's dropped from the cache. Its pace has to be, or being
-// dropped would give it a fresh allowance.
+// `penalty` is the wait that the failure left its server with, except that being dropped from the
+// cache doesn't undo its doubling. It's never a request's wait.
+data Failure { at: MonotonicTime, penalty: Duration }
+
+// What's kept of a server even when it's dropped from the cache. Otherwise being dropped would give
+// it a fresh allowance, and excuse its failure.
 pub type Server {
   pace: Pace,
-  last_ended: MonotonicTime = MonotonicTime.distant_past(),
+  failure: Failure? = none,  // its latest, unless it has replied since
   pub readonly requests: Int = 0,
   pub readonly failures: Int = 0,
 }
@@ -103,9 +107,7 @@ spec fn Scheduler.keeps_other_servers(self, before: Scheduler, used: Int) -> Boo
 }
 
 spec fn Scheduler.is_free_for(self, query: Query, server: Int, now: MonotonicTime) -> Bool {
-  not query.sends.has(server)
-    and not @cache.estimate(server).has_just_failed
-    and @pace(server).has_room(now)
+  not query.sends.has(server) and @servers[server].failure is none and @pace(server).has_room(now)
 }
 
 pub fn Scheduler.begin(edit self, edit query: Query, now: MonotonicTime) -> Turn {
@@ -230,8 +232,15 @@ pub fn Scheduler.end(edit self, take ticket: Ticket, ending: Ending, now: Monoto
   @cache.record(ticket.server, event)
 
   edit server = @servers[ticket.server]
-  server.last_ended = now
-  if ending is not :reply { server.failures += 1 }
+  if ending is :reply {
+    server.failure = none
+  } else {
+    earlier = server.failure?.penalty else 0s
+    carried = if ending is :timeout { min(earlier * 2, @cache.timing.ceiling) } else { earlier }
+    server.failure = Failure { at: now, penalty: max(carried, @cache.estimate(ticket.server).wait) }
+    server.failures += 1
+  }
+
   Place { server: ticket.server }
 }
 
@@ -302,8 +311,8 @@ fn Scheduler.candidates(self, query: Query, now: MonotonicTime) -> List<Candidat
 fn Scheduler.standing(self, server: Int, query: Query, now: MonotonicTime) -> Standing {
   estimate = @cache.estimate(server)
   is_idle = @servers[server].pace.in_flight == 0
-  if estimate.has_just_failed {
-    if not is_idle or now < @end_of_rest(server) { return :failing(estimate.wait) }
+  if @servers[server].failure is some(failure) {
+    if not is_idle or now < failure.end_of_rest() { return :failing(failure.penalty) }
   } else if not estimate.is_measured and is_idle and query.sends.is_empty() {
     // Dropping one server just to measure another would go on forever.
     if @cache.has(server) or not @cache.is_full() { return :unmeasured }
@@ -312,16 +321,14 @@ fn Scheduler.standing(self, server: Int, query: Query, now: MonotonicTime) -> St
   :working(estimate.smoothed)
 }
 
-fn Scheduler.end_of_rest(self, server: Int) -> MonotonicTime {
-  @servers[server].last_ended + @cache.estimate(server).wait * waits_of_rest
-}
+fn Failure.end_of_rest(self) -> MonotonicTime { @at + @penalty * penalties_of_rest }
 
 // Returns how long it is until time alone may change the choice for this query.
 fn Scheduler.time_until_change(self, query: Query, now: MonotonicTime) -> Duration {
   var delays = List<Duration>()
-  for server, state in @servers {
+  for state in @servers {
     if state.pace.time_until_release(now) is some(delay) { delays.push(delay) }
-    if @cache.estimate(server).has_just_failed { delays.push(@end_of_rest(server) - now) }
+    if state.failure is some(failure) { delays.push(failure.end_of_rest() - now) }
   }
 
   for _, sends in query.sends { delays.push(sends.deadline - now) }

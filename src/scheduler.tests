@@ -112,6 +112,20 @@ test "being dropped from the cache gives a server no fresh allowance" {
   expect bench.hold(edit query) == 990ms
 }
 
+test "a failing server's rest goes on doubling, though each drop resets its wait" {
+  var bench = Bench.new([100, 100], cache_size: 1)
+  for rest in [7200ms, 14_400ms, 20s, 20s] {
+    var query = Query.new()
+    ticket = bench.begin(edit query)
+    expect ticket.server == 0 and ticket.wait == 900ms
+    bench.end(ticket, :timeout)
+
+    bench.now += rest - 401ms
+    expect bench.send_new(:reply, 400ms) == 1
+    expect bench.send_new(:reply, 400ms) == 1
+  }
+}
+
 test "a full cache keeps its fast server, and gives up a slow one for an unknown one" {
   var bench = Bench.new([100, 100], cache_size: 1)
   expect bench.send_new(:reply, 290ms) == 0
