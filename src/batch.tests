@@ -254,6 +254,19 @@ test "a server that failed and was dropped gets another chance" {
   expect run.results.lookups[50..].all(lookup => lookup.server == url_of(0))
 }
 
+test "dead servers that fit in the cache don't take turns holding up a batch" {
+  run = run_batch(List.filled(8, dead) + [healthy], 30, rules: defaults)
+  expect run.found_all() and run.took <= 30s
+}
+
+// Its timeout leaves it a longer wait than a dropped server has.
+test "a healthy server that loses a request isn't put behind dead ones that were dropped" {
+  lossy = Fake { script: List.filled(15, Reaction.reply(400)) + [:ignore], rate: 100 }
+  run = run_batch(List.filled(17, dead) + [lossy], 40, rules: defaults)
+  expect run.found_all() and run.results.servers[17].failures == 2
+  expect run.route().count(server => server != 17) == 17
+}
+
 test "a dropped server starts again from the initial estimate and wait" {
   fakes = [Fake { script: [:reply(10), :ignore, :ignore] }, Fake { script: [:ignore, :reply(10)] }]
   run = run_batch(fakes, 2, rules: Policy { ..policy, cache_size: 1 })
