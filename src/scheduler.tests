@@ -173,3 +173,41 @@ test "whatever the cache holds, a server that has just failed gets only names wi
     }
   }
 }
+
+type Many = Int where 1 <= it <= 20
+type Fault = timeout | error
+
+// A single dead server is rested for four times as long as it may hold a name up. Here the healthy
+// one is slower than the initial estimate, so the dead ones look better whenever they're due.
+test "however many servers are dead, each gets more chances, in at most a quarter of the time" (
+  faults: [Fault; 20],
+  dead_count: Many,
+  cache_size: Many,
+  position: Many,
+) {
+  healthy = position % (dead_count + 1)
+  var bench = Bench.new(List.filled(dead_count + 1, Rate(100)), cache_size), query = Query.new()
+  var spent_on_chances = 0s
+  start = bench.now
+  while bench.now < start + 5m {
+    ticket = bench.begin(edit query)
+    (server, wait) = (ticket.server, ticket.wait)
+    if server == healthy {
+      bench.now += 400ms
+      bench.end(ticket, :reply)
+      query = Query.new()
+      continue
+    }
+
+    if bench.scheduler.servers[server].failures > 0 { spent_on_chances += wait }
+    expect spent_on_chances * 4 <= bench.now - start
+    if faults[server % 20] is :timeout {
+      bench.now += wait
+      bench.end(ticket, :timeout)
+    } else {
+      bench.end(ticket, :error)
+    }
+  }
+
+  expect bench.scheduler.servers.all(server => server.requests >= 2)
+}
