@@ -28,8 +28,7 @@ None.
 - Open requests may take the process's limit on open files less 16, or half of it less 16 if any server is https, since TLS needs the rest. When they have, names wait for one to close, which can take up to the ceiling. That time isn't part of any wait or sample. If sockets run out sooner, as when the process inherits many open files, a request waits for one, and that counts as connecting, but not toward the ceiling.
 - Only a 200 or a 404 is a reply. Any other status, a broken connection or a record over 16 MiB is a failure that leaves the estimate and the wait alone. Redirects aren't followed, and Retry-After isn't read. No compression is asked for, and a body that comes compressed anyway is reported as it came.
 - An unmeasured server gets one name first, if it's in the cache or the cache has room. Otherwise the lowest estimate wins, then the fewest requests in flight, then the first in the list. A retry prefers the servers that have had that name the fewest times. If all that are left are failing, the lowest penalty comes before that.
-- A failure gives a server a *penalty*, which is the wait that it's left with. Being dropped from the cache doesn't lower that, and each further timeout doubles it, up to the ceiling.
-- After a failure, a server is passed over for four times its penalty, and then gets one request at a time. Any reply within its wait ends that, even to a request that began before the failure. It's still used for a name that has no other server left.
+- README.md gives the rule for passing over a failing server. Its rest is counted from its latest failure, by how many servers are failing now, so it grows as others fail and shrinks as they reply. Any reply within its wait ends its failing, even to a request that began before the failure.
 - When the best server is at its limit, the name goes to the next best that isn't failing, or else waits.
 - After an error, a name may go to another server at once, but not to the same one until that request's wait has run out.
 - A request counts against its server's limit from its beginning until a second after its wait ends, so a slow server gets well under its limit. For as long as it counts, less that second, it's *in flight*. Each run counts for itself.

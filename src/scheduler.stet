@@ -5,8 +5,9 @@ import ./choice { Candidate, Standing }
 import ./estimate { Estimate, Event, Timing }
 import ./pace { Pace, Rate }
 
-// After a failure, a server is passed over for this many times its penalty. So one that's down
-// takes little of the run's time, and one that lost a single request is soon back in use.
+// After a failure, a server is passed over for this many times its penalty, for each server that's
+// failing. So those that are down take little of the run's time between them, however many there
+// are, and one that lost a single request is soon back in use.
 const penalties_of_rest = 4
 
 // The most times that one query is sent to one server.
@@ -287,6 +288,7 @@ fn Scheduler.candidates(self, query: Query, now: MonotonicTime) -> List<Candidat
     }
   }
 
+  failing_count = @failing_count()
   var candidates = List<Candidate>()
   for server, state in @servers {
     times_asked = query.times_sent_to(server)
@@ -296,7 +298,7 @@ fn Scheduler.candidates(self, query: Query, now: MonotonicTime) -> List<Candidat
     is_too_soon = query.sends.get(server) is some(sends) and now < sends.deadline
     candidates.push(Candidate {
       server,
-      standing: @standing(server, query, now),
+      standing: @standing(server, query, failing_count, now),
       times_asked,
       in_flight: state.pace.in_flight,
       is_ready: not is_too_soon and state.pace.has_room(now),
@@ -308,11 +310,17 @@ fn Scheduler.candidates(self, query: Query, now: MonotonicTime) -> List<Candidat
 
 // Only an idle server is put first to be measured, or given another chance after a failure, so
 // either costs just one request.
-fn Scheduler.standing(self, server: Int, query: Query, now: MonotonicTime) -> Standing {
+fn Scheduler.standing(
+  self,
+  server: Int,
+  query: Query,
+  failing_count: Int,
+  now: MonotonicTime,
+) -> Standing {
   estimate = @cache.estimate(server)
   is_idle = @servers[server].pace.in_flight == 0
   if @servers[server].failure is some(failure) {
-    if not is_idle or now < failure.end_of_rest() { return :failing(failure.penalty) }
+    if not is_idle or now < failure.end_of_rest(failing_count) { return :failing(failure.penalty) }
   } else if not estimate.is_measured and is_idle and query.sends.is_empty() {
     // Dropping one server just to measure another would go on forever.
     if @cache.has(server) or not @cache.is_full() { return :unmeasured }
@@ -321,14 +329,19 @@ fn Scheduler.standing(self, server: Int, query: Query, now: MonotonicTime) -> St
   :working(estimate.smoothed)
 }
 
-fn Failure.end_of_rest(self) -> MonotonicTime { @at + @penalty * penalties_of_rest }
+fn Scheduler.failing_count(self) -> Int { @servers.count(server => server.failure is not none) }
+
+fn Failure.end_of_rest(self, failing_count: Int) -> MonotonicTime {
+  @at + @penalty * penalties_of_rest * failing_count
+}
 
 // Returns how long it is until time alone may change the choice for this query.
 fn Scheduler.time_until_change(self, query: Query, now: MonotonicTime) -> Duration {
+  failing_count = @failing_count()
   var delays = List<Duration>()
   for state in @servers {
     if state.pace.time_until_release(now) is some(delay) { delays.push(delay) }
-    if state.failure is some(failure) { delays.push(failure.end_of_rest() - now) }
+    if state.failure is some(failure) { delays.push(failure.end_of_rest(failing_count) - now) }
   }
 
   for _, sends in query.sends { delays.push(sends.deadline - now) }

@@ -104,6 +104,33 @@ test "a fast server that failed is rested, and then gets one request at a time u
   expect bench.send_new(:reply, 10ms) == 0
 }
 
+test "two failing servers rest twice as long, until one of them replies" {
+  var bench = Bench.new([100, 100, 100]), query = Query.new()
+  expect bench.send(edit query, :error, 0s) == 0
+  expect bench.send(edit query, :timeout, 900ms) == 1
+
+  // The first is due at 2 * 4 * 900 ms. The second failed at 900 ms, with a penalty of 1800 ms.
+  bench.now += 5899ms
+  expect bench.send_new(:reply, 400ms) == 2
+  expect bench.send_new(:reply, 1ms) == 2
+  expect bench.send_new(:reply, 899ms) == 0
+  expect bench.send_new(:reply, 1ms) == 2
+  expect bench.send_new(:reply, 1ms) == 1
+}
+
+test "a name that's held back is woken when a failing server's rest ends" {
+  var bench = Bench.new([100, 100, 1]), query = Query.new(), held = Query.new()
+  expect bench.send(edit query, :error, 0s) == 0
+  expect bench.send(edit query, :error, 0s) == 1
+  expect bench.begin(edit query).server == 2
+
+  bench.now += 1s  // Their places in their limits have been given up.
+  expect bench.hold(edit held) == 6200ms
+
+  bench.now += 6200ms
+  expect bench.begin(edit held).server == 0
+}
+
 test "being dropped from the cache gives a server no fresh allowance" {
   var bench = Bench.new([1, 1], cache_size: 1), query = Query.new()
   expect bench.send_new(:reply, 10ms) == 0
