@@ -267,6 +267,13 @@ test "a healthy server that loses a request isn't put behind dead ones that were
   expect run.route().count(server => server != 17) == 17
 }
 
+// It's failing too, from its first timeout, and would be dropped before its doubled wait was used.
+test "nor is one that only answers late" {
+  slow = Fake { script: [:reply(1200)], rate: 100 }
+  run = run_batch(List.filled(17, dead) + [slow], 20, rules: defaults)
+  expect run.found_all() and run.took == 900ms * 17 + 1200ms * 20
+}
+
 test "a dropped server starts again from the initial estimate and wait" {
   fakes = [Fake { script: [:reply(10), :ignore, :ignore] }, Fake { script: [:ignore, :reply(10)] }]
   run = run_batch(fakes, 2, rules: Policy { ..policy, cache_size: 1 })
