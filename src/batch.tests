@@ -521,6 +521,38 @@ test "whatever the servers do, none is flooded and every name is accounted for" 
   expect prompt_answers <= summaries.sum(summary => summary.requests - summary.failures) <= answers
 }
 
+type DeadCount = Int where 1 <= it <= 17
+type CacheSize = Int where 1 <= it <= 18
+
+// The live server is slower than the initial estimate. If it's `late`, it's also slower than its
+// first wait, though not its second. If it's `lossy`, it loses a request after that many replies.
+type LateBy = Int where 1 <= it < 900
+type Trouble = late(LateBy) | lossy(SmallRate)
+
+test "dead servers are asked seldom, even if the live one often times out" (
+  dead_count: DeadCount,
+  are_silent: Bool,
+  position: DeadCount,
+  cache_size: CacheSize,
+  trouble: Trouble,
+) {
+  script: List<Reaction> = match trouble {
+    :late(by_ms) => [:reply(900 + by_ms)]
+    :lossy(replies) => List.filled(replies, Reaction.reply(400)) + [:ignore]
+  }
+
+  live = position % (dead_count + 1)
+  var fakes =
+    List.filled(dead_count, Fake { script: [if are_silent { :ignore } else { :unavailable }] })
+  fakes.insert(live, Fake { script })
+  run = run_batch(fakes, 20, rules: Policy { ..defaults, cache_size })
+  expect run.found_all()
+
+  // Each may be asked twice before the live one is known. After that they get, between them, what
+  // a single one would: a request for each four first waits.
+  expect run.route().count(server => server != live) <= 2 * dead_count + run.took.ms() / 3600
+}
+
 type Prompt = Int where 0 <= it < timing.floor.ms()
 
 // A server with no delay is silent, so its requests keep their sockets until the ceiling.
