@@ -21,13 +21,13 @@ None.
 - A failure count covers the whole run, even if its server is dropped from the cache. It has no say in which server is chosen.
 - The computed wait is the estimate plus four variances, or plus half the estimate if that's more. A server's first sample replaces the initial estimate. Later ones move the estimate by an eighth of the difference, and the variance by a quarter.
 - Each request has a new connection, so a sample and a wait cover connecting, TLS and the whole body.
-- A request whose wait runs out is a timeout and a failure, and stays open until the ceiling, counted from its beginning. A late reply gives the name its answer, and a late error only closes the request. Neither changes what's known of the server, so a late reply is never a sample, even if its name was sent just once.
+- A request whose wait runs out is a timeout and a failure, and stays open until the ceiling, counted from its beginning. A late reply gives the name its answer, and a late error only closes the request. Neither changes the server's estimate, wait, counts or rest, so a late reply is never a sample, even if its name was sent just once.
 - A request that's still connecting when its wait runs out is closed, unless it's the name's last attempt at that server. Connecting includes writing the request, and the TLS handshake, which never gets more than 25 s.
 - The first answer to come is the one that's reported, and the name's other requests are closed at once. One that was still within its wait counts as a request, but not as a failure.
 - A name that has used all of its attempts is given up as soon as none of its requests is open. It counts toward `--parallel` while it only waits for a late reply, so a batch that nobody answers takes one more ceiling for every `--parallel` names.
 - Open requests may take the process's limit on open files less 16, or half of it less 16 if any server is https, since TLS needs the rest. When they have, names wait for one to close, which can take up to the ceiling. That time isn't part of any wait or sample. If sockets run out sooner, as when the process inherits many open files, a request waits for one, and that counts as connecting, but not toward the ceiling.
 - Only a 200 or a 404 is a reply. Any other status, a broken connection or a record over 16 MiB is a failure that leaves the estimate and the wait alone. Redirects aren't followed, and Retry-After isn't read. No compression is asked for, and a body that comes compressed anyway is reported as it came.
-- An unmeasured server gets one name first, if it's in the cache or the cache has room. Otherwise the lowest estimate wins, then the fewest requests in flight, then the first in the list. A retry prefers the servers that have had that name the fewest times. If all that are left are failing, the lowest penalty comes before that.
+- An unmeasured server gets one name first, if it's in the cache or the cache has room. Otherwise the lowest estimate wins, then the fewest requests in flight, then the first in the list. A retry prefers the servers that have had that name the fewest times. If all that are left are failing, the lowest penalty comes before that, and the server that gave the batch's latest answer, even a late one, comes first of all for a name's first two sends to it.
 - README.md gives the rule for passing over a failing server. Its rest is counted from its latest failure, by how many servers are failing now, so it grows as others fail and shrinks as they reply. Any reply within its wait ends its failing, even to a request that began before the failure.
 - When the best server is at its limit, the name goes to the next best that isn't failing, or else waits.
 - After an error, a name may go to another server at once, but not to the same one until that request's wait has run out.

@@ -20,7 +20,7 @@ pub data Lookup { name: Text, server: Text, outcome: Outcome }
 // Both lists are in the operator's order.
 pub data Results { lookups: List<Lookup>, servers: List<Summary> }
 
-shared port Schedule = Scheduler { begin, end, release, summaries }
+shared port Schedule = Scheduler { begin, end, release, note_answer, summaries }
 
 shared port Requests = Flights {
   add,
@@ -91,7 +91,10 @@ fn conclude(mirrors: [Mirror], name: Str, take last_failure: (Int, Outcome)?) ->
   }
 
   (server, outcome) = match Requests.take_reply() {
-    some(reply) => (reply.server, Outcome.answer(take reply.answer))
+    some(reply) => {
+      Schedule.note_answer(reply.server)
+      (reply.server, Outcome.answer(take reply.answer))
+    }
     none => last_failure else panic("every server is asked before a query is given up")
   }
 

@@ -274,6 +274,15 @@ test "nor is one that only answers late" {
   expect run.found_all() and run.took == 900ms * 17 + 1200ms * 20
 }
 
+test "a server that gave the latest answer and then died has two sends before the other failing ones" {
+  fakes = [
+    Fake { script: [:unavailable, :reply(10)] },
+    Fake { script: [:reply(400), :ignore, :ignore, :ignore] },
+  ]
+  run = run_batch(fakes, 2)
+  expect run.route() == [0, 1, 1, 1, 0] and run.found_all()
+}
+
 test "a dropped server starts again from the initial estimate and wait" {
   fakes = [Fake { script: [:reply(10), :ignore, :ignore] }, Fake { script: [:ignore, :reply(10)] }]
   run = run_batch(fakes, 2, rules: Policy { ..policy, cache_size: 1 })

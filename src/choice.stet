@@ -4,7 +4,7 @@
 // - `unmeasured`: this query can measure it. It may be the fastest, and only asking will tell.
 // - `working`: with its estimate.
 // - `failing`: its last request failed, and it isn't due another chance yet. With its penalty,
-//   which is its wait unless it has been dropped from the cache.
+//   or zero if it's trusted to be alive.
 pub type Standing = unmeasured | working(Duration) | failing(Duration)
 
 // A server that the query may still be sent to. `is_ready` says whether it may be sent right now.

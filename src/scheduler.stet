@@ -10,6 +10,10 @@ import ./pace { Pace, Rate }
 // are, and one that lost a single request is soon back in use.
 const penalties_of_rest = 4
 
+// The server that gave the latest answer comes first among failing ones, for this many of a query's
+// sends to it. One is with the wait that it has, and the other with that wait doubled.
+const sends_on_trust = 2
+
 // The most times that one query is sent to one server.
 pub type Attempts = Int where it >= 1
 
@@ -32,6 +36,7 @@ pub type Scheduler {
   pub readonly cache: Cache,
   pub readonly servers: List<Server>,
   pub readonly attempts: Attempts,
+  latest_to_answer: Int? = none,
 }
   // The operator's settings never change.
   claim every method {
@@ -255,6 +260,14 @@ pub fn Scheduler.release(edit self, take place: Place, now: MonotonicTime) {
   @servers[place.server].pace.end(now)
 }
 
+// An answer shows that its server is alive, even if it came too late to be a sample or to end that
+// server's failing.
+pub fn Scheduler.note_answer(edit self, server: Int) {
+  claim identical(self, Scheduler { ..old self, latest_to_answer: server })
+
+  @latest_to_answer = server
+}
+
 pub fn Scheduler.summaries(self) -> List<Summary> {
   claim result.size == @servers.size
   claim every server, summary in result {
@@ -320,7 +333,10 @@ fn Scheduler.standing(
   estimate = @cache.estimate(server)
   is_idle = @servers[server].pace.in_flight == 0
   if @servers[server].failure is some(failure) {
-    if not is_idle or now < failure.end_of_rest(failing_count) { return :failing(failure.penalty) }
+    if not is_idle or now < failure.end_of_rest(failing_count) {
+      is_trusted = @latest_to_answer == server and query.times_sent_to(server) < sends_on_trust
+      return :failing(if is_trusted { 0s } else { failure.penalty })
+    }
   } else if not estimate.is_measured and is_idle and query.sends.is_empty() {
     // Dropping one server just to measure another would go on forever.
     if @cache.has(server) or not @cache.is_full() { return :unmeasured }
