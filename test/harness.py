@@ -34,8 +34,9 @@ class Mirror:
         return max(bisect.bisect_left(times, start + 1) - at for at, start in enumerate(times))
 
 
-async def run_batch(mirrors, count, *options, max_files=None):
-    """Checks that every record is right, and returns the report's lines for the servers."""
+async def run_batch(mirrors, count, *options, max_files=None, inherited=0):
+    """Checks that every record is right and that there's no warning, and returns the report's lines
+    for the servers. The tool starts with `inherited` more files open than it usually does."""
     listeners = []
     for mirror in mirrors:
         listeners.append(await asyncio.start_server(mirror.serve, "127.0.0.1", 0, backlog=1024))
@@ -48,18 +49,21 @@ async def run_batch(mirrors, count, *options, max_files=None):
             resource.setrlimit(resource.RLIMIT_NOFILE, (max_files, max_files))
 
     names = [f"n{at}" for at in range(count)]
+    files = [os.open(os.devnull, os.O_RDONLY) for _ in range(inherited)]
     pipe = asyncio.subprocess.PIPE
     start = time.monotonic()
     tool = await asyncio.create_subprocess_exec(
         os.environ["PROGRAM"], "servers.json", *options,
-        stdin=pipe, stdout=pipe, preexec_fn=limit_files,
+        stdin=pipe, stdout=pipe, stderr=pipe, pass_fds=files, preexec_fn=limit_files,
     )
-    output, _ = await tool.communicate("\n".join(names).encode())
+    output, errors = await tool.communicate("\n".join(names).encode())
     print(f"{count} names, {len(mirrors)} servers: {time.monotonic() - start:.1f} s")
     for listener in listeners:
         listener.close()
+    for file in files:
+        os.close(file)
 
-    assert tool.returncode == 0, output[-2000:]
+    assert tool.returncode == 0 and not errors, (output[-500:], errors)
     lines = [json.loads(line) for line in output.splitlines()]
     assert len(lines) == count + len(mirrors)
     for name, line in zip(names, lines):

@@ -32,6 +32,12 @@ async def main():
     (steady,) = await run_batch([Mirror(1000, 0.5)], 512, *options, max_files=50)
     assert steady["requests"] == 512 and steady["failures"] == 0, steady
 
+    # Nor is it when many of the files that the tool may open were open before it started.
+    pair = [Mirror(1000, None), Mirror(1000, 0.05)]
+    options = ["--parallel", "512", "--floor", "2s"]
+    _, healthy = await run_batch(pair, 2000, *options, max_files=256, inherited=100)
+    assert healthy["requests"] == 2000 and healthy["failures"] == 0, healthy
+
     count = int(sys.argv[1]) if len(sys.argv) > 1 else 5000
     many = [Mirror(1_000_000, 0) for _ in range(50)]
     servers = await run_batch(many, count, "--parallel", "128")
