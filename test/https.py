@@ -65,6 +65,9 @@ async def main():
     options = ["--parallel", "64", "--attempts", "1", "--ceiling", "5s"]
     await run_batch([SecureMirror(1000, 0.05)], 64, *options, max_files=50)
 
+    # The same goes for those that are left when many were inherited.
+    await run_batch([SecureMirror(1000, 0.05)], 64, *options, max_files=250, inherited=200)
+
     # Here they run out later, when the roots are loaded again.
     crowded = [SecureMirror(1000, None), SecureMirror(1000, None), SecureMirror(1000, 0.05)]
     await run_batch(crowded, 64, *options, max_files=100)
