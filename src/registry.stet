@@ -59,7 +59,7 @@ spec fn reports(outcome: Outcome, sent: web.SendResult) -> Bool {
 }
 
 // Sends one request, and abandons it if the whole reply hasn't come within `limit`. If it finds no
-// socket, as when the process inherited many open files, it waits for another request to close.
+// socket, as when the whole machine has run out, it waits for another request to close.
 pub fn ask(site: web.Site, name: Str, limit: Duration) -> Outcome {
   // It's tried again only if it found no socket, so it leaves at most once.
   claim before send_once(to, asked, given) {
