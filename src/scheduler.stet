@@ -47,6 +47,11 @@ pub type Scheduler {
       and every server in 0..@servers.size { @pace(server).rate == (old self).pace(server).rate }
   }
 
+  // Only the end of a wait changes which servers are failing.
+  claim every method except [end] {
+    every server in 0..@servers.size { @failure(server) == (old self).failure(server) }
+  }
+
 // How often a query has gone to one server, and when the latest of those waits runs out.
 data Sends { count: Int, deadline: MonotonicTime }
 
@@ -90,6 +95,7 @@ pub fn Scheduler.new(rates: [Rate], policy: Policy) -> Scheduler {
     not result.cache.has(server)
       and result.pace(server).rate == rates[server]
       and result.counts(server) == (0, 0)
+      and result.failure(server) is none
   }
 
   Scheduler {
@@ -112,8 +118,18 @@ spec fn Scheduler.keeps_other_servers(self, before: Scheduler, used: Int) -> Boo
   }
 }
 
+spec fn Scheduler.failure(self, server: Int) -> Failure? { @servers[server].failure }
+
+// True if this server is failing, and has a request in flight or isn't due another chance yet. The
+// cache has no say in that.
+spec fn Scheduler.is_passed_over(self, server: Int, now: MonotonicTime) -> Bool {
+  failure = @failure(server) else return false
+  @pace(server).in_flight > 0
+    or now < failure.at + failure.penalty * 4 * @servers.count(each => each.failure is not none)
+}
+
 spec fn Scheduler.is_free_for(self, query: Query, server: Int, now: MonotonicTime) -> Bool {
-  not query.sends.has(server) and @servers[server].failure is none and @pace(server).has_room(now)
+  not query.sends.has(server) and not @is_passed_over(server, now) and @pace(server).has_room(now)
 }
 
 pub fn Scheduler.begin(edit self, edit query: Query, now: MonotonicTime) -> Turn {
@@ -121,9 +137,16 @@ pub fn Scheduler.begin(edit self, edit query: Query, now: MonotonicTime) -> Turn
     == every server in 0..@servers.size { (old query).times_sent_to(server) >= @attempts }
   claim if result is not :send(_) { identical(self, old self) and identical(query, old query) }
 
-  // A query is never held back from a server that could take it and hasn't just failed.
+  // A query is never held back from a server that could take it and isn't passed over.
   claim every server in 0..@servers.size {
     if (old self).is_free_for(old query, server, now) { result is :send(_) }
+  }
+
+  // It goes to a server that's passed over only if all that it has left are.
+  claim if result is :send(ticket) and (old self).is_passed_over(ticket.server, now) {
+    every server in 0..@servers.size {
+      (old self).is_passed_over(server, now) or (old query).times_sent_to(server) >= @attempts
+    }
   }
 
   // It goes to the server that `choose` picks from all of the candidates.
@@ -221,6 +244,31 @@ pub fn Scheduler.end(edit self, take ticket: Ticket, ending: Ending, now: Monoto
       and @servers[server].failures == failures + if has_failed { 1 } else { 0 }
   }
 
+  // A server is failing from a timeout or an error until it replies.
+  claim match ending {
+    :reply => @failure(used) is none
+    :withdrawn => identical(@servers, old @servers)
+    :timeout | :error => @failure(used) is some(failure) and failure.at == now
+  }
+
+  // Its penalty is its wait, unless being dropped from the cache has changed that wait since it
+  // last failed. Even then it's no less than the wait, and a timeout doubles it, up to the
+  // ceiling.
+  claim if ending is :timeout | :error and @failure(used) is some(failure) {
+    wait = @cache.estimate(used).wait
+    failure.penalty >= wait and match (old self).failure(used) {
+      none => failure.penalty == wait
+      some(earlier) => (earlier.penalty != before.wait or failure.penalty == wait)
+        and failure.penalty <= max(earlier.penalty, @cache.timing.ceiling)
+        and failure.penalty
+          >= if ending is :timeout {
+            min(earlier.penalty * 2, @cache.timing.ceiling)
+          } else {
+            earlier.penalty
+          }
+    }
+  }
+
   // However it ended, the request goes on holding its place.
   claim result.server == used
   claim every server in 0..@servers.size { identical(@pace(server), (old self).pace(server)) }
@@ -292,7 +340,13 @@ fn Scheduler.candidates(self, query: Query, now: MonotonicTime) -> List<Candidat
       and candidate.times_asked == query.times_sent_to(candidate.server)
       and (candidate.standing is not :working(smoothed)
         or smoothed == @cache.estimate(candidate.server).smoothed)
+      and (candidate.standing is :failing(_)) == @is_passed_over(candidate.server, now)
       and if candidate.is_ready { @pace(candidate.server).has_room(now) }
+  }
+
+  claim every server in 0..@servers.size {
+    query.times_sent_to(server) >= @attempts
+      or any candidate in result { candidate.server == server }
   }
 
   claim every server in 0..@servers.size {
