@@ -615,6 +615,7 @@ data Model { cache: List<Known> = [], failed: List<Int> = [] }
 // none if that depends on the order of two things that came in the same millisecond.
 fn replay(arrivals: [Arrival], cache_size: Int) -> Model? {
   var model = Model {}, last_end = 0, resend_times = Set<Int>(), late_answers = Set<Int>()
+  var penalties = Map<Int, Int>()
   for at, request in arrivals {
     expect request.at_ms >= last_end
     var known = Known { server: request.server }
@@ -647,8 +648,20 @@ fn replay(arrivals: [Arrival], cache_size: Int) -> Model? {
     model.cache.push(known)
     last_end = end
 
+    edit penalty = penalties.get_or_insert(request.server, 0)
+    match ending {
+      :reply => penalty = 0
+      :timeout => penalty = max(min(penalty * 2, 5_000_000), known.wait)
+      :error => penalty = max(penalty, known.wait)
+      :withdrawn => {}
+    }
+
     // A name that's held back can be sent when a wait, a place in the limit or a rest runs out.
-    resend_times.extend([deadline, end + 1000, end + (4 * known.wait).ceil_div(1000)])
+    resend_times.extend([deadline, end + 1000])
+    for failing in 1..=3 {
+      resend_times.add(end + (4 * penalty * failing).ceil_div(1000))
+    }
+
     if ending is :timeout and request.answered_at_ms() is some(time) { late_answers.add(time) }
 
     // A resend that begins just as its name is answered is a request, but no server sees it.
