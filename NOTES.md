@@ -1,7 +1,7 @@
 # Notes
 
 ## Open questions about the spec
-None.
+- **Should a name wait for a live server that's failing, rather than try the dead ones?** Taken as no, since a failing server is still used for a name that has no other left. The one that gave the latest answer gets two sends first. But if it loses both, or gives an error and so can't be asked again yet, that name may go round every dead server, which costs more the more there are. The alternative is to spend all of its attempts there first, which is slower when that server has really died.
 
 ## Rules that must always hold
 1. However late a reply comes, it changes no estimate or variance if its name was sent more than once.
