@@ -25,7 +25,7 @@
 - A request that's still connecting when its wait runs out is closed, unless it's the name's last attempt at that server. Connecting includes writing the request, and the TLS handshake, which never gets more than 25 s.
 - The first answer to come is the one that's reported, and the name's other requests are closed at once. One that was still within its wait counts as a request, but not as a failure.
 - A name that has used all of its attempts is given up as soon as none of its requests is open. It counts toward `--parallel` while it only waits for a late reply, so a batch that nobody answers takes one more ceiling for every `--parallel` names.
-- The files that the process inherits are taken off its limit on open files. Open requests may take what's left less 16, or half of it less 16 if any server is https, since TLS needs the rest. One may always be open. When they have, names wait for one to close, which can take up to the ceiling. That time isn't part of any wait or sample. If sockets run out sooner, as when the whole machine has none left, a request waits for one, and that counts as connecting, but not toward the ceiling.
+- The files that the process inherits are taken off its limit on open files. Open requests may take what's left less 16, or half of it less 16 if any server is https, since TLS needs the rest. There's always room for one. When they've taken it all, names wait for one to close, which can take up to the ceiling. That time isn't part of any wait or sample. If sockets run out sooner, as when the whole machine has none left, a request waits for one, and that counts as connecting, but not toward the ceiling.
 - Only a 200 or a 404 is a reply. Any other status, a broken connection or a record over 16 MiB is a failure that leaves the estimate and the wait alone. Redirects aren't followed, and Retry-After isn't read. No compression is asked for, and a body that comes compressed anyway is reported as it came.
 - An unmeasured server gets one name first, if it's in the cache or the cache has room. Otherwise the lowest estimate wins, then the fewest requests in flight, then the first in the list. A retry prefers the servers that have had that name the fewest times. If all that are left are failing, the lowest penalty comes before that, and the server that gave the batch's latest answer, even a late one, comes first of all for a name's first two sends to it.
 - README.md gives the rule for passing over a failing server. Its rest is counted from its latest failure, by how many servers are failing now, so it grows as others fail and shrinks as they reply. Any reply within its wait ends its failing, even to a request that began before the failure.
