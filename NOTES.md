@@ -1,10 +1,10 @@
 # Notes
 
 ## Open questions about the spec
-- **Should a name wait for a live server that's failing, rather than try the dead ones?** Taken as no, since a failing server is still used for a name that has no other left. The one that gave the latest answer gets two sends first. But if it loses both, or gives an error and so can't be asked again yet, that name may go round every dead server, which costs more the more there are. The alternative is to spend all of its attempts there first, which is slower when that server has really died.
+- **Does an origin come first only for the send that follows a 404, or for all of that name's later sends?** Taken as all of them, since the ticket only rules the preference out before the first 404. So if a late 404 comes while another mirror's wait is running, and that wait then runs out, the retry goes to an origin.
 
 ## Rules that must always hold
-1. However late a reply comes, it changes no estimate or variance if its name was sent more than once.
+1. However late a reply comes, it changes no estimate or variance if its name has already had a timeout or an error. Only a send that follows one of those is a resend, so moving on after a 404 isn't one.
 2. Every wait lies between the floor and the ceiling.
 3. Each timeout doubles that server's wait, up to the ceiling, and only a reply to a request that was sent once brings it back to the computed value.
 4. No more estimates are kept than the cache holds, and a server that was dropped starts again from the initial estimate, variance and wait.
@@ -13,21 +13,29 @@
 7. A name is never unanswered if some server answers every request for it in less than the ceiling. A record over 16 MiB isn't an answer, and nor is one behind a TLS handshake of over 25 s.
 8. A server whose last request failed is treated as failing, whether or not it's in the cache.
 9. Passing a server over never loses a name that it would have answered.
+10. A name is missing only if an origin, or N different mirrors, really answered 404 for it. N is the number given to `--confirm`. Without the option it's every mirror if an origin is listed, and otherwise 1.
+11. A record is found if some mirror serves every request for it within the ceiling, unless an origin or N mirrors answer 404. Rule 7's exceptions apply.
 
 ## Other rules
 - A record is asked for as `GET URL/NAME`, where 200 carries the record and 404 says that there's none.
-- One mirror's 404 is final, so a mirror that lags behind can hide a record. The report names the server that said it.
-- A name that has moved to another server has been sent more than once. So a server learns nothing from the retries that it answers.
+- `--confirm` takes `all`, or digits that give a number from 1 to the number of mirrors. An entry's `origin` is `true` or `false`, and not null. Anything else is refused with exit 2.
+- After a 404 that isn't enough, that mirror isn't asked for the name again, and its other requests for the name are closed. Requests and waits at other mirrors go on. If no wait is running, the name moves on at once, to a mirror that's chosen as for any retry.
+- From a name's first 404, an origin comes first if it isn't passed over and could take the name now. Several such origins are ranked as for any retry.
+- A 404 is a reply, and never a failure. A late one counts toward N. A mirror counts once, and what it says to a request that has been closed doesn't count.
+- A name that has some 404s but not enough is `unconfirmed`, once every other mirror has had all of its attempts and no request is open. Its `server` gave the latest 404, it has no `error`, and the exit is 1.
+- With `--confirm`, even of 1, or with an origin, a name that had any 404 has `missing_at`, in the list's order, and every server has `lacked`, which counts only names that were found. Otherwise the report has neither.
+- A name that has moved to another server after a timeout or an error has been resent. So a server learns nothing from the retries that it answers, even if a 404 came in between.
 - A failure count covers the whole run, even if its server is dropped from the cache. It has no say in which server is chosen.
 - The computed wait is the estimate plus four variances, or plus half the estimate if that's more. A server's first sample replaces the initial estimate. Later ones move the estimate by an eighth of the difference, and the variance by a quarter.
 - Each request has a new connection, so a sample and a wait cover connecting, TLS and the whole body.
-- A request whose wait runs out is a timeout and a failure, and stays open until the ceiling, counted from its beginning. A late reply gives the name its answer, and a late error only closes the request. Neither changes the server's estimate, wait, counts or rest, so a late reply is never a sample, even if its name was sent just once.
+- A request whose wait runs out is a timeout and a failure, and stays open until the ceiling, counted from its beginning. A late reply counts for the name as any other does, and a late error only closes the request. Neither changes the server's estimate, wait, counts or rest, so a late reply is never a sample, even if its name was sent just once.
 - A request that's still connecting when its wait runs out is closed, unless it's the name's last attempt at that server. Connecting includes writing the request, and the TLS handshake, which never gets more than 25 s.
-- The first answer to come is the one that's reported, and the name's other requests are closed at once. One that was still within its wait counts as a request, but not as a failure.
+- The first record to come, or the 404 that's enough, is the one that's reported, and the name's other requests are closed at once. A request that a reply closes while it's still within its wait counts as a request, but not as a failure.
 - A name that has used all of its attempts is given up as soon as none of its requests is open. It counts toward `--parallel` while it only waits for a late reply, so a batch that nobody answers takes one more ceiling for every `--parallel` names.
 - The files that the process inherits are taken off its limit on open files. Open requests may take what's left less 16, or half of it less 16 if any server is https, since TLS needs the rest. There's always room for one. When they've taken it all, names wait for one to close, which can take up to the ceiling. That time isn't part of any wait or sample. If sockets run out sooner, as when the whole machine has none left, a request waits for one, and that counts as connecting, but not toward the ceiling.
 - Only a 200 or a 404 is a reply. Any other status, a broken connection or a record over 16 MiB is a failure that leaves the estimate and the wait alone. Redirects aren't followed, and Retry-After isn't read. No compression is asked for, and a body that comes compressed anyway is reported as it came.
-- An unmeasured server gets one name first, if it's in the cache or the cache has room. Otherwise the lowest estimate wins, then the fewest requests in flight, then the first in the list. A retry prefers the servers that have had that name the fewest times. If all that are left are failing, the lowest penalty comes before that, and the server that gave the batch's latest answer, even a late one, comes first of all for a name's first two sends to it.
+- An unmeasured server gets one name first, if it's in the cache or the cache has room. Otherwise the lowest estimate wins, then the fewest requests in flight, then the first in the list. A retry prefers the servers that have had that name the fewest times.
+- When all that a name has left are passed over, it uses up its attempts at whichever of them answered most recently, and waits for that one if need be. A 404 or a late reply, to any name, counts as answering. That's judged afresh for each send, so the name turns to another that answers meanwhile, or whose rest ends. Mirrors that have never answered come last: of those that could take the name now, the lowest penalty wins, and then the one that has had it the fewest times.
 - README.md gives the rule for passing over a failing server. Its rest is counted from its latest failure, by how many servers are failing now, so it grows as others fail and shrinks as they reply. Any reply within its wait ends its failing, even to a request that began before the failure.
 - When the best server is at its limit, the name goes to the next best that isn't failing, or else waits.
 - After an error, a name may go to another server at once, but not to the same one until that request's wait has run out.
