@@ -91,10 +91,7 @@ fn conclude(mirrors: [Mirror], name: Str, take last_failure: (Int, Outcome)?) ->
   }
 
   (server, outcome) = match Requests.take_reply() {
-    some(reply) => {
-      Schedule.note_answer(reply.server)
-      (reply.server, Outcome.answer(take reply.answer))
-    }
+    some(reply) => (reply.server, Outcome.answer(take reply.answer))
     none => last_failure else panic("every server is asked before a query is given up")
   }
 
@@ -221,8 +218,13 @@ fn ask(mirrors: [Mirror], name: Str, job: Job, ceiling: Duration) {
       and every registry.ask(_, _, _) returned got { got == outcome }
   }
 
-  // This outlasts the wait, so it tells the scheduler nothing of a reply.
-  claim never uses Schedule except [Schedule.release]
+  // This outlasts the wait, so it tells the scheduler nothing of a reply but which server gave it.
+  claim never uses Schedule except [Schedule.release, Schedule.note_answer]
+  claim before Schedule.note_answer(server) {
+    server == job.server and registry.ask returned :answer(_)
+  }
+
+  claim after registry.ask(_, _, _) returned :answer(_) { Schedule.note_answer called }
 
   // It may have been dropped before this task began, and then `stop` has already been woken.
   outcome: Outcome = if Requests.status(job.number) is :open {
@@ -231,6 +233,12 @@ fn ask(mirrors: [Mirror], name: Str, job: Job, ceiling: Duration) {
     }
   } else {
     :timeout
+  }
+
+  // A name that's waiting for another failing server may turn to this one.
+  if outcome is :answer(_) {
+    Schedule.note_answer(job.server)
+    schedule_changed.wake_all()
   }
 
   release(Requests.close(job.number, outcome))

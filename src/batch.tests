@@ -274,18 +274,44 @@ test "nor is one that only answers late" {
   expect run.found_all() and run.took == 900ms * 17 + 1200ms * 20
 }
 
-test "a server that gave the latest answer and then died has two sends before the other failing ones" {
+test "a server that gave the latest answer and then died has all of a name's attempts first" {
   fakes = [
     Fake { script: [:unavailable, :reply(10)] },
-    Fake { script: [:reply(400), :ignore, :ignore, :ignore] },
+    Fake { script: [:reply(400), :ignore, :ignore, :ignore, :ignore] },
   ]
-  run = run_batch(fakes, 2)
-  expect run.route() == [0, 1, 1, 1, 0] and run.found_all()
+  run = run_batch(fakes, 2, rules: Policy { ..policy, timing: Timing { ..timing, ceiling: 1s } })
+  expect run.route() == [0, 1, 1, 1, 1, 1, 0] and run.found_all()
+}
+
+test "a name waits for a live server that gives errors, rather than try the silent ones" {
+  script = List.filled(4, Reaction.reply(20)) + List.filled(3, Reaction.unavailable) + [:reply(20)]
+  run = run_batch(List.filled(4, dead) + [Fake { script, rate: 100 }], 5, rules: defaults)
+  expect run.found_all() and run.took <= 6s
+  expect run.results.servers.map(summary => summary.requests) == [1, 1, 1, 1, 8]
+}
+
+// After an error from each, n2 is waiting to ask the second again at 1605 ms. Then n0's reply
+// comes.
+test "a name that's waiting for one failing server turns to another as soon as that answers" {
+  fakes = [
+    Fake { script: [:reply(1400), :unavailable, :reply(10)] },
+    Fake { script: [:reply(400), :unavailable, :unavailable] },
+  ]
+  run = run_batch(fakes, 3, parallel: 2)
+  expect run.route() == [0, 1, 0, 1, 1, 0] and run.times() == [0, 0, 400, 405, 900, 1400]
+  expect run.found_all()
+}
+
+test "names don't go round the silent servers when the live one loses a tenth of its requests" {
+  losses = each(1, 2, 3)
+  script = List.filled(9 * losses, Reaction.reply(20)) + List.filled(losses, Reaction.ignore)
+  run = run_batch(List.filled(17, dead) + [Fake { script, rate: 100 }], 300, 8, defaults)
+  expect run.found_all() and run.took <= 7s and run.route().count(server => server != 17) <= 2 * 17
 }
 
 test "a dropped server starts again from the initial estimate and wait" {
   fakes = [Fake { script: [:reply(10), :ignore, :ignore] }, Fake { script: [:ignore, :reply(10)] }]
-  run = run_batch(fakes, 2, rules: Policy { ..policy, cache_size: 1 })
+  run = run_batch(fakes, 2, rules: Policy { ..policy, cache_size: 1, attempts: 2 })
   expect run.route() == [0, 0, 1, 0, 1] and run.times() == [0, 10, 210, 1110, 2010]
   expect not run.results.servers[0].is_cached and run.numbers(0) == (300ms, 150ms, 900ms, 2)
 }

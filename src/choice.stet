@@ -3,16 +3,17 @@
 // What's known of a server, best first.
 // - `unmeasured`: this query can measure it. It may be the fastest, and only asking will tell.
 // - `working`: with its estimate.
-// - `failing`: its last request failed, and it isn't due another chance yet. With its penalty,
-//   or zero if it's trusted to be alive.
+// - `failing`: its last request failed, and it isn't due another chance yet. With its penalty.
 pub type Standing = unmeasured | working(Duration) | failing(Duration)
 
 // A server that the query may still be sent to. `is_ready` says whether it may be sent right now.
+// The batch's answers are numbered from 1, and `latest_answer` is this server's, or 0 for none.
 pub data Candidate {
   server: Int,
   standing: Standing,
   times_asked: Int,
   in_flight: Int,
+  latest_answer: Int,
   is_ready: Bool,
 }
 
@@ -29,7 +30,8 @@ fn Candidate.rank(self) -> (Int, Int, Duration, Int, Int) {
 fn Candidate.is_failing(self) -> Bool { @standing is :failing(_) }
 
 // Returns none if the query has to wait. It does so for a working server that isn't ready, rather
-// than go to a failing one. The first in the list wins a tie.
+// than go to a failing one. If all are failing, it does so for the one that answered most recently,
+// which is the likeliest to be alive. The first in the list wins a tie.
 pub fn choose(candidates: [Candidate]) -> Candidate? {
   claim if result is some(chosen) { candidates.has(chosen) and chosen.is_ready }
 
@@ -38,9 +40,20 @@ pub fn choose(candidates: [Candidate]) -> Candidate? {
     every other in candidates { other.is_failing() or not other.is_ready }
   }
 
-  // It goes to a failing server only when there's no other kind.
+  // It goes to a failing server only when there's no other kind, and none has answered since.
   claim if result is some(chosen) and chosen.is_failing() {
-    every other in candidates { other.is_failing() }
+    every other in candidates {
+      other.is_failing() and other.latest_answer <= chosen.latest_answer
+    }
+  }
+
+  // A failing server that's ready is only refused for one that's working, or has answered since.
+  claim if result is none {
+    every refused in candidates {
+      not refused.is_ready or any other in candidates {
+        not other.is_failing() or other.latest_answer > refused.latest_answer
+      }
+    }
   }
 
   // No ready server is more promising. One that needs measuring comes first, then one that has had
@@ -56,11 +69,12 @@ pub fn choose(candidates: [Candidate]) -> Candidate? {
     }
   }
 
-  // Among failing servers, none that's ready has a lower penalty, or the same and has had the query
-  // fewer times.
+  // Among failing servers that have never answered, none that's ready has a lower penalty, or the
+  // same and has had the query fewer times.
   claim if result is some(chosen) and chosen.standing is :failing(penalty) {
     every other in candidates {
       not other.is_ready
+        or other.latest_answer < chosen.latest_answer
         or other.standing is not :failing(other_penalty)
         or penalty < other_penalty
         or (penalty == other_penalty and chosen.times_asked <= other.times_asked)
@@ -68,7 +82,15 @@ pub fn choose(candidates: [Candidate]) -> Candidate? {
   }
 
   are_all_failing = candidates.all(candidate => candidate.is_failing())
+  latest = (try candidates.max_by(candidate => candidate.latest_answer)).latest_answer
   candidates
-    .filter(candidate => candidate.is_ready and (are_all_failing or not candidate.is_failing()))
+    .filter(candidate => {
+      candidate.is_ready
+        and if are_all_failing {
+          candidate.latest_answer == latest
+        } else {
+          not candidate.is_failing()
+        }
+    })
     .min_by(candidate => candidate.rank())
 }

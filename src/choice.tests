@@ -1,5 +1,5 @@
 fn ready(standing: Standing) -> Candidate {
-  Candidate { server: 0, standing, times_asked: 0, in_flight: 0, is_ready: true }
+  Candidate { server: 0, standing, times_asked: 0, in_flight: 0, latest_answer: 0, is_ready: true }
 }
 
 // Numbers the candidates from 0, and returns the number of the one that's chosen.
@@ -33,7 +33,15 @@ test "when the best server isn't ready, a slower one will do, and a failing one 
   expect chosen([busy, failing]) is none
 }
 
-test "when all are failing, the lowest penalty is chosen" {
+test "when all are failing, the one that answered most recently is chosen, or waited for" {
+  earlier = Candidate { ..failing, latest_answer: 1 }
+  latest = Candidate { ..ready(:failing(5s)), times_asked: 3, latest_answer: 2 }
+  expect chosen([failing, earlier, latest]) == 2
+  expect chosen([failing, earlier, Candidate { ..latest, is_ready: false }]) is none
+  expect chosen([latest, slow]) == 1
+}
+
+test "when all are failing and none has answered, the lowest penalty is chosen" {
   expect chosen([ready(:failing(5s)), failing]) == 1
   expect chosen([ready(:failing(5s)), Candidate { ..failing, is_ready: false }]) == 0
 }

@@ -10,10 +10,6 @@ import ./pace { Pace, Rate }
 // are, and one that lost a single request is soon back in use.
 const penalties_of_rest = 4
 
-// The server that gave the latest answer comes first among failing ones, for this many of a query's
-// sends to it. One is with the wait that it has, and the other with that wait doubled.
-const sends_on_trust = 2
-
 // The most times that one query is sent to one server.
 pub type Attempts = Int where it >= 1
 
@@ -28,6 +24,7 @@ data Failure { at: MonotonicTime, penalty: Duration }
 pub type Server {
   pace: Pace,
   failure: Failure? = none,  // its latest, unless it has replied since
+  latest_answer: Int = 0,    // the number of that answer in the batch, from 1, or 0 for none
   pub readonly requests: Int = 0,
   pub readonly failures: Int = 0,
 }
@@ -36,8 +33,10 @@ pub type Scheduler {
   pub readonly cache: Cache,
   pub readonly servers: List<Server>,
   pub readonly attempts: Attempts,
-  latest_to_answer: Int? = none,
+  answers: Size = 0,
 }
+  claim every server in @servers { server.latest_answer <= @answers }
+
   // The operator's settings never change.
   claim every method {
     @attempts == old @attempts
@@ -80,7 +79,8 @@ pub unique type Ticket {
 // can no longer leave.
 pub unique type Place { pub readonly server: Int }
 
-// After `hold`, ask again when that time has passed or after any `end` or `release`.
+// After `hold`, ask again when that time has passed or after any `end`, `release` or
+// `note_answer`.
 pub type Turn = send(Ticket) | hold(Duration) | give_up
 
 // How a wait ended. A request is `withdrawn` if an earlier one for its query is answered first.
@@ -142,10 +142,13 @@ pub fn Scheduler.begin(edit self, edit query: Query, now: MonotonicTime) -> Turn
     if (old self).is_free_for(old query, server, now) { result is :send(_) }
   }
 
-  // It goes to a server that's passed over only if all that it has left are.
+  // It goes to a server that's passed over only if all that it has left are, and none of them has
+  // answered more recently.
   claim if result is :send(ticket) and (old self).is_passed_over(ticket.server, now) {
     every server in 0..@servers.size {
-      (old self).is_passed_over(server, now) or (old query).times_sent_to(server) >= @attempts
+      (old query).times_sent_to(server) >= @attempts
+        or ((old self).is_passed_over(server, now)
+          and @servers[server].latest_answer <= @servers[ticket.server].latest_answer)
     }
   }
 
@@ -311,9 +314,14 @@ pub fn Scheduler.release(edit self, take place: Place, now: MonotonicTime) {
 // An answer shows that its server is alive, even if it came too late to be a sample or to end that
 // server's failing.
 pub fn Scheduler.note_answer(edit self, server: Int) {
-  claim identical(self, Scheduler { ..old self, latest_to_answer: server })
+  claim identical(@cache, old @cache) and @keeps_other_servers(old self, server)
+  claim identical(@servers[server], Server { ..(old @servers)[server], latest_answer: @answers })
+  claim every other in 0..@servers.size {
+    other == server or @servers[other].latest_answer < @servers[server].latest_answer
+  }
 
-  @latest_to_answer = server
+  @answers += 1
+  @servers[server].latest_answer = @answers
 }
 
 pub fn Scheduler.summaries(self) -> List<Summary> {
@@ -338,6 +346,7 @@ fn Scheduler.candidates(self, query: Query, now: MonotonicTime) -> List<Candidat
   claim every candidate in result {
     0 <= candidate.server < @servers.size
       and candidate.times_asked == query.times_sent_to(candidate.server)
+      and candidate.latest_answer == @servers[candidate.server].latest_answer
       and (candidate.standing is not :working(smoothed)
         or smoothed == @cache.estimate(candidate.server).smoothed)
       and (candidate.standing is :failing(_)) == @is_passed_over(candidate.server, now)
@@ -368,6 +377,7 @@ fn Scheduler.candidates(self, query: Query, now: MonotonicTime) -> List<Candidat
       standing: @standing(server, query, failing_count, now),
       times_asked,
       in_flight: state.pace.in_flight,
+      latest_answer: state.latest_answer,
       is_ready: not is_too_soon and state.pace.has_room(now),
     })
   }
@@ -387,10 +397,7 @@ fn Scheduler.standing(
   estimate = @cache.estimate(server)
   is_idle = @servers[server].pace.in_flight == 0
   if @servers[server].failure is some(failure) {
-    if not is_idle or now < failure.end_of_rest(failing_count) {
-      is_trusted = @latest_to_answer == server and query.times_sent_to(server) < sends_on_trust
-      return :failing(if is_trusted { 0s } else { failure.penalty })
-    }
+    if not is_idle or now < failure.end_of_rest(failing_count) { return :failing(failure.penalty) }
   } else if not estimate.is_measured and is_idle and query.sends.is_empty() {
     // Dropping one server just to measure another would go on forever.
     if @cache.has(server) or not @cache.is_full() { return :unmeasured }

@@ -131,6 +131,19 @@ test "a name that's held back is woken when a failing server's rest ends" {
   expect bench.begin(edit held).server == 0
 }
 
+test "with only failing servers left, a name waits for each in the order of their answers" {
+  var bench = Bench.new([100, 100, 100]), query = Query.new()
+  for server in [0, 1, 2] { expect bench.send_new(:error, 0s) == server }
+  for server in [2, 1, 2] { bench.scheduler.note_answer(server) }
+
+  for server in [2, 1, 0] {
+    expect bench.send(edit query, :error, 0s) == server
+    expect bench.hold(edit query) is not none
+    bench.now += 900ms
+    expect bench.send(edit query, :error, 0s) == server
+  }
+}
+
 test "being dropped from the cache gives a server no fresh allowance" {
   var bench = Bench.new([1, 1], cache_size: 1), query = Query.new()
   expect bench.send_new(:reply, 10ms) == 0
