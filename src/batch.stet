@@ -136,7 +136,9 @@ fn send_in_turn(start: fn(take Job) -> Bool, closed: tasks.Notify) -> (Int, Outc
     match Schedule.begin(edit query, Clock.monotonic()) {
       :send(ticket) => {
         server = ticket.server
-        if send(ticket, start, closed) is some(failure) { last_failure = (server, failure) }
+        if send(edit query, ticket, start, closed) is some(failure) {
+          last_failure = (server, failure)
+        }
       }
       :hold(delay) => _ = tasks.cancel_on_wake(closed, () => schedule_changed.wait(delay))
       :give_up => break
@@ -158,7 +160,12 @@ spec fn is_ending_of(ending: Ending, status: Status) -> Bool {
 
 // Starts a request, waits for as long as its ticket says, and tells the scheduler how that ended.
 // Returns the failure, if it was one.
-fn send(take ticket: Ticket, start: fn(take Job) -> Bool, closed: tasks.Notify) -> Outcome? {
+fn send(
+  edit query: Query,
+  take ticket: Ticket,
+  start: fn(take Job) -> Bool,
+  closed: tasks.Notify,
+) -> Outcome? {
   // A ticket is good for one request, to its own server and with its own wait.
   claim Requests.add.calls.size == 1 and Schedule.end.calls.size == 1
   claim Sockets.occupy.calls.size == 1
@@ -166,7 +173,7 @@ fn send(take ticket: Ticket, start: fn(take Job) -> Bool, closed: tasks.Notify) 
   claim before wait_for(job, wait, _) { Requests.add returned job and wait == (old ticket).wait }
 
   // The scheduler is told how that wait ended, and a time that was read once it had.
-  claim before Schedule.end(_, ending, now) {
+  claim before Schedule.end(_, _, ending, now) {
     (last wait_for returned status and is_ending_of(ending, status))
       and after wait_for(_, _, _) returned _ { Clock.monotonic returned now }
   } except [start]
@@ -188,7 +195,7 @@ fn send(take ticket: Ticket, start: fn(take Job) -> Bool, closed: tasks.Notify) 
   }
 
   is_last = ticket.is_last
-  place = Schedule.end(ticket, ending, Clock.monotonic())
+  place = Schedule.end(edit query, ticket, ending, Clock.monotonic())
   schedule_changed.wake_all()
   release(Requests.end_wait(job.number, place, is_last))
   failure

@@ -55,12 +55,16 @@ pub type Scheduler {
 data Sends { count: Int, deadline: MonotonicTime }
 
 // The lookup of one name. It has at most one ticket at a time.
-pub type Query { sends: Map<Int, Sends> }
+pub type Query {
+  sends: Map<Int, Sends> = Map(),
+  pub readonly has_failed: Bool = false,  // one of its waits has ended in a timeout or an error
+  pub missing_at: Set<Int> = Set(),       // the servers that have answered 404 for it
+}
 
 pub fn Query.new() -> Query {
-  claim result.sends.is_empty()
+  claim result.sends.is_empty() and not result.has_failed and result.missing_at.is_empty()
 
-  Query { sends: Map() }
+  Query {}
 }
 
 pub fn Query.times_sent_to(self, server: Int) -> Int { @sends.get(server)?.count else 0 }
@@ -83,7 +87,7 @@ pub unique type Place { pub readonly server: Int }
 // `note_answer`.
 pub type Turn = send(Ticket) | hold(Duration) | give_up
 
-// How a wait ended. A request is `withdrawn` if an earlier one for its query is answered first.
+// How a wait ended. A request is `withdrawn` if an earlier one's answer makes it pointless.
 pub type Ending = reply | timeout | error | withdrawn
 
 pub data Summary { estimate: Estimate, is_cached: Bool, requests: Int, failures: Int }
@@ -128,13 +132,22 @@ spec fn Scheduler.is_passed_over(self, server: Int, now: MonotonicTime) -> Bool 
     or now < failure.at + failure.penalty * 4 * @servers.count(each => each.failure is not none)
 }
 
+// True if the query can't be sent to this server any more.
+spec fn Scheduler.is_used_up(self, query: Query, server: Int) -> Bool {
+  query.times_sent_to(server) >= @attempts or query.missing_at.has(server)
+}
+
 spec fn Scheduler.is_free_for(self, query: Query, server: Int, now: MonotonicTime) -> Bool {
-  not query.sends.has(server) and not @is_passed_over(server, now) and @pace(server).has_room(now)
+  not query.sends.has(server)
+    and not query.missing_at.has(server)
+    and not @is_passed_over(server, now)
+    and @pace(server).has_room(now)
 }
 
 pub fn Scheduler.begin(edit self, edit query: Query, now: MonotonicTime) -> Turn {
-  claim (result is :give_up)
-    == every server in 0..@servers.size { (old query).times_sent_to(server) >= @attempts }
+  claim (result is :give_up) == every server in 0..@servers.size { @is_used_up(old query, server) }
+  claim if result is :send(ticket) { not @is_used_up(old query, ticket.server) }
+  claim query.has_failed == (old query).has_failed and query.missing_at == (old query).missing_at
   claim if result is not :send(_) { identical(self, old self) and identical(query, old query) }
 
   // A query is never held back from a server that could take it and isn't passed over.
@@ -146,7 +159,7 @@ pub fn Scheduler.begin(edit self, edit query: Query, now: MonotonicTime) -> Turn
   // answered more recently.
   claim if result is :send(ticket) and (old self).is_passed_over(ticket.server, now) {
     every server in 0..@servers.size {
-      (old query).times_sent_to(server) >= @attempts
+      @is_used_up(old query, server)
         or ((old self).is_passed_over(server, now)
           and @servers[server].latest_answer <= @servers[ticket.server].latest_answer)
     }
@@ -166,9 +179,9 @@ pub fn Scheduler.begin(edit self, edit query: Query, now: MonotonicTime) -> Turn
       and @cache.is_after_use(old @cache, ticket.server)
   }
 
-  // Every send of a query but its first is marked, whichever server it goes to.
+  // Every send that follows a timeout or an error is marked, whichever server it goes to.
   claim if result is :send(ticket) {
-    ticket.is_resend == not (old query).sends.is_empty() and not query.sends.is_empty()
+    ticket.is_resend == (old query).has_failed and not query.sends.is_empty()
   }
 
   claim if result is :send(ticket) {
@@ -206,20 +219,29 @@ pub fn Scheduler.begin(edit self, edit query: Query, now: MonotonicTime) -> Turn
 
   server = chosen.server
   wait = @cache.estimate(server).wait
-  is_resend = not query.sends.is_empty()
   is_last = chosen.times_asked + 1 == @attempts
   query.sends[server] = Sends { count: chosen.times_asked + 1, deadline: now + wait }
   @cache.mark_used(server)
   @servers[server].pace.begin(now)
   @servers[server].requests += 1
-  :send(Ticket { server, wait, is_resend, is_last, begun_at: now })
+  :send(Ticket { server, wait, is_resend: query.has_failed, is_last, begun_at: now })
 }
 
-pub fn Scheduler.end(edit self, take ticket: Ticket, ending: Ending, now: MonotonicTime) -> Place {
+pub fn Scheduler.end(
+  edit self,
+  edit query: Query,
+  take ticket: Ticket,
+  ending: Ending,
+  now: MonotonicTime,
+) -> Place {
   spec used = (old ticket).server
   spec before = (old @cache).estimate(used)
   claim @cache.is_after_use(old @cache, used)
   claim @keeps_other_servers(old self, used)
+
+  // The query never forgets a timeout or an error, and nothing else marks it.
+  claim query.has_failed == ((old query).has_failed or ending is :timeout | :error)
+  claim identical(query, Query { ..old query, has_failed: query.has_failed })
 
   // Karn's rule, and the doubling of the wait. A sample is the time since the request began.
   claim if ending is :reply and not (old ticket).is_resend {
@@ -296,6 +318,7 @@ pub fn Scheduler.end(edit self, take ticket: Ticket, ending: Ending, now: Monoto
     carried = if ending is :timeout { min(earlier * 2, @cache.timing.ceiling) } else { earlier }
     server.failure = Failure { at: now, penalty: max(carried, @cache.estimate(ticket.server).wait) }
     server.failures += 1
+    query.has_failed = true
   }
 
   Place { server: ticket.server }
@@ -341,10 +364,10 @@ pub fn Scheduler.summaries(self) -> List<Summary> {
 }
 
 fn Scheduler.candidates(self, query: Query, now: MonotonicTime) -> List<Candidate> {
-  claim result.is_empty()
-    == every server in 0..@servers.size { query.times_sent_to(server) >= @attempts }
+  claim result.is_empty() == every server in 0..@servers.size { @is_used_up(query, server) }
   claim every candidate in result {
     0 <= candidate.server < @servers.size
+      and not @is_used_up(query, candidate.server)
       and candidate.times_asked == query.times_sent_to(candidate.server)
       and candidate.latest_answer == @servers[candidate.server].latest_answer
       and (candidate.standing is not :working(smoothed)
@@ -354,8 +377,7 @@ fn Scheduler.candidates(self, query: Query, now: MonotonicTime) -> List<Candidat
   }
 
   claim every server in 0..@servers.size {
-    query.times_sent_to(server) >= @attempts
-      or any candidate in result { candidate.server == server }
+    @is_used_up(query, server) or any candidate in result { candidate.server == server }
   }
 
   claim every server in 0..@servers.size {
@@ -368,7 +390,7 @@ fn Scheduler.candidates(self, query: Query, now: MonotonicTime) -> List<Candidat
   var candidates = List<Candidate>()
   for server, state in @servers {
     times_asked = query.times_sent_to(server)
-    if times_asked >= @attempts { continue }
+    if times_asked >= @attempts or query.missing_at.has(server) { continue }
 
     // A server that fails at once isn't asked again any sooner than a silent one would be.
     is_too_soon = query.sends.get(server) is some(sends) and now < sends.deadline

@@ -13,8 +13,8 @@ fn Bench.begin(edit self, edit query: Query) -> Ticket {
   ticket
 }
 
-fn Bench.end(edit self, take ticket: Ticket, ending: Ending) {
-  place = @scheduler.end(ticket, ending, @now)
+fn Bench.end(edit self, edit query: Query, take ticket: Ticket, ending: Ending) {
+  place = @scheduler.end(edit query, ticket, ending, @now)
   @scheduler.release(place, @now)
 }
 
@@ -23,7 +23,7 @@ fn Bench.send(edit self, edit query: Query, ending: Ending, delay: Duration) -> 
   ticket = @begin(edit query)
   server = ticket.server
   @now += delay
-  @end(ticket, ending)
+  @end(edit query, ticket, ending)
   server
 }
 
@@ -44,7 +44,7 @@ test "each server is measured once, and then the fastest is used" {
   expect bench.send_new(:reply, 10ms) == 1
 }
 
-test "a query that has moved to another server isn't a sample there" {
+test "a query that has moved to another server after a timeout isn't a sample there" {
   var bench = Bench.new([100, 100]), query = Query.new()
   expect bench.send(edit query, :timeout, 900ms) == 0
   expect bench.send(edit query, :reply, 10ms) == 1
@@ -56,6 +56,25 @@ test "a query that has moved to another server isn't a sample there" {
 test "a query is given up once every server has had its attempts" {
   var bench = Bench.new([100, 100]), query = Query.new()
   for server in [0, 1, 0, 1] { expect bench.send(edit query, :timeout, 2s) == server }
+  expect bench.scheduler.begin(edit query, bench.now) is :give_up
+}
+
+test "moving on after a 404 isn't a resend, unless the query has had a timeout or an error" {
+  (first, sample): (Ending, Duration) = each((:reply, 30ms), (:timeout, 300ms), (:error, 300ms))
+  var bench = Bench.new([100, 100, 100]), query = Query.new()
+  for server, ending in [first, :reply, :reply] {
+    expect bench.send(edit query, ending, 30ms) == server
+    query.missing_at.add(server)
+  }
+
+  expect [1, 2].all(server => bench.scheduler.cache.estimate(server).smoothed == sample)
+}
+
+test "a server that lacks the record isn't asked again, even if the other is failing" {
+  var bench = Bench.new([100, 100]), query = Query.new()
+  expect bench.send(edit query, :reply, 10ms) == 0
+  query.missing_at.add(0)
+  for _ in 0..2 { expect bench.send(edit query, :timeout, 2s) == 1 }
   expect bench.scheduler.begin(edit query, bench.now) is :give_up
 }
 
@@ -71,7 +90,7 @@ test "a withdrawn request is neither a failure nor a reply" {
 test "a request that has timed out holds its place until a second after it's released" {
   var bench = Bench.new([1]), query = Query.new()
   ticket = bench.begin(edit query)
-  place = bench.scheduler.end(ticket, :timeout, bench.now)
+  place = bench.scheduler.end(edit query, ticket, :timeout, bench.now)
   bench.now += 1h
   expect bench.hold(edit query) == forever
   bench.scheduler.release(place, bench.now)
@@ -100,7 +119,7 @@ test "a fast server that failed is rested, and then gets one request at a time u
   expect ticket.server == 0 and ticket.wait == 400ms
   expect bench.send_new(:reply, 10ms) == 1
 
-  bench.end(ticket, :reply)
+  bench.end(edit query, ticket, :reply)
   expect bench.send_new(:reply, 10ms) == 0
 }
 
@@ -158,7 +177,7 @@ test "a failing server's rest goes on doubling, though each drop resets its wait
     var query = Query.new()
     ticket = bench.begin(edit query)
     expect ticket.server == 0 and ticket.wait == 900ms
-    bench.end(ticket, :timeout)
+    bench.end(edit query, ticket, :timeout)
 
     bench.now += rest - 401ms
     expect bench.send_new(:reply, 400ms) == 1
@@ -202,7 +221,7 @@ test "whatever the cache holds, a server that has just failed gets only names wi
       expect left.all(other => rests_until.has(other))
     }
 
-    bench.end(ticket, step.ending)
+    bench.end(edit query, ticket, step.ending)
     match step.ending {
       :timeout | :error => rests_until[server] = bench.now + wait * 4
       :reply => {
@@ -234,7 +253,7 @@ test "however many servers are dead, each gets more chances, in at most a quarte
     (server, wait) = (ticket.server, ticket.wait)
     if server == healthy {
       bench.now += 400ms
-      bench.end(ticket, :reply)
+      bench.end(edit query, ticket, :reply)
       query = Query.new()
       continue
     }
@@ -243,9 +262,9 @@ test "however many servers are dead, each gets more chances, in at most a quarte
     expect spent_on_chances * 4 <= bench.now - start
     if faults[server % 20] is :timeout {
       bench.now += wait
-      bench.end(ticket, :timeout)
+      bench.end(edit query, ticket, :timeout)
     } else {
-      bench.end(ticket, :error)
+      bench.end(edit query, ticket, :error)
     }
   }
 
