@@ -5,7 +5,7 @@ import tasks
 import web
 import ./flights { Flights, Job, Status }
 import ./pace { Rate }
-import ./registry { Gate, Outcome }
+import ./registry { Answer, Gate, Outcome }
 import ./room { MaxOpen, Room }
 import ./scheduler { Ending, Place, Policy, Query, Scheduler, Summary, Ticket }
 
@@ -14,8 +14,13 @@ pub data Mirror { url: Text, site: web.Site, rate: Rate }
 // How many names are looked up at once. Each needs a socket or more.
 pub type Parallel = Int where 1 <= it <= 512
 
-// `server` is the URL of the server that answered, or else of the last one that was asked.
-pub data Lookup { name: Text, server: Text, outcome: Outcome }
+// How a name ended. It's `unconfirmed` if it had some 404s, but not enough to be missing. With no
+// reply at all, it has its last failure.
+pub type Verdict = answer(Answer) | unconfirmed | timeout | error(Text)
+
+// `server` is the URL of the server that gave the answer, or else the latest 404, or else of the
+// last one that was asked. `missing_at` has those that answered 404, in the order that they did.
+pub data Lookup { name: Text, server: Text, outcome: Verdict, missing_at: List<Int> = [] }
 
 // Both lists are in the operator's order.
 pub data Results { lookups: List<Lookup>, servers: List<Summary> }
@@ -26,6 +31,7 @@ shared port Requests = Flights {
   add,
   has_reply,
   take_reply,
+  servers_lacking,
   status,
   may_leave,
   mark_sent,
@@ -52,24 +58,23 @@ pub fn run(
   claim never uses Schedule.end except [send]
   claim never uses registry.ask except [ask]
 
-  ceiling = policy.timing.ceiling
   with Schedule = Scheduler.new(mirrors.map(mirror => mirror.rate), policy),
       Sockets = Room.new(max_open) {
-    lookups = tasks.map(names, max_tasks: parallel, name => look_up(mirrors, name, ceiling))
+    lookups = tasks.map(names, max_tasks: parallel, name => look_up(mirrors, name, policy))
     Results { lookups, servers: Schedule.summaries() }
   }
 }
 
 // A wait only says when to send the name again. A reply is worth having until the ceiling, so the
-// lookup ends at the first answer, or else once every request has closed.
-fn look_up(mirrors: [Mirror], name: Str, ceiling: Duration) -> Lookup {
+// lookup ends at the first record or the 404 that's enough, or else once every request has closed.
+fn look_up(mirrors: [Mirror], name: Str, policy: Policy) -> Lookup {
   closed = tasks.Notify.new()
-  with Requests = Flights.new() {
+  with Requests = Flights.new(policy.quorum) {
     last_failure = queue.Queue<Job>.new(1).feed_workers(
       max_tasks: tasks.unlimited,
       start => send_in_turn(start, closed),
       job => {
-        ask(mirrors, name, job, ceiling)
+        ask(mirrors, name, job, policy.timing.ceiling)
         closed.wake_all()
       },
     ) catch _ {
@@ -90,23 +95,42 @@ fn conclude(mirrors: [Mirror], name: Str, take last_failure: (Int, Outcome)?) ->
       or (result.server == mirrors[reply.server].url and result.outcome == :answer(reply.answer))
   }
 
-  (server, outcome) = match Requests.take_reply() {
-    some(reply) => (reply.server, Outcome.answer(take reply.answer))
-    none => last_failure else panic("every server is asked before a query is given up")
+  // Any other is never found or missing. It's unconfirmed just if it had a 404.
+  claim last Requests.servers_lacking returned servers and servers == result.missing_at
+  claim every Requests.take_reply() returned first {
+    first is not none
+      or if result.missing_at.last() is some(latest) {
+        result.outcome is :unconfirmed and result.server == mirrors[latest].url
+      } else {
+        result.outcome is :timeout | :error(_)
+      }
   }
 
-  Lookup { name, server: mirrors[server].url, outcome }
+  missing_at = Requests.servers_lacking()
+  (server, outcome): (Int, Verdict) = match (
+    Requests.take_reply(),
+    missing_at.last(),
+    last_failure,
+  ) {
+    (some(reply), _, _) => (reply.server, :answer(take reply.answer))
+    (none, some(latest), _) => (latest, :unconfirmed)
+    (none, none, some((asked, :timeout))) => (asked, :timeout)
+    (none, none, some((asked, :error(reason)))) => (asked, :error(reason))
+    else => panic("a query with no reply has failed at every server before it's given up")
+  }
+
+  Lookup { name, server: mirrors[server].url, outcome, missing_at }
 }
 
-// Starts a name's requests when the scheduler says, until one is answered or none is left to send.
-// Returns the last server whose wait ended without an answer, and why.
+// Starts a name's requests when the scheduler says, until it has its answer or none is left to
+// send. Returns the last server whose wait ended without an answer, and why.
 fn send_in_turn(start: fn(take Job) -> Bool, closed: tasks.Notify) -> (Int, Outcome)? {
   // It stops only once the name has an answer, or the scheduler has given it up.
   claim Requests.has_reply returned true
     or any Schedule.begin(_, _) returned turn { turn is :give_up }
 
   // The scheduler sees all of the name's sends as one query, with one ticket at a time. So a ticket
-  // that isn't marked as a resend has ended before the name is sent again.
+  // has ended, and any failure has marked the query, before the name is sent again.
   claim Query.new.calls.size == 1
   claim before Schedule.begin(_, _) {
     after Schedule.begin(_, _) returned :send(_) { Schedule.end called }
@@ -118,6 +142,13 @@ fn send_in_turn(start: fn(take Job) -> Bool, closed: tasks.Notify) -> (Int, Outc
       and time == now
       and after Schedule.begin(_, _) returned _ { Clock.monotonic called }
   } except [start]
+
+  // It's told afresh which servers have answered 404, too, since a late one can come at any time.
+  claim before Schedule.begin(told, _) {
+    last Requests.servers_lacking returned servers
+      and told.missing_at == Set.of(servers)
+      and after Schedule.begin(_, _) returned _ { Requests.servers_lacking called }
+  }
 
   // No wait begins until there's a socket for its request, so a server is never blamed for that.
   claim before Schedule.begin(_, _) {
@@ -133,6 +164,7 @@ fn send_in_turn(start: fn(take Job) -> Bool, closed: tasks.Notify) -> (Int, Outc
       continue
     }
 
+    query.missing_at = Set.of(Requests.servers_lacking())
     match Schedule.begin(edit query, Clock.monotonic()) {
       :send(ticket) => {
         server = ticket.server

@@ -3,6 +3,7 @@ import fake_net
 import sim
 import test_peers { Step, response_steps, with_peers }
 import ./estimate { Estimate, Timing }
+import ./quorum { Quorum }
 
 with fake_net
 
@@ -415,8 +416,9 @@ test "a request stays open while the name's others time out, fail or are closed 
 test "the first answer is reported, and the request that it overtakes isn't a failure" {
   run = run_batch([Fake { script: [:not_found(1000)] }, Fake { script: [:reply(101)] }], 1)
   expect run.times() == [0, 900] and run.took == 1s
-  expect run.results.lookups
-    == [Lookup { name: "n0", server: url_of(0), outcome: :answer(:no_such_record) }]
+  expect run.results.lookups == [
+    Lookup { name: "n0", server: url_of(0), outcome: :answer(:no_such_record), missing_at: [0] },
+  ]
   expect run.numbers(1) == (300ms, 150ms, 900ms, 0)
 }
 
@@ -468,6 +470,76 @@ test "time spent waiting for a socket isn't blamed on the server" {
   run = run_batch([Fake { script: [:reply(400)] }], 4, parallel: 4, sockets: sockets)
   expect run.found_all() and run.numbers(0).0 == 400ms and run.numbers(0).3 == 0
   expect run.times() == times
+}
+
+fn confirming(size: quorum.Count, origins: [Int] = []) -> Policy {
+  Policy { ..defaults, quorum: Quorum { size, origins: Set.of(origins) } }
+}
+
+fn lacking(delay: Milliseconds) -> Fake { Fake { script: [:not_found(delay)], rate: 100 } }
+
+// How the first name ended, at which server, and which servers had answered 404 for it.
+fn Run.verdict(self) -> (Verdict, Text, List<Int>) {
+  lookup = @results.lookups[0]
+  (lookup.outcome, lookup.server, lookup.missing_at)
+}
+
+fn Run.requests(self) -> List<Int> { @results.servers.map(summary => summary.requests) }
+
+test "a name is missing at the 404 that's enough, and each 404 is a sample" {
+  run = run_batch(List.filled(3, lacking(20)), 1, rules: confirming(2))
+  expect run.verdict() == (:answer(:no_such_record), url_of(1), [0, 1])
+  expect run.times() == [0, 20] and run.requests() == [1, 1, 0]
+  expect run.numbers(each(0, 1)) == (20ms, 10ms, 200ms, 0)
+}
+
+test "an origin's 404 is enough by itself" {
+  run = run_batch(List.filled(3, lacking(20)), 1, rules: confirming(3, origins: [0]))
+  expect run.verdict() == (:answer(:no_such_record), url_of(0), [0]) and run.route() == [0]
+}
+
+test "a name with too few 404s is unconfirmed, once the others have had all of their attempts" {
+  rules = Policy { ..confirming(2), timing: Timing { ..timing, ceiling: 1s }, attempts: 2 }
+  run = run_batch([lacking(20), dead], 1, rules: rules)
+  expect run.verdict() == (:unconfirmed, url_of(0), [0]) and run.requests() == [1, 2]
+  expect run.numbers(0).3 == 0 and run.numbers(1) == (300ms, 150ms, 1s, 2)
+}
+
+test "an unconfirmed name is reported with the server that gave the latest 404" {
+  fakes = [lacking(1200), lacking(20), Fake { script: [:unavailable] }]
+  run = run_batch(fakes, 1, rules: Policy { ..confirming(3), attempts: 1 })
+  expect run.verdict() == (:unconfirmed, url_of(0), [1, 0]) and run.took == 1200ms
+}
+
+test "a late 404 that isn't enough leaves another server's wait running" {
+  run = run_batch([lacking(1200), Fake { script: [:reply(600)] }], 1, rules: confirming(2))
+  expect run.found_all() and run.took == 1500ms and run.requests() == [1, 1]
+  expect run.verdict().1 == url_of(1) and run.verdict().2 == [0]
+  expect run.numbers(0) == (300ms, 150ms, 1800ms, 1) and run.numbers(1) == (300ms, 150ms, 900ms, 0)
+}
+
+test "a late 404 closes its own server's other request, and counts once" {
+  fakes = [lacking(1200), Fake { script: [:unavailable] }]
+  run = run_batch(fakes, 1, rules: Policy { ..confirming(2), attempts: 2 })
+  expect run.verdict() == (:unconfirmed, url_of(0), [0])
+  expect run.took == 1805ms and run.route() == [0, 1, 0, 1] and run.requests() == [2, 2]
+  expect run.numbers(0) == (300ms, 150ms, 1800ms, 1) and run.numbers(1) == (300ms, 150ms, 900ms, 2)
+}
+
+test "a late 404 that ends the running wait moves the name on at once" {
+  fakes = [lacking(2000), Fake { script: [:unavailable, :reply(10)] }]
+  run = run_batch(fakes, 1, rules: confirming(2))
+  expect run.found_all() and run.route() == [0, 1, 0, 1] and run.times() == [0, 900, 905, 2000]
+}
+
+test "a late reply ends a name that has nobody left to ask" {
+  (late, outcome): (Reaction, Answer) = each(
+    (:reply(3000), :record(copy "n0 from 0".bytes, false)),
+    (:not_found(3000), :no_such_record),
+  )
+  fakes = [Fake { script: [late] }, lacking(20)]
+  run = run_batch(fakes, 1, rules: Policy { ..confirming(2), attempts: 1 })
+  expect run.verdict().0 == :answer(outcome) and run.verdict().1 == url_of(0) and run.took == 3s
 }
 
 type SmallRate = Int where 1 <= it <= 4

@@ -2,6 +2,7 @@
 // wait has run out, and this is what those tasks share with the one that starts them. A request is
 // known by its number.
 import tasks
+import ./quorum { Quorum }
 import ./registry { Answer, Outcome }
 import ./scheduler { Place }
 
@@ -25,15 +26,29 @@ pub data Job { number: Int, server: Int, stop: tasks.Notify }
 
 pub data Reply { server: Int, answer: Answer }
 
-// Where a request stands. It's `overtaken` if another was answered first.
+// Where a request stands. It's `overtaken` if another's answer has made it pointless.
 pub type Status = open | answered | overtaken | failed(Outcome)
 
-// `reply` is the first to have come.
-pub type Flights { flights: List<Flight> = [], reply: Reply? = none }
-  // Once a name has its answer, none of its requests is open.
-  claim if @reply is not none {
-    every flight in @flights { not flight.is_open() }
+// `reply` is the name's answer: the first record to have come, or else the 404 that was enough.
+// `missing_at` has the servers that have answered 404, in the order that they did.
+pub type Flights {
+  quorum: Quorum,
+  flights: List<Flight> = [],
+  reply: Reply? = none,
+  missing_at: List<Int> = [],
+}
+  // No request is open once a name has its answer, or at a server that has answered 404.
+  claim every flight in @flights {
+    not flight.is_open() or (@reply is none and not @missing_at.has(flight.server))
   }
+
+  // A name is missing only if an origin, or enough different servers, answered 404.
+  claim every server in @missing_at { @missing_at.count(each => each == server) == 1 }
+  claim if @reply is some(reply) and reply.answer is :no_such_record {
+    @quorum.is_met_by(@missing_at) and @missing_at.last() == reply.server
+  }
+
+  claim every method { identical(@quorum, old @quorum) }
 
   // The first answer is never replaced.
   claim every method except [take_reply] {
@@ -42,6 +57,7 @@ pub type Flights { flights: List<Flight> = [], reply: Reply? = none }
 
   // Nothing but a request's closing gives an answer.
   claim every method except [close, take_reply] { @reply == old @reply }
+  claim every method except [close] { @missing_at == old @missing_at }
 
   // A request keeps its number and its server, and one that has ended never changes again.
   claim every method {
@@ -59,26 +75,43 @@ spec fn Flights.keeps_others(self, before: Flights, number: Int) -> Bool {
   }
 }
 
-pub fn Flights.new() -> Flights {
-  claim result.flights.is_empty() and result.reply is none
+pub fn Flights.new(quorum: Quorum) -> Flights {
+  claim result.flights.is_empty() and result.reply is none and result.missing_at.is_empty()
+  claim identical(result.quorum, quorum)
 
-  Flights {}
+  Flights { quorum }
 }
 
-// A request for a name that already has its answer is dropped from the start.
+// True if there's nothing more to learn from this server.
+fn Flights.is_done_with(self, server: Int) -> Bool { @has_reply() or @missing_at.has(server) }
+
+// A request that's already pointless is dropped from the start.
 pub fn Flights.add(edit self, server: Int) -> Job {
   claim result.number == old @flights.size and @flights.size == old @flights.size + 1
   claim every number, before in old @flights { identical(@flights[number], before) }
   claim result.server == server and @flights[result.number].server == server
   claim result.stop == @flights[result.number].stop
-  claim @reply is not none or @flights[result.number].stage is :connecting
+  claim @reply is not none
+    or @missing_at.has(server)
+    or @flights[result.number].stage is :connecting
 
   stop = tasks.Notify.new()
-  @flights.push(Flight { server, stop, stage: if @has_reply() { :dropped } else { :connecting } })
+  @flights.push(Flight {
+    server,
+    stop,
+    stage: if @is_done_with(server) { :dropped } else { :connecting },
+  })
+
   Job { number: @flights.size - 1, server, stop }
 }
 
 pub fn Flights.has_reply(self) -> Bool { @reply is not none }
+
+pub fn Flights.servers_lacking(self) -> List<Int> {
+  claim result == @missing_at
+
+  @missing_at
+}
 
 pub fn Flights.take_reply(edit self) -> Reply? {
   claim result == old @reply
@@ -90,12 +123,14 @@ pub fn Flights.status(self, number: Int) -> Status {
   // Only a request's own answer can make it a reply, and so a sample.
   claim (result is :answered) == (@flights[number].stage is :answered)
   claim (result is :open) == @flights[number].is_open()
-  claim (result is :overtaken) == (@flights[number].stage is :dropped and @reply is not none)
+  claim (result is :overtaken)
+    == (@flights[number].stage is :dropped
+      and (@reply is not none or @missing_at.has(@flights[number].server)))
   claim if @flights[number].stage is :failed(outcome) { result == :failed(outcome) }
 
   match @flights[number].stage {
     :connecting | :sent => :open
-    :dropped => if @has_reply() { :overtaken } else { :failed(:timeout) }
+    :dropped => if @is_done_with(@flights[number].server) { :overtaken } else { :failed(:timeout) }
     :failed(outcome) => :failed(outcome)
     :answered => :answered
   }
@@ -156,23 +191,34 @@ pub fn Flights.end_wait(edit self, number: Int, take place: Place, is_last: Bool
 
 // Notes that a request has closed, and returns its place if it had kept that.
 pub fn Flights.close(edit self, number: Int, take outcome: Outcome) -> Place? {
-  // An answer to an open request is kept, with its server, however late it is. A failure, or an
-  // answer to a request that was dropped, does nothing to the name's other requests.
+  // An answer to an open request is kept, with its server, however late it is. It's the name's
+  // answer if it's a record, or the 404 that's enough. A failure, or an answer to a request that
+  // was dropped, does nothing to the name's other requests.
   claim if (old @flights)[number].is_open() and (old outcome) is :answer(answer) {
-    @reply == Reply { server: (old @flights)[number].server, answer }
-      and @flights[number].stage is :answered
+    server = (old @flights)[number].server
+    @flights[number].stage is :answered and match answer {
+      :record(_, _) => @missing_at == old @missing_at and @reply == Reply { server, answer }
+      :no_such_record => @missing_at == old @missing_at + [server]
+        and if @quorum.is_met_by(@missing_at) {
+          @reply == Reply { server, answer }
+        } else {
+          @reply is none
+        }
+    }
   } else {
-    @reply == old @reply and @keeps_others(old self, number)
+    @reply == old @reply and @missing_at == old @missing_at and @keeps_others(old self, number)
   }
 
   claim if (old @flights)[number].is_open() and (old outcome) is not :answer(_) {
     @flights[number].stage == :failed(old outcome)
   }
 
-  // An answer drops the other open requests, so they count as overtaken and not as failures.
+  // The name's answer drops the other open requests, so they count as overtaken and not as
+  // failures. A 404 that isn't enough drops just those at its own server.
   claim every other, before in old @flights {
-    if other != number and before.is_open() and @reply is not none {
-      @flights[other].stage is :dropped
+    if other != number and before.is_open() {
+      is_pointless = @reply is not none or @missing_at.has(before.server)
+      @flights[other].stage == if is_pointless { :dropped } else { before.stage }
     }
   }
 
@@ -185,10 +231,13 @@ pub fn Flights.close(edit self, number: Int, take outcome: Outcome) -> Place? {
   if @flights[number].is_open() {
     match take outcome {
       :answer(answer) => {
-        @reply = Reply { server: @flights[number].server, answer }
+        server = @flights[number].server
+        if answer is :no_such_record { @missing_at.push(server) }
+        is_final = answer is :record(_, _) or @quorum.is_met_by(@missing_at)
+        if is_final { @reply = Reply { server, answer } }
         @flights[number].stage = :answered
         for edit other in @flights {
-          if other.is_open() { other.drop() }
+          if other.is_open() and (is_final or other.server == server) { other.drop() }
         }
       }
       failure => @flights[number].stage = :failed(failure)

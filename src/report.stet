@@ -4,7 +4,7 @@ import json { Json }
 import ./batch { Lookup }
 import ./scheduler { Summary }
 
-type Status = found | missing | unanswered
+type Status = found | missing | unconfirmed | unanswered
 
 data NameLine is Json {
   name: Text,
@@ -40,6 +40,7 @@ pub fn name_line(lookup: Lookup) -> Text {
       if may_be_cut_short { line.may_be_cut_short = true }
     }
     :answer(:no_such_record) => line.status = :missing
+    :unconfirmed => line.status = :unconfirmed
     :timeout => line.error = "the wait ran out"
     :error(reason) => line.error = reason
   }

@@ -1,7 +1,7 @@
+import ./batch { Verdict }
 import ./estimate { Estimate, Timing }
-import ./registry { Outcome }
 
-fn line_for(outcome: Outcome) -> Text {
+fn line_for(outcome: Verdict) -> Text {
   line = name_line(Lookup { name: "a", server: "s", outcome })
   line.strip_suffix("\n") else panic("a line ends with a newline")
 }
@@ -14,6 +14,7 @@ test "each outcome has its line" {
   expect line_for(:answer(:record([0xff, 0], false)))
     == `{"name":"a","status":"found","server":"s","record_base64":"/wA="}`
   expect line_for(:answer(:no_such_record)) == `{"name":"a","status":"missing","server":"s"}`
+  expect line_for(:unconfirmed) == `{"name":"a","status":"unconfirmed","server":"s"}`
   expect line_for(:timeout)
     == `{"name":"a","status":"unanswered","server":"s","error":"the wait ran out"}`
   expect line_for(:error("why")) == `{"name":"a","status":"unanswered","server":"s","error":"why"}`

@@ -4,6 +4,7 @@ import ./cache { Cache, Capacity }
 import ./choice { Candidate, Standing }
 import ./estimate { Estimate, Event, Timing }
 import ./pace { Pace, Rate }
+import ./quorum { Quorum }
 
 // After a failure, a server is passed over for this many times its penalty, for each server that's
 // failing. So those that are down take little of the run's time between them, however many there
@@ -13,7 +14,12 @@ const penalties_of_rest = 4
 // The most times that one query is sent to one server.
 pub type Attempts = Int where it >= 1
 
-pub data Policy { timing: Timing, cache_size: Capacity, attempts: Attempts }
+pub data Policy {
+  timing: Timing,
+  cache_size: Capacity,
+  attempts: Attempts,
+  quorum: Quorum = Quorum {},
+}
 
 // `penalty` is the wait that the failure left its server with, except that being dropped from the
 // cache doesn't undo its doubling. It's never a request's wait.
