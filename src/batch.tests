@@ -498,6 +498,27 @@ test "an origin's 404 is enough by itself" {
   expect run.verdict() == (:answer(:no_such_record), url_of(0), [0]) and run.route() == [0]
 }
 
+test "an origin comes first after a 404, and not before" {
+  run = run_batch(List.filled(4, lacking(20)), 1, rules: confirming(4, origins: [3]))
+  expect run.verdict() == (:answer(:no_such_record), url_of(3), [0, 3])
+  expect run.requests() == [1, 0, 0, 1]
+
+  fakes = [Fake { script: [:unavailable] }, healthy, healthy]
+  expect run_batch(fakes, 1, rules: confirming(3, origins: [2])).route() == [0, 1]
+}
+
+test "it still comes first when the 404 came during another server's wait" {
+  run = run_batch([lacking(1200), dead, healthy, healthy], 1, rules: confirming(4, origins: [3]))
+  expect run.found_all() and run.route() == [0, 1, 3] and run.times() == [0, 900, 1800]
+}
+
+test "an origin that's passed over, or at its limit, doesn't hold a name up" {
+  origin = each(Fake { script: [:unavailable] }, Fake { script: [:reply(30)], rate: 1 })
+  run = run_batch([origin, lacking(20), healthy], 2, rules: confirming(3, origins: [0]))
+  expect run.found_all() and run.requests()[0] == 1 and run.took < 1s
+  expect run.results.lookups[1].missing_at == [1] and run.results.lookups[1].server == url_of(2)
+}
+
 test "a name with too few 404s is unconfirmed, once the others have had all of their attempts" {
   rules = Policy { ..confirming(2), timing: Timing { ..timing, ceiling: 1s }, attempts: 2 }
   run = run_batch([lacking(20), dead], 1, rules: rules)

@@ -1,10 +1,11 @@
 // Which server is the most promising for a query.
 
 // What's known of a server, best first.
+// - `origin`: this query has had a 404, which this working server can settle. With its estimate.
 // - `unmeasured`: this query can measure it. It may be the fastest, and only asking will tell.
 // - `working`: with its estimate.
 // - `failing`: its last request failed, and it isn't due another chance yet. With its penalty.
-pub type Standing = unmeasured | working(Duration) | failing(Duration)
+pub type Standing = origin(Duration) | unmeasured | working(Duration) | failing(Duration)
 
 // A server that the query may still be sent to. `is_ready` says whether it may be sent right now.
 // The batch's answers are numbered from 1, and `latest_answer` is this server's, or 0 for none.
@@ -21,9 +22,10 @@ pub data Candidate {
 // Among failing servers the penalty comes first, since a wait is likely to be spent for nothing.
 fn Candidate.rank(self) -> (Int, Int, Duration, Int, Int) {
   match @standing {
-    :unmeasured => (0, 0, 0s, 0, @in_flight)
-    :working(estimate) => (1, @times_asked, estimate, 0, @in_flight)
-    :failing(penalty) => (2, 0, penalty, @times_asked, @in_flight)
+    :origin(estimate) => (0, @times_asked, estimate, 0, @in_flight)
+    :unmeasured => (1, 0, 0s, 0, @in_flight)
+    :working(estimate) => (2, @times_asked, estimate, 0, @in_flight)
+    :failing(penalty) => (3, 0, penalty, @times_asked, @in_flight)
   }
 }
 
@@ -56,12 +58,22 @@ pub fn choose(candidates: [Candidate]) -> Candidate? {
     }
   }
 
-  // No ready server is more promising. One that needs measuring comes first, then one that has had
+  // An origin that's ready comes first, and origins are ranked as working servers are.
+  claim every other in candidates {
+    not other.is_ready
+      or other.standing is not :origin(other_estimate)
+      or (result is some(chosen)
+        and chosen.standing is :origin(estimate)
+        and (chosen.times_asked < other.times_asked
+          or (chosen.times_asked == other.times_asked and estimate <= other_estimate)))
+  }
+
+  // No ready server is more promising. One that needs measuring comes next, then one that has had
   // the query fewer times, and then the one with the lowest estimate.
   claim if result is some(chosen) and chosen.standing is :working(estimate) {
     every other in candidates {
       not other.is_ready or match other.standing {
-        :unmeasured => false
+        :origin(_) | :unmeasured => false
         :working(other_estimate) => chosen.times_asked < other.times_asked
           or (chosen.times_asked == other.times_asked and estimate <= other_estimate)
         :failing(_) => true

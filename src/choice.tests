@@ -27,6 +27,13 @@ test "a retry goes elsewhere if it can, but not to a failing server" {
   expect chosen([asked, failing]) == 0
 }
 
+test "an origin comes first if it's ready, and isn't waited for if another is" {
+  origin = Candidate { ..ready(:origin(2s)), times_asked: 1 }
+  expect chosen([fast, origin]) == 1
+  expect chosen([origin, ready(:origin(3s)), ready(:origin(1s))]) == 2
+  expect chosen([slow, Candidate { ..origin, is_ready: false }]) == 0
+}
+
 test "when the best server isn't ready, a slower one will do, and a failing one won't" {
   busy = Candidate { ..fast, is_ready: false }
   expect chosen([busy, slow]) == 1

@@ -39,6 +39,7 @@ pub type Scheduler {
   pub readonly cache: Cache,
   pub readonly servers: List<Server>,
   pub readonly attempts: Attempts,
+  origins: Set<Int>,
   answers: Size = 0,
 }
   claim every server in @servers { server.latest_answer <= @answers }
@@ -46,6 +47,7 @@ pub type Scheduler {
   // The operator's settings never change.
   claim every method {
     @attempts == old @attempts
+      and @origins == old @origins
       and @cache.timing == old @cache.timing
       and @cache.capacity == old @cache.capacity
       and @servers.size == old @servers.size
@@ -100,6 +102,7 @@ pub data Summary { estimate: Estimate, is_cached: Bool, requests: Int, failures:
 
 pub fn Scheduler.new(rates: [Rate], policy: Policy) -> Scheduler {
   claim result.attempts == policy.attempts and result.servers.size == rates.size
+  claim result.origins == policy.quorum.origins
   claim result.cache.timing == policy.timing and result.cache.capacity == policy.cache_size
   claim every server in 0..rates.size {
     not result.cache.has(server)
@@ -112,6 +115,7 @@ pub fn Scheduler.new(rates: [Rate], policy: Policy) -> Scheduler {
     cache: Cache.new(policy.timing, policy.cache_size),
     servers: rates.map(rate => Server { pace: Pace.new(rate) }),
     attempts: policy.attempts,
+    origins: policy.quorum.origins,
   }
 }
 
@@ -168,6 +172,15 @@ pub fn Scheduler.begin(edit self, edit query: Query, now: MonotonicTime) -> Turn
       @is_used_up(old query, server)
         or ((old self).is_passed_over(server, now)
           and @servers[server].latest_answer <= @servers[ticket.server].latest_answer)
+    }
+  }
+
+  // Once it has had a 404, it goes to an origin if one could take it and isn't passed over.
+  claim every server in 0..@servers.size {
+    if not query.missing_at.is_empty()
+        and @origins.has(server)
+        and (old self).is_free_for(old query, server, now) {
+      result is :send(ticket) and @origins.has(ticket.server)
     }
   }
 
@@ -376,9 +389,13 @@ fn Scheduler.candidates(self, query: Query, now: MonotonicTime) -> List<Candidat
       and not @is_used_up(query, candidate.server)
       and candidate.times_asked == query.times_sent_to(candidate.server)
       and candidate.latest_answer == @servers[candidate.server].latest_answer
-      and (candidate.standing is not :working(smoothed)
+      and (candidate.standing is not :working(smoothed) | :origin(smoothed)
         or smoothed == @cache.estimate(candidate.server).smoothed)
       and (candidate.standing is :failing(_)) == @is_passed_over(candidate.server, now)
+      and (candidate.standing is :origin(_))
+        == (not query.missing_at.is_empty()
+          and @origins.has(candidate.server)
+          and not @is_passed_over(candidate.server, now))
       and if candidate.is_ready { @pace(candidate.server).has_room(now) }
   }
 
@@ -388,7 +405,7 @@ fn Scheduler.candidates(self, query: Query, now: MonotonicTime) -> List<Candidat
 
   claim every server in 0..@servers.size {
     if @is_free_for(query, server, now) {
-      any candidate in result { candidate.is_ready and candidate.standing is not :failing(_) }
+      any candidate in result { candidate.server == server and candidate.is_ready }
     }
   }
 
@@ -424,9 +441,13 @@ fn Scheduler.standing(
 ) -> Standing {
   estimate = @cache.estimate(server)
   is_idle = @servers[server].pace.in_flight == 0
-  if @servers[server].failure is some(failure) {
-    if not is_idle or now < failure.end_of_rest(failing_count) { return :failing(failure.penalty) }
-  } else if not estimate.is_measured and is_idle and query.sends.is_empty() {
+  failure = @servers[server].failure
+  if failure is some(latest) and (not is_idle or now < latest.end_of_rest(failing_count)) {
+    return :failing(latest.penalty)
+  }
+
+  if not query.missing_at.is_empty() and @origins.has(server) { return :origin(estimate.smoothed) }
+  if failure is none and not estimate.is_measured and is_idle and query.sends.is_empty() {
     // Dropping one server just to measure another would go on forever.
     if @cache.has(server) or not @cache.is_full() { return :unmeasured }
   }
