@@ -1,20 +1,23 @@
-// What the operator gives: the list of servers, and the batch of names.
+// What the operator gives: the list of servers, what it takes to confirm a 404, and the batch of
+// names.
 import json { Json }
 import settings
 import system
 import web
 import ./batch { Mirror }
 import ./pace { Rate }
+import ./quorum { Quorum }
 import ./registry
 
 // One entry in the file of servers.
-pub data Entry is Json { url: system.Setting, max_per_second: Rate }
+pub data Entry is Json { url: system.Setting, max_per_second: Rate, origin: Bool = false }
 
 // Servers and lines are numbered from 1.
 pub type Problem =
   | no_servers
   | bad_url(server: Int)
   | repeated_server(server: Int, first: Int)
+  | bad_confirm(listed: Int)
   | names_not_utf8
   | bad_name(line: Int)
 
@@ -25,6 +28,8 @@ pub Problem is Shown {
       :bad_url(server) =>
         "server {server} needs an http or https URL, with no user name or fragment"
       :repeated_server(server, first) => "server {server} is the same as server {first}"
+      :bad_confirm(listed) =>
+        "--confirm has to be all, or from 1 to the number of servers, which is {listed}"
       :names_not_utf8 => "the names aren't UTF-8"
       :bad_name(line) => "line {line} of the names can't be sent: it has a NUL, %00, %C0 or %C1, or . or .. as a part"
     }
@@ -62,6 +67,23 @@ fn identity(url: Str) -> Text? {
   })
 
   "{host}:{port}{segments.join("/")}"
+}
+
+// `confirm` is the option's value. Returns none if there's no option and no origin.
+pub fn read_quorum(entries: [Entry], confirm: Str?) -> Quorum? {
+  var origins = Set<Int>()
+  for server, entry in entries {
+    if entry.origin { origins.add(server) }
+  }
+
+  if confirm is none and origins.is_empty() { return none }
+  word = confirm else "all"
+  size = if word == "all" { some(entries.size) } else { word.parse_digits(10) }
+  if size is not some(count) or not 1 <= count <= entries.size {
+    fail Problem.bad_confirm(entries.size)
+  }
+
+  Quorum { size: count, origins }
 }
 
 // Reads one name from each line that isn't blank, and keeps the first of any that's repeated.

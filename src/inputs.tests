@@ -41,6 +41,23 @@ test "there has to be a server, and each needs a URL" {
   expect listed(["http://a/../b"]) fails :bad_url(1)
 }
 
+fn quorum_for(origins: [Bool], confirm: Str?) -> Quorum? {
+  read_quorum(origins.map(origin => Entry { url: "http://a", max_per_second: 1, origin }), confirm)
+}
+
+test "the option sets the quorum, and an origin without it means all" {
+  expect quorum_for([false, false], none) is none
+  expect quorum_for([false, false], "1") == Quorum { size: 1 }
+  expect quorum_for([false, false], each("2", "all")) == Quorum { size: 2 }
+  expect quorum_for([true, false, true], none) == Quorum { size: 3, origins: Set.of([0, 2]) }
+  expect quorum_for([false, true, false], "2") == Quorum { size: 2, origins: Set.of([1]) }
+}
+
+test "the option is refused unless it's all, or from 1 to the number of servers" {
+  confirm = each("0", "3", "-1", "+1", "1.0", " 1", "", "ALL", "two", "99999999999999999999")
+  expect quorum_for([false, each(false, true)], confirm) fails :bad_confirm(2)
+}
+
 test "names are trimmed, and blank lines and repeats are dropped" {
   expect names("\u{feff}b\r\n\n  a c \nb\nB") == ["b", "a c", "B"]
   expect names("").is_empty()

@@ -8,6 +8,7 @@ import ./batch { Mirror, Results }
 import ./cache
 import ./estimate { Timing }
 import ./inputs
+import ./quorum { Quorum }
 import ./report
 import ./room
 import ./scheduler { Policy }
@@ -16,29 +17,32 @@ type Span = Duration where it >= 1ms, "has to be at least 1ms"
 
 // Looks up records on the most promising of several mirror registry servers.
 data Options {
-  servers: cli.File,                 // a JSON list of {"url": URL, "max_per_second": N}
-  names: cli.FileOrDash?,            // a record name on each line, or else standard input
-  floor: Span = 200ms,               // the shortest wait for a reply
-  ceiling: Span = 10s,               // the longest wait for a reply
-  initial_estimate: Span = 300ms,    // the round trip of a server that hasn't been measured
-  cache_size: cache.Capacity = 16,   // how many servers' estimates to keep
+  servers: cli.File,  // a JSON list of {"url": URL, "max_per_second": N, "origin": BOOL}
+  names: cli.FileOrDash?,  // a record name on each line, or else standard input
+  floor: Span = 200ms,  // the shortest wait for a reply
+  ceiling: Span = 10s,  // the longest wait for a reply
+  initial_estimate: Span = 300ms,  // the round trip of a server that hasn't been measured
+  cache_size: cache.Capacity = 16,  // how many servers' estimates to keep
   attempts: scheduler.Attempts = 4,  // the most times to send one name to each server
-  parallel: batch.Parallel = 8,      // how many names to look up at once
+  parallel: batch.Parallel = 8,  // how many names to look up at once
+  confirm: Text?,  // how many servers' 404s make a name missing: a number, or all
 } where floor <= ceiling, "--floor is above --ceiling"
 
-Options is cli.Cli { servers as "SERVERS", names as "NAMES" }
-
-fn Options.policy(self) -> Policy {
-  timing = Timing { initial: @initial_estimate, floor: @floor, ceiling: @ceiling }
-  Policy { timing, cache_size: @cache_size, attempts: @attempts }
+Options is cli.Cli {
+  servers as "SERVERS", names as "NAMES", confirm as "--confirm N"
 }
 
-fn read_mirrors() -> List<Mirror> {
+fn Options.policy(self, quorum: Quorum) -> Policy {
+  timing = Timing { initial: @initial_estimate, floor: @floor, ceiling: @ceiling }
+  Policy { timing, cache_size: @cache_size, attempts: @attempts, quorum }
+}
+
+fn read_servers(confirm: Str?) -> (List<Mirror>, Quorum?) {
   entries = settings.load(() => {
     settings.read_json<List<inputs.Entry>>(cli.given<Options>().servers.path())
   })
 
-  inputs.mirrors(entries)
+  (inputs.mirrors(entries), inputs.read_quorum(entries, confirm))
 }
 
 fn read_names(file: Path?) -> List<Text> { inputs.names(io.reader_or_stdin(file).read_all()) }
@@ -52,11 +56,12 @@ fn print_report(mirrors: [Mirror], results: Results) {
 
 fn main() -> u8 {
   options = cli.read<Options>("regquery") catch e { return cli.report(e) }
-  mirrors = read_mirrors() catch e { return io.report(2, "regquery: {e}") }
+  (mirrors, quorum) = read_servers(options.confirm) catch e { return io.report(2, "regquery: {e}") }
   names = read_names(options.names?.path()) catch e { return io.report(2, "regquery: {e}") }
 
   max_open = room.max_open(mirrors.map(mirror => mirror.site))
-  results = batch.run(mirrors, names, options.policy(), options.parallel, max_open)
+  policy = options.policy(quorum else Quorum {})
+  results = batch.run(mirrors, names, policy, options.parallel, max_open)
   print_report(mirrors, results) catch e { return io.report(3, "regquery: output was lost: {e}") }
   if results.lookups.all(lookup => lookup.outcome is :answer(:record(_, _))) { 0 } else { 1 }
 }

@@ -7,7 +7,8 @@ import server/scenarios {
 
 with scenarios
 
-// `asked` has the mirror and the name of each request.
+// `asked` has the mirror and the name of each request. Neither has "nothing", and only the near one
+// has "new".
 shared type Mirrors { asked: List<Text> = [] }
 
 Mirrors is Peers {
@@ -15,11 +16,8 @@ Mirrors is Peers {
     ["GET", "records", name] = request.route else return FakeResponse { status: 400 }
     @asked.push("{request.peer} {name}")
     delay_ms = if request.peer == "far" { 250 } else { 20 }
-    FakeResponse {
-      status: if name == "nothing" { 404 } else { 200 },
-      body: "about {name}",
-      delay_ms,
-    }
+    is_lacking = name == "nothing" or (name == "new" and request.peer == "far")
+    FakeResponse { status: if is_lacking { 404 } else { 200 }, body: "about {name}", delay_ms }
   }
 }
 
@@ -29,6 +27,11 @@ fn url_of(peer: Str) -> Text { "{peer_address(peer)}/records" }
 
 fn entry(peer: Str) -> Text {
   json.object().put("url", url_of(peer)).put("max_per_second", 10).finish()
+}
+
+// An entry whose `origin` is this JSON.
+fn entry_with_origin(peer: Str, origin: Str) -> Text {
+  "{entry(peer).trim_suffix("}")},\"origin\":{origin}}"
 }
 
 fn with_tool(scene: fn()) {
@@ -101,6 +104,44 @@ test "one working mirror is enough" {
     result = simulate(only: [], () => run_command("servers names"))
     expect result.exit_code == 0
     expect column(result, "record") == [`"about a"`, `"about b"`, `"about c"`]
+  })
+}
+
+test "one 404 is final, unless the option or an origin asks for more" {
+  (origin, option, status) = each(
+    ("false", "", "missing"),
+    ("false", "--confirm 1", "missing"),
+    ("false", "--confirm 2", "found"),
+    ("false", "--confirm all", "found"),
+    ("true", "", "found"),
+    ("true", "--confirm 1", "missing"),
+  )
+
+  with_tool(() => {
+    write_file("servers", "[{entry("far")}, {entry_with_origin("near", origin)}]")
+    result = run_command("servers {option}", input: "new")
+    expect column(result, "status") == [json.quote(status)]
+    expect result.exit_code == if status == "found" { 0 } else { 1 }
+  })
+}
+
+test "a name that's unconfirmed has no error, and exits with 1" {
+  with_tool(() => {
+    set_peer("near", :stall)
+    result = run_command("servers --confirm 2 --attempts 2 --ceiling 1s", input: "new")
+    expect result.exit_code == 1 and column(result, "status") == [`"unconfirmed"`]
+    expect column(result, "server")[0] == json.quote(url_of("far"))
+    expect column(result, "error").is_empty()
+  })
+}
+
+test "a bad number of confirmations or a bad origin is refused" {
+  with_tool(() => {
+    expect refusal("servers names --confirm {each("0", "3", "-1", "some")}")
+      == "regquery: --confirm has to be all, or from 1 to the number of servers, which is 2"
+
+    write_file("servers", "[{entry_with_origin("far", each(`"true"`, "1", "null", "[]"))}]")
+    expect refusal("servers names").contains("origin")
   })
 }
 
