@@ -22,8 +22,15 @@ pub type Verdict = answer(Answer) | unconfirmed | timeout | error(Text)
 // last one that was asked. `missing_at` has those that answered 404, in the order that they did.
 pub data Lookup { name: Text, server: Text, outcome: Verdict, missing_at: List<Int> = [] }
 
+pub fn Lookup.is_found(self) -> Bool { @outcome is :answer(:record(_, _)) }
+
 // Both lists are in the operator's order.
 pub data Results { lookups: List<Lookup>, servers: List<Summary> }
+
+// How many of the names that were found this server had answered 404 for.
+pub fn Results.lacked(self, server: Int) -> Int {
+  @lookups.count(lookup => lookup.is_found() and lookup.missing_at.has(server))
+}
 
 shared port Schedule = Scheduler { begin, end, release, note_answer, summaries }
 

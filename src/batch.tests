@@ -493,6 +493,12 @@ test "a name is missing at the 404 that's enough, and each 404 is a sample" {
   expect run.numbers(each(0, 1)) == (20ms, 10ms, 200ms, 0)
 }
 
+test "a server with a wrong path hides no record, and is seen to have lacked them" {
+  run = run_batch([lacking(10), healthy], 50, parallel: 8, rules: confirming(2))
+  expect run.found_all() and run.results.lacked(1) == 0
+  expect run.results.lacked(0) == run.requests()[0] and run.requests()[0] >= 40
+}
+
 test "an origin's 404 is enough by itself" {
   run = run_batch(List.filled(3, lacking(20)), 1, rules: confirming(3, origins: [0]))
   expect run.verdict() == (:answer(:no_such_record), url_of(0), [0]) and run.route() == [0]

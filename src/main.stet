@@ -47,10 +47,17 @@ fn read_servers(confirm: Str?) -> (List<Mirror>, Quorum?) {
 
 fn read_names(file: Path?) -> List<Text> { inputs.names(io.reader_or_stdin(file).read_all()) }
 
-fn print_report(mirrors: [Mirror], results: Results) {
+fn print_report(mirrors: [Mirror], results: Results, shows_lag: Bool) {
   io.with_stdout(add => {
-    for lookup in results.lookups { add(report.name_line(lookup)) }
-    for at, summary in results.servers { add(report.server_line(mirrors[at].url, summary)) }
+    for lookup in results.lookups {
+      missing_at: List<Int> = if shows_lag { lookup.missing_at.sorted() } else { [] }
+      add(report.name_line(lookup, missing_at.map(at => mirrors[at].url)))
+    }
+
+    for at, summary in results.servers {
+      lacked: Int? = if shows_lag { results.lacked(at) } else { none }
+      add(report.server_line(mirrors[at].url, summary, lacked))
+    }
   })
 }
 
@@ -62,6 +69,9 @@ fn main() -> u8 {
   max_open = room.max_open(mirrors.map(mirror => mirror.site))
   policy = options.policy(quorum else Quorum {})
   results = batch.run(mirrors, names, policy, options.parallel, max_open)
-  print_report(mirrors, results) catch e { return io.report(3, "regquery: output was lost: {e}") }
-  if results.lookups.all(lookup => lookup.outcome is :answer(:record(_, _))) { 0 } else { 1 }
+  print_report(mirrors, results, shows_lag: quorum is not none) catch e {
+    return io.report(3, "regquery: output was lost: {e}")
+  }
+
+  if results.lookups.all(lookup => lookup.is_found()) { 0 } else { 1 }
 }

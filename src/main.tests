@@ -125,6 +125,32 @@ test "one 404 is final, unless the option or an origin asks for more" {
   })
 }
 
+test "with the option or an origin, the report says which servers lacked which names" {
+  (origin, option) = each(("false", "--confirm 2"), ("true", ""))
+  with_tool(() => {
+    write_file("servers", "[{entry("far")}, {entry_with_origin("near", origin)}]")
+    result = run_command("servers --parallel 1 {option}", input: "new\na\nnothing")
+    (far, near) = (url_of("far"), url_of("near"))
+    expect column(result, "status") == [`"found"`, `"found"`, `"missing"`]
+    expect column(result, "lacked") == ["1", "0"]
+
+    // The near one is asked first for the last name, which settles it if that's an origin.
+    last: List<Text> = if origin == "true" { [near] } else { [far, near] }
+    expect column(result, "missing_at") == [json.encode([far]), json.encode(last)]
+  })
+}
+
+test "without either it doesn't, though a quorum of one is no different otherwise" {
+  with_tool(() => {
+    plain = run_command("servers", input: "new")
+    expect column(plain, "missing_at").is_empty() and column(plain, "lacked").is_empty()
+
+    confirmed = run_command("servers --confirm 1", input: "new")
+    expect column(confirmed, "missing_at") == [json.encode([url_of("far")])]
+    expect column(confirmed, "lacked") == ["0", "0"]
+  })
+}
+
 test "a name that's unconfirmed has no error, and exits with 1" {
   with_tool(() => {
     set_peer("near", :stall)

@@ -14,6 +14,7 @@ data NameLine is Json {
   record_base64: Text? = none,  // in place of a record that isn't UTF-8
   may_be_cut_short: Bool? = none,
   error: Text? = none,
+  missing_at: List<Text>? = none,
 }
 
 data ServerLine is Json {
@@ -24,9 +25,11 @@ data ServerLine is Json {
   failures: Int,
   requests: Int,
   cached: Bool,
+  lacked: Int? = none,
 }
 
-pub fn name_line(lookup: Lookup) -> Text {
+// `missing_at` has the URLs to list, if there are any.
+pub fn name_line(lookup: Lookup, take missing_at: List<Text> = []) -> Text {
   var line = NameLine { name: lookup.name, status: :unanswered, server: lookup.server }
   match lookup.outcome {
     :answer(:record(body, may_be_cut_short)) => {
@@ -45,10 +48,11 @@ pub fn name_line(lookup: Lookup) -> Text {
     :error(reason) => line.error = reason
   }
 
+  if not missing_at.is_empty() { line.missing_at = missing_at }
   json.encode(line) + "\n"
 }
 
-pub fn server_line(url: Str, summary: Summary) -> Text {
+pub fn server_line(url: Str, summary: Summary, lacked: Int? = none) -> Text {
   line = ServerLine {
     server: url,
     estimate_ms: milliseconds(summary.estimate.smoothed),
@@ -57,6 +61,7 @@ pub fn server_line(url: Str, summary: Summary) -> Text {
     failures: summary.failures,
     requests: summary.requests,
     cached: summary.is_cached,
+    lacked,
   }
 
   json.encode(line) + "\n"

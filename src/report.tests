@@ -20,6 +20,12 @@ test "each outcome has its line" {
   expect line_for(:error("why")) == `{"name":"a","status":"unanswered","server":"s","error":"why"}`
 }
 
+test "the servers that lacked a record end its line" {
+  lookup = Lookup { name: "a", server: "s", outcome: :answer(:record([], true)) }
+  expect name_line(lookup, ["t", "u"])
+    .ends_with(`"may_be_cut_short":true,"missing_at":["t","u"]}` + "\n")
+}
+
 test "any record stays on its line, and reads back exactly" (body: List<u8>) {
   text = line_for(:answer(:record(body, false)))
   expect text.bytes.all(byte => byte >= ' ')

@@ -8,12 +8,13 @@ import time
 
 
 class Mirror:
-    """Replies after `delay` seconds, or never if that's None."""
+    """Replies after `delay` seconds, or never if that's None. It has no record for a name that ends
+    with one of `lacks`."""
 
     scheme = "http"
 
-    def __init__(self, rate, delay):
-        self.rate, self.delay, self.arrivals = rate, delay, []
+    def __init__(self, rate, delay, lacks=()):
+        self.rate, self.delay, self.lacks, self.arrivals = rate, delay, lacks, []
 
     async def serve(self, reader, writer):
         try:
@@ -24,7 +25,9 @@ class Mirror:
             else:
                 await asyncio.sleep(self.delay)
                 body = name + b" at " + self.url.encode()
-                writer.write(b"HTTP/1.1 200 OK\r\nContent-Length: %d\r\n\r\n%s" % (len(body), body))
+                status = b"404 Not Found" if name.decode().endswith(self.lacks) else b"200 OK"
+                head = b"HTTP/1.1 %s\r\nContent-Length: %d\r\n\r\n" % (status, len(body))
+                writer.write(head + body)
         except (asyncio.IncompleteReadError, ConnectionError):
             pass  # The tool stopped waiting.
         writer.close()
@@ -68,4 +71,9 @@ async def run_batch(mirrors, count, *options, max_files=None, inherited=0):
     assert len(lines) == count + len(mirrors)
     for name, line in zip(names, lines):
         assert line["name"] == name and line["record"] == f"{name} at {line['server']}", line
+        lagging = {mirror.url for mirror in mirrors if name.endswith(mirror.lacks)}
+        assert set(line.get("missing_at", [])) <= lagging, line
+    for server in lines[count:]:
+        lacked = sum(server["server"] in line.get("missing_at", []) for line in lines[:count])
+        assert server.get("lacked", 0) == lacked, server
     return lines[count:]

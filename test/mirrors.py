@@ -38,10 +38,19 @@ async def main():
     _, healthy = await run_batch(pair, 2000, *options, max_files=256, inherited=100)
     assert healthy["requests"] == 2000 and healthy["failures"] == 0, healthy
 
+    # The faster mirror lacks a tenth of the records.
+    pair = [Mirror(100, 0.01, lacks=("3",)), Mirror(100, 0.08)]
+    lagging, fresh = await run_batch(pair, 500, "--confirm", "2")
+    assert lagging["lacked"] > 0 and fresh["lacked"] == 0, (lagging, fresh)
+
     count = int(sys.argv[1]) if len(sys.argv) > 1 else 5000
     many = [Mirror(1_000_000, 0) for _ in range(50)]
     servers = await run_batch(many, count, "--parallel", "128")
     assert sum(server["cached"] for server in servers) == 16
+
+    # Only the last mirror has the names that end in 00, so those may go round all of the others.
+    many = [Mirror(1_000_000, 0, lacks=("00",)) for _ in range(49)] + [Mirror(1_000_000, 0)]
+    await run_batch(many, count, "--parallel", "128", "--confirm", "all")
 
 
 asyncio.run(main())

@@ -85,6 +85,42 @@ printf 'alpha\nbeta\ngamma\n' | one_by_one limited --cache-size 1
   server a 900 3 false; server b 900 3 true
 } | diff - out
 
+# With --confirm or an origin, each server's line ends with how many records it lacked.
+lacked_none() { server "$@" | sed 's/}$/,"lacked":0}/'; }
+
+# Takes the server's path, and the JSON for whether it's an origin.
+marked() { entry "$1" | sed "s/}\$/, \"origin\": $2}/"; }
+
+echo alpha | expect_exit 1 timeout 50 "$PROGRAM" two --confirm 2 --attempts 1
+{ refused alpha b; lacked_none a 900 1 true; lacked_none b 900 1 true; } | diff - out
+
+echo "[$(entry a), $(entry b), $(marked c true)]" > with_origin
+echo alpha | expect_exit 1 timeout 50 "$PROGRAM" with_origin --attempts 1
+{ refused alpha c; for path in a b c; do lacked_none $path 900 1 true; done; } | diff - out
+
+echo "[$(marked a false), $(entry b)]" > no_origin
+echo alpha | expect_exit 1 timeout 50 "$PROGRAM" no_origin --attempts 1
+{ refused alpha b; server a 900 1 true; server b 900 1 true; } | diff - out
+
+expect_exit 0 "$PROGRAM" one --confirm all < /dev/null
+lacked_none a 900 0 false | diff - out
+
+# Takes a word that the message has to have, and then the arguments.
+expect_refusal() {
+  word=$1
+  shift
+  echo alpha | expect_exit 2 "$PROGRAM" "$@"
+  expect_text err "$word"
+  diff /dev/null out
+}
+
+echo "[$(entry a), $(marked b true)]" > two_with_origin
+expect_refusal confirm two_with_origin --confirm 3
+expect_refusal confirm two --confirm 0
+
+echo "[$(marked a '"maybe"')]" > unsure
+expect_refusal origin unsure
+
 # One name that can't be sent refuses the batch, and so does a server that's listed twice.
 printf 'alpha\n%%2e%%2e\nbeta\n' | expect_exit 2 "$PROGRAM" one
 expect_text err 'line 2'
