@@ -655,6 +655,95 @@ test "whatever the servers do, none is flooded and every name is accounted for" 
   expect prompt_answers <= summaries.sum(summary => summary.requests - summary.failures) <= answers
 }
 
+// The ticket's rule, for the answers to one name that have counted so far.
+fn is_settled(heard: [Arrival], quorum: Quorum) -> Bool {
+  heard.any(answer => answer.reaction is :reply(_) or quorum.origins.has(answer.server))
+    or heard.size == quorum.size
+}
+
+// Returns those of one name's requests whose answers count, in the order that those come.
+fn answers_heard(requests: [Arrival], quorum: Quorum) -> List<Arrival> {
+  var heard = List<Arrival>()
+  in_time = requests.filter(request => request.delay_ms() is some(delay) and delay < 5000)
+  for request in in_time.sorted_by(each => each.answered_at_ms() else 0) {
+    if is_settled(heard, quorum) { break }
+    if heard.all(earlier => earlier.server != request.server) { heard.push(request) }
+  }
+
+  heard
+}
+
+// True if two of these are answered in the same millisecond, or one is just at the ceiling.
+fn has_tie(requests: [Arrival]) -> Bool {
+  times = requests.filter_map(request => request.answered_at_ms())
+  Set.of(times).size < times.size or requests.any(request => request.delay_ms() == 5000)
+}
+
+data DrawnQuorum { size: Few, is_origin: [Bool; 3] }
+
+fn DrawnQuorum.among(self, server_count: Few) -> Quorum {
+  servers = List.filled_by(server_count, server => server)
+  Quorum { size: min(@size, server_count), origins: Set.of(servers.filter(at => @is_origin[at])) }
+}
+
+test "whatever the servers do, each name ends as their answers say, and none is flooded" (
+  drawn: [Drawn; 3],
+  server_count: Few,
+  count: BatchSize,
+  parallel: SmallRate,
+  cache_size: Few,
+  attempts: Few,
+  sockets: Few?,
+  drawn_quorum: DrawnQuorum,
+  are_quick_to_connect: Bool,
+) {
+  quorum = drawn_quorum.among(server_count)
+  var fakes = drawn[..server_count].map(server => server.fake())
+  if are_quick_to_connect {
+    for edit fake in fakes { fake.dials = [] }
+  }
+
+  run = run_batch(
+    fakes,
+    count,
+    parallel,
+    Policy { timing, cache_size, attempts, quorum },
+    sockets else 1000,
+  )
+  for server, fake in fakes { expect run.peak_rate(server) <= fake.rate }
+
+  for lookup in run.results.lookups {
+    requests = run.arrivals.filter(arrival => arrival.name == lookup.name)
+    expect Set.of(lookup.missing_at).size == lookup.missing_at.size
+    for server in lookup.missing_at {
+      expect requests.any(request => request.server == server and request.reaction is :not_found(_))
+    }
+
+    is_enough =
+      lookup.missing_at.size >= quorum.size or quorum.origins.has_any(Set.of(lookup.missing_at))
+    expect (lookup.outcome is :answer(:no_such_record)) == is_enough
+
+    // Time spent connecting would hide when a request began, and so whether its answer was in time.
+    if not are_quick_to_connect or has_tie(requests) { continue }
+    heard = answers_heard(requests, quorum)
+    expect lookup.missing_at
+      == heard.filter(each => each.reaction is :not_found(_)).map(each => each.server)
+    expect lookup.is_found() == heard.any(answer => answer.reaction is :reply(_))
+    expect (lookup.outcome is :unconfirmed)
+      == (not heard.is_empty() and not is_settled(heard, quorum))
+    if heard.last() is some(last) { expect lookup.server == url_of(last.server) }
+
+    for server in 0..server_count {
+      sent = requests.filter(request => request.server == server)
+      if heard.first_where(answer => answer.server == server)?.answered_at_ms() is some(time) {
+        expect sent.size <= attempts and sent.all(request => request.at_ms <= time)
+      } else if not is_settled(heard, quorum) {
+        expect sent.size == attempts
+      }
+    }
+  }
+}
+
 type DeadCount = Int where 1 <= it <= 17
 type CacheSize = Int where 1 <= it <= 18
 
@@ -738,9 +827,9 @@ data Model { cache: List<Known> = [], failed: List<Int> = [] }
 
 // Works out the report from what the servers saw of a batch that went one name at a time. Returns
 // none if that depends on the order of two things that came in the same millisecond.
-fn replay(arrivals: [Arrival], cache_size: Int) -> Model? {
+fn replay(arrivals: [Arrival], cache_size: Int, quorum: Quorum) -> Model? {
   var model = Model {}, last_end = 0, resend_times = Set<Int>(), late_answers = Set<Int>()
-  var penalties = Map<Int, Int>()
+  var penalties = Map<Int, Int>(), troubled_names = Set<Text>()
   for at, request in arrivals {
     expect request.at_ms >= last_end
     var known = Known { server: request.server }
@@ -758,18 +847,29 @@ fn replay(arrivals: [Arrival], cache_size: Int) -> Model? {
       ends.push((request.at_ms + delay, if request.delay_ms() is none { :error } else { :reply }))
     }
 
-    for other in earlier {
-      if other.delay_ms() == 5000 { return none }
-      if other.delay_ms() is some(delay) and delay < 5000 {
-        ends.push((other.at_ms + delay, :withdrawn))
+    if earlier.any(other => other.delay_ms() == 5000) { return none }
+    if quorum.size > 1 and has_tie(earlier + [request]) { return none }
+
+    // It's closed when the name ends, or when its own server answers 404 to an earlier request.
+    heard = answers_heard(earlier, quorum)
+    for order, other in heard {
+      if other.server == request.server or is_settled(heard[..order + 1], quorum) {
+        ends.push((other.answered_at_ms() else panic("it was heard"), :withdrawn))
       }
     }
 
     (end, ending) = ends.min_by(each => each.0) else panic("a wait always ends")
     if ends.any(other => other.0 == end and other.1 != ending) { return none }
-    if ending is :reply and earlier.is_empty() { known.learn((end - request.at_ms) * 1000) }
+    if ending is :reply and not troubled_names.has(request.name) {
+      known.learn((end - request.at_ms) * 1000)
+    }
+
     if ending is :timeout { known.wait = min(known.wait * 2, 5_000_000) }
-    if ending is :timeout | :error { model.failed.push(request.server) }
+    if ending is :timeout | :error {
+      model.failed.push(request.server)
+      troubled_names.add(request.name)
+    }
+
     model.cache.push(known)
     last_end = end
 
@@ -783,6 +883,7 @@ fn replay(arrivals: [Arrival], cache_size: Int) -> Model? {
 
     // A name that's held back can be sent when a wait, a place in the limit or a rest runs out.
     resend_times.extend([deadline, end + 1000])
+    if quorum.size > 1 and ending is :error { resend_times.add(end) }
     for failing in 1..=3 {
       resend_times.add(end + (4 * penalty * failing).ceil_div(1000))
     }
@@ -810,10 +911,12 @@ test "the report has just the estimates, waits and counts that follow from what 
   count: BatchSize,
   cache_size: Few,
   attempts: Few,
+  drawn_quorum: DrawnQuorum,
 ) {
+  quorum = each(Quorum {}, drawn_quorum.among(server_count))
   fakes = drawn[..server_count].map(server => Fake { ..server.fake(), dials: [] })
-  run = run_batch(fakes, count, rules: Policy { timing, cache_size, attempts })
-  model = replay(run.arrivals, cache_size) else return
+  run = run_batch(fakes, count, rules: Policy { timing, cache_size, attempts, quorum })
+  model = replay(run.arrivals, cache_size, quorum) else return
   for server, summary in run.results.servers {
     kept = model.cache.first_where(known => known.server == server)
     known = kept else Known { server }
@@ -846,7 +949,9 @@ test "a name is answered if any server answers it within the ceiling, whatever e
   in_time: InTime,
   has_record: Bool,
   sockets: Few?,
+  drawn_quorum: DrawnQuorum,
 ) {
+  quorum = each(Quorum {}, drawn_quorum.among(server_count))
   reaction: Reaction = if has_record {
     :reply(in_time.reply_ms)
   } else {
@@ -859,9 +964,34 @@ test "a name is answered if any server answers it within the ceiling, whatever e
   dependable.dials = [:delay(in_time.connect_ms)]
 
   times = Timing { ..timing, floor: 1ms * floor_ms, initial: 1ms * initial_ms }
-  rules = Policy { timing: times, cache_size, attempts }
+  rules = Policy { timing: times, cache_size, attempts, quorum }
   run = run_batch(fakes, max(count, name + 1), parallel, rules, sockets else 1000)
-  expect run.results.lookups[name].outcome is :answer(_)
+  lookup = run.results.lookups[name]
+  if has_record or quorum.size == 1 {
+    expect lookup.outcome is :answer(_)
+  } else {
+    expect lookup.outcome is :answer(_) or lookup.missing_at.has(server % server_count)
+  }
+
+  // The record is found, unless an origin or enough servers were seen to answer 404.
+  denials = run.arrivals.filter(each => each.name == lookup.name and each.reaction is :not_found(_))
+  deniers = Set.of(denials.map(each => each.server))
+  if has_record and deniers.size < quorum.size and not deniers.has_any(quorum.origins) {
+    expect lookup.is_found()
+  }
+}
+
+test "in any order of tasks, servers that lag behind hide no record" {
+  fakes = [lacking(10), lacking(950), Fake { script: [:reply(50), :reply(1000)], rate: 3 }]
+  run = simulate(only: [], () => play(fakes, 6, 4, confirming(3), sockets: 5))
+  expect run.found_all() and run.peak_sent(2) <= 3
+  expect run.results.lookups.all(lookup => lookup.missing_at.sorted() is [] | [0] | [1] | [0, 1])
+}
+
+test "whatever the network loses, a name is never missing while too few servers lack it" {
+  fakes = [lacking(10), lacking(950), Fake { script: [:ignore, :reply(50)] }]
+  run = simulate(() => play(fakes, 3, 3, confirming(3)))
+  expect run.results.lookups.all(lookup => lookup.outcome is not :answer(:no_such_record))
 }
 
 test "in any order of tasks, and whatever the network loses, no server is flooded" {
