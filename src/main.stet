@@ -17,15 +17,15 @@ type Span = Duration where it >= 1ms, "has to be at least 1ms"
 
 // Looks up records on the most promising of several mirror registry servers.
 data Options {
-  servers: cli.File,  // a JSON list of {"url": URL, "max_per_second": N, "origin": BOOL}
-  names: cli.FileOrDash?,  // a record name on each line, or else standard input
-  floor: Span = 200ms,  // the shortest wait for a reply
-  ceiling: Span = 10s,  // the longest wait for a reply
-  initial_estimate: Span = 300ms,  // the round trip of a server that hasn't been measured
-  cache_size: cache.Capacity = 16,  // how many servers' estimates to keep
+  servers: cli.File,                 // JSON: [{"url": URL, "max_per_second": N, "origin": BOOL}]
+  names: cli.FileOrDash?,            // a record name on each line, or else standard input
+  floor: Span = 200ms,               // the shortest wait for a reply
+  ceiling: Span = 10s,               // the longest wait for a reply
+  initial_estimate: Span = 300ms,    // the round trip of a server that hasn't been measured
+  cache_size: cache.Capacity = 16,   // how many servers' estimates to keep
   attempts: scheduler.Attempts = 4,  // the most times to send one name to each server
-  parallel: batch.Parallel = 8,  // how many names to look up at once
-  confirm: Text?,  // how many servers' 404s make a name missing: a number, or all
+  parallel: batch.Parallel = 8,      // how many names to look up at once
+  confirm: Text?,                    // how many servers' 404s make a name missing, or all
 } where floor <= ceiling, "--floor is above --ceiling"
 
 Options is cli.Cli {

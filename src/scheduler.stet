@@ -30,7 +30,7 @@ data Failure { at: MonotonicTime, penalty: Duration }
 pub type Server {
   pace: Pace,
   failure: Failure? = none,  // its latest, unless it has replied since
-  latest_answer: Int = 0,    // the number of that answer in the batch, from 1, or 0 for none
+  latest_answer: Int = 0,    // its place among the batch's answers, from 1, or 0 for none
   pub readonly requests: Int = 0,
   pub readonly failures: Int = 0,
 }
