@@ -697,7 +697,7 @@ test "whatever the servers do, each name ends as their answers say, and none is 
   drawn_quorum: DrawnQuorum,
   are_quick_to_connect: Bool,
 ) {
-  quorum = drawn_quorum.among(server_count)
+  quorum = each(Quorum { size: server_count }, drawn_quorum.among(server_count))
   var fakes = drawn[..server_count].map(server => server.fake())
   if are_quick_to_connect {
     for edit fake in fakes { fake.dials = [] }
@@ -913,7 +913,7 @@ test "the report has just the estimates, waits and counts that follow from what 
   attempts: Few,
   drawn_quorum: DrawnQuorum,
 ) {
-  quorum = each(Quorum {}, drawn_quorum.among(server_count))
+  quorum = each(Quorum {}, Quorum { size: server_count }, drawn_quorum.among(server_count))
   fakes = drawn[..server_count].map(server => Fake { ..server.fake(), dials: [] })
   run = run_batch(fakes, count, rules: Policy { timing, cache_size, attempts, quorum })
   model = replay(run.arrivals, cache_size, quorum) else return
@@ -951,7 +951,7 @@ test "a name is answered if any server answers it within the ceiling, whatever e
   sockets: Few?,
   drawn_quorum: DrawnQuorum,
 ) {
-  quorum = each(Quorum {}, drawn_quorum.among(server_count))
+  quorum = each(Quorum {}, Quorum { size: server_count }, drawn_quorum.among(server_count))
   reaction: Reaction = if has_record {
     :reply(in_time.reply_ms)
   } else {
