@@ -38,7 +38,7 @@
 - The files that the process inherits are taken off its limit on open files. Open requests may take what's left less 16, or half of it less 16 if any server is https, since TLS needs the rest. Otherwise the first redirect to https halves it for the rest of the run, and such a redirect waits until it fits. There's always room for one. When they've taken it all, names wait for one to close, which can take up to the ceiling. That time isn't part of any wait or sample. If sockets run out sooner, as when the whole machine has none left, a request waits for one, and that counts as connecting, but not toward the ceiling.
 - Only a 200 or a 404 is a reply. Any other status, a redirect that isn't followed, a broken connection or a record over 16 MiB is a failure that leaves the estimate and the wait alone. Retry-After isn't read. No compression is asked for, and a body that comes compressed anyway is reported as it came.
 - A 301, 302, 303, 307 or 308 is followed with a GET for its `Location`, up to `--redirects` times in one attempt. Neither the name nor the mirror's query is added, and nothing is remembered for later attempts. With `--redirects 0` it's a status like any other.
-- One redirect too many is an error with the word "redirect", and so is one from https to http, or with no usable address. An address is unusable if it's missing or empty, isn't http or https, has a user name, or is one that the HTTP client won't send, such as a host that ends in a dot. Spaces and non-ASCII bytes are escaped, and dot segments and a fragment are removed. `fetched_from` has the result, with its query.
+- One redirect too many is an error with the word "redirect", and so is one from https to http, or with no usable address. An address is unusable if it's missing or empty, isn't http or https, has a user name, or is one that the HTTP client won't send. Spaces and non-ASCII bytes are escaped, the host is put in lowercase, and dot segments, a fragment, a default port and a host's last dot are removed. `fetched_from` has the result, with its query.
 - An attempt and its redirects are one request in these notes and in the report, except for the limits. Whatever comes at the end belongs to the mirror that was asked, and no other mirror's line changes. The wait, the ceiling and the sample cover the whole trip. Once the mirror has redirected it, it has left, so it stays open after its wait even if it's connecting to the next host.
 - A redirect to a listed mirror's host and port takes a place in that mirror's limit. If several are listed there, it's the one with the longest path that the address is at or below, or else the one that was asked, or else the first. A host that isn't listed has no limit.
 - A redirect that finds that limit full waits for a place, and that time isn't part of the wait, the ceiling or the sample. Meanwhile no new attempt goes to that mirror, or to the one that was asked: both count as being at their limits.

@@ -22,7 +22,7 @@ pub type Verdict = answer(Answer) | unconfirmed | timeout | error(Text)
 // last one that was asked. `missing_at` has those that answered 404, in the order that they did.
 pub data Lookup { name: Text, server: Text, outcome: Verdict, missing_at: List<Int> = [] }
 
-pub fn Lookup.is_found(self) -> Bool { @outcome is :answer(:record(_, _)) }
+pub fn Lookup.is_found(self) -> Bool { @outcome is :answer(:record(_, _, _)) }
 
 // Both lists are in the operator's order.
 pub data Results { lookups: List<Lookup>, servers: List<Summary> }
@@ -81,7 +81,7 @@ fn look_up(mirrors: [Mirror], name: Str, policy: Policy) -> Lookup {
       max_tasks: tasks.unlimited,
       start => send_in_turn(start, closed),
       job => {
-        ask(mirrors, name, job, policy.timing.ceiling)
+        ask(mirrors, name, job, policy)
         closed.wake_all()
       },
     ) catch _ {
@@ -247,11 +247,14 @@ fn wait_for(job: Job, wait: Duration, closed: tasks.Notify) -> Status {
   Requests.status(job.number)
 }
 
-fn ask(mirrors: [Mirror], name: Str, job: Job, ceiling: Duration) {
+fn ask(mirrors: [Mirror], name: Str, job: Job, policy: Policy) {
   // The name is asked for at most once, at the job's server, which has until the ceiling to answer.
   claim registry.ask.calls.size <= 1
-  claim before registry.ask(site, asked, limit) {
-    identical(site, mirrors[job.server].site) and asked == name and limit == ceiling
+  claim before registry.ask(site, asked, limit, redirects) {
+    identical(site, mirrors[job.server].site)
+      and asked == name
+      and limit == policy.timing.ceiling
+      and redirects == policy.redirects
   }
 
   // An open request is always asked, and it's closed with just what came of that.
@@ -261,7 +264,7 @@ fn ask(mirrors: [Mirror], name: Str, job: Job, ceiling: Duration) {
   claim before Requests.close(number, outcome) {
     number == job.number
       and (registry.ask called or outcome is :timeout)
-      and every registry.ask(_, _, _) returned got { got == outcome }
+      and every registry.ask(_, _, _, _) returned got { got == outcome }
   }
 
   // This outlasts the wait, so it tells the scheduler nothing of a reply but which server gave it.
@@ -270,12 +273,14 @@ fn ask(mirrors: [Mirror], name: Str, job: Job, ceiling: Duration) {
     server == job.server and registry.ask returned :answer(_)
   }
 
-  claim after registry.ask(_, _, _) returned :answer(_) { Schedule.note_answer called }
+  claim after registry.ask(_, _, _, _) returned :answer(_) { Schedule.note_answer called }
 
   // It may have been dropped before this task began, and then `stop` has already been woken.
   outcome: Outcome = if Requests.status(job.number) is :open {
     with Gate = RequestGate { number: job.number } {
-      tasks.cancel_on_wake(job.stop, () => registry.ask(mirrors[job.server].site, name, ceiling))
+      tasks.cancel_on_wake(job.stop, () => {
+        registry.ask(mirrors[job.server].site, name, policy.timing.ceiling, policy.redirects)
+      })
     }
   } else {
     :timeout

@@ -151,7 +151,7 @@ fn Run.numbers(self, server: Int) -> (Duration, Duration, Duration, Int) {
 }
 
 fn Run.found_all(self) -> Bool {
-  @results.lookups.all(lookup => lookup.outcome is :answer(:record(_, _)))
+  @results.lookups.all(lookup => lookup.outcome is :answer(:record(_, _, _)))
 }
 
 fn most_in_a_second(times_ms: [Int]) -> Int {
@@ -561,7 +561,7 @@ test "a late 404 that ends the running wait moves the name on at once" {
 
 test "a late reply ends a name that has nobody left to ask" {
   (late, outcome): (Reaction, Answer) = each(
-    (:reply(3000), :record(copy "n0 from 0".bytes, false)),
+    (:reply(3000), :record(copy "n0 from 0".bytes, false, none)),
     (:not_found(3000), :no_such_record),
   )
   fakes = [Fake { script: [late] }, lacking(20)]
@@ -630,7 +630,7 @@ test "whatever the servers do, none is flooded and every name is accounted for" 
     answers += 1
     sources = requests.filter(request => {
       lookup.server == url_of(request.server) and match answer {
-        :record(body, _) =>
+        :record(body, _, _) =>
           request.reaction is :reply(_) and body == record_at(request.server, lookup.name).bytes
         :no_such_record => request.reaction is :not_found(_)
       }

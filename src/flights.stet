@@ -197,7 +197,7 @@ pub fn Flights.close(edit self, number: Int, take outcome: Outcome) -> Place? {
   claim if (old @flights)[number].is_open() and (old outcome) is :answer(answer) {
     server = (old @flights)[number].server
     @flights[number].stage is :answered and match answer {
-      :record(_, _) => @missing_at == old @missing_at and @reply == Reply { server, answer }
+      :record(_, _, _) => @missing_at == old @missing_at and @reply == Reply { server, answer }
       :no_such_record => @missing_at == old @missing_at + [server]
         and if @quorum.is_met_by(@missing_at) {
           @reply == Reply { server, answer }
@@ -233,7 +233,7 @@ pub fn Flights.close(edit self, number: Int, take outcome: Outcome) -> Place? {
       :answer(answer) => {
         server = @flights[number].server
         if answer is :no_such_record { @missing_at.push(server) }
-        is_final = answer is :record(_, _) or @quorum.is_met_by(@missing_at)
+        is_final = answer is :record(_, _, _) or @quorum.is_met_by(@missing_at)
         if is_final { @reply = Reply { server, answer } }
         @flights[number].stage = :answered
         for edit other in @flights {

@@ -4,6 +4,7 @@ test "a location is resolved against the address that gave it" {
   (location, address) = each(
     ("https://cdn:8443/blob/7?v=2", "https://cdn:8443/blob/7?v=2"),
     ("//cdn/blob/", "http://cdn/blob/"),
+    ("HTTP://Cdn.:80/Blob", "http://cdn/Blob"),
     ("/blob/7", "http://a/blob/7"),
     ("beta", "http://a/r/beta"),
     ("../s/./alpha", "http://a/s/alpha"),
@@ -23,6 +24,7 @@ test "only an http or https address that can be sent is usable" {
   location = each(
     "",
     "ftp://cdn/7",
+    "ws://cdn/7",
     "file:///etc/passwd",
     "mailto:ann@a",
     "http:beta",

@@ -1,11 +1,15 @@
-// One request to a registry server: GET URL/NAME.
+// One attempt at a registry server: GET URL/NAME, and then wherever that redirects to.
 import client
 import net
 import tasks
 import web
+import ./redirect { MaxRedirects, Refusal, is_redirect }
 
-// A record is `may_be_cut_short` if its server gave no length, and just closed the connection.
-pub type Answer = record(body: List<u8>, may_be_cut_short: Bool) | no_such_record
+// A record is `may_be_cut_short` if its server gave no length, and just closed the connection. If
+// it came by a redirect, `fetched_from` is the address that gave it.
+pub type Answer =
+  | record(body: List<u8>, may_be_cut_short: Bool, fetched_from: Text?)
+  | no_such_record
 
 // An `error` holds its description for the operator.
 pub type Outcome = answer(Answer) | timeout | error(Text)
@@ -52,68 +56,136 @@ spec fn is_answer(sent: web.SendResult) -> Bool {
 // True if `outcome` is the answer that's in this response.
 spec fn reports(outcome: Outcome, sent: web.SendResult) -> Bool {
   sent is :response(response) and match outcome {
-    :answer(:record(body, _)) => response.status == 200 and body == response.body
+    :answer(:record(body, _, _)) => response.status == 200 and body == response.body
     :answer(:no_such_record) => response.status == 404
     :timeout | :error(_) => false
   }
 }
 
+// Makes one attempt, and abandons it if its requests have taken `limit` between them.
+pub fn ask(mirror: web.Site, name: Str, limit: Duration, max_redirects: MaxRedirects) -> Outcome {
+  // It starts at the mirror, and follows no more redirects than it may.
+  claim before request(to, asked, given) {
+    request called or (identical(to, mirror) and asked == path_of(name) and given == limit)
+  }
+
+  claim request.calls.size <= 1 + max_redirects
+
+  // It never goes from https to http.
+  claim before request(to, _, _) {
+    every request(earlier, _, _) returned _ { not is_https(earlier) or is_https(to) }
+  }
+
+  // An answer is never lost or made up.
+  claim every request(_, _, _) returned got { not is_answer(got.sent) or reports(result, got.sent) }
+  claim if result is :answer(_) { last request returned got and reports(result, got.sent) }
+
+  // A record has an address just if it came by a redirect, and that's the one that gave it.
+  claim if result is :answer(:record(_, _, fetched_from)) {
+    match fetched_from {
+      none => request.calls.size == 1
+      some(reported) => request.calls.size > 1
+        and (last web.any_address_site(named) returned made
+          and named == reported
+          and (last request(to, asked, _) returned _ and identical(to, made) and asked == "/"))
+    }
+  }
+
+  var site = mirror, path = path_of(name), address: Text? = none, left = limit, followed = 0
+  loop {
+    Timed { sent, took } = request(site, path, left)
+    if max_redirects == 0 or sent is not :response(response) or not is_redirect(response.status) {
+      return outcome_of(sent, address)
+    }
+
+    if followed == max_redirects { return refused(:too_many) }
+    base = address else mirror.address_of(path) else panic("it has just been asked")
+    next = redirect.resolve(base, response.headers.bytes("location") else [])
+      else return refused(:no_address)
+    next_site = web.any_address_site(next) catch _ { return refused(:no_address) }
+    if is_https(site) and not is_https(next_site) { return refused(:downgrade) }
+
+    left -= took
+    if left <= 0s { return :timeout }
+    site = next_site
+    path = "/"  // This adds nothing to the site's address.
+    address = next
+    followed += 1
+  }
+}
+
+fn refused(refusal: Refusal) -> Outcome { :error(refusal.message) }
+
+pub fn is_https(site: web.Site) -> Bool { site.destination()?.tls == true }
+
+data Timed { sent: web.SendResult, took: Duration }
+
 // Sends one request, and abandons it if the whole reply hasn't come within `limit`. If it finds no
 // socket, as when the whole machine has run out, it waits for another request to close.
-pub fn ask(site: web.Site, name: Str, limit: Duration) -> Outcome {
+fn request(site: web.Site, path: Url, limit: Duration) -> Timed {
   // It's tried again only if it found no socket, so it leaves at most once.
   claim before send_once(to, asked, given) {
     identical(to, site)
-      and asked == name
+      and asked == path
       and given == limit
       and every send_once(_, _, _) returned earlier { earlier is :not_sent(:too_many) }
   }
 
-  // An answer is never lost or made up.
-  claim every send_once(_, _, _) returned sent { not is_answer(sent) or reports(result, sent) }
-  claim if result is :answer(_) {
-    any send_once(_, _, _) returned sent { is_answer(sent) and reports(result, sent) }
+  // A response is never lost or made up.
+  claim every send_once(_, _, _) returned sent {
+    sent is not :response(_) or identical(result.sent, sent)
+  }
+
+  claim if result.sent is :response(_) {
+    last send_once returned sent and identical(result.sent, sent)
   }
 
   loop {
     others_before = Sockets.in_use()
     Sockets.add()
-    sent = send_once(site, name, limit)
+    start = Clock.monotonic()
+    sent = send_once(site, path, limit)
+    took = Clock.monotonic() - start
     Sockets.remove()
     others = Sockets.in_use()
-    if sent is not :not_sent(:too_many) or others_before + others == 0 { return outcome_of(sent) }
-    if not socket_freed.wait_until(() => Sockets.in_use() < max(others, 1)) { return :timeout }
+    if sent is not :not_sent(:too_many) or others_before + others == 0 {
+      return Timed { sent, took }
+    }
+
+    if not socket_freed.wait_until(() => Sockets.in_use() < max(others, 1)) {
+      return Timed { sent: :timed_out, took }
+    }
   }
 }
 
-fn send_once(site: web.Site, name: Str, limit: Duration) -> web.SendResult {
+fn send_once(site: web.Site, path: Url, limit: Duration) -> web.SendResult {
   // The gate only sees `Net.write`, so the HTTP client mustn't write in any other way.
   claim never uses Net.write except [Net.write]
 
   // Failures go in the report, and not in the log.
   with Net = GatedNet {}, Http = client.new_pool(quiet: true) {
     // The deadline holds even if the client gets stuck somewhere that its timeout doesn't cover.
-    :whole(sent) = tasks.within(limit, () => get(site, name, limit)) else return :timed_out
+    :whole(sent) = tasks.within(limit, () => get(site, path, limit)) else return :timed_out
     sent
   }
 }
 
-fn get(site: web.Site, name: Str, limit: Duration) -> web.SendResult {
-  // A retry or a redirect would be a request that the rate limit hadn't counted.
+fn get(site: web.Site, path: Url, limit: Duration) -> web.SendResult {
+  // The client's own retry or redirect would be a request that the rate limit hadn't counted.
   claim Http.send.calls.size <= 1
-  claim before web.Client.send(_, _, call) { call.max_redirects == 0 and call.timeout == limit }
+  claim before web.Client.send(_, _, given) { given.max_redirects == 0 and given.timeout == limit }
 
-  // It asks this site for this name, and returns just what came of that.
-  claim before web.Client.send(api, path, _) { identical(api.site, site) and path == path_of(name) }
+  // It asks this site for this path, and returns just what came of that.
+  claim before web.Client.send(api, asked, _) { identical(api.site, site) and asked == path }
   claim web.Client.send returned result
 
   // Each request has a connection of its own. On a pooled one, the HTTP client may resend a GET
   // unseen by the rate limit and by Karn's rule, and only some samples would include connecting.
-  request = web.Request { timeout: limit, headers: [("connection", "close")] }
+  call = web.Request { timeout: limit, headers: [("connection", "close")] }
 
   // Without `connect_timeout`, a TLS handshake would get 10 s however long the limit is.
   api = web.Client { site, network: web.Network { connect_timeout: limit } }
-  api.send(path_of(name), request)
+  api.send(path, call)
 }
 
 // The HTTP client doesn't say when it has connected, so this watches for its writes.
@@ -162,10 +234,10 @@ GatedNet is Net {
     attach_to_task
 }
 
-fn outcome_of(take sent: web.SendResult) -> Outcome {
+fn outcome_of(take sent: web.SendResult, take fetched_from: Text?) -> Outcome {
   match take sent {
     :response(response) => match response.status {
-      200 => :answer(:record(take response.body, response.maybe_truncated))
+      200 => :answer(:record(take response.body, response.maybe_truncated, fetched_from))
       404 => :answer(:no_such_record)
       else => :error("it responded with status {response.status}")
     }

@@ -35,7 +35,7 @@ fn exchange(steps: [Step], name: Str = "a", dials: List<fake_net.ConnectOutcome>
     },
     () => {
       start = Clock.monotonic()
-      outcome = ask(site, name, 500ms)
+      outcome = ask(site, name, 500ms, 0)
       (outcome, Clock.monotonic() - start)
     },
   )
@@ -49,13 +49,13 @@ const half_a_reply = "HTTP/1.1 200 OK\r\ncontent-length: 8\r\n\r\nhalf"
 
 test "a 200 is the record, and the name is escaped in the path" {
   expect exchange(response_steps(30, 200, "v=1"), name: "a b/c?d") == Exchange {
-    outcome: :answer(:record(copy "v=1".bytes, false)),
+    outcome: :answer(:record(copy "v=1".bytes, false, none)),
     took: 30ms,
     request_lines: ["GET /records/a%20b%2Fc%3Fd HTTP/1.1"],
   }
 }
 
-test "a 404 is an answer, and any other status is an error" {
+test "a 404 is an answer, and with no redirects any other status is an error" {
   expect exchange(response_steps(0, 404, "")).outcome == :answer(:no_such_record)
 
   status = each(206, 301, 403, 429, 500, 503)
@@ -117,7 +117,7 @@ fn time_three(site: web.Site, prepare: concurrent fn(Int)) -> Duration {
       outcomes = tasks.map_index(3, at => {
         _ = tasks.sleep(1ms * at)
         prepare(at)
-        ask(site, "a", 500ms)
+        ask(site, "a", 500ms, 0)
       })
 
       (outcomes, Clock.monotonic() - start)
@@ -143,13 +143,13 @@ test "with no other request to wait for, having no socket is an error" {
 test "a record comes through whole up to 16 MiB, and a larger one is an error" {
   largest = "x".repeat(16 << 20)
   outcome = exchange(response_steps(0, 200, largest)).outcome
-  expect outcome is :answer(:record(body, false)) and body == largest.bytes
+  expect outcome is :answer(:record(body, false, none)) and body == largest.bytes
   expect exchange(response_steps(0, 200, largest + "x")).outcome is :error(_)
 }
 
 test "a record with no length is marked" {
   expect exchange([send(0, "HTTP/1.0 200 OK\r\n\r\nv=1"), close]).outcome
-    == :answer(:record(copy "v=1".bytes, true))
+    == :answer(:record(copy "v=1".bytes, true, none))
 }
 
 test "a name can't climb out of the server's path" {
@@ -188,4 +188,76 @@ test "a name is accepted just when it can be sent, and it arrives as itself" (sp
   for line in sent {
     expect line.percent_decode() == concat(["GET /records/{name} HTTP/1.1"])
   }
+}
+
+fn moved(location: Str, status: u16 = 302) -> web.SendResult {
+  :response(web.Response { status, headers: web.Headers.of([("Location", location)]) })
+}
+
+// `asked` has the address of each request.
+data Trip { outcome: Outcome, asked: List<Text> }
+
+// Asks for alpha, and gives each request the next of these results.
+fn trip(
+  results: [web.SendResult],
+  max_redirects: MaxRedirects = 5,
+  mirror: Url = "http://a/r?key=1",
+) -> Trip {
+  for sent in results { Http.send.answer_next(:ok(sent)) }
+  earlier = Http.send.calls.size
+  outcome = ask(web.site(mirror), "alpha", 500ms, max_redirects)
+  Trip { outcome, asked: Http.send.calls[earlier..].map(call => copy Str(call.args.url)) }
+}
+
+fn found_at(address: Str) -> Outcome { :answer(:record(copy "v=2".bytes, false, address)) }
+
+test "each kind of redirect is followed, with neither the name nor the mirror's query" {
+  status: u16 = each(301, 302, 303, 307, 308)
+  expect trip([moved("beta", status), moved("//cdn/7?v=2", status), web.reply(200, "v=2")])
+    == Trip {
+      outcome: found_at("http://cdn/7?v=2"),
+      asked: ["http://a/r/alpha?key=1", "http://a:80/r/beta", "http://cdn:80/7?v=2"],
+    }
+}
+
+test "no other status is followed, and none is when no redirects are allowed" {
+  (status, allowed): (u16, MaxRedirects) = each((300, 5), (304, 5), (305, 5), (503, 5), (301, 0))
+  expect trip([moved("/7", status)], allowed).outcome == :error("it responded with status {status}")
+}
+
+test "a 404 or an error at the end of a trip is like any other" {
+  expect trip([moved("/7"), web.reply(404)]).outcome == :answer(:no_such_record)
+  expect trip([moved("/7"), web.reply(503)]).outcome == :error("it responded with status 503")
+}
+
+test "one redirect too many is an error" {
+  allowed: MaxRedirects = each(1..=10)
+  redirects = List.filled(allowed, moved("/7"))
+  expect trip(redirects + [web.reply(200, "v=2")], allowed).outcome == found_at("http://a/7")
+
+  longer = trip(redirects + [moved("/7")], allowed)
+  expect longer.outcome == refused(:too_many) and longer.asked.size == 1 + allowed
+}
+
+test "so is one with no usable address" {
+  result = trip([each(web.reply(302), moved(""), moved("ftp://cdn/7"))])
+  expect result.outcome == refused(:no_address) and result.asked.size == 1
+}
+
+test "a trip may go from http to https, and never back" {
+  expect trip([moved("https://cdn/6"), moved("//a/7"), web.reply(200, "v=2")]).outcome
+    == found_at("https://a/7")
+
+  plain = moved(each("http://a/7", "HTTP://a:443/7"))
+  expect trip([plain], mirror: "https://a/r").outcome == refused(:downgrade)
+  expect trip([moved("HTTPS://cdn/6"), plain]).outcome == refused(:downgrade)
+}
+
+test "every refusal has the word redirect" {
+  expect each(Refusal.all).message.words().has("redirect")
+}
+
+test "a relative redirect works however the mirror is spelled" {
+  mirror: Url = each("http://a./r/", "http://A:80", "http://[::1]:8080/r?key=1")
+  expect trip([moved("7"), web.reply(200, "v=2")], mirror: mirror).outcome is :answer(_)
 }

@@ -10,6 +10,7 @@ data NameLine is Json {
   name: Text,
   status: Status,
   server: Text,
+  fetched_from: Text? = none,
   record: Text? = none,
   record_base64: Text? = none,  // in place of a record that isn't UTF-8
   may_be_cut_short: Bool? = none,
@@ -32,8 +33,9 @@ data ServerLine is Json {
 pub fn name_line(lookup: Lookup, take missing_at: List<Text> = []) -> Text {
   var line = NameLine { name: lookup.name, status: :unanswered, server: lookup.server }
   match lookup.outcome {
-    :answer(:record(body, may_be_cut_short)) => {
+    :answer(:record(body, may_be_cut_short, fetched_from)) => {
       line.status = :found
+      line.fetched_from = fetched_from
       if body.utf8() is some(text) {
         line.record = text
       } else {

@@ -7,11 +7,11 @@ fn line_for(outcome: Verdict) -> Text {
 }
 
 test "each outcome has its line" {
-  expect line_for(:answer(:record(copy "v=1\n".bytes, false)))
+  expect line_for(:answer(:record(copy "v=1\n".bytes, false, none)))
     == `{"name":"a","status":"found","server":"s","record":"v=1\n"}`
-  expect line_for(:answer(:record([], true)))
+  expect line_for(:answer(:record([], true, none)))
     == `{"name":"a","status":"found","server":"s","record":"","may_be_cut_short":true}`
-  expect line_for(:answer(:record([0xff, 0], false)))
+  expect line_for(:answer(:record([0xff, 0], false, none)))
     == `{"name":"a","status":"found","server":"s","record_base64":"/wA="}`
   expect line_for(:answer(:no_such_record)) == `{"name":"a","status":"missing","server":"s"}`
   expect line_for(:unconfirmed) == `{"name":"a","status":"unconfirmed","server":"s"}`
@@ -20,14 +20,19 @@ test "each outcome has its line" {
   expect line_for(:error("why")) == `{"name":"a","status":"unanswered","server":"s","error":"why"}`
 }
 
+test "a record that came by a redirect has its address, after its server" {
+  expect line_for(:answer(:record(copy "v=2".bytes, false, "http://cdn/blob/7")))
+    == `{"name":"a","status":"found","server":"s","fetched_from":"http://cdn/blob/7","record":"v=2"}`
+}
+
 test "the servers that lacked a record end its line" {
-  lookup = Lookup { name: "a", server: "s", outcome: :answer(:record([], true)) }
+  lookup = Lookup { name: "a", server: "s", outcome: :answer(:record([], true, none)) }
   expect name_line(lookup, ["t", "u"])
     .ends_with(`"may_be_cut_short":true,"missing_at":["t","u"]}` + "\n")
 }
 
 test "any record stays on its line, and reads back exactly" (body: List<u8>) {
-  text = line_for(:answer(:record(body, false)))
+  text = line_for(:answer(:record(body, false, none)))
   expect text.bytes.all(byte => byte >= ' ')
 
   line = json.decode<NameLine>(text)

@@ -3,6 +3,7 @@ import runtime
 import tasks
 import unix { Process }
 import web
+import ./registry
 
 pub type MaxOpen = Int where it >= 1
 
@@ -24,7 +25,7 @@ pub fn max_open(sites: [web.Site]) -> MaxOpen {
   }
 
   usable = max_files - inherited
-  has_tls = sites.any(site => site.destination()?.tls == true)
+  has_tls = sites.any(site => registry.is_https(site))
   max((if has_tls { usable / 2 } else { usable }) - spare_files, 1)
 }
 

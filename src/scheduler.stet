@@ -5,6 +5,7 @@ import ./choice { Candidate, Standing }
 import ./estimate { Estimate, Event, Timing }
 import ./pace { Pace, Rate }
 import ./quorum { Quorum }
+import ./redirect { MaxRedirects }
 
 // After a failure, a server is passed over for this many times its penalty, for each server that's
 // failing. So those that are down take little of the run's time between them, however many there
@@ -19,6 +20,7 @@ pub data Policy {
   cache_size: Capacity,
   attempts: Attempts,
   quorum: Quorum = Quorum {},
+  redirects: MaxRedirects = 0,
 }
 
 // `penalty` is the wait that the failure left its server with, except that being dropped from the
