@@ -8,9 +8,15 @@ import ./quorum { Quorum }
 with fake_net
 
 const timing = Timing { initial: 300ms, floor: 200ms, ceiling: 5s }
-const policy = Policy { timing, cache_size: 8, attempts: 4 }
+const policy = Policy { timing, cache_size: 8, attempts: 4, redirects: 2 }
 const first_port = 8000
-const defaults = Policy { timing: Timing { ..timing, ceiling: 10s }, cache_size: 16, attempts: 4 }
+
+const defaults = Policy {
+  timing: Timing { ..timing, ceiling: 10s },
+  cache_size: 16,
+  attempts: 4,
+  redirects: 5,
+}
 
 // A URL's port can't be computed.
 fn site_of(server: Int) -> web.Site {
@@ -29,13 +35,21 @@ type Milliseconds = Int where 0 <= it <= 6000
 // What a server does with one request.
 type Reaction = reply(Milliseconds) | not_found(Milliseconds) | unavailable | hang_up | ignore
 
+// A host that isn't listed.
+const elsewhere = -1
+
+// One redirect of a trip, to a server or `elsewhere`.
+data Leg { after_ms: Int, to: Int = elsewhere }
+
 // A server goes through `script`, and then starts it again, but `special` is what it does with
-// every request for one name. The last of its `dials` repeats.
+// every request for one name. The last of its `dials` repeats. It goes through `trips` in the same
+// way, for the redirects that come before each reaction.
 data Fake {
   script: List<Reaction>,
   special: (Text, Reaction)? = none,
   rate: Rate = 1000,
   dials: List<fake_net.ConnectOutcome> = [],
+  trips: List<List<Leg>> = [[]],
 }
 
 fn Fake.reaction(self, name: Str, earlier_requests: Int) -> Reaction {
@@ -43,13 +57,28 @@ fn Fake.reaction(self, name: Str, earlier_requests: Int) -> Reaction {
   @script[earlier_requests % @script.size]
 }
 
-// A request as its server saw it.
-data Arrival { server: Int, name: Text, at_ms: Int, reaction: Reaction }
+// An attempt as its server saw it. `legs` are the redirects that come before its reaction.
+data Arrival { server: Int, name: Text, at_ms: Int, reaction: Reaction, legs: List<Leg> }
+
+// What the host that has the attempt after that many redirects does with it. `number` is its place
+// among the arrivals.
+fn Arrival.steps(self, number: Int, redirects: Int) -> List<Step> {
+  leg = @legs.get(redirects) else return steps_for(@reaction, record_at(@server, @name))
+  location = address_of(leg, number, redirects + 1)
+  head = "HTTP/1.1 302 Found\r\nlocation: {location}\r\ncontent-length: 0\r\n\r\n"
+  [test_peers.send(leg.after_ms, head), Step { action: :close }]
+}
+
+fn address_of(leg: Leg, number: Int, redirects: Int) -> Text {
+  "http://mirror:{first_port + leg.to}/moved/{number}/{redirects}"
+}
+
+fn Arrival.redirects_ms(self) -> Int { @legs.sum(leg => leg.after_ms) }
 
 // How long its server took to answer it, if it did.
 fn Arrival.delay_ms(self) -> Int? {
   match @reaction {
-    :reply(delay) | :not_found(delay) => delay
+    :reply(delay) | :not_found(delay) => @redirects_ms() + delay
     :unavailable | :hang_up | :ignore => none
   }
 }
@@ -74,7 +103,16 @@ fn departures_in(traffic: [fake_net.Traffic]) -> List<Departure> {
   departures
 }
 
-data Run { results: Results, took: Duration, arrivals: List<Arrival>, departures: List<Departure> }
+// A request that a redirect led to, as its host saw it. `attempt` is a place among the arrivals.
+data Hop { server: Int, at_ms: Int, attempt: Int }
+
+data Run {
+  results: Results,
+  took: Duration,
+  arrivals: List<Arrival>,
+  hops: List<Hop>,
+  departures: List<Departure>,
+}
 
 fn url_of(server: Int) -> Text { "mirror {server}" }
 
@@ -97,10 +135,11 @@ fn run_batch(
   parallel: Parallel = 1,
   rules: Policy = policy,
   sockets: MaxOpen = 1000,
+  dials_elsewhere: List<fake_net.ConnectOutcome> = [],
 ) -> Run {
   sim.set_max_delay(0ms)
   fake_net.Network.set_faults(fake_net.no_faults)
-  play(fakes, count, parallel, rules, sockets)
+  play(fakes, count, parallel, rules, sockets, dials_elsewhere)
 }
 
 // Looks up the names n0, n1 and so on.
@@ -110,6 +149,7 @@ fn play(
   parallel: Parallel,
   rules: Policy,
   sockets: MaxOpen = 1000,
+  dials_elsewhere: List<fake_net.ConnectOutcome> = [],
 ) -> Run {
   var mirrors = List<Mirror>(), servers = List<test_peers.Server>(), arrivals = List<Arrival>()
   for server, fake in fakes {
@@ -117,6 +157,9 @@ fn play(
     servers.push(test_peers.Server { port: first_port + server, dials: fake.dials })
   }
 
+  servers.push(test_peers.Server { port: first_port + elsewhere, dials: dials_elsewhere })
+
+  var hops = List<Hop>()
   names: List<Text> = List.filled_by(count, at => "n{at}")
   played = with_peers(
     24h,
@@ -126,9 +169,17 @@ fn play(
       request = test_peers.read_http_message(edit received) else return []
       name = (request.words().get(1) else panic("a request has a path")).trim_prefix("/")
       server = event.port - first_port
-      reaction = fakes[server].reaction(name, arrivals.count(earlier => earlier.server == server))
-      arrivals.push(Arrival { server, name, at_ms: event.at_ms, reaction })
-      steps_for(reaction, record_at(server, name))
+      if name.split('/').filter_map(part => part.to_int()) is [attempt, redirects] {
+        hops.push(Hop { server, at_ms: event.at_ms, attempt })
+        return arrivals[attempt].steps(attempt, redirects)
+      }
+
+      fake = fakes[server]
+      earlier = arrivals.count(arrival => arrival.server == server)
+      reaction = fake.reaction(name, earlier)
+      legs = fake.trips[earlier % fake.trips.size]
+      arrivals.push(Arrival { server, name, at_ms: event.at_ms, reaction, legs })
+      arrivals[arrivals.size - 1].steps(arrivals.size - 1, 0)
     },
     () => {
       start = Clock.monotonic()
@@ -138,7 +189,7 @@ fn play(
   )
 
   (results, took) = played.result else panic("the batch never ended")
-  Run { results, took, arrivals, departures: departures_in(played.traffic) }
+  Run { results, took, arrivals, hops, departures: departures_in(played.traffic) }
 }
 
 fn Run.times(self) -> List<Int> { @arrivals.map(arrival => arrival.at_ms) }
@@ -160,7 +211,8 @@ fn most_in_a_second(times_ms: [Int]) -> Int {
 
 // The most requests that reached this server in any one second.
 fn Run.peak_rate(self, server: Int) -> Int {
-  most_in_a_second(@arrivals.filter(each => each.server == server).map(each => each.at_ms))
+  attempts = @arrivals.filter(each => each.server == server).map(each => each.at_ms)
+  most_in_a_second(attempts + @hops.filter(each => each.server == server).map(each => each.at_ms))
 }
 
 // The most that were sent to it. That's the same, unless some were held up on their way.
@@ -567,6 +619,62 @@ test "a late reply ends a name that has nobody left to ask" {
   fakes = [Fake { script: [late] }, lacking(20)]
   run = run_batch(fakes, 1, rules: Policy { ..confirming(2), attempts: 1 })
   expect run.verdict().0 == :answer(outcome) and run.verdict().1 == url_of(0) and run.took == 3s
+}
+
+// A server whose every attempt takes these redirects, and then meets this reaction.
+fn moved(legs: List<Leg>, reaction: Reaction, rate: Rate = 100) -> Fake {
+  Fake { script: [reaction], rate, trips: [legs] }
+}
+
+fn after(after_ms: Int) -> Leg { Leg { after_ms } }
+
+fn record_via(address: Str) -> Verdict { :answer(:record(copy "n0 from 0".bytes, false, address)) }
+
+test "a record that came by redirects has its address, and the whole trip is one sample" {
+  run = run_batch([moved([after(50), after(50)], :reply(50))], 1, rules: defaults)
+  expect run.verdict() == (record_via("http://mirror:7999/moved/0/2"), url_of(0), [])
+  expect run.numbers(0) == (150ms, 75ms, 450ms, 0) and run.requests() == [1]
+}
+
+test "a 404 at the end of a trip is the mirror's" {
+  run = run_batch([moved([after(5)], :not_found(5))], 1, rules: defaults)
+  expect run.verdict() == (:answer(:no_such_record), url_of(0), [0])
+  expect run.numbers(0).3 == 0 and run.requests() == [1]
+}
+
+test "one redirect too many is a failure that leaves the wait alone" {
+  rules = Policy { ..defaults, redirects: 2, attempts: 1 }
+  run = run_batch([moved(List.filled(20, after(5)), :reply(5))], 1, rules: rules)
+  expect run.verdict() == (:error("it gave one redirect too many"), url_of(0), [])
+  expect run.hops.size == 2 and run.numbers(0) == (300ms, 150ms, 900ms, 1) and run.requests() == [1]
+}
+
+test "a trip that outlasts its wait is a timeout, and still gives the record" {
+  run = run_batch([moved([after(0)], :reply(1200)), dead], 1, rules: defaults)
+  expect run.verdict() == (record_via("http://mirror:7999/moved/0/1"), url_of(0), [])
+  expect run.took == 1200ms and run.requests() == [1, 1]
+  expect run.numbers(0) == (300ms, 150ms, 1800ms, 1) and run.numbers(1) == (300ms, 150ms, 900ms, 0)
+}
+
+test "so does one that's connecting to its next host when its wait ends, or is redirected later" {
+  (redirect_ms, connect_ms) = each((0, 1200), (1200, 0))
+  fakes = [moved([after(redirect_ms)], :reply(0)), dead]
+  run = run_batch(fakes, 1, rules: defaults, dials_elsewhere: [:delay(connect_ms)])
+  expect run.found_all() and run.took == 1200ms
+}
+
+test "the ceiling covers the whole trip" {
+  (last_ms, is_found) = each((999, true), (1001, false))
+  fakes = [moved([after(2000), after(2000)], :reply(last_ms))]
+  run = run_batch(fakes, 1, rules: Policy { ..policy, attempts: 1 })
+  expect run.found_all() == is_found and run.took == min(4s + 1ms * last_ms, 5s)
+}
+
+test "every attempt starts at the listed address" {
+  fake = Fake { script: [:unavailable, :reply(10), :reply(10)], trips: [[after(5)]] }
+  run = run_batch([fake], 2)
+  expect run.found_all() and run.route() == [0, 0, 0]
+  expect run.hops.map(hop => hop.attempt) == [0, 1, 2]
 }
 
 type SmallRate = Int where 1 <= it <= 4
