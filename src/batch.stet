@@ -140,7 +140,7 @@ fn send_in_turn(start: fn(take Job) -> Bool, closed: tasks.Notify) -> (Int, Outc
   // has ended, and any failure has marked the query, before the name is sent again.
   claim Query.new.calls.size == 1
   claim before Schedule.begin(_, _) {
-    after Schedule.begin(_, _) returned :send(_) { Schedule.end called }
+    after Schedule.begin(_, _) returned :send(_, _) { Schedule.end called }
   }
 
   // The scheduler is told the time afresh at each turn. The requests' own tasks read the clock too.
@@ -173,9 +173,9 @@ fn send_in_turn(start: fn(take Job) -> Bool, closed: tasks.Notify) -> (Int, Outc
 
     query.missing_at = Set.of(Requests.servers_lacking())
     match Schedule.begin(edit query, Clock.monotonic()) {
-      :send(ticket) => {
+      :send(ticket, place) => {
         server = ticket.server
-        if send(edit query, ticket, start, closed) is some(failure) {
+        if send(edit query, ticket, place, start, closed) is some(failure) {
           last_failure = (server, failure)
         }
       }
@@ -202,13 +202,16 @@ spec fn is_ending_of(ending: Ending, status: Status) -> Bool {
 fn send(
   edit query: Query,
   take ticket: Ticket,
+  take place: Place,
   start: fn(take Job) -> Bool,
   closed: tasks.Notify,
 ) -> Outcome? {
+  proved require place.server == ticket.server
+
   // A ticket is good for one request, to its own server and with its own wait.
   claim Requests.add.calls.size == 1 and Schedule.end.calls.size == 1
   claim Sockets.occupy.calls.size == 1
-  claim before Requests.add(server) { server == (old ticket).server }
+  claim before Requests.add(given) { given.server == (old ticket).server }
   claim before wait_for(job, wait, _) { Requests.add returned job and wait == (old ticket).wait }
 
   // The scheduler is told how that wait ended, and a time that was read once it had.
@@ -219,12 +222,12 @@ fn send(
 
   // The request has its say before its place is given up, and a last chance is treated as one.
   claim Requests.end_wait.calls.size == 1
-  claim before Requests.end_wait(number, _, is_last) {
+  claim before Requests.end_wait(number, is_last) {
     last Requests.add returned job and number == job.number and is_last == (old ticket).is_last
   }
 
   Sockets.occupy()
-  job = Requests.add(ticket.server)
+  job = Requests.add(place)
   if not start(job) { panic("nothing cancels a batch") }
   (ending, failure): (Ending, Outcome?) = match wait_for(job, ticket.wait, closed) {
     :answered => (:reply, none)
@@ -234,9 +237,9 @@ fn send(
   }
 
   is_last = ticket.is_last
-  place = Schedule.end(edit query, ticket, ending, Clock.monotonic())
+  Schedule.end(edit query, ticket, ending, Clock.monotonic())
   schedule_changed.wake_all()
-  release(Requests.end_wait(job.number, place, is_last))
+  release(Requests.end_wait(job.number, is_last))
   failure
 }
 

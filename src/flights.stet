@@ -10,9 +10,15 @@ import ./scheduler { Place }
 // though its task may not have closed it yet.
 type Stage = connecting | sent | dropped | failed(Outcome) | answered
 
-// `stop` is woken when it's dropped. It only has its `place` if it has to keep that until it
-// closes.
-type Flight { server: Int, stop: tasks.Notify, stage: Stage = :connecting, place: Place? = none }
+// `stop` is woken when it's dropped. It has its `place` in the limit until it gives that up, and
+// `is_awaited` until its wait ends.
+type Flight {
+  server: Int,
+  stop: tasks.Notify,
+  stage: Stage,
+  place: Place?,
+  is_awaited: Bool = true,
+}
 
 fn Flight.is_open(self) -> Bool { @stage is :connecting | :sent }
 
@@ -59,6 +65,11 @@ pub type Flights {
   claim every method except [close, take_reply] { @reply == old @reply }
   claim every method except [close] { @missing_at == old @missing_at }
 
+  // Only `end_wait` ends a wait.
+  claim every method except [end_wait] {
+    every number, before in old @flights { @flights[number].is_awaited == before.is_awaited }
+  }
+
   // A request keeps its number and its server, and one that has ended never changes again.
   claim every method {
     @flights.size >= old @flights.size and every number, before in old @flights {
@@ -86,20 +97,23 @@ pub fn Flights.new(quorum: Quorum) -> Flights {
 fn Flights.is_done_with(self, server: Int) -> Bool { @has_reply() or @missing_at.has(server) }
 
 // A request that's already pointless is dropped from the start.
-pub fn Flights.add(edit self, server: Int) -> Job {
+pub fn Flights.add(edit self, take place: Place) -> Job {
+  spec used = (old place).server
   claim result.number == old @flights.size and @flights.size == old @flights.size + 1
   claim every number, before in old @flights { identical(@flights[number], before) }
-  claim result.server == server and @flights[result.number].server == server
+  claim result.server == used and @flights[result.number].server == used
+  claim identical(@flights[result.number].place, some(old place))
+  claim @flights[result.number].is_awaited
   claim result.stop == @flights[result.number].stop
-  claim @reply is not none
-    or @missing_at.has(server)
-    or @flights[result.number].stage is :connecting
+  claim @reply is not none or @missing_at.has(used) or @flights[result.number].stage is :connecting
 
+  server = place.server
   stop = tasks.Notify.new()
   @flights.push(Flight {
     server,
     stop,
     stage: if @is_done_with(server) { :dropped } else { :connecting },
+    place,
   })
 
   Job { number: @flights.size - 1, server, stop }
@@ -155,7 +169,7 @@ pub fn Flights.mark_sent(edit self, number: Int) {
 //
 // One that's still connecting could leave at any moment. Keeping its place would delay the resends,
 // so it's dropped, unless it's the name's last chance at that server.
-pub fn Flights.end_wait(edit self, number: Int, take place: Place, is_last: Bool) -> Place? {
+pub fn Flights.end_wait(edit self, number: Int, is_last: Bool) -> Place? {
   // A request never gives up its place while it could still leave.
   claim if result is not none and (old @flights)[number].stage is :connecting {
     not @flights[number].is_open()
@@ -171,25 +185,24 @@ pub fn Flights.end_wait(edit self, number: Int, take place: Place, is_last: Bool
 
   // The place is never lost. Only a last chance that's still connecting keeps it, for `close`.
   claim if is_last and (old @flights)[number].stage is :connecting {
-    result is none and identical(@flights[number].place, some(old place))
+    result is none and identical(@flights[number].place, (old @flights)[number].place)
   } else {
-    identical(result, some(old place))
+    identical(result, (old @flights)[number].place) and @flights[number].place is none
   }
 
-  edit flight = @flights[number]
-  if flight.stage is :connecting {
-    if is_last {
-      flight.place = place
-      return none
-    }
+  claim not @flights[number].is_awaited
 
+  edit flight = @flights[number]
+  flight.is_awaited = false
+  if flight.stage is :connecting {
+    if is_last { return none }
     flight.drop()
   }
 
-  place
+  flight.place.take()
 }
 
-// Notes that a request has closed, and returns its place if it had kept that.
+// Notes that a request has closed, and returns its place if it had kept that past its wait.
 pub fn Flights.close(edit self, number: Int, take outcome: Outcome) -> Place? {
   // An answer to an open request is kept, with its server, however late it is. It's the name's
   // answer if it's a record, or the 404 that's enough. A failure, or an answer to a request that
@@ -222,8 +235,13 @@ pub fn Flights.close(edit self, number: Int, take outcome: Outcome) -> Place? {
     }
   }
 
-  // It gives up its own place, once, and no other request's.
-  claim identical(result, (old @flights)[number].place) and @flights[number].place is none
+  // It gives up its own place, once, unless `end_wait` is yet to, and no other request's.
+  claim if (old @flights)[number].is_awaited {
+    result is none and identical(@flights[number].place, (old @flights)[number].place)
+  } else {
+    identical(result, (old @flights)[number].place) and @flights[number].place is none
+  }
+
   claim every other, before in old @flights {
     other == number or identical(@flights[other].place, before.place)
   }
@@ -244,5 +262,5 @@ pub fn Flights.close(edit self, number: Int, take outcome: Outcome) -> Place? {
     }
   }
 
-  @flights[number].place.take()
+  if @flights[number].is_awaited { none } else { @flights[number].place.take() }
 }

@@ -31,11 +31,15 @@ data Failure { at: MonotonicTime, penalty: Duration }
 // it a fresh allowance, and excuse its failure.
 pub type Server {
   pace: Pace,
+  tickets: Int = 0,          // how many of its waits are running
   failure: Failure? = none,  // its latest, unless it has replied since
   latest_answer: Int = 0,    // its place among the batch's answers, from 1, or 0 for none
   pub readonly requests: Int = 0,
   pub readonly failures: Int = 0,
 }
+
+// A request that's redirected gives up its place, and is still in flight until its wait ends.
+fn Server.in_flight(self) -> Int { max(@tickets, @pace.in_flight) }
 
 pub type Scheduler {
   pub readonly cache: Cache,
@@ -95,7 +99,7 @@ pub unique type Place { pub readonly server: Int }
 
 // After `hold`, ask again when that time has passed or after any `end`, `release` or
 // `note_answer`.
-pub type Turn = send(Ticket) | hold(Duration) | give_up
+pub type Turn = send(Ticket, Place) | hold(Duration) | give_up
 
 // How a wait ended. A request is `withdrawn` if an earlier one's answer makes it pointless.
 pub type Ending = reply | timeout | error | withdrawn
@@ -111,6 +115,7 @@ pub fn Scheduler.new(rates: [Rate], policy: Policy) -> Scheduler {
       and result.pace(server).rate == rates[server]
       and result.counts(server) == (0, 0)
       and result.failure(server) is none
+      and result.servers[server].tickets == 0
   }
 
   Scheduler {
@@ -141,6 +146,7 @@ spec fn Scheduler.failure(self, server: Int) -> Failure? { @servers[server].fail
 spec fn Scheduler.is_passed_over(self, server: Int, now: MonotonicTime) -> Bool {
   failure = @failure(server) else return false
   @pace(server).in_flight > 0
+    or @servers[server].tickets > 0
     or now < failure.at + failure.penalty * 4 * @servers.count(each => each.failure is not none)
 }
 
@@ -158,18 +164,18 @@ spec fn Scheduler.is_free_for(self, query: Query, server: Int, now: MonotonicTim
 
 pub fn Scheduler.begin(edit self, edit query: Query, now: MonotonicTime) -> Turn {
   claim (result is :give_up) == every server in 0..@servers.size { @is_used_up(old query, server) }
-  claim if result is :send(ticket) { not @is_used_up(old query, ticket.server) }
+  claim if result is :send(ticket, _) { not @is_used_up(old query, ticket.server) }
   claim query.has_failed == (old query).has_failed and query.missing_at == (old query).missing_at
-  claim if result is not :send(_) { identical(self, old self) and identical(query, old query) }
+  claim if result is not :send(_, _) { identical(self, old self) and identical(query, old query) }
 
   // A query is never held back from a server that could take it and isn't passed over.
   claim every server in 0..@servers.size {
-    if (old self).is_free_for(old query, server, now) { result is :send(_) }
+    if (old self).is_free_for(old query, server, now) { result is :send(_, _) }
   }
 
   // It goes to a server that's passed over only if all that it has left are, and none of them has
   // answered more recently.
-  claim if result is :send(ticket) and (old self).is_passed_over(ticket.server, now) {
+  claim if result is :send(ticket, _) and (old self).is_passed_over(ticket.server, now) {
     every server in 0..@servers.size {
       @is_used_up(old query, server)
         or ((old self).is_passed_over(server, now)
@@ -182,18 +188,18 @@ pub fn Scheduler.begin(edit self, edit query: Query, now: MonotonicTime) -> Turn
     if not query.missing_at.is_empty()
         and @origins.has(server)
         and (old self).is_free_for(old query, server, now) {
-      result is :send(ticket) and @origins.has(ticket.server)
+      result is :send(ticket, _) and @origins.has(ticket.server)
     }
   }
 
   // It goes to the server that `choose` picks from all of the candidates.
   claim before choice.choose(offered) { Scheduler.candidates returned offered }
-  claim if result is :send(ticket) {
+  claim if result is :send(ticket, _) {
     last choice.choose returned chosen and chosen?.server == ticket.server
   }
 
   // The request gets its server's wait, and counts as a use of that server.
-  claim if result is :send(ticket) {
+  claim if result is :send(ticket, _) {
     @cache.timing.floor <= ticket.wait <= @cache.timing.ceiling
       and ticket.wait == (old @cache).estimate(ticket.server).wait
       and @cache.estimate(ticket.server) == (old @cache).estimate(ticket.server)
@@ -201,32 +207,34 @@ pub fn Scheduler.begin(edit self, edit query: Query, now: MonotonicTime) -> Turn
   }
 
   // Every send that follows a timeout or an error is marked, whichever server it goes to.
-  claim if result is :send(ticket) {
+  claim if result is :send(ticket, _) {
     ticket.is_resend == (old query).has_failed and not query.sends.is_empty()
   }
 
-  claim if result is :send(ticket) {
+  claim if result is :send(ticket, _) {
     every server: Int {
       query.times_sent_to(server)
         == (old query).times_sent_to(server) + if server == ticket.server { 1 } else { 0 }
     }
   }
 
-  claim if result is :send(ticket) {
+  claim if result is :send(ticket, _) {
     ticket.is_last == (query.times_sent_to(ticket.server) == @attempts)
   }
 
   // The request is timed from now, and counted once.
-  claim if result is :send(ticket) {
+  claim if result is :send(ticket, _) {
     (requests, failures) = (old self).counts(ticket.server)
     ticket.begun_at == now
       and @servers[ticket.server].requests == requests + 1
       and @servers[ticket.server].failures == failures
+      and @servers[ticket.server].tickets == (old @servers)[ticket.server].tickets + 1
   }
 
   // The request takes one more place, and that's within its server's limit.
-  claim if result is :send(ticket) {
+  claim if result is :send(ticket, place) {
     0 <= ticket.server < @servers.size
+      and place.server == ticket.server
       and @pace(ticket.server).has_begun_one((old self).pace(ticket.server))
       and @pace(ticket.server).places_held(now)
         == (old self).pace(ticket.server).places_held(now) + 1
@@ -245,7 +253,9 @@ pub fn Scheduler.begin(edit self, edit query: Query, now: MonotonicTime) -> Turn
   @cache.mark_used(server)
   @servers[server].pace.begin(now)
   @servers[server].requests += 1
-  :send(Ticket { server, wait, is_resend: query.has_failed, is_last, begun_at: now })
+  @servers[server].tickets += 1
+  ticket = Ticket { server, wait, is_resend: query.has_failed, is_last, begun_at: now }
+  :send(ticket, Place { server })
 }
 
 pub fn Scheduler.end(
@@ -254,7 +264,7 @@ pub fn Scheduler.end(
   take ticket: Ticket,
   ending: Ending,
   now: MonotonicTime,
-) -> Place {
+) {
   spec used = (old ticket).server
   spec before = (old @cache).estimate(used)
   claim @cache.is_after_use(old @cache, used)
@@ -293,7 +303,8 @@ pub fn Scheduler.end(
   // A server is failing from a timeout or an error until it replies.
   claim match ending {
     :reply => @failure(used) is none
-    :withdrawn => identical(@servers, old @servers)
+    :withdrawn =>
+      identical(@servers[used], Server { ..(old @servers)[used], tickets: @servers[used].tickets })
     :timeout | :error => @failure(used) is some(failure) and failure.at == now
   }
 
@@ -315,17 +326,18 @@ pub fn Scheduler.end(
     }
   }
 
-  // However it ended, the request goes on holding its place.
-  claim result.server == used
+  // However it ended, that's one wait fewer, and no place is given up.
+  claim @servers[used].tickets == (old @servers)[used].tickets - 1
   claim every server in 0..@servers.size { identical(@pace(server), (old self).pace(server)) }
 
+  @servers[ticket.server].tickets -= 1
   event: Event = match ending {
     :reply => :reply(now - ticket.begun_at, ticket.is_resend)
     :timeout => :timeout
     :error => :error
     :withdrawn => {
       @cache.mark_used(ticket.server)
-      return Place { server: ticket.server }
+      return
     }
   }
 
@@ -341,8 +353,6 @@ pub fn Scheduler.end(
     server.failures += 1
     query.has_failed = true
   }
-
-  Place { server: ticket.server }
 }
 
 // The place is free for another request a second from now.
@@ -423,7 +433,7 @@ fn Scheduler.candidates(self, query: Query, now: MonotonicTime) -> List<Candidat
       server,
       standing: @standing(server, query, failing_count, now),
       times_asked,
-      in_flight: state.pace.in_flight,
+      in_flight: state.in_flight(),
       latest_answer: state.latest_answer,
       is_ready: not is_too_soon and state.pace.has_room(now),
     })
@@ -442,7 +452,7 @@ fn Scheduler.standing(
   now: MonotonicTime,
 ) -> Standing {
   estimate = @cache.estimate(server)
-  is_idle = @servers[server].pace.in_flight == 0
+  is_idle = @servers[server].in_flight() == 0
   failure = @servers[server].failure
   if failure is some(latest) and (not is_idle or now < latest.end_of_rest(failing_count)) {
     return :failing(latest.penalty)

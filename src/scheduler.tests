@@ -1,7 +1,7 @@
 const timing = Timing { initial: 300ms, floor: 200ms, ceiling: 5s }
 
-// A scheduler and a clock that the test moves.
-type Bench { scheduler: Scheduler, now: MonotonicTime }
+// A scheduler and a clock that the test moves. `places` are those of the requests in flight.
+type Bench { scheduler: Scheduler, now: MonotonicTime, places: List<Place> = [] }
 
 fn Bench.new(rates: [Rate], cache_size: Capacity = 8) -> Bench {
   policy = Policy { timing, cache_size, attempts: 2 }
@@ -9,13 +9,24 @@ fn Bench.new(rates: [Rate], cache_size: Capacity = 8) -> Bench {
 }
 
 fn Bench.begin(edit self, edit query: Query) -> Ticket {
-  :send(ticket) = @scheduler.begin(edit query, @now) else panic("the query wasn't sent")
+  @try_begin(edit query) else panic("the query wasn't sent")
+}
+
+fn Bench.try_begin(edit self, edit query: Query) -> Ticket? {
+  :send(ticket, place) = @scheduler.begin(edit query, @now) else return none
+  @places.push(place)
   ticket
 }
 
+fn Bench.release(edit self, server: Int) {
+  at = @places.find_where(place => place.server == server) else panic("it has no place")
+  @scheduler.release(@places.remove(at), @now)
+}
+
 fn Bench.end(edit self, edit query: Query, take ticket: Ticket, ending: Ending) {
-  place = @scheduler.end(edit query, ticket, ending, @now)
-  @scheduler.release(place, @now)
+  server = ticket.server
+  @scheduler.end(edit query, ticket, ending, @now)
+  @release(server)
 }
 
 // Sends the query, ends the request after `delay`, and returns the server that it went to.
@@ -90,11 +101,21 @@ test "a withdrawn request is neither a failure nor a reply" {
 test "a request that has timed out holds its place until a second after it's released" {
   var bench = Bench.new([1]), query = Query.new()
   ticket = bench.begin(edit query)
-  place = bench.scheduler.end(edit query, ticket, :timeout, bench.now)
+  bench.scheduler.end(edit query, ticket, :timeout, bench.now)
   bench.now += 1h
   expect bench.hold(edit query) == forever
-  bench.scheduler.release(place, bench.now)
+  bench.release(0)
   expect bench.hold(edit query) == 1s
+}
+
+test "a request that gives up its place early is in flight until its wait ends" {
+  var bench = Bench.new([100, 100]), query = Query.new()
+  expect bench.send_new(:error, 0s) == 0
+  expect bench.send_new(:reply, 400ms) == 1
+  bench.now += 1h
+  expect bench.begin(edit query).server == 0
+  bench.release(0)
+  expect bench.send_new(:reply, 400ms) == 1
 }
 
 test "after an error, the same server isn't asked until the wait has run out" {
@@ -214,7 +235,7 @@ test "whatever the cache holds, a server that has just failed gets only names wi
       continue
     }
 
-    :send(ticket) = bench.scheduler.begin(edit query, bench.now) else continue
+    ticket = bench.try_begin(edit query) else continue
 
     (server, wait) = (ticket.server, ticket.wait)
     if rests_until.get(server) is some(time) and bench.now < time {
