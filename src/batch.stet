@@ -9,7 +9,7 @@ import ./registry { Answer, Gate, Outcome }
 import ./room { MaxOpen, Room }
 import ./scheduler { Ending, Place, Policy, Query, Scheduler, Summary, Ticket }
 
-pub data Mirror { url: Text, site: web.Site, rate: Rate }
+pub data Mirror { url: Text, identity: Text, site: web.Site, rate: Rate }
 
 // How many names are looked up at once. Each needs a socket or more.
 pub type Parallel = Int where 1 <= it <= 512

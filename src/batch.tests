@@ -153,7 +153,14 @@ fn play(
 ) -> Run {
   var mirrors = List<Mirror>(), servers = List<test_peers.Server>(), arrivals = List<Arrival>()
   for server, fake in fakes {
-    mirrors.push(Mirror { url: url_of(server), site: site_of(server), rate: fake.rate })
+    own: Text = "mirror:{first_port + server}"
+    mirrors.push(Mirror {
+      url: url_of(server),
+      identity: own,
+      site: site_of(server),
+      rate: fake.rate,
+    })
+
     servers.push(test_peers.Server { port: first_port + server, dials: fake.dials })
   }
 

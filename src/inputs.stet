@@ -5,6 +5,7 @@ import settings
 import system
 import web
 import ./batch { Mirror }
+import ./identity
 import ./pace { Rate }
 import ./quorum { Quorum }
 import ./registry
@@ -45,28 +46,13 @@ pub fn mirrors(entries: [Entry]) -> List<Mirror> {
     number = at + 1
     url = settings.parse_url(entry.url) else fail Problem.bad_url(number)
     site = web.site(url) catch _ { fail Problem.bad_url(number) }
-    first = numbers.get_or_insert(identity(url) else fail Problem.bad_url(number), number)
+    own = identity.of(url) else fail Problem.bad_url(number)
+    first = numbers.get_or_insert(own, number)
     if first != number { fail Problem.repeated_server(number, first) }
-    found.push(Mirror { url: copy Str(entry.url), site, rate: entry.max_per_second })
+    found.push(Mirror { url: copy Str(entry.url), identity: own, site, rate: entry.max_per_second })
   }
 
   found
-}
-
-// The host, port and path of a URL, spelled one way.
-fn identity(url: Str) -> Text? {
-  parts = try Url.raw_parts(url)
-  host = match Url.host_kind(try parts.host) {
-    some(:v6(high, low)) => "[{high}:{low}]"
-    else => (try parts.host).trim_suffix(".").lower_ascii()
-  }
-
-  port = parts.port else if (try parts.scheme).equals_no_case_ascii("https") { 443 } else { 80 }
-  segments = parts.path.trim_suffix("/").split('/').map(segment => {
-    (segment.bytes.percent_decode() else copy segment.bytes).percent_encode()
-  })
-
-  "{host}:{port}{segments.join("/")}"
 }
 
 // `confirm` is the option's value. Returns none if there's no option and no origin.

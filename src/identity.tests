@@ -1,0 +1,24 @@
+fn owner(address: Str, asked: Int = 0) -> Int? {
+  urls = ["http://a/r", "http://b/r?key=1", "http://b/r/eu/", "http://b/s", "https://c"]
+  server_at(address, urls.map(url => of(url) else panic("it's a URL")), asked)
+}
+
+test "an address at a listed host and port belongs to that server, however it's spelled" {
+  expect owner(each("http://a/r/7", "http://A.:80/%72?x", "http://a/store/7", "http://a"), 1) == 0
+  expect owner("https://c:443/7") == 4
+}
+
+test "any other belongs to none" {
+  expect owner(each("http://cdn/r/7", "http://a:81/r/7", "https://a/r/7", "http://a.example/r"))
+    is none
+}
+
+test "of several servers at one host, the longest path that covers it wins" {
+  asked = each(0..5)
+  expect owner("http://b/r/7", asked) == 1 and owner("http://b/r/europe", asked) == 1
+  expect owner("http://b/r/eu/7", asked) == 2 and owner("http://b/%73", asked) == 3
+}
+
+test "if none does, it's the one that was asked, or else the first" {
+  expect owner("http://b/store/7", 3) == 3 and owner("http://b/store/7", 0) == 1
+}
