@@ -4,6 +4,7 @@ import queue
 import tasks
 import web
 import ./flights { Flights, Job, Status }
+import ./identity
 import ./pace { Rate }
 import ./registry { Answer, Gate, Outcome }
 import ./room { MaxOpen, Room }
@@ -32,7 +33,17 @@ pub fn Results.lacked(self, server: Int) -> Int {
   @lookups.count(lookup => lookup.is_found() and lookup.missing_at.has(server))
 }
 
-shared port Schedule = Scheduler { begin, end, release, note_answer, summaries }
+shared port Schedule = Scheduler {
+  begin,
+  end,
+  release,
+  enqueue,
+  dequeue,
+  place_redirect,
+  time_until_room,
+  note_answer,
+  summaries,
+}
 
 shared port Requests = Flights {
   add,
@@ -42,6 +53,10 @@ shared port Requests = Flights {
   status,
   may_leave,
   mark_sent,
+  hold,
+  resume,
+  is_held,
+  time_held,
   end_wait,
   close,
 }
@@ -215,9 +230,10 @@ fn send(
   claim before wait_for(job, wait, _) { Requests.add returned job and wait == (old ticket).wait }
 
   // The scheduler is told how that wait ended, and a time that was read once it had.
-  claim before Schedule.end(_, _, ending, now) {
+  claim before Schedule.end(_, _, ending, now, held) {
     (last wait_for returned status and is_ending_of(ending, status))
       and after wait_for(_, _, _) returned _ { Clock.monotonic returned now }
+      and last Requests.time_held returned held
   } except [start]
 
   // The request has its say before its place is given up, and a last chance is treated as one.
@@ -237,16 +253,26 @@ fn send(
   }
 
   is_last = ticket.is_last
-  Schedule.end(edit query, ticket, ending, Clock.monotonic())
+  Schedule.end(edit query, ticket, ending, Clock.monotonic(), Requests.time_held(job.number))
   schedule_changed.wake_all()
   release(Requests.end_wait(job.number, is_last))
   failure
 }
 
+// The wait stands still while a redirect is held, since that isn't the server's doing.
 fn wait_for(job: Job, wait: Duration, closed: tasks.Notify) -> Status {
   claim last Requests.status(number) returned status and number == job.number and status == result
 
-  _ = closed.wait_until(wait, () => Requests.status(job.number) is not :open)
+  deadline = Clock.monotonic() + wait
+  var left = wait, excused = 0s
+  while not closed.wait_until(left, () => Requests.status(job.number) is not :open) {
+    _ = schedule_changed.wait_until(() => not Requests.is_held(job.number))
+    held = Requests.time_held(job.number)
+    if held == excused { break }
+    excused = held
+    left = deadline + held - Clock.monotonic()
+  }
+
   Requests.status(job.number)
 }
 
@@ -271,7 +297,14 @@ fn ask(mirrors: [Mirror], name: Str, job: Job, policy: Policy) {
   }
 
   // This outlasts the wait, so it tells the scheduler nothing of a reply but which server gave it.
-  claim never uses Schedule except [Schedule.release, Schedule.note_answer]
+  claim never uses Schedule except [
+    Schedule.release,
+    Schedule.note_answer,
+    Schedule.enqueue,
+    Schedule.dequeue,
+    Schedule.place_redirect,
+    Schedule.time_until_room,
+  ]
   claim before Schedule.note_answer(server) {
     server == job.server and registry.ask returned :answer(_)
   }
@@ -280,7 +313,7 @@ fn ask(mirrors: [Mirror], name: Str, job: Job, policy: Policy) {
 
   // It may have been dropped before this task began, and then `stop` has already been woken.
   outcome: Outcome = if Requests.status(job.number) is :open {
-    with Gate = RequestGate { number: job.number } {
+    with Gate = RequestGate { mirrors, server: job.server, number: job.number } {
       tasks.cancel_on_wake(job.stop, () => {
         registry.ask(mirrors[job.server].site, name, policy.timing.ceiling, policy.redirects)
       })
@@ -308,10 +341,62 @@ fn release(take place: Place?) {
   schedule_changed.wake_all()
 }
 
-type RequestGate { number: Int }
+// Holds a redirect until it may be followed. Returns false if its request is dropped first.
+fn hold_redirect(mirrors: [Mirror], asked: Int, number: Int, address: Str) -> Bool {
+  // One that leads to a listed server is only followed with a place in that server's limit.
+  claim before Requests.resume(resumed, place, _) {
+    resumed == number
+      and last identity.server_at(target, _, _) returned owner
+      and target == address
+      and place?.server == owner
+  }
+
+  claim result == Requests.resume called
+
+  // Two redirects that each kept their place while they waited for the other's would never go.
+  release(Requests.hold(number, Clock.monotonic()))
+  var place: Place? = none
+  if identity.server_at(address, mirrors.map(mirror => mirror.identity[..]), asked)
+      is some(server) {
+    place = wait_for_place(asked, server) else return false
+  }
+
+  Requests.resume(number, place, Clock.monotonic())
+  schedule_changed.wake_all()
+  true
+}
+
+// Returns none if the task is canceled first.
+fn wait_for_place(from: Int, to: Int) -> Place? {
+  claim if result is some(place) { place.server == to }
+  claim before Schedule.place_redirect(server, now) {
+    server == to and last Clock.monotonic returned now
+  }
+
+  claim Schedule.enqueue.calls.size == 1 and Schedule.dequeue.calls.size == 1
+
+  queued = Schedule.enqueue(from, to)
+  var place: Place? = none
+  while not tasks.is_canceled() {
+    now = Clock.monotonic()
+    place = Schedule.place_redirect(to, now)
+    if place is not none { break }
+    _ = schedule_changed.wait(Schedule.time_until_room(to, now))
+  }
+
+  Schedule.dequeue(queued)
+  schedule_changed.wake_all()
+  place
+}
+
+type RequestGate { mirrors: [Mirror], server: Int, number: Int }
 
 RequestGate is Gate {
   fn pass(self) -> Bool { Requests.may_leave(@number) }
 
   fn mark_sent(self) { Requests.mark_sent(@number) }
+
+  fn wait_to_follow(self, address: Str) -> Gate.wait_to_follow {
+    if hold_redirect(@mirrors, @server, @number, address) { :go } else { :stop }
+  }
 }

@@ -684,6 +684,64 @@ test "every attempt starts at the listed address" {
   expect run.hops.map(hop => hop.attempt) == [0, 1, 2]
 }
 
+// A redirect to this server, after 10 ms.
+fn to(server: Int) -> Leg { Leg { after_ms: 10, to: server } }
+
+fn Run.failures(self) -> List<Int> { @results.servers.map(summary => summary.failures) }
+
+test "a server that redirects to itself gets no more than its limit, and isn't blamed for that" {
+  rate: Rate = each(1, 5)
+  run = run_batch([moved([to(0)], :reply(10), rate)], 20, parallel: 8)
+  expect run.found_all() and run.peak_rate(0) == rate and run.took < 40s * 102 / 100 / rate
+  expect run.numbers(0).0 == 20ms and run.failures() == [0] and run.requests() == [20]
+}
+
+test "nor does one that another redirects to, and its line shows only its own attempts" {
+  fakes = [moved([to(1)], :reply(10)), Fake { script: [:reply(100)], rate: 2 }]
+  run = run_batch(fakes, 20, parallel: 8)
+  expect run.found_all() and run.peak_rate(1) == 2 and run.failures() == [0, 0]
+  expect run.numbers(0).0 == 20ms and run.numbers(1).0 == 100ms
+  expect run.requests() == [0, 1].map(server => run.route().count(asked => asked == server))[..]
+}
+
+test "two servers that redirect to each other don't hold each other's places" {
+  run = run_batch([moved([to(1)], :reply(10), 1), moved([to(0)], :reply(10), 1)], 6, parallel: 6)
+  expect run.found_all() and run.failures() == [0, 0] and run.peak_rate(each(0, 1)) == 1
+}
+
+test "a trip that's held for longer than the ceiling still gives its record" {
+  fakes = [moved(List.filled(10, to(0)), :reply(10), 1)]
+  run = run_batch(fakes, 1, rules: Policy { ..policy, redirects: 10, attempts: 1 })
+  expect run.found_all() and run.took == 10s + 110ms and run.numbers(0) == (110ms, 55ms, 330ms, 0)
+}
+
+test "a wait goes on from where it stood when its redirect was held" {
+  fakes = [moved([Leg { after_ms: 400, to: 0 }], :ignore, 1), healthy]
+  run = run_batch(fakes, 1)
+  expect run.times() == [0, 1900] and run.failures() == [1, 0]
+}
+
+test "names go to another server while one's redirects are waiting" {
+  fakes = [moved([to(1)], :reply(10)), Fake { script: [:reply(500)], rate: 1 }, healthy]
+  run = run_batch(fakes, 100, parallel: 8)
+  expect run.found_all() and run.took < 15s
+}
+
+test "a redirect that's waiting is given up when its name is answered, and holds nobody up" {
+  fakes = [moved([Leg { after_ms: 950, to: 0 }], :reply(10), 1), Fake { script: [:reply(100)] }]
+  expect run_batch(fakes, 1).took == 1s
+
+  fakes_after = [Fake { script: [:reply(1000), :reply(10)] }, moved([to(1)], :reply(10), 1)]
+  run = run_batch(fakes_after, 1)
+  expect run.took == 1s and run.hops.is_empty() and run.failures() == [1, 0]
+}
+
+test "a redirect that connects after its wait doesn't bunch up with later requests" {
+  slow = Fake { ..moved([], :reply(10), 1), dials: [:delay(2500), :delay(0)] }
+  run = run_batch([moved([to(1)], :reply(10)), slow], 1)
+  expect run.found_all() and run.peak_rate(1) == 1 and run.took == 2520ms
+}
+
 type SmallRate = Int where 1 <= it <= 4
 type Few = Int where 1 <= it <= 3
 type BatchSize = Int where 0 <= it <= 8

@@ -6,9 +6,17 @@ import ./quorum { Quorum }
 import ./registry { Answer, Outcome }
 import ./scheduler { Place }
 
-// A request is `connecting` until all of it has been written. A `dropped` one is no longer wanted,
-// though its task may not have closed it yet.
-type Stage = connecting | sent | dropped | failed(Outcome) | answered
+// A request is `connecting` until all of it has been written. After a redirect it's `held` until it
+// may follow that, and then `following` until that has been written too. A `dropped` one is no
+// longer wanted, though its task may not have closed it yet.
+type Stage =
+  | connecting
+  | sent
+  | held(since: MonotonicTime)
+  | following
+  | dropped
+  | failed(Outcome)
+  | answered
 
 // `stop` is woken when it's dropped. It has its `place` in the limit until it gives that up, and
 // `is_awaited` until its wait ends.
@@ -18,9 +26,13 @@ type Flight {
   stage: Stage,
   place: Place?,
   is_awaited: Bool = true,
+  time_held: Duration = 0s,
 }
 
-fn Flight.is_open(self) -> Bool { @stage is :connecting | :sent }
+fn Flight.is_open(self) -> Bool { @stage is :connecting | :sent | :held(_) | :following }
+
+// True if it has a request that could be written at any moment.
+fn Flight.is_unsent(self) -> Bool { @stage is :connecting | :following }
 
 fn Flight.drop(edit self) {
   @stage = :dropped
@@ -143,7 +155,7 @@ pub fn Flights.status(self, number: Int) -> Status {
   claim if @flights[number].stage is :failed(outcome) { result == :failed(outcome) }
 
   match @flights[number].stage {
-    :connecting | :sent => :open
+    :connecting | :sent | :held(_) | :following => :open
     :dropped => if @is_done_with(@flights[number].server) { :overtaken } else { :failed(:timeout) }
     :failed(outcome) => :failed(outcome)
     :answered => :answered
@@ -152,26 +164,61 @@ pub fn Flights.status(self, number: Int) -> Status {
 
 // Returns whether a request that has connected may be written.
 pub fn Flights.may_leave(self, number: Int) -> Bool {
-  claim result == (@flights[number].stage is :connecting | :sent)
+  claim result == (@flights[number].stage is :connecting | :following | :sent)
 
-  @status(number) is :open
+  @status(number) is :open and not @is_held(number)
 }
 
 pub fn Flights.mark_sent(edit self, number: Int) {
-  claim (@flights[number].stage is :sent) == (old @flights)[number].is_open()
+  claim (@flights[number].stage is :sent) == (old self).may_leave(number)
+  claim @flights[number].is_open() == (old @flights)[number].is_open()
   claim identical(@flights[number].place, (old @flights)[number].place)
   claim @keeps_others(old self, number)
 
-  if @flights[number].stage is :connecting { @flights[number].stage = :sent }
+  if @flights[number].is_unsent() { @flights[number].stage = :sent }
 }
+
+// Notes that a request has been redirected, and returns the place that it has now finished with.
+pub fn Flights.hold(edit self, number: Int, now: MonotonicTime) -> Place? {
+  claim identical(result, (old @flights)[number].place) and @flights[number].place is none
+  claim @flights[number].is_open() == (old @flights)[number].is_open() and not @may_leave(number)
+  claim @keeps_others(old self, number)
+
+  edit flight = @flights[number]
+  if flight.is_open() { flight.stage = :held(now) }
+  flight.place.take()
+}
+
+// Lets a request follow its redirect, with a place in the limit if that leads to a listed server.
+pub fn Flights.resume(edit self, number: Int, take place: Place?, now: MonotonicTime) {
+  require @flights[number].place is none
+  claim identical(@flights[number].place, old place) and @keeps_others(old self, number)
+  claim if (old @flights)[number].stage is :held(since) {
+    @flights[number].stage is :following
+      and @time_held(number) == (old self).time_held(number) + (now - since)
+  }
+
+  edit flight = @flights[number]
+  flight.place = place
+  if flight.stage is :held(since) {
+    flight.time_held += now - since
+    flight.stage = :following
+  }
+}
+
+pub fn Flights.is_held(self, number: Int) -> Bool { @flights[number].stage is :held(_) }
+
+// How long the redirects that a request has followed were held for.
+pub fn Flights.time_held(self, number: Int) -> Duration { @flights[number].time_held }
 
 // Returns the place of a request whose wait has ended, or none if the request has to keep it.
 //
 // One that's still connecting could leave at any moment. Keeping its place would delay the resends,
-// so it's dropped, unless it's the name's last chance at that server.
+// so it's dropped, unless it's the name's last chance at that server. One that's following a
+// redirect has left, so it isn't dropped either.
 pub fn Flights.end_wait(edit self, number: Int, is_last: Bool) -> Place? {
   // A request never gives up its place while it could still leave.
-  claim if result is not none and (old @flights)[number].stage is :connecting {
+  claim if result is not none and (old @flights)[number].is_unsent() {
     not @flights[number].is_open()
   }
 
@@ -183,8 +230,8 @@ pub fn Flights.end_wait(edit self, number: Int, is_last: Bool) -> Place? {
   // The end of one request's wait does nothing to another.
   claim @keeps_others(old self, number)
 
-  // The place is never lost. Only a last chance that's still connecting keeps it, for `close`.
-  claim if is_last and (old @flights)[number].stage is :connecting {
+  // The place is never lost. Only a request that could still leave keeps it, for `close`.
+  claim if @flights[number].is_unsent() {
     result is none and identical(@flights[number].place, (old @flights)[number].place)
   } else {
     identical(result, (old @flights)[number].place) and @flights[number].place is none
@@ -194,12 +241,8 @@ pub fn Flights.end_wait(edit self, number: Int, is_last: Bool) -> Place? {
 
   edit flight = @flights[number]
   flight.is_awaited = false
-  if flight.stage is :connecting {
-    if is_last { return none }
-    flight.drop()
-  }
-
-  flight.place.take()
+  if flight.stage is :connecting and not is_last { flight.drop() }
+  if flight.is_unsent() { none } else { flight.place.take() }
 }
 
 // Notes that a request has closed, and returns its place if it had kept that past its wait.

@@ -20,7 +20,7 @@ pub fn of(url: Str) -> Text? {
 // if no server is listed at that host and port. Of several there, it's the one with the longest
 // path that covers the address, or else the one that was `asked` and redirected it, or else the
 // first.
-pub fn server_at(address: Str, listed: [Text], asked: Int) -> Int? {
+pub fn server_at(address: Str, listed: [Str], asked: Int) -> Int? {
   target = of(address) else panic("an address that can be sent has a scheme and a host")
   host = target.cut('/').0
   var ranks = List<(Int, Bool, Int)>()

@@ -1,6 +1,7 @@
 fn owner(address: Str, asked: Int = 0) -> Int? {
   urls = ["http://a/r", "http://b/r?key=1", "http://b/r/eu/", "http://b/s", "https://c"]
-  server_at(address, urls.map(url => of(url) else panic("it's a URL")), asked)
+  listed = urls.map(url => of(url) else panic("it's a URL"))
+  server_at(address, listed.map(own => own[..]), asked)
 }
 
 test "an address at a listed host and port belongs to that server, however it's spelled" {

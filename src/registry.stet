@@ -25,10 +25,12 @@ pub fn can_ask_for(name: Str) -> Bool {
 }
 
 // `pass` is asked once a request has its connection, just before it's written. A write can stall,
-// so the request hasn't left until `mark_sent`.
+// so the request hasn't left until `mark_sent`. `wait_to_follow` is asked before each redirect's
+// request, and says no if the attempt is no longer wanted.
 pub port Gate {
   pass() -> Bool
   mark_sent()
+  wait_to_follow(address: Str) within forever -> go | stop
 }
 
 // How many requests have a socket, or are trying to get one.
@@ -76,6 +78,17 @@ pub fn ask(mirror: web.Site, name: Str, limit: Duration, max_redirects: MaxRedir
     every request(earlier, _, _) returned _ { not is_https(earlier) or is_https(to) }
   }
 
+  // Each redirect waits for leave to go to its own address.
+  claim before request(to, _, _) {
+    if request called {
+      last Gate.wait_to_follow(allowed) returned :go
+        and last web.any_address_site(named) returned made
+        and named == allowed
+        and identical(to, made)
+        and after request(_, _, _) returned _ { Gate.wait_to_follow called }
+    }
+  }
+
   // An answer is never lost or made up.
   claim every request(_, _, _) returned got { not is_answer(got.sent) or reports(result, got.sent) }
   claim if result is :answer(_) { last request returned got and reports(result, got.sent) }
@@ -106,7 +119,7 @@ pub fn ask(mirror: web.Site, name: Str, limit: Duration, max_redirects: MaxRedir
     if is_https(site) and not is_https(next_site) { return refused(:downgrade) }
 
     left -= took
-    if left <= 0s { return :timeout }
+    if left <= 0s or Gate.wait_to_follow(next) is not :go { return :timeout }
     site = next_site
     path = "/"  // This adds nothing to the site's address.
     address = next

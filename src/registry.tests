@@ -12,6 +12,8 @@ FakeGate is Gate {
   }
 
   fn mark_sent(edit self) { @sent += 1 }
+
+  fn wait_to_follow(self, _address: Str) -> Gate.wait_to_follow { :go }
 }
 
 with fake_net, Gate = FakeGate {}
@@ -251,6 +253,11 @@ test "a trip may go from http to https, and never back" {
   plain = moved(each("http://a/7", "HTTP://a:443/7"))
   expect trip([plain], mirror: "https://a/r").outcome == refused(:downgrade)
   expect trip([moved("HTTPS://cdn/6"), plain]).outcome == refused(:downgrade)
+}
+
+test "a redirect isn't followed without leave" {
+  Gate.wait_to_follow.answer_next(:stop)
+  expect trip([moved("/7")]) == Trip { outcome: :timeout, asked: ["http://a/r/alpha?key=1"] }
 }
 
 test "every refusal has the word redirect" {

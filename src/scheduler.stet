@@ -34,12 +34,17 @@ pub type Server {
   tickets: Int = 0,          // how many of its waits are running
   failure: Failure? = none,  // its latest, unless it has replied since
   latest_answer: Int = 0,    // its place among the batch's answers, from 1, or 0 for none
+  queued: Int = 0,           // how many redirects, from it or to it, are waiting for a place
   pub readonly requests: Int = 0,
   pub readonly failures: Int = 0,
 }
 
 // A request that's redirected gives up its place, and is still in flight until its wait ends.
 fn Server.in_flight(self) -> Int { max(@tickets, @pace.in_flight) }
+
+// Redirects come before new attempts. Otherwise one could wait for most of the batch, and a server
+// that redirects to a busy one would be given every name.
+fn Server.has_room(self, now: MonotonicTime) -> Bool { @queued == 0 and @pace.has_room(now) }
 
 pub type Scheduler {
   pub readonly cache: Cache,
@@ -97,9 +102,13 @@ pub unique type Ticket {
 // can no longer leave.
 pub unique type Place { pub readonly server: Int }
 
-// After `hold`, ask again when that time has passed or after any `end`, `release` or
+// After `hold`, ask again when that time has passed or after any `end`, `release`, `dequeue` or
 // `note_answer`.
 pub type Turn = send(Ticket, Place) | hold(Duration) | give_up
+
+// A redirect that's waiting for a place in the limit of the server that it leads `to`. It goes back
+// to `Scheduler.dequeue`.
+pub unique type Queued { from: Int, to: Int }
 
 // How a wait ended. A request is `withdrawn` if an earlier one's answer makes it pointless.
 pub type Ending = reply | timeout | error | withdrawn
@@ -116,6 +125,7 @@ pub fn Scheduler.new(rates: [Rate], policy: Policy) -> Scheduler {
       and result.counts(server) == (0, 0)
       and result.failure(server) is none
       and result.servers[server].tickets == 0
+      and result.servers[server].queued == 0
   }
 
   Scheduler {
@@ -159,6 +169,7 @@ spec fn Scheduler.is_free_for(self, query: Query, server: Int, now: MonotonicTim
   not query.sends.has(server)
     and not query.missing_at.has(server)
     and not @is_passed_over(server, now)
+    and @servers[server].queued == 0
     and @pace(server).has_room(now)
 }
 
@@ -258,12 +269,14 @@ pub fn Scheduler.begin(edit self, edit query: Query, now: MonotonicTime) -> Turn
   :send(ticket, Place { server })
 }
 
+// `held` is how long the request's redirects had to wait before they could be followed.
 pub fn Scheduler.end(
   edit self,
   edit query: Query,
   take ticket: Ticket,
   ending: Ending,
   now: MonotonicTime,
+  held: Duration = 0s,
 ) {
   spec used = (old ticket).server
   spec before = (old @cache).estimate(used)
@@ -274,10 +287,11 @@ pub fn Scheduler.end(
   claim query.has_failed == ((old query).has_failed or ending is :timeout | :error)
   claim identical(query, Query { ..old query, has_failed: query.has_failed })
 
-  // Karn's rule, and the doubling of the wait. A sample is the time since the request began.
+  // Karn's rule, and the doubling of the wait. A sample is the time since the request began, less
+  // any for which it was held.
   claim if ending is :reply and not (old ticket).is_resend {
     after = @cache.estimate(used)
-    after.has_learned(before, now - (old ticket).begun_at)
+    after.has_learned(before, now - (old ticket).begun_at - held)
       and after.wait == estimate.computed_wait(after.smoothed, after.variance, @cache.timing)
   } else {
     after = @cache.estimate(used)
@@ -332,7 +346,7 @@ pub fn Scheduler.end(
 
   @servers[ticket.server].tickets -= 1
   event: Event = match ending {
-    :reply => :reply(now - ticket.begun_at, ticket.is_resend)
+    :reply => :reply(now - ticket.begun_at - held, ticket.is_resend)
     :timeout => :timeout
     :error => :error
     :withdrawn => {
@@ -363,6 +377,53 @@ pub fn Scheduler.release(edit self, take place: Place, now: MonotonicTime) {
   claim @counts(used) == (old self).counts(used)
 
   @servers[place.server].pace.end(now)
+}
+
+// True if this is `before`, except for how many redirects are queued.
+spec fn Scheduler.differs_in_queues(self, before: Scheduler) -> Bool {
+  identical(@cache, before.cache)
+    and @servers.size == before.servers.size
+    and every at, server in @servers {
+      identical(server, Server { ..before.servers[at], queued: server.queued })
+    }
+}
+
+pub fn Scheduler.enqueue(edit self, from: Int, to: Int) -> Queued {
+  claim @differs_in_queues(old self)
+
+  for server in [from, to] { @servers[server].queued += 1 }
+  Queued { from, to }
+}
+
+pub fn Scheduler.dequeue(edit self, take queued: Queued) {
+  claim @differs_in_queues(old self)
+
+  for server in [queued.from, queued.to] { @servers[server].queued -= 1 }
+}
+
+// Returns a place in this server's limit for a redirect's request, if there's room.
+pub fn Scheduler.place_redirect(edit self, server: Int, now: MonotonicTime) -> Place? {
+  claim (result is not none) == (old self).pace(server).has_room(now)
+  claim if result is some(place) {
+    place.server == server
+      and @pace(server).has_begun_one((old self).pace(server))
+      and @pace(server).places_held(now) <= (old self).pace(server).rate
+  } else {
+    identical(self, old self)
+  }
+
+  // It isn't an attempt, so nothing else changes.
+  claim identical(@cache, old @cache) and @keeps_other_servers(old self, server)
+  claim identical(@servers[server], Server { ..(old @servers)[server], pace: @pace(server) })
+
+  if not @servers[server].pace.has_room(now) { return none }
+  @servers[server].pace.begin(now)
+  Place { server }
+}
+
+// Returns how long it is until time alone may make room in this server's limit.
+pub fn Scheduler.time_until_room(self, server: Int, now: MonotonicTime) -> Duration {
+  @servers[server].pace.time_until_release(now) else forever
 }
 
 // An answer shows that its server is alive, even if it came too late to be a sample or to end that
@@ -435,7 +496,7 @@ fn Scheduler.candidates(self, query: Query, now: MonotonicTime) -> List<Candidat
       times_asked,
       in_flight: state.in_flight(),
       latest_answer: state.latest_answer,
-      is_ready: not is_too_soon and state.pace.has_room(now),
+      is_ready: not is_too_soon and state.has_room(now),
     })
   }
 
