@@ -7,7 +7,7 @@ import ./flights { Flights, Job, Status }
 import ./identity
 import ./pace { Rate }
 import ./registry { Answer, Gate, Outcome }
-import ./room { MaxOpen, Room }
+import ./room { Room }
 import ./scheduler { Ending, Place, Policy, Query, Scheduler, Summary, Ticket }
 
 pub data Mirror { url: Text, identity: Text, site: web.Site, rate: Rate }
@@ -61,7 +61,15 @@ shared port Requests = Flights {
   close,
 }
 
-shared port Sockets = Room { is_left, occupy, vacate }
+shared port Sockets = Room {
+  is_left,
+  occupy,
+  vacate,
+  allow_for_tls,
+  lend,
+  can_take_back,
+  take_back,
+}
 
 const schedule_changed = tasks.Notify.new()
 const socket_freed = tasks.Notify.new()
@@ -71,7 +79,7 @@ pub fn run(
   names: [Text],
   policy: Policy,
   parallel: Parallel,
-  max_open: MaxOpen,
+  take sockets: Room,
 ) -> Results {
   require not mirrors.is_empty()
 
@@ -81,7 +89,7 @@ pub fn run(
   claim never uses registry.ask except [ask]
 
   with Schedule = Scheduler.new(mirrors.map(mirror => mirror.rate), policy),
-      Sockets = Room.new(max_open) {
+      Sockets = take sockets {
     lookups = tasks.map(names, max_tasks: parallel, name => look_up(mirrors, name, policy))
     Results { lookups, servers: Schedule.summaries() }
   }
@@ -342,7 +350,7 @@ fn release(take place: Place?) {
 }
 
 // Holds a redirect until it may be followed. Returns false if its request is dropped first.
-fn hold_redirect(mirrors: [Mirror], asked: Int, number: Int, address: Str) -> Bool {
+fn hold_redirect(mirrors: [Mirror], asked: Int, number: Int, address: Str, is_https: Bool) -> Bool {
   // One that leads to a listed server is only followed with a place in that server's limit.
   claim before Requests.resume(resumed, place, _) {
     resumed == number
@@ -355,6 +363,7 @@ fn hold_redirect(mirrors: [Mirror], asked: Int, number: Int, address: Str) -> Bo
 
   // Two redirects that each kept their place while they waited for the other's would never go.
   release(Requests.hold(number, Clock.monotonic()))
+  if is_https and not wait_for_tls_room() { return false }
   var place: Place? = none
   if identity.server_at(address, mirrors.map(mirror => mirror.identity[..]), asked)
       is some(server) {
@@ -364,6 +373,17 @@ fn hold_redirect(mirrors: [Mirror], asked: Int, number: Int, address: Str) -> Bo
   Requests.resume(number, place, Clock.monotonic())
   schedule_changed.wake_all()
   true
+}
+
+// Returns false if the task is canceled first.
+fn wait_for_tls_room() -> Bool {
+  claim Sockets.lend.calls.size == Sockets.take_back.calls.size
+
+  if Sockets.allow_for_tls() { return true }
+  Sockets.lend()
+  has_room = socket_freed.wait_until(() => Sockets.can_take_back())
+  Sockets.take_back()
+  has_room
 }
 
 // Returns none if the task is canceled first.
@@ -396,7 +416,7 @@ RequestGate is Gate {
 
   fn mark_sent(self) { Requests.mark_sent(@number) }
 
-  fn wait_to_follow(self, address: Str) -> Gate.wait_to_follow {
-    if hold_redirect(@mirrors, @server, @number, address) { :go } else { :stop }
+  fn wait_to_follow(self, address: Str, is_https: Bool) -> Gate.wait_to_follow {
+    if hold_redirect(@mirrors, @server, @number, address, is_https) { :go } else { :stop }
   }
 }

@@ -4,6 +4,7 @@ import sim
 import test_peers { Step, response_steps, with_peers }
 import ./estimate { Estimate, Timing }
 import ./quorum { Quorum }
+import ./room { MaxOpen }
 
 with fake_net
 
@@ -39,7 +40,7 @@ type Reaction = reply(Milliseconds) | not_found(Milliseconds) | unavailable | ha
 const elsewhere = -1
 
 // One redirect of a trip, to a server or `elsewhere`.
-data Leg { after_ms: Int, to: Int = elsewhere }
+data Leg { after_ms: Int, to: Int = elsewhere, is_https: Bool = false }
 
 // A server goes through `script`, and then starts it again, but `special` is what it does with
 // every request for one name. The last of its `dials` repeats. It goes through `trips` in the same
@@ -70,6 +71,7 @@ fn Arrival.steps(self, number: Int, redirects: Int) -> List<Step> {
 }
 
 fn address_of(leg: Leg, number: Int, redirects: Int) -> Text {
+  if leg.is_https { return "https://mirror:443/" }  // Nothing listens there.
   "http://mirror:{first_port + leg.to}/moved/{number}/{redirects}"
 }
 
@@ -190,7 +192,7 @@ fn play(
     },
     () => {
       start = Clock.monotonic()
-      results = run(mirrors, names, rules, parallel, sockets)
+      results = run(mirrors, names, rules, parallel, Room.new(sockets, max(sockets / 2, 1)))
       (results, Clock.monotonic() - start)
     },
   )
@@ -740,6 +742,15 @@ test "a redirect that connects after its wait doesn't bunch up with later reques
   slow = Fake { ..moved([], :reply(10), 1), dials: [:delay(2500), :delay(0)] }
   run = run_batch([moved([to(1)], :reply(10)), slow], 1)
   expect run.found_all() and run.peak_rate(1) == 1 and run.took == 2520ms
+}
+
+test "a redirect to https waits until TLS has room, and that isn't part of its wait" {
+  (sockets, took): (MaxOpen, Duration) = each((4, 1300ms), (2, 2200ms))
+  secure = [Leg { after_ms: 400, is_https: true }]
+  fake = Fake { script: [:reply(1300), :ignore, :reply(900)], trips: [[], secure, []] }
+  run = run_batch([fake], 3, 2, Policy { ..policy, attempts: 1 }, sockets)
+  expect run.results.lookups.map(lookup => lookup.outcome is :error(_)) == [false, true, false]
+  expect run.took == took
 }
 
 type SmallRate = Int where 1 <= it <= 4

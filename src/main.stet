@@ -66,9 +66,9 @@ fn main() -> u8 {
   (mirrors, quorum) = read_servers(options.confirm) catch e { return io.report(2, "regquery: {e}") }
   names = read_names(options.names?.path()) catch e { return io.report(2, "regquery: {e}") }
 
-  max_open = room.max_open(mirrors.map(mirror => mirror.site))
+  sockets = room.for_sites(mirrors.map(mirror => mirror.site))
   policy = options.policy(quorum else Quorum {})
-  results = batch.run(mirrors, names, policy, options.parallel, max_open)
+  results = batch.run(mirrors, names, policy, options.parallel, sockets)
   print_report(mirrors, results, shows_lag: quorum is not none) catch e {
     return io.report(3, "regquery: output was lost: {e}")
   }

@@ -30,7 +30,7 @@ pub fn can_ask_for(name: Str) -> Bool {
 pub port Gate {
   pass() -> Bool
   mark_sent()
-  wait_to_follow(address: Str) within forever -> go | stop
+  wait_to_follow(address: Str, is_https: Bool) within forever -> go | stop
 }
 
 // How many requests have a socket, or are trying to get one.
@@ -81,10 +81,11 @@ pub fn ask(mirror: web.Site, name: Str, limit: Duration, max_redirects: MaxRedir
   // Each redirect waits for leave to go to its own address.
   claim before request(to, _, _) {
     if request called {
-      last Gate.wait_to_follow(allowed) returned :go
+      last Gate.wait_to_follow(allowed, needs_tls) returned :go
         and last web.any_address_site(named) returned made
         and named == allowed
         and identical(to, made)
+        and needs_tls == is_https(to)
         and after request(_, _, _) returned _ { Gate.wait_to_follow called }
     }
   }
@@ -119,7 +120,7 @@ pub fn ask(mirror: web.Site, name: Str, limit: Duration, max_redirects: MaxRedir
     if is_https(site) and not is_https(next_site) { return refused(:downgrade) }
 
     left -= took
-    if left <= 0s or Gate.wait_to_follow(next) is not :go { return :timeout }
+    if left <= 0s or Gate.wait_to_follow(next, is_https(next_site)) is not :go { return :timeout }
     site = next_site
     path = "/"  // This adds nothing to the site's address.
     address = next

@@ -13,7 +13,7 @@ FakeGate is Gate {
 
   fn mark_sent(edit self) { @sent += 1 }
 
-  fn wait_to_follow(self, _address: Str) -> Gate.wait_to_follow { :go }
+  fn wait_to_follow(self, _address: Str, _is_https: Bool) -> Gate.wait_to_follow { :go }
 }
 
 with fake_net, Gate = FakeGate {}

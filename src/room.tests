@@ -24,3 +24,15 @@ test "requests fit in the files that are free, however many were inherited" (
   expect requests == 1 or requests * files_each <= free - 8
   expect requests >= free / files_each - 16
 }
+
+test "the first redirect to https takes room away, and later ones don't" {
+  var room = Room.new(5, 2)
+  for _ in 0..3 { room.occupy() }
+  expect room.is_left() and not room.allow_for_tls()
+
+  room.vacate()
+  expect room.allow_for_tls() and not room.is_left()
+
+  room.vacate()
+  expect room.allow_for_tls() and room.is_left()
+}
