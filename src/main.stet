@@ -9,6 +9,7 @@ import ./cache
 import ./estimate { Timing }
 import ./inputs
 import ./quorum { Quorum }
+import ./redirect { MaxRedirects }
 import ./report
 import ./room
 import ./scheduler { Policy }
@@ -25,6 +26,7 @@ data Options {
   cache_size: cache.Capacity = 16,   // how many servers' estimates to keep
   attempts: scheduler.Attempts = 4,  // the most times to send one name to each server
   parallel: batch.Parallel = 8,      // how many names to look up at once
+  redirects: MaxRedirects = 5,       // the most redirects that one attempt follows
   confirm: Text?,                    // how many servers' 404s make a name missing, or all
 } where floor <= ceiling, "--floor is above --ceiling"
 
@@ -34,7 +36,7 @@ Options is cli.Cli {
 
 fn Options.policy(self, quorum: Quorum) -> Policy {
   timing = Timing { initial: @initial_estimate, floor: @floor, ceiling: @ceiling }
-  Policy { timing, cache_size: @cache_size, attempts: @attempts, quorum }
+  Policy { timing, cache_size: @cache_size, attempts: @attempts, quorum, redirects: @redirects }
 }
 
 fn read_servers(confirm: Str?) -> (List<Mirror>, Quorum?) {

@@ -8,13 +8,18 @@ import server/scenarios {
 with scenarios
 
 // `asked` has the mirror and the name of each request. Neither has "nothing", and only the near one
-// has "new".
+// has "new". A name such as "via3" is redirected that many times, to the host "cdn".
 shared type Mirrors { asked: List<Text> = [] }
 
 Mirrors is Peers {
   fn respond(edit self, request: PeerRequest) -> FakeResponse {
     ["GET", "records", name] = request.route else return FakeResponse { status: 400 }
     @asked.push("{request.peer} {name}")
+    if name.strip_prefix("via")?.to_int() is some(left) and left > 0 {
+      location: Text = "{url_of("cdn")}/via{left - 1}"
+      return FakeResponse { status: 302, headers: [("location", location)] }
+    }
+
     delay_ms = if request.peer == "far" { 250 } else { 20 }
     is_lacking = name == "nothing" or (name == "new" and request.peer == "far")
     FakeResponse { status: if is_lacking { 404 } else { 200 }, body: "about {name}", delay_ms }
@@ -168,6 +173,34 @@ test "a bad number of confirmations or a bad origin is refused" {
 
     write_file("servers", "[{entry_with_origin("far", each(`"true"`, "1", "null", "[]"))}]")
     expect refusal("servers names").contains("origin")
+  })
+}
+
+test "five redirects are followed, unless the option says otherwise" {
+  (option, allowed) = each(("", 5), ("--redirects 1", 1), ("--redirects 10", 10))
+  with_tool(() => {
+    result =
+      run_command("servers --attempts 1 {option}", input: "via{allowed}\nvia{allowed + 1}\na")
+    expect column(result, "status") == [`"found"`, `"unanswered"`, `"found"`]
+    expect column(result, "server")[0] == json.quote(url_of("far"))
+    expect column(result, "fetched_from") == [json.quote("{url_of("cdn")}/via0")]
+    expect column(result, "error") == [`"it gave one redirect too many"`]
+    expect column(result, "requests").size == 2
+  })
+}
+
+test "with none allowed, a redirect is a status like any other" {
+  with_tool(() => {
+    result = run_command("servers --attempts 1 --redirects 0", input: "via1")
+    expect column(result, "error") == [`"it responded with status 302"`]
+    expect Peers.asked == ["far via1", "near via1"]
+  })
+}
+
+test "a bad number of redirects is refused" {
+  with_tool(() => {
+    count = each("11", "-1", "all", "1.5", "99999999999999999999")
+    expect refusal("servers names --redirects {count}").contains("--redirects")
   })
 }
 

@@ -22,7 +22,8 @@ test "each outcome has its line" {
 
 test "a record that came by a redirect has its address, after its server" {
   expect line_for(:answer(:record(copy "v=2".bytes, false, "http://cdn/blob/7")))
-    == `{"name":"a","status":"found","server":"s","fetched_from":"http://cdn/blob/7","record":"v=2"}`
+    == `{"name":"a","status":"found","server":"s",`
+      + `"fetched_from":"http://cdn/blob/7","record":"v=2"}`
 }
 
 test "the servers that lacked a record end its line" {

@@ -9,12 +9,14 @@ import time
 
 class Mirror:
     """Replies after `delay` seconds, or never if that's None. It has no record for a name that ends
-    with one of `lacks`."""
+    with one of `lacks`. If it has `moved_to` a host, which may be itself, it redirects each name
+    there."""
 
     scheme = "http"
 
-    def __init__(self, rate, delay, lacks=()):
+    def __init__(self, rate, delay, lacks=(), moved_to=None):
         self.rate, self.delay, self.lacks, self.arrivals = rate, delay, lacks, []
+        self.moved_to, self.url = moved_to, None
 
     async def serve(self, reader, writer):
         try:
@@ -22,6 +24,10 @@ class Mirror:
             self.arrivals.append(time.monotonic())
             if self.delay is None:
                 await reader.read()
+            elif self.moved_to and not (self.moved_to is self and name.startswith(b"moved/")):
+                await asyncio.sleep(self.delay)
+                location = self.moved_to.address_of(name.split(b"/")[-1].decode()).encode()
+                writer.write(b"HTTP/1.1 301 Moved\r\nLocation: %s\r\n\r\n" % location)
             else:
                 await asyncio.sleep(self.delay)
                 body = name + b" at " + self.url.encode()
@@ -32,16 +38,20 @@ class Mirror:
             pass  # The tool stopped waiting.
         writer.close()
 
+    def address_of(self, name):
+        return f"{self.url}/moved/{name}"
+
     def peak_rate(self):
         times = self.arrivals
         return max(bisect.bisect_left(times, start + 1) - at for at, start in enumerate(times))
 
 
-async def run_batch(mirrors, count, *options, max_files=None, inherited=0):
+async def run_batch(mirrors, count, *options, max_files=None, inherited=0, unlisted=()):
     """Checks that every record is right and that there's no warning, and returns the report's lines
-    for the servers. The tool starts with `inherited` more files open than it usually does."""
+    for the servers. The tool starts with `inherited` more files open than it usually does.
+    `unlisted` has the other hosts that redirects lead to."""
     listeners = []
-    for mirror in mirrors:
+    for mirror in [*mirrors, *unlisted]:
         listeners.append(await asyncio.start_server(mirror.serve, "127.0.0.1", 0, backlog=1024))
         mirror.url = f"{mirror.scheme}://127.0.0.1:{listeners[-1].sockets[0].getsockname()[1]}"
     with open("servers.json", "w") as file:
@@ -70,7 +80,13 @@ async def run_batch(mirrors, count, *options, max_files=None, inherited=0):
     lines = [json.loads(line) for line in output.splitlines()]
     assert len(lines) == count + len(mirrors)
     for name, line in zip(names, lines):
-        assert line["name"] == name and line["record"] == f"{name} at {line['server']}", line
+        asked = source = next(mirror for mirror in mirrors if mirror.url == line["server"])
+        while source.moved_to not in (None, source):
+            source = source.moved_to
+        path = f"moved/{name}" if asked.moved_to else name
+        assert line["name"] == name and line["record"] == f"{path} at {source.url}", line
+        fetched_from = source.address_of(name) if asked.moved_to else None
+        assert line.get("fetched_from") == fetched_from, line
         lagging = {mirror.url for mirror in mirrors if name.endswith(mirror.lacks)}
         assert set(line.get("missing_at", [])) <= lagging, line
     for server in lines[count:]:

@@ -15,8 +15,8 @@ class SecureMirror(Mirror):
 
     scheme = "https"
 
-    def __init__(self, rate, delay, stalls=()):
-        super().__init__(rate, delay)
+    def __init__(self, rate, delay, stalls=(), moved_to=None):
+        super().__init__(rate, delay, moved_to=moved_to)
         self.stalls = list(stalls)
         self.context = ssl.SSLContext(ssl.PROTOCOL_TLS_SERVER)
         self.context.load_cert_chain("cert.pem", "key.pem")
@@ -71,6 +71,18 @@ async def main():
     # Here they run out later, when the roots are loaded again.
     crowded = [SecureMirror(1000, None), SecureMirror(1000, None), SecureMirror(1000, 0.05)]
     await run_batch(crowded, 64, *options, max_files=100)
+
+    # TLS needs those files just as much when only a redirect leads to it.
+    store = SecureMirror(None, 0.05)
+    moved = [Mirror(1000, 0.05, moved_to=store)]
+    options = ["--parallel", "128", "--attempts", "1", "--ceiling", "5s"]
+    await run_batch(moved, 128, *options, max_files=100, unlisted=[store])
+
+    # A redirect from https to http isn't followed, so every name goes on to the other mirror.
+    plain = Mirror(None, 0.01)
+    pair = [SecureMirror(100, 0.01, moved_to=plain), SecureMirror(100, 0.01)]
+    unsafe, _ = await run_batch(pair, 4, "--floor", "10s", unlisted=[plain])
+    assert not plain.arrivals and unsafe["failures"] == unsafe["requests"] >= 1, unsafe
 
 
 if not shutil.which("openssl") or sys.version_info < (3, 11):

@@ -43,6 +43,19 @@ async def main():
     lagging, fresh = await run_batch(pair, 500, "--confirm", "2")
     assert lagging["lacked"] > 0 and fresh["lacked"] == 0, (lagging, fresh)
 
+    # The mirror has moved twice, and is judged by the whole trip.
+    store = Mirror(None, 0.05)
+    front = Mirror(None, 0.05, moved_to=store)
+    old = Mirror(100, 0.05, moved_to=front)
+    (moved,) = await run_batch([old], 40, "--floor", "10s", unlisted=[front, store])
+    assert moved["requests"] == 40 and moved["failures"] == 0 and moved["estimate_ms"] >= 150, moved
+
+    # Redirects count toward the limit of the mirror that they lead to, even if it gave them.
+    busy = Mirror(8, 0.01)
+    busy.moved_to = busy
+    summaries = await run_batch([Mirror(100, 0.01, moved_to=busy), busy], 24, "--floor", "10s")
+    assert busy.peak_rate() <= busy.rate and sum(each["requests"] for each in summaries) == 24
+
     count = int(sys.argv[1]) if len(sys.argv) > 1 else 5000
     many = [Mirror(1_000_000, 0) for _ in range(50)]
     servers = await run_batch(many, count, "--parallel", "128")
@@ -51,6 +64,13 @@ async def main():
     # Only the last mirror has the names that end in 00, so those may go round all of the others.
     many = [Mirror(1_000_000, 0, lacks=("00",)) for _ in range(49)] + [Mirror(1_000_000, 0)]
     await run_batch(many, count, "--parallel", "128", "--confirm", "all")
+
+    # Every name takes as many redirects as can be allowed.
+    chain = [Mirror(None, 0)]
+    while len(chain) < 10:
+        chain.append(Mirror(None, 0, moved_to=chain[-1]))
+    many = [Mirror(1_000_000, 0, moved_to=chain[-1]) for _ in range(50)]
+    await run_batch(many, count // 10, "--parallel", "128", "--redirects", "10", unlisted=chain)
 
 
 asyncio.run(main())

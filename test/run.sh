@@ -121,6 +121,15 @@ expect_refusal confirm two --confirm 0
 echo "[$(marked a '"maybe"')]" > unsure
 expect_refusal origin unsure
 
+echo alpha | expect_exit 1 timeout 50 "$PROGRAM" one --redirects 0 --attempts 1
+{ refused alpha a; server a 900 1 true; } | diff - out
+
+echo alpha | expect_exit 1 timeout 50 "$PROGRAM" two --redirects 10 --confirm 2 --attempts 1
+{ refused alpha b; lacked_none a 900 1 true; lacked_none b 900 1 true; } | diff - out
+
+expect_refusal redirects one --redirects 11
+expect_refusal redirects one --redirects all
+
 # One name that can't be sent refuses the batch, and so does a server that's listed twice.
 printf 'alpha\n%%2e%%2e\nbeta\n' | expect_exit 2 "$PROGRAM" one
 expect_text err 'line 2'
