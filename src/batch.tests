@@ -58,8 +58,16 @@ fn Fake.reaction(self, name: Str, earlier_requests: Int) -> Reaction {
   @script[earlier_requests % @script.size]
 }
 
-// An attempt as its server saw it. `legs` are the redirects that come before its reaction.
-data Arrival { server: Int, name: Text, at_ms: Int, reaction: Reaction, legs: List<Leg> }
+// An attempt as its server saw it. `legs` are the redirects that come before its reaction, and
+// `allowed` is how many of those may be followed.
+data Arrival {
+  server: Int,
+  name: Text,
+  at_ms: Int,
+  reaction: Reaction,
+  legs: List<Leg>,
+  allowed: Int,
+}
 
 // What the host that has the attempt after that many redirects does with it. `number` is its place
 // among the arrivals.
@@ -75,15 +83,27 @@ fn address_of(leg: Leg, number: Int, redirects: Int) -> Text {
   "http://mirror:{first_port + leg.to}/moved/{number}/{redirects}"
 }
 
-fn Arrival.redirects_ms(self) -> Int { @legs.sum(leg => leg.after_ms) }
+// How long its requests took together to reach an answer or an error, if they did.
+fn Arrival.length_ms(self) -> Int? {
+  redirects_ms = @legs.first_items(@allowed + 1).sum(leg => leg.after_ms)
+  if @legs.size > @allowed { return redirects_ms }
+  match @reaction {
+    :reply(delay) | :not_found(delay) => redirects_ms + delay
+    :unavailable | :hang_up => redirects_ms + 5
+    :ignore => none
+  }
+}
 
 // How long its server took to answer it, if it did.
 fn Arrival.delay_ms(self) -> Int? {
-  match @reaction {
-    :reply(delay) | :not_found(delay) => @redirects_ms() + delay
-    :unavailable | :hang_up | :ignore => none
+  if @legs.size <= @allowed and @reaction is :reply(_) | :not_found(_) {
+    @length_ms()
+  } else {
+    none
   }
 }
+
+fn Arrival.is_denial(self) -> Bool { @reaction is :not_found(_) and @delay_ms() is not none }
 
 fn Arrival.answered_at_ms(self) -> Int? { @at_ms + try @delay_ms() }
 
@@ -187,7 +207,15 @@ fn play(
       earlier = arrivals.count(arrival => arrival.server == server)
       reaction = fake.reaction(name, earlier)
       legs = fake.trips[earlier % fake.trips.size]
-      arrivals.push(Arrival { server, name, at_ms: event.at_ms, reaction, legs })
+      arrivals.push(Arrival {
+        server,
+        name,
+        at_ms: event.at_ms,
+        reaction,
+        legs,
+        allowed: rules.redirects,
+      })
+
       arrivals[arrivals.size - 1].steps(arrivals.size - 1, 0)
     },
     () => {
@@ -757,16 +785,23 @@ type SmallRate = Int where 1 <= it <= 4
 type Few = Int where 1 <= it <= 3
 type BatchSize = Int where 0 <= it <= 8
 
+type Pause = Int where 0 <= it <= 1000
+
+// Three are one too many for the generated batches.
+type Pauses = List<Pause> where it.size <= 3
+
 data Drawn {
   script: List<Reaction>,
   last: Reaction,
   rate: SmallRate,
   connect_ms: List<Milliseconds>,
+  trips: List<Pauses>,
 }
 
 fn Drawn.fake(self) -> Fake {
   dials = @connect_ms.map(delay => fake_net.ConnectOutcome.delay(delay))
-  Fake { script: @script + [@last], rate: @rate, dials }
+  trips = @trips.map(pauses => pauses.map(pause => after(pause)))
+  Fake { script: @script + [@last], rate: @rate, dials, trips: trips + [[]] }
 }
 
 test "whatever the servers do, none is flooded and every name is accounted for" (
@@ -783,7 +818,7 @@ test "whatever the servers do, none is flooded and every name is accounted for" 
     fakes,
     count,
     parallel,
-    Policy { timing, cache_size, attempts },
+    Policy { ..policy, cache_size, attempts },
     sockets else 1000,
   )
   summaries = run.results.servers
@@ -891,7 +926,7 @@ test "whatever the servers do, each name ends as their answers say, and none is 
     fakes,
     count,
     parallel,
-    Policy { timing, cache_size, attempts, quorum },
+    Policy { ..policy, cache_size, attempts, quorum },
     sockets else 1000,
   )
   for server, fake in fakes { expect run.peak_rate(server) <= fake.rate }
@@ -900,7 +935,7 @@ test "whatever the servers do, each name ends as their answers say, and none is 
     requests = run.arrivals.filter(arrival => arrival.name == lookup.name)
     expect Set.of(lookup.missing_at).size == lookup.missing_at.size
     for server in lookup.missing_at {
-      expect requests.any(request => request.server == server and request.reaction is :not_found(_))
+      expect requests.any(request => request.server == server and request.is_denial())
     }
 
     is_enough =
@@ -1024,10 +1059,9 @@ fn replay(arrivals: [Arrival], cache_size: Int, quorum: Quorum) -> Model? {
     }
 
     earlier = arrivals[..at].filter(other => other.name == request.name)
-    own_end = if request.reaction is :unavailable | :hang_up { 5 } else { request.delay_ms() }
     deadline = request.at_ms + known.wait.ceil_div(1000)
     var ends: List<(Int, Ending)> = [(deadline, :timeout)]
-    if own_end is some(delay) {
+    if request.length_ms() is some(delay) {
       ends.push((request.at_ms + delay, if request.delay_ms() is none { :error } else { :reply }))
     }
 
@@ -1067,6 +1101,7 @@ fn replay(arrivals: [Arrival], cache_size: Int, quorum: Quorum) -> Model? {
 
     // A name that's held back can be sent when a wait, a place in the limit or a rest runs out.
     resend_times.extend([deadline, end + 1000])
+    if request.legs.first() is some(leg) { resend_times.add(request.at_ms + leg.after_ms + 1000) }
     if quorum.size > 1 and ending is :error { resend_times.add(end) }
     for failing in 1..=3 {
       resend_times.add(end + (4 * penalty * failing).ceil_div(1000))
@@ -1099,7 +1134,7 @@ test "the report has just the estimates, waits and counts that follow from what 
 ) {
   quorum = each(Quorum {}, Quorum { size: server_count }, drawn_quorum.among(server_count))
   fakes = drawn[..server_count].map(server => Fake { ..server.fake(), dials: [] })
-  run = run_batch(fakes, count, rules: Policy { timing, cache_size, attempts, quorum })
+  run = run_batch(fakes, count, rules: Policy { ..policy, cache_size, attempts, quorum })
   model = replay(run.arrivals, cache_size, quorum) else return
   for server, summary in run.results.servers {
     kept = model.cache.first_where(known => known.server == server)
@@ -1131,24 +1166,24 @@ test "a name is answered if any server answers it within the ceiling, whatever e
   server: Position,
   name: Position,
   in_time: InTime,
+  requests: Few,
   has_record: Bool,
   sockets: Few?,
   drawn_quorum: DrawnQuorum,
 ) {
   quorum = each(Quorum {}, Quorum { size: server_count }, drawn_quorum.among(server_count))
-  reaction: Reaction = if has_record {
-    :reply(in_time.reply_ms)
-  } else {
-    :not_found(in_time.reply_ms)
-  }
+  legs = List.filled(requests - 1, after(in_time.reply_ms / requests))
+  last_ms = in_time.reply_ms - legs.sum(leg => leg.after_ms)
+  reaction: Reaction = if has_record { :reply(last_ms) } else { :not_found(last_ms) }
 
   var fakes = drawn[..server_count].map(other => other.fake())
   edit dependable = fakes[server % server_count]
   dependable.special = ("n{name}", reaction)
+  dependable.trips = [legs]
   dependable.dials = [:delay(in_time.connect_ms)]
 
   times = Timing { ..timing, floor: 1ms * floor_ms, initial: 1ms * initial_ms }
-  rules = Policy { timing: times, cache_size, attempts, quorum }
+  rules = Policy { ..policy, timing: times, cache_size, attempts, quorum }
   run = run_batch(fakes, max(count, name + 1), parallel, rules, sockets else 1000)
   lookup = run.results.lookups[name]
   if has_record or quorum.size == 1 {
@@ -1158,11 +1193,92 @@ test "a name is answered if any server answers it within the ceiling, whatever e
   }
 
   // The record is found, unless an origin or enough servers were seen to answer 404.
-  denials = run.arrivals.filter(each => each.name == lookup.name and each.reaction is :not_found(_))
+  denials = run.arrivals.filter(each => each.name == lookup.name and each.is_denial())
   deniers = Set.of(denials.map(each => each.server))
   if has_record and deniers.size < quorum.size and not deniers.has_any(quorum.origins) {
     expect lookup.is_found()
   }
+}
+
+// Where a redirect leads, among three servers and `elsewhere`.
+type Target = Int where elsewhere <= it <= 2
+
+// Like `Drawn.fake`, but its redirects lead to each of `targets` in turn.
+fn Drawn.fake_toward(self, targets: [Target; 3]) -> Fake {
+  var fake = @fake()
+  for edit legs in fake.trips {
+    for at, edit leg in legs { leg.to = targets[at] }
+  }
+
+  fake
+}
+
+test "wherever redirects lead, none is flooded, and each record has the address that gave it" (
+  drawn: [Drawn; 3],
+  targets: [[Target; 3]; 3],
+  count: BatchSize,
+  parallel: SmallRate,
+  attempts: Few,
+  sockets: Few?,
+) {
+  fakes = List.filled_by(3, server => drawn[server].fake_toward(targets[server]))
+  run = run_batch(fakes, count, parallel, Policy { ..policy, attempts }, sockets else 1000)
+  for server, fake in fakes { expect run.peak_rate(server) <= fake.rate }
+  for attempt in 0..run.arrivals.size { expect run.hops.count(hop => hop.attempt == attempt) <= 2 }
+
+  for lookup in run.results.lookups {
+    :answer(:record(body, _, fetched_from)) = lookup.outcome else continue
+    var addresses = List<Text?>()
+    for number, attempt in run.arrivals {
+      if attempt.name != lookup.name or url_of(attempt.server) != lookup.server { continue }
+      if attempt.reaction is not :reply(_) { continue }
+      if run.hops.count(hop => hop.attempt == number) < attempt.legs.size { continue }
+      expect body == record_at(attempt.server, lookup.name).bytes
+      addresses.push(attempt.legs.last().map(leg => address_of(leg, number, attempt.legs.size)))
+    }
+
+    expect addresses.has(fetched_from)
+  }
+}
+
+// Three of these are less than the floor.
+type Quick = Int where 0 <= it <= 66
+
+data Relay { rate: SmallRate, requests: Few, each_ms: Quick, targets: [Target; 2] }
+
+fn Relay.fake(self) -> Fake {
+  legs = @targets[..@requests - 1].map(to => Leg { after_ms: @each_ms, to })
+  moved(legs, :reply(@each_ms), @rate)
+}
+
+test "however long redirects wait for a limit, a server is judged only by its trips" (
+  relays: [Relay; 3],
+  count: BatchSize,
+  parallel: SmallRate,
+  sockets: Few?,
+) {
+  rules = Policy { ..policy, timing: Timing { ..timing, ceiling: 200ms }, attempts: 1 }
+  run = run_batch(relays[..].map(relay => relay.fake()), count, parallel, rules, sockets else 1000)
+  expect run.found_all() and run.failures() == [0, 0, 0] and run.requests().sum() == count
+  for server, relay in relays {
+    estimate = run.results.servers[server].estimate
+    expect run.peak_rate(server) <= relay.rate
+    expect not estimate.is_measured or estimate.smoothed == 1ms * relay.each_ms * relay.requests
+  }
+}
+
+fn tangle() -> List<Fake> {
+  [moved([to(1), to(0)], :reply(10), 2), moved([to(0)], :reply(950), 1)]
+}
+
+test "in any order of tasks, servers that redirect to each other give every record" {
+  run = simulate(only: [], () => play(tangle(), 4, 4, policy, sockets: 3))
+  expect run.found_all() and run.peak_sent(0) <= 2 and run.peak_sent(1) <= 1
+}
+
+test "whatever the network loses, redirects flood no server" {
+  run = simulate(() => play(tangle(), 3, 3, policy))
+  expect run.peak_sent(0) <= 2 and run.peak_sent(1) <= 1
 }
 
 test "in any order of tasks, servers that lag behind hide no record" {

@@ -1,3 +1,5 @@
+import ./identity
+
 const base = "http://a/r/alpha"
 
 test "a location is resolved against the address that gave it" {
@@ -41,4 +43,22 @@ test "only an http or https address that can be sent is usable" {
 test "whatever a location holds, it can't break out of a request's line" (location: List<u8>) {
   address = resolve(base, location) else return
   expect address.bytes.all(byte => ' ' < byte < 127 and byte != '#')
+}
+
+// What has a meaning in an address.
+const pieces: List<Text> = [
+  "http:", "https:", "ws:", "//", "/", "a", "A.", "[::1]", ":", "80", "@", "..", "%2e", "%", "?",
+  "#", "\\", " ", "é",
+]
+
+type Piece = Int where 0 <= it < pieces.size
+type Spelling = List<Piece> where it.size <= 7
+
+test "a usable address is whole, and is the one that's dialed" (spelling: Spelling) {
+  location = each("", "//", "https://a") + spelling.map(piece => pieces[piece]).join("")
+  address = resolve(base, location) else return
+  expect resolve("https://other/", address) == address and identity.of(address) is not none
+
+  site = web.any_address_site(address)
+  expect site.destination()?.tls == address.starts_with("https://")
 }
