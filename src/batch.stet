@@ -229,7 +229,7 @@ fn send(
   start: fn(take Job) -> Bool,
   closed: tasks.Notify,
 ) -> Outcome? {
-  proved require place.server == ticket.server
+  require place.server == ticket.server
 
   // A ticket is good for one request, to its own server and with its own wait.
   claim Requests.add.calls.size == 1 and Schedule.end.calls.size == 1
@@ -356,7 +356,11 @@ fn hold_redirect(mirrors: [Mirror], asked: Int, number: Int, address: Str, is_ht
     resumed == number
       and last identity.server_at(target, _, _) returned owner
       and target == address
-      and place?.server == owner
+      and if owner is some(server) {
+        place is not none and any wait_for_place(_, to) returned given {
+          to == server and given?.server == place?.server
+        }
+      }
   }
 
   claim result == Requests.resume called
@@ -388,7 +392,8 @@ fn wait_for_tls_room() -> Bool {
 
 // Returns none if the task is canceled first.
 fn wait_for_place(from: Int, to: Int) -> Place? {
-  claim if result is some(place) { place.server == to }
+  claim result is none
+    or any Schedule.place_redirect(_, _) returned given { given?.server == result?.server }
   claim before Schedule.place_redirect(server, now) {
     server == to and last Clock.monotonic returned now
   }

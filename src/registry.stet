@@ -67,47 +67,58 @@ spec fn reports(outcome: Outcome, sent: web.SendResult) -> Bool {
 // Makes one attempt, and abandons it if its requests have taken `limit` between them.
 pub fn ask(mirror: web.Site, name: Str, limit: Duration, max_redirects: MaxRedirects) -> Outcome {
   // It starts at the mirror, and follows no more redirects than it may.
-  claim before request(to, asked, given) {
-    request called or (identical(to, mirror) and asked == path_of(name) and given == limit)
+  claim before send_timed(to, asked, given) {
+    send_timed called or (identical(to, mirror) and asked == path_of(name) and given == limit)
   }
 
-  claim request.calls.size <= 1 + max_redirects
+  claim send_timed.calls.size <= 1 + max_redirects
 
   // It never goes from https to http.
-  claim before request(to, _, _) {
-    every request(earlier, _, _) returned _ { not is_https(earlier) or is_https(to) }
+  claim before send_timed(to, _, _) {
+    every send_timed(earlier, _, _) returned _ { not is_https(earlier) or is_https(to) }
   }
 
   // Each redirect waits for leave to go to its own address.
-  claim before request(to, _, _) {
-    if request called {
+  claim before send_timed(to, _, _) {
+    if send_timed called {
       last Gate.wait_to_follow(allowed, needs_tls) returned :go
         and last web.any_address_site(named) returned made
         and named == allowed
         and identical(to, made)
         and needs_tls == is_https(to)
-        and after request(_, _, _) returned _ { Gate.wait_to_follow called }
+        and after send_timed(_, _, _) returned _ { Gate.wait_to_follow called }
     }
   }
 
   // An answer is never lost or made up.
-  claim every request(_, _, _) returned got { not is_answer(got.sent) or reports(result, got.sent) }
-  claim if result is :answer(_) { last request returned got and reports(result, got.sent) }
+  claim every send_timed(_, _, _) returned got {
+    not is_answer(got.sent) or reports(result, got.sent)
+  }
+
+  claim if result is :answer(_) { last send_timed returned got and reports(result, got.sent) }
 
   // A record has an address just if it came by a redirect, and that's the one that gave it.
   claim if result is :answer(:record(_, _, fetched_from)) {
     match fetched_from {
-      none => request.calls.size == 1
-      some(reported) => request.calls.size > 1
+      none => send_timed.calls.size == 1
+      some(reported) => send_timed.calls.size > 1
         and (last web.any_address_site(named) returned made
           and named == reported
-          and (last request(to, asked, _) returned _ and identical(to, made) and asked == "/"))
+          and (last send_timed(to, asked, _) returned _ and identical(to, made) and asked == "/"))
     }
   }
 
   var site = mirror, path = path_of(name), address: Text? = none, left = limit, followed = 0
   loop {
-    Timed { sent, took } = request(site, path, left)
+    invariant followed == send_timed.calls.size and (address is none) == (followed == 0)
+    invariant if address is some(reported) {
+      last web.any_address_site(named) returned made
+        and named == reported
+        and identical(site, made)
+        and path == "/"
+    }
+
+    Timed { sent, took } = send_timed(site, path, left)
     if max_redirects == 0 or sent is not :response(response) or not is_redirect(response.status) {
       return outcome_of(sent, address)
     }
@@ -136,7 +147,7 @@ data Timed { sent: web.SendResult, took: Duration }
 
 // Sends one request, and abandons it if the whole reply hasn't come within `limit`. If it finds no
 // socket, as when the whole machine has run out, it waits for another request to close.
-fn request(site: web.Site, path: Url, limit: Duration) -> Timed {
+fn send_timed(site: web.Site, path: Url, limit: Duration) -> Timed {
   // It's tried again only if it found no socket, so it leaves at most once.
   claim before send_once(to, asked, given) {
     identical(to, site)
@@ -151,10 +162,12 @@ fn request(site: web.Site, path: Url, limit: Duration) -> Timed {
   }
 
   claim if result.sent is :response(_) {
-    last send_once returned sent and identical(result.sent, sent)
+    any send_once(_, _, _) returned sent { identical(result.sent, sent) }
   }
 
   loop {
+    invariant every send_once(_, _, _) returned earlier { earlier is :not_sent(:too_many) }
+
     others_before = Sockets.in_use()
     Sockets.add()
     start = Clock.monotonic()

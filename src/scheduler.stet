@@ -379,26 +379,30 @@ pub fn Scheduler.release(edit self, take place: Place, now: MonotonicTime) {
   @servers[place.server].pace.end(now)
 }
 
-// True if this is `before`, except for how many redirects are queued.
-spec fn Scheduler.differs_in_queues(self, before: Scheduler) -> Bool {
+// True if this is `before`, except that `change` more redirects are queued at each end of this one.
+spec fn Scheduler.has_queued(self, before: Scheduler, redirect: Queued, change: Int) -> Bool {
   identical(@cache, before.cache)
     and @servers.size == before.servers.size
     and every at, server in @servers {
-      identical(server, Server { ..before.servers[at], queued: server.queued })
+      ends = (if at == redirect.from { 1 } else { 0 }) + if at == redirect.to { 1 } else { 0 }
+      server.queued == before.servers[at].queued + change * ends
+        and identical(server, Server { ..before.servers[at], queued: server.queued })
     }
 }
 
 pub fn Scheduler.enqueue(edit self, from: Int, to: Int) -> Queued {
-  claim @differs_in_queues(old self)
+  claim result.from == from and result.to == to and @has_queued(old self, result, 1)
 
-  for server in [from, to] { @servers[server].queued += 1 }
+  @servers[from].queued += 1
+  @servers[to].queued += 1
   Queued { from, to }
 }
 
 pub fn Scheduler.dequeue(edit self, take queued: Queued) {
-  claim @differs_in_queues(old self)
+  claim @has_queued(old self, old queued, -1)
 
-  for server in [queued.from, queued.to] { @servers[server].queued -= 1 }
+  @servers[queued.from].queued -= 1
+  @servers[queued.to].queued -= 1
 }
 
 // Returns a place in this server's limit for a redirect's request, if there's room.
