@@ -375,7 +375,6 @@ fn hold_redirect(mirrors: [Mirror], asked: Int, number: Int, address: Str, is_ht
   }
 
   Requests.resume(number, place, Clock.monotonic())
-  schedule_changed.wake_all()
   true
 }
 
@@ -410,7 +409,6 @@ fn wait_for_place(from: Int, to: Int) -> Place? {
   }
 
   Schedule.dequeue(queued)
-  schedule_changed.wake_all()
   place
 }
 
@@ -422,6 +420,10 @@ RequestGate is Gate {
   fn mark_sent(self) { Requests.mark_sent(@number) }
 
   fn wait_to_follow(self, address: Str, is_https: Bool) -> Gate.wait_to_follow {
-    if hold_redirect(@mirrors, @server, @number, address, is_https) { :go } else { :stop }
+    may_go = hold_redirect(@mirrors, @server, @number, address, is_https)
+
+    // However the hold ended, its request's wait and any names that were behind it can go on.
+    schedule_changed.wake_all()
+    if may_go { :go } else { :stop }
   }
 }
