@@ -420,6 +420,12 @@ RequestGate is Gate {
   fn mark_sent(self) { Requests.mark_sent(@number) }
 
   fn wait_to_follow(self, address: Str, is_https: Bool) -> Gate.wait_to_follow {
+    claim if result is :go {
+      any hold_redirect(_, _, number, held, _) returned true {
+        number == @number and held == address
+      }
+    }
+
     may_go = hold_redirect(@mirrors, @server, @number, address, is_https)
 
     // However the hold ended, its request's wait and any names that were behind it can go on.
