@@ -11,7 +11,7 @@
 4. No more estimates are kept than the cache holds, and a server that was dropped starts again from the initial estimate, variance and wait.
 5. No server is sent more requests in any one second than its limit, even if it was dropped from the cache meanwhile. That includes the requests that redirects lead to it.
 6. Every name is reported once, a record with the server that really gave it, and no name is given up before every server has been asked for it.
-7. A name is never unanswered if some server answers every request for it in less than the ceiling. A record over 16 MiB isn't an answer, and nor is one behind a TLS handshake of over 25 s.
+7. A name is never unanswered if some server answers every request for it in less than the ceiling, counting its redirects' requests together. A record over 16 MiB isn't an answer, and nor is one behind a TLS handshake of over 25 s.
 8. A server whose last request failed is treated as failing, whether or not it's in the cache.
 9. Passing a server over never loses a name that it would have answered.
 10. A name is missing only if an origin, or N different mirrors, really answered 404 for it. N is the number given to `--confirm`. Without the option it's every mirror if an origin is listed, and otherwise 1.
@@ -39,14 +39,14 @@
 - Only a 200 or a 404 is a reply. Any other status, a redirect that isn't followed, a broken connection or a record over 16 MiB is a failure that leaves the estimate and the wait alone. Retry-After isn't read. No compression is asked for, and a body that comes compressed anyway is reported as it came.
 - A 301, 302, 303, 307 or 308 is followed with a GET for its `Location`, up to `--redirects` times in one attempt. Neither the name nor the mirror's query is added, and nothing is remembered for later attempts. With `--redirects 0` it's a status like any other.
 - One redirect too many is an error with the word "redirect", and so is one from https to http, or with no usable address. An address is unusable if it's missing or empty, isn't http or https, has a user name, or is one that the HTTP client won't send. Spaces and non-ASCII bytes are escaped, the host is put in lowercase, and dot segments, a fragment, a default port and a host's last dot are removed. `fetched_from` has the result, with its query.
-- An attempt and its redirects are one request in these notes and in the report, except for the limits. Whatever comes at the end belongs to the mirror that was asked, and no other mirror's line changes. The wait, the ceiling and the sample cover the whole trip. Once the mirror has redirected it, it has left, so it stays open after its wait even if it's connecting to the next host.
+- An attempt and its redirects are one request in these notes and in the report, except for the limits. Whatever comes at the end belongs to the mirror that was asked, and no other mirror's line changes. The wait, the ceiling and the sample cover the time that its requests take together. Once the mirror has redirected it, it has left, so it stays open after its wait even if it's connecting to the next host.
 - A redirect to a listed mirror's host and port takes a place in that mirror's limit. If several are listed there, it's the one with the longest path that the address is at or below, or else the one that was asked, or else the first. A host that isn't listed has no limit.
 - A redirect that finds that limit full waits for a place, and that time isn't part of the wait, the ceiling or the sample. Meanwhile no new attempt goes to that mirror, or to the one that was asked: both count as being at their limits.
 - An unmeasured server gets one name first, if it's in the cache or the cache has room. Otherwise the lowest estimate wins, then the fewest requests in flight, then the first in the list. A retry prefers the servers that have had that name the fewest times.
 - When all that a name has left are passed over, it uses up its attempts at whichever of them answered most recently, and waits for that one if need be. A 404 or a late reply, to any name, counts as answering. That's judged afresh for each send, so the name turns to another that answers meanwhile, or whose rest ends. Mirrors that have never answered come last: of those that could take the name now, the lowest penalty wins, and then the one that has had it the fewest times.
 - README.md gives the rule for passing over a failing server. Its rest is counted from its latest failure, by how many servers are failing now, so it grows as others fail and shrinks as they reply. Any reply within its wait ends its failing, even to a request that began before the failure.
 - When the best server is at its limit, the name goes to the next best that isn't failing, or else waits.
-- After an error, a name may go to another server at once, but not to the same one until that request's wait has run out.
+- After an error, a name may go to another server at once, but not to the same one until that request's wait has run out, counted from its beginning.
 - A request counts against its server's limit from its beginning until a second after its wait ends, so a slow server gets well under its limit. For as long as it counts, less that second, it's *in flight*. One that's redirected gives up its place then, as if its wait had ended, but stays in flight until that does. Each run counts for itself.
 - A last attempt that's still connecting when its wait ends keeps its place in the limit until a second after it closes. Other names wait for that place, so with a limit of one and a server that takes no connections, 8 names take over 5 minutes to be given up. A redirect's request keeps its place in the same way, if it hasn't left when the wait ends.
 - The limit counts requests as they leave. One that's still on its way when its wait ends can reach the server less than a second before a later one.
