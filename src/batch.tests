@@ -36,8 +36,9 @@ type Milliseconds = Int where 0 <= it <= 6000
 // What a server does with one request.
 type Reaction = reply(Milliseconds) | not_found(Milliseconds) | unavailable | hang_up | ignore
 
-// A host that isn't listed.
+// Two hosts that aren't listed.
 const elsewhere = -1
+const further_off = -2
 
 // One redirect of a trip, to a server or `elsewhere`.
 data Leg { after_ms: Int, to: Int = elsewhere, is_https: Bool = false }
@@ -187,6 +188,7 @@ fn play(
   }
 
   servers.push(test_peers.Server { port: first_port + elsewhere, dials: dials_elsewhere })
+  servers.push(test_peers.Server { port: first_port + further_off })
 
   var hops = List<Hop>()
   names: List<Text> = List.filled_by(count, at => "n{at}")
@@ -316,6 +318,7 @@ test "a server that's down takes little of a long batch" {
 }
 
 const dead = Fake { script: [:ignore], rate: 100 }
+const refusing = Fake { script: [:ignore], rate: 100, dials: [:refused(:not_listening)] }
 const healthy = Fake { script: [:reply(400)], rate: 100 }
 
 test "silent servers are passed over when there are more than the cache holds" {
@@ -779,6 +782,44 @@ test "a redirect to https waits until TLS has room, and that isn't part of its w
   run = run_batch([fake], 3, 2, Policy { ..policy, attempts: 1 }, sockets)
   expect run.results.lookups.map(lookup => lookup.outcome is :error(_)) == [false, true, false]
   expect run.took == took
+}
+
+test "a 404 doesn't confirm itself through a server that redirects to its source" {
+  pair = each(
+    [moved([to(1)], :not_found(10)), lacking(10)],
+    [moved([to(elsewhere)], :not_found(10)), moved([to(elsewhere)], :not_found(10))],
+  )
+
+  fakes = pair[..] + [Fake { script: [:reply(80)], rate: 100 }]
+  expect run_batch(fakes, 100, parallel: 8, rules: confirming(2)).found_all()
+}
+
+test "one source is enough only once every listed server has ended in a 404" {
+  pair: List<Fake> = [moved([to(1)], :not_found(10)), lacking(10)]
+  expect run_batch(pair, 1, rules: confirming(2)).verdict()
+    == (:answer(:no_such_record), url_of(1), [0, 1])
+
+  run = run_batch(pair + [refusing], 1, rules: confirming(2))
+  expect run.verdict() == (:unconfirmed, url_of(1), [0, 1])
+  expect run.requests() == [1, 1, 4] and run.failures() == [0, 0, 4]
+}
+
+test "two ports that aren't listed are two sources" {
+  fakes = [
+    moved([to(elsewhere)], :not_found(10)),
+    moved([to(further_off)], :not_found(10)),
+    healthy,
+  ]
+  run = run_batch(fakes, 1, rules: confirming(2))
+  expect run.verdict() == (:answer(:no_such_record), url_of(1), [0, 1])
+  expect run.requests() == [1, 1, 0]
+}
+
+test "an origin settles a name wherever it redirects, and not by being redirected to" {
+  fakes = [moved([to(1)], :not_found(10)), healthy, healthy]
+  expect run_batch(fakes, 1, rules: confirming(3, origins: [0])).verdict()
+    == (:answer(:no_such_record), url_of(0), [0])
+  expect run_batch(fakes, 1, rules: confirming(3, origins: [1])).found_all()
 }
 
 type SmallRate = Int where 1 <= it <= 4
