@@ -106,6 +106,9 @@ fn Arrival.delay_ms(self) -> Int? {
 
 fn Arrival.is_denial(self) -> Bool { @reaction is :not_found(_) and @delay_ms() is not none }
 
+// The host that the trip ends at.
+fn Arrival.source(self) -> Int { @legs.last()?.to else @server }
+
 fn Arrival.answered_at_ms(self) -> Int? { @at_ms + try @delay_ms() }
 
 // A request as it left the tool.
@@ -915,22 +918,37 @@ test "whatever the servers do, none is flooded and every name is accounted for" 
   expect prompt_answers <= summaries.sum(summary => summary.requests - summary.failures) <= answers
 }
 
-// The ticket's rule, for the answers to one name that have counted so far.
-fn is_settled(heard: [Arrival], quorum: Quorum) -> Bool {
+// README.md's rule, for the answers to one name that have counted so far.
+fn is_settled(heard: [Arrival], quorum: Quorum, listed: Int) -> Bool {
   heard.any(answer => answer.reaction is :reply(_) or quorum.origins.has(answer.server))
-    or heard.size == quorum.size
+    or Set.of(heard.map(answer => answer.source())).size >= quorum.size
+    or Set.of(heard.map(answer => answer.server)).size == listed
 }
 
 // Returns those of one name's requests whose answers count, in the order that those come.
-fn answers_heard(requests: [Arrival], quorum: Quorum) -> List<Arrival> {
+fn answers_heard(requests: [Arrival], quorum: Quorum, listed: Int) -> List<Arrival> {
   var heard = List<Arrival>()
   in_time = requests.filter(request => request.delay_ms() is some(delay) and delay < 5000)
   for request in in_time.sorted_by(each => each.answered_at_ms() else 0) {
-    if is_settled(heard, quorum) { break }
+    if is_settled(heard, quorum, listed) { break }
     if heard.all(earlier => earlier.server != request.server) { heard.push(request) }
   }
 
   heard
+}
+
+// Each server in `missing_at` counts for one of its 404s, and this doesn't need to know which.
+fn Run.expect_missing_just_if_settled(self, lookup: Lookup, quorum: Quorum) {
+  var ways: List<List<Arrival>> = [[]]
+  for server in lookup.missing_at {
+    denials = @arrivals.filter(
+      each => each.name == lookup.name and each.server == server and each.is_denial()
+    )
+    ways = ways.flat_map(way => denials.map(denial => way + [denial]))
+  }
+
+  is_missing = lookup.outcome is :answer(:no_such_record)
+  expect ways.any(way => is_settled(way, quorum, @results.servers.size) == is_missing)
 }
 
 // True if two of these are answered in the same millisecond, or one is just at the ceiling.
@@ -979,25 +997,23 @@ test "whatever the servers do, each name ends as their answers say, and none is 
       expect requests.any(request => request.server == server and request.is_denial())
     }
 
-    is_enough =
-      lookup.missing_at.size >= quorum.size or quorum.origins.has_any(Set.of(lookup.missing_at))
-    expect (lookup.outcome is :answer(:no_such_record)) == is_enough
+    run.expect_missing_just_if_settled(lookup, quorum)
 
     // Time spent connecting would hide when a request began, and so whether its answer was in time.
     if not are_quick_to_connect or has_tie(requests) { continue }
-    heard = answers_heard(requests, quorum)
+    heard = answers_heard(requests, quorum, server_count)
     expect lookup.missing_at
       == heard.filter(each => each.reaction is :not_found(_)).map(each => each.server)
     expect lookup.is_found() == heard.any(answer => answer.reaction is :reply(_))
     expect (lookup.outcome is :unconfirmed)
-      == (not heard.is_empty() and not is_settled(heard, quorum))
+      == (not heard.is_empty() and not is_settled(heard, quorum, server_count))
     if heard.last() is some(last) { expect lookup.server == url_of(last.server) }
 
     for server in 0..server_count {
       sent = requests.filter(request => request.server == server)
       if heard.first_where(answer => answer.server == server)?.answered_at_ms() is some(time) {
         expect sent.size <= attempts and sent.all(request => request.at_ms <= time)
-      } else if not is_settled(heard, quorum) {
+      } else if not is_settled(heard, quorum, server_count) {
         expect sent.size == attempts
       }
     }
@@ -1087,7 +1103,7 @@ data Model { cache: List<Known> = [], failed: List<Int> = [] }
 
 // Works out the report from what the servers saw of a batch that went one name at a time. Returns
 // none if that depends on the order of two things that came in the same millisecond.
-fn replay(arrivals: [Arrival], cache_size: Int, quorum: Quorum) -> Model? {
+fn replay(arrivals: [Arrival], cache_size: Int, quorum: Quorum, listed: Int) -> Model? {
   var model = Model {}, last_end = 0, resend_times = Set<Int>(), late_answers = Set<Int>()
   var penalties = Map<Int, Int>(), troubled_names = Set<Text>()
   for at, request in arrivals {
@@ -1110,9 +1126,9 @@ fn replay(arrivals: [Arrival], cache_size: Int, quorum: Quorum) -> Model? {
     if quorum.size > 1 and has_tie(earlier + [request]) { return none }
 
     // It's closed when the name ends, or when its own server answers 404 to an earlier request.
-    heard = answers_heard(earlier, quorum)
+    heard = answers_heard(earlier, quorum, listed)
     for order, other in heard {
-      if other.server == request.server or is_settled(heard[..order + 1], quorum) {
+      if other.server == request.server or is_settled(heard[..order + 1], quorum, listed) {
         ends.push((other.answered_at_ms() else panic("it was heard"), :withdrawn))
       }
     }
@@ -1176,7 +1192,7 @@ test "the report has just the estimates, waits and counts that follow from what 
   quorum = each(Quorum {}, Quorum { size: server_count }, drawn_quorum.among(server_count))
   fakes = drawn[..server_count].map(server => Fake { ..server.fake(), dials: [] })
   run = run_batch(fakes, count, rules: Policy { ..policy, cache_size, attempts, quorum })
-  model = replay(run.arrivals, cache_size, quorum) else return
+  model = replay(run.arrivals, cache_size, quorum, server_count) else return
   for server, summary in run.results.servers {
     kept = model.cache.first_where(known => known.server == server)
     known = kept else Known { server }
@@ -1241,8 +1257,8 @@ test "a name is answered if any server answers it within the ceiling, whatever e
   }
 }
 
-// Where a redirect leads, among three servers and `elsewhere`.
-type Target = Int where elsewhere <= it <= 2
+// Where a redirect leads, among three servers and the hosts that aren't listed.
+type Target = Int where further_off <= it <= 2
 
 // Like `Drawn.fake`, but its redirects lead to each of `targets` in turn.
 fn Drawn.fake_toward(self, targets: [Target; 3]) -> Fake {
@@ -1305,6 +1321,26 @@ test "however long redirects wait for a limit, a server is judged only by its tr
     estimate = run.results.servers[server].estimate
     expect run.peak_rate(server) <= relay.rate
     expect not estimate.is_measured or estimate.smoothed == 1ms * relay.each_ms * relay.requests
+  }
+}
+
+test "wherever redirects lead, a record is hidden only by an origin or by enough sources" (
+  relays: [Relay; 3],
+  has_record: [Bool; 3],
+  drawn_quorum: DrawnQuorum,
+  count: BatchSize,
+  parallel: SmallRate,
+) {
+  quorum = each(Quorum { size: 2 }, Quorum { size: 3 }, drawn_quorum.among(3))
+  var fakes = relays[..].map(relay => relay.fake())
+  for server, edit fake in fakes {
+    if not has_record[server] { fake.script = [:not_found(relays[server].each_ms)] }
+  }
+
+  run = run_batch(fakes, count, parallel, Policy { ..policy, quorum })
+  for lookup in run.results.lookups {
+    expect lookup.outcome is :answer(_)
+    run.expect_missing_just_if_settled(lookup, quorum)
   }
 }
 
