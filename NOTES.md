@@ -1,8 +1,7 @@
 # Notes
 
 ## Open questions about the spec
-- **Does a 404 that came by a redirect confirm another one from the same host?** Taken as yes: it's the 404 of the mirror that was asked, since the ticket treats it like any other. So two mirrors that redirect to one download host are enough for `--confirm 2`, and an origin's 404 is final wherever its redirect led.
-- **Does a mirror's limit cover the rest of its host?** Taken as yes, as the safer reading of rule 5: a redirect from `http://a/r/alpha` to `http://a/store/alpha` counts against the limit of `http://a/r`.
+- **Are two mirrors on one host and port two sources, if both redirect to a path there that's under neither?** Taken as yes: each redirect counts against the limit of the mirror that was asked, and the source is the mirror whose limit that is. So `http://h/a` and `http://h/b` confirm each other even if both send a name to `http://h/store/alpha`.
 
 ## Rules that must always hold
 1. However late a reply comes, it changes no estimate or variance if its name has already had a timeout or an error. Only a send that follows one of those is a resend, so moving on after a 404 isn't one.
@@ -14,8 +13,8 @@
 7. A name is never unanswered if some server answers every request for it in less than the ceiling, counting its redirects' requests together. A record over 16 MiB isn't an answer, and nor is one behind a TLS handshake of over 25 s.
 8. A server whose last request failed is treated as failing, whether or not it's in the cache.
 9. Passing a server over never loses a name that it would have answered.
-10. A name is missing only if an origin, or N different mirrors, really answered 404 for it. N is the number given to `--confirm`. Without the option it's every mirror if an origin is listed, and otherwise 1.
-11. A record is found if some mirror serves every request for it within the ceiling, unless an origin or N mirrors answer 404. Rule 7's exceptions apply.
+10. A name is missing only after a real 404 through an origin, from N different sources, or through every listed mirror. N is the number given to `--confirm`. Without the option it's every mirror if an origin is listed, and otherwise 1.
+11. A record is found if some mirror serves every request for it within the ceiling, unless rule 10's 404s come first. Rule 7's exceptions apply.
 12. A record that came by a redirect is reported with the address that really gave it.
 13. No attempt follows more redirects than allowed, or goes from https to http.
 
@@ -23,8 +22,9 @@
 - A record is asked for as `GET URL/NAME`, where 200 carries the record and 404 says that there's none.
 - `--confirm` takes `all`, or digits that give a number from 1 to the number of mirrors. An entry's `origin` is `true` or `false`, and not null. Anything else is refused with exit 2.
 - After a 404 that isn't enough, that mirror isn't asked for the name again, and its other requests for the name are closed. Requests and waits at other mirrors go on. If no wait is running, the name moves on at once, to a mirror that's chosen as for any retry.
+- A mirror is still asked for a name after it has been the source of another mirror's 404 for it. A 404 whose source is an origin isn't enough by itself, unless that origin was the mirror asked.
 - For all of a name's sends after its first 404, an origin comes first if it isn't passed over and could take the name now. Several such origins are ranked as for any retry.
-- A 404 is a reply, and never a failure. A late one counts toward N. A mirror counts once, and what it says to a request that has been closed doesn't count.
+- A 404 is a reply, and never a failure. A late one counts too. A mirror gives a name at most one, and what it says to a request that has been closed doesn't count.
 - A name that has some 404s but not enough is `unconfirmed`, once every other mirror has had all of its attempts and no request is open. Its `server` gave the latest 404, it has no `error`, and the exit is 1.
 - With `--confirm`, even of 1, or with an origin, a name that had any 404 has `missing_at`, in the list's order, and every server has `lacked`, which counts only names that were found. Otherwise the report has neither.
 - A name that has moved to another server after a timeout or an error has been resent. So a server learns nothing from the retries that it answers, even if a 404 came in between.
@@ -40,7 +40,7 @@
 - A 301, 302, 303, 307 or 308 is followed with a GET for its `Location`, up to `--redirects` times in one attempt. Neither the name nor the mirror's query is added, and nothing is remembered for later attempts. With `--redirects 0` it's a status like any other.
 - One redirect too many is an error with the word "redirect", and so is one from https to http, or with no usable address. An address is unusable if it's missing or empty, isn't http or https, has a user name, or is one that the HTTP client won't send. Spaces and non-ASCII bytes are escaped, the host is put in lowercase, and dot segments, a fragment, a default port and a host's last dot are removed. `fetched_from` has the result, with its query.
 - An attempt and its redirects are one request in these notes and in the report, except for the limits. Whatever comes at the end belongs to the mirror that was asked, and no other mirror's line changes. The wait, the ceiling and the sample cover the time that its requests take together. Once the mirror has redirected it, it has left, so it stays open after its wait even if it's connecting to the next host.
-- A redirect to a listed mirror's host and port takes a place in that mirror's limit. If several are listed there, it's the one with the longest path that the address is at or below, or else the one that was asked, or else the first. A host that isn't listed has no limit.
+- A redirect to a listed mirror's host and port takes a place in that mirror's limit, whatever its path. If several are listed there, it's the one with the longest path that the address is at or below, or else the one that was asked, or else the first. A host that isn't listed has no limit.
 - A redirect that finds that limit full waits for a place, and that time isn't part of the wait, the ceiling or the sample. Meanwhile no new attempt goes to that mirror, or to the one that was asked: both count as being at their limits.
 - An unmeasured server gets one name first, if it's in the cache or the cache has room. Otherwise the lowest estimate wins, then the fewest requests in flight, then the first in the list. A retry prefers the servers that have had that name the fewest times.
 - When all that a name has left are passed over, it uses up its attempts at whichever of them answered most recently, and waits for that one if need be. A 404 or a late reply, to any name, counts as answering. That's judged afresh for each send, so the name turns to another that answers meanwhile, or whose rest ends. Mirrors that have never answered come last: of those that could take the name now, the lowest penalty wins, and then the one that has had it the fewest times.

@@ -99,7 +99,7 @@ pub fn run(
 // lookup ends at the first record or the 404 that's enough, or else once every request has closed.
 fn look_up(mirrors: [Mirror], name: Str, policy: Policy) -> Lookup {
   closed = tasks.Notify.new()
-  with Requests = Flights.new(policy.quorum) {
+  with Requests = Flights.new(policy.quorum, mirrors.size) {
     last_failure = queue.Queue<Job>.new(1).feed_workers(
       max_tasks: tasks.unlimited,
       start => send_in_turn(start, closed),
@@ -352,11 +352,12 @@ fn release(take place: Place?) {
 // Holds a redirect until it may be followed. Returns false if its request is dropped first.
 fn hold_redirect(mirrors: [Mirror], asked: Int, number: Int, address: Str, is_https: Bool) -> Bool {
   // One that leads to a listed server is only followed with a place in that server's limit.
-  claim before Requests.resume(resumed, place, _) {
+  claim before Requests.resume(resumed, source, place, _) {
     resumed == number
-      and last identity.server_at(target, _, _) returned owner
+      and last identity.source_of(target, _, _) returned owner
       and target == address
-      and if owner is some(server) {
+      and source == owner
+      and if owner is :listed(server) {
         place is not none and any wait_for_place(_, to) returned given {
           to == server and given?.server == place?.server
         }
@@ -368,13 +369,11 @@ fn hold_redirect(mirrors: [Mirror], asked: Int, number: Int, address: Str, is_ht
   // Two redirects that each kept their place while they waited for the other's would never go.
   release(Requests.hold(number, Clock.monotonic()))
   if is_https and not wait_for_tls_room() { return false }
+  source = identity.source_of(address, mirrors.map(mirror => mirror.identity[..]), asked)
   var place: Place? = none
-  if identity.server_at(address, mirrors.map(mirror => mirror.identity[..]), asked)
-      is some(server) {
-    place = wait_for_place(asked, server) else return false
-  }
+  if source is :listed(server) { place = wait_for_place(asked, server) else return false }
 
-  Requests.resume(number, place, Clock.monotonic())
+  Requests.resume(number, source, place, Clock.monotonic())
   true
 }
 

@@ -2,6 +2,7 @@
 // wait has run out, and this is what those tasks share with the one that starts them. A request is
 // known by its number.
 import tasks
+import ./identity { Source }
 import ./quorum { Quorum }
 import ./registry { Answer, Outcome }
 import ./scheduler { Place }
@@ -19,9 +20,10 @@ type Stage =
   | answered
 
 // `stop` is woken when it's dropped. It has its `place` in the limit until it gives that up, and
-// `is_awaited` until its wait ends.
+// `is_awaited` until its wait ends. Its `source` is its server, until it follows a redirect.
 type Flight {
   server: Int,
+  source: Source,
   stop: tasks.Notify,
   stage: Stage,
   place: Place?,
@@ -48,25 +50,31 @@ pub data Reply { server: Int, answer: Answer }
 pub type Status = open | answered | overtaken | failed(Outcome)
 
 // `reply` is the name's answer: the first record to have come, or else the 404 that was enough.
-// `missing_at` has the servers that have answered 404, in the order that they did.
+// `missing_at` has the servers that have answered 404, in the order that they did, and `sources`
+// is where those 404s came from.
 pub type Flights {
   quorum: Quorum,
+  server_count: Int,
   flights: List<Flight> = [],
   reply: Reply? = none,
   missing_at: List<Int> = [],
+  sources: Set<Source> = Set(),
 }
   // No request is open once a name has its answer, or at a server that has answered 404.
   claim every flight in @flights {
     not flight.is_open() or (@reply is none and not @missing_at.has(flight.server))
   }
 
-  // A name is missing only if an origin, or enough different servers, answered 404.
+  // A name is missing only after a 404 through an origin, from enough different sources, or
+  // through every server.
   claim every server in @missing_at { @missing_at.count(each => each == server) == 1 }
   claim if @reply is some(reply) and reply.answer is :no_such_record {
-    @quorum.is_met_by(@missing_at) and @missing_at.last() == reply.server
+    @has_quorum() and @missing_at.last() == reply.server
   }
 
-  claim every method { identical(@quorum, old @quorum) }
+  claim every method {
+    identical(@quorum, old @quorum) and @server_count == old @server_count
+  }
 
   // The first answer is never replaced.
   claim every method except [take_reply] {
@@ -75,7 +83,12 @@ pub type Flights {
 
   // Nothing but a request's closing gives an answer.
   claim every method except [close, take_reply] { @reply == old @reply }
-  claim every method except [close] { @missing_at == old @missing_at }
+  claim every method except [close] { @missing_at == old @missing_at and @sources == old @sources }
+
+  // Only following a redirect changes where a request's answer will have come from.
+  claim every method except [resume] {
+    every number, before in old @flights { @flights[number].source == before.source }
+  }
 
   // Only `end_wait` ends a wait.
   claim every method except [end_wait] {
@@ -98,12 +111,15 @@ spec fn Flights.keeps_others(self, before: Flights, number: Int) -> Bool {
   }
 }
 
-pub fn Flights.new(quorum: Quorum) -> Flights {
+pub fn Flights.new(quorum: Quorum, server_count: Int) -> Flights {
   claim result.flights.is_empty() and result.reply is none and result.missing_at.is_empty()
-  claim identical(result.quorum, quorum)
+  claim result.sources.is_empty()
+  claim identical(result.quorum, quorum) and result.server_count == server_count
 
-  Flights { quorum }
+  Flights { quorum, server_count }
 }
+
+spec fn Flights.has_quorum(self) -> Bool { @quorum.is_met_by(@missing_at, @sources, @server_count) }
 
 // True if there's nothing more to learn from this server.
 fn Flights.is_done_with(self, server: Int) -> Bool { @has_reply() or @missing_at.has(server) }
@@ -115,7 +131,7 @@ pub fn Flights.add(edit self, take place: Place) -> Job {
   claim every number, before in old @flights { identical(@flights[number], before) }
   claim result.server == used and @flights[result.number].server == used
   claim identical(@flights[result.number].place, some(old place))
-  claim @flights[result.number].is_awaited
+  claim @flights[result.number].is_awaited and @flights[result.number].source == :listed(used)
   claim result.stop == @flights[result.number].stop
   claim @reply is not none or @missing_at.has(used) or @flights[result.number].stage is :connecting
 
@@ -123,6 +139,7 @@ pub fn Flights.add(edit self, take place: Place) -> Job {
   stop = tasks.Notify.new()
   @flights.push(Flight {
     server,
+    source: :listed(server),
     stop,
     stage: if @is_done_with(server) { :dropped } else { :connecting },
     place,
@@ -190,15 +207,23 @@ pub fn Flights.hold(edit self, number: Int, now: MonotonicTime) -> Place? {
 }
 
 // Lets a request follow its redirect, with a place in the limit if that leads to a listed server.
-pub fn Flights.resume(edit self, number: Int, take place: Place?, now: MonotonicTime) {
+pub fn Flights.resume(
+  edit self,
+  number: Int,
+  take source: Source,
+  take place: Place?,
+  now: MonotonicTime,
+) {
   require @flights[number].place is none
   claim identical(@flights[number].place, old place) and @keeps_others(old self, number)
+  claim @flights[number].source == old source
   claim if (old @flights)[number].stage is :held(since) {
     @flights[number].stage is :following
       and @time_held(number) == (old self).time_held(number) + (now - since)
   }
 
   edit flight = @flights[number]
+  flight.source = source
   flight.place = place
   if flight.stage is :held(since) {
     flight.time_held += now - since
@@ -255,14 +280,17 @@ pub fn Flights.close(edit self, number: Int, take outcome: Outcome) -> Place? {
     @flights[number].stage is :answered and match answer {
       :record(_, _, _) => @missing_at == old @missing_at and @reply == Reply { server, answer }
       :no_such_record => @missing_at == old @missing_at + [server]
-        and if @quorum.is_met_by(@missing_at) {
-          @reply == Reply { server, answer }
-        } else {
-          @reply is none
-        }
+        and if @has_quorum() { @reply == Reply { server, answer } } else { @reply is none }
     }
   } else {
     @reply == old @reply and @missing_at == old @missing_at and @keeps_others(old self, number)
+  }
+
+  // A source counts just when a 404 comes from it, and only once.
+  claim every source: Source {
+    @sources.has(source)
+      == ((old @sources).has(source)
+        or (@missing_at != old @missing_at and source == @flights[number].source))
   }
 
   claim if (old @flights)[number].is_open() and (old outcome) is not :answer(_) {
@@ -293,8 +321,13 @@ pub fn Flights.close(edit self, number: Int, take outcome: Outcome) -> Place? {
     match take outcome {
       :answer(answer) => {
         server = @flights[number].server
-        if answer is :no_such_record { @missing_at.push(server) }
-        is_final = answer is :record(_, _, _) or @quorum.is_met_by(@missing_at)
+        if answer is :no_such_record {
+          @missing_at.push(server)
+          @sources.add(@flights[number].source)
+        }
+
+        is_final =
+          answer is :record(_, _, _) or @quorum.is_met_by(@missing_at, @sources, @server_count)
         if is_final { @reply = Reply { server, answer } }
         @flights[number].stage = :answered
         for edit other in @flights {

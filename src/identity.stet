@@ -16,11 +16,13 @@ pub fn of(url: Str) -> Text? {
   "{host}:{port}{segments.join("/")}"
 }
 
-// The server whose limit covers a request to `address`, given the identity of each. It's none only
-// if no server is listed at that host and port. Of several there, it's the one with the longest
-// path that covers the address, or else the one that was `asked` and redirected it, or else the
-// first.
-pub fn server_at(address: Str, listed: [Str], asked: Int) -> Int? {
+// Who answers at an address: the listed server whose limit covers it, or else its host and port.
+pub type Source = listed(Int) | unlisted(Text)
+
+// `listed` has the identity of each server. Of several at the address's host and port, it's the one
+// with the longest path that covers it, or else the one that was `asked` and redirected it, or else
+// the first.
+pub fn source_of(address: Str, listed: [Str], asked: Int) -> Source {
   target = of(address) else panic("an address that can be sent has a scheme and a host")
   host = target.cut('/').0
   var ranks = List<(Int, Bool, Int)>()
@@ -30,5 +32,5 @@ pub fn server_at(address: Str, listed: [Str], asked: Int) -> Int? {
     ranks.push((-covered, server != asked, server))
   }
 
-  ranks.min()?.2
+  if ranks.min() is some(best) { :listed(best.2) } else { :unlisted(host) }
 }

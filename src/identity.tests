@@ -1,7 +1,11 @@
-fn owner(address: Str, asked: Int = 0) -> Int? {
+fn source(address: Str, asked: Int = 0) -> Source {
   urls = ["http://a/r", "http://b/r?key=1", "http://b/r/eu/", "http://b/s", "https://c"]
   listed = urls.map(url => of(url) else panic("it's a URL"))
-  server_at(address, listed.map(own => own[..]), asked)
+  source_of(address, listed.map(own => own[..]), asked)
+}
+
+fn owner(address: Str, asked: Int = 0) -> Int? {
+  if source(address, asked) is :listed(server) { server } else { none }
 }
 
 test "an address at a listed host and port belongs to that server, however it's spelled" {
@@ -12,6 +16,11 @@ test "an address at a listed host and port belongs to that server, however it's 
 test "any other belongs to none" {
   expect owner(each("http://cdn/r/7", "http://a:81/r/7", "https://a/r/7", "http://a.example/r"))
     is none
+}
+
+test "a source that isn't listed is its host and port, however it's spelled" {
+  expect source(each("http://cdn/6", "http://CDN.:80/r/7?x"), each(0, 1)) == :unlisted("cdn:80")
+  expect source("https://cdn/6") == :unlisted("cdn:443")
 }
 
 test "of several servers at one host, the longest path that covers it wins" {

@@ -27,7 +27,7 @@ data Options {
   attempts: scheduler.Attempts = 4,  // the most times to send one name to each server
   parallel: batch.Parallel = 8,      // how many names to look up at once
   redirects: MaxRedirects = 5,       // the most redirects that one attempt follows
-  confirm: Text?,                    // how many servers' 404s make a name missing, or all
+  confirm: Text?,                    // how many sources' 404s make a name missing, or all
 } where floor <= ceiling, "--floor is above --ceiling"
 
 Options is cli.Cli {
