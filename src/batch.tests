@@ -43,18 +43,27 @@ const further_off = -2
 // One redirect of a trip, to a server or `elsewhere`.
 data Leg { after_ms: Int, to: Int = elsewhere, is_https: Bool = false }
 
+// A time in which a server meets each request with `reaction`. With none it stalls, and then gives
+// every record.
+data Outage { from_ms: Int, to_ms: Int, reaction: Reaction? = none }
+
 // A server goes through `script`, and then starts it again, but `special` is what it does with
 // every request for one name. The last of its `dials` repeats. It goes through `trips` in the same
 // way, for the redirects that come before each reaction.
 data Fake {
   script: List<Reaction>,
   special: (Text, Reaction)? = none,
+  outage: Outage? = none,
   rate: Rate = 1000,
   dials: List<fake_net.ConnectOutcome> = [],
   trips: List<List<Leg>> = [[]],
 }
 
-fn Fake.reaction(self, name: Str, earlier_requests: Int) -> Reaction {
+fn Fake.reaction(self, name: Str, earlier_requests: Int, at_ms: Int) -> Reaction {
+  if @outage is some(outage) and outage.from_ms <= at_ms < outage.to_ms {
+    return outage.reaction else :reply(outage.to_ms - at_ms)
+  }
+
   if @special is some((special, reaction)) and special == name { return reaction }
   @script[earlier_requests % @script.size]
 }
@@ -210,7 +219,7 @@ fn play(
 
       fake = fakes[server]
       earlier = arrivals.count(arrival => arrival.server == server)
-      reaction = fake.reaction(name, earlier)
+      reaction = fake.reaction(name, earlier, event.at_ms)
       legs = fake.trips[earlier % fake.trips.size]
       arrivals.push(Arrival {
         server,
@@ -403,6 +412,13 @@ test "names don't go round the silent servers when the live one loses a tenth of
   script = List.filled(9 * losses, Reaction.reply(20)) + List.filled(losses, Reaction.ignore)
   run = run_batch(List.filled(17, dead) + [Fake { script, rate: 100 }], 300, 8, defaults)
   expect run.found_all() and run.took <= 7s and run.route().count(server => server != 17) <= 2 * 17
+}
+
+test "a brief stall doesn't put the best server out of use for long" {
+  best = Fake { script: [:reply(20)], outage: Outage { from_ms: 1000, to_ms: 1400 } }
+  fakes = [best, Fake { script: [:reply(100)], rate: 2 }] + List.filled(each(5, 0), refusing)
+  run = run_batch(fakes, 1000, parallel: 8, rules: defaults)
+  expect run.found_all() and run.took < 10s
 }
 
 test "a dropped server starts again from the initial estimate and wait" {
