@@ -1068,6 +1068,33 @@ test "dead servers are asked seldom, even if the live one often times out" (
   expect run.route().count(server => server != live) <= 2 * dead_count + run.took.ms() / 3600
 }
 
+type Crowd = Int where 1 <= it <= 8
+type Slower = Int where 150 <= it <= 1000
+type Lapse = stalls | loses | gives_errors
+
+test "a server's bad second costs a batch only seconds, whatever else is listed" (
+  lapse: Lapse,
+  length_ms: Pause,
+  backup_ms: Slower,
+  backup_rate: SmallRate?,
+  dead_count: Position,
+  parallel: Crowd,
+) {
+  reaction: Reaction? = match lapse {
+    :stalls => none
+    :loses => Reaction.ignore
+    :gives_errors => Reaction.unavailable
+  }
+
+  outage = Outage { from_ms: 2000, to_ms: 2000 + length_ms, reaction }
+  backup = Fake { script: [:reply(backup_ms)], rate: backup_rate else 1000 }
+  fakes = [Fake { script: [:reply(100)], outage }, backup] + List.filled(dead_count, refusing)
+
+  // With no outage, this takes 4 s.
+  run = run_batch(fakes, 40 * parallel, parallel, defaults)
+  expect run.found_all() and run.took <= 9s
+}
+
 type Prompt = Int where 0 <= it < timing.floor.ms()
 
 // A server with no delay is silent, so its requests keep their sockets until the ceiling.
