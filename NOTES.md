@@ -44,7 +44,7 @@
 - A redirect that finds that limit full waits for a place, and that time isn't part of the wait, the ceiling or the sample. Meanwhile no new attempt goes to that mirror, or to the one that was asked: both count as being at their limits.
 - An unmeasured server gets one name first, if it's in the cache or the cache has room. Otherwise the lowest estimate wins, then the fewest requests in flight, then the first in the list. A retry prefers the servers that have had that name the fewest times.
 - When all that a name has left are passed over, it uses up its attempts at whichever of them answered most recently, and waits for that one if need be. A 404 or a late reply, to any name, counts as answering. That's judged afresh for each send, so the name turns to another that answers meanwhile, or whose rest ends. Mirrors that have never answered come last: of those that could take the name now, the lowest penalty wins, and then the one that has had it the fewest times.
-- README.md gives the rule for passing over a failing server. Its rest is counted from its latest failure, by how many servers are failing now, so it grows as others fail and shrinks as they reply. Any reply within its wait ends its failing, even to a request that began before the failure.
+- README.md gives the rule for passing over a failing server. Its rest is counted from its latest failure, by how many servers are failing now, so it grows as others fail and shrinks as they reply. Which of them has the short rest is judged afresh in the same way, and a late answer counts for that. Any reply within its wait ends its failing, even to a request that began before the failure.
 - When the best server is at its limit, the name goes to the next best that isn't failing, or else waits.
 - After an error, a name may go to another server at once, but not to the same one until that request's wait has run out, counted from its beginning.
 - A request counts against its server's limit from its beginning until a second after its wait ends, so a slow server gets well under its limit. For as long as it counts, less that second, it's *in flight*. One that's redirected gives up its place then, as if its wait had ended, but stays in flight until that does. Each run counts for itself.

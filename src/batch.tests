@@ -421,6 +421,16 @@ test "a brief stall doesn't put the best server out of use for long" {
   expect run.found_all() and run.took < 10s
 }
 
+test "servers that die in mid-batch get one early chance between them" {
+  count = each(1, 12)
+  outage = Outage { from_ms: 1000, to_ms: 1_000_000, reaction: Reaction.ignore }
+  fakes =
+    List.filled(count, Fake { script: [:reply(20)], outage }) + [Fake { script: [:reply(100)] }]
+  run = run_batch(fakes, 2000, parallel: 8, rules: defaults)
+  expect run.found_all() and run.took < 26s
+  expect run.failures().sum() <= 8 * count + 1
+}
+
 test "a dropped server starts again from the initial estimate and wait" {
   fakes = [Fake { script: [:reply(10), :ignore, :ignore] }, Fake { script: [:ignore, :reply(10)] }]
   run = run_batch(fakes, 2, rules: Policy { ..policy, cache_size: 1, attempts: 2 })
@@ -1092,7 +1102,10 @@ test "a server's bad second costs a batch only seconds, whatever else is listed"
 
   // With no outage, this takes 4 s.
   run = run_batch(fakes, 40 * parallel, parallel, defaults)
-  expect run.found_all() and run.took <= 9s
+
+  // A resend that's lost has a doubled wait, which keeps its name for up to the ceiling.
+  lost = run.arrivals.filter(arrival => arrival.reaction is :ignore).map(arrival => arrival.name)
+  expect run.found_all() and run.took <= if Set.of(lost).size < lost.size { 19s } else { 9s }
 }
 
 type Prompt = Int where 0 <= it < timing.floor.ms()
@@ -1203,6 +1216,7 @@ fn replay(arrivals: [Arrival], cache_size: Int, quorum: Quorum, listed: Int) -> 
     resend_times.extend([deadline, end + 1000])
     if request.legs.first() is some(leg) { resend_times.add(request.at_ms + leg.after_ms + 1000) }
     if quorum.size > 1 and ending is :error { resend_times.add(end) }
+    resend_times.add(end + (4 * known.wait).ceil_div(1000))
     for failing in 1..=3 {
       resend_times.add(end + (4 * penalty * failing).ceil_div(1000))
     }

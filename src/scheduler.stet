@@ -9,7 +9,8 @@ import ./redirect { MaxRedirects }
 
 // After a failure, a server is passed over for this many times its penalty, for each server that's
 // failing. So those that are down take little of the run's time between them, however many there
-// are, and one that lost a single request is soon back in use.
+// are. The one that answered most recently is the likeliest to have had only a bad moment, so its
+// rest takes no account of other requests or other servers, and it's soon back in use.
 const penalties_of_rest = 4
 
 // The most times that one query is sent to one server.
@@ -24,8 +25,12 @@ pub data Policy {
 }
 
 // `penalty` is the wait that the failure left its server with, except that being dropped from the
-// cache doesn't undo its doubling. It's never a request's wait.
-data Failure { at: MonotonicTime, penalty: Duration }
+// cache doesn't undo its doubling. It's never a request's wait. `own_penalty` leaves out any
+// doubling by other requests that were in flight with this one.
+data Failure { at: MonotonicTime, penalty: Duration, own_penalty: Duration }
+
+// How many servers are failing, and the latest answer that any of them gave.
+data Failing { count: Int, latest_answer: Int }
 
 // What's kept of a server even when it's dropped from the cache. Otherwise being dropped would give
 // it a fresh allowance, and excuse its failure.
@@ -151,13 +156,23 @@ spec fn Scheduler.keeps_other_servers(self, before: Scheduler, used: Int) -> Boo
 
 spec fn Scheduler.failure(self, server: Int) -> Failure? { @servers[server].failure }
 
+// True if this server has answered, and no failing one has done so since.
+spec fn Scheduler.is_likeliest_alive(self, server: Int) -> Bool {
+  latest = @servers[server].latest_answer
+  latest > 0 and every other in @servers { other.failure is none or other.latest_answer <= latest }
+}
+
 // True if this server is failing, and has a request in flight or isn't due another chance yet. The
 // cache has no say in that.
 spec fn Scheduler.is_passed_over(self, server: Int, now: MonotonicTime) -> Bool {
   failure = @failure(server) else return false
   @pace(server).in_flight > 0
     or @servers[server].tickets > 0
-    or now < failure.at + failure.penalty * 4 * @servers.count(each => each.failure is not none)
+    or if @is_likeliest_alive(server) {
+      now < failure.at + failure.own_penalty * 4
+    } else {
+      now < failure.at + failure.penalty * 4 * @servers.count(each => each.failure is not none)
+    }
 }
 
 // True if the query can't be sent to this server any more.
@@ -340,6 +355,13 @@ pub fn Scheduler.end(
     }
   }
 
+  // Its own penalty is no more than this one request's failure would have made it.
+  claim if ending is :timeout | :error and @failure(used) is some(failure) {
+    wait = (old ticket).wait
+    alone = if ending is :timeout { min(wait * 2, @cache.timing.ceiling) } else { wait }
+    failure.own_penalty == min(alone, failure.penalty)
+  }
+
   // However it ended, that's one wait fewer, and no place is given up.
   claim @servers[used].tickets == (old @servers)[used].tickets - 1
   claim every server in 0..@servers.size { identical(@pace(server), (old self).pace(server)) }
@@ -361,12 +383,17 @@ pub fn Scheduler.end(
   if ending is :reply {
     server.failure = none
   } else {
-    earlier = server.failure?.penalty else 0s
-    carried = if ending is :timeout { min(earlier * 2, @cache.timing.ceiling) } else { earlier }
-    server.failure = Failure { at: now, penalty: max(carried, @cache.estimate(ticket.server).wait) }
+    carried = after_failure(server.failure?.penalty else 0s, ending, @cache.timing)
+    penalty = max(carried, @cache.estimate(ticket.server).wait)
+    own_penalty = min(after_failure(ticket.wait, ending, @cache.timing), penalty)
+    server.failure = Failure { at: now, penalty, own_penalty }
     server.failures += 1
     query.has_failed = true
   }
+}
+
+fn after_failure(penalty: Duration, ending: Ending, timing: Timing) -> Duration {
+  if ending is :timeout { min(penalty * 2, timing.ceiling) } else { penalty }
 }
 
 // The place is free for another request a second from now.
@@ -486,7 +513,7 @@ fn Scheduler.candidates(self, query: Query, now: MonotonicTime) -> List<Candidat
     }
   }
 
-  failing_count = @failing_count()
+  failing = @failing()
   var candidates = List<Candidate>()
   for server, state in @servers {
     times_asked = query.times_sent_to(server)
@@ -496,7 +523,7 @@ fn Scheduler.candidates(self, query: Query, now: MonotonicTime) -> List<Candidat
     is_too_soon = query.sends.get(server) is some(sends) and now < sends.deadline
     candidates.push(Candidate {
       server,
-      standing: @standing(server, query, failing_count, now),
+      standing: @standing(server, query, failing, now),
       times_asked,
       in_flight: state.in_flight(),
       latest_answer: state.latest_answer,
@@ -513,13 +540,14 @@ fn Scheduler.standing(
   self,
   server: Int,
   query: Query,
-  failing_count: Int,
+  failing: Failing,
   now: MonotonicTime,
 ) -> Standing {
   estimate = @cache.estimate(server)
   is_idle = @servers[server].in_flight() == 0
   failure = @servers[server].failure
-  if failure is some(latest) and (not is_idle or now < latest.end_of_rest(failing_count)) {
+  if failure is some(latest)
+      and (not is_idle or now < failing.end_of_rest(latest, @servers[server])) {
     return :failing(latest.penalty)
   }
 
@@ -532,19 +560,41 @@ fn Scheduler.standing(
   :working(estimate.smoothed)
 }
 
-fn Scheduler.failing_count(self) -> Int { @servers.count(server => server.failure is not none) }
+fn Scheduler.failing(self) -> Failing {
+  claim result.count == @servers.count(server => server.failure is not none)
+  claim every server in @servers {
+    server.failure is none or server.latest_answer <= result.latest_answer
+  }
 
-fn Failure.end_of_rest(self, failing_count: Int) -> MonotonicTime {
-  @at + @penalty * penalties_of_rest * failing_count
+  claim result.latest_answer == 0 or any server in @servers {
+    server.failure is not none and server.latest_answer == result.latest_answer
+  }
+
+  var failing = Failing { count: 0, latest_answer: 0 }
+  for server in @servers {
+    if server.failure is none { continue }
+    failing.count += 1
+    failing.latest_answer = max(failing.latest_answer, server.latest_answer)
+  }
+
+  failing
+}
+
+fn Failing.end_of_rest(self, failure: Failure, server: Server) -> MonotonicTime {
+  if server.latest_answer > 0 and server.latest_answer == @latest_answer {
+    failure.at + failure.own_penalty * penalties_of_rest
+  } else {
+    failure.at + failure.penalty * penalties_of_rest * @count
+  }
 }
 
 // Returns how long it is until time alone may change the choice for this query.
 fn Scheduler.time_until_change(self, query: Query, now: MonotonicTime) -> Duration {
-  failing_count = @failing_count()
+  failing = @failing()
   var delays = List<Duration>()
   for state in @servers {
     if state.pace.time_until_release(now) is some(delay) { delays.push(delay) }
-    if state.failure is some(failure) { delays.push(failure.end_of_rest(failing_count) - now) }
+    if state.failure is some(failure) { delays.push(failing.end_of_rest(failure, state) - now) }
   }
 
   for _, sends in query.sends { delays.push(sends.deadline - now) }

@@ -158,6 +158,49 @@ test "two failing servers rest twice as long, until one of them replies" {
   expect bench.send_new(:reply, 1ms) == 1
 }
 
+test "of the failing servers, only the one that answered most recently has a short rest" {
+  var bench = Bench.new([100, 100, 100])
+  for server, delay in [10ms, 20ms, 400ms] {
+    expect bench.send_new(:reply, delay) == server
+    bench.scheduler.note_answer(server)
+  }
+
+  // Eight timeouts take the second's wait from 200 ms to the ceiling.
+  expect bench.send_new(:error, 0s) == 0
+  var query = Query.new(), tickets = List<Ticket>()
+  for _ in 0..8 {
+    query = Query.new()
+    tickets.push(bench.begin(edit query))
+  }
+
+  for ticket in take tickets { bench.end(edit query, ticket, :timeout) }
+  bench.now += 1599ms
+  expect bench.send_new(:reply, 1ms) == 2
+  expect bench.send_new(:timeout, 0s) == 0
+  expect bench.send_new(:timeout, 0s) == 1
+
+  // That chance had the long wait, so the next rest is long too.
+  bench.now += 19_999ms
+  expect bench.send_new(:timeout, 0s) == 0
+  expect bench.send_new(:reply, 1ms) == 2
+  expect bench.send_new(:reply, 1ms) == 1
+}
+
+test "a long wait that runs out after its server has recovered brings only a short rest" {
+  var bench = Bench.new([100, 100]), lost = Query.new()
+  ticket = bench.begin(edit lost)
+  expect ticket.server == 0 and ticket.wait == 900ms
+  expect bench.send_new(:reply, 400ms) == 1
+  expect bench.send_new(:reply, 10ms) == 0
+  bench.scheduler.note_answer(0)
+
+  // The timeout doubles the 200 ms that it has been measured at since.
+  bench.end(edit lost, ticket, :timeout)
+  bench.now += 1599ms
+  expect bench.send_new(:reply, 1ms) == 1
+  expect bench.send_new(:reply, 10ms) == 0
+}
+
 test "a name that's held back is woken when a failing server's rest ends" {
   var bench = Bench.new([100, 100, 1]), query = Query.new(), held = Query.new()
   expect bench.send(edit query, :error, 0s) == 0
