@@ -34,7 +34,14 @@ fn site_of(server: Int) -> web.Site {
 type Milliseconds = Int where 0 <= it <= 6000
 
 // What a server does with one request.
-type Reaction = reply(Milliseconds) | not_found(Milliseconds) | unavailable | hang_up | ignore
+type Reaction =
+  | reply(Milliseconds)
+  | not_found(Milliseconds)
+  | forbidden(Milliseconds)
+  | gone(Milliseconds)
+  | unavailable
+  | hang_up
+  | ignore
 
 // Two hosts that aren't listed.
 const elsewhere = -1
@@ -48,11 +55,11 @@ data Leg { after_ms: Int, to: Int = elsewhere, is_https: Bool = false }
 data Outage { from_ms: Int, to_ms: Int, reaction: Reaction? = none }
 
 // A server goes through `script`, and then starts it again, but `special` is what it does with
-// every request for one name. The last of its `dials` repeats. It goes through `trips` in the same
-// way, for the redirects that come before each reaction.
+// every request for some names. The last of its `dials` repeats. It goes through `trips` in the
+// same way, for the redirects that come before each reaction.
 data Fake {
   script: List<Reaction>,
-  special: (Text, Reaction)? = none,
+  special: (List<Text>, Reaction)? = none,
   outage: Outage? = none,
   rate: Rate = 1000,
   dials: List<fake_net.ConnectOutcome> = [],
@@ -64,7 +71,7 @@ fn Fake.reaction(self, name: Str, earlier_requests: Int, at_ms: Int) -> Reaction
     return outage.reaction else :reply(outage.to_ms - at_ms)
   }
 
-  if @special is some((special, reaction)) and special == name { return reaction }
+  if @special is some((names, reaction)) and names.has(name) { return reaction }
   @script[earlier_requests % @script.size]
 }
 
@@ -98,7 +105,7 @@ fn Arrival.length_ms(self) -> Int? {
   redirects_ms = @legs.first_items(@allowed + 1).sum(leg => leg.after_ms)
   if @legs.size > @allowed { return redirects_ms }
   match @reaction {
-    :reply(delay) | :not_found(delay) => redirects_ms + delay
+    :reply(delay) | :not_found(delay) | :forbidden(delay) | :gone(delay) => redirects_ms + delay
     :unavailable | :hang_up => redirects_ms + 5
     :ignore => none
   }
@@ -157,6 +164,8 @@ fn steps_for(reaction: Reaction, record: Str) -> List<Step> {
   match reaction {
     :reply(delay) => response_steps(delay, 200, record)
     :not_found(delay) => response_steps(delay, 404, "")
+    :forbidden(delay) => response_steps(delay, 403, "")
+    :gone(delay) => response_steps(delay, 410, "")
     :unavailable => response_steps(5, 503, "")
     :hang_up => [Step { after_ms: 5, action: :close }]
     :ignore => []
@@ -431,6 +440,27 @@ test "servers that die in mid-batch get one early chance between them" {
   expect run.failures().sum() <= 8 * count + 1
 }
 
+test "a few names that every server rejects don't hold up the others" {
+  private: List<Text> = List.filled_by(10, at => "n{at * 100 + 50}")
+  reaction: Reaction = each(:forbidden(100), :gone(100))
+  fakes = List.filled(16, Fake { script: [:reply(100)], special: (private, reaction), rate: 5 })
+  run = run_batch(fakes, 1000, parallel: 8, rules: defaults)
+  unfound = run.results.lookups.filter(lookup => not lookup.is_found())
+  expect unfound.map(lookup => lookup.name) == private
+  expect unfound.all(lookup => lookup.outcome is :error(_))
+  expect run.took < 35s and run.failures() == List.filled(16, 40)
+}
+
+test "a server that rejects every name is passed over, even if it had answered before" {
+  outage = Outage { from_ms: each(0, 500), to_ms: 1_000_000, reaction: Reaction.forbidden(2) }
+  fakes = [
+    Fake { script: [:reply(2)], outage, rate: 100 },
+    Fake { script: [:reply(50)], rate: 100 },
+  ]
+  run = run_batch(fakes, 500, parallel: 8, rules: defaults)
+  expect run.found_all() and run.took < 8s and run.failures()[0] < 100
+}
+
 test "a dropped server starts again from the initial estimate and wait" {
   fakes = [Fake { script: [:reply(10), :ignore, :ignore] }, Fake { script: [:ignore, :reply(10)] }]
   run = run_batch(fakes, 2, rules: Policy { ..policy, cache_size: 1, attempts: 2 })
@@ -452,12 +482,12 @@ test "requests that were slow to connect don't bunch up with later ones" {
 }
 
 test "a record that's slow on a fast server is found" {
-  fake = Fake { script: [:reply(20)], special: ("n100", :reply(500)) }
+  fake = Fake { script: [:reply(20)], special: (["n100"], :reply(500)) }
   expect run_batch([fake], 1000, parallel: 8, rules: defaults).found_all()
 }
 
 test "a slow record is found, one name at a time, within its attempts" {
-  fake = Fake { script: [:reply(20)], special: ("n5", :reply(2000)), rate: 100 }
+  fake = Fake { script: [:reply(20)], special: (["n5"], :reply(2000)), rate: 100 }
   run = run_batch([fake], 10, rules: defaults)
   expect run.found_all() and run.arrivals.count(arrival => arrival.name == "n5") <= 4
 }
@@ -1292,7 +1322,7 @@ test "a name is answered if any server answers it within the ceiling, whatever e
 
   var fakes = drawn[..server_count].map(other => other.fake())
   edit dependable = fakes[server % server_count]
-  dependable.special = ("n{name}", reaction)
+  dependable.special = (["n{name}"], reaction)
   dependable.trips = [legs]
   dependable.dials = [:delay(in_time.connect_ms)]
 
