@@ -1108,6 +1108,32 @@ test "dead servers are asked seldom, even if the live one often times out" (
   expect run.route().count(server => server != live) <= 2 * dead_count + run.took.ms() / 3600
 }
 
+test "whichever names every server rejects, another name waits only if all are at their limits" (
+  is_private: List<Bool>,
+  is_gone: Bool,
+  server_count: Crowd,
+  rate: SmallRate,
+  attempts: Few,
+) {
+  var private = List<Text>()
+  for at, is_rejected in is_private {
+    if is_rejected { private.push("n{at}") }
+  }
+
+  reaction: Reaction = if is_gone { :gone(50) } else { :forbidden(50) }
+  fake = Fake { script: [:reply(50)], special: (private, reaction), rate }
+  rules = Policy { ..defaults, attempts }
+  run = run_batch(List.filled(server_count, fake), is_private.size + 8, rules: rules)
+  expect run.results.lookups.all(lookup => lookup.is_found() != private.has(lookup.name))
+
+  for at in 1..run.arrivals.size {
+    due_ms = run.arrivals[at - 1].at_ms + 50
+    if private.has(run.arrivals[at].name) or run.arrivals[at].at_ms == due_ms { continue }
+    recent = run.arrivals[..at].filter(arrival => arrival.at_ms + 1050 > due_ms)
+    expect recent.size == server_count * rate
+  }
+}
+
 type Crowd = Int where 1 <= it <= 8
 type Slower = Int where 150 <= it <= 1000
 type Lapse = stalls | loses | gives_errors
