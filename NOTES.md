@@ -11,7 +11,7 @@
 5. No server is sent more requests in any one second than its limit, even if it was dropped from the cache meanwhile. That includes the requests that redirects lead to it.
 6. Every name is reported once, a record with the server that really gave it, and no name is given up before every server has been asked for it.
 7. A name is never unanswered if some server answers every request for it in less than the ceiling, counting its redirects' requests together. A record over 16 MiB isn't an answer, and nor is one behind a TLS handshake of over 25 s.
-8. A server whose last request failed is treated as failing, whether or not it's in the cache.
+8. A server whose last request failed is treated as failing, whether or not it's in the cache. A rejection counts for that only once the name has its answer, and only if the server has answered nothing since.
 9. Passing a server over never loses a name that it would have answered.
 10. A name is missing only after a real 404 through an origin, from N different sources, or through every listed mirror. N is the number given to `--confirm`. Without the option it's every mirror if an origin is listed, and otherwise 1.
 11. A record is found if some mirror serves every request for it within the ceiling, unless rule 10's 404s come first. Rule 7's exceptions apply.
@@ -37,6 +37,7 @@
 - A name that has used all of its attempts is given up as soon as none of its requests is open. It counts toward `--parallel` while it only waits for a late reply, so a batch that nobody answers takes one more ceiling for every `--parallel` names.
 - The files that the process inherits are taken off its limit on open files. Open requests may take what's left less 16, or half of it less 16 if any server is https, since TLS needs the rest. Otherwise the first redirect to https halves it for the rest of the run, and such a redirect waits until it fits. There's always room for one. When they've taken it all, names wait for one to close, which can take up to the ceiling. That time isn't part of any wait or sample. If sockets run out sooner, as when the whole machine has none left, a request waits for one, and that counts as connecting, but not toward the ceiling.
 - Only a 200 or a 404 is a reply. Any other status, a redirect that isn't followed, a broken connection or a record over 16 MiB is a failure that leaves the estimate and the wait alone. Retry-After isn't read. No compression is asked for, and a body that comes compressed anyway is reported as it came.
+- A rejection is an error everywhere in these notes, except for making a server failing. That takes a record for the name or a 404 that's enough, and the rest is counted from then. Until then a server that's already failing stays so, and its rest isn't lengthened.
 - A 301, 302, 303, 307 or 308 is followed with a GET for its `Location`, up to `--redirects` times in one attempt. Neither the name nor the mirror's query is added, and nothing is remembered for later attempts. With `--redirects 0` it's a status like any other.
 - One redirect too many is an error with the word "redirect", and so is one from https to http, or with no usable address. An address is unusable if it's missing or empty, isn't http or https, has a user name, or is one that the HTTP client won't send. Spaces and non-ASCII bytes are escaped, the host is put in lowercase, and dot segments, a fragment, a default port and a host's last dot are removed. `fetched_from` has the result, with its query.
 - An attempt and its redirects are one request in these notes and in the report, except for the limits. Whatever comes at the end belongs to the mirror that was asked, and no other mirror's line changes. The wait, the ceiling and the sample cover the time that its requests take together. Once the mirror has redirected it, it has left, so it stays open after its wait even if it's connecting to the next host.

@@ -36,6 +36,7 @@ pub fn Results.lacked(self, server: Int) -> Int {
 shared port Schedule = Scheduler {
   begin,
   end,
+  blame,
   release,
   enqueue,
   dequeue,
@@ -100,7 +101,7 @@ pub fn run(
 fn look_up(mirrors: [Mirror], name: Str, policy: Policy) -> Lookup {
   closed = tasks.Notify.new()
   with Requests = Flights.new(policy.quorum, mirrors.size) {
-    last_failure = queue.Queue<Job>.new(1).feed_workers(
+    (query, last_failure) = queue.Queue<Job>.new(1).feed_workers(
       max_tasks: tasks.unlimited,
       start => send_in_turn(start, closed),
       job => {
@@ -111,11 +112,16 @@ fn look_up(mirrors: [Mirror], name: Str, policy: Policy) -> Lookup {
       panic("a request's task was stopped")
     }
 
-    conclude(mirrors, name, last_failure)
+    conclude(mirrors, name, query, last_failure)
   }
 }
 
-fn conclude(mirrors: [Mirror], name: Str, take last_failure: (Int, Outcome)?) -> Lookup {
+fn conclude(
+  mirrors: [Mirror],
+  name: Str,
+  query: Query,
+  take last_failure: (Int, Outcome)?,
+) -> Lookup {
   claim result.name == name
 
   // A name that has an answer is reported with it, and with the server that gave it.
@@ -136,6 +142,9 @@ fn conclude(mirrors: [Mirror], name: Str, take last_failure: (Int, Outcome)?) ->
       }
   }
 
+  // Rejections count against their servers just if the name has an answer.
+  claim (result.outcome is :answer(_)) == Schedule.blame called
+
   missing_at = Requests.servers_lacking()
   (server, outcome): (Int, Verdict) = match (
     Requests.take_reply(),
@@ -145,16 +154,21 @@ fn conclude(mirrors: [Mirror], name: Str, take last_failure: (Int, Outcome)?) ->
     (some(reply), _, _) => (reply.server, :answer(take reply.answer))
     (none, some(latest), _) => (latest, :unconfirmed)
     (none, none, some((asked, :timeout))) => (asked, :timeout)
-    (none, none, some((asked, :error(reason)))) => (asked, :error(reason))
+    (none, none, some((asked, :error(reason) | :rejection(reason)))) => (asked, :error(reason))
     else => panic("a query with no reply has failed at every server before it's given up")
+  }
+
+  if outcome is :answer(_) {
+    Schedule.blame(query, Clock.monotonic())
+    schedule_changed.wake_all()
   }
 
   Lookup { name, server: mirrors[server].url, outcome, missing_at }
 }
 
 // Starts a name's requests when the scheduler says, until it has its answer or none is left to
-// send. Returns the last server whose wait ended without an answer, and why.
-fn send_in_turn(start: fn(take Job) -> Bool, closed: tasks.Notify) -> (Int, Outcome)? {
+// send. Returns its query, and the last server whose wait ended without an answer, and why.
+fn send_in_turn(start: fn(take Job) -> Bool, closed: tasks.Notify) -> (Query, (Int, Outcome)?) {
   // It stops only once the name has an answer, or the scheduler has given it up.
   claim Requests.has_reply returned true
     or any Schedule.begin(_, _) returned turn { turn is :give_up }
@@ -207,7 +221,7 @@ fn send_in_turn(start: fn(take Job) -> Bool, closed: tasks.Notify) -> (Int, Outc
     }
   }
 
-  last_failure
+  (query, last_failure)
 }
 
 // True if this is how a wait ended, for a request that then stood so.
@@ -216,7 +230,8 @@ spec fn is_ending_of(ending: Ending, status: Status) -> Bool {
     :reply => status is :answered
     :withdrawn => status is :overtaken
     :timeout => status is :open | :failed(:timeout)
-    :error => status is :failed(outcome) and outcome is not :timeout
+    :error => status is :failed(:error(_) | :answer(_))
+    :rejection => status is :failed(:rejection(_))
   }
 }
 
@@ -257,7 +272,7 @@ fn send(
     :answered => (:reply, none)
     :overtaken => (:withdrawn, none)
     :open | :failed(:timeout) => (:timeout, :timeout)
-    :failed(error) => (:error, error)
+    :failed(error) => (if error is :rejection(_) { :rejection } else { :error }, error)
   }
 
   is_last = ticket.is_last

@@ -120,6 +120,12 @@ fn Arrival.delay_ms(self) -> Int? {
   }
 }
 
+// How its wait ends, if its server is in time.
+fn Arrival.ending(self) -> Ending {
+  if @delay_ms() is not none { return :reply }
+  if @legs.size <= @allowed and @reaction is :forbidden(_) | :gone(_) { :rejection } else { :error }
+}
+
 fn Arrival.is_denial(self) -> Bool { @reaction is :not_found(_) and @delay_ms() is not none }
 
 // The host that the trip ends at.
@@ -1134,6 +1140,20 @@ test "whichever names every server rejects, another name waits only if all are a
   }
 }
 
+test "servers that reject every name cost about what one does, once a name has been answered" (
+  dead_count: DeadCount,
+  position: DeadCount,
+  cache_size: CacheSize,
+  rejection_ms: Prompt,
+) {
+  live = position % (dead_count + 1)
+  var fakes = List.filled(dead_count, Fake { script: [:forbidden(rejection_ms)] })
+  fakes.insert(live, healthy)
+  run = run_batch(fakes, 100, rules: Policy { ..defaults, cache_size })
+  expect run.found_all()
+  expect run.route().count(server => server != live) <= 2 * dead_count + run.took.ms() / 3600
+}
+
 type Crowd = Int where 1 <= it <= 8
 type Slower = Int where 150 <= it <= 1000
 type Lapse = stalls | loses | gives_errors
@@ -1213,11 +1233,16 @@ fn Known.learn(edit self, sample: Int) {
 // `cache` is in order of use, and `failed` has the server of each failure.
 data Model { cache: List<Known> = [], failed: List<Int> = [] }
 
+// The times at which a rest may end, for a failure that left this penalty and this wait.
+fn ends_of_rest(failed_at_ms: Int, penalty: Int, wait: Int) -> List<Int> {
+  [wait, penalty, penalty * 2, penalty * 3].map(each => failed_at_ms + (4 * each).ceil_div(1000))
+}
+
 // Works out the report from what the servers saw of a batch that went one name at a time. Returns
 // none if that depends on the order of two things that came in the same millisecond.
 fn replay(arrivals: [Arrival], cache_size: Int, quorum: Quorum, listed: Int) -> Model? {
   var model = Model {}, last_end = 0, resend_times = Set<Int>(), late_answers = Set<Int>()
-  var penalties = Map<Int, Int>(), troubled_names = Set<Text>()
+  var penalties = Map<Int, Int>(), troubled_names = Set<Text>(), rejecters = Set<Int>()
   for at, request in arrivals {
     expect request.at_ms >= last_end
     var known = Known { server: request.server }
@@ -1230,9 +1255,7 @@ fn replay(arrivals: [Arrival], cache_size: Int, quorum: Quorum, listed: Int) -> 
     earlier = arrivals[..at].filter(other => other.name == request.name)
     deadline = request.at_ms + known.wait.ceil_div(1000)
     var ends: List<(Int, Ending)> = [(deadline, :timeout)]
-    if request.length_ms() is some(delay) {
-      ends.push((request.at_ms + delay, if request.delay_ms() is none { :error } else { :reply }))
-    }
+    if request.length_ms() is some(delay) { ends.push((request.at_ms + delay, request.ending())) }
 
     if earlier.any(other => other.delay_ms() == 5000) { return none }
     if quorum.size > 1 and has_tie(earlier + [request]) { return none }
@@ -1252,7 +1275,7 @@ fn replay(arrivals: [Arrival], cache_size: Int, quorum: Quorum, listed: Int) -> 
     }
 
     if ending is :timeout { known.wait = min(known.wait * 2, 5_000_000) }
-    if ending is :timeout | :error {
+    if ending is :timeout | :error | :rejection {
       model.failed.push(request.server)
       troubled_names.add(request.name)
     }
@@ -1265,19 +1288,31 @@ fn replay(arrivals: [Arrival], cache_size: Int, quorum: Quorum, listed: Int) -> 
       :reply => penalty = 0
       :timeout => penalty = max(min(penalty * 2, 5_000_000), known.wait)
       :error => penalty = max(penalty, known.wait)
+      :rejection => rejecters.add(request.server)
       :withdrawn => {}
     }
 
     // A name that's held back can be sent when a wait, a place in the limit or a rest runs out.
     resend_times.extend([deadline, end + 1000])
     if request.legs.first() is some(leg) { resend_times.add(request.at_ms + leg.after_ms + 1000) }
-    if quorum.size > 1 and ending is :error { resend_times.add(end) }
-    resend_times.add(end + (4 * known.wait).ceil_div(1000))
-    for failing in 1..=3 {
-      resend_times.add(end + (4 * penalty * failing).ceil_div(1000))
-    }
-
+    if quorum.size > 1 and ending is :error | :rejection { resend_times.add(end) }
+    resend_times.extend(ends_of_rest(end, penalty, known.wait))
     if ending is :timeout and request.answered_at_ms() is some(time) { late_answers.add(time) }
+
+    // After the name's last request, its answer puts the blame on those that rejected it.
+    if arrivals.get(at + 1)?.name != some(request.name) {
+      answers = answers_heard(earlier + [request], quorum, listed)
+      if is_settled(answers, quorum, listed) and answers.last()?.answered_at_ms() is some(time) {
+        for server in rejecters {
+          if answers.any(answer => answer.server == server) { continue }
+          wait = (model.cache.first_where(kept => kept.server == server) else Known { server }).wait
+          penalties[server] = max(penalties.get(server) else 0, wait)
+          resend_times.extend(ends_of_rest(time, penalties.get(server) else 0, wait))
+        }
+      }
+
+      rejecters = Set()
+    }
 
     // A resend that begins just as its name is answered is a request, but no server sees it.
     if late_answers.has_any(resend_times) { return none }

@@ -11,8 +11,9 @@ pub type Answer =
   | record(body: List<u8>, may_be_cut_short: Bool, fetched_from: Text?)
   | no_such_record
 
-// An `error` holds its description for the operator.
-pub type Outcome = answer(Answer) | timeout | error(Text)
+// A `rejection` is an error that may be the name's fault, and not the server's. Each holds its
+// description for the operator.
+pub type Outcome = answer(Answer) | timeout | error(Text) | rejection(Text)
 
 fn path_of(name: Str) -> Url { "/{name}" }
 
@@ -60,7 +61,7 @@ spec fn reports(outcome: Outcome, sent: web.SendResult) -> Bool {
   sent is :response(response) and match outcome {
     :answer(:record(body, _, _)) => response.status == 200 and body == response.body
     :answer(:no_such_record) => response.status == 404
-    :timeout | :error(_) => false
+    :timeout | :error(_) | :rejection(_) => false
   }
 }
 
@@ -266,7 +267,16 @@ fn outcome_of(take sent: web.SendResult, take fetched_from: Text?) -> Outcome {
     :response(response) => match response.status {
       200 => :answer(:record(take response.body, response.maybe_truncated, fetched_from))
       404 => :answer(:no_such_record)
-      else => :error("it responded with status {response.status}")
+      status => {
+        reason: Text = "it responded with status {status}"
+
+        // A 408 or a 429 is about the server's load, whatever the name.
+        if status is 400..=499 and status is not 408 | 429 {
+          :rejection(reason)
+        } else {
+          :error(reason)
+        }
+      }
     }
     :timed_out | :not_sent(:timed_out) | :truncated(_, :timed_out | :stalled | :out_of_time) =>
       :timeout

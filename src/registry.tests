@@ -57,12 +57,14 @@ test "a 200 is the record, and the name is escaped in the path" {
   }
 }
 
-test "a 404 is an answer, and with no redirects any other status is an error" {
+test "a 404 is an answer, and with no redirects any other status is an error or a rejection" {
   expect exchange(response_steps(0, 404, "")).outcome == :answer(:no_such_record)
 
-  status = each(206, 301, 403, 429, 500, 503)
+  status = each(206, 301, 400, 401, 403, 408, 410, 429, 499, 500, 503)
   result = exchange(response_steps(0, status, ""))
-  expect result.outcome == :error("it responded with status {status}")
+  reason: Text = "it responded with status {status}"
+  expect result.outcome
+    == if status is 400 | 401 | 403 | 410 | 499 { :rejection(reason) } else { :error(reason) }
   expect result.request_lines.size == 1
 }
 

@@ -70,8 +70,8 @@ pub type Scheduler {
       and every server in 0..@servers.size { @pace(server).rate == (old self).pace(server).rate }
   }
 
-  // Only the end of a wait changes which servers are failing.
-  claim every method except [end] {
+  // Only the end of a wait, or the blame for a rejection, changes which servers are failing.
+  claim every method except [end, blame] {
     every server in 0..@servers.size { @failure(server) == (old self).failure(server) }
   }
 
@@ -81,12 +81,14 @@ data Sends { count: Int, deadline: MonotonicTime }
 // The lookup of one name. It has at most one ticket at a time.
 pub type Query {
   sends: Map<Int, Sends> = Map(),
+  rejections: Map<Int, Int> = Map(),  // the servers that rejected it, and their latest answers then
   pub readonly has_failed: Bool = false,  // one of its waits has ended in a timeout or an error
-  pub missing_at: Set<Int> = Set(),       // the servers that have answered 404 for it
+  pub missing_at: Set<Int> = Set(),  // the servers that have answered 404 for it
 }
 
 pub fn Query.new() -> Query {
   claim result.sends.is_empty() and not result.has_failed and result.missing_at.is_empty()
+  claim result.rejections.is_empty()
 
   Query {}
 }
@@ -116,7 +118,7 @@ pub type Turn = send(Ticket, Place) | hold(Duration) | give_up
 pub unique type Queued { from: Int, to: Int }
 
 // How a wait ended. A request is `withdrawn` if an earlier one's answer makes it pointless.
-pub type Ending = reply | timeout | error | withdrawn
+pub type Ending = reply | timeout | error | rejection | withdrawn
 
 pub data Summary { estimate: Estimate, is_cached: Bool, requests: Int, failures: Int }
 
@@ -299,8 +301,22 @@ pub fn Scheduler.end(
   claim @keeps_other_servers(old self, used)
 
   // The query never forgets a timeout or an error, and nothing else marks it.
-  claim query.has_failed == ((old query).has_failed or ending is :timeout | :error)
-  claim identical(query, Query { ..old query, has_failed: query.has_failed })
+  claim query.has_failed == ((old query).has_failed or ending is :timeout | :error | :rejection)
+  claim identical(query, Query {
+    ..old query,
+    has_failed: query.has_failed,
+    rejections: query.rejections,
+  })
+
+  // It notes a rejection for `blame`.
+  claim every server: Int {
+    query.rejections.get(server)
+      == if server == used and ending is :rejection {
+        some(@servers[used].latest_answer)
+      } else {
+        (old query).rejections.get(server)
+      }
+  }
 
   // Karn's rule, and the doubling of the wait. A sample is the time since the request began, less
   // any for which it was held.
@@ -321,16 +337,18 @@ pub fn Scheduler.end(
         }
   }
 
-  // A timeout or an error is one failure, and nothing else is.
+  // A timeout, an error or a rejection is one failure, and nothing else is.
   claim every server in 0..@servers.size {
     (requests, failures) = (old self).counts(server)
-    has_failed = server == used and ending is :timeout | :error
+    has_failed = server == used and ending is :timeout | :error | :rejection
     @servers[server].requests == requests
       and @servers[server].failures == failures + if has_failed { 1 } else { 0 }
   }
 
-  // A server is failing from a timeout or an error until it replies.
+  // A server is failing from a timeout or an error until it replies. A rejection alone shows
+  // nothing.
   claim match ending {
+    :rejection => @failure(used) == (old self).failure(used)
     :reply => @failure(used) is none
     :withdrawn =>
       identical(@servers[used], Server { ..(old @servers)[used], tickets: @servers[used].tickets })
@@ -370,7 +388,7 @@ pub fn Scheduler.end(
   event: Event = match ending {
     :reply => :reply(now - ticket.begun_at - held, ticket.is_resend)
     :timeout => :timeout
-    :error => :error
+    :error | :rejection => :error
     :withdrawn => {
       @cache.mark_used(ticket.server)
       return
@@ -382,13 +400,51 @@ pub fn Scheduler.end(
   edit server = @servers[ticket.server]
   if ending is :reply {
     server.failure = none
+    return
+  }
+
+  server.failures += 1
+  query.has_failed = true
+  if ending is :rejection {
+    query.rejections[ticket.server] = server.latest_answer
   } else {
     carried = after_failure(server.failure?.penalty else 0s, ending, @cache.timing)
     penalty = max(carried, @cache.estimate(ticket.server).wait)
     own_penalty = min(after_failure(ticket.wait, ending, @cache.timing), penalty)
     server.failure = Failure { at: now, penalty, own_penalty }
-    server.failures += 1
-    query.has_failed = true
+  }
+}
+
+// True if this server rejected the query, and has answered nothing since.
+spec fn Scheduler.is_suspect(self, query: Query, server: Int) -> Bool {
+  query.rejections.get(server) == some(@servers[server].latest_answer)
+}
+
+// Call this once a query has its answer, which shows that its rejections weren't the name's fault.
+pub fn Scheduler.blame(edit self, query: Query, now: MonotonicTime) {
+  claim identical(@cache, old @cache)
+
+  // A suspect is failing as after an error, and nothing else changes.
+  claim every at, before in old @servers {
+    wait = @cache.estimate(at).wait
+    identical(@servers[at], Server { ..before, failure: @failure(at) })
+      and @failure(at)
+        == if (old self).is_suspect(query, at) {
+          some(Failure {
+            at: now,
+            penalty: max(before.failure?.penalty else 0s, wait),
+            own_penalty: wait,
+          })
+        } else {
+          before.failure
+        }
+  }
+
+  for at, edit server in @servers {
+    if query.rejections.get(at) != some(server.latest_answer) { continue }
+    wait = @cache.estimate(at).wait
+    penalty = max(server.failure?.penalty else 0s, wait)
+    server.failure = Failure { at: now, penalty, own_penalty: wait }
   }
 }
 

@@ -201,6 +201,17 @@ test "a long wait that runs out after its server has recovered brings only a sho
   expect bench.send_new(:reply, 10ms) == 0
 }
 
+test "a rejection makes a server failing once the name is answered, unless it has answered since" {
+  var bench = Bench.new([100, 100, 100]), query = Query.new()
+  for server in [0, 1] { expect bench.send(edit query, :rejection, 10ms) == server }
+  expect bench.scheduler.servers.all(server => server.failure is none)
+
+  bench.scheduler.note_answer(1)
+  bench.scheduler.blame(query, bench.now)
+  expect bench.scheduler.servers.map(server => (server.failure is not none, server.failures))
+    == [(true, 1), (false, 1), (false, 0)]
+}
+
 test "a name that's held back is woken when a failing server's rest ends" {
   var bench = Bench.new([100, 100, 1]), query = Query.new(), held = Query.new()
   expect bench.send(edit query, :error, 0s) == 0
@@ -292,6 +303,7 @@ test "whatever the cache holds, a server that has just failed gets only names wi
         _ = rests_until.swap_remove(server)
         query = Query.new()
       }
+      :rejection => {}
       :withdrawn => query = Query.new()
     }
   }
