@@ -825,6 +825,24 @@ test "names go to another server while one's redirects are waiting" {
   expect run.found_all() and run.took < 15s
 }
 
+test "names don't wait behind a redirect while another server is idle" {
+  target = each(Fake { script: [:reply(20)] }, refusing, dead)
+  fakes = [
+    moved([to(1)], target.script[0]),
+    Fake { ..target, rate: 1 },
+    Fake { script: [:reply(50)], rate: 100 },
+  ]
+
+  run = run_batch(fakes, 200, parallel: 128, rules: defaults)
+  expect run.found_all() and run.took < 10s and run.peak_rate(1) <= 1
+}
+
+test "with no other server they do wait, and that's no server's failure" {
+  fakes = [moved([to(1)], :reply(20)), Fake { script: [:reply(20)], rate: 1 }]
+  run = run_batch(fakes, 16, parallel: 16, rules: defaults)
+  expect run.found_all() and run.failures() == [0, 0] and run.peak_rate(1) == 1 and run.took < 17s
+}
+
 test "a redirect that's waiting is given up when its name is answered, and holds nobody up" {
   fakes = [moved([Leg { after_ms: 950, to: 0 }], :reply(10), 1), Fake { script: [:reply(100)] }]
   expect run_batch(fakes, 1).took == 1s
