@@ -1490,6 +1490,20 @@ test "however long redirects wait for a limit, a server is judged only by its tr
   }
 }
 
+test "wherever redirects lead, no name waits for a limit while a server has room" (
+  relays: [Relay; 3],
+  rounds: Few,
+  parallel: Crowd,
+) {
+  fakes = relays[..].map(relay => relay.fake()) + [Fake { script: [:reply(199)] }]
+  run = run_batch(fakes, rounds * parallel, parallel)
+  expect run.found_all() and run.failures() == [0, 0, 0, 0]
+  for server, fake in fakes { expect run.peak_rate(server) <= fake.rate }
+
+  // At worst, a name spends less than the floor on a trip from each server.
+  expect run.took <= timing.floor * fakes.size * rounds
+}
+
 test "wherever redirects lead, a record is hidden only by an origin or by enough sources" (
   relays: [Relay; 3],
   has_record: [Bool; 3],
