@@ -4,7 +4,7 @@
 - **Are two mirrors on one host and port two sources, if both redirect to a path there that's under neither?** Taken as yes: each redirect counts against the limit of the mirror that was asked, and the source is the mirror whose limit that is. So `http://h/a` and `http://h/b` confirm each other even if both send a name to `http://h/store/alpha`.
 
 ## Rules that must always hold
-1. However late a reply comes, it changes no estimate or variance if its name has already had a timeout or an error. Only a send that follows one of those is a resend, so moving on after a 404 isn't one.
+1. However late a reply comes, it changes no estimate or variance if its name has already had a timeout or an error. Only a send that follows one of those is a resend, so moving on after a 404, or from a held redirect, isn't one.
 2. Every wait lies between the floor and the ceiling.
 3. Each timeout doubles that server's wait, up to the ceiling, and only a reply to a request that was sent once brings it back to the computed value.
 4. No more estimates are kept than the cache holds, and a server that was dropped starts again from the initial estimate, variance and wait.
@@ -43,6 +43,8 @@
 - An attempt and its redirects are one request in these notes and in the report, except for the limits. Whatever comes at the end belongs to the mirror that was asked, and no other mirror's line changes. The wait, the ceiling and the sample cover the time that its requests take together. Once the mirror has redirected it, it has left, so it stays open after its wait even if it's connecting to the next host.
 - A redirect to a listed mirror's host and port takes a place in that mirror's limit, whatever its path. If several are listed there, it's the one with the longest path that the address is at or below, or else the one that was asked, or else the first. A host that isn't listed has no limit.
 - A redirect that finds that limit full waits for a place, and that time isn't part of the wait, the ceiling or the sample. Meanwhile no new attempt goes to that mirror, or to the one that was asked: both count as being at their limits.
+- As soon as a redirect has to wait, its name may go to another mirror that isn't passed over, chosen as for any retry. The held request stays open, and if it's followed its wait goes on, so a name can have several running. The name isn't sent again while any of them is.
+- A redirect to a listed mirror also waits while the same name has another request there whose wait is running. That keeps no other name from either mirror.
 - An unmeasured server gets one name first, if it's in the cache or the cache has room. Otherwise the lowest estimate wins, then the fewest requests in flight, then the first in the list. A retry prefers the servers that have had that name the fewest times.
 - When all that a name has left are passed over, it uses up its attempts at whichever of them answered most recently, and waits for that one if need be. A 404 or a late reply, to any name, counts as answering. That's judged afresh for each send, so the name turns to another that answers meanwhile, or whose rest ends. Mirrors that have never answered come last: of those that could take the name now, the lowest penalty wins, and then the one that has had it the fewest times.
 - README.md gives the rule for passing over a failing server. Its rest is counted from its latest failure, by how many servers are failing now, so it grows as others fail and shrinks as they reply. Which of them has the short rest is judged afresh in the same way, and a late answer counts for that. Any reply within its wait ends its failing, even to a request that began before the failure.

@@ -3,7 +3,7 @@
 import queue
 import tasks
 import web
-import ./flights { Flights, Job, Status }
+import ./flights { Ended, Flights, Job, Status }
 import ./identity
 import ./pace { Rate }
 import ./registry { Answer, Gate, Outcome }
@@ -47,6 +47,7 @@ shared port Schedule = Scheduler {
 }
 
 shared port Requests = Flights {
+  changed,
   add,
   has_reply,
   take_reply,
@@ -56,8 +57,9 @@ shared port Requests = Flights {
   mark_sent,
   hold,
   resume,
-  is_held,
-  time_held,
+  is_asking,
+  has_wait,
+  next_wait,
   end_wait,
   close,
 }
@@ -84,9 +86,9 @@ pub fn run(
 ) -> Results {
   require not mirrors.is_empty()
 
-  // There's no way around the claims of `send` and `ask`.
+  // There's no way around the claims of `send`, `end_wait` and `ask`.
   claim never uses Requests.add except [send]
-  claim never uses Schedule.end except [send]
+  claim never uses Schedule.end except [end_wait]
   claim never uses registry.ask except [ask]
 
   with Schedule = Scheduler.new(mirrors.map(mirror => mirror.rate), policy),
@@ -99,15 +101,11 @@ pub fn run(
 // A wait only says when to send the name again. A reply is worth having until the ceiling, so the
 // lookup ends at the first record or the 404 that's enough, or else once every request has closed.
 fn look_up(mirrors: [Mirror], name: Str, policy: Policy) -> Lookup {
-  closed = tasks.Notify.new()
   with Requests = Flights.new(policy.quorum, mirrors.size) {
     (query, last_failure) = queue.Queue<Job>.new(1).feed_workers(
       max_tasks: tasks.unlimited,
-      start => send_in_turn(start, closed),
-      job => {
-        ask(mirrors, name, job, policy)
-        closed.wake_all()
-      },
+      start => send_in_turn(start),
+      job => ask(mirrors, name, job, policy),
     ) catch _ {
       panic("a request's task was stopped")
     }
@@ -168,16 +166,23 @@ fn conclude(
 
 // Starts a name's requests when the scheduler says, until it has its answer or none is left to
 // send. Returns its query, and the last server whose wait ended without an answer, and why.
-fn send_in_turn(start: fn(take Job) -> Bool, closed: tasks.Notify) -> (Query, (Int, Outcome)?) {
+fn send_in_turn(start: fn(take Job) -> Bool) -> (Query, (Int, Outcome)?) {
   // It stops only once the name has an answer, or the scheduler has given it up.
   claim Requests.has_reply returned true
     or any Schedule.begin(_, _) returned turn { turn is :give_up }
 
-  // The scheduler sees all of the name's sends as one query, with one ticket at a time. So a ticket
-  // has ended, and any failure has marked the query, before the name is sent again.
+  // By then every wait has been ended, and none is ended before it's over.
+  claim last Requests.has_wait returned false
+  claim before end_wait(_, number) {
+    last Requests.next_wait returned some(next) and next.number == number and next.left <= 0s
+  }
+
+  // The scheduler sees all of the name's sends as one query. The name is sent again only when each
+  // of its waits has ended, or stands still for a held redirect.
   claim Query.new.calls.size == 1
   claim before Schedule.begin(_, _) {
-    after Schedule.begin(_, _) returned :send(_, _) { Schedule.end called }
+    last Requests.next_wait returned none
+      and after Schedule.begin(_, _) returned _ { Requests.next_wait called }
   }
 
   // The scheduler is told the time afresh at each turn. The requests' own tasks read the clock too.
@@ -200,24 +205,30 @@ fn send_in_turn(start: fn(take Job) -> Bool, closed: tasks.Notify) -> (Query, (I
       and after Schedule.begin(_, _) returned _ { Sockets.is_left called }
   }
 
+  changed = Requests.changed()
   var query = Query.new(), last_failure: (Int, Outcome)? = none
-  while not Requests.has_reply() {
-    // An answer closes a request too, so that ends this wait.
+  while Requests.has_wait() or not Requests.has_reply() {
+    if Requests.next_wait(Clock.monotonic()) is some(next) {
+      if next.left > 0s {
+        _ = changed.wait(next.left)
+      } else if end_wait(edit query, next.number) is some(failure) {
+        last_failure = failure
+      }
+
+      continue
+    }
+
+    // Any waits that are left stand still for held redirects, so another server may do better.
     if not Sockets.is_left() {
-      _ = socket_freed.wait()
+      _ = tasks.cancel_on_wake(changed, () => socket_freed.wait())
       continue
     }
 
     query.missing_at = Set.of(Requests.servers_lacking())
     match Schedule.begin(edit query, Clock.monotonic()) {
-      :send(ticket, place) => {
-        server = ticket.server
-        if send(edit query, ticket, place, start, closed) is some(failure) {
-          last_failure = (server, failure)
-        }
-      }
-      :hold(delay) => _ = tasks.cancel_on_wake(closed, () => schedule_changed.wait(delay))
-      :give_up => break
+      :send(ticket, place) => send(ticket, place, start)
+      :hold(delay) => _ = tasks.cancel_on_wake(changed, () => schedule_changed.wait(delay))
+      :give_up => if Requests.has_wait() { _ = changed.wait() } else { break }
     }
   }
 
@@ -235,68 +246,44 @@ spec fn is_ending_of(ending: Ending, status: Status) -> Bool {
   }
 }
 
-// Starts a request, waits for as long as its ticket says, and tells the scheduler how that ended.
-// Returns the failure, if it was one.
-fn send(
-  edit query: Query,
-  take ticket: Ticket,
-  take place: Place,
-  start: fn(take Job) -> Bool,
-  closed: tasks.Notify,
-) -> Outcome? {
-  require place.server == ticket.server
-
-  // A ticket is good for one request, to its own server and with its own wait.
-  claim Requests.add.calls.size == 1 and Schedule.end.calls.size == 1
-  claim Sockets.occupy.calls.size == 1
-  claim before Requests.add(given) { given.server == (old ticket).server }
-  claim before wait_for(job, wait, _) { Requests.add returned job and wait == (old ticket).wait }
-
-  // The scheduler is told how that wait ended, and a time that was read once it had.
-  claim before Schedule.end(_, _, ending, now, held) {
-    (last wait_for returned status and is_ending_of(ending, status))
-      and after wait_for(_, _, _) returned _ { Clock.monotonic returned now }
-      and last Requests.time_held returned held
-  } except [start]
-
-  // The request has its say before its place is given up, and a last chance is treated as one.
-  claim Requests.end_wait.calls.size == 1
-  claim before Requests.end_wait(number, is_last) {
-    last Requests.add returned job and number == job.number and is_last == (old ticket).is_last
+// A ticket is good for one request, which has a task and a socket of its own.
+fn send(take ticket: Ticket, take place: Place, start: fn(take Job) -> Bool) {
+  claim Requests.add.calls.size == 1 and Sockets.occupy.calls.size == 1
+  claim before Requests.add(given, room) {
+    identical(given, old ticket) and identical(room, old place)
   }
 
   Sockets.occupy()
-  job = Requests.add(place)
-  if not start(job) { panic("nothing cancels a batch") }
-  (ending, failure): (Ending, Outcome?) = match wait_for(job, ticket.wait, closed) {
+  if not start(Requests.add(ticket, place)) { panic("nothing cancels a batch") }
+}
+
+// Tells the scheduler how a request's wait ended. Returns its server and why, if it was a failure.
+fn end_wait(edit query: Query, number: Int) -> (Int, Outcome)? {
+  claim Requests.end_wait.calls.size == 1 and Schedule.end.calls.size == 1
+
+  // It's given that request's ticket, and a time that was read once the wait had ended.
+  claim before Schedule.end(_, ticket, ending, now, held) {
+    (every Requests.end_wait(ended_number) returned ended {
+      ended_number == number
+        and identical(ticket, ended.ticket)
+        and is_ending_of(ending, ended.status)
+        and held == ended.held
+    }) and after Requests.end_wait(_) returned _ { Clock.monotonic returned now }
+  }
+
+  Ended { ticket, status, held, place } = Requests.end_wait(number)
+  (ending, failure): (Ending, Outcome?) = match take status {
     :answered => (:reply, none)
     :overtaken => (:withdrawn, none)
     :open | :failed(:timeout) => (:timeout, :timeout)
     :failed(error) => (if error is :rejection(_) { :rejection } else { :error }, error)
   }
 
-  is_last = ticket.is_last
-  Schedule.end(edit query, ticket, ending, Clock.monotonic(), Requests.time_held(job.number))
+  server = ticket.server
+  Schedule.end(edit query, ticket, ending, Clock.monotonic(), held)
   schedule_changed.wake_all()
-  release(Requests.end_wait(job.number, is_last))
-  failure
-}
-
-// The wait stands still while a redirect is held, since that isn't the server's doing.
-fn wait_for(job: Job, wait: Duration, closed: tasks.Notify) -> Status {
-  claim last Requests.status(number) returned status and number == job.number and status == result
-
-  deadline = Clock.monotonic() + wait
-  var left = wait, excused = 0s
-  while not closed.wait_until(left, () => Requests.status(job.number) is not :open) {
-    _ = schedule_changed.wait_until(() => not Requests.is_held(job.number))
-    held = Requests.time_held(job.number)
-    if held == excused { break }
-    excused = held
-    left = deadline + held - Clock.monotonic()
-  }
-
-  Requests.status(job.number)
+  release(place)
+  (server, try failure)
 }
 
 fn ask(mirrors: [Mirror], name: Str, job: Job, policy: Policy) {
@@ -411,19 +398,28 @@ fn wait_for_place(from: Int, to: Int) -> Place? {
     server == to and last Clock.monotonic returned now
   }
 
-  claim Schedule.enqueue.calls.size == 1 and Schedule.dequeue.calls.size == 1
-
-  queued = Schedule.enqueue(from, to)
-  var place: Place? = none
-  while not tasks.is_canceled() {
-    now = Clock.monotonic()
-    place = Schedule.place_redirect(to, now)
-    if place is not none { break }
-    _ = schedule_changed.wait(Schedule.time_until_room(to, now))
+  // A name's redirects to one server take turns, so that they don't spend its limit on copies.
+  claim before Schedule.place_redirect(_, _) {
+    last Requests.is_asking(server) returned false and server == to
   }
 
-  Schedule.dequeue(queued)
-  place
+  claim Schedule.enqueue.calls.size == Schedule.dequeue.calls.size
+
+  while not tasks.is_canceled() {
+    if Requests.is_asking(to) {
+      schedule_changed.wake_all()  // It's out of the queue meanwhile, so other names can go on.
+      _ = Requests.changed().wait_until(() => not Requests.is_asking(to))
+      continue
+    }
+
+    now = Clock.monotonic()
+    if Schedule.place_redirect(to, now) is some(place) { return place }
+    queued = Schedule.enqueue(from, to)
+    _ = schedule_changed.wait(Schedule.time_until_room(to, now))
+    Schedule.dequeue(queued)
+  }
+
+  none
 }
 
 type RequestGate { mirrors: [Mirror], server: Int, number: Int }
@@ -442,7 +438,7 @@ RequestGate is Gate {
 
     may_go = hold_redirect(@mirrors, @server, @number, address, is_https)
 
-    // However the hold ended, its request's wait and any names that were behind it can go on.
+    // However the hold ended, any names that were behind it can go on.
     schedule_changed.wake_all()
     if may_go { :go } else { :stop }
   }

@@ -814,9 +814,36 @@ test "a trip that's held for longer than the ceiling still gives its record" {
 }
 
 test "a wait goes on from where it stood when its redirect was held" {
-  fakes = [moved([Leg { after_ms: 400, to: 0 }], :ignore, 1), healthy]
+  fakes = [
+    moved([Leg { after_ms: 400, to: 0 }], :ignore, 1),
+    Fake { script: [:ignore, :reply(10)] },
+  ]
   run = run_batch(fakes, 1)
-  expect run.times() == [0, 1900] and run.failures() == [1, 0]
+  expect run.route() == [0, 1, 1] and run.times() == [0, 400, 1900] and run.failures() == [1, 1]
+}
+
+test "a held redirect still gives its record, which is a sample unless its name has since failed" {
+  (other, estimate): (Reaction, Duration) = each((:not_found(10), 20ms), (:unavailable, 300ms))
+  run = run_batch(
+    [moved([to(0)], :reply(10), 1), Fake { script: [other] }],
+    1,
+    rules: confirming(2),
+  )
+  expect run.found_all() and run.times() == [0, 10] and run.took == 1020ms
+  expect run.numbers(0).0 == estimate and run.failures()[0] == 0
+}
+
+test "a name that has moved on from a held redirect is a sample where it's found" {
+  run = run_batch([moved([to(0)], :reply(10), 1), healthy], 1)
+  expect run.took == 410ms and run.hops.is_empty() and run.numbers(1).0 == 400ms
+  expect run.requests() == [1, 1] and run.failures() == [0, 0]
+}
+
+test "servers that all redirect to one don't spend its limit on copies of a name" {
+  fakes = [Fake { script: [:reply(20)], rate: 10 }] + List.filled(12, moved([to(0)], :reply(20)))
+  run = run_batch(fakes, 100, parallel: each(1, 8, 64), rules: defaults)
+  expect run.found_all() and run.failures().sum() == 0 and run.peak_rate(0) == 10
+  expect run.hops.size + run.requests()[0] == 100 and run.took < 10s
 }
 
 test "names go to another server while one's redirects are waiting" {
@@ -1482,7 +1509,16 @@ test "however long redirects wait for a limit, a server is judged only by its tr
 ) {
   rules = Policy { ..policy, timing: Timing { ..timing, ceiling: 200ms }, attempts: 1 }
   run = run_batch(relays[..].map(relay => relay.fake()), count, parallel, rules, sockets else 1000)
-  expect run.found_all() and run.failures() == [0, 0, 0] and run.requests().sum() == count
+  expect run.found_all() and run.failures() == [0, 0, 0]
+
+  // A name is sent to a second server only from a redirect that a limit could have held.
+  expect run.requests().sum() >= count
+  for at, arrival in run.arrivals {
+    if run.arrivals[at + 1..].any(later => later.name == arrival.name) {
+      expect arrival.legs.any(leg => leg.to >= 0)
+    }
+  }
+
   for server, relay in relays {
     estimate = run.results.servers[server].estimate
     expect run.peak_rate(server) <= relay.rate

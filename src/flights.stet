@@ -5,7 +5,7 @@ import tasks
 import ./identity { Source }
 import ./quorum { Quorum }
 import ./registry { Answer, Outcome }
-import ./scheduler { Place }
+import ./scheduler { Place, Ticket }
 
 // A request is `connecting` until all of it has been written. After a redirect it's `held` until it
 // may follow that, and then `following` until that has been written too. A `dropped` one is no
@@ -20,14 +20,14 @@ type Stage =
   | answered
 
 // `stop` is woken when it's dropped. It has its `place` in the limit until it gives that up, and
-// `is_awaited` until its wait ends. Its `source` is its server, until it follows a redirect.
+// its `ticket` until its wait ends. Its `source` is its server, until it follows a redirect.
 type Flight {
   server: Int,
   source: Source,
   stop: tasks.Notify,
   stage: Stage,
   place: Place?,
-  is_awaited: Bool = true,
+  ticket: Ticket?,
   time_held: Duration = 0s,
 }
 
@@ -36,6 +36,16 @@ fn Flight.is_open(self) -> Bool { @stage is :connecting | :sent | :held(_) | :fo
 // True if it has a request that could be written at any moment.
 fn Flight.is_unsent(self) -> Bool { @stage is :connecting | :following }
 
+fn Flight.is_awaited(self) -> Bool { @ticket is not none }
+
+// How long its wait has yet to run. It's none once that has ended, and while it stands still for a
+// held redirect, which isn't the server's doing.
+fn Flight.time_left(self, now: MonotonicTime) -> Duration? {
+  ticket = try @ticket
+  if @stage is :held(_) { return none }
+  if @is_open() { ticket.begun_at + ticket.wait + @time_held - now } else { 0s }
+}
+
 fn Flight.drop(edit self) {
   @stage = :dropped
   @stop.wake_all()
@@ -43,6 +53,13 @@ fn Flight.drop(edit self) {
 
 // What a request's task is given.
 pub data Job { number: Int, server: Int, stop: tasks.Notify }
+
+// A request whose wait is running, or else is due to be ended, with no time `left`.
+pub data Running { number: Int, left: Duration }
+
+// What's left of a wait. `status` is where its request stood, and `held` is how long its redirects
+// had been held. It has no `place` if the request has given that up, or has to keep it.
+pub type Ended { pub ticket: Ticket, pub status: Status, pub held: Duration, pub place: Place? }
 
 pub data Reply { server: Int, answer: Answer }
 
@@ -55,6 +72,7 @@ pub type Status = open | answered | overtaken | failed(Outcome)
 pub type Flights {
   quorum: Quorum,
   server_count: Int,
+  change: tasks.Notify,
   flights: List<Flight> = [],
   reply: Reply? = none,
   missing_at: List<Int> = [],
@@ -90,9 +108,12 @@ pub type Flights {
     every number, before in old @flights { @flights[number].source == before.source }
   }
 
-  // Only `end_wait` ends a wait.
+  // A request's ticket is for its own server, and only `end_wait` takes it away.
+  claim every flight in @flights {
+    flight.ticket is not some(ticket) or ticket.server == flight.server
+  }
   claim every method except [end_wait] {
-    every number, before in old @flights { @flights[number].is_awaited == before.is_awaited }
+    every number, before in old @flights { identical(@flights[number].ticket, before.ticket) }
   }
 
   // A request keeps its number and its server, and one that has ended never changes again.
@@ -116,7 +137,7 @@ pub fn Flights.new(quorum: Quorum, server_count: Int) -> Flights {
   claim result.sources.is_empty()
   claim identical(result.quorum, quorum) and result.server_count == server_count
 
-  Flights { quorum, server_count }
+  Flights { quorum, server_count, change: tasks.Notify.new() }
 }
 
 spec fn Flights.has_quorum(self) -> Bool { @quorum.is_met_by(@missing_at, @sources, @server_count) }
@@ -125,13 +146,15 @@ spec fn Flights.has_quorum(self) -> Bool { @quorum.is_met_by(@missing_at, @sourc
 fn Flights.is_done_with(self, server: Int) -> Bool { @has_reply() or @missing_at.has(server) }
 
 // A request that's already pointless is dropped from the start.
-pub fn Flights.add(edit self, take place: Place) -> Job {
+pub fn Flights.add(edit self, take ticket: Ticket, take place: Place) -> Job {
+  require place.server == ticket.server
   spec used = (old place).server
   claim result.number == old @flights.size and @flights.size == old @flights.size + 1
   claim every number, before in old @flights { identical(@flights[number], before) }
   claim result.server == used and @flights[result.number].server == used
   claim identical(@flights[result.number].place, some(old place))
-  claim @flights[result.number].is_awaited and @flights[result.number].source == :listed(used)
+  claim identical(@flights[result.number].ticket, some(old ticket))
+  claim @time_held(result.number) == 0s and @flights[result.number].source == :listed(used)
   claim result.stop == @flights[result.number].stop
   claim @reply is not none or @missing_at.has(used) or @flights[result.number].stage is :connecting
 
@@ -143,10 +166,14 @@ pub fn Flights.add(edit self, take place: Place) -> Job {
     stop,
     stage: if @is_done_with(server) { :dropped } else { :connecting },
     place,
+    ticket,
   })
 
   Job { number: @flights.size - 1, server, stop }
 }
+
+// This is woken when a request closes, and when a wait ends, stands still or goes on.
+pub fn Flights.changed(self) -> tasks.Notify { @change }
 
 pub fn Flights.has_reply(self) -> Bool { @reply is not none }
 
@@ -203,6 +230,7 @@ pub fn Flights.hold(edit self, number: Int, now: MonotonicTime) -> Place? {
 
   edit flight = @flights[number]
   if flight.is_open() { flight.stage = :held(now) }
+  @change.wake_all()
   flight.place.take()
 }
 
@@ -229,26 +257,66 @@ pub fn Flights.resume(
     flight.time_held += now - since
     flight.stage = :following
   }
+
+  @change.wake_all()
 }
 
-pub fn Flights.is_held(self, number: Int) -> Bool { @flights[number].stage is :held(_) }
+fn Flights.is_held(self, number: Int) -> Bool { @flights[number].stage is :held(_) }
 
 // How long the redirects that a request has followed were held for.
-pub fn Flights.time_held(self, number: Int) -> Duration { @flights[number].time_held }
+spec fn Flights.time_held(self, number: Int) -> Duration { @flights[number].time_held }
 
-// Returns the place of a request whose wait has ended, or none if the request has to keep it.
-//
-// One that's still connecting could leave at any moment. Keeping its place would delay the resends,
-// so it's dropped, unless it's the name's last chance at that server. One that's following a
-// redirect has left, so it isn't dropped either.
-pub fn Flights.end_wait(edit self, number: Int, is_last: Bool) -> Place? {
+// True if a request is at this listed server, and its wait is running.
+pub fn Flights.is_asking(self, server: Int) -> Bool {
+  @flights.any(flight => {
+    flight.source == :listed(server)
+      and flight.is_awaited()
+      and flight.is_open()
+      and flight.stage is not :held(_)
+  })
+}
+
+pub fn Flights.has_wait(self) -> Bool { @flights.any(flight => flight.is_awaited()) }
+
+// Returns the wait that's the next to end, of those that aren't standing still.
+pub fn Flights.next_wait(self, now: MonotonicTime) -> Running? {
+  claim (result is none)
+    == every flight in @flights { not flight.is_awaited() or flight.stage is :held(_) }
+
+  // A wait is over only when its request has closed, or it has run for all that its ticket says.
+  claim if result is some(next) {
+    flight = @flights[next.number]
+    flight.ticket is some(ticket)
+      and flight.stage is not :held(_)
+      and (next.left <= 0s)
+        == (not flight.is_open() or now >= ticket.begun_at + ticket.wait + flight.time_held)
+      and every other in @flights { other.time_left(now) is not some(left) or next.left <= left }
+  }
+
+  var next: Running? = none
+  for number, flight in @flights {
+    left = flight.time_left(now) else continue
+    if next is not some(soonest) or left < soonest.left { next = Running { number, left } }
+  }
+
+  next
+}
+
+// A request that's still connecting could leave at any moment. Keeping its place would delay the
+// resends, so it's dropped, unless it's the name's last chance at that server. One that's following
+// a redirect has left, so it isn't dropped either.
+pub fn Flights.end_wait(edit self, number: Int) -> Ended {
+  require @flights[number].is_awaited()
+  claim identical(some(result.ticket), (old @flights)[number].ticket)
+  claim result.status == (old self).status(number) and result.held == (old self).time_held(number)
+
   // A request never gives up its place while it could still leave.
-  claim if result is not none and (old @flights)[number].is_unsent() {
+  claim if result.place is not none and (old @flights)[number].is_unsent() {
     not @flights[number].is_open()
   }
 
   // A server's last chance is never cut short, and nor is a request that has left.
-  claim if is_last or (old @flights)[number].stage is not :connecting {
+  claim if result.ticket.is_last or (old @flights)[number].stage is not :connecting {
     @flights[number].stage == (old @flights)[number].stage
   }
 
@@ -257,17 +325,20 @@ pub fn Flights.end_wait(edit self, number: Int, is_last: Bool) -> Place? {
 
   // The place is never lost. Only a request that could still leave keeps it, for `close`.
   claim if @flights[number].is_unsent() {
-    result is none and identical(@flights[number].place, (old @flights)[number].place)
+    result.place is none and identical(@flights[number].place, (old @flights)[number].place)
   } else {
-    identical(result, (old @flights)[number].place) and @flights[number].place is none
+    identical(result.place, (old @flights)[number].place) and @flights[number].place is none
   }
 
-  claim not @flights[number].is_awaited
+  claim not @flights[number].is_awaited()
 
+  status = @status(number)
   edit flight = @flights[number]
-  flight.is_awaited = false
-  if flight.stage is :connecting and not is_last { flight.drop() }
-  if flight.is_unsent() { none } else { flight.place.take() }
+  ticket = flight.ticket.take() else panic("it's awaited")
+  if flight.stage is :connecting and not ticket.is_last { flight.drop() }
+  place = if flight.is_unsent() { none } else { flight.place.take() }
+  @change.wake_all()
+  Ended { ticket, status, held: flight.time_held, place }
 }
 
 // Notes that a request has closed, and returns its place if it had kept that past its wait.
@@ -307,7 +378,7 @@ pub fn Flights.close(edit self, number: Int, take outcome: Outcome) -> Place? {
   }
 
   // It gives up its own place, once, unless `end_wait` is yet to, and no other request's.
-  claim if (old @flights)[number].is_awaited {
+  claim if (old @flights)[number].is_awaited() {
     result is none and identical(@flights[number].place, (old @flights)[number].place)
   } else {
     identical(result, (old @flights)[number].place) and @flights[number].place is none
@@ -338,5 +409,6 @@ pub fn Flights.close(edit self, number: Int, take outcome: Outcome) -> Place? {
     }
   }
 
-  if @flights[number].is_awaited { none } else { @flights[number].place.take() }
+  @change.wake_all()
+  if @flights[number].is_awaited() { none } else { @flights[number].place.take() }
 }

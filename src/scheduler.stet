@@ -78,9 +78,10 @@ pub type Scheduler {
 // How often a query has gone to one server, and when the latest of those waits runs out.
 data Sends { count: Int, deadline: MonotonicTime }
 
-// The lookup of one name. It has at most one ticket at a time.
+// The lookup of one name. It has more than one ticket only if a redirect of its own has been held.
 pub type Query {
   sends: Map<Int, Sends> = Map(),
+  awaited: Set<Int> = Set(),  // the servers that it has a ticket for
   rejections: Map<Int, Int> = Map(),  // the servers that rejected it, and their latest answers then
   pub readonly has_failed: Bool = false,  // one of its waits has ended in a timeout or an error
   pub missing_at: Set<Int> = Set(),  // the servers that have answered 404 for it
@@ -88,7 +89,7 @@ pub type Query {
 
 pub fn Query.new() -> Query {
   claim result.sends.is_empty() and not result.has_failed and result.missing_at.is_empty()
-  claim result.rejections.is_empty()
+  claim result.rejections.is_empty() and result.awaited.is_empty()
 
   Query {}
 }
@@ -100,9 +101,8 @@ pub fn Query.times_sent_to(self, server: Int) -> Int { @sends.get(server)?.count
 pub unique type Ticket {
   pub readonly server: Int,
   pub readonly wait: Duration,
-  pub readonly is_resend: Bool,
   pub readonly is_last: Bool,  // the query has no more attempts at this server
-  begun_at: MonotonicTime,
+  pub readonly begun_at: MonotonicTime,
 }
 
 // A request's place in its server's limit, which goes back to `Scheduler.release` once the request
@@ -184,6 +184,7 @@ spec fn Scheduler.is_used_up(self, query: Query, server: Int) -> Bool {
 
 spec fn Scheduler.is_free_for(self, query: Query, server: Int, now: MonotonicTime) -> Bool {
   not query.sends.has(server)
+    and not query.awaited.has(server)
     and not query.missing_at.has(server)
     and not @is_passed_over(server, now)
     and @servers[server].queued == 0
@@ -234,10 +235,16 @@ pub fn Scheduler.begin(edit self, edit query: Query, now: MonotonicTime) -> Turn
       and @cache.is_after_use(old @cache, ticket.server)
   }
 
-  // Every send that follows a timeout or an error is marked, whichever server it goes to.
+  // While it has a ticket, it goes only to another server, and to none that's passed over.
   claim if result is :send(ticket, _) {
-    ticket.is_resend == (old query).has_failed and not query.sends.is_empty()
+    not (old query).awaited.has(ticket.server)
+      and ((old query).awaited.is_empty() or not (old self).is_passed_over(ticket.server, now))
+      and every server: Int {
+        query.awaited.has(server) == (server == ticket.server or (old query).awaited.has(server))
+      }
   }
+
+  claim if result is :send(_, _) { not query.sends.is_empty() }
 
   claim if result is :send(ticket, _) {
     every server: Int {
@@ -278,11 +285,12 @@ pub fn Scheduler.begin(edit self, edit query: Query, now: MonotonicTime) -> Turn
   wait = @cache.estimate(server).wait
   is_last = chosen.times_asked + 1 == @attempts
   query.sends[server] = Sends { count: chosen.times_asked + 1, deadline: now + wait }
+  query.awaited.add(server)
   @cache.mark_used(server)
   @servers[server].pace.begin(now)
   @servers[server].requests += 1
   @servers[server].tickets += 1
-  ticket = Ticket { server, wait, is_resend: query.has_failed, is_last, begun_at: now }
+  ticket = Ticket { server, wait, is_last, begun_at: now }
   :send(ticket, Place { server })
 }
 
@@ -304,9 +312,14 @@ pub fn Scheduler.end(
   claim query.has_failed == ((old query).has_failed or ending is :timeout | :error | :rejection)
   claim identical(query, Query {
     ..old query,
+    awaited: query.awaited,
     has_failed: query.has_failed,
     rejections: query.rejections,
   })
+
+  claim every server: Int {
+    query.awaited.has(server) == (server != used and (old query).awaited.has(server))
+  }
 
   // It notes a rejection for `blame`.
   claim every server: Int {
@@ -320,7 +333,7 @@ pub fn Scheduler.end(
 
   // Karn's rule, and the doubling of the wait. A sample is the time since the request began, less
   // any for which it was held.
-  claim if ending is :reply and not (old ticket).is_resend {
+  claim if ending is :reply and not (old query).has_failed {
     after = @cache.estimate(used)
     after.has_learned(before, now - (old ticket).begun_at - held)
       and after.wait == estimate.computed_wait(after.smoothed, after.variance, @cache.timing)
@@ -385,8 +398,9 @@ pub fn Scheduler.end(
   claim every server in 0..@servers.size { identical(@pace(server), (old self).pace(server)) }
 
   @servers[ticket.server].tickets -= 1
+  _ = query.awaited.swap_remove(ticket.server)
   event: Event = match ending {
-    :reply => :reply(now - ticket.begun_at - held, ticket.is_resend)
+    :reply => :reply(now - ticket.begun_at - held, query.has_failed)
     :timeout => :timeout
     :error | :rejection => :error
     :withdrawn => {
@@ -556,7 +570,11 @@ fn Scheduler.candidates(self, query: Query, now: MonotonicTime) -> List<Candidat
         == (not query.missing_at.is_empty()
           and @origins.has(candidate.server)
           and not @is_passed_over(candidate.server, now))
-      and if candidate.is_ready { @pace(candidate.server).has_room(now) }
+      and if candidate.is_ready {
+        @pace(candidate.server).has_room(now)
+          and not query.awaited.has(candidate.server)
+          and (query.awaited.is_empty() or candidate.standing is not :failing(_))
+      }
   }
 
   claim every server in 0..@servers.size {
@@ -577,13 +595,18 @@ fn Scheduler.candidates(self, query: Query, now: MonotonicTime) -> List<Candidat
 
     // A server that fails at once isn't asked again any sooner than a silent one would be.
     is_too_soon = query.sends.get(server) is some(sends) and now < sends.deadline
+
+    // A held redirect is a better prospect than another try at its server, or at a failing one.
+    standing = @standing(server, query, failing, now)
+    is_no_better =
+      query.awaited.has(server) or (standing is :failing(_) and not query.awaited.is_empty())
     candidates.push(Candidate {
       server,
-      standing: @standing(server, query, failing, now),
+      standing,
       times_asked,
       in_flight: state.in_flight(),
       latest_answer: state.latest_answer,
-      is_ready: not is_too_soon and state.has_room(now),
+      is_ready: not is_too_soon and not is_no_better and state.has_room(now),
     })
   }
 

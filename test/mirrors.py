@@ -54,7 +54,10 @@ async def main():
     busy = Mirror(8, 0.01)
     busy.moved_to = busy
     summaries = await run_batch([Mirror(100, 0.01, moved_to=busy), busy], 24, "--floor", "10s")
-    assert busy.peak_rate() <= busy.rate and sum(each["requests"] for each in summaries) == 24
+    assert busy.peak_rate() <= busy.rate and not any(each["failures"] for each in summaries)
+
+    # A name that's held at one of them may go to the other, but is fetched only once.
+    assert len(busy.arrivals) == 24 + summaries[1]["requests"], summaries
 
     count = int(sys.argv[1]) if len(sys.argv) > 1 else 5000
     many = [Mirror(1_000_000, 0) for _ in range(50)]
