@@ -33,9 +33,14 @@ fn site_of(server: Int) -> web.Site {
 
 type Milliseconds = Int where 0 <= it <= 6000
 
+// A reply that begins with its head and half of its record. The rest comes that much later, if
+// ever.
+data Halves { head_ms: Milliseconds, rest_ms: Milliseconds? }
+
 // What a server does with one request.
 type Reaction =
   | reply(Milliseconds)
+  | in_halves(Halves)
   | not_found(Milliseconds)
   | forbidden(Milliseconds)
   | gone(Milliseconds)
@@ -100,12 +105,15 @@ fn address_of(leg: Leg, number: Int, redirects: Int) -> Text {
   "http://mirror:{first_port + leg.to}/moved/{number}/{redirects}"
 }
 
+fn Arrival.has_record(self) -> Bool { @reaction is :reply(_) | :in_halves(_) }
+
 // How long its requests took together to reach an answer or an error, if they did.
 fn Arrival.length_ms(self) -> Int? {
   redirects_ms = @legs.first_items(@allowed + 1).sum(leg => leg.after_ms)
   if @legs.size > @allowed { return redirects_ms }
   match @reaction {
     :reply(delay) | :not_found(delay) | :forbidden(delay) | :gone(delay) => redirects_ms + delay
+    :in_halves(halves) => redirects_ms + halves.head_ms + try halves.rest_ms
     :unavailable | :hang_up => redirects_ms + 5
     :ignore => none
   }
@@ -113,7 +121,7 @@ fn Arrival.length_ms(self) -> Int? {
 
 // How long its server took to answer it, if it did.
 fn Arrival.delay_ms(self) -> Int? {
-  if @legs.size <= @allowed and @reaction is :reply(_) | :not_found(_) {
+  if @legs.size <= @allowed and (@has_record() or @reaction is :not_found(_)) {
     @length_ms()
   } else {
     none
@@ -169,6 +177,12 @@ fn record_at(server: Int, name: Str) -> Text { "{name} from {server}" }
 fn steps_for(reaction: Reaction, record: Str) -> List<Step> {
   match reaction {
     :reply(delay) => response_steps(delay, 200, record)
+    :in_halves(halves) => {
+      head = "HTTP/1.1 200 OK\r\ncontent-length: {record.size}\r\n\r\n"
+      first = test_peers.send(halves.head_ms, head + record[..record.size / 2])
+      rest_ms = halves.rest_ms else return [first]
+      [first, test_peers.send(rest_ms, record[record.size / 2..]), Step { action: :close }]
+    }
     :not_found(delay) => response_steps(delay, 404, "")
     :forbidden(delay) => response_steps(delay, 403, "")
     :gone(delay) => response_steps(delay, 410, "")
@@ -496,6 +510,22 @@ test "a slow record is found, one name at a time, within its attempts" {
   fake = Fake { script: [:reply(20)], special: (["n5"], :reply(2000)), rate: 100 }
   run = run_batch([fake], 10, rules: defaults)
   expect run.found_all() and run.arrivals.count(arrival => arrival.name == "n5") <= 4
+}
+
+fn halves(head_ms: Milliseconds, rest_ms: Milliseconds?) -> Reaction {
+  :in_halves(Halves { head_ms, rest_ms })
+}
+
+test "a record that's slow to arrive is asked for once" {
+  fake = Fake { script: [:reply(1)], special: (["n20"], halves(1, 3500)), rate: 100 }
+  run = run_batch([fake], 21, parallel: 8, rules: defaults)
+  expect run.found_all() and run.requests() == [21]
+}
+
+test "another server is still tried when the wait for it runs out" {
+  run = run_batch([Fake { script: [halves(0, none)] }, Fake { script: [:reply(50)] }], 1)
+  expect run.found_all() and run.results.lookups[0].server == url_of(1)
+  expect run.took == 950ms and run.requests() == [1, 1] and run.failures() == [1, 0]
 }
 
 test "a name is found when there are more slow servers than the cache holds" {
@@ -1001,7 +1031,7 @@ test "whatever the servers do, none is flooded and every name is accounted for" 
     sources = requests.filter(request => {
       lookup.server == url_of(request.server) and match answer {
         :record(body, _, _) =>
-          request.reaction is :reply(_) and body == record_at(request.server, lookup.name).bytes
+          request.has_record() and body == record_at(request.server, lookup.name).bytes
         :no_such_record => request.reaction is :not_found(_)
       }
     })
@@ -1027,7 +1057,7 @@ test "whatever the servers do, none is flooded and every name is accounted for" 
 
 // README.md's rule, for the answers to one name that have counted so far.
 fn is_settled(heard: [Arrival], quorum: Quorum, listed: Int) -> Bool {
-  heard.any(answer => answer.reaction is :reply(_) or quorum.origins.has(answer.server))
+  heard.any(answer => answer.has_record() or quorum.origins.has(answer.server))
     or Set.of(heard.map(answer => answer.source())).size >= quorum.size
     or Set.of(heard.map(answer => answer.server)).size == listed
 }
@@ -1111,7 +1141,7 @@ test "whatever the servers do, each name ends as their answers say, and none is 
     heard = answers_heard(requests, quorum, server_count)
     expect lookup.missing_at
       == heard.filter(each => each.reaction is :not_found(_)).map(each => each.server)
-    expect lookup.is_found() == heard.any(answer => answer.reaction is :reply(_))
+    expect lookup.is_found() == heard.any(answer => answer.has_record())
     expect (lookup.outcome is :unconfirmed)
       == (not heard.is_empty() and not is_settled(heard, quorum, server_count))
     if heard.last() is some(last) { expect lookup.server == url_of(last.server) }
@@ -1481,7 +1511,7 @@ test "wherever redirects lead, none is flooded, and each record has the address 
     var addresses = List<Text?>()
     for number, attempt in run.arrivals {
       if attempt.name != lookup.name or url_of(attempt.server) != lookup.server { continue }
-      if attempt.reaction is not :reply(_) { continue }
+      if not attempt.has_record() { continue }
       if run.hops.count(hop => hop.attempt == number) < attempt.legs.size { continue }
       expect body == record_at(attempt.server, lookup.name).bytes
       addresses.push(attempt.legs.last().map(leg => address_of(leg, number, attempt.legs.size)))

@@ -30,13 +30,19 @@ class Mirror:
                 writer.write(b"HTTP/1.1 301 Moved\r\nLocation: %s\r\n\r\n" % location)
             else:
                 await asyncio.sleep(self.delay)
-                body = name + b" at " + self.url.encode()
+                body = self.record(name.decode()).encode()
                 status = b"404 Not Found" if name.decode().endswith(self.lacks) else b"200 OK"
                 head = b"HTTP/1.1 %s\r\nContent-Length: %d\r\n\r\n" % (status, len(body))
-                writer.write(head + body)
+                await self.send(writer, head, body)
         except (asyncio.IncompleteReadError, ConnectionError):
             pass  # The tool stopped waiting.
         writer.close()
+
+    def record(self, name):
+        return f"{name} at {self.url}"
+
+    async def send(self, writer, head, body):
+        writer.write(head + body)
 
     def address_of(self, name):
         return f"{self.url}/moved/{name}"
@@ -44,6 +50,27 @@ class Mirror:
     def peak_rate(self):
         times = self.arrivals
         return max(bisect.bisect_left(times, start + 1) - at for at, start in enumerate(times))
+
+
+class Narrow:
+    """Makes a mirror start each reply at once, over a link of 1 MB/s that its connections share.
+    Its record for n20 is 3.5 MB."""
+
+    def __init__(self, rate):
+        super().__init__(rate, 0)
+        self.link = asyncio.Lock()
+
+    def record(self, name):
+        return super().record(name).ljust(3_500_000 if name == "n20" else 100)
+
+    async def send(self, writer, head, body):
+        writer.write(head)
+        for at in range(0, len(body), 50_000):
+            piece = body[at : at + 50_000]
+            async with self.link:
+                await asyncio.sleep(len(piece) / 1e6)
+            writer.write(piece)
+            await writer.drain()
 
 
 async def run_batch(mirrors, count, *options, max_files=None, inherited=0, unlisted=()):
@@ -84,7 +111,7 @@ async def run_batch(mirrors, count, *options, max_files=None, inherited=0, unlis
         while source.moved_to not in (None, source):
             source = source.moved_to
         path = f"moved/{name}" if asked.moved_to else name
-        assert line["name"] == name and line["record"] == f"{path} at {source.url}", line
+        assert line["name"] == name and line["record"] == source.record(path), line
         fetched_from = source.address_of(name) if asked.moved_to else None
         assert line.get("fetched_from") == fetched_from, line
         lagging = {mirror.url for mirror in mirrors if name.endswith(mirror.lacks)}

@@ -7,7 +7,7 @@ import ssl
 import subprocess
 import sys
 
-from harness import Mirror, run_batch
+from harness import Mirror, Narrow, run_batch
 
 
 class SecureMirror(Mirror):
@@ -30,6 +30,10 @@ class SecureMirror(Mirror):
         except (OSError, asyncio.CancelledError):
             return writer.close()  # The tool stopped waiting, or the script is over.
         await super().serve(reader, writer)
+
+
+class NarrowMirror(Narrow, SecureMirror):
+    pass
 
 
 def trust_new_certificate():
@@ -60,6 +64,10 @@ async def main():
     slow = SecureMirror(100, 2.5, stalls=[0, 60])
     (summary,) = await run_batch([slow], 1, "--floor", "2s", "--attempts", "2")
     assert len(slow.arrivals) == 1 and summary["estimate_ms"] == 300, summary
+
+    # A record that has begun to arrive is seen to have, and isn't asked for again.
+    (narrow,) = await run_batch([NarrowMirror(100)], 21, "--floor", "2s")
+    assert narrow["requests"] == 21, narrow
 
     # The requests could take every file descriptor, and TLS needs some to load its roots.
     options = ["--parallel", "64", "--attempts", "1", "--ceiling", "5s"]

@@ -4,7 +4,11 @@
 import asyncio
 import sys
 
-from harness import Mirror, run_batch
+from harness import Mirror, Narrow, run_batch
+
+
+class NarrowMirror(Narrow, Mirror):
+    pass
 
 
 async def main():
@@ -21,6 +25,10 @@ async def main():
     # Each reply comes after its wait has run out.
     (slow,) = await run_batch([Mirror(100, 1.2)], 4, "--attempts", "1", "--ceiling", "1m")
     assert slow["requests"] == 4, slow
+
+    # A record that takes longer than its wait to arrive isn't asked for again.
+    (narrow,) = await run_batch([NarrowMirror(100)], 21, "--floor", "2s")
+    assert narrow["requests"] == 21, narrow
 
     # There are enough sockets for one request for each name, but not for all that stay open.
     crowded = [Mirror(1000, None), Mirror(1000, None), Mirror(1000, None), Mirror(1000, 0.05)]
