@@ -1590,6 +1590,56 @@ test "wherever redirects lead, a record is hidden only by an origin or by enough
   }
 }
 
+// A server that sends each record in halves, perhaps after a redirect.
+data Sender {
+  rate: SmallRate,
+  connect_ms: Pause,
+  leg: (Pause, Target)?,
+  head_ms: Pause,
+  rest_ms: Milliseconds?,
+}
+
+fn Sender.fake(self) -> Fake {
+  legs: List<Leg> = if @leg is some((after_ms, to)) { [Leg { after_ms, to }] } else { [] }
+  Fake { ..moved(legs, halves(@head_ms, @rest_ms), @rate), dials: [:delay(@connect_ms)] }
+}
+
+test "wherever redirects lead, no server is asked for a record that it's still sending" (
+  senders: [Sender; 3],
+  count: BatchSize,
+  parallel: SmallRate,
+  attempts: Few,
+  floor_ms: Short,
+) {
+  fakes = senders[..].map(sender => sender.fake())
+  times = Timing { ..timing, floor: 1ms * floor_ms, initial: 1ms }
+  run = run_batch(fakes, count, parallel, Policy { ..policy, timing: times, attempts })
+  for server, fake in fakes { expect run.peak_rate(server) <= fake.rate }
+
+  // Even with a redirect and slow connections, such a server is within the ceiling.
+  if senders[..].any(sender => sender.rest_ms is some(ms) and ms < 1000) { expect run.found_all() }
+
+  var requests = run.hops
+  for attempt, arrival in run.arrivals {
+    requests.push(Hop { server: arrival.server, at_ms: arrival.at_ms, attempt })
+  }
+
+  for attempt, arrival in run.arrivals {
+    sender = senders[arrival.server]
+    trip = requests.filter(request => request.attempt == attempt).map(request => request.at_ms)
+    if trip.size <= arrival.legs.size { continue }
+    begun_ms = (trip.max() else 0) + sender.head_ms
+    ceiling_ms = arrival.at_ms - sender.connect_ms + timing.ceiling.ms()
+    ended_ms = if sender.rest_ms is some(ms) { min(begun_ms + ms, ceiling_ms) } else { ceiling_ms }
+    for other in requests {
+      if other.server < 0 or run.arrivals[other.attempt].name != arrival.name { continue }
+      if other.server == arrival.server or other.server == arrival.source() {
+        expect not begun_ms < other.at_ms < ended_ms
+      }
+    }
+  }
+}
+
 fn tangle() -> List<Fake> {
   [moved([to(1), to(0)], :reply(10), 2), moved([to(0)], :reply(950), 1)]
 }
