@@ -17,6 +17,7 @@
 11. A record is found if some mirror serves every request for it within the ceiling, unless rule 10's 404s come first. Rule 7's exceptions apply.
 12. A record that came by a redirect is reported with the address that really gave it.
 13. No attempt follows more redirects than allowed, or goes from https to http.
+14. No mirror is asked again for a record that it's still sending, even by a redirect.
 
 ## Other rules
 - A record is asked for as `GET URL/NAME`, where 200 carries the record and 404 says that there's none.
@@ -33,6 +34,8 @@
 - Each request has a new connection, so a sample and a wait cover connecting, TLS and the whole body.
 - A request whose wait runs out is a timeout and a failure, and stays open until the ceiling, counted from its beginning. A late reply counts for the name as any other does, and a late error only closes the request. Neither changes the server's estimate, wait, counts or rest, so a late reply is never a sample, even if its name was sent just once.
 - A request that's still connecting when its wait runs out is closed, unless it's the name's last attempt at that server. Connecting includes writing the request, and the TLS handshake, which never gets more than 25 s.
+- A mirror is *sending* a record from when the status of a 200 has come until that request closes. After a redirect, so are both the mirror that was asked and the listed one whose limit covers the address. Meanwhile the name goes to the mirrors that it has left, even if they're passed over. Requests that had already left stay open, and a host that isn't listed may be sent several.
+- A request that's still connecting when its mirror begins sending the record is put off, like a held redirect, and connects again if that record fails to arrive. It counts as one request either way.
 - The first record to come, or the 404 that's enough, is the one that's reported, and the name's other requests are closed at once. A request that a reply closes while it's still within its wait counts as a request, but not as a failure.
 - A name that has used all of its attempts is given up as soon as none of its requests is open. It counts toward `--parallel` while it only waits for a late reply, so a batch that nobody answers takes one more ceiling for every `--parallel` names.
 - The files that the process inherits are taken off its limit on open files. Open requests may take what's left less 16, or half of it less 16 if any server is https, since TLS needs the rest. Otherwise the first redirect to https halves it for the rest of the run, and such a redirect waits until it fits. There's always room for one. When they've taken it all, names wait for one to close, which can take up to the ceiling. That time isn't part of any wait or sample. If sockets run out sooner, as when the whole machine has none left, a request waits for one, and that counts as connecting, but not toward the ceiling.
@@ -44,7 +47,7 @@
 - A redirect to a listed mirror's host and port takes a place in that mirror's limit, whatever its path. If several are listed there, it's the one with the longest path that the address is at or below, or else the one that was asked, or else the first. A host that isn't listed has no limit.
 - A redirect that finds that limit full waits for a place, and that time isn't part of the wait, the ceiling or the sample. Meanwhile no new attempt goes to that mirror, or to the one that was asked: both count as being at their limits.
 - As soon as a redirect has to wait, its name may go to another mirror that isn't passed over, chosen as for any retry. The held request stays open, and if it's followed its wait goes on, so a name can have several running. The name isn't sent again while any of them is.
-- A redirect to a listed mirror also waits while the same name has another request there whose wait is running. That keeps no other name from either mirror.
+- A redirect to a listed mirror also waits while the same name has another request there whose wait is running, or that mirror is sending its record. That keeps no other name from either mirror.
 - An unmeasured server gets one name first, if it's in the cache or the cache has room. Otherwise the lowest estimate wins, then the fewest requests in flight, then the first in the list. A retry prefers the servers that have had that name the fewest times.
 - When all that a name has left are passed over, it uses up its attempts at whichever of them answered most recently, and waits for that one if need be. A 404 or a late reply, to any name, counts as answering. That's judged afresh for each send, so the name turns to another that answers meanwhile, or whose rest ends. Mirrors that have never answered come last: of those that could take the name now, the lowest penalty wins, and then the one that has had it the fewest times.
 - README.md gives the rule for passing over a failing server. Its rest is counted from its latest failure, by how many servers are failing now, so it grows as others fail and shrinks as they reply. Which of them has the short rest is judged afresh in the same way, and a late answer counts for that. Any reply within its wait ends its failing, even to a request that began before the failure.

@@ -4,7 +4,7 @@ import queue
 import tasks
 import web
 import ./flights { Ended, Flights, Job, Status }
-import ./identity
+import ./identity { Source }
 import ./pace { Rate }
 import ./registry { Answer, Gate, Outcome }
 import ./room { Room }
@@ -52,11 +52,16 @@ shared port Requests = Flights {
   has_reply,
   take_reply,
   servers_lacking,
+  servers_sending,
   status,
+  is_duplicate,
   may_leave,
   mark_sent,
+  mark_receiving,
   hold,
   resume,
+  source,
+  is_held,
   is_asking,
   has_wait,
   next_wait,
@@ -199,6 +204,13 @@ fn send_in_turn(start: fn(take Job) -> Bool) -> (Query, (Int, Outcome)?) {
       and after Schedule.begin(_, _) returned _ { Requests.servers_lacking called }
   }
 
+  // The same goes for those that are sending the record.
+  claim before Schedule.begin(told, _) {
+    last Requests.servers_sending returned servers
+      and told.sending_at == servers
+      and after Schedule.begin(_, _) returned _ { Requests.servers_sending called }
+  }
+
   // No wait begins until there's a socket for its request, so a server is never blamed for that.
   claim before Schedule.begin(_, _) {
     last Sockets.is_left returned true
@@ -225,6 +237,7 @@ fn send_in_turn(start: fn(take Job) -> Bool) -> (Query, (Int, Outcome)?) {
     }
 
     query.missing_at = Set.of(Requests.servers_lacking())
+    query.sending_at = Requests.servers_sending()
     match Schedule.begin(edit query, Clock.monotonic()) {
       :send(ticket, place) => send(ticket, place, start)
       :hold(delay) => _ = tasks.cancel_on_wake(changed, () => schedule_changed.wait(delay))
@@ -353,13 +366,26 @@ fn release(take place: Place?) {
 
 // Holds a redirect until it may be followed. Returns false if its request is dropped first.
 fn hold_redirect(mirrors: [Mirror], asked: Int, number: Int, address: Str, is_https: Bool) -> Bool {
-  // One that leads to a listed server is only followed with a place in that server's limit.
-  claim before Requests.resume(resumed, source, place, _) {
+  claim before end_hold(_, held, source) {
+    held == number and last identity.source_of(target, _, _) returned source and target == address
+  }
+
+  claim result == end_hold returned true
+
+  // Two redirects that each kept their place while they waited for the other's would never go.
+  release(Requests.hold(number, Clock.monotonic()))
+  if is_https and not wait_for_tls_room() { return false }
+  source = identity.source_of(address, mirrors.map(mirror => mirror.identity[..]), asked)
+  end_hold(asked, number, source)
+}
+
+// Lets a held request go to `source` once it may. Returns false if it's dropped first.
+fn end_hold(asked: Int, number: Int, source: Source) -> Bool {
+  // It only goes to a listed server with a place in that server's limit.
+  claim before Requests.resume(resumed, target, place, _) {
     resumed == number
-      and last identity.source_of(target, _, _) returned owner
-      and target == address
-      and source == owner
-      and if owner is :listed(server) {
+      and target == source
+      and if source is :listed(server) {
         place is not none and any wait_for_place(_, to) returned given {
           to == server and given?.server == place?.server
         }
@@ -368,13 +394,8 @@ fn hold_redirect(mirrors: [Mirror], asked: Int, number: Int, address: Str, is_ht
 
   claim result == Requests.resume called
 
-  // Two redirects that each kept their place while they waited for the other's would never go.
-  release(Requests.hold(number, Clock.monotonic()))
-  if is_https and not wait_for_tls_room() { return false }
-  source = identity.source_of(address, mirrors.map(mirror => mirror.identity[..]), asked)
   var place: Place? = none
   if source is :listed(server) { place = wait_for_place(asked, server) else return false }
-
   Requests.resume(number, source, place, Clock.monotonic())
   true
 }
@@ -425,9 +446,28 @@ fn wait_for_place(from: Int, to: Int) -> Place? {
 type RequestGate { mirrors: [Mirror], server: Int, number: Int }
 
 RequestGate is Gate {
-  fn pass(self) -> Bool { Requests.may_leave(@number) }
+  fn pass(self) -> Bool {
+    claim last Requests.may_leave(number) returned allowed
+      and number == @number
+      and allowed == result
+
+    // It may be the name's last chance at that server, so it's put off and not dropped.
+    if Requests.is_duplicate(@number) { release(Requests.hold(@number, Clock.monotonic())) }
+    Requests.may_leave(@number)
+  }
 
   fn mark_sent(self) { Requests.mark_sent(@number) }
+
+  fn mark_receiving(self) { Requests.mark_receiving(@number) }
+
+  fn wait_to_repeat(self) -> Gate.wait_to_repeat {
+    claim if result is :go { Requests.is_held returned true and end_hold returned true }
+
+    if not Requests.is_held(@number) { return :stop }
+    may_go = end_hold(@server, @number, Requests.source(@number))
+    schedule_changed.wake_all()
+    if may_go { :go } else { :stop }
+  }
 
   fn wait_to_follow(self, address: Str, is_https: Bool) -> Gate.wait_to_follow {
     claim if result is :go {

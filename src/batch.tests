@@ -522,6 +522,25 @@ test "a record that's slow to arrive is asked for once" {
   expect run.found_all() and run.requests() == [21]
 }
 
+test "a server is asked again once a record that it had begun has failed to arrive" {
+  run = run_batch([Fake { script: [halves(0, none), :reply(10)] }], 1)
+  expect run.found_all() and run.times() == [0, 5000]
+}
+
+test "a resend that's connecting when the record begins is put off, even a last attempt" {
+  (rest_ms, times): (Milliseconds?, List<Int>) = each((2000, [0]), (none, [0, 5200]))
+  fake = Fake { script: [halves(1000, rest_ms), :reply(1000)], dials: [:delay(0), :delay(200)] }
+  run = run_batch([fake], 1, rules: Policy { ..policy, attempts: 2 })
+  expect run.found_all() and run.times() == times and run.failures() == [1]
+}
+
+test "a redirect to a server that's sending the record waits, and its name goes on" {
+  fakes = [Fake { script: [halves(0, none)] }, moved([to(0)], :reply(10)), healthy]
+  run = run_batch(fakes, 1)
+  expect run.found_all() and run.hops.is_empty() and run.took == 1310ms
+  expect run.failures() == [1, 0, 0]
+}
+
 test "another server is still tried when the wait for it runs out" {
   run = run_batch([Fake { script: [halves(0, none)] }, Fake { script: [:reply(50)] }], 1)
   expect run.found_all() and run.results.lookups[0].server == url_of(1)

@@ -8,8 +8,9 @@ import ./registry { Answer, Outcome }
 import ./scheduler { Place, Ticket }
 
 // A request is `connecting` until all of it has been written. After a redirect it's `held` until it
-// may follow that, and then `following` until that has been written too. A `dropped` one is no
-// longer wanted, though its task may not have closed it yet.
+// may follow that, and then `following` until that has been written too. One that's put off just
+// before it's written goes through the same two stages. A `dropped` one is no longer wanted, though
+// its task may not have closed it yet.
 type Stage =
   | connecting
   | sent
@@ -29,12 +30,18 @@ type Flight {
   place: Place?,
   ticket: Ticket?,
   time_held: Duration = 0s,
+  is_receiving: Bool = false,  // its record has begun to come
 }
 
 fn Flight.is_open(self) -> Bool { @stage is :connecting | :sent | :held(_) | :following }
 
 // True if it has a request that could be written at any moment.
 fn Flight.is_unsent(self) -> Bool { @stage is :connecting | :following }
+
+// True if it's getting its record from this listed server, or through it.
+fn Flight.is_fed_by(self, server: Int) -> Bool {
+  @is_open() and @is_receiving and (@server == server or @source == :listed(server))
+}
 
 fn Flight.is_awaited(self) -> Bool { @ticket is not none }
 
@@ -102,6 +109,13 @@ pub type Flights {
   // Nothing but a request's closing gives an answer.
   claim every method except [close, take_reply] { @reply == old @reply }
   claim every method except [close] { @missing_at == old @missing_at and @sources == old @sources }
+
+  // A request never stops counting as one that's receiving.
+  claim every method {
+    every number, before in old @flights {
+      not before.is_receiving or @flights[number].is_receiving
+    }
+  }
 
   // Only following a redirect changes where a request's answer will have come from.
   claim every method except [resume] {
@@ -206,15 +220,53 @@ pub fn Flights.status(self, number: Int) -> Status {
   }
 }
 
+// The listed servers that are sending the record now.
+pub fn Flights.servers_sending(self) -> Set<Int> {
+  claim every server: Int {
+    result.has(server) == any flight in @flights { flight.is_fed_by(server) }
+  }
+
+  var servers = Set<Int>()
+  for flight in @flights {
+    if not flight.is_open() or not flight.is_receiving { continue }
+    servers.add(flight.server)
+    if flight.source is :listed(server) { servers.add(server) }
+  }
+
+  servers
+}
+
+// True if this request is about to ask a listed server for the record that it's sending. That can
+// have begun while the request was connecting.
+pub fn Flights.is_duplicate(self, number: Int) -> Bool {
+  flight = @flights[number]
+  flight.is_unsent()
+    and flight.source is :listed(server)
+    and @flights.any(other => other.is_fed_by(server))
+}
+
 // Returns whether a request that has connected may be written.
 pub fn Flights.may_leave(self, number: Int) -> Bool {
-  claim result == (@flights[number].stage is :connecting | :following | :sent)
+  claim result
+    == (@flights[number].stage is :connecting | :following | :sent and not @is_duplicate(number))
 
-  @status(number) is :open and not @is_held(number)
+  // No server is asked for a record that it's still sending.
+  claim if result
+      and @flights[number].stage is not :sent
+      and @flights[number].source is :listed(server) {
+    every other in @flights {
+      not other.is_open()
+        or not other.is_receiving
+        or (other.server != server and other.source != :listed(server))
+    }
+  }
+
+  @status(number) is :open and not @is_held(number) and not @is_duplicate(number)
 }
 
 pub fn Flights.mark_sent(edit self, number: Int) {
-  claim (@flights[number].stage is :sent) == (old self).may_leave(number)
+  claim (@flights[number].stage is :sent)
+    == ((old @flights)[number].stage is :connecting | :following | :sent)
   claim @flights[number].is_open() == (old @flights)[number].is_open()
   claim identical(@flights[number].place, (old @flights)[number].place)
   claim @keeps_others(old self, number)
@@ -222,7 +274,15 @@ pub fn Flights.mark_sent(edit self, number: Int) {
   if @flights[number].is_unsent() { @flights[number].stage = :sent }
 }
 
-// Notes that a request has been redirected, and returns the place that it has now finished with.
+pub fn Flights.mark_receiving(edit self, number: Int) {
+  claim identical(@flights[number], Flight { ..(old @flights)[number], is_receiving: true })
+  claim @keeps_others(old self, number)
+
+  @flights[number].is_receiving = true
+}
+
+// Notes that a request has been redirected or put off, and returns the place that it has now
+// finished with.
 pub fn Flights.hold(edit self, number: Int, now: MonotonicTime) -> Place? {
   claim identical(result, (old @flights)[number].place) and @flights[number].place is none
   claim @flights[number].is_open() == (old @flights)[number].is_open() and not @may_leave(number)
@@ -261,18 +321,18 @@ pub fn Flights.resume(
   @change.wake_all()
 }
 
-fn Flights.is_held(self, number: Int) -> Bool { @flights[number].stage is :held(_) }
+pub fn Flights.source(self, number: Int) -> Source { @flights[number].source }
+
+pub fn Flights.is_held(self, number: Int) -> Bool { @flights[number].stage is :held(_) }
 
 // How long the redirects that a request has followed were held for.
 spec fn Flights.time_held(self, number: Int) -> Duration { @flights[number].time_held }
 
-// True if a request is at this listed server, and its wait is running.
+// True if this listed server is sending the record, or has a request whose wait is running.
 pub fn Flights.is_asking(self, server: Int) -> Bool {
   @flights.any(flight => {
-    flight.source == :listed(server)
-      and flight.is_awaited()
-      and flight.is_open()
-      and flight.stage is not :held(_)
+    is_running = flight.is_awaited() and flight.is_open() and flight.stage is not :held(_)
+    flight.is_fed_by(server) or (is_running and flight.source == :listed(server))
   })
 }
 

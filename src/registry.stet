@@ -26,12 +26,15 @@ pub fn can_ask_for(name: Str) -> Bool {
 }
 
 // `pass` is asked once a request has its connection, just before it's written. A write can stall,
-// so the request hasn't left until `mark_sent`. `wait_to_follow` is asked before each redirect's
-// request, and says no if the attempt is no longer wanted.
+// so the request hasn't left until `mark_sent`. `mark_receiving` says that a record has begun to
+// come. `wait_to_follow` is asked before each redirect's request, and says no if the attempt is no
+// longer wanted. `wait_to_repeat` says yes only if `pass` has put a request off until now.
 pub port Gate {
   pass() -> Bool
   mark_sent()
+  mark_receiving()
   wait_to_follow(address: Str, is_https: Bool) within forever -> go | stop
+  wait_to_repeat() within forever -> go | stop
 }
 
 // How many requests have a socket, or are trying to get one.
@@ -149,12 +152,14 @@ data Timed { sent: web.SendResult, took: Duration }
 // Sends one request, and abandons it if the whole reply hasn't come within `limit`. If it finds no
 // socket, as when the whole machine has run out, it waits for another request to close.
 fn send_timed(site: web.Site, path: Url, limit: Duration) -> Timed {
-  // It's tried again only if it found no socket, so it leaves at most once.
+  // It's tried again only if it found no socket or was put off, so it leaves at most once.
   claim before send_once(to, asked, given) {
     identical(to, site)
       and asked == path
       and given == limit
-      and every send_once(_, _, _) returned earlier { earlier is :not_sent(:too_many) }
+      and after send_once(_, _, _) returned earlier {
+        earlier is :not_sent(:too_many) or Gate.wait_to_repeat returned :go
+      }
   }
 
   // A response is never lost or made up.
@@ -167,7 +172,7 @@ fn send_timed(site: web.Site, path: Url, limit: Duration) -> Timed {
   }
 
   loop {
-    invariant every send_once(_, _, _) returned earlier { earlier is :not_sent(:too_many) }
+    invariant every send_once(_, _, _) returned earlier { earlier is not :response(_) }
 
     others_before = Sockets.in_use()
     Sockets.add()
@@ -175,6 +180,7 @@ fn send_timed(site: web.Site, path: Url, limit: Duration) -> Timed {
     sent = send_once(site, path, limit)
     took = Clock.monotonic() - start
     Sockets.remove()
+    if sent is not :response(_) and Gate.wait_to_repeat() is :go { continue }
     others = Sockets.in_use()
     if sent is not :not_sent(:too_many) or others_before + others == 0 {
       return Timed { sent, took }
@@ -187,8 +193,9 @@ fn send_timed(site: web.Site, path: Url, limit: Duration) -> Timed {
 }
 
 fn send_once(site: web.Site, path: Url, limit: Duration) -> web.SendResult {
-  // The gate only sees `Net.write`, so the HTTP client mustn't write in any other way.
+  // The gate only sees `Net.write` and `Net.read`, so the HTTP client mustn't use any other way.
   claim never uses Net.write except [Net.write]
+  claim never uses Net.read except [Net.read]
 
   // Failures go in the report, and not in the log.
   with Net = GatedNet {}, Http = client.new_pool(quiet: true) {
@@ -216,10 +223,42 @@ fn get(site: web.Site, path: Url, limit: Duration) -> web.SendResult {
   api.send(path, call)
 }
 
-// The HTTP client doesn't say when it has connected, so this watches for its writes.
-type GatedNet {}
+// The status of the reply that begins with these bytes, once they show it. An interim reply, such
+// as a 103, isn't the one.
+fn status_in(received: [u8]) -> Int? {
+  var is_first_line = true
+  for line in received.split('\n') {
+    if is_first_line {
+      status = try (try line.slice(9, 12)).to_int()  // It follows "HTTP/1.1 ".
+      if status >= 200 { return status }
+    }
+
+    is_first_line = line.trim().is_empty()
+  }
+
+  none
+}
+
+// The HTTP client doesn't say when it has connected, or when a reply has begun, so this watches its
+// writes and reads. `received` has all that it has read, until that shows a status.
+type GatedNet { received: List<u8>? = [] }
+
+fn GatedNet.watch(edit self, bytes: [u8]) {
+  edit received = @received else return
+  received.extend(bytes)
+  status = status_in(received) else return
+  @received = none
+  if status == 200 { Gate.mark_receiving() }
+}
 
 GatedNet is Net {
+  fn read(edit self, conn: net.Conn, edit into: List<u8>, max_bytes: Int) -> Net.read {
+    start = into.size
+    got = Net.read(conn, edit into, max_bytes)
+    @watch(into[start..])
+    got
+  }
+
   fn write(self, conn: net.Conn, bytes: [u8]) -> Net.write {
     // Nothing is written without leave, and a request has left just when its write has finished.
     claim before Net.write(_, _) { last Gate.pass returned true }
@@ -241,7 +280,6 @@ GatedNet is Net {
     accept,
     connect,
     connect_public,
-    read,
     write_pieces,
     write_counted,
     read_some,

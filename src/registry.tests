@@ -13,6 +13,10 @@ FakeGate is Gate {
 
   fn mark_sent(edit self) { @sent += 1 }
 
+  fn mark_receiving(self) {}
+
+  fn wait_to_repeat(self) -> Gate.wait_to_repeat { :stop }
+
   fn wait_to_follow(self, _address: Str, _is_https: Bool) -> Gate.wait_to_follow { :go }
 }
 
@@ -95,6 +99,33 @@ test "the gate is asked once the request has connected" {
   start = Clock.monotonic()
   expect exchange(response_steps(30, 200, "v=1"), dials: [:delay(200)]).outcome is :answer(_)
   expect Gate.asked_at == [start + 200ms] and Gate.sent == 1
+}
+
+test "a request that the gate puts off leaves once, and then has its whole limit" {
+  Gate.pass.answer_next(false)
+  Gate.wait_to_repeat.answer_next(:go)
+  result = exchange(response_steps(200, 200, "v=1"), dials: [:delay(200)])
+  expect result.outcome is :answer(_) and result.request_lines.size == 1 and result.took == 600ms
+}
+
+test "the gate is told once a record has begun to come, and of no other reply" {
+  (head, is_record) = each(
+    ("200 OK\r\ncontent-length: 8", true),
+    ("200 OK\r\ntransfer-encoding: chunked", true),
+    ("200 OK", true),
+    ("103 Early Hints", false),
+    ("103 Early Hints\r\nlink: </200>\r\n\r\nHTTP/1.0 200 OK", true),
+    ("100 Continue\r\n\r\nHTTP/1.1 200", true),
+    ("503 Busy\r\n\r\nHTTP/1.1 200 OK", false),
+    ("206 Partial Content\r\ncontent-length: 8", false),
+    ("404 Not Found\r\ncontent-length: 8", false),
+    ("503 Busy\r\ncontent-length: 8", false),
+  )
+
+  reply: Text = "HTTP/1.1 {head}\r\n\r\n"
+  cut = each(1, 11, 12, reply.size - 1)
+  expect exchange([send(0, reply[..cut]), send(10, reply[cut..])]).outcome == :timeout
+  expect Gate.mark_receiving.calls.size == if is_record { 1 } else { 0 }
 }
 
 test "a request doesn't leave through a closed gate" {

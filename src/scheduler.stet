@@ -84,6 +84,7 @@ pub type Query {
   awaited: Set<Int> = Set(),  // the servers that it has a ticket for
   rejections: Map<Int, Int> = Map(),  // the servers that rejected it, and their latest answers then
   pub readonly has_failed: Bool = false,  // one of its waits has ended in a timeout or an error
+  pub sending_at: Set<Int> = Set(),  // the servers that are sending its record now
   pub missing_at: Set<Int> = Set(),  // the servers that have answered 404 for it
 }
 
@@ -110,7 +111,7 @@ pub unique type Ticket {
 pub unique type Place { pub readonly server: Int }
 
 // After `hold`, ask again when that time has passed or after any `end`, `release`, `dequeue` or
-// `note_answer`.
+// `note_answer`, or once a server has stopped sending the record.
 pub type Turn = send(Ticket, Place) | hold(Duration) | give_up
 
 // A redirect that's waiting for a place in the limit of the server that it leads `to`. It goes back
@@ -182,9 +183,15 @@ spec fn Scheduler.is_used_up(self, query: Query, server: Int) -> Bool {
   query.times_sent_to(server) >= @attempts or query.missing_at.has(server)
 }
 
+// True if the query can't be sent to this server for now, even as a last resort.
+spec fn Scheduler.is_ruled_out(self, query: Query, server: Int) -> Bool {
+  @is_used_up(query, server) or query.sending_at.has(server)
+}
+
 spec fn Scheduler.is_free_for(self, query: Query, server: Int, now: MonotonicTime) -> Bool {
   not query.sends.has(server)
     and not query.awaited.has(server)
+    and not query.sending_at.has(server)
     and not query.missing_at.has(server)
     and not @is_passed_over(server, now)
     and @servers[server].queued == 0
@@ -193,7 +200,7 @@ spec fn Scheduler.is_free_for(self, query: Query, server: Int, now: MonotonicTim
 
 pub fn Scheduler.begin(edit self, edit query: Query, now: MonotonicTime) -> Turn {
   claim (result is :give_up) == every server in 0..@servers.size { @is_used_up(old query, server) }
-  claim if result is :send(ticket, _) { not @is_used_up(old query, ticket.server) }
+  claim if result is :send(ticket, _) { not @is_ruled_out(old query, ticket.server) }
   claim query.has_failed == (old query).has_failed and query.missing_at == (old query).missing_at
   claim if result is not :send(_, _) { identical(self, old self) and identical(query, old query) }
 
@@ -206,7 +213,7 @@ pub fn Scheduler.begin(edit self, edit query: Query, now: MonotonicTime) -> Turn
   // answered more recently.
   claim if result is :send(ticket, _) and (old self).is_passed_over(ticket.server, now) {
     every server in 0..@servers.size {
-      @is_used_up(old query, server)
+      @is_ruled_out(old query, server)
         or ((old self).is_passed_over(server, now)
           and @servers[server].latest_answer <= @servers[ticket.server].latest_answer)
     }
@@ -277,8 +284,8 @@ pub fn Scheduler.begin(edit self, edit query: Query, now: MonotonicTime) -> Turn
       and @keeps_other_servers(old self, ticket.server)
   }
 
+  if not @has_any_attempt(query) { return :give_up }
   candidates = @candidates(query, now)
-  if candidates.is_empty() { return :give_up }
   chosen = choice.choose(candidates) else return :hold(@time_until_change(query, now))
 
   server = chosen.server
@@ -556,11 +563,25 @@ pub fn Scheduler.summaries(self) -> List<Summary> {
   })
 }
 
+fn Scheduler.has_attempt(self, query: Query, server: Int) -> Bool {
+  query.times_sent_to(server) < @attempts and not query.missing_at.has(server)
+}
+
+fn Scheduler.has_any_attempt(self, query: Query) -> Bool {
+  claim result == any server in 0..@servers.size { not @is_used_up(query, server) }
+
+  for server in 0..@servers.size {
+    if @has_attempt(query, server) { return true }
+  }
+
+  false
+}
+
 fn Scheduler.candidates(self, query: Query, now: MonotonicTime) -> List<Candidate> {
-  claim result.is_empty() == every server in 0..@servers.size { @is_used_up(query, server) }
+  claim result.is_empty() == every server in 0..@servers.size { @is_ruled_out(query, server) }
   claim every candidate in result {
     0 <= candidate.server < @servers.size
-      and not @is_used_up(query, candidate.server)
+      and not @is_ruled_out(query, candidate.server)
       and candidate.times_asked == query.times_sent_to(candidate.server)
       and candidate.latest_answer == @servers[candidate.server].latest_answer
       and (candidate.standing is not :working(smoothed) | :origin(smoothed)
@@ -578,7 +599,7 @@ fn Scheduler.candidates(self, query: Query, now: MonotonicTime) -> List<Candidat
   }
 
   claim every server in 0..@servers.size {
-    @is_used_up(query, server) or any candidate in result { candidate.server == server }
+    @is_ruled_out(query, server) or any candidate in result { candidate.server == server }
   }
 
   claim every server in 0..@servers.size {
@@ -590,8 +611,7 @@ fn Scheduler.candidates(self, query: Query, now: MonotonicTime) -> List<Candidat
   failing = @failing()
   var candidates = List<Candidate>()
   for server, state in @servers {
-    times_asked = query.times_sent_to(server)
-    if times_asked >= @attempts or query.missing_at.has(server) { continue }
+    if not @has_attempt(query, server) or query.sending_at.has(server) { continue }
 
     // A server that fails at once isn't asked again any sooner than a silent one would be.
     is_too_soon = query.sends.get(server) is some(sends) and now < sends.deadline
@@ -603,7 +623,7 @@ fn Scheduler.candidates(self, query: Query, now: MonotonicTime) -> List<Candidat
     candidates.push(Candidate {
       server,
       standing,
-      times_asked,
+      times_asked: query.times_sent_to(server),
       in_flight: state.in_flight(),
       latest_answer: state.latest_answer,
       is_ready: not is_too_soon and not is_no_better and state.has_room(now),
