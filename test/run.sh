@@ -130,6 +130,21 @@ echo alpha | expect_exit 1 timeout 50 "$PROGRAM" two --redirects 10 --confirm 2 
 expect_refusal redirects one --redirects 11
 expect_refusal redirects one --redirects all
 
+# Every name has all of its attempts at servers that refuse connections, whatever the options.
+echo alpha | expect_exit 1 timeout 50 "$PROGRAM" three --confirm all --attempts 1
+{ refused alpha c; for path in a b c; do lacked_none $path 900 1 true; done; } | diff - out
+
+echo alpha | expect_exit 1 timeout 50 "$PROGRAM" one --confirm 1 --initial-estimate 100ms
+{ refused alpha a; lacked_none a 300 4 true 100; } | diff - out
+
+echo "[$(entry a 1)]" > one_limited
+printf 'alpha\nbeta\n' | expect_exit 1 timeout 50 "$PROGRAM" one_limited --attempts 2 --parallel 128
+{ refused alpha a; refused beta a; server a 900 4 true; } | diff - out
+
+printf 'alpha\nbeta\nalpha\n' |
+  expect_exit 1 timeout 50 "$PROGRAM" one --attempts 2 --parallel 1 --ceiling 500ms
+{ refused alpha a; refused beta a; server a 500 4 true; } | diff - out
+
 # One name that can't be sent refuses the batch, and so does a server that's listed twice.
 printf 'alpha\n%%2e%%2e\nbeta\n' | expect_exit 2 "$PROGRAM" one
 expect_text err 'line 2'
