@@ -1275,7 +1275,15 @@ test "a server's bad second costs a batch only seconds, whatever else is listed"
 
   // A resend that's lost has a doubled wait, which keeps its name for up to the ceiling.
   lost = run.arrivals.filter(arrival => arrival.reaction is :ignore).map(arrival => arrival.name)
-  expect run.found_all() and run.took <= if Set.of(lost).size < lost.size { 19s } else { 9s }
+  for_lost = if Set.of(lost).size < lost.size { 10s } else { 0s }
+
+  // A name whose every attempt was an error needs a turn at the backup, which can take 2 s.
+  errors = run.arrivals.filter(arrival => arrival.reaction is :unavailable)
+  used_up = run.results.lookups.count(lookup => {
+    errors.count(arrival => arrival.name == lookup.name) == defaults.attempts
+  })
+
+  expect run.found_all() and run.took <= 9s + for_lost + 2s * used_up
 }
 
 type Prompt = Int where 0 <= it < timing.floor.ms()
@@ -1392,6 +1400,13 @@ fn replay(arrivals: [Arrival], cache_size: Int, quorum: Quorum, listed: Int) -> 
     if quorum.size > 1 and ending is :error | :rejection { resend_times.add(end) }
     resend_times.extend(ends_of_rest(end, penalty, known.wait))
     if ending is :timeout and request.answered_at_ms() is some(time) { late_answers.add(time) }
+
+    // A record that begins just as it's resent puts that off, and one that's cut off allows
+    // another.
+    if ending is :timeout and request.reaction is :in_halves(halves) {
+      late_answers.add(request.at_ms + request.legs.sum(leg => leg.after_ms) + halves.head_ms)
+      resend_times.add(request.at_ms + 5000)
+    }
 
     // After the name's last request, its answer puts the blame on those that rejected it.
     if arrivals.get(at + 1)?.name != some(request.name) {
