@@ -93,6 +93,7 @@ pub fn run(
 
   // There's no way around the claims of `send`, `end_wait` and `ask`.
   claim never uses Requests.add except [send]
+  claim never uses Requests.end_wait except [end_wait]
   claim never uses Schedule.end except [end_wait]
   claim never uses registry.ask except [ask]
 
@@ -182,6 +183,8 @@ fn send_in_turn(start: fn(take Job) -> Bool) -> (Query, (Int, Outcome)?) {
     last Requests.next_wait returned some(next) and next.number == number and next.left <= 0s
   }
 
+  claim before Requests.next_wait(now) { last Clock.monotonic returned now } except [start]
+
   // The scheduler sees all of the name's sends as one query. The name is sent again only when each
   // of its waits has ended, or stands still for a held redirect.
   claim Query.new.calls.size == 1
@@ -254,7 +257,7 @@ spec fn is_ending_of(ending: Ending, status: Status) -> Bool {
     :reply => status is :answered
     :withdrawn => status is :overtaken
     :timeout => status is :open | :failed(:timeout)
-    :error => status is :failed(:error(_) | :answer(_))
+    :error => status is :failed(outcome) and outcome is not :timeout | :rejection(_)
     :rejection => status is :failed(:rejection(_))
   }
 }
