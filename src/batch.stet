@@ -177,7 +177,8 @@ fn send_in_turn(start: fn(take Job) -> Bool) -> (Query, (Int, Outcome)?) {
   claim Requests.has_reply returned true
     or any Schedule.begin(_, _) returned turn { turn is :give_up }
 
-  // By then every wait has been ended, and none is ended before it's over.
+  // Every ticket is used. By then its wait has been ended, and none is ended before it's over.
+  claim after Schedule.begin(_, _) returned :send(_, _) { send called }
   claim last Requests.has_wait returned false
   claim before end_wait(_, number) {
     last Requests.next_wait returned some(next) and next.number == number and next.left <= 0s
