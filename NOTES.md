@@ -1,8 +1,5 @@
 # Notes
 
-## Open questions about the spec
-- **Are two mirrors on one host and port two sources, if both redirect to a path there that's under neither?** Taken as yes: each redirect counts against the limit of the mirror that was asked, and the source is the mirror whose limit that is. So `http://h/a` and `http://h/b` confirm each other even if both send a name to `http://h/store/alpha`.
-
 ## Rules that must always hold
 1. However late a reply comes, it changes no estimate or variance if its name has already had a timeout or an error. Only a send that follows one of those is a resend, so moving on after a 404, or from a held redirect, isn't one.
 2. Every wait lies between the floor and the ceiling.
