@@ -1,304 +1,18 @@
 // Whole batches, against scripted servers on a simulated network.
 import fake_net
 import sim
-import test_peers { Step, response_steps, with_peers }
 import ./estimate { Estimate, Timing }
 import ./quorum { Quorum }
 import ./room { MaxOpen }
+import ./batch_tests/fake_servers {
+  Arrival, Fake, Leg, Milliseconds, Outage, Reaction, address_of, after, dead, elsewhere,
+  further_off, halves, healthy, lacking, moved, record_at, refusing, to,
+}
+import ./batch_tests/runs {
+  Hop, Run, confirming, defaults, play, policy, run_batch, timing, url_of,
+}
 
 with fake_net
-
-const timing = Timing { initial: 300ms, floor: 200ms, ceiling: 5s }
-const policy = Policy { timing, cache_size: 8, attempts: 4, redirects: 2 }
-const first_port = 8000
-
-const defaults = Policy {
-  timing: Timing { ..timing, ceiling: 10s },
-  cache_size: 16,
-  attempts: 4,
-  redirects: 5,
-}
-
-// A URL's port can't be computed.
-fn site_of(server: Int) -> web.Site {
-  urls: List<Url> = [
-    "http://mirror:8000", "http://mirror:8001", "http://mirror:8002", "http://mirror:8003",
-    "http://mirror:8004", "http://mirror:8005", "http://mirror:8006", "http://mirror:8007",
-    "http://mirror:8008", "http://mirror:8009", "http://mirror:8010", "http://mirror:8011",
-    "http://mirror:8012", "http://mirror:8013", "http://mirror:8014", "http://mirror:8015",
-    "http://mirror:8016", "http://mirror:8017",
-  ]
-  web.site(urls[server]) catch e { panic("a mirror has a bad URL: {e}") }
-}
-
-type Milliseconds = Int where 0 <= it <= 6000
-
-// A reply that begins with its head and half of its record. The rest comes that much later, if
-// ever.
-data Halves { head_ms: Milliseconds, rest_ms: Milliseconds? }
-
-// What a server does with one request.
-type Reaction =
-  | reply(Milliseconds)
-  | in_halves(Halves)
-  | not_found(Milliseconds)
-  | forbidden(Milliseconds)
-  | gone(Milliseconds)
-  | unavailable
-  | hang_up
-  | ignore
-
-// Two hosts that aren't listed.
-const elsewhere = -1
-const further_off = -2
-
-// One redirect of a trip, to a server or `elsewhere`.
-data Leg { after_ms: Int, to: Int = elsewhere, is_https: Bool = false }
-
-// A time in which a server meets each request with `reaction`. With none it stalls, and then gives
-// every record.
-data Outage { from_ms: Int, to_ms: Int, reaction: Reaction? = none }
-
-// A server goes through `script`, and then starts it again, but `special` is what it does with
-// every request for some names. The last of its `dials` repeats. It goes through `trips` in the
-// same way, for the redirects that come before each reaction.
-data Fake {
-  script: List<Reaction>,
-  special: (List<Text>, Reaction)? = none,
-  outage: Outage? = none,
-  rate: Rate = 1000,
-  dials: List<fake_net.ConnectOutcome> = [],
-  trips: List<List<Leg>> = [[]],
-}
-
-fn Fake.reaction(self, name: Str, earlier_requests: Int, at_ms: Int) -> Reaction {
-  if @outage is some(outage) and outage.from_ms <= at_ms < outage.to_ms {
-    return outage.reaction else :reply(outage.to_ms - at_ms)
-  }
-
-  if @special is some((names, reaction)) and names.has(name) { return reaction }
-  @script[earlier_requests % @script.size]
-}
-
-// An attempt as its server saw it. `legs` are the redirects that come before its reaction, and
-// `allowed` is how many of those may be followed.
-data Arrival {
-  server: Int,
-  name: Text,
-  at_ms: Int,
-  reaction: Reaction,
-  legs: List<Leg>,
-  allowed: Int,
-}
-
-// What the host that has the attempt after that many redirects does with it. `number` is its place
-// among the arrivals.
-fn Arrival.steps(self, number: Int, redirects: Int) -> List<Step> {
-  leg = @legs.get(redirects) else return steps_for(@reaction, record_at(@server, @name))
-  location = address_of(leg, number, redirects + 1)
-  head = "HTTP/1.1 302 Found\r\nlocation: {location}\r\ncontent-length: 0\r\n\r\n"
-  [test_peers.send(leg.after_ms, head), Step { action: :close }]
-}
-
-fn address_of(leg: Leg, number: Int, redirects: Int) -> Text {
-  if leg.is_https { return "https://mirror:443/" }  // Nothing listens there.
-  "http://mirror:{first_port + leg.to}/moved/{number}/{redirects}"
-}
-
-fn Arrival.has_record(self) -> Bool { @reaction is :reply(_) | :in_halves(_) }
-
-// How long its requests took together to reach an answer or an error, if they did.
-fn Arrival.length_ms(self) -> Int? {
-  redirects_ms = @legs.first_items(@allowed + 1).sum(leg => leg.after_ms)
-  if @legs.size > @allowed { return redirects_ms }
-  match @reaction {
-    :reply(delay) | :not_found(delay) | :forbidden(delay) | :gone(delay) => redirects_ms + delay
-    :in_halves(halves) => redirects_ms + halves.head_ms + try halves.rest_ms
-    :unavailable | :hang_up => redirects_ms + 5
-    :ignore => none
-  }
-}
-
-// How long its server took to answer it, if it did.
-fn Arrival.delay_ms(self) -> Int? {
-  if @legs.size <= @allowed and (@has_record() or @reaction is :not_found(_)) {
-    @length_ms()
-  } else {
-    none
-  }
-}
-
-// How its wait ends, if its server is in time.
-fn Arrival.ending(self) -> Ending {
-  if @delay_ms() is not none { return :reply }
-  if @legs.size <= @allowed and @reaction is :forbidden(_) | :gone(_) { :rejection } else { :error }
-}
-
-fn Arrival.is_denial(self) -> Bool { @reaction is :not_found(_) and @delay_ms() is not none }
-
-// The host that the trip ends at.
-fn Arrival.source(self) -> Int { @legs.last()?.to else @server }
-
-fn Arrival.answered_at_ms(self) -> Int? { @at_ms + try @delay_ms() }
-
-// A request as it left the tool.
-data Departure { server: Int, at_ms: Int }
-
-// A request has left once all of it has been written.
-fn departures_in(traffic: [fake_net.Traffic]) -> List<Departure> {
-  var departures = List<Departure>(), written = Map<Int, List<u8>>()
-  for event in traffic {
-    (:client, :sent(bytes)) = (event.side, event.kind) else continue
-    edit unfinished = written.get_or_insert(event.connection, [])
-    unfinished.extend(bytes)
-    while test_peers.read_http_message(edit unfinished) is not none {
-      departures.push(Departure { server: event.port - first_port, at_ms: event.at })
-    }
-  }
-
-  departures
-}
-
-// A request that a redirect led to, as its host saw it. `attempt` is a place among the arrivals.
-data Hop { server: Int, at_ms: Int, attempt: Int }
-
-data Run {
-  results: Results,
-  took: Duration,
-  arrivals: List<Arrival>,
-  hops: List<Hop>,
-  departures: List<Departure>,
-}
-
-fn url_of(server: Int) -> Text { "mirror {server}" }
-
-fn record_at(server: Int, name: Str) -> Text { "{name} from {server}" }
-
-fn steps_for(reaction: Reaction, record: Str) -> List<Step> {
-  match reaction {
-    :reply(delay) => response_steps(delay, 200, record)
-    :in_halves(halves) => {
-      head = "HTTP/1.1 200 OK\r\ncontent-length: {record.size}\r\n\r\n"
-      first = test_peers.send(halves.head_ms, head + record[..record.size / 2])
-      rest_ms = halves.rest_ms else return [first]
-      [first, test_peers.send(rest_ms, record[record.size / 2..]), Step { action: :close }]
-    }
-    :not_found(delay) => response_steps(delay, 404, "")
-    :forbidden(delay) => response_steps(delay, 403, "")
-    :gone(delay) => response_steps(delay, 410, "")
-    :unavailable => response_steps(5, 503, "")
-    :hang_up => [Step { after_ms: 5, action: :close }]
-    :ignore => []
-  }
-}
-
-// Like `play`, with no delays but those in the scripts, so that times are exact.
-fn run_batch(
-  fakes: [Fake],
-  count: Int,
-  parallel: Parallel = 1,
-  rules: Policy = policy,
-  sockets: MaxOpen = 1000,
-  dials_elsewhere: List<fake_net.ConnectOutcome> = [],
-) -> Run {
-  sim.set_max_delay(0ms)
-  fake_net.Network.set_faults(fake_net.no_faults)
-  play(fakes, count, parallel, rules, sockets, dials_elsewhere)
-}
-
-// Looks up the names n0, n1 and so on.
-fn play(
-  fakes: [Fake],
-  count: Int,
-  parallel: Parallel,
-  rules: Policy,
-  sockets: MaxOpen = 1000,
-  dials_elsewhere: List<fake_net.ConnectOutcome> = [],
-) -> Run {
-  var mirrors = List<Mirror>(), servers = List<test_peers.Server>(), arrivals = List<Arrival>()
-  for server, fake in fakes {
-    own: Text = "mirror:{first_port + server}"
-    mirrors.push(Mirror {
-      url: url_of(server),
-      identity: own,
-      site: site_of(server),
-      rate: fake.rate,
-    })
-
-    servers.push(test_peers.Server { port: first_port + server, dials: fake.dials })
-  }
-
-  servers.push(test_peers.Server { port: first_port + elsewhere, dials: dials_elsewhere })
-  servers.push(test_peers.Server { port: first_port + further_off })
-
-  var hops = List<Hop>()
-  names: List<Text> = List.filled_by(count, at => "n{at}")
-  played = with_peers(
-    24h,
-    servers,
-    [],
-    (event, received) => {
-      request = test_peers.read_http_message(edit received) else return []
-      name = (request.words().get(1) else panic("a request has a path")).trim_prefix("/")
-      server = event.port - first_port
-      if name.split('/').filter_map(part => part.to_int()) is [attempt, redirects] {
-        hops.push(Hop { server, at_ms: event.at_ms, attempt })
-        return arrivals[attempt].steps(attempt, redirects)
-      }
-
-      fake = fakes[server]
-      earlier = arrivals.count(arrival => arrival.server == server)
-      reaction = fake.reaction(name, earlier, event.at_ms)
-      legs = fake.trips[earlier % fake.trips.size]
-      arrivals.push(Arrival {
-        server,
-        name,
-        at_ms: event.at_ms,
-        reaction,
-        legs,
-        allowed: rules.redirects,
-      })
-
-      arrivals[arrivals.size - 1].steps(arrivals.size - 1, 0)
-    },
-    () => {
-      start = Clock.monotonic()
-      results = run(mirrors, names, rules, parallel, Room.new(sockets, max(sockets / 2, 1)))
-      (results, Clock.monotonic() - start)
-    },
-  )
-
-  (results, took) = played.result else panic("the batch never ended")
-  Run { results, took, arrivals, hops, departures: departures_in(played.traffic) }
-}
-
-fn Run.times(self) -> List<Int> { @arrivals.map(arrival => arrival.at_ms) }
-
-fn Run.route(self) -> List<Int> { @arrivals.map(arrival => arrival.server) }
-
-fn Run.numbers(self, server: Int) -> (Duration, Duration, Duration, Int) {
-  summary = @results.servers[server]
-  (summary.estimate.smoothed, summary.estimate.variance, summary.estimate.wait, summary.failures)
-}
-
-fn Run.found_all(self) -> Bool {
-  @results.lookups.all(lookup => lookup.outcome is :answer(:record(_, _, _)))
-}
-
-fn most_in_a_second(times_ms: [Int]) -> Int {
-  times_ms.map(start => times_ms.count(time => start <= time < start + 1000)).max() else 0
-}
-
-// The most requests that reached this server in any one second.
-fn Run.peak_rate(self, server: Int) -> Int {
-  attempts = @arrivals.filter(each => each.server == server).map(each => each.at_ms)
-  most_in_a_second(attempts + @hops.filter(each => each.server == server).map(each => each.at_ms))
-}
-
-// The most that were sent to it. That's the same, unless some were held up on their way.
-fn Run.peak_sent(self, server: Int) -> Int {
-  most_in_a_second(@departures.filter(each => each.server == server).map(each => each.at_ms))
-}
 
 test "the fastest server gets the batch, once each has been measured" {
   run = run_batch([Fake { script: [:reply(250)] }, Fake { script: [:reply(20)] }], 5)
@@ -357,10 +71,6 @@ test "a server that's down takes little of a long batch" {
   run = run_batch([Fake { script: [:ignore] }, Fake { script: [:reply(400)] }], 100, parallel: 4)
   expect run.found_all() and run.results.servers[0].requests == 4
 }
-
-const dead = Fake { script: [:ignore], rate: 100 }
-const refusing = Fake { script: [:ignore], rate: 100, dials: [:refused(:not_listening)] }
-const healthy = Fake { script: [:reply(400)], rate: 100 }
 
 test "silent servers are passed over when there are more than the cache holds" {
   silent = List.filled(17, dead)
@@ -510,10 +220,6 @@ test "a slow record is found, one name at a time, within its attempts" {
   fake = Fake { script: [:reply(20)], special: (["n5"], :reply(2000)), rate: 100 }
   run = run_batch([fake], 10, rules: defaults)
   expect run.found_all() and run.arrivals.count(arrival => arrival.name == "n5") <= 4
-}
-
-fn halves(head_ms: Milliseconds, rest_ms: Milliseconds?) -> Reaction {
-  :in_halves(Halves { head_ms, rest_ms })
 }
 
 test "a record that's slow to arrive is asked for once" {
@@ -678,20 +384,6 @@ test "time spent waiting for a socket isn't blamed on the server" {
   expect run.times() == times
 }
 
-fn confirming(size: quorum.Count, origins: [Int] = []) -> Policy {
-  Policy { ..defaults, quorum: Quorum { size, origins: Set.of(origins) } }
-}
-
-fn lacking(delay: Milliseconds) -> Fake { Fake { script: [:not_found(delay)], rate: 100 } }
-
-// How the first name ended, at which server, and which servers had answered 404 for it.
-fn Run.verdict(self) -> (Verdict, Text, List<Int>) {
-  lookup = @results.lookups[0]
-  (lookup.outcome, lookup.server, lookup.missing_at)
-}
-
-fn Run.requests(self) -> List<Int> { @results.servers.map(summary => summary.requests) }
-
 test "a name is missing at the 404 that's enough, and each 404 is a sample" {
   run = run_batch(List.filled(3, lacking(20)), 1, rules: confirming(2))
   expect run.verdict() == (:answer(:no_such_record), url_of(1), [0, 1])
@@ -775,13 +467,6 @@ test "a late reply ends a name that has nobody left to ask" {
   expect run.verdict().0 == :answer(outcome) and run.verdict().1 == url_of(0) and run.took == 3s
 }
 
-// A server whose every attempt takes these redirects, and then meets this reaction.
-fn moved(legs: List<Leg>, reaction: Reaction, rate: Rate = 100) -> Fake {
-  Fake { script: [reaction], rate, trips: [legs] }
-}
-
-fn after(after_ms: Int) -> Leg { Leg { after_ms } }
-
 fn record_via(address: Str) -> Verdict { :answer(:record(copy "n0 from 0".bytes, false, address)) }
 
 test "a record that came by redirects has its address, and the whole trip is one sample" {
@@ -830,11 +515,6 @@ test "every attempt starts at the listed address" {
   expect run.found_all() and run.route() == [0, 0, 0]
   expect run.hops.map(hop => hop.attempt) == [0, 1, 2]
 }
-
-// A redirect to this server, after 10 ms.
-fn to(server: Int) -> Leg { Leg { after_ms: 10, to: server } }
-
-fn Run.failures(self) -> List<Int> { @results.servers.map(summary => summary.failures) }
 
 test "a server that redirects to itself gets no more than its limit, and isn't blamed for that" {
   rate: Rate = each(1, 5)
