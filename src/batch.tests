@@ -4,13 +4,18 @@ import sim
 import ./estimate { Estimate, Timing }
 import ./quorum { Quorum }
 import ./room { MaxOpen }
+import ./batch_tests/generated {
+  BatchSize, CacheSize, Crowd, DeadCount, Drawn, DrawnQuorum, Few, Pause, Position, Prompt, Relay,
+  Short, SmallRate, Target,
+}
 import ./batch_tests/fake_servers {
   Arrival, Fake, Leg, Milliseconds, Outage, Reaction, address_of, after, dead, elsewhere,
   further_off, halves, healthy, lacking, moved, record_at, refusing, to,
 }
-import ./batch_tests/runs {
-  Hop, Run, confirming, defaults, play, policy, run_batch, timing, url_of,
+import ./batch_tests/answer_model {
+  answers_heard, expect_missing_just_if_settled, has_tie, is_settled,
 }
+import ./batch_tests/runs { Hop, confirming, defaults, play, policy, run_batch, timing, url_of }
 
 with fake_net
 
@@ -661,29 +666,6 @@ test "an origin settles a name wherever it redirects, and not by being redirecte
   expect run_batch(fakes, 1, rules: confirming(3, origins: [1])).found_all()
 }
 
-type SmallRate = Int where 1 <= it <= 4
-type Few = Int where 1 <= it <= 3
-type BatchSize = Int where 0 <= it <= 8
-
-type Pause = Int where 0 <= it <= 1000
-
-// Three are one too many for the generated batches.
-type Pauses = List<Pause> where it.size <= 3
-
-data Drawn {
-  script: List<Reaction>,
-  last: Reaction,
-  rate: SmallRate,
-  connect_ms: List<Milliseconds>,
-  trips: List<Pauses>,
-}
-
-fn Drawn.fake(self) -> Fake {
-  dials = @connect_ms.map(delay => fake_net.ConnectOutcome.delay(delay))
-  trips = @trips.map(pauses => pauses.map(pause => after(pause)))
-  Fake { script: @script + [@last], rate: @rate, dials, trips: trips + [[]] }
-}
-
 test "whatever the servers do, none is flooded and every name is accounted for" (
   drawn: [Drawn; 3],
   server_count: Few,
@@ -754,52 +736,6 @@ test "whatever the servers do, none is flooded and every name is accounted for" 
   expect prompt_answers <= summaries.sum(summary => summary.requests - summary.failures) <= answers
 }
 
-// README.md's rule, for the answers to one name that have counted so far.
-fn is_settled(heard: [Arrival], quorum: Quorum, listed: Int) -> Bool {
-  heard.any(answer => answer.has_record() or quorum.origins.has(answer.server))
-    or Set.of(heard.map(answer => answer.source())).size >= quorum.size
-    or Set.of(heard.map(answer => answer.server)).size == listed
-}
-
-// Returns those of one name's requests whose answers count, in the order that those come.
-fn answers_heard(requests: [Arrival], quorum: Quorum, listed: Int) -> List<Arrival> {
-  var heard = List<Arrival>()
-  in_time = requests.filter(request => request.delay_ms() is some(delay) and delay < 5000)
-  for request in in_time.sorted_by(each => each.answered_at_ms() else 0) {
-    if is_settled(heard, quorum, listed) { break }
-    if heard.all(earlier => earlier.server != request.server) { heard.push(request) }
-  }
-
-  heard
-}
-
-// Each server in `missing_at` counts for one of its 404s, and this doesn't need to know which.
-fn Run.expect_missing_just_if_settled(self, lookup: Lookup, quorum: Quorum) {
-  var ways: List<List<Arrival>> = [[]]
-  for server in lookup.missing_at {
-    denials = @arrivals.filter(
-      each => each.name == lookup.name and each.server == server and each.is_denial()
-    )
-    ways = ways.flat_map(way => denials.map(denial => way + [denial]))
-  }
-
-  is_missing = lookup.outcome is :answer(:no_such_record)
-  expect ways.any(way => is_settled(way, quorum, @results.servers.size) == is_missing)
-}
-
-// True if two of these are answered in the same millisecond, or one is just at the ceiling.
-fn has_tie(requests: [Arrival]) -> Bool {
-  times = requests.filter_map(request => request.answered_at_ms())
-  Set.of(times).size < times.size or requests.any(request => request.delay_ms() == 5000)
-}
-
-data DrawnQuorum { size: Few, is_origin: [Bool; 3] }
-
-fn DrawnQuorum.among(self, server_count: Few) -> Quorum {
-  servers = List.filled_by(server_count, server => server)
-  Quorum { size: min(@size, server_count), origins: Set.of(servers.filter(at => @is_origin[at])) }
-}
-
 test "whatever the servers do, each name ends as their answers say, and none is flooded" (
   drawn: [Drawn; 3],
   server_count: Few,
@@ -833,7 +769,7 @@ test "whatever the servers do, each name ends as their answers say, and none is 
       expect requests.any(request => request.server == server and request.is_denial())
     }
 
-    run.expect_missing_just_if_settled(lookup, quorum)
+    expect_missing_just_if_settled(run, lookup, quorum)
 
     // Time spent connecting would hide when a request began, and so whether its answer was in time.
     if not are_quick_to_connect or has_tie(requests) { continue }
@@ -855,9 +791,6 @@ test "whatever the servers do, each name ends as their answers say, and none is 
     }
   }
 }
-
-type DeadCount = Int where 1 <= it <= 17
-type CacheSize = Int where 1 <= it <= 18
 
 // The live server is slower than the initial estimate. If it's `late`, it's also slower than its
 // first wait, though not its second. If it's `lossy`, it loses a request after that many replies.
@@ -928,7 +861,6 @@ test "servers that reject every name cost about what one does, once a name has b
   expect run.route().count(server => server != live) <= 2 * dead_count + run.took.ms() / 3600
 }
 
-type Crowd = Int where 1 <= it <= 8
 type Slower = Int where 150 <= it <= 1000
 type Lapse = stalls | loses | gives_errors
 
@@ -965,8 +897,6 @@ test "a server's bad second costs a batch only seconds, whatever else is listed"
 
   expect run.found_all() and run.took <= 9s + for_lost + 2s * used_up
 }
-
-type Prompt = Int where 0 <= it < timing.floor.ms()
 
 // A server with no delay is silent, so its requests keep their sockets until the ceiling.
 test "however few sockets there are, a server is judged only by what it did" (
@@ -1145,9 +1075,6 @@ test "the report has just the estimates, waits and counts that follow from what 
 data InTime { connect_ms: Milliseconds, reply_ms: Milliseconds }
   where connect_ms + reply_ms < timing.ceiling.ms()
 
-type Short = Int where 1 <= it <= 1000
-type Position = Int where 0 <= it <= 7
-
 test "a name is answered if any server answers it within the ceiling, whatever else happens" (
   drawn: [Drawn; 3],
   server_count: Few,
@@ -1194,9 +1121,6 @@ test "a name is answered if any server answers it within the ceiling, whatever e
   }
 }
 
-// Where a redirect leads, among three servers and the hosts that aren't listed.
-type Target = Int where further_off <= it <= 2
-
 // Like `Drawn.fake`, but its redirects lead to each of `targets` in turn.
 fn Drawn.fake_toward(self, targets: [Target; 3]) -> Fake {
   var fake = @fake()
@@ -1233,16 +1157,6 @@ test "wherever redirects lead, none is flooded, and each record has the address 
 
     expect addresses.has(fetched_from)
   }
-}
-
-// Three of these are less than the floor.
-type Quick = Int where 0 <= it <= 66
-
-data Relay { rate: SmallRate, requests: Few, each_ms: Quick, targets: [Target; 2] }
-
-fn Relay.fake(self) -> Fake {
-  legs = @targets[..@requests - 1].map(to => Leg { after_ms: @each_ms, to })
-  moved(legs, :reply(@each_ms), @rate)
 }
 
 test "however long redirects wait for a limit, a server is judged only by its trips" (
@@ -1300,7 +1214,7 @@ test "wherever redirects lead, a record is hidden only by an origin or by enough
   run = run_batch(fakes, count, parallel, Policy { ..policy, quorum })
   for lookup in run.results.lookups {
     expect lookup.outcome is :answer(_)
-    run.expect_missing_just_if_settled(lookup, quorum)
+    expect_missing_just_if_settled(run, lookup, quorum)
   }
 }
 
