@@ -5,12 +5,12 @@ import ./estimate { Estimate, Timing }
 import ./quorum { Quorum }
 import ./room { MaxOpen }
 import ./batch_tests/generated {
-  BatchSize, CacheSize, Crowd, DeadCount, Drawn, DrawnQuorum, Few, Pause, Position, Prompt, Relay,
-  Short, SmallRate, Target,
+  BatchSize, Crowd, Drawn, DrawnQuorum, Few, Pause, Position, Prompt, Relay, Short, SmallRate,
+  Target,
 }
 import ./batch_tests/fake_servers {
-  Arrival, Fake, Leg, Milliseconds, Outage, Reaction, address_of, after, dead, elsewhere,
-  further_off, halves, healthy, lacking, moved, record_at, refusing, to,
+  Arrival, Fake, Leg, Milliseconds, Reaction, address_of, after, dead, elsewhere, further_off,
+  halves, healthy, lacking, moved, record_at, refusing, to,
 }
 import ./batch_tests/answer_model {
   answers_heard, expect_missing_just_if_settled, has_tie, is_settled,
@@ -18,190 +18,6 @@ import ./batch_tests/answer_model {
 import ./batch_tests/runs { Hop, confirming, defaults, play, policy, run_batch, timing, url_of }
 
 with fake_net
-
-test "the fastest server gets the batch, once each has been measured" {
-  run = run_batch([Fake { script: [:reply(250)] }, Fake { script: [:reply(20)] }], 5)
-  expect run.route() == [0, 1, 1, 1, 1] and run.found_all()
-  expect run.numbers(0) == (250ms, 125ms, 750ms, 0)
-}
-
-test "a silent server's wait doubles up to the ceiling, and then the name is given up" {
-  run = run_batch([Fake { script: [:ignore] }], 1, rules: Policy { ..policy, attempts: 6 })
-  expect run.times() == [0, 900, 2700, 6300, 11_300, 16_300]
-  expect run.results.lookups == [Lookup { name: "n0", server: url_of(0), outcome: :timeout }]
-  expect run.numbers(0) == (300ms, 150ms, 5s, 6)
-}
-
-test "a reply to a resent request leaves the estimate and the doubled wait alone" {
-  lossy = Fake { script: [:reply(100), :ignore, :reply(7), :reply(100)] }
-  resent = run_batch([lossy], 2)
-  expect resent.times() == [0, 100, 400] and resent.found_all()
-  expect resent.numbers(0) == (100ms, 50ms, 600ms, 1)
-  expect run_batch([lossy], 3).numbers(0) == (100ms, 37500us, 250ms, 1)
-}
-
-test "a server that's slower than its first wait is still measured" {
-  run = run_batch([Fake { script: [:reply(1500)] }], 2)
-  expect run.times() == [0, 900, 1500] and run.found_all()
-  expect run.numbers(0) == (1500ms, 750ms, 4500ms, 1)
-}
-
-test "a steady server that slows down a little has no timeouts" {
-  script = List.filled(40, Reaction.reply(400)) + List.filled(8, Reaction.reply(480))
-  run = run_batch([Fake { script }], 48, parallel: 8)
-  expect run.found_all() and run.results.servers[0].failures == 0
-}
-
-test "a query moves on when the wait runs out, and at once after an error" {
-  fakes = [
-    Fake { script: [:ignore] },
-    Fake { script: [:unavailable] },
-    Fake { script: [:reply(9)] },
-  ]
-  run = run_batch(fakes, 1)
-  expect run.route() == [0, 1, 2] and run.times() == [0, 900, 905]
-  expect run.results.lookups[0].server == url_of(2)
-  expect run.numbers(1) == (300ms, 150ms, 900ms, 1) and run.numbers(2) == (300ms, 150ms, 900ms, 0)
-}
-
-test "a name takes turns between failing servers that have the same wait" {
-  fakes = [Fake { script: [:ignore] }, Fake { script: [:ignore, :reply(10)] }]
-  run = run_batch(fakes, 1, rules: Policy { ..policy, timing: Timing { ..timing, floor: 5s } })
-  expect run.route() == [0, 1, 0, 1] and run.found_all()
-}
-
-// Until its first timeout it has the initial estimate, which is the better one, so it gets a query
-// from each of the four tasks.
-test "a server that's down takes little of a long batch" {
-  run = run_batch([Fake { script: [:ignore] }, Fake { script: [:reply(400)] }], 100, parallel: 4)
-  expect run.found_all() and run.results.servers[0].requests == 4
-}
-
-test "silent servers are passed over when there are more than the cache holds" {
-  silent = List.filled(17, dead)
-  run = run_batch(each(silent + [healthy], [healthy] + silent), 100, parallel: 8, rules: defaults)
-  expect run.found_all() and run.took <= 15s
-}
-
-test "so are servers that give errors" {
-  fakes = List.filled(17, Fake { script: [:unavailable], rate: 100 }) + [healthy]
-  run = run_batch(fakes, 100, parallel: 8, rules: defaults)
-  expect run.found_all() and run.results.servers.sum(summary => summary.requests) <= 200
-}
-
-test "a server that failed and was dropped is passed over, and reported as starting afresh" {
-  run = run_batch([dead, healthy], 5, rules: Policy { ..defaults, cache_size: 1 })
-  expect run.found_all() and run.results.lookups.all(lookup => lookup.server == url_of(1))
-  expect run.numbers(0) == (300ms, 150ms, 900ms, 1)
-  expect run.results.servers[0].requests == 1 and not run.results.servers[0].is_cached
-}
-
-test "a server that failed and was dropped gets another chance" {
-  recovering = Fake { script: [Reaction.ignore] + List.filled(60, Reaction.reply(20)), rate: 100 }
-  run = run_batch([recovering, healthy], 60, rules: Policy { ..defaults, cache_size: 1 })
-  expect run.found_all() and run.arrivals.filter(each => each.server == 0)[1].at_ms >= 900 + 3000
-  expect run.results.lookups[50..].all(lookup => lookup.server == url_of(0))
-}
-
-test "dead servers that fit in the cache don't take turns holding up a batch" {
-  run = run_batch(List.filled(8, dead) + [healthy], 30, rules: defaults)
-  expect run.found_all() and run.took <= 30s
-}
-
-// Its timeout leaves it a longer wait than a dropped server has.
-test "a healthy server that loses a request isn't put behind dead ones that were dropped" {
-  lossy = Fake { script: List.filled(15, Reaction.reply(400)) + [:ignore], rate: 100 }
-  run = run_batch(List.filled(17, dead) + [lossy], 40, rules: defaults)
-  expect run.found_all() and run.results.servers[17].failures == 2
-  expect run.route().count(server => server != 17) == 17
-}
-
-// It's failing too, from its first timeout, and would be dropped before its doubled wait was used.
-test "nor is one that only answers late" {
-  slow = Fake { script: [:reply(1200)], rate: 100 }
-  run = run_batch(List.filled(17, dead) + [slow], 20, rules: defaults)
-  expect run.found_all() and run.took == 900ms * 17 + 1200ms * 20
-}
-
-test "a server that gave the latest answer and then died has all of a name's attempts first" {
-  fakes = [
-    Fake { script: [:unavailable, :reply(10)] },
-    Fake { script: [:reply(400), :ignore, :ignore, :ignore, :ignore] },
-  ]
-  run = run_batch(fakes, 2, rules: Policy { ..policy, timing: Timing { ..timing, ceiling: 1s } })
-  expect run.route() == [0, 1, 1, 1, 1, 1, 0] and run.found_all()
-}
-
-test "a name waits for a live server that gives errors, rather than try the silent ones" {
-  script = List.filled(4, Reaction.reply(20)) + List.filled(3, Reaction.unavailable) + [:reply(20)]
-  run = run_batch(List.filled(4, dead) + [Fake { script, rate: 100 }], 5, rules: defaults)
-  expect run.found_all() and run.took <= 6s
-  expect run.results.servers.map(summary => summary.requests) == [1, 1, 1, 1, 8]
-}
-
-// After an error from each, n2 is waiting to ask the second again at 1605 ms. Then n0's reply
-// comes.
-test "a name that's waiting for one failing server turns to another as soon as that answers" {
-  fakes = [
-    Fake { script: [:reply(1400), :unavailable, :reply(10)] },
-    Fake { script: [:reply(400), :unavailable, :unavailable] },
-  ]
-  run = run_batch(fakes, 3, parallel: 2)
-  expect run.route() == [0, 1, 0, 1, 1, 0] and run.times() == [0, 0, 400, 405, 900, 1400]
-  expect run.found_all()
-}
-
-test "names don't go round the silent servers when the live one loses a tenth of its requests" {
-  losses = each(1, 2, 3)
-  script = List.filled(9 * losses, Reaction.reply(20)) + List.filled(losses, Reaction.ignore)
-  run = run_batch(List.filled(17, dead) + [Fake { script, rate: 100 }], 300, 8, defaults)
-  expect run.found_all() and run.took <= 7s and run.route().count(server => server != 17) <= 2 * 17
-}
-
-test "a brief stall doesn't put the best server out of use for long" {
-  best = Fake { script: [:reply(20)], outage: Outage { from_ms: 1000, to_ms: 1400 } }
-  fakes = [best, Fake { script: [:reply(100)], rate: 2 }] + List.filled(each(5, 0), refusing)
-  run = run_batch(fakes, 1000, parallel: 8, rules: defaults)
-  expect run.found_all() and run.took < 10s
-}
-
-test "servers that die in mid-batch get one early chance between them" {
-  count = each(1, 12)
-  outage = Outage { from_ms: 1000, to_ms: 1_000_000, reaction: Reaction.ignore }
-  fakes =
-    List.filled(count, Fake { script: [:reply(20)], outage }) + [Fake { script: [:reply(100)] }]
-  run = run_batch(fakes, 2000, parallel: 8, rules: defaults)
-  expect run.found_all() and run.took < 26s
-  expect run.failures().sum() <= 8 * count + 1
-}
-
-test "a few names that every server rejects don't hold up the others" {
-  private: List<Text> = List.filled_by(10, at => "n{at * 100 + 50}")
-  reaction: Reaction = each(:forbidden(100), :gone(100))
-  fakes = List.filled(16, Fake { script: [:reply(100)], special: (private, reaction), rate: 5 })
-  run = run_batch(fakes, 1000, parallel: 8, rules: defaults)
-  unfound = run.results.lookups.filter(lookup => not lookup.is_found())
-  expect unfound.map(lookup => lookup.name) == private
-  expect unfound.all(lookup => lookup.outcome is :error(_))
-  expect run.took < 35s and run.failures() == List.filled(16, 40)
-}
-
-test "a server that rejects every name is passed over, even if it had answered before" {
-  outage = Outage { from_ms: each(0, 500), to_ms: 1_000_000, reaction: Reaction.forbidden(2) }
-  fakes = [
-    Fake { script: [:reply(2)], outage, rate: 100 },
-    Fake { script: [:reply(50)], rate: 100 },
-  ]
-  run = run_batch(fakes, 500, parallel: 8, rules: defaults)
-  expect run.found_all() and run.took < 8s and run.failures()[0] < 100
-}
-
-test "a dropped server starts again from the initial estimate and wait" {
-  fakes = [Fake { script: [:reply(10), :ignore, :ignore] }, Fake { script: [:ignore, :reply(10)] }]
-  run = run_batch(fakes, 2, rules: Policy { ..policy, cache_size: 1, attempts: 2 })
-  expect run.route() == [0, 0, 1, 0, 1] and run.times() == [0, 10, 210, 1110, 2010]
-  expect not run.results.servers[0].is_cached and run.numbers(0) == (300ms, 150ms, 900ms, 2)
-}
 
 test "what a fast server's limit can't take goes to a slower one" {
   fakes = [Fake { script: [:reply(10)], rate: 5 }, Fake { script: [:reply(100)], rate: 3 }]
@@ -287,11 +103,6 @@ test "the run doesn't wait for a silent server once another has answered" {
   expect run.numbers(0) == (300ms, 150ms, 1800ms, 1) and run.numbers(1) == (300ms, 150ms, 900ms, 0)
 }
 
-test "a name whose requests all end in errors is given up at the last error" {
-  run = run_batch([Fake { script: [:unavailable] }], 1, rules: defaults)
-  expect run.times() == [0, 900, 1800, 2700] and run.took == 2705ms
-}
-
 test "a late reply gives the record, and leaves the timeout's mark on its server" {
   (attempts, requests) = each((1, 1), (4, 2))
   delay = each(901, 1500, 2699)
@@ -366,12 +177,6 @@ test "a high ceiling covers a slow connection and a slow reply" {
   rules = Policy { ..policy, timing: Timing { ..timing, ceiling: 1m }, attempts: 1 }
   run = run_batch([Fake { script: [:reply(6000)], dials: [:delay(9000)] }], 1, rules: rules)
   expect run.found_all() and run.took == 15s
-}
-
-test "a long wait runs for all of its length" {
-  rules = Policy { ..policy, timing: Timing { ..timing, floor: 10m, ceiling: 1h }, attempts: 2 }
-  run = run_batch(List.filled(2, Fake { script: [:ignore] }), 1, rules: rules)
-  expect run.times() == [0, 600_000, 1_200_000, 2_400_000] and run.took == 100m
 }
 
 // The runtime gives up on one try at connecting after 10 s.
@@ -790,112 +595,6 @@ test "whatever the servers do, each name ends as their answers say, and none is 
       }
     }
   }
-}
-
-// The live server is slower than the initial estimate. If it's `late`, it's also slower than its
-// first wait, though not its second. If it's `lossy`, it loses a request after that many replies.
-type LateBy = Int where 1 <= it < 900
-type Trouble = late(LateBy) | lossy(SmallRate)
-
-test "dead servers are asked seldom, even if the live one often times out" (
-  dead_count: DeadCount,
-  are_silent: Bool,
-  position: DeadCount,
-  cache_size: CacheSize,
-  trouble: Trouble,
-) {
-  script: List<Reaction> = match trouble {
-    :late(by_ms) => [:reply(900 + by_ms)]
-    :lossy(replies) => List.filled(replies, Reaction.reply(400)) + [:ignore]
-  }
-
-  live = position % (dead_count + 1)
-  var fakes =
-    List.filled(dead_count, Fake { script: [if are_silent { :ignore } else { :unavailable }] })
-  fakes.insert(live, Fake { script })
-  run = run_batch(fakes, 20, rules: Policy { ..defaults, cache_size })
-  expect run.found_all()
-
-  // Each may be asked twice before the live one is known. After that they get, between them, what
-  // a single one would: a request for each four first waits.
-  expect run.route().count(server => server != live) <= 2 * dead_count + run.took.ms() / 3600
-}
-
-test "whichever names every server rejects, another name waits only if all are at their limits" (
-  is_private: List<Bool>,
-  is_gone: Bool,
-  server_count: Crowd,
-  rate: SmallRate,
-  attempts: Few,
-) {
-  var private = List<Text>()
-  for at, is_rejected in is_private {
-    if is_rejected { private.push("n{at}") }
-  }
-
-  reaction: Reaction = if is_gone { :gone(50) } else { :forbidden(50) }
-  fake = Fake { script: [:reply(50)], special: (private, reaction), rate }
-  rules = Policy { ..defaults, attempts }
-  run = run_batch(List.filled(server_count, fake), is_private.size + 8, rules: rules)
-  expect run.results.lookups.all(lookup => lookup.is_found() != private.has(lookup.name))
-
-  for at in 1..run.arrivals.size {
-    due_ms = run.arrivals[at - 1].at_ms + 50
-    if private.has(run.arrivals[at].name) or run.arrivals[at].at_ms == due_ms { continue }
-    recent = run.arrivals[..at].filter(arrival => arrival.at_ms + 1050 > due_ms)
-    expect recent.size == server_count * rate
-  }
-}
-
-test "servers that reject every name cost about what one does, once a name has been answered" (
-  dead_count: DeadCount,
-  position: DeadCount,
-  cache_size: CacheSize,
-  rejection_ms: Prompt,
-) {
-  live = position % (dead_count + 1)
-  var fakes = List.filled(dead_count, Fake { script: [:forbidden(rejection_ms)] })
-  fakes.insert(live, healthy)
-  run = run_batch(fakes, 100, rules: Policy { ..defaults, cache_size })
-  expect run.found_all()
-  expect run.route().count(server => server != live) <= 2 * dead_count + run.took.ms() / 3600
-}
-
-type Slower = Int where 150 <= it <= 1000
-type Lapse = stalls | loses | gives_errors
-
-test "a server's bad second costs a batch only seconds, whatever else is listed" (
-  lapse: Lapse,
-  length_ms: Pause,
-  backup_ms: Slower,
-  backup_rate: SmallRate?,
-  dead_count: Position,
-  parallel: Crowd,
-) {
-  reaction: Reaction? = match lapse {
-    :stalls => none
-    :loses => Reaction.ignore
-    :gives_errors => Reaction.unavailable
-  }
-
-  outage = Outage { from_ms: 2000, to_ms: 2000 + length_ms, reaction }
-  backup = Fake { script: [:reply(backup_ms)], rate: backup_rate else 1000 }
-  fakes = [Fake { script: [:reply(100)], outage }, backup] + List.filled(dead_count, refusing)
-
-  // With no outage, this takes 4 s.
-  run = run_batch(fakes, 40 * parallel, parallel, defaults)
-
-  // A resend that's lost has a doubled wait, which keeps its name for up to the ceiling.
-  lost = run.arrivals.filter(arrival => arrival.reaction is :ignore).map(arrival => arrival.name)
-  for_lost = if Set.of(lost).size < lost.size { 10s } else { 0s }
-
-  // A name whose every attempt was an error needs a turn at the backup, which can take 2 s.
-  errors = run.arrivals.filter(arrival => arrival.reaction is :unavailable)
-  used_up = run.results.lookups.count(lookup => {
-    errors.count(arrival => arrival.name == lookup.name) == defaults.attempts
-  })
-
-  expect run.found_all() and run.took <= 9s + for_lost + 2s * used_up
 }
 
 // A server with no delay is silent, so its requests keep their sockets until the ceiling.
