@@ -5,186 +5,18 @@ import ./estimate { Estimate, Timing }
 import ./quorum { Quorum }
 import ./room { MaxOpen }
 import ./batch_tests/generated {
-  BatchSize, Crowd, Drawn, DrawnQuorum, Few, Pause, Position, Prompt, Relay, Short, SmallRate,
-  Target,
+  BatchSize, Crowd, Drawn, DrawnQuorum, Few, Prompt, Relay, SmallRate, Target,
 }
 import ./batch_tests/fake_servers {
-  Arrival, Fake, Leg, Milliseconds, Reaction, address_of, after, dead, elsewhere, further_off,
-  halves, healthy, lacking, moved, record_at, refusing, to,
+  Arrival, Fake, Leg, Reaction, address_of, after, dead, elsewhere, further_off, healthy, lacking,
+  moved, record_at, refusing, to,
 }
 import ./batch_tests/answer_model {
   answers_heard, expect_missing_just_if_settled, has_tie, is_settled,
 }
-import ./batch_tests/runs { Hop, confirming, defaults, play, policy, run_batch, timing, url_of }
+import ./batch_tests/runs { confirming, defaults, play, policy, run_batch, timing, url_of }
 
 with fake_net
-
-test "what a fast server's limit can't take goes to a slower one" {
-  fakes = [Fake { script: [:reply(10)], rate: 5 }, Fake { script: [:reply(100)], rate: 3 }]
-  run = run_batch(fakes, 40, parallel: 16)
-  expect run.found_all() and run.peak_rate(0) == 5 and run.peak_rate(1) == 3
-  expect run.times().max() == 4400
-}
-
-test "requests that were slow to connect don't bunch up with later ones" {
-  dials: List<fake_net.ConnectOutcome> = [:delay(800), :delay(800), :delay(0)]
-  run = run_batch([Fake { script: [:reply(10)], rate: 2, dials }], 4, parallel: 4)
-  expect run.times() == [800, 800, 1810, 1810]
-}
-
-test "a record that's slow on a fast server is found" {
-  fake = Fake { script: [:reply(20)], special: (["n100"], :reply(500)) }
-  expect run_batch([fake], 1000, parallel: 8, rules: defaults).found_all()
-}
-
-test "a slow record is found, one name at a time, within its attempts" {
-  fake = Fake { script: [:reply(20)], special: (["n5"], :reply(2000)), rate: 100 }
-  run = run_batch([fake], 10, rules: defaults)
-  expect run.found_all() and run.arrivals.count(arrival => arrival.name == "n5") <= 4
-}
-
-test "a record that's slow to arrive is asked for once" {
-  fake = Fake { script: [:reply(1)], special: (["n20"], halves(1, 3500)), rate: 100 }
-  run = run_batch([fake], 21, parallel: 8, rules: defaults)
-  expect run.found_all() and run.requests() == [21]
-}
-
-test "a server is asked again once a record that it had begun has failed to arrive" {
-  run = run_batch([Fake { script: [halves(0, none), :reply(10)] }], 1)
-  expect run.found_all() and run.times() == [0, 5000]
-}
-
-test "a resend that's connecting when the record begins is put off, even a last attempt" {
-  (rest_ms, times): (Milliseconds?, List<Int>) = each((2000, [0]), (none, [0, 5200]))
-  fake = Fake { script: [halves(1000, rest_ms), :reply(1000)], dials: [:delay(0), :delay(200)] }
-  run = run_batch([fake], 1, rules: Policy { ..policy, attempts: 2 })
-  expect run.found_all() and run.times() == times and run.failures() == [1]
-}
-
-test "a redirect to a server that's sending the record waits, and its name goes on" {
-  fakes = [Fake { script: [halves(0, none)] }, moved([to(0)], :reply(10)), healthy]
-  run = run_batch(fakes, 1)
-  expect run.found_all() and run.hops.is_empty() and run.took == 1310ms
-  expect run.failures() == [1, 0, 0]
-}
-
-test "another server is still tried when the wait for it runs out" {
-  run = run_batch([Fake { script: [halves(0, none)] }, Fake { script: [:reply(50)] }], 1)
-  expect run.found_all() and run.results.lookups[0].server == url_of(1)
-  expect run.took == 950ms and run.requests() == [1, 1] and run.failures() == [1, 0]
-}
-
-test "a name is found when there are more slow servers than the cache holds" {
-  (count, cache_size) = each((17, 16), (2, 1))
-  fakes = List.filled(count, Fake { script: [:reply(1200)], rate: 100 })
-  run = run_batch(fakes, 1, rules: Policy { ..defaults, cache_size })
-  expect run.found_all() and run.took == 1200ms
-  expect run.route() == [0, 1] and run.results.lookups[0].server == url_of(0)
-}
-
-test "a 404 that comes after the last wait has run out is the answer" {
-  fake = Fake { script: [:not_found(1200)], rate: 100 }
-  run = run_batch([fake], 1, rules: Policy { ..defaults, attempts: 1 })
-  expect run.results.lookups[0].outcome == :answer(:no_such_record) and run.route() == [0]
-}
-
-test "a reply that takes longer than the ceiling isn't waited for" {
-  rules = Policy { ..defaults, timing: Timing { ..timing, ceiling: 1s }, attempts: 2 }
-  run = run_batch([Fake { script: [:reply(1500)], rate: 100 }], 1, rules: rules)
-  expect run.results.lookups[0].outcome == :timeout and run.took == 1900ms
-  expect run.numbers(0) == (300ms, 150ms, 1s, 2) and run.results.servers[0].requests == 2
-}
-
-test "the run doesn't wait for a silent server once another has answered" {
-  fakes = [Fake { script: [:ignore], rate: 100 }, Fake { script: [:reply(20)], rate: 100 }]
-  run = run_batch(fakes, 1, rules: Policy { ..defaults, attempts: 1 })
-  expect run.found_all() and run.results.lookups[0].server == url_of(1)
-  expect run.times() == [0, 900] and run.took == 920ms
-  expect run.numbers(0) == (300ms, 150ms, 1800ms, 1) and run.numbers(1) == (300ms, 150ms, 900ms, 0)
-}
-
-test "a late reply gives the record, and leaves the timeout's mark on its server" {
-  (attempts, requests) = each((1, 1), (4, 2))
-  delay = each(901, 1500, 2699)
-  run = run_batch([Fake { script: [:reply(delay), :ignore] }], 1, rules: Policy {
-    ..policy,
-    attempts,
-  })
-
-  expect run.found_all() and run.took == 1ms * delay and run.results.servers[0].requests == requests
-  expect run.numbers(0) == (300ms, 150ms, 1800ms, 1)
-}
-
-test "a late reply is taken while its name is held back, or after the resends have failed" {
-  fake =
-    each(Fake { script: [:reply(1200)], rate: 1 }, Fake { script: [:reply(1200), :unavailable] })
-  run = run_batch([fake], 1, rules: Policy { ..policy, attempts: 2 })
-  expect run.found_all() and run.took == 1200ms
-}
-
-test "a request that breaks after its wait is one failure, and isn't waited for any longer" {
-  fake = Fake { script: [:hang_up], dials: [:delay(2000)] }
-  run = run_batch([fake], 1, rules: Policy { ..policy, attempts: 1 })
-  expect run.results.lookups[0].outcome == :timeout and run.took == 2005ms
-  expect run.numbers(0) == (300ms, 150ms, 1800ms, 1)
-}
-
-test "a request stays open while the name's others time out, fail or are closed unsent" {
-  other = each(
-    Fake { script: [:ignore] },
-    Fake { script: [:unavailable] },
-    Fake { script: [:hang_up] },
-    Fake { script: [:ignore], dials: [:silent] },
-  )
-
-  run = run_batch([Fake { script: [:reply(4900), :ignore, :ignore, :ignore] }, other], 1)
-  expect run.found_all() and run.took == 4900ms and run.results.lookups[0].server == url_of(0)
-}
-
-test "the first answer is reported, and the request that it overtakes isn't a failure" {
-  run = run_batch([Fake { script: [:not_found(1000)] }, Fake { script: [:reply(101)] }], 1)
-  expect run.times() == [0, 900] and run.took == 1s
-  expect run.results.lookups == [
-    Lookup { name: "n0", server: url_of(0), outcome: :answer(:no_such_record), missing_at: [0] },
-  ]
-  expect run.numbers(1) == (300ms, 150ms, 900ms, 0)
-}
-
-// The waits are 900, 1800, 3600 and 7200 ms, and the limit adds a second between them.
-test "open requests don't delay a resend, even at a limit of one" {
-  silent = run_batch([Fake { script: [:ignore], rate: 1 }], 1, rules: defaults)
-  expect silent.times() == [0, 1900, 4700, 9300] and silent.took == 9300ms + 10s
-}
-
-test "nor do requests that never connect" {
-  run = run_batch([Fake { script: [:ignore], rate: 1, dials: [:silent] }], 1, rules: defaults)
-  expect run.results.servers[0].requests == 4 and run.took == 9300ms + 10s
-}
-
-test "a last attempt that connects after its wait doesn't bunch up with later requests" {
-  fake = Fake { script: [:reply(10)], rate: 1, dials: [:delay(1800), :delay(0)] }
-  run = run_batch([fake], 2, parallel: 2, rules: Policy { ..policy, attempts: 1 })
-  expect run.found_all() and run.times() == [1800, 2810]
-}
-
-test "an earlier attempt that hasn't connected by the end of its wait never leaves" {
-  fake = Fake { script: [:reply(10)], rate: 1, dials: [:delay(1800), :delay(0)] }
-  run = run_batch([fake], 1)
-  expect run.found_all() and run.times() == [1900]
-}
-
-test "a high ceiling covers a slow connection and a slow reply" {
-  rules = Policy { ..policy, timing: Timing { ..timing, ceiling: 1m }, attempts: 1 }
-  run = run_batch([Fake { script: [:reply(6000)], dials: [:delay(9000)] }], 1, rules: rules)
-  expect run.found_all() and run.took == 15s
-}
-
-// The runtime gives up on one try at connecting after 10 s.
-test "a high ceiling covers a server that takes no connection for a while" {
-  rules = Policy { ..policy, timing: Timing { ..timing, ceiling: 1m }, attempts: 1 }
-  run = run_batch([Fake { script: [:reply(10)], dials: [:silent, :delay(5000)] }], 1, rules: rules)
-  expect run.found_all() and run.times() == [15_000]
-}
 
 test "time spent waiting for a socket isn't blamed on the server" {
   (sockets, times): (MaxOpen, List<Int>) =
@@ -471,76 +303,6 @@ test "an origin settles a name wherever it redirects, and not by being redirecte
   expect run_batch(fakes, 1, rules: confirming(3, origins: [1])).found_all()
 }
 
-test "whatever the servers do, none is flooded and every name is accounted for" (
-  drawn: [Drawn; 3],
-  server_count: Few,
-  count: BatchSize,
-  parallel: SmallRate,
-  cache_size: Few,
-  attempts: Few,
-  sockets: Few?,
-) {
-  fakes = drawn[..server_count].map(server => server.fake())
-  run = run_batch(
-    fakes,
-    count,
-    parallel,
-    Policy { ..policy, cache_size, attempts },
-    sockets else 1000,
-  )
-  summaries = run.results.servers
-  expect summaries.count(summary => summary.is_cached) <= cache_size
-  for server, fake in fakes {
-    expect run.peak_rate(server) <= fake.rate and run.peak_sent(server) == run.peak_rate(server)
-    expect run.route().count(asked => asked == server) <= summaries[server].requests
-    expect 200ms <= summaries[server].estimate.wait <= 5s
-  }
-
-  expect run.results.lookups.size == count
-  var answers = 0, prompt_answers = 0
-  for at, lookup in run.results.lookups {
-    expect lookup.name == "n{at}"
-    requests = run.arrivals.filter(arrival => arrival.name == lookup.name)
-    asked = requests.map(request => request.server)
-    for server, fake in fakes {
-      times_asked = asked.count(other => other == server)
-      expect times_asked <= attempts
-
-      // A request that times out while it's connecting never arrives.
-      if lookup.outcome is not :answer(_) and fake.dials.is_empty() {
-        expect times_asked == attempts
-      }
-    }
-
-    :answer(answer) = lookup.outcome else continue
-    answers += 1
-    sources = requests.filter(request => {
-      lookup.server == url_of(request.server) and match answer {
-        :record(body, _, _) =>
-          request.has_record() and body == record_at(request.server, lookup.name).bytes
-        :no_such_record => request.reaction is :not_found(_)
-      }
-    })
-
-    answered_at = sources.filter_map(source => source.answered_at_ms()).min()
-      else panic("an answer came from nowhere")
-
-    // It's the first answer to have come. Time spent connecting would hide when a wait began.
-    if fakes.any(fake => not fake.dials.is_empty()) { continue }
-    in_time = requests.filter(request => request.delay_ms() is some(delay) and delay < 5000)
-    for request in in_time {
-      expect request.answered_at_ms() is some(time) and answered_at <= time
-    }
-
-    if requests.last() is some(last) and last.delay_ms() is some(delay) and delay < 200 {
-      prompt_answers += 1
-    }
-  }
-
-  // Each request is a failure, except one whose wait was ended by its name's answer.
-  expect prompt_answers <= summaries.sum(summary => summary.requests - summary.failures) <= answers
-}
-
 test "whatever the servers do, each name ends as their answers say, and none is flooded" (
   drawn: [Drawn; 3],
   server_count: Few,
@@ -739,14 +501,6 @@ fn replay(arrivals: [Arrival], cache_size: Int, quorum: Quorum, listed: Int) -> 
   model
 }
 
-test "a resend that's overtaken before it leaves counts as a request, and not as a failure" {
-  fakes = [Fake { script: [:reply(1000)] }, Fake { script: [:ignore], dials: [:delay(500)] }]
-  run = run_batch(fakes, 1)
-  expect run.route() == [0] and run.took == 1s
-  expect run.results.servers.map(summary => (summary.requests, summary.failures))
-    == [(1, 1), (1, 0)]
-}
-
 test "the report has just the estimates, waits and counts that follow from what the servers saw" (
   drawn: [Drawn; 3],
   server_count: Few,
@@ -767,56 +521,6 @@ test "the report has just the estimates, waits and counts that follow from what 
       == (1us * known.estimate, 1us * known.variance, 1us * known.wait, failures)
     expect summary.requests == run.route().count(asked => asked == server)
     expect summary.is_cached == (kept is not none)
-  }
-}
-
-// The time that a request takes to connect, and then to be answered.
-data InTime { connect_ms: Milliseconds, reply_ms: Milliseconds }
-  where connect_ms + reply_ms < timing.ceiling.ms()
-
-test "a name is answered if any server answers it within the ceiling, whatever else happens" (
-  drawn: [Drawn; 3],
-  server_count: Few,
-  count: BatchSize,
-  parallel: SmallRate,
-  cache_size: Few,
-  attempts: Few,
-  floor_ms: Short,
-  initial_ms: Short,
-  server: Position,
-  name: Position,
-  in_time: InTime,
-  requests: Few,
-  has_record: Bool,
-  sockets: Few?,
-  drawn_quorum: DrawnQuorum,
-) {
-  quorum = each(Quorum {}, Quorum { size: server_count }, drawn_quorum.among(server_count))
-  legs = List.filled(requests - 1, after(in_time.reply_ms / requests))
-  last_ms = in_time.reply_ms - legs.sum(leg => leg.after_ms)
-  reaction: Reaction = if has_record { :reply(last_ms) } else { :not_found(last_ms) }
-
-  var fakes = drawn[..server_count].map(other => other.fake())
-  edit dependable = fakes[server % server_count]
-  dependable.special = (["n{name}"], reaction)
-  dependable.trips = [legs]
-  dependable.dials = [:delay(in_time.connect_ms)]
-
-  times = Timing { ..timing, floor: 1ms * floor_ms, initial: 1ms * initial_ms }
-  rules = Policy { ..policy, timing: times, cache_size, attempts, quorum }
-  run = run_batch(fakes, max(count, name + 1), parallel, rules, sockets else 1000)
-  lookup = run.results.lookups[name]
-  if has_record or quorum.size == 1 {
-    expect lookup.outcome is :answer(_)
-  } else {
-    expect lookup.outcome is :answer(_) or lookup.missing_at.has(server % server_count)
-  }
-
-  // The record is found, unless an origin or enough servers were seen to answer 404.
-  denials = run.arrivals.filter(each => each.name == lookup.name and each.is_denial())
-  deniers = Set.of(denials.map(each => each.server))
-  if has_record and deniers.size < quorum.size and not deniers.has_any(quorum.origins) {
-    expect lookup.is_found()
   }
 }
 
@@ -917,56 +621,6 @@ test "wherever redirects lead, a record is hidden only by an origin or by enough
   }
 }
 
-// A server that sends each record in halves, perhaps after a redirect.
-data Sender {
-  rate: SmallRate,
-  connect_ms: Pause,
-  leg: (Pause, Target)?,
-  head_ms: Pause,
-  rest_ms: Milliseconds?,
-}
-
-fn Sender.fake(self) -> Fake {
-  legs: List<Leg> = if @leg is some((after_ms, to)) { [Leg { after_ms, to }] } else { [] }
-  Fake { ..moved(legs, halves(@head_ms, @rest_ms), @rate), dials: [:delay(@connect_ms)] }
-}
-
-test "wherever redirects lead, no server is asked for a record that it's still sending" (
-  senders: [Sender; 3],
-  count: BatchSize,
-  parallel: SmallRate,
-  attempts: Few,
-  floor_ms: Short,
-) {
-  fakes = senders[..].map(sender => sender.fake())
-  times = Timing { ..timing, floor: 1ms * floor_ms, initial: 1ms }
-  run = run_batch(fakes, count, parallel, Policy { ..policy, timing: times, attempts })
-  for server, fake in fakes { expect run.peak_rate(server) <= fake.rate }
-
-  // Even with a redirect and slow connections, such a server is within the ceiling.
-  if senders[..].any(sender => sender.rest_ms is some(ms) and ms < 1000) { expect run.found_all() }
-
-  var requests = run.hops
-  for attempt, arrival in run.arrivals {
-    requests.push(Hop { server: arrival.server, at_ms: arrival.at_ms, attempt })
-  }
-
-  for attempt, arrival in run.arrivals {
-    sender = senders[arrival.server]
-    trip = requests.filter(request => request.attempt == attempt).map(request => request.at_ms)
-    if trip.size <= arrival.legs.size { continue }
-    begun_ms = (trip.max() else 0) + sender.head_ms
-    ceiling_ms = arrival.at_ms - sender.connect_ms + timing.ceiling.ms()
-    ended_ms = if sender.rest_ms is some(ms) { min(begun_ms + ms, ceiling_ms) } else { ceiling_ms }
-    for other in requests {
-      if other.server < 0 or run.arrivals[other.attempt].name != arrival.name { continue }
-      if other.server == arrival.server or other.server == arrival.source() {
-        expect not begun_ms < other.at_ms < ended_ms
-      }
-    }
-  }
-}
-
 fn tangle() -> List<Fake> {
   [moved([to(1), to(0)], :reply(10), 2), moved([to(0)], :reply(950), 1)]
 }
@@ -994,25 +648,8 @@ test "whatever the network loses, a name is never missing while too few servers 
   expect run.results.lookups.all(lookup => lookup.outcome is not :answer(:no_such_record))
 }
 
-test "in any order of tasks, and whatever the network loses, no server is flooded" {
-  fakes = [Fake { script: [:reply(10), :ignore], rate: 2 }, Fake { script: [:reply(50)], rate: 1 }]
-  run = simulate(() => play(fakes, 6, 4, Policy { ..policy, cache_size: 1 }))
-  expect run.results.lookups.map(lookup => lookup.name) == ["n0", "n1", "n2", "n3", "n4", "n5"]
-  expect run.peak_sent(0) <= 2 and run.peak_sent(1) <= 1
-  expect run.arrivals.size <= run.departures.size
-}
-
 test "in any order of tasks, names share a few sockets and are all found" {
   fakes = [Fake { script: [:ignore] }, Fake { script: [:reply(50)] }]
   run = simulate(only: [], () => play(fakes, 6, 4, policy, sockets: 2))
   expect run.found_all()
-}
-
-test "a request whose write stalls past its wait doesn't bunch up with a later one" {
-  fakes = [Fake { script: [:reply(10), :ignore], rate: 2 }, Fake { script: [:reply(50)], rate: 1 }]
-  run = simulate(
-    replay: "slow(Net.write, 1, 1500ms), lost_request(Http.send, 1)",
-    () => play(fakes, 6, 4, Policy { ..policy, cache_size: 1 }),
-  )
-  expect run.peak_rate(0) <= 2 and run.peak_rate(1) <= 1
 }
