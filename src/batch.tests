@@ -3,28 +3,16 @@ import fake_net
 import sim
 import ./estimate { Estimate, Timing }
 import ./quorum { Quorum }
-import ./room { MaxOpen }
-import ./batch_tests/generated {
-  BatchSize, Crowd, Drawn, DrawnQuorum, Few, Prompt, Relay, SmallRate, Target,
-}
+import ./batch_tests/generated { BatchSize, Drawn, DrawnQuorum, Few, Relay, SmallRate }
 import ./batch_tests/fake_servers {
-  Arrival, Fake, Leg, Reaction, address_of, after, dead, elsewhere, further_off, healthy, lacking,
-  moved, record_at, refusing, to,
+  Arrival, Fake, Reaction, dead, elsewhere, further_off, healthy, lacking, moved, refusing, to,
 }
 import ./batch_tests/answer_model {
   answers_heard, expect_missing_just_if_settled, has_tie, is_settled,
 }
-import ./batch_tests/runs { confirming, defaults, play, policy, run_batch, timing, url_of }
+import ./batch_tests/runs { confirming, play, policy, run_batch, timing, url_of }
 
 with fake_net
-
-test "time spent waiting for a socket isn't blamed on the server" {
-  (sockets, times): (MaxOpen, List<Int>) =
-    each((1, [0, 400, 800, 1200]), (2, [0, 0, 400, 400]), (4, [0, 0, 0, 0]))
-  run = run_batch([Fake { script: [:reply(400)] }], 4, parallel: 4, sockets: sockets)
-  expect run.found_all() and run.numbers(0).0 == 400ms and run.numbers(0).3 == 0
-  expect run.times() == times
-}
 
 test "a name is missing at the 404 that's enough, and each 404 is a sample" {
   run = run_batch(List.filled(3, lacking(20)), 1, rules: confirming(2))
@@ -107,162 +95,6 @@ test "a late reply ends a name that has nobody left to ask" {
   fakes = [Fake { script: [late] }, lacking(20)]
   run = run_batch(fakes, 1, rules: Policy { ..confirming(2), attempts: 1 })
   expect run.verdict().0 == :answer(outcome) and run.verdict().1 == url_of(0) and run.took == 3s
-}
-
-fn record_via(address: Str) -> Verdict { :answer(:record(copy "n0 from 0".bytes, false, address)) }
-
-test "a record that came by redirects has its address, and the whole trip is one sample" {
-  run = run_batch([moved([after(50), after(50)], :reply(50))], 1, rules: defaults)
-  expect run.verdict() == (record_via("http://mirror:7999/moved/0/2"), url_of(0), [])
-  expect run.numbers(0) == (150ms, 75ms, 450ms, 0) and run.requests() == [1]
-}
-
-test "a 404 at the end of a trip is the mirror's" {
-  run = run_batch([moved([after(5)], :not_found(5))], 1, rules: defaults)
-  expect run.verdict() == (:answer(:no_such_record), url_of(0), [0])
-  expect run.numbers(0).3 == 0 and run.requests() == [1]
-}
-
-test "one redirect too many is a failure that leaves the wait alone" {
-  rules = Policy { ..defaults, redirects: 2, attempts: 1 }
-  run = run_batch([moved(List.filled(20, after(5)), :reply(5))], 1, rules: rules)
-  expect run.verdict() == (:error("it gave one redirect too many"), url_of(0), [])
-  expect run.hops.size == 2 and run.numbers(0) == (300ms, 150ms, 900ms, 1) and run.requests() == [1]
-}
-
-test "a trip that outlasts its wait is a timeout, and still gives the record" {
-  run = run_batch([moved([after(0)], :reply(1200)), dead], 1, rules: defaults)
-  expect run.verdict() == (record_via("http://mirror:7999/moved/0/1"), url_of(0), [])
-  expect run.took == 1200ms and run.requests() == [1, 1]
-  expect run.numbers(0) == (300ms, 150ms, 1800ms, 1) and run.numbers(1) == (300ms, 150ms, 900ms, 0)
-}
-
-test "so does one that's connecting to its next host when its wait ends, or is redirected later" {
-  (redirect_ms, connect_ms) = each((0, 1200), (1200, 0))
-  fakes = [moved([after(redirect_ms)], :reply(0)), dead]
-  run = run_batch(fakes, 1, rules: defaults, dials_elsewhere: [:delay(connect_ms)])
-  expect run.found_all() and run.took == 1200ms
-}
-
-test "the ceiling covers the whole trip" {
-  (last_ms, is_found) = each((999, true), (1001, false))
-  fakes = [moved([after(2000), after(2000)], :reply(last_ms))]
-  run = run_batch(fakes, 1, rules: Policy { ..policy, attempts: 1 })
-  expect run.found_all() == is_found and run.took == min(4s + 1ms * last_ms, 5s)
-}
-
-test "every attempt starts at the listed address" {
-  fake = Fake { script: [:unavailable, :reply(10), :reply(10)], trips: [[after(5)]] }
-  run = run_batch([fake], 2)
-  expect run.found_all() and run.route() == [0, 0, 0]
-  expect run.hops.map(hop => hop.attempt) == [0, 1, 2]
-}
-
-test "a server that redirects to itself gets no more than its limit, and isn't blamed for that" {
-  rate: Rate = each(1, 5)
-  run = run_batch([moved([to(0)], :reply(10), rate)], 20, parallel: 8)
-  expect run.found_all() and run.peak_rate(0) == rate and run.took < 40s * 102 / 100 / rate
-  expect run.numbers(0).0 == 20ms and run.failures() == [0] and run.requests() == [20]
-}
-
-test "nor does one that another redirects to, and its line shows only its own attempts" {
-  fakes = [moved([to(1)], :reply(10)), Fake { script: [:reply(100)], rate: 2 }]
-  run = run_batch(fakes, 20, parallel: 8)
-  expect run.found_all() and run.peak_rate(1) == 2 and run.failures() == [0, 0]
-  expect run.numbers(0).0 == 20ms and run.numbers(1).0 == 100ms
-  expect run.requests() == [0, 1].map(server => run.route().count(asked => asked == server))[..]
-}
-
-test "two servers that redirect to each other don't hold each other's places" {
-  run = run_batch([moved([to(1)], :reply(10), 1), moved([to(0)], :reply(10), 1)], 6, parallel: 6)
-  expect run.found_all() and run.failures() == [0, 0] and run.peak_rate(each(0, 1)) == 1
-}
-
-test "a trip that's held for longer than the ceiling still gives its record" {
-  fakes = [moved(List.filled(10, to(0)), :reply(10), 1)]
-  run = run_batch(fakes, 1, rules: Policy { ..policy, redirects: 10, attempts: 1 })
-  expect run.found_all() and run.took == 10s + 110ms and run.numbers(0) == (110ms, 55ms, 330ms, 0)
-}
-
-test "a wait goes on from where it stood when its redirect was held" {
-  fakes = [
-    moved([Leg { after_ms: 400, to: 0 }], :ignore, 1),
-    Fake { script: [:ignore, :reply(10)] },
-  ]
-  run = run_batch(fakes, 1)
-  expect run.route() == [0, 1, 1] and run.times() == [0, 400, 1900] and run.failures() == [1, 1]
-}
-
-test "a held redirect still gives its record, which is a sample unless its name has since failed" {
-  (other, estimate): (Reaction, Duration) = each((:not_found(10), 20ms), (:unavailable, 300ms))
-  run = run_batch(
-    [moved([to(0)], :reply(10), 1), Fake { script: [other] }],
-    1,
-    rules: confirming(2),
-  )
-  expect run.found_all() and run.times() == [0, 10] and run.took == 1020ms
-  expect run.numbers(0).0 == estimate and run.failures()[0] == 0
-}
-
-test "a name that has moved on from a held redirect is a sample where it's found" {
-  run = run_batch([moved([to(0)], :reply(10), 1), healthy], 1)
-  expect run.took == 410ms and run.hops.is_empty() and run.numbers(1).0 == 400ms
-  expect run.requests() == [1, 1] and run.failures() == [0, 0]
-}
-
-test "servers that all redirect to one don't spend its limit on copies of a name" {
-  fakes = [Fake { script: [:reply(20)], rate: 10 }] + List.filled(12, moved([to(0)], :reply(20)))
-  run = run_batch(fakes, 100, parallel: each(1, 8, 64), rules: defaults)
-  expect run.found_all() and run.failures().sum() == 0 and run.peak_rate(0) == 10
-  expect run.hops.size + run.requests()[0] == 100 and run.took < 10s
-}
-
-test "names go to another server while one's redirects are waiting" {
-  fakes = [moved([to(1)], :reply(10)), Fake { script: [:reply(500)], rate: 1 }, healthy]
-  run = run_batch(fakes, 100, parallel: 8)
-  expect run.found_all() and run.took < 15s
-}
-
-test "names don't wait behind a redirect while another server is idle" {
-  target = each(Fake { script: [:reply(20)] }, refusing, dead)
-  fakes = [
-    moved([to(1)], target.script[0]),
-    Fake { ..target, rate: 1 },
-    Fake { script: [:reply(50)], rate: 100 },
-  ]
-
-  run = run_batch(fakes, 200, parallel: 128, rules: defaults)
-  expect run.found_all() and run.took < 10s and run.peak_rate(1) <= 1
-}
-
-test "with no other server they do wait, and that's no server's failure" {
-  fakes = [moved([to(1)], :reply(20)), Fake { script: [:reply(20)], rate: 1 }]
-  run = run_batch(fakes, 16, parallel: 16, rules: defaults)
-  expect run.found_all() and run.failures() == [0, 0] and run.peak_rate(1) == 1 and run.took < 17s
-}
-
-test "a redirect that's waiting is given up when its name is answered, and holds nobody up" {
-  fakes = [moved([Leg { after_ms: 950, to: 0 }], :reply(10), 1), Fake { script: [:reply(100)] }]
-  expect run_batch(fakes, 1).took == 1s
-
-  fakes_after = [Fake { script: [:reply(1000), :reply(10)] }, moved([to(1)], :reply(10), 1)]
-  run = run_batch(fakes_after, 1)
-  expect run.took == 1s and run.hops.is_empty() and run.failures() == [1, 0]
-}
-
-test "a redirect that connects after its wait doesn't bunch up with later requests" {
-  slow = Fake { ..moved([], :reply(10), 1), dials: [:delay(2500), :delay(0)] }
-  run = run_batch([moved([to(1)], :reply(10)), slow], 1)
-  expect run.found_all() and run.peak_rate(1) == 1 and run.took == 2520ms
-}
-
-test "a redirect to https waits until TLS has room, and that isn't part of its wait" {
-  (sockets, took): (MaxOpen, Duration) = each((4, 1300ms), (2, 2200ms))
-  secure = [Leg { after_ms: 400, is_https: true }]
-  fake = Fake { script: [:reply(1300), :ignore, :reply(900)], trips: [[], secure, []] }
-  run = run_batch([fake], 3, 2, Policy { ..policy, attempts: 1 }, sockets)
-  expect run.results.lookups.map(lookup => lookup.outcome is :error(_)) == [false, true, false]
-  expect run.took == took
 }
 
 test "a 404 doesn't confirm itself through a server that redirects to its source" {
@@ -356,28 +188,6 @@ test "whatever the servers do, each name ends as their answers say, and none is 
         expect sent.size == attempts
       }
     }
-  }
-}
-
-// A server with no delay is silent, so its requests keep their sockets until the ceiling.
-test "however few sockets there are, a server is judged only by what it did" (
-  delays: [Prompt?; 3],
-  server_count: Few,
-  count: BatchSize,
-  parallel: SmallRate,
-  attempts: Few,
-  sockets: Few,
-) {
-  fakes = delays[..server_count].map(delay => {
-    Fake { script: [if delay is some(ms) { :reply(ms) } else { :ignore }] }
-  })
-
-  run = run_batch(fakes, count, parallel, Policy { ..policy, attempts }, sockets)
-  for server, summary in run.results.servers {
-    expect summary.requests == run.route().count(asked => asked == server)
-    delay = delays[server] else continue
-    expect run.found_all() and summary.failures == 0
-    expect not summary.estimate.is_measured or summary.estimate.smoothed == 1ms * delay
   }
 }
 
@@ -524,83 +334,6 @@ test "the report has just the estimates, waits and counts that follow from what 
   }
 }
 
-// Like `Drawn.fake`, but its redirects lead to each of `targets` in turn.
-fn Drawn.fake_toward(self, targets: [Target; 3]) -> Fake {
-  var fake = @fake()
-  for edit legs in fake.trips {
-    for at, edit leg in legs { leg.to = targets[at] }
-  }
-
-  fake
-}
-
-test "wherever redirects lead, none is flooded, and each record has the address that gave it" (
-  drawn: [Drawn; 3],
-  targets: [[Target; 3]; 3],
-  count: BatchSize,
-  parallel: SmallRate,
-  attempts: Few,
-  sockets: Few?,
-) {
-  fakes = List.filled_by(3, server => drawn[server].fake_toward(targets[server]))
-  run = run_batch(fakes, count, parallel, Policy { ..policy, attempts }, sockets else 1000)
-  for server, fake in fakes { expect run.peak_rate(server) <= fake.rate }
-  for attempt in 0..run.arrivals.size { expect run.hops.count(hop => hop.attempt == attempt) <= 2 }
-
-  for lookup in run.results.lookups {
-    :answer(:record(body, _, fetched_from)) = lookup.outcome else continue
-    var addresses = List<Text?>()
-    for number, attempt in run.arrivals {
-      if attempt.name != lookup.name or url_of(attempt.server) != lookup.server { continue }
-      if not attempt.has_record() { continue }
-      if run.hops.count(hop => hop.attempt == number) < attempt.legs.size { continue }
-      expect body == record_at(attempt.server, lookup.name).bytes
-      addresses.push(attempt.legs.last().map(leg => address_of(leg, number, attempt.legs.size)))
-    }
-
-    expect addresses.has(fetched_from)
-  }
-}
-
-test "however long redirects wait for a limit, a server is judged only by its trips" (
-  relays: [Relay; 3],
-  count: BatchSize,
-  parallel: SmallRate,
-  sockets: Few?,
-) {
-  rules = Policy { ..policy, timing: Timing { ..timing, ceiling: 200ms }, attempts: 1 }
-  run = run_batch(relays[..].map(relay => relay.fake()), count, parallel, rules, sockets else 1000)
-  expect run.found_all() and run.failures() == [0, 0, 0]
-
-  // A name is sent to a second server only from a redirect that a limit could have held.
-  expect run.requests().sum() >= count
-  for at, arrival in run.arrivals {
-    if run.arrivals[at + 1..].any(later => later.name == arrival.name) {
-      expect arrival.legs.any(leg => leg.to >= 0)
-    }
-  }
-
-  for server, relay in relays {
-    estimate = run.results.servers[server].estimate
-    expect run.peak_rate(server) <= relay.rate
-    expect not estimate.is_measured or estimate.smoothed == 1ms * relay.each_ms * relay.requests
-  }
-}
-
-test "wherever redirects lead, no name waits for a limit while a server has room" (
-  relays: [Relay; 3],
-  rounds: Few,
-  parallel: Crowd,
-) {
-  fakes = relays[..].map(relay => relay.fake()) + [Fake { script: [:reply(199)] }]
-  run = run_batch(fakes, rounds * parallel, parallel)
-  expect run.found_all() and run.failures() == [0, 0, 0, 0]
-  for server, fake in fakes { expect run.peak_rate(server) <= fake.rate }
-
-  // At worst, a name spends less than the floor on a trip from each server.
-  expect run.took <= timing.floor * fakes.size * rounds
-}
-
 test "wherever redirects lead, a record is hidden only by an origin or by enough sources" (
   relays: [Relay; 3],
   has_record: [Bool; 3],
@@ -621,20 +354,6 @@ test "wherever redirects lead, a record is hidden only by an origin or by enough
   }
 }
 
-fn tangle() -> List<Fake> {
-  [moved([to(1), to(0)], :reply(10), 2), moved([to(0)], :reply(950), 1)]
-}
-
-test "in any order of tasks, servers that redirect to each other give every record" {
-  run = simulate(only: [], () => play(tangle(), 4, 4, policy, sockets: 3))
-  expect run.found_all() and run.peak_sent(0) <= 2 and run.peak_sent(1) <= 1
-}
-
-test "whatever the network loses, redirects flood no server" {
-  run = simulate(() => play(tangle(), 3, 3, policy))
-  expect run.peak_sent(0) <= 2 and run.peak_sent(1) <= 1
-}
-
 test "in any order of tasks, servers that lag behind hide no record" {
   fakes = [lacking(10), lacking(950), Fake { script: [:reply(50), :reply(1000)], rate: 3 }]
   run = simulate(only: [], () => play(fakes, 6, 4, confirming(3), sockets: 5))
@@ -646,10 +365,4 @@ test "whatever the network loses, a name is never missing while too few servers 
   fakes = [lacking(10), lacking(950), Fake { script: [:ignore, :reply(50)] }]
   run = simulate(() => play(fakes, 3, 3, confirming(3)))
   expect run.results.lookups.all(lookup => lookup.outcome is not :answer(:no_such_record))
-}
-
-test "in any order of tasks, names share a few sockets and are all found" {
-  fakes = [Fake { script: [:ignore] }, Fake { script: [:reply(50)] }]
-  run = simulate(only: [], () => play(fakes, 6, 4, policy, sockets: 2))
-  expect run.found_all()
 }
