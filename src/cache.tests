@@ -20,7 +20,7 @@ test "the least recently used server is dropped, and starts afresh" {
 type FewServers = Int where 0 <= it <= 3
 type SmallCapacity = Int where 1 <= it <= 4
 
-test "it agrees with a list that's kept in order of use" (
+test "the cache agrees with a list that's kept in order of use" (
   capacity: SmallCapacity,
   steps: List<(FewServers, Event?)>,
 ) {

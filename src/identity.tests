@@ -13,7 +13,7 @@ test "an address at a listed host and port belongs to that server, however it's 
   expect owner("https://c:443/7") == 4
 }
 
-test "any other belongs to none" {
+test "an address at a host or port that isn't listed belongs to no server" {
   expect owner(each("http://cdn/r/7", "http://a:81/r/7", "https://a/r/7", "http://a.example/r"))
     is none
 }
@@ -29,6 +29,6 @@ test "of several servers at one host, the longest path that covers it wins" {
   expect owner("http://b/r/eu/7", asked) == 2 and owner("http://b/%73", asked) == 3
 }
 
-test "if none does, it's the one that was asked, or else the first" {
+test "an address that no listed path covers belongs to the server asked, or else the first there" {
   expect owner("http://b/store/7", 3) == 3 and owner("http://b/store/7", 0) == 1
 }

@@ -112,7 +112,7 @@ test "one working mirror is enough" {
   })
 }
 
-test "one 404 is final, unless the option or an origin asks for more" {
+test "one 404 is final, unless --confirm or an origin asks for more" {
   (origin, option, status) = each(
     ("false", "", "missing"),
     ("false", "--confirm 1", "missing"),
@@ -130,7 +130,7 @@ test "one 404 is final, unless the option or an origin asks for more" {
   })
 }
 
-test "with the option or an origin, the report says which servers lacked which names" {
+test "with --confirm or an origin, the report says which servers lacked which names" {
   (origin, option) = each(("false", "--confirm 2"), ("true", ""))
   with_tool(() => {
     write_file("servers", "[{entry("far")}, {entry_with_origin("near", origin)}]")
@@ -145,7 +145,7 @@ test "with the option or an origin, the report says which servers lacked which n
   })
 }
 
-test "without either it doesn't, though a quorum of one is no different otherwise" {
+test "by default the report doesn't say who lacked a name, and with --confirm 1 it does" {
   with_tool(() => {
     plain = run_command("servers", input: "new")
     expect column(plain, "missing_at").is_empty() and column(plain, "lacked").is_empty()
@@ -176,7 +176,7 @@ test "a bad number of confirmations or a bad origin is refused" {
   })
 }
 
-test "five redirects are followed, unless the option says otherwise" {
+test "five redirects are followed, unless --redirects says otherwise" {
   (option, allowed) = each(("", 5), ("--redirects 1", 1), ("--redirects 10", 10))
   with_tool(() => {
     result =
@@ -189,7 +189,7 @@ test "five redirects are followed, unless the option says otherwise" {
   })
 }
 
-test "with none allowed, a redirect is a status like any other" {
+test "with --redirects 0, a redirect is a status like any other" {
   with_tool(() => {
     result = run_command("servers --attempts 1 --redirects 0", input: "via1")
     expect column(result, "error") == [`"it responded with status 302"`]

@@ -274,7 +274,7 @@ test "one redirect too many is an error" {
   expect longer.outcome == refused(:too_many) and longer.asked.size == 1 + allowed
 }
 
-test "so is one with no usable address" {
+test "a redirect with no usable address is an error" {
   result = trip([each(web.reply(302), moved(""), moved("ftp://cdn/7"))])
   expect result.outcome == refused(:no_address) and result.asked.size == 1
 }

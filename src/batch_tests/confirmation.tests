@@ -4,11 +4,11 @@ import ../estimate { Timing }
 import ../quorum { Quorum }
 import ../registry { Answer }
 import ../scheduler { Policy }
-import ./generated { BatchSize, Drawn, DrawnQuorum, Few, Relay, SmallRate }
+import ./answer_model { answers_heard, expect_missing_just_if_settled, has_tie, is_settled }
 import ./fake_servers {
   Fake, Reaction, dead, elsewhere, further_off, healthy, lacking, moved, refusing, to,
 }
-import ./answer_model { answers_heard, expect_missing_just_if_settled, has_tie, is_settled }
+import ./generated { BatchSize, Drawn, DrawnQuorum, Few, Relay, SmallRate }
 import ./runs { confirming, play, policy, run_batch, timing, url_of }
 
 with fake_net
@@ -40,7 +40,7 @@ test "an origin comes first after a 404, and not before" {
   expect run_batch(fakes, 1, rules: confirming(3, origins: [2])).route() == [0, 1]
 }
 
-test "it still comes first when the 404 came during another server's wait" {
+test "an origin comes first even when the 404 came during another server's wait" {
   run = run_batch([lacking(1200), dead, healthy, healthy], 1, rules: confirming(4, origins: [3]))
   expect run.found_all() and run.route() == [0, 1, 3] and run.times() == [0, 900, 1800]
 }

@@ -2,8 +2,8 @@
 import fake_net
 import ../estimate { Timing }
 import ../scheduler { Policy }
-import ./generated { CacheSize, Crowd, DeadCount, Pause, Position, SmallRate }
 import ./fake_servers { Fake, Outage, Reaction, dead, healthy, refusing }
+import ./generated { CacheSize, Crowd, DeadCount, Pause, Position, SmallRate }
 import ./runs { defaults, policy, run_batch, timing, url_of }
 
 with fake_net
@@ -27,7 +27,7 @@ test "silent servers are passed over when there are more than the cache holds" {
   expect run.found_all() and run.took <= 15s
 }
 
-test "so are servers that give errors" {
+test "servers that give errors are passed over when there are more than the cache holds" {
   fakes = List.filled(17, Fake { script: [:unavailable], rate: 100 }) + [healthy]
   run = run_batch(fakes, 100, parallel: 8, rules: defaults)
   expect run.found_all() and run.results.servers.sum(summary => summary.requests) <= 200
@@ -61,7 +61,7 @@ test "a healthy server that loses a request isn't put behind dead ones that were
 }
 
 // It's failing too, from its first timeout, and would be dropped before its doubled wait was used.
-test "nor is one that only answers late" {
+test "a server that only answers late isn't put behind dead ones that were dropped" {
   slow = Fake { script: [:reply(1200)], rate: 100 }
   run = run_batch(List.filled(17, dead) + [slow], 20, rules: defaults)
   expect run.found_all() and run.took == 900ms * 17 + 1200ms * 20

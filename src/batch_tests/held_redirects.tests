@@ -3,8 +3,8 @@ import fake_net
 import ../estimate { Timing }
 import ../pace { Rate }
 import ../scheduler { Policy }
-import ./generated { BatchSize, Crowd, Few, Relay, SmallRate }
 import ./fake_servers { Fake, Leg, Reaction, dead, healthy, moved, refusing, to }
+import ./generated { BatchSize, Crowd, Few, Relay, SmallRate }
 import ./runs { confirming, defaults, play, policy, run_batch, timing }
 
 with fake_net
@@ -16,7 +16,7 @@ test "a server that redirects to itself gets no more than its limit, and isn't b
   expect run.numbers(0).0 == 20ms and run.failures() == [0] and run.requests() == [20]
 }
 
-test "nor does one that another redirects to, and its line shows only its own attempts" {
+test "a server that's redirected to stays within its limit, and counts only its own attempts" {
   fakes = [moved([to(1)], :reply(10)), Fake { script: [:reply(100)], rate: 2 }]
   run = run_batch(fakes, 20, parallel: 8)
   expect run.found_all() and run.peak_rate(1) == 2 and run.failures() == [0, 0]
@@ -86,7 +86,7 @@ test "names don't wait behind a redirect while another server is idle" {
   expect run.found_all() and run.took < 10s and run.peak_rate(1) <= 1
 }
 
-test "with no other server they do wait, and that's no server's failure" {
+test "names wait behind a redirect if no other server is listed, and that's nobody's failure" {
   fakes = [moved([to(1)], :reply(20)), Fake { script: [:reply(20)], rate: 1 }]
   run = run_batch(fakes, 16, parallel: 16, rules: defaults)
   expect run.found_all() and run.failures() == [0, 0] and run.peak_rate(1) == 1 and run.took < 17s

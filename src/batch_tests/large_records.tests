@@ -2,8 +2,8 @@
 import fake_net
 import ../estimate { Timing }
 import ../scheduler { Policy }
-import ./generated { BatchSize, Few, Pause, Short, SmallRate, Target }
 import ./fake_servers { Fake, Leg, Milliseconds, halves, healthy, moved, to }
+import ./generated { BatchSize, Few, Pause, Short, SmallRate, Target }
 import ./runs { Hop, defaults, policy, run_batch, timing, url_of }
 
 with fake_net
@@ -33,7 +33,7 @@ test "a redirect to a server that's sending the record waits, and its name goes 
   expect run.failures() == [1, 0, 0]
 }
 
-test "another server is still tried when the wait for it runs out" {
+test "another server is tried when a record that has begun outlasts its wait" {
   run = run_batch([Fake { script: [halves(0, none)] }, Fake { script: [:reply(50)] }], 1)
   expect run.found_all() and run.results.lookups[0].server == url_of(1)
   expect run.took == 950ms and run.requests() == [1, 1] and run.failures() == [1, 0]

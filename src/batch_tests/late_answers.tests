@@ -4,8 +4,8 @@ import ../batch { Lookup }
 import ../estimate { Timing }
 import ../quorum { Quorum }
 import ../scheduler { Policy }
-import ./generated { BatchSize, Drawn, DrawnQuorum, Few, Position, Short, SmallRate }
 import ./fake_servers { Fake, Milliseconds, Reaction, after }
+import ./generated { BatchSize, Drawn, DrawnQuorum, Few, Position, Short, SmallRate }
 import ./runs { defaults, policy, run_batch, timing, url_of }
 
 with fake_net

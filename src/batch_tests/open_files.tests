@@ -2,8 +2,8 @@
 import fake_net
 import ../room { MaxOpen }
 import ../scheduler { Policy }
-import ./generated { BatchSize, Few, Prompt, SmallRate }
 import ./fake_servers { Fake, Leg }
+import ./generated { BatchSize, Few, Prompt, SmallRate }
 import ./runs { play, policy, run_batch }
 
 with fake_net

@@ -1,8 +1,8 @@
 // No server is sent more than its limit. held_redirects.tests has the cases with redirects.
 import fake_net
 import ../scheduler { Policy }
-import ./generated { BatchSize, Drawn, Few, SmallRate }
 import ./fake_servers { Fake, record_at }
+import ./generated { BatchSize, Drawn, Few, SmallRate }
 import ./runs { defaults, play, policy, run_batch, url_of }
 
 with fake_net
@@ -26,7 +26,7 @@ test "open requests don't delay a resend, even at a limit of one" {
   expect silent.times() == [0, 1900, 4700, 9300] and silent.took == 9300ms + 10s
 }
 
-test "nor do requests that never connect" {
+test "requests that never connect don't delay a resend, even at a limit of one" {
   run = run_batch([Fake { script: [:ignore], rate: 1, dials: [:silent] }], 1, rules: defaults)
   expect run.results.servers[0].requests == 4 and run.took == 9300ms + 10s
 }

@@ -2,8 +2,8 @@
 import fake_net
 import ../batch { Verdict }
 import ../scheduler { Policy }
-import ./generated { BatchSize, Drawn, Few, SmallRate, Target }
 import ./fake_servers { Fake, address_of, after, dead, moved, record_at }
+import ./generated { BatchSize, Drawn, Few, SmallRate, Target }
 import ./runs { defaults, policy, run_batch, url_of }
 
 with fake_net
@@ -36,7 +36,7 @@ test "a trip that outlasts its wait is a timeout, and still gives the record" {
   expect run.numbers(0) == (300ms, 150ms, 1800ms, 1) and run.numbers(1) == (300ms, 150ms, 900ms, 0)
 }
 
-test "so does one that's connecting to its next host when its wait ends, or is redirected later" {
+test "a trip that's redirected, or connects to its next host, after its wait gives the record" {
   (redirect_ms, connect_ms) = each((0, 1200), (1200, 0))
   fakes = [moved([after(redirect_ms)], :reply(0)), dead]
   run = run_batch(fakes, 1, rules: defaults, dials_elsewhere: [:delay(connect_ms)])
@@ -67,7 +67,7 @@ fn Drawn.fake_toward(self, targets: [Target; 3]) -> Fake {
   fake
 }
 
-test "wherever redirects lead, none is flooded, and each record has the address that gave it" (
+test "wherever redirects lead, no server is flooded, and each record has its true address" (
   drawn: [Drawn; 3],
   targets: [[Target; 3]; 3],
   count: BatchSize,

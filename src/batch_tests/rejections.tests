@@ -1,8 +1,8 @@
 // A rejection counts against a server only once another has answered that name.
 import fake_net
 import ../scheduler { Policy }
-import ./generated { CacheSize, Crowd, DeadCount, Few, Prompt, SmallRate }
 import ./fake_servers { Fake, Outage, Reaction, healthy }
+import ./generated { CacheSize, Crowd, DeadCount, Few, Prompt, SmallRate }
 import ./runs { defaults, run_batch }
 
 with fake_net

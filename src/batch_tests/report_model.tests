@@ -2,9 +2,9 @@
 import fake_net
 import ../quorum { Quorum }
 import ../scheduler { Ending, Policy }
-import ./generated { BatchSize, Drawn, DrawnQuorum, Few }
-import ./fake_servers { Arrival, Fake }
 import ./answer_model { answers_heard, has_tie, is_settled }
+import ./fake_servers { Arrival, Fake }
+import ./generated { BatchSize, Drawn, DrawnQuorum, Few }
 import ./runs { policy, run_batch }
 
 with fake_net
