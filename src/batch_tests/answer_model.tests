@@ -2,7 +2,7 @@
 import ../batch { Lookup }
 import ../quorum { Quorum }
 import ./fake_servers { Arrival }
-import ./runs { Run }
+import ./runs { Run, ceiling_ms }
 
 // README.md's rule, for the answers to one name that have counted so far.
 pub fn is_settled(heard: [Arrival], quorum: Quorum, listed: Int) -> Bool {
@@ -14,7 +14,7 @@ pub fn is_settled(heard: [Arrival], quorum: Quorum, listed: Int) -> Bool {
 // Returns those of one name's requests whose answers count, in the order that those come.
 pub fn answers_heard(requests: [Arrival], quorum: Quorum, listed: Int) -> List<Arrival> {
   var heard = List<Arrival>()
-  in_time = requests.filter(request => request.delay_ms() is some(delay) and delay < 5000)
+  in_time = requests.filter(request => request.delay_ms() is some(delay) and delay < ceiling_ms)
   for request in in_time.sorted_by(each => each.answered_at_ms() else 0) {
     if is_settled(heard, quorum, listed) { break }
     if heard.all(earlier => earlier.server != request.server) { heard.push(request) }
@@ -40,5 +40,5 @@ pub fn expect_missing_just_if_settled(run: Run, lookup: Lookup, quorum: Quorum) 
 // True if two of these are answered in the same millisecond, or one is just at the ceiling.
 pub fn has_tie(requests: [Arrival]) -> Bool {
   times = requests.filter_map(request => request.answered_at_ms())
-  Set.of(times).size < times.size or requests.any(request => request.delay_ms() == 5000)
+  Set.of(times).size < times.size or requests.any(request => request.delay_ms() == ceiling_ms)
 }

@@ -10,7 +10,8 @@ with fake_net
 
 test "a name takes turns between failing servers that have the same wait" {
   fakes = [Fake { script: [:ignore] }, Fake { script: [:ignore, :reply(10)] }]
-  run = run_batch(fakes, 1, rules: Policy { ..policy, timing: Timing { ..timing, floor: 5s } })
+  rules = Policy { ..policy, timing: Timing { ..timing, floor: timing.ceiling } }
+  run = run_batch(fakes, 1, rules: rules)
   expect run.route() == [0, 1, 0, 1] and run.found_all()
 }
 

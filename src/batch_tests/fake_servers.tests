@@ -2,7 +2,6 @@
 import fake_net
 import test_peers { Step, response_steps }
 import ../pace { Rate }
-import ../scheduler { Ending }
 
 pub const first_port = 8000
 
@@ -122,12 +121,6 @@ pub fn Arrival.delay_ms(self) -> Int? {
   } else {
     none
   }
-}
-
-// How its wait ends, if its server is in time.
-pub fn Arrival.ending(self) -> Ending {
-  if @delay_ms() is not none { return :reply }
-  if @legs.size <= @allowed and @reaction is :forbidden(_) | :gone(_) { :rejection } else { :error }
 }
 
 pub fn Arrival.is_denial(self) -> Bool { @reaction is :not_found(_) and @delay_ms() is not none }

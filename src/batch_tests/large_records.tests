@@ -4,7 +4,7 @@ import ../estimate { Timing }
 import ../scheduler { Policy }
 import ./fake_servers { Fake, Leg, Milliseconds, halves, healthy, moved, to }
 import ./generated { BatchSize, Few, Pause, Short, SmallRate, Target }
-import ./runs { Hop, defaults, policy, run_batch, timing, url_of }
+import ./runs { Hop, ceiling_ms, defaults, policy, run_batch, timing, url_of }
 
 with fake_net
 
@@ -16,11 +16,11 @@ test "a record that's slow to arrive is asked for once" {
 
 test "a server is asked again once a record that it had begun has failed to arrive" {
   run = run_batch([Fake { script: [halves(0, none), :reply(10)] }], 1)
-  expect run.found_all() and run.times() == [0, 5000]
+  expect run.found_all() and run.times() == [0, ceiling_ms]
 }
 
 test "a resend that's connecting when the record begins is put off, even a last attempt" {
-  (rest_ms, times): (Milliseconds?, List<Int>) = each((2000, [0]), (none, [0, 5200]))
+  (rest_ms, times): (Milliseconds?, List<Int>) = each((2000, [0]), (none, [0, ceiling_ms + 200]))
   fake = Fake { script: [halves(1000, rest_ms), :reply(1000)], dials: [:delay(0), :delay(200)] }
   run = run_batch([fake], 1, rules: Policy { ..policy, attempts: 2 })
   expect run.found_all() and run.times() == times and run.failures() == [1]
@@ -78,8 +78,8 @@ test "wherever redirects lead, no server is asked for a record that it's still s
     trip = requests.filter(request => request.attempt == attempt).map(request => request.at_ms)
     if trip.size <= arrival.legs.size { continue }
     begun_ms = (trip.max() else 0) + sender.head_ms
-    ceiling_ms = arrival.at_ms - sender.connect_ms + timing.ceiling.ms()
-    ended_ms = if sender.rest_ms is some(ms) { min(begun_ms + ms, ceiling_ms) } else { ceiling_ms }
+    cut_off_ms = arrival.at_ms - sender.connect_ms + ceiling_ms
+    ended_ms = if sender.rest_ms is some(ms) { min(begun_ms + ms, cut_off_ms) } else { cut_off_ms }
     for other in requests {
       if other.server < 0 or run.arrivals[other.attempt].name != arrival.name { continue }
       if other.server == arrival.server or other.server == arrival.source() {

@@ -3,7 +3,7 @@ import fake_net
 import ../scheduler { Policy }
 import ./fake_servers { Fake, record_at }
 import ./generated { BatchSize, Drawn, Few, SmallRate }
-import ./runs { defaults, play, policy, run_batch, url_of }
+import ./runs { ceiling_ms, defaults, floor_ms, play, policy, run_batch, timing, url_of }
 
 with fake_net
 
@@ -65,7 +65,7 @@ test "whatever the servers do, none is flooded and every name is accounted for" 
   for server, fake in fakes {
     expect run.peak_rate(server) <= fake.rate and run.peak_sent(server) == run.peak_rate(server)
     expect run.route().count(asked => asked == server) <= summaries[server].requests
-    expect 200ms <= summaries[server].estimate.wait <= 5s
+    expect timing.floor <= summaries[server].estimate.wait <= timing.ceiling
   }
 
   expect run.results.lookups.size == count
@@ -99,12 +99,12 @@ test "whatever the servers do, none is flooded and every name is accounted for" 
 
     // It's the first answer to have come. Time spent connecting would hide when a wait began.
     if fakes.any(fake => not fake.dials.is_empty()) { continue }
-    in_time = requests.filter(request => request.delay_ms() is some(delay) and delay < 5000)
+    in_time = requests.filter(request => request.delay_ms() is some(delay) and delay < ceiling_ms)
     for request in in_time {
       expect request.answered_at_ms() is some(time) and answered_at <= time
     }
 
-    if requests.last() is some(last) and last.delay_ms() is some(delay) and delay < 200 {
+    if requests.last() is some(last) and last.delay_ms() is some(delay) and delay < floor_ms {
       prompt_answers += 1
     }
   }

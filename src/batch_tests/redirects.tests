@@ -4,7 +4,7 @@ import ../batch { Verdict }
 import ../scheduler { Policy }
 import ./fake_servers { Fake, address_of, after, dead, moved, record_at }
 import ./generated { BatchSize, Drawn, Few, SmallRate, Target }
-import ./runs { defaults, policy, run_batch, url_of }
+import ./runs { defaults, policy, run_batch, timing, url_of }
 
 with fake_net
 
@@ -47,7 +47,7 @@ test "the ceiling covers the whole trip" {
   (last_ms, is_found) = each((999, true), (1001, false))
   fakes = [moved([after(2000), after(2000)], :reply(last_ms))]
   run = run_batch(fakes, 1, rules: Policy { ..policy, attempts: 1 })
-  expect run.found_all() == is_found and run.took == min(4s + 1ms * last_ms, 5s)
+  expect run.found_all() == is_found and run.took == min(4s + 1ms * last_ms, timing.ceiling)
 }
 
 test "every attempt starts at the listed address" {

@@ -1,13 +1,16 @@
 // A model of each server's line in the report. It's written from NOTES.md, and not from the code.
 import fake_net
 import ../quorum { Quorum }
-import ../scheduler { Ending, Policy }
+import ../scheduler { Policy }
 import ./answer_model { answers_heard, has_tie, is_settled }
 import ./fake_servers { Arrival, Fake }
 import ./generated { BatchSize, Drawn, DrawnQuorum, Few }
-import ./runs { policy, run_batch }
+import ./runs { ceiling_ms, floor_ms, policy, run_batch }
 
 with fake_net
+
+const floor_us = floor_ms * 1000
+const ceiling_us = ceiling_ms * 1000
 
 // What NOTES.md says is known of a server, in microseconds, for the settings in `timing`.
 data Known {
@@ -28,105 +31,163 @@ fn Known.learn(edit self, sample: Int) {
   }
 
   @is_measured = true
-  @wait = (@estimate + max(4 * @variance, @estimate / 2)).clamp(200_000, 5_000_000)
+  @wait = (@estimate + max(4 * @variance, @estimate / 2)).clamp(floor_us, ceiling_us)
 }
 
-// `cache` is in order of use, and `failed` has the server of each failure.
-data Model { cache: List<Known> = [], failed: List<Int> = [] }
+// What can end a wait, and when it would.
+type Cause = answer | timeout | error | rejection | overtaken
+data End { at_ms: Int, cause: Cause }
 
-// The times at which a rest may end, for a failure that left this penalty and this wait.
-fn ends_of_rest(failed_at_ms: Int, penalty: Int, wait: Int) -> List<Int> {
-  [wait, penalty, penalty * 2, penalty * 3].map(each => failed_at_ms + (4 * each).ceil_div(1000))
+// `cache` is in order of use, and `failed` has the server of each failure.
+data Model {
+  cache_size: Int,
+  cache: List<Known> = [],
+  failed: List<Int> = [],
+  failed_names: Set<Text> = Set(),
+}
+
+fn Model.known(self, server: Int) -> Known {
+  @cache.first_where(kept => kept.server == server) else Known { server }
+}
+
+fn Model.end_wait(edit self, request: Arrival, end: End) {
+  var known = @known(request.server)
+  if end.cause is :answer and not @failed_names.has(request.name) {
+    known.learn((end.at_ms - request.at_ms) * 1000)
+  }
+
+  if end.cause is :timeout { known.wait = min(known.wait * 2, ceiling_us) }
+  if end.cause is :timeout | :error | :rejection {
+    @failed.push(request.server)
+    @failed_names.add(request.name)
+  }
+
+  @cache.retain(kept => kept.server != request.server)
+  if @cache.size == @cache_size { _ = @cache.remove(0) }
+  @cache.push(known)
+}
+
+// What ends this request's wait, if its server is in time.
+fn own_cause(request: Arrival) -> Cause {
+  if request.delay_ms() is not none { return :answer }
+  is_reached = request.legs.size <= request.allowed
+  if is_reached and request.reaction is :forbidden(_) | :gone(_) { :rejection } else { :error }
+}
+
+// All that could end this request's wait before it runs out. `earlier` has its name's requests.
+fn early_ends(request: Arrival, earlier: [Arrival], quorum: Quorum, listed: Int) -> List<End> {
+  var ends = List<End>()
+  if request.length_ms() is some(delay) {
+    ends.push(End { at_ms: request.at_ms + delay, cause: own_cause(request) })
+  }
+
+  // It's closed when the name is settled, or when its own server answers 404 to an earlier request.
+  heard = answers_heard(earlier, quorum, listed)
+  for order, other in heard {
+    if other.server == request.server or is_settled(heard[..order + 1], quorum, listed) {
+      ends.push(End { at_ms: other.answered_at_ms() else panic("it was heard"), cause: :overtaken })
+    }
+  }
+
+  ends
 }
 
 // Works out the report from what the servers saw of a batch that went one name at a time. Returns
-// none if that depends on the order of two things that came in the same millisecond.
+// none if that depends on a tie.
 fn replay(arrivals: [Arrival], cache_size: Int, quorum: Quorum, listed: Int) -> Model? {
-  var model = Model {}, last_end = 0, resend_times = Set<Int>(), late_answers = Set<Int>()
-  var penalties = Map<Int, Int>(), troubled_names = Set<Text>(), rejecters = Set<Int>()
+  var model = Model { cache_size }, ties = Ties { quorum, listed }, last_end_ms = 0
   for at, request in arrivals {
-    expect request.at_ms >= last_end
-    var known = Known { server: request.server }
-    if model.cache.find_where(kept => kept.server == request.server) is some(found) {
-      known = model.cache.remove(found)
-    } else if model.cache.size == cache_size {
-      _ = model.cache.remove(0)
-    }
-
+    expect request.at_ms >= last_end_ms
     earlier = arrivals[..at].filter(other => other.name == request.name)
-    deadline = request.at_ms + known.wait.ceil_div(1000)
-    var ends: List<(Int, Ending)> = [(deadline, :timeout)]
-    if request.length_ms() is some(delay) { ends.push((request.at_ms + delay, request.ending())) }
+    deadline_ms = request.at_ms + model.known(request.server).wait.ceil_div(1000)
+    ends =
+      [End { at_ms: deadline_ms, cause: :timeout }] + early_ends(request, earlier, quorum, listed)
+    end = ends.min_by(each => each.at_ms) else panic("a wait always ends")
+    model.end_wait(request, end)
+    last_end_ms = end.at_ms
 
-    if earlier.any(other => other.delay_ms() == 5000) { return none }
-    if quorum.size > 1 and has_tie(earlier + [request]) { return none }
-
-    // It's closed when the name ends, or when its own server answers 404 to an earlier request.
-    heard = answers_heard(earlier, quorum, listed)
-    for order, other in heard {
-      if other.server == request.server or is_settled(heard[..order + 1], quorum, listed) {
-        ends.push((other.answered_at_ms() else panic("it was heard"), :withdrawn))
-      }
-    }
-
-    (end, ending) = ends.min_by(each => each.0) else panic("a wait always ends")
-    if ends.any(other => other.0 == end and other.1 != ending) { return none }
-    if ending is :reply and not troubled_names.has(request.name) {
-      known.learn((end - request.at_ms) * 1000)
-    }
-
-    if ending is :timeout { known.wait = min(known.wait * 2, 5_000_000) }
-    if ending is :timeout | :error | :rejection {
-      model.failed.push(request.server)
-      troubled_names.add(request.name)
-    }
-
-    model.cache.push(known)
-    last_end = end
-
-    edit penalty = penalties.get_or_insert(request.server, 0)
-    match ending {
-      :reply => penalty = 0
-      :timeout => penalty = max(min(penalty * 2, 5_000_000), known.wait)
-      :error => penalty = max(penalty, known.wait)
-      :rejection => rejecters.add(request.server)
-      :withdrawn => {}
-    }
-
-    // A name that's held back can be sent when a wait, a place in the limit or a rest runs out.
-    resend_times.extend([deadline, end + 1000])
-    if request.legs.first() is some(leg) { resend_times.add(request.at_ms + leg.after_ms + 1000) }
-    if quorum.size > 1 and ending is :error | :rejection { resend_times.add(end) }
-    resend_times.extend(ends_of_rest(end, penalty, known.wait))
-    if ending is :timeout and request.answered_at_ms() is some(time) { late_answers.add(time) }
-
-    // A record that begins just as it's resent puts that off, and one that's cut off allows
-    // another.
-    if ending is :timeout and request.reaction is :in_halves(halves) {
-      late_answers.add(request.at_ms + request.legs.sum(leg => leg.after_ms) + halves.head_ms)
-      resend_times.add(request.at_ms + 5000)
-    }
-
-    // After the name's last request, its answer puts the blame on those that rejected it.
+    ties.compare_ends(request, earlier, end, ends)
+    ties.note_wait(request, deadline_ms, end, model)
     if arrivals.get(at + 1)?.name != some(request.name) {
-      answers = answers_heard(earlier + [request], quorum, listed)
-      if is_settled(answers, quorum, listed) and answers.last()?.answered_at_ms() is some(time) {
-        for server in rejecters {
-          if answers.any(answer => answer.server == server) { continue }
-          wait = (model.cache.first_where(kept => kept.server == server) else Known { server }).wait
-          penalties[server] = max(penalties.get(server) else 0, wait)
-          resend_times.extend(ends_of_rest(time, penalties.get(server) else 0, wait))
-        }
-      }
-
-      rejecters = Set()
+      ties.note_name(earlier + [request], model)
     }
 
-    // A resend that begins just as its name is answered is a request, but no server sees it.
-    if late_answers.has_any(resend_times) { return none }
+    if ties.has_any() { return none }
   }
 
   model
+}
+
+// Looks for two things in the same millisecond, whose order the servers can't show. It has no say
+// in what the model expects. A resend that begins just as its name is answered is one such tie,
+// since it's a request that no server sees. So this keeps every time at which a resend could begin.
+data Ties {
+  quorum: Quorum,
+  listed: Int,
+  has_tied_ends: Bool = false,
+  resend_times: Set<Int> = Set(),
+  late_answer_times: Set<Int> = Set(),
+  penalties: Map<Int, Int> = Map(),
+  rejecters: Set<Int> = Set(),  // the servers that have rejected the current name
+}
+
+fn Ties.has_any(self) -> Bool { @has_tied_ends or @late_answer_times.has_any(@resend_times) }
+
+fn Ties.compare_ends(edit self, request: Arrival, earlier: [Arrival], first: End, ends: [End]) {
+  if ends.any(other => other.at_ms == first.at_ms and other.cause != first.cause)
+      or earlier.any(other => other.delay_ms() == ceiling_ms)
+      or (@quorum.size > 1 and has_tie(earlier + [request])) {
+    @has_tied_ends = true
+  }
+}
+
+fn Ties.note_wait(edit self, request: Arrival, deadline_ms: Int, end: End, model: Model) {
+  wait = model.known(request.server).wait
+  before = @penalties.get(request.server) else 0
+  penalty = match end.cause {
+    :answer => 0
+    :timeout => max(min(before * 2, ceiling_us), wait)
+    :error => max(before, wait)
+    :rejection | :overtaken => before
+  }
+
+  if end.cause is :rejection { @rejecters.add(request.server) }
+
+  // A name that's kept waiting can be sent when a wait, a place in the limit or a rest runs out.
+  @resend_times.extend([deadline_ms, end.at_ms + 1000])
+  if request.legs.first() is some(leg) { @resend_times.add(request.at_ms + leg.after_ms + 1000) }
+  if @quorum.size > 1 and end.cause is :error | :rejection { @resend_times.add(end.at_ms) }
+  @note_rest(request.server, end.at_ms, penalty, wait)
+
+  if end.cause is not :timeout { return }
+  if request.answered_at_ms() is some(time) { @late_answer_times.add(time) }
+
+  // A record that begins just as it's resent puts that off, and one that's cut off allows another.
+  if request.reaction is :in_halves(halves) {
+    @late_answer_times.add(request.at_ms + request.legs.sum(leg => leg.after_ms) + halves.head_ms)
+    @resend_times.add(request.at_ms + ceiling_ms)
+  }
+}
+
+// Takes all of a name's requests. Settling it puts the blame on the servers that rejected it.
+fn Ties.note_name(edit self, requests: [Arrival], model: Model) {
+  rejecters = replace(edit @rejecters, Set())
+  answers = answers_heard(requests, @quorum, @listed)
+  if not is_settled(answers, @quorum, @listed) { return }
+  settled_ms = answers.last()?.answered_at_ms() else panic("an answer settled it")
+  for server in rejecters {
+    if answers.any(answer => answer.server == server) { continue }
+    wait = model.known(server).wait
+    @note_rest(server, settled_ms, max(@penalties.get(server) else 0, wait), wait)
+  }
+}
+
+// The rest may be the short one, or the long one with up to three servers failing.
+fn Ties.note_rest(edit self, server: Int, from_ms: Int, penalty: Int, wait: Int) {
+  @penalties[server] = penalty
+  for length in [wait, penalty, penalty * 2, penalty * 3] {
+    @resend_times.add(from_ms + (4 * length).ceil_div(1000))
+  }
 }
 
 test "the report has just the estimates, waits and counts that follow from what the servers saw" (
@@ -142,12 +203,11 @@ test "the report has just the estimates, waits and counts that follow from what 
   run = run_batch(fakes, count, rules: Policy { ..policy, cache_size, attempts, quorum })
   model = replay(run.arrivals, cache_size, quorum, server_count) else return
   for server, summary in run.results.servers {
-    kept = model.cache.first_where(known => known.server == server)
-    known = kept else Known { server }
+    known = model.known(server)
     failures = model.failed.count(failed => failed == server)
     expect run.numbers(server)
       == (1us * known.estimate, 1us * known.variance, 1us * known.wait, failures)
     expect summary.requests == run.route().count(asked => asked == server)
-    expect summary.is_cached == (kept is not none)
+    expect summary.is_cached == model.cache.any(kept => kept.server == server)
   }
 }

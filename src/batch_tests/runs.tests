@@ -10,7 +10,9 @@ import ../room { MaxOpen, Room }
 import ../scheduler { Policy }
 import ./fake_servers { Arrival, Fake, elsewhere, first_port, further_off }
 
-pub const timing = Timing { initial: 300ms, floor: 200ms, ceiling: 5s }
+pub const floor_ms = 200
+pub const ceiling_ms = 5000
+pub const timing = Timing { initial: 300ms, floor: 1ms * floor_ms, ceiling: 1ms * ceiling_ms }
 pub const policy = Policy { timing, cache_size: 8, attempts: 4, redirects: 2 }
 
 // The program's own defaults.
