@@ -1,13 +1,19 @@
 #!/bin/sh
 # Tests the output and exit codes of the built program, $PROGRAM. It runs in an empty folder.
+# Nothing listens at $URL, so every server here refuses connections.
 set -eu
 
-# Runs a command, saves what it prints in the files out and err, and checks its exit code.
-expect_exit() {
-  expected_code=$1
-  shift
+# --- Running the program
+
+# Takes the exit code to expect, and then the program's arguments. What it prints goes to the files
+# out and err.
+expect_exit() { expect_exit_writing_to out "$@"; }
+
+expect_exit_writing_to() {
+  file=$1 expected_code=$2
+  shift 2
   code=0
-  "$@" > out 2> err || code=$?
+  timeout 50 "$PROGRAM" "$@" > "$file" 2> err || code=$?
   if [ "$code" != "$expected_code" ]; then
     echo "$*: expected exit code $expected_code, but got $code: $(cat err)"
     exit 1
@@ -18,150 +24,166 @@ expect_text() {
   grep -qF -- "$2" "$1" || { echo "expected '$2' in $1, but got: $(cat "$1")"; exit 1; }
 }
 
-# Nothing listens at $URL.
-echo "[{\"url\": \"$URL\", \"max_per_second\": 5}]" > servers
-echo a > names
-expect_exit 1 "$PROGRAM" servers names --attempts 1
-expect_text out '"status":"unanswered"'
-expect_text out '"failures":1,"requests":1'
-
-# Errors are given up without waiting for the ceiling, which would outlast `timeout`.
-refused() {
-  error='not sent, because the connection failed: connection refused'
-  echo "{\"name\":\"$1\",\"status\":\"unanswered\",\"server\":\"$URL/$2\",\"error\":\"$error\"}"
-}
-
-# Takes the server's path, its wait, how many requests it refused, whether it's cached, and its
-# estimate if that isn't 300.
-server() {
-  estimate=${5:-300}
-  times="\"estimate_ms\":$estimate,\"variance_ms\":$((estimate / 2)),\"wait_ms\":$2"
-  echo "{\"server\":\"$URL/$1\",$times,\"failures\":$3,\"requests\":$3,\"cached\":$4}"
-}
-
-# Takes the server's path, and its limit if that isn't 100.
-entry() { echo "{\"url\": \"$URL/$1\", \"max_per_second\": ${2:-100}}"; }
-echo "[$(entry a)]" > one
-echo "[$(entry a), $(entry b)]" > two
-
-echo alpha | expect_exit 1 timeout 50 "$PROGRAM" one --attempts 1 --ceiling 1m
-{ refused alpha a; server a 900 1 true; } | diff - out
-
-printf 'alpha\nbeta\n' | expect_exit 1 timeout 50 "$PROGRAM" one --attempts 3 --ceiling 1m
-{ refused alpha a; refused beta a; server a 900 6 true; } | diff - out
-
-echo alpha | expect_exit 1 timeout 50 "$PROGRAM" two --attempts 1 --ceiling 1m --cache-size 1
-{ refused alpha b; server a 900 1 false; server b 900 1 true; } | diff - out
-
-expect_exit 0 timeout 50 "$PROGRAM" one --floor 30s --ceiling 1m < /dev/null
-server a 30000 0 false | diff - out
-
-# When every server is failing, each still gets every name, whether or not it's in the cache.
-one_by_one() { expect_exit 1 timeout 50 "$PROGRAM" "$@" --attempts 1 --parallel 1; }
-
-echo "[$(entry a), $(entry b), $(entry c)]" > three
-printf 'alpha\nbeta\n' | one_by_one three --cache-size 2
-{
-  refused alpha c; refused beta c
-  server a 900 2 false; server b 900 2 true; server c 900 2 true
-} | diff - out
-
-echo "[$(entry m1)$(for n in $(seq 2 17); do echo ", $(entry "m$n")"; done)]" > seventeen
-printf 'alpha\nbeta\n' | one_by_one seventeen
-{
-  refused alpha m17; refused beta m17
-  server m1 900 2 false
-  for n in $(seq 2 17); do server "m$n" 900 2 true; done
-} | diff - out
-
-echo alpha | expect_exit 1 timeout 50 "$PROGRAM" two --attempts 2 --cache-size 1 \
-  --initial-estimate 100ms
-{ refused alpha b; server a 300 2 false 100; server b 300 2 true 100; } | diff - out
-
-echo "[$(entry a 1), $(entry b 1)]" > limited
-printf 'alpha\nbeta\ngamma\n' | one_by_one limited --cache-size 1
-{
-  refused alpha b; refused beta b; refused gamma b
-  server a 900 3 false; server b 900 3 true
-} | diff - out
-
-# With --confirm or an origin, each server's line ends with how many records it lacked.
-lacked_none() { server "$@" | sed 's/}$/,"lacked":0}/'; }
-
-# Takes the server's path, and the JSON for whether it's an origin.
-marked() { entry "$1" | sed "s/}\$/, \"origin\": $2}/"; }
-
-echo alpha | expect_exit 1 timeout 50 "$PROGRAM" two --confirm 2 --attempts 1
-{ refused alpha b; lacked_none a 900 1 true; lacked_none b 900 1 true; } | diff - out
-
-echo "[$(entry a), $(entry b), $(marked c true)]" > with_origin
-echo alpha | expect_exit 1 timeout 50 "$PROGRAM" with_origin --attempts 1
-{ refused alpha c; for path in a b c; do lacked_none $path 900 1 true; done; } | diff - out
-
-echo "[$(marked a false), $(entry b)]" > no_origin
-echo alpha | expect_exit 1 timeout 50 "$PROGRAM" no_origin --attempts 1
-{ refused alpha b; server a 900 1 true; server b 900 1 true; } | diff - out
-
-expect_exit 0 "$PROGRAM" one --confirm all < /dev/null
-lacked_none a 900 0 false | diff - out
-
-# Takes a word that the message has to have, and then the arguments.
+# Takes words that the message has to have, and then the program's arguments.
 expect_refusal() {
-  word=$1
+  words=$1
   shift
-  echo alpha | expect_exit 2 "$PROGRAM" "$@"
-  expect_text err "$word"
+  echo alpha | expect_exit 2 "$@"
+  expect_text err "$words"
   diff /dev/null out
 }
 
-echo "[$(entry a), $(marked b true)]" > two_with_origin
+# --- Writing its input and its expected output
+
+# A server in the list. Takes its path, and then NAME=VALUE for each setting that differs.
+entry() (
+  path=$1 limit=100 origin=
+  shift
+  for setting; do export "$setting"; done
+  echo "{\"url\": \"$URL/$path\", \"max_per_second\": $limit${origin:+, \"origin\": $origin}}"
+)
+
+# The report's line for a server whose requests all failed. Takes its path, and settings as above.
+server() (
+  path=$1 requests=1 estimate=300 variance=150 wait=900 cached=true lacked=
+  shift
+  for setting; do export "$setting"; done
+  times="\"estimate_ms\":$estimate,\"variance_ms\":$variance,\"wait_ms\":$wait"
+  counts="\"failures\":$requests,\"requests\":$requests"
+  echo "{\"server\":\"$URL/$path\",$times,$counts,\"cached\":$cached${lacked:+,\"lacked\":$lacked}}"
+)
+
+# The report's line for a name. Takes the name, and the path of the last server that was asked.
+unanswered() {
+  error='not sent, because the connection failed: connection refused'
+  printf '{"name":"%s","status":"unanswered","server":"%s","error":"%s"}\n' "$1" "$URL/$2" "$error"
+}
+
+echo "[$(entry a)]" > one
+echo "[$(entry a), $(entry b)]" > two
+echo "[$(entry a), $(entry b), $(entry c)]" > three
+
+# --- Reading names
+
+echo "[{\"url\": \"$URL\", \"max_per_second\": 5}]" > no_path
+echo a > names
+expect_exit 1 no_path names --attempts 1
+expect_text out '"status":"unanswered"'
+expect_text out '"failures":1,"requests":1'
+
+printf 'alpha\nbeta\nalpha\n' | expect_exit 1 one --attempts 2 --parallel 1 --ceiling 500ms
+{ unanswered alpha a; unanswered beta a; server a requests=4 wait=500; } | diff - out
+
+# --- The options set the first wait
+
+expect_exit 0 one --floor 30s --ceiling 1m < /dev/null
+server a requests=0 wait=30000 cached=false | diff - out
+
+echo alpha | expect_exit 1 two --attempts 2 --cache-size 1 --initial-estimate 100ms
+{
+  unanswered alpha b
+  server a requests=2 estimate=100 variance=50 wait=300 cached=false
+  server b requests=2 estimate=100 variance=50 wait=300
+} | diff - out
+
+# --- Errors are given up without waiting for the ceiling, which would outlast `timeout`
+
+echo alpha | expect_exit 1 one --attempts 1 --ceiling 1m
+{ unanswered alpha a; server a; } | diff - out
+
+printf 'alpha\nbeta\n' | expect_exit 1 one --attempts 3 --ceiling 1m
+{ unanswered alpha a; unanswered beta a; server a requests=6; } | diff - out
+
+echo alpha | expect_exit 1 two --attempts 1 --ceiling 1m --cache-size 1
+{ unanswered alpha b; server a cached=false; server b; } | diff - out
+
+# --- When every server is failing, each still gets every name, whatever the cache and the limits
+
+printf 'alpha\nbeta\n' | expect_exit 1 three --attempts 1 --parallel 1 --cache-size 2
+{
+  unanswered alpha c; unanswered beta c
+  server a requests=2 cached=false; server b requests=2; server c requests=2
+} | diff - out
+
+echo "[$(entry m1)$(for n in $(seq 2 17); do echo ", $(entry "m$n")"; done)]" > seventeen
+printf 'alpha\nbeta\n' | expect_exit 1 seventeen --attempts 1 --parallel 1
+{
+  unanswered alpha m17; unanswered beta m17
+  server m1 requests=2 cached=false
+  for n in $(seq 2 17); do server "m$n" requests=2; done
+} | diff - out
+
+echo "[$(entry a limit=1), $(entry b limit=1)]" > two_limited
+printf 'alpha\nbeta\ngamma\n' | expect_exit 1 two_limited --attempts 1 --parallel 1 --cache-size 1
+{
+  unanswered alpha b; unanswered beta b; unanswered gamma b
+  server a requests=3 cached=false; server b requests=3
+} | diff - out
+
+echo "[$(entry a limit=1)]" > one_limited
+printf 'alpha\nbeta\n' | expect_exit 1 one_limited --attempts 2 --parallel 128
+{ unanswered alpha a; unanswered beta a; server a requests=4; } | diff - out
+
+# --- With --confirm or an origin, each server's line ends with how many records it lacked
+
+echo alpha | expect_exit 1 one --confirm 1 --initial-estimate 100ms
+{
+  unanswered alpha a
+  server a requests=4 estimate=100 variance=50 wait=300 lacked=0
+} | diff - out
+
+echo alpha | expect_exit 1 two --confirm 2 --attempts 1
+{ unanswered alpha b; server a lacked=0; server b lacked=0; } | diff - out
+
+echo alpha | expect_exit 1 three --confirm all --attempts 1
+{ unanswered alpha c; server a lacked=0; server b lacked=0; server c lacked=0; } | diff - out
+
+expect_exit 0 one --confirm all < /dev/null
+server a requests=0 cached=false lacked=0 | diff - out
+
+echo "[$(entry a), $(entry b), $(entry c origin=true)]" > with_origin
+echo alpha | expect_exit 1 with_origin --attempts 1
+{ unanswered alpha c; server a lacked=0; server b lacked=0; server c lacked=0; } | diff - out
+
+echo "[$(entry a origin=false), $(entry b)]" > no_origin
+echo alpha | expect_exit 1 no_origin --attempts 1
+{ unanswered alpha b; server a; server b; } | diff - out
+
+# --- The fewest and the most redirects that can be allowed
+
+echo alpha | expect_exit 1 one --redirects 0 --attempts 1
+{ unanswered alpha a; server a; } | diff - out
+
+echo alpha | expect_exit 1 two --redirects 10 --confirm 2 --attempts 1
+{ unanswered alpha b; server a lacked=0; server b lacked=0; } | diff - out
+
+# --- Bad options and inputs are refused
+
+echo "[$(entry a), $(entry b origin=true)]" > two_with_origin
 expect_refusal confirm two_with_origin --confirm 3
 expect_refusal confirm two --confirm 0
-
-echo "[$(marked a '"maybe"')]" > unsure
-expect_refusal origin unsure
-
-echo alpha | expect_exit 1 timeout 50 "$PROGRAM" one --redirects 0 --attempts 1
-{ refused alpha a; server a 900 1 true; } | diff - out
-
-echo alpha | expect_exit 1 timeout 50 "$PROGRAM" two --redirects 10 --confirm 2 --attempts 1
-{ refused alpha b; lacked_none a 900 1 true; lacked_none b 900 1 true; } | diff - out
-
 expect_refusal redirects one --redirects 11
 expect_refusal redirects one --redirects all
+expect_refusal 'no such file or folder' missing
 
-# Every name has all of its attempts at servers that refuse connections, whatever the options.
-echo alpha | expect_exit 1 timeout 50 "$PROGRAM" three --confirm all --attempts 1
-{ refused alpha c; for path in a b c; do lacked_none $path 900 1 true; done; } | diff - out
+echo "[$(entry a origin='"maybe"')]" > unsure
+expect_refusal origin unsure
 
-echo alpha | expect_exit 1 timeout 50 "$PROGRAM" one --confirm 1 --initial-estimate 100ms
-{ refused alpha a; lacked_none a 300 4 true 100; } | diff - out
+echo "[$(entry '~b'), $(entry %7Eb)]" > twice
+expect_refusal same twice
 
-echo "[$(entry a 1)]" > one_limited
-printf 'alpha\nbeta\n' | expect_exit 1 timeout 50 "$PROGRAM" one_limited --attempts 2 --parallel 128
-{ refused alpha a; refused beta a; server a 900 4 true; } | diff - out
-
-printf 'alpha\nbeta\nalpha\n' |
-  expect_exit 1 timeout 50 "$PROGRAM" one --attempts 2 --parallel 1 --ceiling 500ms
-{ refused alpha a; refused beta a; server a 500 4 true; } | diff - out
-
-# One name that can't be sent refuses the batch, and so does a server that's listed twice.
-printf 'alpha\n%%2e%%2e\nbeta\n' | expect_exit 2 "$PROGRAM" one
+printf 'alpha\n%%2e%%2e\nbeta\n' | expect_exit 2 one
 expect_text err 'line 2'
 diff /dev/null out
 
-echo "[$(entry '~b'), $(entry %7Eb)]" > twice
-echo alpha | expect_exit 2 "$PROGRAM" twice
-diff /dev/null out
+# --- A report that can't be written isn't taken for a success
 
-# A report that can't be written isn't taken for a success.
 if [ -c /dev/full ]; then
-  expect_exit 3 sh -c '"$PROGRAM" one < /dev/null > /dev/full'
+  expect_exit_writing_to /dev/full 3 one < /dev/null
   expect_text err 'output was lost'
 fi
 
-expect_exit 2 "$PROGRAM" missing
-expect_text err 'no such file or folder'
+# --- Help
 
-expect_exit 0 "$PROGRAM" --help
+expect_exit 0 --help
 expect_text out usage
