@@ -8,11 +8,17 @@ import server/scenarios {
 with scenarios
 
 // `asked` has the mirror and the name of each request. Neither has "nothing", and only the near one
-// has "new". A name such as "via3" is redirected that many times, to the host "cdn".
+// has "new". A name such as "via3" is redirected that many times, to the host "cdn". The paths /a
+// and /b redirect to /store, which has no records.
 shared type Mirrors { asked: List<Text> = [] }
 
 Mirrors is Peers {
   fn respond(edit self, request: PeerRequest) -> FakeResponse {
+    if request.route is ["GET", "store", _] { return FakeResponse { status: 404 } }
+    if request.route is ["GET", "a" | "b", moved] {
+      return FakeResponse { status: 302, headers: [("location", "/store/{moved}")] }
+    }
+
     ["GET", "records", name] = request.route else return FakeResponse { status: 400 }
     @asked.push("{request.peer} {name}")
     if name.strip_prefix("via")?.to_int() is some(left) and left > 0 {
@@ -30,9 +36,11 @@ with Peers = Mirrors {}
 
 fn url_of(peer: Str) -> Text { "{peer_address(peer)}/records" }
 
-fn entry(peer: Str) -> Text {
-  json.object().put("url", url_of(peer)).put("max_per_second", 10).finish()
+fn entry_at(url: Str, limit: Int) -> Text {
+  json.object().put("url", url).put("max_per_second", limit).finish()
 }
+
+fn entry(peer: Str) -> Text { entry_at(url_of(peer), 10) }
 
 // An entry whose `origin` is this JSON.
 fn entry_with_origin(peer: Str, origin: Str) -> Text {
@@ -153,6 +161,19 @@ test "by default the report doesn't say who lacked a name, and with --confirm 1 
     confirmed = run_command("servers --confirm 1", input: "new")
     expect column(confirmed, "missing_at") == [json.encode([url_of("far")])]
     expect column(confirmed, "lacked") == ["0", "0"]
+  })
+}
+
+test "two servers on one host are two sources, even if both redirect to one path there" {
+  with_tool(() => {
+    pair: List<Text> = ["{peer_address("far")}/a", "{peer_address("far")}/b"]
+    entries = (pair + [url_of("near")]).map(url => entry_at(url, 100))
+    write_file("servers", "[{entries.join(", ")}]")
+    result = run_command("servers --confirm 2", input: "alpha")
+    expect result.exit_code == 1 and column(result, "status") == [`"missing"`]
+    expect column(result, "server")[0] == json.quote(pair[1])
+    expect column(result, "missing_at") == [json.encode(pair)]
+    expect column(result, "requests") == ["1", "1", "0"] and Peers.asked.is_empty()
   })
 }
 

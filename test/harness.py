@@ -13,6 +13,7 @@ class Mirror:
     there."""
 
     scheme = "http"
+    gives_length = True
 
     def __init__(self, rate, delay, lacks=(), moved_to=None):
         self.rate, self.delay, self.lacks, self.arrivals = rate, delay, lacks, []
@@ -114,6 +115,7 @@ async def run_batch(mirrors, count, *options, max_files=None, inherited=0, unlis
         assert line["name"] == name and line["record"] == source.record(path), line
         fetched_from = source.address_of(name) if asked.moved_to else None
         assert line.get("fetched_from") == fetched_from, line
+        assert line.get("may_be_cut_short", False) != source.gives_length, line
         lagging = {mirror.url for mirror in mirrors if name.endswith(mirror.lacks)}
         assert set(line.get("missing_at", [])) <= lagging, line
     for server in lines[count:]:

@@ -11,6 +11,16 @@ class NarrowMirror(Narrow, Mirror):
     pass
 
 
+class LengthlessMirror(Mirror):
+    gives_length = False
+
+    def record(self, name):
+        return "v=1"
+
+    async def send(self, writer, head, body):
+        writer.write(b"HTTP/1.1 200 OK\r\n\r\n" + body)
+
+
 async def main():
     # The floor is high so that no request is abandoned before its server has read it.
     limited = [Mirror(5, 0.01), Mirror(3, 0.1)]
@@ -29,6 +39,9 @@ async def main():
     # A record that takes longer than its wait to arrive isn't asked for again.
     (narrow,) = await run_batch([NarrowMirror(100)], 21, "--floor", "2s")
     assert narrow["requests"] == 21, narrow
+
+    # A record that ends only when its connection closes is marked, and still exits with 0.
+    await run_batch([LengthlessMirror(100, 0)], 1)
 
     # There are enough sockets for one request for each name, but not for all that stay open.
     crowded = [Mirror(1000, None), Mirror(1000, None), Mirror(1000, None), Mirror(1000, 0.05)]

@@ -74,7 +74,24 @@ expect_text out '"failures":1,"requests":1'
 printf 'alpha\nbeta\nalpha\n' | expect_exit 1 one --attempts 2 --parallel 1 --ceiling 500ms
 { unanswered alpha a; unanswered beta a; server a requests=4 wait=500; } | diff - out
 
+printf '  beta \r\n\r\nalpha\r\nbeta\r\nBeta' > untidy
+echo gamma | expect_exit 1 one untidy --attempts 1
+{ unanswered beta a; unanswered alpha a; unanswered Beta a; server a requests=3; } | diff - out
+
+echo "[$(entry 'a/?key=1')]" > with_query
+printf '@scope/pkg\nsay "hi"\n' | expect_exit 1 with_query - --attempts 1
+{
+  unanswered @scope/pkg 'a/?key=1'; unanswered 'say \"hi\"' 'a/?key=1'
+  server 'a/?key=1' requests=2
+} | diff - out
+
 # --- The options set the first wait
+
+printf '\n  \n' | expect_exit 0 one --initial-estimate 5ms --floor 1ms
+server a requests=0 estimate=5 variance=2.5 wait=15 cached=false | diff - out
+
+echo alpha | expect_exit 1 one --initial-estimate 1m --floor 50ms --ceiling 50ms
+{ unanswered alpha a; server a requests=4 estimate=60000 variance=30000 wait=50; } | diff - out
 
 expect_exit 0 one --floor 30s --ceiling 1m < /dev/null
 server a requests=0 wait=30000 cached=false | diff - out
@@ -171,6 +188,12 @@ expect_refusal origin unsure
 
 echo "[$(entry '~b'), $(entry %7Eb)]" > twice
 expect_refusal same twice
+
+echo "[$(entry 'a?key=1'), $(entry b), $(entry 'a/?key=2')]" > two_queries
+expect_refusal same two_queries
+
+echo "[$(entry 'a#top')]" > with_anchor
+expect_refusal fragment with_anchor
 
 printf 'alpha\n%%2e%%2e\nbeta\n' | expect_exit 2 one
 expect_text err 'line 2'
