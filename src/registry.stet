@@ -1,4 +1,6 @@
 // One attempt at a registry server: GET URL/NAME, and then wherever that redirects to.
+part gate
+
 import client
 import net
 import tasks
@@ -23,18 +25,6 @@ pub fn can_ask_for(name: Str) -> Bool {
   path = path_of(name)
   client.validate_url("http://mirror{Str(path)}") catch _ { return false }
   path.is_valid()
-}
-
-// `pass` is asked once a request has its connection, just before it's written. A write can stall,
-// so the request hasn't left until `mark_sent`. `mark_receiving` says that a record has begun to
-// come. `wait_to_follow` is asked before each redirect's request, and says no if the attempt is no
-// longer wanted. `wait_to_repeat` says yes only if `pass` has put a request off until now.
-pub port Gate {
-  pass() -> Bool
-  mark_sent()
-  mark_receiving()
-  wait_to_follow(address: Str, is_https: Bool) within forever -> go | stop
-  wait_to_repeat() within forever -> go | stop
 }
 
 // How many requests have a socket, or are trying to get one.
@@ -221,83 +211,6 @@ fn get(site: web.Site, path: Url, limit: Duration) -> web.SendResult {
   // Without `connect_timeout`, a TLS handshake would get 10 s however long the limit is.
   api = web.Client { site, network: web.Network { connect_timeout: limit } }
   api.send(path, call)
-}
-
-// The status of the reply that begins with these bytes, once they show it. An interim reply, such
-// as a 103, isn't the one.
-fn status_in(received: [u8]) -> Int? {
-  var is_first_line = true
-  for line in received.split('\n') {
-    if is_first_line {
-      status = try (try line.slice(9, 12)).to_int()  // It follows "HTTP/1.1 ".
-      if status >= 200 { return status }
-    }
-
-    is_first_line = line.trim().is_empty()
-  }
-
-  none
-}
-
-// The HTTP client doesn't say when it has connected, or when a reply has begun, so this watches its
-// writes and reads. `received` has all that it has read, until that shows a status.
-type GatedNet { received: List<u8>? = [] }
-
-fn GatedNet.watch(edit self, bytes: [u8]) {
-  edit received = @received else return
-  received.extend(bytes)
-  status = status_in(received) else return
-  @received = none
-  if status == 200 { Gate.mark_receiving() }
-}
-
-GatedNet is Net {
-  fn read(edit self, conn: net.Conn, edit into: List<u8>, max_bytes: Int) -> Net.read {
-    start = into.size
-    got = Net.read(conn, edit into, max_bytes)
-    @watch(into[start..])
-    got
-  }
-
-  fn write(self, conn: net.Conn, bytes: [u8]) -> Net.write {
-    // Nothing is written without leave, and a request has left just when its write has finished.
-    claim before Net.write(_, _) { last Gate.pass returned true }
-    claim before Gate.mark_sent() { Net.write returned :sent }
-    claim if result is :sent { Gate.mark_sent called }
-
-    if not Gate.pass() { return :closed }
-    written = Net.write(conn, bytes)
-    match written {
-      :sent => Gate.mark_sent()
-      :closed | :timed_out | :canceled | :malformed => {}
-    }
-
-    written
-  }
-
-  forward listen,
-    listen_as,
-    accept,
-    connect,
-    connect_public,
-    write_pieces,
-    write_counted,
-    read_some,
-    peek,
-    write_some,
-    wait_for_any,
-    wait_for_close,
-    bytes_written,
-    unacked_bytes,
-    peer_key,
-    cancel_on_close,
-    shutdown,
-    cancel_holder,
-    close,
-    reset_on_close,
-    is_open,
-    keep_open,
-    attach_to_task
 }
 
 fn outcome_of(take sent: web.SendResult, take fetched_from: Text?) -> Outcome {
