@@ -5,6 +5,7 @@ import client
 import net
 import tasks
 import web
+import ./connections
 import ./redirect { MaxRedirects, Refusal, is_redirect }
 
 // A record is `may_be_cut_short` if its server gave no length, and just closed the connection. If
@@ -26,24 +27,6 @@ pub fn can_ask_for(name: Str) -> Bool {
   client.validate_url("http://mirror{Str(path)}") catch _ { return false }
   path.is_valid()
 }
-
-// How many requests have a socket, or are trying to get one.
-type SocketCount { count: Int = 0 }
-
-fn SocketCount.in_use(self) -> Int { @count }
-
-fn SocketCount.add(edit self) { @count += 1 }
-
-fn SocketCount.remove(edit self) {
-  @count -= 1
-  socket_freed.wake_all()
-}
-
-shared port Sockets = SocketCount { in_use, add, remove }
-
-default Sockets = SocketCount {}
-
-const socket_freed = tasks.Notify.new()
 
 spec fn is_answer(sent: web.SendResult) -> Bool {
   sent is :response(response) and response.status is 200 | 404
@@ -139,17 +122,41 @@ pub fn is_https(site: web.Site) -> Bool { site.destination()?.tls == true }
 
 data Timed { sent: web.SendResult, took: Duration }
 
-// Sends one request, and abandons it if the whole reply hasn't come within `limit`. If it finds no
-// socket, as when the whole machine has run out, it waits for another request to close.
+// Sends one request, and abandons it if the whole response hasn't come within `limit`. If the gate
+// puts it off, it connects again once it may, and is timed afresh.
 fn send_timed(site: web.Site, path: Url, limit: Duration) -> Timed {
-  // It's tried again only if it found no socket or was put off, so it leaves at most once.
+  // It's tried again only if it was put off, so it leaves at most once.
+  claim before send_with_socket(to, asked, given) {
+    identical(to, site)
+      and asked == path
+      and given == limit
+      and after send_with_socket(_, _, _) returned _ { Gate.wait_to_repeat returned :go }
+  }
+
+  // A response is never lost or made up.
+  claim every send_with_socket(_, _, _) returned got {
+    got.sent is not :response(_) or identical(result.sent, got.sent)
+  }
+
+  claim last send_with_socket returned got and identical(result.sent, got.sent)
+
+  loop {
+    invariant every send_with_socket(_, _, _) returned earlier { earlier.sent is not :response(_) }
+
+    timed = send_with_socket(site, path, limit)
+    if timed.sent is :response(_) or Gate.wait_to_repeat() is not :go { return timed }
+  }
+}
+
+// If the request finds no socket, it's tried again once another has closed. With no other to wait
+// for, that's an error.
+fn send_with_socket(site: web.Site, path: Url, limit: Duration) -> Timed {
+  // It's tried again only if it found no socket, so it leaves at most once.
   claim before send_once(to, asked, given) {
     identical(to, site)
       and asked == path
       and given == limit
-      and after send_once(_, _, _) returned earlier {
-        earlier is :not_sent(:too_many) or Gate.wait_to_repeat returned :go
-      }
+      and after send_once(_, _, _) returned earlier { earlier is :not_sent(:too_many) }
   }
 
   // A response is never lost or made up.
@@ -162,23 +169,18 @@ fn send_timed(site: web.Site, path: Url, limit: Duration) -> Timed {
   }
 
   loop {
-    invariant every send_once(_, _, _) returned earlier { earlier is not :response(_) }
+    invariant every send_once(_, _, _) returned earlier { earlier is :not_sent(:too_many) }
 
-    others_before = Sockets.in_use()
-    Sockets.add()
+    others_before = connections.count()
+    connections.add()
     start = Clock.monotonic()
     sent = send_once(site, path, limit)
     took = Clock.monotonic() - start
-    Sockets.remove()
-    if sent is not :response(_) and Gate.wait_to_repeat() is :go { continue }
-    others = Sockets.in_use()
-    if sent is not :not_sent(:too_many) or others_before + others == 0 {
-      return Timed { sent, took }
-    }
+    connections.remove()
 
-    if not socket_freed.wait_until(() => Sockets.in_use() < max(others, 1)) {
-      return Timed { sent: :timed_out, took }
-    }
+    was_alone = others_before + connections.count() == 0
+    if sent is not :not_sent(:too_many) or was_alone { return Timed { sent, took } }
+    if not connections.wait_for_fewer() { return Timed { sent: :timed_out, took } }
   }
 }
 
