@@ -1,5 +1,7 @@
 // Looks up a batch of names, several at a time. This is where the scheduler meets the clock and
 // the network.
+part holds
+
 import queue
 import tasks
 import web
@@ -366,124 +368,4 @@ fn release(take place: Place?) {
 
   Schedule.release(take place else return, Clock.monotonic())
   schedule_changed.wake_all()
-}
-
-// Holds a redirect until it may be followed. Returns false if its request is dropped first.
-fn hold_redirect(mirrors: [Mirror], asked: Int, number: Int, address: Str, is_https: Bool) -> Bool {
-  claim before end_hold(_, held, source) {
-    held == number and last identity.source_of(target, _, _) returned source and target == address
-  }
-
-  claim result == end_hold returned true
-
-  // Two redirects that each kept their place while they waited for the other's would never go.
-  release(Requests.hold(number, Clock.monotonic()))
-  if is_https and not wait_for_tls_room() { return false }
-  source = identity.source_of(address, mirrors.map(mirror => mirror.identity[..]), asked)
-  end_hold(asked, number, source)
-}
-
-// Lets a held request go to `source` once it may. Returns false if it's dropped first.
-fn end_hold(asked: Int, number: Int, source: Source) -> Bool {
-  // It only goes to a listed server with a place in that server's limit.
-  claim before Requests.resume(resumed, target, place, _) {
-    resumed == number
-      and target == source
-      and if source is :listed(server) {
-        place is not none and any wait_for_place(_, to) returned given {
-          to == server and given?.server == place?.server
-        }
-      }
-  }
-
-  claim result == Requests.resume called
-
-  var place: Place? = none
-  if source is :listed(server) { place = wait_for_place(asked, server) else return false }
-  Requests.resume(number, source, place, Clock.monotonic())
-  true
-}
-
-// Returns false if the task is canceled first.
-fn wait_for_tls_room() -> Bool {
-  claim Sockets.lend.calls.size == Sockets.take_back.calls.size
-
-  if Sockets.allow_for_tls() { return true }
-  Sockets.lend()
-  has_room = socket_freed.wait_until(() => Sockets.can_take_back())
-  Sockets.take_back()
-  has_room
-}
-
-// Returns none if the task is canceled first.
-fn wait_for_place(from: Int, to: Int) -> Place? {
-  claim result is none
-    or any Schedule.place_redirect(_, _) returned given { given?.server == result?.server }
-  claim before Schedule.place_redirect(server, now) {
-    server == to and last Clock.monotonic returned now
-  }
-
-  // A name's redirects to one server take turns, so that they don't spend its limit on copies.
-  claim before Schedule.place_redirect(_, _) {
-    last Requests.is_asking(server) returned false and server == to
-  }
-
-  claim Schedule.enqueue.calls.size == Schedule.dequeue.calls.size
-
-  while not tasks.is_canceled() {
-    if Requests.is_asking(to) {
-      schedule_changed.wake_all()  // It's out of the queue meanwhile, so other names can go on.
-      _ = Requests.changed().wait_until(() => not Requests.is_asking(to))
-      continue
-    }
-
-    now = Clock.monotonic()
-    if Schedule.place_redirect(to, now) is some(place) { return place }
-    queued = Schedule.enqueue(from, to)
-    _ = schedule_changed.wait(Schedule.time_until_room(to, now))
-    Schedule.dequeue(queued)
-  }
-
-  none
-}
-
-type RequestGate { mirrors: [Mirror], server: Int, number: Int }
-
-RequestGate is Gate {
-  fn pass(self) -> Bool {
-    claim last Requests.may_leave(number) returned allowed
-      and number == @number
-      and allowed == result
-
-    // It may be the name's last chance at that server, so it's put off and not dropped.
-    if Requests.is_duplicate(@number) { release(Requests.hold(@number, Clock.monotonic())) }
-    Requests.may_leave(@number)
-  }
-
-  fn mark_sent(self) { Requests.mark_sent(@number) }
-
-  fn mark_receiving(self) { Requests.mark_receiving(@number) }
-
-  fn wait_to_repeat(self) -> Gate.wait_to_repeat {
-    claim if result is :go { Requests.is_held returned true and end_hold returned true }
-
-    if not Requests.is_held(@number) { return :stop }
-    may_go = end_hold(@server, @number, Requests.source(@number))
-    schedule_changed.wake_all()
-    if may_go { :go } else { :stop }
-  }
-
-  fn wait_to_follow(self, address: Str, is_https: Bool) -> Gate.wait_to_follow {
-    claim if result is :go {
-      any hold_redirect(_, _, number, held, _) returned true {
-        number == @number and held == address
-      }
-    }
-
-    may_go = hold_redirect(@mirrors, @server, @number, address, is_https)
-
-    // However the hold ended, any names that were behind it can go on.
-    schedule_changed.wake_all()
-    if may_go { :go } else { :stop }
-  }
 }
