@@ -8,7 +8,7 @@ import web
 import ./flights { Ended, Flights, Job, Status }
 import ./identity { Source }
 import ./pace { Rate }
-import ./registry { Answer, Gate, Outcome }
+import ./registry { Answer, Gate, Outcome, Redirect }
 import ./room { Room }
 import ./scheduler { Ending, Place, Policy, Query, Scheduler, Summary, Ticket }
 

@@ -3,16 +3,27 @@
 // because no other module may use the network.
 part of registry
 
-// `pass` is asked once a request has its connection, just before it's written. A write can stall,
-// so the request hasn't left until `mark_sent`. `mark_receiving` says that a record has begun to
-// come. `wait_to_follow` is asked before each redirect's request, and says no if the attempt is no
-// longer wanted. `wait_to_repeat` says yes only if `pass` has put a request off until now.
+pub data Redirect { address: Text, is_https: Bool }
+
 pub port Gate {
-  pass() -> Bool
+  // These two are asked once a request has its connection, just before it's written. It's a
+  // duplicate if its server is already sending the record.
+  is_duplicate() -> Bool
+  may_leave() -> Bool
+
+  // A write can stall, so a request hasn't left until this is called.
   mark_sent()
+
+  // The request's record has begun to come.
   mark_receiving()
-  wait_to_follow(address: Str, is_https: Bool) within forever -> go | stop
-  wait_to_repeat() within forever -> go | stop
+
+  // A request that's held gives up its place in the limit, and can't leave until it has resumed.
+  hold()
+  is_held() -> Bool
+
+  // Waits until a held request may follow `next`, or with none, go where it was going. It says
+  // `stop` if the request is dropped first.
+  wait_to_resume(next: Redirect?) within forever -> go | stop
 }
 
 // The status of the response that begins with these bytes, once they show it. An interim one, such
@@ -56,11 +67,13 @@ GatedNet is Net {
 
   fn write(self, conn: net.Conn, bytes: [u8]) -> Net.write {
     // Nothing is written without leave, and a request has left just when its write has finished.
-    claim before Net.write(_, _) { last Gate.pass returned true }
+    claim before Net.write(_, _) { last Gate.may_leave returned true }
     claim before Gate.mark_sent() { Net.write returned :sent }
     claim if result is :sent { Gate.mark_sent called }
 
-    if not Gate.pass() { return :closed }
+    // It may be the name's last chance at that server, so it's put off and not dropped.
+    if Gate.is_duplicate() { Gate.hold() }
+    if not Gate.may_leave() { return :closed }
     written = Net.write(conn, bytes)
     match written {
       :sent => Gate.mark_sent()

@@ -5,13 +5,13 @@ part of batch
 type RequestGate { mirrors: [Mirror], server: Int, number: Int }
 
 RequestGate is Gate {
-  fn pass(self) -> Bool {
+  fn is_duplicate(self) -> Bool { Requests.is_duplicate(@number) }
+
+  fn may_leave(self) -> Bool {
     claim last Requests.may_leave(number) returned allowed
       and number == @number
       and allowed == result
 
-    // It may be the name's last chance at that server, so it's put off and not dropped.
-    if Requests.is_duplicate(@number) { release(Requests.hold(@number, Clock.monotonic())) }
     Requests.may_leave(@number)
   }
 
@@ -19,23 +19,26 @@ RequestGate is Gate {
 
   fn mark_receiving(self) { Requests.mark_receiving(@number) }
 
-  fn wait_to_repeat(self) -> Gate.wait_to_repeat {
-    claim if result is :go { Requests.is_held returned true and end_hold returned true }
+  fn hold(self) { release(Requests.hold(@number, Clock.monotonic())) }
 
-    if not Requests.is_held(@number) { return :stop }
-    may_go = end_hold(@server, @number, Requests.source(@number))
-    schedule_changed.wake_all()
-    if may_go { :go } else { :stop }
+  fn is_held(self) -> Bool {
+    claim last Requests.is_held(number) returned held and number == @number and held == result
+
+    Requests.is_held(@number)
   }
 
-  fn wait_to_follow(self, address: Str, is_https: Bool) -> Gate.wait_to_follow {
-    claim if result is :go {
-      any hold_redirect(_, _, number, held, _) returned true {
-        number == @number and held == address
-      }
+  fn wait_to_resume(self, next: Redirect?) -> Gate.wait_to_resume {
+    claim before end_hold(_, held, source) {
+      held == @number
+        and if next is some(redirect) {
+          last identity.source_of(target, _, _) returned source and target == redirect.address
+        }
     }
 
-    may_go = hold_redirect(@mirrors, @server, @number, address, is_https)
+    claim (result is :go) == end_hold returned true
+
+    has_files = next?.is_https != true or wait_for_tls_room()
+    may_go = has_files and end_hold(@server, @number, @destination(next))
 
     // However the hold ended, any names that were behind it can go on.
     schedule_changed.wake_all()
@@ -43,19 +46,9 @@ RequestGate is Gate {
   }
 }
 
-// Holds a redirect until it may be followed. Returns false if its request is dropped first.
-fn hold_redirect(mirrors: [Mirror], asked: Int, number: Int, address: Str, is_https: Bool) -> Bool {
-  claim before end_hold(_, held, source) {
-    held == number and last identity.source_of(target, _, _) returned source and target == address
-  }
-
-  claim result == end_hold returned true
-
-  // Two redirects that each kept their place while they waited for the other's would never go.
-  release(Requests.hold(number, Clock.monotonic()))
-  if is_https and not wait_for_tls_room() { return false }
-  source = identity.source_of(address, mirrors.map(mirror => mirror.identity[..]), asked)
-  end_hold(asked, number, source)
+fn RequestGate.destination(self, next: Redirect?) -> Source {
+  redirect = next else return Requests.source(@number)
+  identity.source_of(redirect.address, @mirrors.map(mirror => mirror.identity[..]), @server)
 }
 
 // Lets a held request go to `source` once it may. Returns false if it's dropped first.

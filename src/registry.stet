@@ -58,12 +58,13 @@ pub fn ask(mirror: web.Site, name: Str, limit: Duration, max_redirects: MaxRedir
   // Each redirect waits for leave to go to its own address.
   claim before send_timed(to, _, _) {
     if send_timed called {
-      last Gate.wait_to_follow(allowed, needs_tls) returned :go
+      last Gate.wait_to_resume(given) returned :go
+        and given is some(allowed)
         and last web.any_address_site(named) returned made
-        and named == allowed
+        and named == allowed.address
         and identical(to, made)
-        and needs_tls == is_https(to)
-        and after send_timed(_, _, _) returned _ { Gate.wait_to_follow called }
+        and allowed.is_https == is_https(to)
+        and after send_timed(_, _, _) returned _ { Gate.hold called and Gate.wait_to_resume called }
     }
   }
 
@@ -108,7 +109,12 @@ pub fn ask(mirror: web.Site, name: Str, limit: Duration, max_redirects: MaxRedir
     if is_https(site) and not is_https(next_site) { return refused(:downgrade) }
 
     left -= took
-    if left <= 0s or Gate.wait_to_follow(next, is_https(next_site)) is not :go { return :timeout }
+    if left <= 0s { return :timeout }
+
+    // Two redirects that each kept their place while they waited for the other's would never go.
+    Gate.hold()
+    leave = Gate.wait_to_resume(Redirect { address: next, is_https: is_https(next_site) })
+    if leave is not :go { return :timeout }
     site = next_site
     path = "/"  // This adds nothing to the site's address.
     address = next
@@ -130,7 +136,9 @@ fn send_timed(site: web.Site, path: Url, limit: Duration) -> Timed {
     identical(to, site)
       and asked == path
       and given == limit
-      and after send_with_socket(_, _, _) returned _ { Gate.wait_to_repeat returned :go }
+      and after send_with_socket(_, _, _) returned _ {
+        Gate.is_held returned true and Gate.wait_to_resume(none) returned :go
+      }
   }
 
   // A response is never lost or made up.
@@ -144,7 +152,8 @@ fn send_timed(site: web.Site, path: Url, limit: Duration) -> Timed {
     invariant every send_with_socket(_, _, _) returned earlier { earlier.sent is not :response(_) }
 
     timed = send_with_socket(site, path, limit)
-    if timed.sent is :response(_) or Gate.wait_to_repeat() is not :go { return timed }
+    if timed.sent is :response(_) or not Gate.is_held() { return timed }
+    if Gate.wait_to_resume(none) is not :go { return timed }
   }
 }
 

@@ -2,22 +2,34 @@ import fake_net
 import sim
 import test_peers { Step, response_steps, send, with_peers }
 
-// `asked_at` has the time of each call of `pass`.
-shared type FakeGate { is_open: Bool = true, asked_at: List<MonotonicTime> = [], sent: Int = 0 }
+// `asked_at` has the time of each call of `may_leave`.
+shared type FakeGate {
+  is_open: Bool = true,
+  holds: Bool = false,
+  asked_at: List<MonotonicTime> = [],
+  sent: Int = 0,
+}
 
 FakeGate is Gate {
-  fn pass(edit self) -> Bool {
+  fn is_duplicate(self) -> Bool { false }
+
+  fn may_leave(edit self) -> Bool {
     @asked_at.push(Clock.monotonic())
-    @is_open
+    @is_open and not @holds
   }
 
   fn mark_sent(edit self) { @sent += 1 }
 
   fn mark_receiving(self) {}
 
-  fn wait_to_repeat(self) -> Gate.wait_to_repeat { :stop }
+  fn hold(edit self) { @holds = true }
 
-  fn wait_to_follow(self, _address: Str, _is_https: Bool) -> Gate.wait_to_follow { :go }
+  fn is_held(self) -> Bool { @holds }
+
+  fn wait_to_resume(edit self, _next: Redirect?) -> Gate.wait_to_resume {
+    @holds = false
+    :go
+  }
 }
 
 with fake_net, Gate = FakeGate {}
@@ -102,8 +114,7 @@ test "the gate is asked once the request has connected" {
 }
 
 test "a request that the gate puts off leaves once, and then has its whole limit" {
-  Gate.pass.answer_next(false)
-  Gate.wait_to_repeat.answer_next(:go)
+  Gate.is_duplicate.answer_next(true)
   result = exchange(response_steps(200, 200, "v=1"), dials: [:delay(200)])
   expect result.outcome is :answer(_) and result.request_lines.size == 1 and result.took == 600ms
 }
@@ -289,7 +300,7 @@ test "a trip may go from http to https, and never back" {
 }
 
 test "a redirect isn't followed without leave" {
-  Gate.wait_to_follow.answer_next(:stop)
+  Gate.wait_to_resume.answer_next(:stop)
   expect trip([moved("/7")]) == Trip { outcome: :timeout, asked: ["http://a/r/alpha?key=1"] }
 }
 
