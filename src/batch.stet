@@ -42,7 +42,7 @@ shared port Schedule = Scheduler {
   release,
   enqueue,
   dequeue,
-  place_redirect,
+  place_to_resume,
   time_until_room,
   note_answer,
   summaries,
@@ -112,7 +112,7 @@ fn look_up(mirrors: [Mirror], name: Str, policy: Policy) -> Lookup {
   with Requests = Flights.new(policy.quorum, mirrors.size) {
     (query, last_failure) = queue.Queue<Job>.new(1).feed_workers(
       max_tasks: tasks.unlimited,
-      start => send_in_turn(start),
+      start => run_query(start),
       job => ask(mirrors, name, job, policy),
     ) catch _ {
       panic("a request's task was stopped")
@@ -172,9 +172,10 @@ fn conclude(
   Lookup { name, server: mirrors[server].url, outcome, missing_at }
 }
 
-// Starts a name's requests when the scheduler says, until it has its answer or none is left to
-// send. Returns its query, and the last server whose wait ended without an answer, and why.
-fn send_in_turn(start: fn(take Job) -> Bool) -> (Query, (Int, Outcome)?) {
+// Ends each of a name's waits when it's over, and sends the name whenever none is running and the
+// scheduler says to. It goes on until no wait is left, and the name has its answer or is given up.
+// Returns its query, and the last server whose wait ended without an answer, and why.
+fn run_query(start: fn(take Job) -> Bool) -> (Query, (Int, Outcome)?) {
   // It stops only once the name has an answer, or the scheduler has given it up.
   claim Requests.has_reply returned true
     or any Schedule.begin(_, _) returned turn { turn is :give_up }
@@ -189,7 +190,7 @@ fn send_in_turn(start: fn(take Job) -> Bool) -> (Query, (Int, Outcome)?) {
   claim before Requests.next_wait(now) { last Clock.monotonic returned now } except [start]
 
   // The scheduler sees all of the name's sends as one query. The name is sent again only when each
-  // of its waits has ended, or stands still for a held redirect.
+  // of its waits has ended, or stands still for a held request.
   claim Query.new.calls.size == 1
   claim before Schedule.begin(_, _) {
     last Requests.next_wait returned none
@@ -236,7 +237,7 @@ fn send_in_turn(start: fn(take Job) -> Bool) -> (Query, (Int, Outcome)?) {
       continue
     }
 
-    // Any waits that are left stand still for held redirects, so another server may do better.
+    // Any waits that are left stand still for held requests, so another server may do better.
     if not Sockets.is_left() {
       _ = tasks.cancel_on_wake(changed, () => socket_freed.wait())
       continue
@@ -246,7 +247,7 @@ fn send_in_turn(start: fn(take Job) -> Bool) -> (Query, (Int, Outcome)?) {
     query.sending_at = Requests.servers_sending()
     match Schedule.begin(edit query, Clock.monotonic()) {
       :send(ticket, place) => send(ticket, place, start)
-      :hold(delay) => _ = tasks.cancel_on_wake(changed, () => schedule_changed.wait(delay))
+      :ask_later(delay) => _ = tasks.cancel_on_wake(changed, () => schedule_changed.wait(delay))
       :give_up => if Requests.has_wait() { _ = changed.wait() } else { break }
     }
   }
@@ -331,7 +332,7 @@ fn ask(mirrors: [Mirror], name: Str, job: Job, policy: Policy) {
     Schedule.note_answer,
     Schedule.enqueue,
     Schedule.dequeue,
-    Schedule.place_redirect,
+    Schedule.place_to_resume,
     Schedule.time_until_room,
   ]
   claim before Schedule.note_answer(server) {

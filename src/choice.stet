@@ -37,7 +37,7 @@ fn Candidate.is_failing(self) -> Bool { @standing is :failing(_) }
 pub fn choose(candidates: [Candidate]) -> Candidate? {
   claim if result is some(chosen) { candidates.has(chosen) and chosen.is_ready }
 
-  // A query is never held back while a working server is ready for it.
+  // A query is never kept waiting while a working server is ready for it.
   claim if result is none {
     every other in candidates { other.is_failing() or not other.is_ready }
   }

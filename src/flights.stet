@@ -7,15 +7,14 @@ import ./quorum { Quorum }
 import ./registry { Answer, Outcome }
 import ./scheduler { Place, Ticket }
 
-// A request is `connecting` until all of it has been written. After a redirect it's `held` until it
-// may follow that, and then `following` until that has been written too. One that's put off just
-// before it's written goes through the same two stages. A `dropped` one is no longer wanted, though
-// its task may not have closed it yet.
+// A request is `connecting` until all of it has been written. It's `held` after a redirect, or if
+// it's put off just before it's written, and then `resumed` until it has been written afresh. A
+// `dropped` one is no longer wanted, though its task may not have closed it yet.
 type Stage =
   | connecting
   | sent
   | held(since: MonotonicTime)
-  | following
+  | resumed
   | dropped
   | failed(Outcome)
   | answered
@@ -33,10 +32,10 @@ type Flight {
   is_receiving: Bool = false,  // its record has begun to come
 }
 
-fn Flight.is_open(self) -> Bool { @stage is :connecting | :sent | :held(_) | :following }
+fn Flight.is_open(self) -> Bool { @stage is :connecting | :sent | :held(_) | :resumed }
 
 // True if it has a request that could be written at any moment.
-fn Flight.is_unsent(self) -> Bool { @stage is :connecting | :following }
+fn Flight.is_unsent(self) -> Bool { @stage is :connecting | :resumed }
 
 // True if it's getting its record from this listed server, or through it.
 fn Flight.is_fed_by(self, server: Int) -> Bool {
@@ -45,8 +44,8 @@ fn Flight.is_fed_by(self, server: Int) -> Bool {
 
 fn Flight.is_awaited(self) -> Bool { @ticket is not none }
 
-// How long its wait has yet to run. It's none once that has ended, and while it stands still for a
-// held redirect, which isn't the server's doing.
+// How long its wait has yet to run. It's none once that has ended, and while it stands still
+// because the request is held, which isn't the server's doing.
 fn Flight.time_left(self, now: MonotonicTime) -> Duration? {
   ticket = try @ticket
   if @stage is :held(_) { return none }
@@ -64,8 +63,8 @@ pub data Job { number: Int, server: Int, stop: tasks.Notify }
 // A request whose wait is running, or else is due to be ended, with no time `left`.
 pub data Running { number: Int, left: Duration }
 
-// What's left of a wait. `status` is where its request stood, and `held` is how long its redirects
-// had been held. It has no `place` if the request has given that up, or has to keep it.
+// What's left of a wait. `status` is where its request stood, and `held` is how long that had
+// been held. It has no `place` if the request has given that up, or has to keep it.
 pub type Ended { pub ticket: Ticket, pub status: Status, pub held: Duration, pub place: Place? }
 
 pub data Reply { server: Int, answer: Answer }
@@ -213,7 +212,7 @@ pub fn Flights.status(self, number: Int) -> Status {
   claim if @flights[number].stage is :failed(outcome) { result == :failed(outcome) }
 
   match @flights[number].stage {
-    :connecting | :sent | :held(_) | :following => :open
+    :connecting | :sent | :held(_) | :resumed => :open
     :dropped => if @is_done_with(@flights[number].server) { :overtaken } else { :failed(:timeout) }
     :failed(outcome) => :failed(outcome)
     :answered => :answered
@@ -248,7 +247,7 @@ pub fn Flights.is_duplicate(self, number: Int) -> Bool {
 // Returns whether a request that has connected may be written.
 pub fn Flights.may_leave(self, number: Int) -> Bool {
   claim result
-    == (@flights[number].stage is :connecting | :following | :sent and not @is_duplicate(number))
+    == (@flights[number].stage is :connecting | :resumed | :sent and not @is_duplicate(number))
 
   // No server is asked for a record that it's still sending.
   claim if result
@@ -266,7 +265,7 @@ pub fn Flights.may_leave(self, number: Int) -> Bool {
 
 pub fn Flights.mark_sent(edit self, number: Int) {
   claim (@flights[number].stage is :sent)
-    == ((old @flights)[number].stage is :connecting | :following | :sent)
+    == ((old @flights)[number].stage is :connecting | :resumed | :sent)
   claim @flights[number].is_open() == (old @flights)[number].is_open()
   claim identical(@flights[number].place, (old @flights)[number].place)
   claim @keeps_others(old self, number)
@@ -294,7 +293,7 @@ pub fn Flights.hold(edit self, number: Int, now: MonotonicTime) -> Place? {
   flight.place.take()
 }
 
-// Lets a request follow its redirect, with a place in the limit if that leads to a listed server.
+// Lets a held request go to `source`, with a place in the limit if that's a listed server.
 pub fn Flights.resume(
   edit self,
   number: Int,
@@ -306,7 +305,7 @@ pub fn Flights.resume(
   claim identical(@flights[number].place, old place) and @keeps_others(old self, number)
   claim @flights[number].source == old source
   claim if (old @flights)[number].stage is :held(since) {
-    @flights[number].stage is :following
+    @flights[number].stage is :resumed
       and @time_held(number) == (old self).time_held(number) + (now - since)
   }
 
@@ -315,7 +314,7 @@ pub fn Flights.resume(
   flight.place = place
   if flight.stage is :held(since) {
     flight.time_held += now - since
-    flight.stage = :following
+    flight.stage = :resumed
   }
 
   @change.wake_all()
@@ -325,7 +324,7 @@ pub fn Flights.source(self, number: Int) -> Source { @flights[number].source }
 
 pub fn Flights.is_held(self, number: Int) -> Bool { @flights[number].stage is :held(_) }
 
-// How long the redirects that a request has followed were held for.
+// How long a request has been held, counting only the holds that have ended.
 spec fn Flights.time_held(self, number: Int) -> Duration { @flights[number].time_held }
 
 // True if this listed server is sending the record, or has a request whose wait is running.

@@ -86,13 +86,13 @@ fn wait_for_tls_room() -> Bool {
 // Returns none if the task is canceled first.
 fn wait_for_place(from: Int, to: Int) -> Place? {
   claim result is none
-    or any Schedule.place_redirect(_, _) returned given { given?.server == result?.server }
-  claim before Schedule.place_redirect(server, now) {
+    or any Schedule.place_to_resume(_, _) returned given { given?.server == result?.server }
+  claim before Schedule.place_to_resume(server, now) {
     server == to and last Clock.monotonic returned now
   }
 
-  // A name's redirects to one server take turns, so that they don't spend its limit on copies.
-  claim before Schedule.place_redirect(_, _) {
+  // A name's held requests take turns at a server, so that they don't spend its limit on copies.
+  claim before Schedule.place_to_resume(_, _) {
     last Requests.is_asking(server) returned false and server == to
   }
 
@@ -106,7 +106,7 @@ fn wait_for_place(from: Int, to: Int) -> Place? {
     }
 
     now = Clock.monotonic()
-    if Schedule.place_redirect(to, now) is some(place) { return place }
+    if Schedule.place_to_resume(to, now) is some(place) { return place }
     queued = Schedule.enqueue(from, to)
     _ = schedule_changed.wait(Schedule.time_until_room(to, now))
     Schedule.dequeue(queued)

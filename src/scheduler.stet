@@ -39,16 +39,16 @@ pub type Server {
   tickets: Int = 0,          // how many of its waits are running
   failure: Failure? = none,  // its latest, unless it has replied since
   latest_answer: Int = 0,    // its place among the batch's answers, from 1, or 0 for none
-  queued: Int = 0,           // how many redirects, from it or to it, are waiting for a place
+  queued: Int = 0,           // how many held requests, from it or to it, are waiting for a place
   pub readonly requests: Int = 0,
   pub readonly failures: Int = 0,
 }
 
-// A request that's redirected gives up its place, and is still in flight until its wait ends.
+// A request that's held gives up its place, and is still in flight until its wait ends.
 fn Server.in_flight(self) -> Int { max(@tickets, @pace.in_flight) }
 
-// Redirects come before new attempts. Otherwise one could wait for most of the batch, and a server
-// that redirects to a busy one would be given every name.
+// Held requests come before new attempts. Otherwise one could wait for most of the batch, and a
+// server that redirects to a busy one would be given every name.
 fn Server.has_room(self, now: MonotonicTime) -> Bool { @queued == 0 and @pace.has_room(now) }
 
 pub type Scheduler {
@@ -78,7 +78,7 @@ pub type Scheduler {
 // How often a query has gone to one server, and when the latest of those waits runs out.
 data Sends { count: Int, deadline: MonotonicTime }
 
-// The lookup of one name. It has more than one ticket only if a redirect of its own has been held.
+// The lookup of one name. It has more than one ticket only if one of its requests has been held.
 pub type Query {
   sends: Map<Int, Sends> = Map(),
   awaited: Set<Int> = Set(),  // the servers that it has a ticket for
@@ -110,12 +110,12 @@ pub unique type Ticket {
 // can no longer leave.
 pub unique type Place { pub readonly server: Int }
 
-// After `hold`, ask again when that time has passed or after any `end`, `release`, `dequeue` or
+// After `ask_later`, do so when that time has passed or after any `end`, `release`, `dequeue` or
 // `note_answer`, or once a server has stopped sending the record.
-pub type Turn = send(Ticket, Place) | hold(Duration) | give_up
+pub type Turn = send(Ticket, Place) | ask_later(Duration) | give_up
 
-// A redirect that's waiting for a place in the limit of the server that it leads `to`. It goes back
-// to `Scheduler.dequeue`.
+// A held request that began at the server `from`, and is waiting for a place in the limit of `to`.
+// They differ only after a redirect. It goes back to `Scheduler.dequeue`.
 pub unique type Queued { from: Int, to: Int }
 
 // How a wait ended. A request is `withdrawn` if an earlier one's answer makes it pointless.
@@ -204,7 +204,7 @@ pub fn Scheduler.begin(edit self, edit query: Query, now: MonotonicTime) -> Turn
   claim query.has_failed == (old query).has_failed and query.missing_at == (old query).missing_at
   claim if result is not :send(_, _) { identical(self, old self) and identical(query, old query) }
 
-  // A query is never held back from a server that could take it and isn't passed over.
+  // A query is never kept from a server that could take it and isn't passed over.
   claim every server in 0..@servers.size {
     if (old self).is_free_for(old query, server, now) { result is :send(_, _) }
   }
@@ -286,7 +286,7 @@ pub fn Scheduler.begin(edit self, edit query: Query, now: MonotonicTime) -> Turn
 
   if not @has_any_attempt(query) { return :give_up }
   candidates = @candidates(query, now)
-  chosen = choice.choose(candidates) else return :hold(@time_until_change(query, now))
+  chosen = choice.choose(candidates) else return :ask_later(@time_until_change(query, now))
 
   server = chosen.server
   wait = @cache.estimate(server).wait
@@ -301,7 +301,7 @@ pub fn Scheduler.begin(edit self, edit query: Query, now: MonotonicTime) -> Turn
   :send(ticket, Place { server })
 }
 
-// `held` is how long the request's redirects had to wait before they could be followed.
+// `held` is how long the request was held in all.
 pub fn Scheduler.end(
   edit self,
   edit query: Query,
@@ -483,12 +483,12 @@ pub fn Scheduler.release(edit self, take place: Place, now: MonotonicTime) {
   @servers[place.server].pace.end(now)
 }
 
-// True if this is `before`, except that `change` more redirects are queued at each end of this one.
-spec fn Scheduler.has_queued(self, before: Scheduler, redirect: Queued, change: Int) -> Bool {
+// True if this is `before`, except that `change` more requests are queued at each end of this one.
+spec fn Scheduler.has_queued(self, before: Scheduler, request: Queued, change: Int) -> Bool {
   identical(@cache, before.cache)
     and @servers.size == before.servers.size
     and every at, server in @servers {
-      ends = (if at == redirect.from { 1 } else { 0 }) + if at == redirect.to { 1 } else { 0 }
+      ends = (if at == request.from { 1 } else { 0 }) + if at == request.to { 1 } else { 0 }
       server.queued == before.servers[at].queued + change * ends
         and identical(server, Server { ..before.servers[at], queued: server.queued })
     }
@@ -509,8 +509,8 @@ pub fn Scheduler.dequeue(edit self, take queued: Queued) {
   @servers[queued.to].queued -= 1
 }
 
-// Returns a place in this server's limit for a redirect's request, if there's room.
-pub fn Scheduler.place_redirect(edit self, server: Int, now: MonotonicTime) -> Place? {
+// Returns a place in this server's limit for a held request, if there's room.
+pub fn Scheduler.place_to_resume(edit self, server: Int, now: MonotonicTime) -> Place? {
   claim (result is not none) == (old self).pace(server).has_room(now)
   claim if result is some(place) {
     place.server == server
@@ -616,7 +616,7 @@ fn Scheduler.candidates(self, query: Query, now: MonotonicTime) -> List<Candidat
     // A server that fails at once isn't asked again any sooner than a silent one would be.
     is_too_soon = query.sends.get(server) is some(sends) and now < sends.deadline
 
-    // A held redirect is a better prospect than another try at its server, or at a failing one.
+    // A held request is a better prospect than another try at its server, or at a failing one.
     standing = @standing(server, query, failing, now)
     is_no_better =
       query.awaited.has(server) or (standing is :failing(_) and not query.awaited.is_empty())

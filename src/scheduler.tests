@@ -43,8 +43,8 @@ fn Bench.send_new(edit self, ending: Ending, delay: Duration) -> Int {
   @send(edit query, ending, delay)
 }
 
-fn Bench.hold(edit self, edit query: Query) -> Duration? {
-  if @scheduler.begin(edit query, @now) is :hold(delay) { delay } else { none }
+fn Bench.delay_for(edit self, edit query: Query) -> Duration? {
+  if @scheduler.begin(edit query, @now) is :ask_later(delay) { delay } else { none }
 }
 
 test "each server is measured once, and then the fastest is used" {
@@ -103,9 +103,9 @@ test "a request that has timed out holds its place until a second after it's rel
   ticket = bench.begin(edit query)
   bench.scheduler.end(edit query, ticket, :timeout, bench.now)
   bench.now += 1h
-  expect bench.hold(edit query) == forever
+  expect bench.delay_for(edit query) == forever
   bench.release(0)
-  expect bench.hold(edit query) == 1s
+  expect bench.delay_for(edit query) == 1s
 }
 
 test "a request that gives up its place early is in flight until its wait ends" {
@@ -121,7 +121,7 @@ test "a request that gives up its place early is in flight until its wait ends" 
 test "after an error, the same server isn't asked until the wait has run out" {
   var bench = Bench.new([100]), query = Query.new()
   _ = bench.send(edit query, :error, 100ms)
-  expect bench.hold(edit query) == 800ms
+  expect bench.delay_for(edit query) == 800ms
   bench.now += 800ms
   expect bench.begin(edit query).wait == 900ms
 }
@@ -212,17 +212,17 @@ test "a rejection makes a server failing once the name is answered, unless it ha
     == [(true, 1), (false, 1), (false, 0)]
 }
 
-test "a name that's held back is woken when a failing server's rest ends" {
-  var bench = Bench.new([100, 100, 1]), query = Query.new(), held = Query.new()
+test "a name that's kept waiting is woken when a failing server's rest ends" {
+  var bench = Bench.new([100, 100, 1]), query = Query.new(), waiting = Query.new()
   expect bench.send(edit query, :error, 0s) == 0
   expect bench.send(edit query, :error, 0s) == 1
   expect bench.begin(edit query).server == 2
 
   bench.now += 1s  // Their places in their limits have been given up.
-  expect bench.hold(edit held) == 6200ms
+  expect bench.delay_for(edit waiting) == 6200ms
 
   bench.now += 6200ms
-  expect bench.begin(edit held).server == 0
+  expect bench.begin(edit waiting).server == 0
 }
 
 test "with only failing servers left, a name waits for each in the order of their answers" {
@@ -232,7 +232,7 @@ test "with only failing servers left, a name waits for each in the order of thei
 
   for server in [2, 1, 0] {
     expect bench.send(edit query, :error, 0s) == server
-    expect bench.hold(edit query) is not none
+    expect bench.delay_for(edit query) is not none
     bench.now += 900ms
     expect bench.send(edit query, :error, 0s) == server
   }
@@ -243,7 +243,7 @@ test "being dropped from the cache gives a server no fresh allowance" {
   expect bench.send_new(:reply, 10ms) == 0
   expect bench.send_new(:reply, 10ms) == 1
   expect not bench.scheduler.cache.has(0)
-  expect bench.hold(edit query) == 990ms
+  expect bench.delay_for(edit query) == 990ms
 }
 
 test "a failing server's rest goes on doubling, though each drop resets its wait" {

@@ -62,7 +62,7 @@ test "a late reply gives the record, and leaves the timeout's mark on its server
   expect run.numbers(0) == (300ms, 150ms, 1800ms, 1)
 }
 
-test "a late reply is taken while its name is held back, or after the resends have failed" {
+test "a late reply is taken while its name is kept waiting, or after the resends have failed" {
   fake =
     each(Fake { script: [:reply(1200)], rate: 1 }, Fake { script: [:reply(1200), :unavailable] })
   run = run_batch([fake], 1, rules: Policy { ..policy, attempts: 2 })
