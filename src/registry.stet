@@ -64,7 +64,7 @@ pub fn ask(mirror: web.Site, name: Str, limit: Duration, max_redirects: MaxRedir
         and named == allowed.address
         and identical(to, made)
         and allowed.is_https == is_https(to)
-        and after send_timed(_, _, _) returned _ { Gate.hold called and Gate.wait_to_resume called }
+        and after send_timed(_, _, _) returned _ { Gate.wait_to_resume called }
     }
   }
 

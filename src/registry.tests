@@ -299,9 +299,10 @@ test "a trip may go from http to https, and never back" {
   expect trip([moved("HTTPS://cdn/6"), plain]).outcome == refused(:downgrade)
 }
 
-test "a redirect isn't followed without leave" {
+test "a redirect is held, and isn't followed without leave" {
   Gate.wait_to_resume.answer_next(:stop)
   expect trip([moved("/7")]) == Trip { outcome: :timeout, asked: ["http://a/r/alpha?key=1"] }
+  expect Gate.is_held()
 }
 
 test "every refusal has the word redirect" {
