@@ -3,15 +3,10 @@
 import ./cache { Cache, Capacity }
 import ./choice { Candidate, Standing }
 import ./estimate { Estimate, Event, Timing }
+import ./health { Census, Health, Setback }
 import ./pace { Pace, Rate }
 import ./quorum { Quorum }
 import ./redirect { MaxRedirects }
-
-// After a failure, a server is passed over for this many times its penalty, for each server that's
-// failing. So those that are down take little of the run's time between them, however many there
-// are. The one that answered most recently is the likeliest to have had only a bad moment, so its
-// rest takes no account of other requests or other servers, and it's soon back in use.
-const penalties_of_rest = 4
 
 // The most times that one query is sent to one server.
 pub type Attempts = Int where it >= 1
@@ -24,22 +19,13 @@ pub data Policy {
   redirects: MaxRedirects = 0,
 }
 
-// `penalty` is the wait that the failure left its server with, except that being dropped from the
-// cache doesn't undo its doubling. It's never a request's wait. `own_penalty` leaves out any
-// doubling by other requests that were in flight with this one.
-data Failure { at: MonotonicTime, penalty: Duration, own_penalty: Duration }
-
-// How many servers are failing, and the latest answer that any of them gave.
-data Failing { count: Int, latest_answer: Int }
-
 // What's kept of a server even when it's dropped from the cache. Otherwise being dropped would give
 // it a fresh allowance, and excuse its failure.
 pub type Server {
   pace: Pace,
-  tickets: Int = 0,          // how many of its waits are running
-  failure: Failure? = none,  // its latest, unless it has replied since
-  latest_answer: Int = 0,    // its place among the batch's answers, from 1, or 0 for none
-  queued: Int = 0,           // how many held requests, from it or to it, are waiting for a place
+  health: Health,
+  tickets: Int = 0,  // how many of its waits are running
+  queued: Int = 0,   // how many held requests, from it or to it, are waiting for a place
   pub readonly requests: Int = 0,
   pub readonly failures: Int = 0,
 }
@@ -58,7 +44,7 @@ pub type Scheduler {
   origins: Set<Int>,
   answers: Size = 0,
 }
-  claim every server in @servers { server.latest_answer <= @answers }
+  claim every server in @servers { server.health.latest_answer <= @answers }
 
   // The operator's settings never change.
   claim every method {
@@ -72,7 +58,7 @@ pub type Scheduler {
 
   // Only the end of a wait, or the blame for a rejection, changes which servers are failing.
   claim every method except [end, blame] {
-    every server in 0..@servers.size { @failure(server) == (old self).failure(server) }
+    every server in 0..@servers.size { @setback(server) == (old self).setback(server) }
   }
 
 // How often a query has gone to one server, and when the latest of those waits runs out.
@@ -131,14 +117,14 @@ pub fn Scheduler.new(rates: [Rate], policy: Policy) -> Scheduler {
     not result.cache.has(server)
       and result.pace(server).rate == rates[server]
       and result.counts(server) == (0, 0)
-      and result.failure(server) is none
+      and result.setback(server) is none
       and result.servers[server].tickets == 0
       and result.servers[server].queued == 0
   }
 
   Scheduler {
     cache: Cache.new(policy.timing, policy.cache_size),
-    servers: rates.map(rate => Server { pace: Pace.new(rate) }),
+    servers: rates.map(rate => Server { pace: Pace.new(rate), health: Health.new() }),
     attempts: policy.attempts,
     origins: policy.quorum.origins,
   }
@@ -157,24 +143,33 @@ spec fn Scheduler.keeps_other_servers(self, before: Scheduler, used: Int) -> Boo
   }
 }
 
-spec fn Scheduler.failure(self, server: Int) -> Failure? { @servers[server].failure }
+spec fn Scheduler.keeps_all_but_health(self, before: Scheduler, server: Int) -> Bool {
+  identical(@servers[server], Server { ..before.servers[server], health: @servers[server].health })
+}
+
+spec fn Scheduler.setback(self, server: Int) -> Setback? { @servers[server].health.setback }
+
+spec fn Scheduler.latest_answer(self, server: Int) -> Int { @servers[server].health.latest_answer }
 
 // True if this server has answered, and no failing one has done so since.
 spec fn Scheduler.is_likeliest_alive(self, server: Int) -> Bool {
-  latest = @servers[server].latest_answer
-  latest > 0 and every other in @servers { other.failure is none or other.latest_answer <= latest }
+  latest = @latest_answer(server)
+  latest > 0 and every other in @servers {
+    other.health.setback is none or other.health.latest_answer <= latest
+  }
 }
 
 // True if this server is failing, and has a request in flight or isn't due another chance yet. The
 // cache has no say in that.
 spec fn Scheduler.is_passed_over(self, server: Int, now: MonotonicTime) -> Bool {
-  failure = @failure(server) else return false
+  setback = @setback(server) else return false
   @pace(server).in_flight > 0
     or @servers[server].tickets > 0
     or if @is_likeliest_alive(server) {
-      now < failure.at + failure.own_penalty * 4
+      now < setback.at + setback.short_penalty * 4
     } else {
-      now < failure.at + failure.penalty * 4 * @servers.count(each => each.failure is not none)
+      now
+        < setback.at + setback.penalty * 4 * @servers.count(each => each.health.setback is not none)
     }
 }
 
@@ -215,7 +210,7 @@ pub fn Scheduler.begin(edit self, edit query: Query, now: MonotonicTime) -> Turn
     every server in 0..@servers.size {
       @is_ruled_out(old query, server)
         or ((old self).is_passed_over(server, now)
-          and @servers[server].latest_answer <= @servers[ticket.server].latest_answer)
+          and @latest_answer(server) <= @latest_answer(ticket.server))
     }
   }
 
@@ -332,7 +327,7 @@ pub fn Scheduler.end(
   claim every server: Int {
     query.rejections.get(server)
       == if server == used and ending is :rejection {
-        some(@servers[used].latest_answer)
+        some(@latest_answer(used))
       } else {
         (old query).rejections.get(server)
       }
@@ -368,23 +363,23 @@ pub fn Scheduler.end(
   // A server is failing from a timeout or an error until it replies. A rejection alone shows
   // nothing.
   claim match ending {
-    :rejection => @failure(used) == (old self).failure(used)
-    :reply => @failure(used) is none
+    :rejection => @setback(used) == (old self).setback(used)
+    :reply => @setback(used) is none
     :withdrawn =>
       identical(@servers[used], Server { ..(old @servers)[used], tickets: @servers[used].tickets })
-    :timeout | :error => @failure(used) is some(failure) and failure.at == now
+    :timeout | :error => @setback(used) is some(setback) and setback.at == now
   }
 
   // Its penalty is its wait, unless being dropped from the cache has changed that wait since it
   // last failed. Even then it's no less than the wait, and a timeout doubles it, up to the
   // ceiling.
-  claim if ending is :timeout | :error and @failure(used) is some(failure) {
+  claim if ending is :timeout | :error and @setback(used) is some(setback) {
     wait = @cache.estimate(used).wait
-    failure.penalty >= wait and match (old self).failure(used) {
-      none => failure.penalty == wait
-      some(earlier) => (earlier.penalty != before.wait or failure.penalty == wait)
-        and failure.penalty <= max(earlier.penalty, @cache.timing.ceiling)
-        and failure.penalty
+    setback.penalty >= wait and match (old self).setback(used) {
+      none => setback.penalty == wait
+      some(earlier) => (earlier.penalty != before.wait or setback.penalty == wait)
+        and setback.penalty <= max(earlier.penalty, @cache.timing.ceiling)
+        and setback.penalty
           >= if ending is :timeout {
             min(earlier.penalty * 2, @cache.timing.ceiling)
           } else {
@@ -393,11 +388,11 @@ pub fn Scheduler.end(
     }
   }
 
-  // Its own penalty is no more than this one request's failure would have made it.
-  claim if ending is :timeout | :error and @failure(used) is some(failure) {
+  // Its short penalty is no more than this one request's failure would have made it.
+  claim if ending is :timeout | :error and @setback(used) is some(setback) {
     wait = (old ticket).wait
     alone = if ending is :timeout { min(wait * 2, @cache.timing.ceiling) } else { wait }
-    failure.own_penalty == min(alone, failure.penalty)
+    setback.short_penalty == min(alone, setback.penalty)
   }
 
   // However it ended, that's one wait fewer, and no place is given up.
@@ -420,25 +415,23 @@ pub fn Scheduler.end(
 
   edit server = @servers[ticket.server]
   if ending is :reply {
-    server.failure = none
+    server.health.recover()
     return
   }
 
   server.failures += 1
   query.has_failed = true
   if ending is :rejection {
-    query.rejections[ticket.server] = server.latest_answer
+    query.rejections[ticket.server] = server.health.latest_answer
   } else {
-    carried = after_failure(server.failure?.penalty else 0s, ending, @cache.timing)
-    penalty = max(carried, @cache.estimate(ticket.server).wait)
-    own_penalty = min(after_failure(ticket.wait, ending, @cache.timing), penalty)
-    server.failure = Failure { at: now, penalty, own_penalty }
+    wait = @cache.estimate(ticket.server).wait
+    server.health.set_back(now, ticket.wait, wait, @cache.timing.ceiling, ending is :timeout)
   }
 }
 
 // True if this server rejected the query, and has answered nothing since.
 spec fn Scheduler.is_suspect(self, query: Query, server: Int) -> Bool {
-  query.rejections.get(server) == some(@servers[server].latest_answer)
+  query.rejections.get(server) == some(@latest_answer(server))
 }
 
 // Call this once a query has its answer, which shows that its rejections weren't the name's fault.
@@ -448,29 +441,25 @@ pub fn Scheduler.blame(edit self, query: Query, now: MonotonicTime) {
   // A suspect is failing as after an error, and nothing else changes.
   claim every at, before in old @servers {
     wait = @cache.estimate(at).wait
-    identical(@servers[at], Server { ..before, failure: @failure(at) })
-      and @failure(at)
+    @keeps_all_but_health(old self, at)
+      and @latest_answer(at) == before.health.latest_answer
+      and @setback(at)
         == if (old self).is_suspect(query, at) {
-          some(Failure {
+          some(Setback {
             at: now,
-            penalty: max(before.failure?.penalty else 0s, wait),
-            own_penalty: wait,
+            penalty: max(before.health.setback?.penalty else 0s, wait),
+            short_penalty: wait,
           })
         } else {
-          before.failure
+          before.health.setback
         }
   }
 
   for at, edit server in @servers {
-    if query.rejections.get(at) != some(server.latest_answer) { continue }
+    if query.rejections.get(at) != some(server.health.latest_answer) { continue }
     wait = @cache.estimate(at).wait
-    penalty = max(server.failure?.penalty else 0s, wait)
-    server.failure = Failure { at: now, penalty, own_penalty: wait }
+    server.health.set_back(now, wait, wait, @cache.timing.ceiling, is_timeout: false)
   }
-}
-
-fn after_failure(penalty: Duration, ending: Ending, timing: Timing) -> Duration {
-  if ending is :timeout { min(penalty * 2, timing.ceiling) } else { penalty }
 }
 
 // The place is free for another request a second from now.
@@ -538,13 +527,13 @@ pub fn Scheduler.time_until_room(self, server: Int, now: MonotonicTime) -> Durat
 // server's failing.
 pub fn Scheduler.note_answer(edit self, server: Int) {
   claim identical(@cache, old @cache) and @keeps_other_servers(old self, server)
-  claim identical(@servers[server], Server { ..(old @servers)[server], latest_answer: @answers })
+  claim @keeps_all_but_health(old self, server) and @latest_answer(server) == @answers
   claim every other in 0..@servers.size {
-    other == server or @servers[other].latest_answer < @servers[server].latest_answer
+    other == server or @latest_answer(other) < @latest_answer(server)
   }
 
   @answers += 1
-  @servers[server].latest_answer = @answers
+  @servers[server].health.note_answer(@answers)
 }
 
 pub fn Scheduler.summaries(self) -> List<Summary> {
@@ -583,7 +572,7 @@ fn Scheduler.candidates(self, query: Query, now: MonotonicTime) -> List<Candidat
     0 <= candidate.server < @servers.size
       and not @is_ruled_out(query, candidate.server)
       and candidate.times_asked == query.times_sent_to(candidate.server)
-      and candidate.latest_answer == @servers[candidate.server].latest_answer
+      and candidate.latest_answer == @latest_answer(candidate.server)
       and (candidate.standing is not :working(smoothed) | :origin(smoothed)
         or smoothed == @cache.estimate(candidate.server).smoothed)
       and (candidate.standing is :failing(_)) == @is_passed_over(candidate.server, now)
@@ -608,7 +597,7 @@ fn Scheduler.candidates(self, query: Query, now: MonotonicTime) -> List<Candidat
     }
   }
 
-  failing = @failing()
+  census = @census()
   var candidates = List<Candidate>()
   for server, state in @servers {
     if not @has_attempt(query, server) or query.sending_at.has(server) { continue }
@@ -617,7 +606,7 @@ fn Scheduler.candidates(self, query: Query, now: MonotonicTime) -> List<Candidat
     is_too_soon = query.sends.get(server) is some(sends) and now < sends.deadline
 
     // A held request is a better prospect than another try at its server, or at a failing one.
-    standing = @standing(server, query, failing, now)
+    standing = @standing(server, query, census, now)
     is_no_better =
       query.awaited.has(server) or (standing is :failing(_) and not query.awaited.is_empty())
     candidates.push(Candidate {
@@ -625,7 +614,7 @@ fn Scheduler.candidates(self, query: Query, now: MonotonicTime) -> List<Candidat
       standing,
       times_asked: query.times_sent_to(server),
       in_flight: state.in_flight(),
-      latest_answer: state.latest_answer,
+      latest_answer: state.health.latest_answer,
       is_ready: not is_too_soon and not is_no_better and state.has_room(now),
     })
   }
@@ -639,19 +628,19 @@ fn Scheduler.standing(
   self,
   server: Int,
   query: Query,
-  failing: Failing,
+  census: Census,
   now: MonotonicTime,
 ) -> Standing {
   estimate = @cache.estimate(server)
   is_idle = @servers[server].in_flight() == 0
-  failure = @servers[server].failure
-  if failure is some(latest)
-      and (not is_idle or now < failing.end_of_rest(latest, @servers[server])) {
-    return :failing(latest.penalty)
+  health = @servers[server].health
+  is_resting = health.end_of_rest(census) is some(end) and now < end
+  if health.setback is some(setback) and (is_resting or not is_idle) {
+    return :failing(setback.penalty)
   }
 
   if not query.missing_at.is_empty() and @origins.has(server) { return :origin(estimate.smoothed) }
-  if failure is none and not estimate.is_measured and is_idle and query.sends.is_empty() {
+  if not health.is_failing() and not estimate.is_measured and is_idle and query.sends.is_empty() {
     // Dropping one server just to measure another would go on forever.
     if @cache.has(server) or not @cache.is_full() { return :unmeasured }
   }
@@ -659,41 +648,28 @@ fn Scheduler.standing(
   :working(estimate.smoothed)
 }
 
-fn Scheduler.failing(self) -> Failing {
-  claim result.count == @servers.count(server => server.failure is not none)
+fn Scheduler.census(self) -> Census {
+  claim result.count == @servers.count(server => server.health.setback is not none)
   claim every server in @servers {
-    server.failure is none or server.latest_answer <= result.latest_answer
+    server.health.setback is none or server.health.latest_answer <= result.latest_answer
   }
 
   claim result.latest_answer == 0 or any server in @servers {
-    server.failure is not none and server.latest_answer == result.latest_answer
+    server.health.setback is not none and server.health.latest_answer == result.latest_answer
   }
 
-  var failing = Failing { count: 0, latest_answer: 0 }
-  for server in @servers {
-    if server.failure is none { continue }
-    failing.count += 1
-    failing.latest_answer = max(failing.latest_answer, server.latest_answer)
-  }
-
-  failing
-}
-
-fn Failing.end_of_rest(self, failure: Failure, server: Server) -> MonotonicTime {
-  if server.latest_answer > 0 and server.latest_answer == @latest_answer {
-    failure.at + failure.own_penalty * penalties_of_rest
-  } else {
-    failure.at + failure.penalty * penalties_of_rest * @count
-  }
+  var census = Census {}
+  for server in @servers { census.add(server.health) }
+  census
 }
 
 // Returns how long it is until time alone may change the choice for this query.
 fn Scheduler.time_until_change(self, query: Query, now: MonotonicTime) -> Duration {
-  failing = @failing()
+  census = @census()
   var delays = List<Duration>()
   for state in @servers {
     if state.pace.time_until_release(now) is some(delay) { delays.push(delay) }
-    if state.failure is some(failure) { delays.push(failing.end_of_rest(failure, state) - now) }
+    if state.health.end_of_rest(census) is some(end) { delays.push(end - now) }
   }
 
   for _, sends in query.sends { delays.push(sends.deadline - now) }

@@ -204,11 +204,11 @@ test "a long wait that runs out after its server has recovered brings only a sho
 test "a rejection makes a server failing once the name is answered, unless it has answered since" {
   var bench = Bench.new([100, 100, 100]), query = Query.new()
   for server in [0, 1] { expect bench.send(edit query, :rejection, 10ms) == server }
-  expect bench.scheduler.servers.all(server => server.failure is none)
+  expect bench.scheduler.servers.all(server => not server.health.is_failing())
 
   bench.scheduler.note_answer(1)
   bench.scheduler.blame(query, bench.now)
-  expect bench.scheduler.servers.map(server => (server.failure is not none, server.failures))
+  expect bench.scheduler.servers.map(server => (server.health.is_failing(), server.failures))
     == [(true, 1), (false, 1), (false, 0)]
 }
 
