@@ -3,9 +3,9 @@
 // What's known of a server, best first.
 // - `origin`: this query has had a 404, which this working server can settle. With its estimate.
 // - `unmeasured`: this query can measure it. It may be the fastest, and only asking will tell.
-// - `working`: with its estimate.
-// - `failing`: its last request failed, and it isn't due another chance yet. With its penalty.
-pub type Standing = origin(Duration) | unmeasured | working(Duration) | failing(Duration)
+// - `working`: with its estimate. This includes a failing server that's due another chance.
+// - `passed_over`: it's failing, and isn't due another chance yet. With its penalty.
+pub type Standing = origin(Duration) | unmeasured | working(Duration) | passed_over(Duration)
 
 // A server that the query may still be sent to. `is_ready` says whether it may be sent right now.
 // The batch's answers are numbered from 1, and `latest_answer` is this server's, or 0 for none.
@@ -19,41 +19,41 @@ pub data Candidate {
 }
 
 // Lower is better. A retry goes to a working server that hasn't had this query before one that has.
-// Among failing servers the penalty comes first, since a wait is likely to be spent for nothing.
+// Among those that are passed over the penalty comes first, since a wait is likely to be wasted.
 fn Candidate.rank(self) -> (Int, Int, Duration, Int, Int) {
   match @standing {
     :origin(estimate) => (0, @times_asked, estimate, 0, @in_flight)
     :unmeasured => (1, 0, 0s, 0, @in_flight)
     :working(estimate) => (2, @times_asked, estimate, 0, @in_flight)
-    :failing(penalty) => (3, 0, penalty, @times_asked, @in_flight)
+    :passed_over(penalty) => (3, 0, penalty, @times_asked, @in_flight)
   }
 }
 
-fn Candidate.is_failing(self) -> Bool { @standing is :failing(_) }
+fn Candidate.is_passed_over(self) -> Bool { @standing is :passed_over(_) }
 
 // Returns none if the query has to wait. It does so for a working server that isn't ready, rather
-// than go to a failing one. If all are failing, it does so for the one that answered most recently,
-// which is the likeliest to be alive. The first in the list wins a tie.
+// than go to one that's passed over. If all of them are, it does so for the one that answered most
+// recently, which is the likeliest to be alive. The first in the list wins a tie.
 pub fn choose(candidates: [Candidate]) -> Candidate? {
   claim if result is some(chosen) { candidates.has(chosen) and chosen.is_ready }
 
   // A query is never kept waiting while a working server is ready for it.
   claim if result is none {
-    every other in candidates { other.is_failing() or not other.is_ready }
+    every other in candidates { other.is_passed_over() or not other.is_ready }
   }
 
-  // It goes to a failing server only when there's no other kind, and none has answered since.
-  claim if result is some(chosen) and chosen.is_failing() {
+  // It goes to one that's passed over only when there's no other kind, and none has answered since.
+  claim if result is some(chosen) and chosen.is_passed_over() {
     every other in candidates {
-      other.is_failing() and other.latest_answer <= chosen.latest_answer
+      other.is_passed_over() and other.latest_answer <= chosen.latest_answer
     }
   }
 
-  // A failing server that's ready is only refused for one that's working, or has answered since.
+  // A server that's ready is only refused for one that's working, or has answered since.
   claim if result is none {
     every refused in candidates {
       not refused.is_ready or any other in candidates {
-        not other.is_failing() or other.latest_answer > refused.latest_answer
+        not other.is_passed_over() or other.latest_answer > refused.latest_answer
       }
     }
   }
@@ -76,32 +76,32 @@ pub fn choose(candidates: [Candidate]) -> Candidate? {
         :origin(_) | :unmeasured => false
         :working(other_estimate) => chosen.times_asked < other.times_asked
           or (chosen.times_asked == other.times_asked and estimate <= other_estimate)
-        :failing(_) => true
+        :passed_over(_) => true
       }
     }
   }
 
-  // Among failing servers that have never answered, none that's ready has a lower penalty, or the
-  // same and has had the query fewer times.
-  claim if result is some(chosen) and chosen.standing is :failing(penalty) {
+  // Among those that are passed over and have never answered, none that's ready has a lower
+  // penalty, or the same and has had the query fewer times.
+  claim if result is some(chosen) and chosen.standing is :passed_over(penalty) {
     every other in candidates {
       not other.is_ready
         or other.latest_answer < chosen.latest_answer
-        or other.standing is not :failing(other_penalty)
+        or other.standing is not :passed_over(other_penalty)
         or penalty < other_penalty
         or (penalty == other_penalty and chosen.times_asked <= other.times_asked)
     }
   }
 
-  are_all_failing = candidates.all(candidate => candidate.is_failing())
+  are_all_passed_over = candidates.all(candidate => candidate.is_passed_over())
   latest = (try candidates.max_by(candidate => candidate.latest_answer)).latest_answer
   candidates
     .filter(candidate => {
       candidate.is_ready
-        and if are_all_failing {
+        and if are_all_passed_over {
           candidate.latest_answer == latest
         } else {
-          not candidate.is_failing()
+          not candidate.is_passed_over()
         }
     })
     .min_by(candidate => candidate.rank())

@@ -16,7 +16,7 @@ pub data Policy {
   cache_size: Capacity,
   attempts: Attempts,
   quorum: Quorum = Quorum {},
-  redirects: MaxRedirects = 0,
+  redirects: MaxRedirects,
 }
 
 // What's kept of a server even when it's dropped from the cache. Otherwise being dropped would give
@@ -69,7 +69,7 @@ pub type Query {
   sends: Map<Int, Sends> = Map(),
   awaited: Set<Int> = Set(),  // the servers that it has a ticket for
   rejections: Map<Int, Int> = Map(),  // the servers that rejected it, and their latest answers then
-  pub readonly has_failed: Bool = false,  // one of its waits has ended in a timeout or an error
+  pub readonly has_failed: Bool = false,  // it has had a timeout, an error or a rejection
   pub sending_at: Set<Int> = Set(),  // the servers that are sending its record now
   pub missing_at: Set<Int> = Set(),  // the servers that have answered 404 for it
 }
@@ -245,8 +245,6 @@ pub fn Scheduler.begin(edit self, edit query: Query, now: MonotonicTime) -> Turn
         query.awaited.has(server) == (server == ticket.server or (old query).awaited.has(server))
       }
   }
-
-  claim if result is :send(_, _) { not query.sends.is_empty() }
 
   claim if result is :send(ticket, _) {
     every server: Int {
@@ -575,7 +573,7 @@ fn Scheduler.candidates(self, query: Query, now: MonotonicTime) -> List<Candidat
       and candidate.latest_answer == @latest_answer(candidate.server)
       and (candidate.standing is not :working(smoothed) | :origin(smoothed)
         or smoothed == @cache.estimate(candidate.server).smoothed)
-      and (candidate.standing is :failing(_)) == @is_passed_over(candidate.server, now)
+      and (candidate.standing is :passed_over(_)) == @is_passed_over(candidate.server, now)
       and (candidate.standing is :origin(_))
         == (not query.missing_at.is_empty()
           and @origins.has(candidate.server)
@@ -583,7 +581,7 @@ fn Scheduler.candidates(self, query: Query, now: MonotonicTime) -> List<Candidat
       and if candidate.is_ready {
         @pace(candidate.server).has_room(now)
           and not query.awaited.has(candidate.server)
-          and (query.awaited.is_empty() or candidate.standing is not :failing(_))
+          and (query.awaited.is_empty() or candidate.standing is not :passed_over(_))
       }
   }
 
@@ -608,7 +606,7 @@ fn Scheduler.candidates(self, query: Query, now: MonotonicTime) -> List<Candidat
     // A held request is a better prospect than another try at its server, or at a failing one.
     standing = @standing(server, query, census, now)
     is_no_better =
-      query.awaited.has(server) or (standing is :failing(_) and not query.awaited.is_empty())
+      query.awaited.has(server) or (standing is :passed_over(_) and not query.awaited.is_empty())
     candidates.push(Candidate {
       server,
       standing,
@@ -636,7 +634,7 @@ fn Scheduler.standing(
   health = @servers[server].health
   is_resting = health.end_of_rest(census) is some(end) and now < end
   if health.setback is some(setback) and (is_resting or not is_idle) {
-    return :failing(setback.penalty)
+    return :passed_over(setback.penalty)
   }
 
   if not query.missing_at.is_empty() and @origins.has(server) { return :origin(estimate.smoothed) }

@@ -4,7 +4,7 @@ const timing = Timing { initial: 300ms, floor: 200ms, ceiling: 5s }
 type Bench { scheduler: Scheduler, now: MonotonicTime, places: List<Place> = [] }
 
 fn Bench.new(rates: [Rate], cache_size: Capacity = 8) -> Bench {
-  policy = Policy { timing, cache_size, attempts: 2 }
+  policy = Policy { timing, cache_size, attempts: 2, redirects: 5 }
   Bench { scheduler: Scheduler.new(rates, policy), now: Clock.monotonic() }
 }
 
