@@ -7,8 +7,9 @@ import tasks
 import web
 import ./flights { Ended, Flights, Job, Status }
 import ./identity { Source }
+import ./outcome { Answer, Failure, Outcome }
 import ./pace { Rate }
-import ./registry { Answer, Gate, Outcome, Redirect }
+import ./registry { Gate, Redirect }
 import ./room { Room }
 import ./scheduler { Ending, Place, Policy, Query, Scheduler, Summary, Ticket }
 
@@ -18,8 +19,8 @@ pub data Mirror { url: Text, identity: Text, site: web.Site, rate: Rate }
 pub type Parallel = Int where 1 <= it <= 512
 
 // How a name ended. It's `unconfirmed` if it had some 404s, but not enough to be missing. With no
-// reply at all, it has its last failure.
-pub type Verdict = answer(Answer) | unconfirmed | timeout | error(Text)
+// answer at all, it has its last failure.
+pub type Verdict = answer(Answer) | unconfirmed | unanswered(Failure)
 
 // `server` is the URL of the server that gave the answer, or else the latest 404, or else of the
 // last one that was asked. `missing_at` has those that answered 404, in the order that they did.
@@ -126,7 +127,7 @@ fn conclude(
   mirrors: [Mirror],
   name: Str,
   query: Query,
-  take last_failure: (Int, Outcome)?,
+  take last_failure: (Int, Failure)?,
 ) -> Lookup {
   claim result.name == name
 
@@ -144,7 +145,7 @@ fn conclude(
       or if result.missing_at.last() is some(latest) {
         result.outcome is :unconfirmed and result.server == mirrors[latest].url
       } else {
-        result.outcome is :timeout | :error(_)
+        result.outcome is :unanswered(_)
       }
   }
 
@@ -159,8 +160,7 @@ fn conclude(
   ) {
     (some(reply), _, _) => (reply.server, :answer(take reply.answer))
     (none, some(latest), _) => (latest, :unconfirmed)
-    (none, none, some((asked, :timeout))) => (asked, :timeout)
-    (none, none, some((asked, :error(reason) | :rejection(reason)))) => (asked, :error(reason))
+    (none, none, some((asked, failure))) => (asked, :unanswered(failure))
     else => panic("a query with no reply has failed at every server before it's given up")
   }
 
@@ -175,7 +175,7 @@ fn conclude(
 // Ends each of a name's waits when it's over, and sends the name whenever none is running and the
 // scheduler says to. It goes on until no wait is left, and the name has its answer or is given up.
 // Returns its query, and the last server whose wait ended without an answer, and why.
-fn run_query(start: fn(take Job) -> Bool) -> (Query, (Int, Outcome)?) {
+fn run_query(start: fn(take Job) -> Bool) -> (Query, (Int, Failure)?) {
   // It stops only once the name has an answer, or the scheduler has given it up.
   claim Requests.has_reply returned true
     or any Schedule.begin(_, _) returned turn { turn is :give_up }
@@ -225,7 +225,7 @@ fn run_query(start: fn(take Job) -> Bool) -> (Query, (Int, Outcome)?) {
   }
 
   changed = Requests.changed()
-  var query = Query.new(), last_failure: (Int, Outcome)? = none
+  var query = Query.new(), last_failure: (Int, Failure)? = none
   while Requests.has_wait() or not Requests.has_reply() {
     if Requests.next_wait(Clock.monotonic()) is some(next) {
       if next.left > 0s {
@@ -261,7 +261,7 @@ spec fn is_ending_of(ending: Ending, status: Status) -> Bool {
     :reply => status is :answered
     :withdrawn => status is :overtaken
     :timeout => status is :open | :failed(:timeout)
-    :error => status is :failed(outcome) and outcome is not :timeout | :rejection(_)
+    :error => status is :failed(:error(_))
     :rejection => status is :failed(:rejection(_))
   }
 }
@@ -278,7 +278,7 @@ fn send(take ticket: Ticket, take place: Place, start: fn(take Job) -> Bool) {
 }
 
 // Tells the scheduler how a request's wait ended. Returns its server and why, if it was a failure.
-fn end_wait(edit query: Query, number: Int) -> (Int, Outcome)? {
+fn end_wait(edit query: Query, number: Int) -> (Int, Failure)? {
   claim Requests.end_wait.calls.size == 1 and Schedule.end.calls.size == 1
 
   // It's given that request's ticket, and a time that was read once the wait had ended.
@@ -292,7 +292,7 @@ fn end_wait(edit query: Query, number: Int) -> (Int, Outcome)? {
   }
 
   Ended { ticket, status, held, place } = Requests.end_wait(number)
-  (ending, failure): (Ending, Outcome?) = match take status {
+  (ending, failure): (Ending, Failure?) = match take status {
     :answered => (:reply, none)
     :overtaken => (:withdrawn, none)
     :open | :failed(:timeout) => (:timeout, :timeout)
@@ -322,7 +322,7 @@ fn ask(mirrors: [Mirror], name: Str, job: Job, policy: Policy) {
   claim Requests.close.calls.size == 1 and Sockets.vacate.calls.size == 1
   claim before Requests.close(number, outcome) {
     number == job.number
-      and (registry.ask called or outcome is :timeout)
+      and (registry.ask called or outcome is :failed(:timeout))
       and every registry.ask(_, _, _, _) returned got { got == outcome }
   }
 
@@ -349,7 +349,7 @@ fn ask(mirrors: [Mirror], name: Str, job: Job, policy: Policy) {
       })
     }
   } else {
-    :timeout
+    :failed(:timeout)
   }
 
   // A name that's waiting for another failing server may turn to this one.

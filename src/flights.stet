@@ -3,8 +3,8 @@
 // known by its number.
 import tasks
 import ./identity { Source }
+import ./outcome { Answer, Failure, Outcome }
 import ./quorum { Quorum }
-import ./registry { Answer, Outcome }
 import ./scheduler { Place, Ticket }
 
 // A request is `connecting` until all of it has been written. It's `held` after a redirect, or if
@@ -16,7 +16,7 @@ type Stage =
   | held(since: MonotonicTime)
   | resumed
   | dropped
-  | failed(Outcome)
+  | failed(Failure)
   | answered
 
 // `stop` is woken when it's dropped. It has its `place` in the limit until it gives that up, and
@@ -70,7 +70,7 @@ pub type Ended { pub ticket: Ticket, pub status: Status, pub held: Duration, pub
 pub data Reply { server: Int, answer: Answer }
 
 // Where a request stands. It's `overtaken` if another's answer has made it pointless.
-pub type Status = open | answered | overtaken | failed(Outcome)
+pub type Status = open | answered | overtaken | failed(Failure)
 
 // `reply` is the name's answer: the first record to have come, or else the 404 that was enough.
 // `missing_at` has the servers that have answered 404, in the order that they did, and `sources`
@@ -209,12 +209,12 @@ pub fn Flights.status(self, number: Int) -> Status {
   claim (result is :overtaken)
     == (@flights[number].stage is :dropped
       and (@reply is not none or @missing_at.has(@flights[number].server)))
-  claim if @flights[number].stage is :failed(outcome) { result == :failed(outcome) }
+  claim if @flights[number].stage is :failed(failure) { result == :failed(failure) }
 
   match @flights[number].stage {
     :connecting | :sent | :held(_) | :resumed => :open
     :dropped => if @is_done_with(@flights[number].server) { :overtaken } else { :failed(:timeout) }
-    :failed(outcome) => :failed(outcome)
+    :failed(failure) => :failed(failure)
     :answered => :answered
   }
 }
@@ -423,8 +423,8 @@ pub fn Flights.close(edit self, number: Int, take outcome: Outcome) -> Place? {
         or (@missing_at != old @missing_at and source == @flights[number].source))
   }
 
-  claim if (old @flights)[number].is_open() and (old outcome) is not :answer(_) {
-    @flights[number].stage == :failed(old outcome)
+  claim if (old @flights)[number].is_open() and (old outcome) is :failed(failure) {
+    @flights[number].stage == :failed(failure)
   }
 
   // The name's answer drops the other open requests, so they count as overtaken and not as
@@ -464,7 +464,7 @@ pub fn Flights.close(edit self, number: Int, take outcome: Outcome) -> Place? {
           if other.is_open() and (is_final or other.server == server) { other.drop() }
         }
       }
-      failure => @flights[number].stage = :failed(failure)
+      :failed(failure) => @flights[number].stage = :failed(failure)
     }
   }
 

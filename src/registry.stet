@@ -6,17 +6,8 @@ import net
 import tasks
 import web
 import ./connections
+import ./outcome { Outcome }
 import ./redirect { MaxRedirects, Refusal, is_redirect }
-
-// A record is `may_be_cut_short` if its server gave no length, and just closed the connection. If
-// it came by a redirect, `fetched_from` is the address that gave it.
-pub type Answer =
-  | record(body: List<u8>, may_be_cut_short: Bool, fetched_from: Text?)
-  | no_such_record
-
-// A `rejection` is an error that may be the name's fault, and not the server's. Each holds its
-// description for the operator.
-pub type Outcome = answer(Answer) | timeout | error(Text) | rejection(Text)
 
 fn path_of(name: Str) -> Url { "/{name}" }
 
@@ -37,7 +28,7 @@ spec fn reports(outcome: Outcome, sent: web.SendResult) -> Bool {
   sent is :response(response) and match outcome {
     :answer(:record(body, _, _)) => response.status == 200 and body == response.body
     :answer(:no_such_record) => response.status == 404
-    :timeout | :error(_) | :rejection(_) => false
+    :failed(_) => false
   }
 }
 
@@ -109,12 +100,12 @@ pub fn ask(mirror: web.Site, name: Str, limit: Duration, max_redirects: MaxRedir
     if is_https(site) and not is_https(next_site) { return refused(:downgrade) }
 
     left -= took
-    if left <= 0s { return :timeout }
+    if left <= 0s { return :failed(:timeout) }
 
     // Two redirects that each kept their place while they waited for the other's would never go.
     Gate.hold()
     leave = Gate.wait_to_resume(Redirect { address: next, is_https: is_https(next_site) })
-    if leave is not :go { return :timeout }
+    if leave is not :go { return :failed(:timeout) }
     site = next_site
     path = "/"  // This adds nothing to the site's address.
     address = next
@@ -122,7 +113,7 @@ pub fn ask(mirror: web.Site, name: Str, limit: Duration, max_redirects: MaxRedir
   }
 }
 
-fn refused(refusal: Refusal) -> Outcome { :error(refusal.message) }
+fn refused(refusal: Refusal) -> Outcome { :failed(:error(refusal.message)) }
 
 pub fn is_https(site: web.Site) -> Bool { site.destination()?.tls == true }
 
@@ -233,15 +224,12 @@ fn outcome_of(take sent: web.SendResult, take fetched_from: Text?) -> Outcome {
         reason: Text = "it responded with status {status}"
 
         // A 408 or a 429 is about the server's load, whatever the name.
-        if status is 400..=499 and status is not 408 | 429 {
-          :rejection(reason)
-        } else {
-          :error(reason)
-        }
+        is_rejection = status is 400..=499 and status is not 408 | 429
+        :failed(if is_rejection { :rejection(reason) } else { :error(reason) })
       }
     }
     :timed_out | :not_sent(:timed_out) | :truncated(_, :timed_out | :stalled | :out_of_time) =>
-      :timeout
-    other => :error(other.describe())
+      :failed(:timeout)
+    other => :failed(:error(other.describe()))
   }
 }

@@ -79,8 +79,8 @@ test "a 404 is an answer, and with no redirects any other status is an error or 
   status = each(206, 301, 400, 401, 403, 408, 410, 429, 499, 500, 503)
   result = exchange(response_steps(0, status, ""))
   reason: Text = "it responded with status {status}"
-  expect result.outcome
-    == if status is 400 | 401 | 403 | 410 | 499 { :rejection(reason) } else { :error(reason) }
+  is_rejection = status is 400 | 401 | 403 | 410 | 499
+  expect result.outcome == :failed(if is_rejection { :rejection(reason) } else { :error(reason) })
   expect result.request_lines.size == 1
 }
 
@@ -92,7 +92,7 @@ test "the wait covers connecting, the headers and the body" {
     exchange([]),
     exchange(drip),
   ] {
-    expect result.outcome == :timeout and result.took == 500ms
+    expect result.outcome == :failed(:timeout) and result.took == 500ms
   }
 }
 
@@ -103,7 +103,7 @@ test "a broken reply is an error, and the request isn't sent again" {
     exchange([send(0, half_a_reply), close]),
     exchange([send(0, "not HTTP\r\n\r\n"), close]),
   ] {
-    expect result.outcome is :error(_) and result.request_lines.size == 1
+    expect result.outcome is :failed(:error(_)) and result.request_lines.size == 1
   }
 }
 
@@ -135,14 +135,14 @@ test "the gate is told once a record has begun to come, and of no other reply" {
 
   reply: Text = "HTTP/1.1 {head}\r\n\r\n"
   cut = each(1, 11, 12, reply.size - 1)
-  expect exchange([send(0, reply[..cut]), send(10, reply[cut..])]).outcome == :timeout
+  expect exchange([send(0, reply[..cut]), send(10, reply[cut..])]).outcome == :failed(:timeout)
   expect Gate.mark_receiving.calls.size == if is_record { 1 } else { 0 }
 }
 
 test "a request doesn't leave through a closed gate" {
   Gate.is_open = false
   result = exchange(response_steps(30, 200, "v=1"))
-  expect result.outcome is :error(_) and result.request_lines.is_empty() and Gate.sent == 0
+  expect result.outcome is :failed(:error(_)) and result.request_lines.is_empty() and Gate.sent == 0
 }
 
 // Makes three requests, a millisecond apart, to a server that takes 400 ms. Each calls `prepare`
@@ -183,14 +183,14 @@ test "a request that finds no socket waits for another to close, and then gets i
 test "with no other request to wait for, having no socket is an error" {
   Net.connect.answer_next(:too_many)
   result = exchange([])
-  expect result.outcome is :error(_) and result.took == 0s
+  expect result.outcome is :failed(:error(_)) and result.took == 0s
 }
 
 test "a record comes through whole up to 16 MiB, and a larger one is an error" {
   largest = "x".repeat(16 << 20)
   outcome = exchange(response_steps(0, 200, largest)).outcome
   expect outcome is :answer(:record(body, false, none)) and body == largest.bytes
-  expect exchange(response_steps(0, 200, largest + "x")).outcome is :error(_)
+  expect exchange(response_steps(0, 200, largest + "x")).outcome is :failed(:error(_))
 }
 
 test "a record with no length is marked" {
@@ -268,12 +268,14 @@ test "each kind of redirect is followed, with neither the name nor the mirror's 
 
 test "no other status is followed, and none is when no redirects are allowed" {
   (status, allowed): (u16, MaxRedirects) = each((300, 5), (304, 5), (305, 5), (503, 5), (301, 0))
-  expect trip([moved("/7", status)], allowed).outcome == :error("it responded with status {status}")
+  expect trip([moved("/7", status)], allowed).outcome
+    == :failed(:error("it responded with status {status}"))
 }
 
 test "a 404 or an error at the end of a trip is like any other" {
   expect trip([moved("/7"), web.reply(404)]).outcome == :answer(:no_such_record)
-  expect trip([moved("/7"), web.reply(503)]).outcome == :error("it responded with status 503")
+  expect trip([moved("/7"), web.reply(503)]).outcome
+    == :failed(:error("it responded with status 503"))
 }
 
 test "one redirect too many is an error" {
@@ -301,7 +303,8 @@ test "a trip may go from http to https, and never back" {
 
 test "a redirect is held, and isn't followed without leave" {
   Gate.wait_to_resume.answer_next(:stop)
-  expect trip([moved("/7")]) == Trip { outcome: :timeout, asked: ["http://a/r/alpha?key=1"] }
+  expect trip([moved("/7")])
+    == Trip { outcome: :failed(:timeout), asked: ["http://a/r/alpha?key=1"] }
   expect Gate.is_held()
 }
 

@@ -46,8 +46,8 @@ pub fn name_line(lookup: Lookup, take missing_at: List<Text> = []) -> Text {
     }
     :answer(:no_such_record) => line.status = :missing
     :unconfirmed => line.status = :unconfirmed
-    :timeout => line.error = "the wait ran out"
-    :error(reason) => line.error = reason
+    :unanswered(:timeout) => line.error = "the wait ran out"
+    :unanswered(:error(reason) | :rejection(reason)) => line.error = reason
   }
 
   if not missing_at.is_empty() { line.missing_at = missing_at }

@@ -15,9 +15,10 @@ test "each outcome has its line" {
     == `{"name":"a","status":"found","server":"s","record_base64":"/wA="}`
   expect line_for(:answer(:no_such_record)) == `{"name":"a","status":"missing","server":"s"}`
   expect line_for(:unconfirmed) == `{"name":"a","status":"unconfirmed","server":"s"}`
-  expect line_for(:timeout)
+  expect line_for(:unanswered(:timeout))
     == `{"name":"a","status":"unanswered","server":"s","error":"the wait ran out"}`
-  expect line_for(:error("why")) == `{"name":"a","status":"unanswered","server":"s","error":"why"}`
+  expect line_for(:unanswered(each(:error("why"), :rejection("why"))))
+    == `{"name":"a","status":"unanswered","server":"s","error":"why"}`
 }
 
 test "a record that came by a redirect has its address, after its server" {

@@ -1,8 +1,8 @@
 // A name is missing only once an origin, enough sources or every server has given a 404.
 import fake_net
 import ../estimate { Timing }
+import ../outcome { Answer }
 import ../quorum { Quorum }
-import ../registry { Answer }
 import ../scheduler { Policy }
 import ./answer_model { answers_heard, expect_missing_just_if_settled, has_tie, is_settled }
 import ./fake_servers {

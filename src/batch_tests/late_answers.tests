@@ -38,7 +38,7 @@ test "a 404 that comes after the last wait has run out is the answer" {
 test "a reply that takes longer than the ceiling isn't waited for" {
   rules = Policy { ..defaults, timing: Timing { ..timing, ceiling: 1s }, attempts: 2 }
   run = run_batch([Fake { script: [:reply(1500)], rate: 100 }], 1, rules: rules)
-  expect run.results.lookups[0].outcome == :timeout and run.took == 1900ms
+  expect run.results.lookups[0].outcome == :unanswered(:timeout) and run.took == 1900ms
   expect run.numbers(0) == (300ms, 150ms, 1s, 2) and run.results.servers[0].requests == 2
 }
 
@@ -72,7 +72,7 @@ test "a late reply is taken while its name is kept waiting, or after the resends
 test "a request that breaks after its wait is one failure, and isn't waited for any longer" {
   fake = Fake { script: [:hang_up], dials: [:delay(2000)] }
   run = run_batch([fake], 1, rules: Policy { ..policy, attempts: 1 })
-  expect run.results.lookups[0].outcome == :timeout and run.took == 2005ms
+  expect run.results.lookups[0].outcome == :unanswered(:timeout) and run.took == 2005ms
   expect run.numbers(0) == (300ms, 150ms, 1800ms, 1)
 }
 

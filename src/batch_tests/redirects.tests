@@ -25,7 +25,7 @@ test "a 404 at the end of a trip is the mirror's" {
 test "one redirect too many is a failure that leaves the wait alone" {
   rules = Policy { ..defaults, redirects: 2, attempts: 1 }
   run = run_batch([moved(List.filled(20, after(5)), :reply(5))], 1, rules: rules)
-  expect run.verdict() == (:error("it gave one redirect too many"), url_of(0), [])
+  expect run.verdict() == (:unanswered(:error("it gave one redirect too many")), url_of(0), [])
   expect run.hops.size == 2 and run.numbers(0) == (300ms, 150ms, 900ms, 1) and run.requests() == [1]
 }
 
