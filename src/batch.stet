@@ -5,22 +5,18 @@ part holds
 import queue
 import tasks
 import web
-import ./flights { Ended, Flights, Job, Status }
+import ./flights { Ended, Flights, Job }
 import ./identity { Source }
-import ./outcome { Answer, Failure, Outcome }
+import ./outcome { Failure, Outcome, Verdict }
 import ./pace { Rate }
 import ./registry { Gate, Redirect }
 import ./room { Room }
-import ./scheduler { Ending, Place, Policy, Query, Scheduler, Summary, Ticket }
+import ./scheduler { Place, Policy, Query, Scheduler, Summary, Ticket }
 
 pub data Mirror { url: Text, identity: Text, site: web.Site, rate: Rate }
 
 // How many names are looked up at once. Each needs a socket or more.
 pub type Parallel = Int where 1 <= it <= 512
-
-// How a name ended. It's `unconfirmed` if it had some 404s, but not enough to be missing. With no
-// answer at all, it has its last failure.
-pub type Verdict = answer(Answer) | unconfirmed | unanswered(Failure)
 
 // `server` is the URL of the server that gave the answer, or else the latest 404, or else of the
 // last one that was asked. `missing_at` has those that answered 404, in the order that they did.
@@ -56,7 +52,7 @@ shared port Requests = Flights {
   take_reply,
   servers_lacking,
   servers_sending,
-  status,
+  is_open,
   is_duplicate,
   may_leave,
   mark_sent,
@@ -255,17 +251,6 @@ fn run_query(start: fn(take Job) -> Bool) -> (Query, (Int, Failure)?) {
   (query, last_failure)
 }
 
-// True if this is how a wait ended, for a request that then stood so.
-spec fn is_ending_of(ending: Ending, status: Status) -> Bool {
-  match ending {
-    :reply => status is :answered
-    :withdrawn => status is :overtaken
-    :timeout => status is :open | :failed(:timeout)
-    :error => status is :failed(:error(_))
-    :rejection => status is :failed(:rejection(_))
-  }
-}
-
 // A ticket is good for one request, which has a task and a socket of its own.
 fn send(take ticket: Ticket, take place: Place, start: fn(take Job) -> Bool) {
   claim Requests.add.calls.size == 1 and Sockets.occupy.calls.size == 1
@@ -286,24 +271,18 @@ fn end_wait(edit query: Query, number: Int) -> (Int, Failure)? {
     (every Requests.end_wait(ended_number) returned ended {
       ended_number == number
         and identical(ticket, ended.ticket)
-        and is_ending_of(ending, ended.status)
+        and ending == ended.ending
         and held == ended.held
     }) and after Requests.end_wait(_) returned _ { Clock.monotonic returned now }
   }
 
-  Ended { ticket, status, held, place } = Requests.end_wait(number)
-  (ending, failure): (Ending, Failure?) = match take status {
-    :answered => (:reply, none)
-    :overtaken => (:withdrawn, none)
-    :open | :failed(:timeout) => (:timeout, :timeout)
-    :failed(error) => (if error is :rejection(_) { :rejection } else { :error }, error)
-  }
-
+  Ended { ticket, ending, held, place } = Requests.end_wait(number)
   server = ticket.server
   Schedule.end(edit query, ticket, ending, Clock.monotonic(), held)
   schedule_changed.wake_all()
   release(place)
-  (server, try failure)
+  :failed(failure) = ending else return none
+  (server, failure)
 }
 
 fn ask(mirrors: [Mirror], name: Str, job: Job, policy: Policy) {
@@ -317,8 +296,7 @@ fn ask(mirrors: [Mirror], name: Str, job: Job, policy: Policy) {
   }
 
   // An open request is always asked, and it's closed with just what came of that.
-  claim registry.ask called
-    or any Requests.status(number) returned status { number == job.number and status is not :open }
+  claim registry.ask called or any Requests.is_open(number) returned false { number == job.number }
   claim Requests.close.calls.size == 1 and Sockets.vacate.calls.size == 1
   claim before Requests.close(number, outcome) {
     number == job.number
@@ -342,7 +320,7 @@ fn ask(mirrors: [Mirror], name: Str, job: Job, policy: Policy) {
   claim after registry.ask(_, _, _, _) returned :answer(_) { Schedule.note_answer called }
 
   // It may have been dropped before this task began, and then `stop` has already been woken.
-  outcome: Outcome = if Requests.status(job.number) is :open {
+  outcome: Outcome = if Requests.is_open(job.number) {
     with Gate = RequestGate { mirrors, server: job.server, number: job.number } {
       tasks.cancel_on_wake(job.stop, () => {
         registry.ask(mirrors[job.server].site, name, policy.timing.ceiling, policy.redirects)

@@ -3,21 +3,14 @@
 // known by its number.
 import tasks
 import ./identity { Source }
-import ./outcome { Answer, Failure, Outcome }
+import ./outcome { Answer, Ending, Outcome }
 import ./quorum { Quorum }
 import ./scheduler { Place, Ticket }
 
 // A request is `connecting` until all of it has been written. It's `held` after a redirect, or if
-// it's put off just before it's written, and then `resumed` until it has been written afresh. A
-// `dropped` one is no longer wanted, though its task may not have closed it yet.
-type Stage =
-  | connecting
-  | sent
-  | held(since: MonotonicTime)
-  | resumed
-  | dropped
-  | failed(Failure)
-  | answered
+// it's put off just before it's written, and then `resumed` until it has been written afresh. It's
+// `over` once it has closed, or has been dropped and its task is about to close it.
+type Stage = connecting | sent | held(since: MonotonicTime) | resumed | over(Ending)
 
 // `stop` is woken when it's dropped. It has its `place` in the limit until it gives that up, and
 // its `ticket` until its wait ends. Its `source` is its server, until it follows a redirect.
@@ -52,8 +45,8 @@ fn Flight.time_left(self, now: MonotonicTime) -> Duration? {
   if @is_open() { ticket.begun_at + ticket.wait + @time_held - now } else { 0s }
 }
 
-fn Flight.drop(edit self) {
-  @stage = :dropped
+fn Flight.drop(edit self, take ending: Ending) {
+  @stage = :over(ending)
   @stop.wake_all()
 }
 
@@ -63,14 +56,11 @@ pub data Job { number: Int, server: Int, stop: tasks.Notify }
 // A request whose wait is running, or else is due to be ended, with no time `left`.
 pub data Running { number: Int, left: Duration }
 
-// What's left of a wait. `status` is where its request stood, and `held` is how long that had
-// been held. It has no `place` if the request has given that up, or has to keep it.
-pub type Ended { pub ticket: Ticket, pub status: Status, pub held: Duration, pub place: Place? }
+// What's left of a wait. `held` is how long its request had been held. It has no `place` if the
+// request has given that up, or has to keep it.
+pub type Ended { pub ticket: Ticket, pub ending: Ending, pub held: Duration, pub place: Place? }
 
 pub data Reply { server: Int, answer: Answer }
-
-// Where a request stands. It's `overtaken` if another's answer has made it pointless.
-pub type Status = open | answered | overtaken | failed(Failure)
 
 // `reply` is the name's answer: the first record to have come, or else the 404 that was enough.
 // `missing_at` has the servers that have answered 404, in the order that they did, and `sources`
@@ -108,6 +98,13 @@ pub type Flights {
   // Nothing but a request's closing gives an answer.
   claim every method except [close, take_reply] { @reply == old @reply }
   claim every method except [close] { @missing_at == old @missing_at and @sources == old @sources }
+
+  // Only `close` makes an open request answered, and so a sample, or has it overtaken.
+  claim every method except [close] {
+    every number, before in old @flights {
+      not before.is_open() or @flights[number].stage is not :over(:answered | :overtaken)
+    }
+  }
 
   // A request never stops counting as one that's receiving.
   claim every method {
@@ -169,7 +166,8 @@ pub fn Flights.add(edit self, take ticket: Ticket, take place: Place) -> Job {
   claim identical(@flights[result.number].ticket, some(old ticket))
   claim @time_held(result.number) == 0s and @flights[result.number].source == :listed(used)
   claim result.stop == @flights[result.number].stop
-  claim @reply is not none or @missing_at.has(used) or @flights[result.number].stage is :connecting
+  claim @flights[result.number].stage
+    == if @reply is not none or @missing_at.has(used) { :over(:overtaken) } else { :connecting }
 
   server = place.server
   stop = tasks.Notify.new()
@@ -177,7 +175,7 @@ pub fn Flights.add(edit self, take ticket: Ticket, take place: Place) -> Job {
     server,
     source: :listed(server),
     stop,
-    stage: if @is_done_with(server) { :dropped } else { :connecting },
+    stage: if @is_done_with(server) { :over(:overtaken) } else { :connecting },
     place,
     ticket,
   })
@@ -202,21 +200,10 @@ pub fn Flights.take_reply(edit self) -> Reply? {
   @reply.take()
 }
 
-pub fn Flights.status(self, number: Int) -> Status {
-  // Only a request's own answer can make it a reply, and so a sample.
-  claim (result is :answered) == (@flights[number].stage is :answered)
-  claim (result is :open) == @flights[number].is_open()
-  claim (result is :overtaken)
-    == (@flights[number].stage is :dropped
-      and (@reply is not none or @missing_at.has(@flights[number].server)))
-  claim if @flights[number].stage is :failed(failure) { result == :failed(failure) }
+pub fn Flights.is_open(self, number: Int) -> Bool {
+  claim result == (@flights[number].stage is not :over(_))
 
-  match @flights[number].stage {
-    :connecting | :sent | :held(_) | :resumed => :open
-    :dropped => if @is_done_with(@flights[number].server) { :overtaken } else { :failed(:timeout) }
-    :failed(failure) => :failed(failure)
-    :answered => :answered
-  }
+  @flights[number].is_open()
 }
 
 // The listed servers that are sending the record now.
@@ -260,7 +247,7 @@ pub fn Flights.may_leave(self, number: Int) -> Bool {
     }
   }
 
-  @status(number) is :open and not @is_held(number) and not @is_duplicate(number)
+  @is_open(number) and not @is_held(number) and not @is_duplicate(number)
 }
 
 pub fn Flights.mark_sent(edit self, number: Int) {
@@ -367,7 +354,14 @@ pub fn Flights.next_wait(self, now: MonotonicTime) -> Running? {
 pub fn Flights.end_wait(edit self, number: Int) -> Ended {
   require @flights[number].is_awaited()
   claim identical(some(result.ticket), (old @flights)[number].ticket)
-  claim result.status == (old self).status(number) and result.held == (old self).time_held(number)
+  claim result.held == (old self).time_held(number)
+
+  // It ends as its request did, or else as a timeout.
+  claim if (old @flights)[number].is_open() {
+    result.ending is :failed(:timeout)
+  } else {
+    (old @flights)[number].stage == :over(result.ending)
+  }
 
   // A request never gives up its place while it could still leave.
   claim if result.place is not none and (old @flights)[number].is_unsent() {
@@ -391,13 +385,13 @@ pub fn Flights.end_wait(edit self, number: Int) -> Ended {
 
   claim not @flights[number].is_awaited()
 
-  status = @status(number)
   edit flight = @flights[number]
   ticket = flight.ticket.take() else panic("it's awaited")
-  if flight.stage is :connecting and not ticket.is_last { flight.drop() }
+  ending: Ending = if flight.stage is :over(own) { own } else { :failed(:timeout) }
+  if flight.stage is :connecting and not ticket.is_last { flight.drop(ending) }
   place = if flight.is_unsent() { none } else { flight.place.take() }
   @change.wake_all()
-  Ended { ticket, status, held: flight.time_held, place }
+  Ended { ticket, ending, held: flight.time_held, place }
 }
 
 // Notes that a request has closed, and returns its place if it had kept that past its wait.
@@ -407,7 +401,7 @@ pub fn Flights.close(edit self, number: Int, take outcome: Outcome) -> Place? {
   // was dropped, does nothing to the name's other requests.
   claim if (old @flights)[number].is_open() and (old outcome) is :answer(answer) {
     server = (old @flights)[number].server
-    @flights[number].stage is :answered and match answer {
+    @flights[number].stage is :over(:answered) and match answer {
       :record(_, _, _) => @missing_at == old @missing_at and @reply == Reply { server, answer }
       :no_such_record => @missing_at == old @missing_at + [server]
         and if @has_quorum() { @reply == Reply { server, answer } } else { @reply is none }
@@ -424,7 +418,7 @@ pub fn Flights.close(edit self, number: Int, take outcome: Outcome) -> Place? {
   }
 
   claim if (old @flights)[number].is_open() and (old outcome) is :failed(failure) {
-    @flights[number].stage == :failed(failure)
+    @flights[number].stage == :over(:failed(failure))
   }
 
   // The name's answer drops the other open requests, so they count as overtaken and not as
@@ -432,7 +426,7 @@ pub fn Flights.close(edit self, number: Int, take outcome: Outcome) -> Place? {
   claim every other, before in old @flights {
     if other != number and before.is_open() {
       is_pointless = @reply is not none or @missing_at.has(before.server)
-      @flights[other].stage == if is_pointless { :dropped } else { before.stage }
+      @flights[other].stage == if is_pointless { :over(:overtaken) } else { before.stage }
     }
   }
 
@@ -459,12 +453,12 @@ pub fn Flights.close(edit self, number: Int, take outcome: Outcome) -> Place? {
         is_final =
           answer is :record(_, _, _) or @quorum.is_met_by(@missing_at, @sources, @server_count)
         if is_final { @reply = Reply { server, answer } }
-        @flights[number].stage = :answered
+        @flights[number].stage = :over(:answered)
         for edit other in @flights {
-          if other.is_open() and (is_final or other.server == server) { other.drop() }
+          if other.is_open() and (is_final or other.server == server) { other.drop(:overtaken) }
         }
       }
-      :failed(failure) => @flights[number].stage = :failed(failure)
+      :failed(failure) => @flights[number].stage = :over(:failed(failure))
     }
   }
 

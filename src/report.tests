@@ -1,5 +1,5 @@
-import ./batch { Verdict }
 import ./estimate { Estimate, Timing }
+import ./outcome { Verdict }
 
 fn line_for(outcome: Verdict) -> Text {
   line = name_line(Lookup { name: "a", server: "s", outcome })

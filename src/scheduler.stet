@@ -4,6 +4,7 @@ import ./cache { Cache, Capacity }
 import ./choice { Candidate, Standing }
 import ./estimate { Estimate, Event, Timing }
 import ./health { Census, Health, Setback }
+import ./outcome { Ending }
 import ./pace { Pace, Rate }
 import ./quorum { Quorum }
 import ./redirect { MaxRedirects }
@@ -103,9 +104,6 @@ pub type Turn = send(Ticket, Place) | ask_later(Duration) | give_up
 // A held request that began at the server `from`, and is waiting for a place in the limit of `to`.
 // They differ only after a redirect. It goes back to `Scheduler.dequeue`.
 pub unique type Queued { from: Int, to: Int }
-
-// How a wait ended. A request is `withdrawn` if an earlier one's answer makes it pointless.
-pub type Ending = reply | timeout | error | rejection | withdrawn
 
 pub data Summary { estimate: Estimate, is_cached: Bool, requests: Int, failures: Int }
 
@@ -309,7 +307,7 @@ pub fn Scheduler.end(
   claim @keeps_other_servers(old self, used)
 
   // The query never forgets a timeout or an error, and nothing else marks it.
-  claim query.has_failed == ((old query).has_failed or ending is :timeout | :error | :rejection)
+  claim query.has_failed == ((old query).has_failed or ending is :failed(_))
   claim identical(query, Query {
     ..old query,
     awaited: query.awaited,
@@ -324,7 +322,7 @@ pub fn Scheduler.end(
   // It notes a rejection for `blame`.
   claim every server: Int {
     query.rejections.get(server)
-      == if server == used and ending is :rejection {
+      == if server == used and ending is :failed(:rejection(_)) {
         some(@latest_answer(used))
       } else {
         (old query).rejections.get(server)
@@ -333,7 +331,7 @@ pub fn Scheduler.end(
 
   // Karn's rule, and the doubling of the wait. A sample is the time since the request began, less
   // any for which it was held.
-  claim if ending is :reply and not (old query).has_failed {
+  claim if ending is :answered and not (old query).has_failed {
     after = @cache.estimate(used)
     after.has_learned(before, now - (old ticket).begun_at - held)
       and after.wait == estimate.computed_wait(after.smoothed, after.variance, @cache.timing)
@@ -343,7 +341,7 @@ pub fn Scheduler.end(
       and after.is_measured == before.is_measured
       and after.variance == before.variance
       and after.wait
-        == if ending is :timeout {
+        == if ending is :failed(:timeout) {
           min(before.wait * 2, @cache.timing.ceiling)
         } else {
           before.wait
@@ -353,7 +351,7 @@ pub fn Scheduler.end(
   // A timeout, an error or a rejection is one failure, and nothing else is.
   claim every server in 0..@servers.size {
     (requests, failures) = (old self).counts(server)
-    has_failed = server == used and ending is :timeout | :error | :rejection
+    has_failed = server == used and ending is :failed(_)
     @servers[server].requests == requests
       and @servers[server].failures == failures + if has_failed { 1 } else { 0 }
   }
@@ -361,24 +359,24 @@ pub fn Scheduler.end(
   // A server is failing from a timeout or an error until it replies. A rejection alone shows
   // nothing.
   claim match ending {
-    :rejection => @setback(used) == (old self).setback(used)
-    :reply => @setback(used) is none
-    :withdrawn =>
+    :failed(:rejection(_)) => @setback(used) == (old self).setback(used)
+    :answered => @setback(used) is none
+    :overtaken =>
       identical(@servers[used], Server { ..(old @servers)[used], tickets: @servers[used].tickets })
-    :timeout | :error => @setback(used) is some(setback) and setback.at == now
+    :failed(:timeout | :error(_)) => @setback(used) is some(setback) and setback.at == now
   }
 
   // Its penalty is its wait, unless being dropped from the cache has changed that wait since it
   // last failed. Even then it's no less than the wait, and a timeout doubles it, up to the
   // ceiling.
-  claim if ending is :timeout | :error and @setback(used) is some(setback) {
+  claim if ending is :failed(:timeout | :error(_)) and @setback(used) is some(setback) {
     wait = @cache.estimate(used).wait
     setback.penalty >= wait and match (old self).setback(used) {
       none => setback.penalty == wait
       some(earlier) => (earlier.penalty != before.wait or setback.penalty == wait)
         and setback.penalty <= max(earlier.penalty, @cache.timing.ceiling)
         and setback.penalty
-          >= if ending is :timeout {
+          >= if ending is :failed(:timeout) {
             min(earlier.penalty * 2, @cache.timing.ceiling)
           } else {
             earlier.penalty
@@ -387,9 +385,9 @@ pub fn Scheduler.end(
   }
 
   // Its short penalty is no more than this one request's failure would have made it.
-  claim if ending is :timeout | :error and @setback(used) is some(setback) {
+  claim if ending is :failed(:timeout | :error(_)) and @setback(used) is some(setback) {
     wait = (old ticket).wait
-    alone = if ending is :timeout { min(wait * 2, @cache.timing.ceiling) } else { wait }
+    alone = if ending is :failed(:timeout) { min(wait * 2, @cache.timing.ceiling) } else { wait }
     setback.short_penalty == min(alone, setback.penalty)
   }
 
@@ -400,10 +398,10 @@ pub fn Scheduler.end(
   @servers[ticket.server].tickets -= 1
   _ = query.awaited.swap_remove(ticket.server)
   event: Event = match ending {
-    :reply => :reply(now - ticket.begun_at - held, query.has_failed)
-    :timeout => :timeout
-    :error | :rejection => :error
-    :withdrawn => {
+    :answered => :reply(now - ticket.begun_at - held, query.has_failed)
+    :failed(:timeout) => :timeout
+    :failed(:error(_) | :rejection(_)) => :error
+    :overtaken => {
       @cache.mark_used(ticket.server)
       return
     }
@@ -412,18 +410,24 @@ pub fn Scheduler.end(
   @cache.record(ticket.server, event)
 
   edit server = @servers[ticket.server]
-  if ending is :reply {
+  if ending is :answered {
     server.health.recover()
     return
   }
 
   server.failures += 1
   query.has_failed = true
-  if ending is :rejection {
+  if ending is :failed(:rejection(_)) {
     query.rejections[ticket.server] = server.health.latest_answer
   } else {
     wait = @cache.estimate(ticket.server).wait
-    server.health.set_back(now, ticket.wait, wait, @cache.timing.ceiling, ending is :timeout)
+    server.health.set_back(
+      now,
+      ticket.wait,
+      wait,
+      @cache.timing.ceiling,
+      ending is :failed(:timeout),
+    )
   }
 }
 

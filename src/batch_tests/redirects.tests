@@ -1,6 +1,6 @@
 // An attempt and its redirects are one request, which belongs to the server that was asked.
 import fake_net
-import ../batch { Verdict }
+import ../outcome { Verdict }
 import ../scheduler { Policy }
 import ./fake_servers { Fake, address_of, after, dead, moved, record_at }
 import ./generated { BatchSize, Drawn, Few, SmallRate, Target }

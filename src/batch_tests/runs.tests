@@ -3,8 +3,9 @@ import fake_net
 import sim
 import test_peers { with_peers }
 import web
-import ../batch { Mirror, Parallel, Results, Verdict }
+import ../batch { Mirror, Parallel, Results }
 import ../estimate { Timing }
+import ../outcome { Verdict }
 import ../quorum { Quorum }
 import ../room { MaxOpen, Room }
 import ../scheduler { Policy }
