@@ -48,8 +48,8 @@ shared port Schedule = Scheduler {
 shared port Requests = Flights {
   changed,
   add,
-  has_reply,
-  take_reply,
+  is_settled,
+  take_final_answer,
   servers_lacking,
   servers_sending,
   is_open,
@@ -103,7 +103,7 @@ pub fn run(
   }
 }
 
-// A wait only says when to send the name again. A reply is worth having until the ceiling, so the
+// A wait only says when to send the name again. An answer is worth having until the ceiling, so the
 // lookup ends at the first record or the 404 that's enough, or else once every request has closed.
 fn look_up(mirrors: [Mirror], name: Str, policy: Policy) -> Lookup {
   with Requests = Flights.new(policy.quorum, mirrors.size) {
@@ -127,16 +127,16 @@ fn conclude(
 ) -> Lookup {
   claim result.name == name
 
-  // A name that has an answer is reported with it, and with the server that gave it.
-  claim Requests.take_reply.calls.size == 1
-  claim every Requests.take_reply() returned first {
-    first is not some(reply)
-      or (result.server == mirrors[reply.server].url and result.outcome == :answer(reply.answer))
+  // A name that's settled is reported with its final answer, and with the server that gave that.
+  claim Requests.take_final_answer.calls.size == 1
+  claim every Requests.take_final_answer() returned first {
+    first is not some(final)
+      or (result.server == mirrors[final.server].url and result.outcome == :answer(final.answer))
   }
 
   // Any other is never found or missing. It's unconfirmed just if it had a 404.
   claim last Requests.servers_lacking returned servers and servers == result.missing_at
-  claim every Requests.take_reply() returned first {
+  claim every Requests.take_final_answer() returned first {
     first is not none
       or if result.missing_at.last() is some(latest) {
         result.outcome is :unconfirmed and result.server == mirrors[latest].url
@@ -145,19 +145,19 @@ fn conclude(
       }
   }
 
-  // Rejections count against their servers just if the name has an answer.
+  // Rejections count against their servers just if the name is settled.
   claim (result.outcome is :answer(_)) == Schedule.blame called
 
   missing_at = Requests.servers_lacking()
   (server, outcome): (Int, Verdict) = match (
-    Requests.take_reply(),
+    Requests.take_final_answer(),
     missing_at.last(),
     last_failure,
   ) {
-    (some(reply), _, _) => (reply.server, :answer(take reply.answer))
+    (some(final), _, _) => (final.server, :answer(take final.answer))
     (none, some(latest), _) => (latest, :unconfirmed)
     (none, none, some((asked, failure))) => (asked, :unanswered(failure))
-    else => panic("a query with no reply has failed at every server before it's given up")
+    else => panic("a query with no answer has failed at every server before it's given up")
   }
 
   if outcome is :answer(_) {
@@ -169,11 +169,11 @@ fn conclude(
 }
 
 // Ends each of a name's waits when it's over, and sends the name whenever none is running and the
-// scheduler says to. It goes on until no wait is left, and the name has its answer or is given up.
+// scheduler says to. It goes on until no wait is left, and the name is settled or given up.
 // Returns its query, and the last server whose wait ended without an answer, and why.
 fn run_query(start: fn(take Job) -> Bool) -> (Query, (Int, Failure)?) {
-  // It stops only once the name has an answer, or the scheduler has given it up.
-  claim Requests.has_reply returned true
+  // It stops only once the name is settled, or the scheduler has given it up.
+  claim Requests.is_settled returned true
     or any Schedule.begin(_, _) returned turn { turn is :give_up }
 
   // Every ticket is used. By then its wait has been ended, and none is ended before it's over.
@@ -222,7 +222,7 @@ fn run_query(start: fn(take Job) -> Bool) -> (Query, (Int, Failure)?) {
 
   changed = Requests.changed()
   var query = Query.new(), last_failure: (Int, Failure)? = none
-  while Requests.has_wait() or not Requests.has_reply() {
+  while Requests.has_wait() or not Requests.is_settled() {
     if Requests.next_wait(Clock.monotonic()) is some(next) {
       if next.left > 0s {
         _ = changed.wait(next.left)
@@ -304,7 +304,7 @@ fn ask(mirrors: [Mirror], name: Str, job: Job, policy: Policy) {
       and every registry.ask(_, _, _, _) returned got { got == outcome }
   }
 
-  // This outlasts the wait, so it tells the scheduler nothing of a reply but which server gave it.
+  // This outlasts the wait, so all that it tells the scheduler of an answer is who gave it.
   claim never uses Schedule except [
     Schedule.release,
     Schedule.note_answer,

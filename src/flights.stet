@@ -60,9 +60,9 @@ pub data Running { number: Int, left: Duration }
 // request has given that up, or has to keep it.
 pub type Ended { pub ticket: Ticket, pub ending: Ending, pub held: Duration, pub place: Place? }
 
-pub data Reply { server: Int, answer: Answer }
+// The answer that settles a name: the first record to come, or else the 404 that's enough.
+pub data FinalAnswer { server: Int, answer: Answer }
 
-// `reply` is the name's answer: the first record to have come, or else the 404 that was enough.
 // `missing_at` has the servers that have answered 404, in the order that they did, and `sources`
 // is where those 404s came from.
 pub type Flights {
@@ -70,33 +70,33 @@ pub type Flights {
   server_count: Int,
   change: tasks.Notify,
   flights: List<Flight> = [],
-  reply: Reply? = none,
+  final_answer: FinalAnswer? = none,
   missing_at: List<Int> = [],
   sources: Set<Source> = Set(),
 }
-  // No request is open once a name has its answer, or at a server that has answered 404.
+  // No request is open once a name is settled, or at a server that has answered 404.
   claim every flight in @flights {
-    not flight.is_open() or (@reply is none and not @missing_at.has(flight.server))
+    not flight.is_open() or (@final_answer is none and not @missing_at.has(flight.server))
   }
 
   // A name is missing only after a 404 through an origin, from enough different sources, or
   // through every server.
   claim every server in @missing_at { @missing_at.count(each => each == server) == 1 }
-  claim if @reply is some(reply) and reply.answer is :no_such_record {
-    @has_quorum() and @missing_at.last() == reply.server
+  claim if @final_answer is some(final) and final.answer is :no_such_record {
+    @has_quorum() and @missing_at.last() == final.server
   }
 
   claim every method {
     identical(@quorum, old @quorum) and @server_count == old @server_count
   }
 
-  // The first answer is never replaced.
-  claim every method except [take_reply] {
-    if old @reply is not none { @reply == old @reply }
+  // The final answer is never replaced.
+  claim every method except [take_final_answer] {
+    if old @final_answer is not none { @final_answer == old @final_answer }
   }
 
   // Nothing but a request's closing gives an answer.
-  claim every method except [close, take_reply] { @reply == old @reply }
+  claim every method except [close, take_final_answer] { @final_answer == old @final_answer }
   claim every method except [close] { @missing_at == old @missing_at and @sources == old @sources }
 
   // Only `close` makes an open request answered, and so a sample, or has it overtaken.
@@ -143,7 +143,7 @@ spec fn Flights.keeps_others(self, before: Flights, number: Int) -> Bool {
 }
 
 pub fn Flights.new(quorum: Quorum, server_count: Int) -> Flights {
-  claim result.flights.is_empty() and result.reply is none and result.missing_at.is_empty()
+  claim result.flights.is_empty() and result.final_answer is none and result.missing_at.is_empty()
   claim result.sources.is_empty()
   claim identical(result.quorum, quorum) and result.server_count == server_count
 
@@ -153,7 +153,7 @@ pub fn Flights.new(quorum: Quorum, server_count: Int) -> Flights {
 spec fn Flights.has_quorum(self) -> Bool { @quorum.is_met_by(@missing_at, @sources, @server_count) }
 
 // True if there's nothing more to learn from this server.
-fn Flights.is_done_with(self, server: Int) -> Bool { @has_reply() or @missing_at.has(server) }
+fn Flights.is_done_with(self, server: Int) -> Bool { @is_settled() or @missing_at.has(server) }
 
 // A request that's already pointless is dropped from the start.
 pub fn Flights.add(edit self, take ticket: Ticket, take place: Place) -> Job {
@@ -167,7 +167,11 @@ pub fn Flights.add(edit self, take ticket: Ticket, take place: Place) -> Job {
   claim @time_held(result.number) == 0s and @flights[result.number].source == :listed(used)
   claim result.stop == @flights[result.number].stop
   claim @flights[result.number].stage
-    == if @reply is not none or @missing_at.has(used) { :over(:overtaken) } else { :connecting }
+    == if @final_answer is not none or @missing_at.has(used) {
+      :over(:overtaken)
+    } else {
+      :connecting
+    }
 
   server = place.server
   stop = tasks.Notify.new()
@@ -186,7 +190,7 @@ pub fn Flights.add(edit self, take ticket: Ticket, take place: Place) -> Job {
 // This is woken when a request closes, and when a wait ends, stands still or goes on.
 pub fn Flights.changed(self) -> tasks.Notify { @change }
 
-pub fn Flights.has_reply(self) -> Bool { @reply is not none }
+pub fn Flights.is_settled(self) -> Bool { @final_answer is not none }
 
 pub fn Flights.servers_lacking(self) -> List<Int> {
   claim result == @missing_at
@@ -194,10 +198,10 @@ pub fn Flights.servers_lacking(self) -> List<Int> {
   @missing_at
 }
 
-pub fn Flights.take_reply(edit self) -> Reply? {
-  claim result == old @reply
+pub fn Flights.take_final_answer(edit self) -> FinalAnswer? {
+  claim result == old @final_answer
 
-  @reply.take()
+  @final_answer.take()
 }
 
 pub fn Flights.is_open(self, number: Int) -> Bool {
@@ -396,18 +400,25 @@ pub fn Flights.end_wait(edit self, number: Int) -> Ended {
 
 // Notes that a request has closed, and returns its place if it had kept that past its wait.
 pub fn Flights.close(edit self, number: Int, take outcome: Outcome) -> Place? {
-  // An answer to an open request is kept, with its server, however late it is. It's the name's
-  // answer if it's a record, or the 404 that's enough. A failure, or an answer to a request that
+  // An answer to an open request is kept, with its server, however late it is. It settles the
+  // name if it's a record, or the 404 that's enough. A failure, or an answer to a request that
   // was dropped, does nothing to the name's other requests.
   claim if (old @flights)[number].is_open() and (old outcome) is :answer(answer) {
     server = (old @flights)[number].server
     @flights[number].stage is :over(:answered) and match answer {
-      :record(_, _, _) => @missing_at == old @missing_at and @reply == Reply { server, answer }
+      :record(_, _, _) => @missing_at == old @missing_at
+        and @final_answer == FinalAnswer { server, answer }
       :no_such_record => @missing_at == old @missing_at + [server]
-        and if @has_quorum() { @reply == Reply { server, answer } } else { @reply is none }
+        and if @has_quorum() {
+          @final_answer == FinalAnswer { server, answer }
+        } else {
+          @final_answer is none
+        }
     }
   } else {
-    @reply == old @reply and @missing_at == old @missing_at and @keeps_others(old self, number)
+    @final_answer == old @final_answer
+      and @missing_at == old @missing_at
+      and @keeps_others(old self, number)
   }
 
   // A source counts just when a 404 comes from it, and only once.
@@ -421,11 +432,11 @@ pub fn Flights.close(edit self, number: Int, take outcome: Outcome) -> Place? {
     @flights[number].stage == :over(:failed(failure))
   }
 
-  // The name's answer drops the other open requests, so they count as overtaken and not as
+  // The final answer drops the other open requests, so they count as overtaken and not as
   // failures. A 404 that isn't enough drops just those at its own server.
   claim every other, before in old @flights {
     if other != number and before.is_open() {
-      is_pointless = @reply is not none or @missing_at.has(before.server)
+      is_pointless = @final_answer is not none or @missing_at.has(before.server)
       @flights[other].stage == if is_pointless { :over(:overtaken) } else { before.stage }
     }
   }
@@ -452,7 +463,7 @@ pub fn Flights.close(edit self, number: Int, take outcome: Outcome) -> Place? {
 
         is_final =
           answer is :record(_, _, _) or @quorum.is_met_by(@missing_at, @sources, @server_count)
-        if is_final { @reply = Reply { server, answer } }
+        if is_final { @final_answer = FinalAnswer { server, answer } }
         @flights[number].stage = :over(:answered)
         for edit other in @flights {
           if other.is_open() and (is_final or other.server == server) { other.drop(:overtaken) }

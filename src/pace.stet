@@ -3,7 +3,7 @@
 // A request leaves at some unknown time after it's begun, because connecting comes first. If only
 // beginnings were counted, slow connections could bunch up with quick ones. So a request holds its
 // place from when it begins until a second after it has ended. One that has left counts as ended
-// once its wait is over, even if it's still open for a late reply.
+// once its wait is over, even if it's still open for a late answer.
 import rate_limit
 
 // Requests in one second. The upper bound is the most that a rate_limit.Window can count.

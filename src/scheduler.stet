@@ -356,7 +356,7 @@ pub fn Scheduler.end(
       and @servers[server].failures == failures + if has_failed { 1 } else { 0 }
   }
 
-  // A server is failing from a timeout or an error until it replies. A rejection alone shows
+  // A server is failing from a timeout or an error until it answers. A rejection alone shows
   // nothing.
   claim match ending {
     :failed(:rejection(_)) => @setback(used) == (old self).setback(used)
@@ -436,7 +436,7 @@ spec fn Scheduler.is_suspect(self, query: Query, server: Int) -> Bool {
   query.rejections.get(server) == some(@latest_answer(server))
 }
 
-// Call this once a query has its answer, which shows that its rejections weren't the name's fault.
+// Call this once a name is settled, which shows that its rejections weren't the name's fault.
 pub fn Scheduler.blame(edit self, query: Query, now: MonotonicTime) {
   claim identical(@cache, old @cache)
 
