@@ -1,7 +1,7 @@
 // The estimates of the most recently used servers. A server is known by its place in the
 // operator's list.
 import lru
-import ./estimate { Estimate, Event, Timing }
+import ./estimate { Estimate, Observation, Timing }
 
 pub type Capacity = Int where it >= 1
 
@@ -82,12 +82,12 @@ pub fn Cache.mark_used(edit self, server: Int) {
   @store(server, @estimate(server))
 }
 
-// Applies the end of a request, which also counts as a use.
-pub fn Cache.record(edit self, server: Int, event: Event) {
+// This also counts as a use.
+pub fn Cache.record(edit self, server: Int, observation: Observation) {
   claim @is_after_use(old self, server)
-  claim @estimate(server) == (old self).estimate(server).after(event, @timing)
+  claim @estimate(server) == (old self).estimate(server).after(observation, @timing)
 
-  @store(server, @estimate(server).after(event, @timing))
+  @store(server, @estimate(server).after(observation, @timing))
 }
 
 // `put` alone would do, but it only promises to keep the other entries if the key is new and fits.

@@ -2,8 +2,8 @@ const timing = Timing { initial: 300ms, floor: 200ms, ceiling: 5s }
 
 test "the least recently used server is dropped, and starts afresh" {
   var cache = Cache.new(timing, 2)
-  cache.record(0, :reply(10ms, false))
-  cache.record(1, :reply(20ms, false))
+  cache.record(0, :sample(10ms))
+  cache.record(1, :sample(20ms))
   cache.record(1, :timeout)
   cache.mark_used(0)
   expect cache.is_full() and cache.estimate(1).wait == 400ms
@@ -22,15 +22,15 @@ type SmallCapacity = Int where 1 <= it <= 4
 
 test "the cache agrees with a list that's kept in order of use" (
   capacity: SmallCapacity,
-  steps: List<(FewServers, Event?)>,
+  steps: List<(FewServers, Observation?)>,
 ) {
   var cache = Cache.new(timing, capacity), model = List<(Int, Estimate)>()
-  for (server, event) in steps {
+  for (server, observation) in steps {
     var estimate = Estimate.initial(timing)
     if model.find_where(row => row.0 == server) is some(at) { estimate = model.remove(at).1 }
-    if event is some(ended) {
-      cache.record(server, ended)
-      estimate = estimate.after(ended, timing)
+    if observation is some(seen) {
+      cache.record(server, seen)
+      estimate = estimate.after(seen, timing)
     } else {
       cache.mark_used(server)
     }

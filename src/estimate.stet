@@ -15,9 +15,8 @@ pub type Estimate {
   pub readonly is_measured: Bool,
 }
 
-// How a request ended. An `error` is anything but a reply or a timeout, such as a refused
-// connection or a 503.
-pub type Event = reply(round_trip: Duration, was_resent: Bool) | timeout | error
+// All that can change an estimate: a round trip that was measured, or a wait that ran out.
+pub type Observation = sample(Duration) | timeout
 
 // The margin is at least half of the estimate. Requests that overlap give nearly equal samples, so
 // the variance falls to almost nothing, and a reply that was a moment late would time out.
@@ -56,29 +55,26 @@ pub spec fn Estimate.has_learned(self, before: Estimate, sample: Duration) -> Bo
     }
 }
 
-// Returns the estimate that follows this one once a request has ended.
-pub fn Estimate.after(self, event: Event, timing: Timing) -> Estimate {
+pub fn Estimate.after(self, observation: Observation, timing: Timing) -> Estimate {
   proved require timing.allows(@wait)
   claim timing.floor <= result.wait <= timing.ceiling
 
-  // Karn's rule: only a reply to a request that was sent once is a sample.
-  claim if event is :reply(sample, false) {
+  claim if observation is :sample(sample) {
     result.has_learned(self, sample)
       and result.wait == computed_wait(result.smoothed, result.variance, timing)
   } else {
     result.smoothed == @smoothed
       and result.is_measured == @is_measured
       and result.variance == @variance
-      and result.wait == if event is :timeout { min(@wait * 2, timing.ceiling) } else { @wait }
+      and result.wait == min(@wait * 2, timing.ceiling)
   }
 
   // Trouble never makes the tool less patient with a server.
-  claim if event is not :reply(_, false) { result.wait >= @wait }
+  claim if observation is :timeout { result.wait >= @wait }
 
-  match event {
-    :reply(round_trip, false) => @with_sample(round_trip, timing)
+  match observation {
+    :sample(round_trip) => @with_sample(round_trip, timing)
     :timeout => Estimate { ..self, wait: min(@wait * 2, timing.ceiling) }
-    :reply(_, true) | :error => self
   }
 }
 

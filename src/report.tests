@@ -47,7 +47,7 @@ test "any record stays on its line, and reads back exactly" (body: List<u8>) {
 
 test "a server's times are in milliseconds" {
   timing = Timing { initial: 300ms, floor: 200ms, ceiling: 5s }
-  estimate = Estimate.initial(timing).after(:reply(12_346us, false), timing)
+  estimate = Estimate.initial(timing).after(:sample(12_346us), timing)
   expect server_line("s", Summary { estimate, is_cached: true, requests: 3, failures: 1 })
     == `{"server":"s","estimate_ms":12.346,"variance_ms":6.173,"wait_ms":200,`
       + `"failures":1,"requests":3,"cached":true}`

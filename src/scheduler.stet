@@ -2,7 +2,7 @@
 // clock and sends nothing itself. A server is known by its place in the operator's list.
 import ./cache { Cache, Capacity }
 import ./choice { Candidate, Standing }
-import ./estimate { Estimate, Event, Timing }
+import ./estimate { Estimate, Observation, Timing }
 import ./health { Census, Health, Setback }
 import ./outcome { Ending }
 import ./pace { Pace, Rate }
@@ -348,6 +348,11 @@ pub fn Scheduler.end(
         }
   }
 
+  // Trouble never makes the tool less patient with a server.
+  claim if ending is not :answered or (old query).has_failed {
+    @cache.estimate(used).wait >= before.wait
+  }
+
   // A timeout, an error or a rejection is one failure, and nothing else is.
   claim every server in 0..@servers.size {
     (requests, failures) = (old self).counts(server)
@@ -395,40 +400,45 @@ pub fn Scheduler.end(
   claim @servers[used].tickets == (old @servers)[used].tickets - 1
   claim every server in 0..@servers.size { identical(@pace(server), (old self).pace(server)) }
 
-  @servers[ticket.server].tickets -= 1
-  _ = query.awaited.swap_remove(ticket.server)
-  event: Event = match ending {
-    :answered => :reply(now - ticket.begun_at - held, query.has_failed)
-    :failed(:timeout) => :timeout
-    :failed(:error(_) | :rejection(_)) => :error
-    :overtaken => {
-      @cache.mark_used(ticket.server)
-      return
-    }
+  round_trip = now - ticket.begun_at - held
+  match observation_of(ending, round_trip, was_resent: query.has_failed) {
+    some(observation) => @cache.record(ticket.server, observation)
+    none => @cache.mark_used(ticket.server)
   }
-
-  @cache.record(ticket.server, event)
 
   edit server = @servers[ticket.server]
-  if ending is :answered {
-    server.health.recover()
-    return
-  }
+  server.end_wait(ticket, ending, @cache, now)
+  query.end_wait(ticket.server, ending, server.health)
+}
 
-  server.failures += 1
-  query.has_failed = true
-  if ending is :failed(:rejection(_)) {
-    query.rejections[ticket.server] = server.health.latest_answer
-  } else {
-    wait = @cache.estimate(ticket.server).wait
-    server.health.set_back(
-      now,
-      ticket.wait,
-      wait,
-      @cache.timing.ceiling,
-      ending is :failed(:timeout),
-    )
+// Karn's rule: the answer to a name that was resent isn't a sample.
+fn observation_of(ending: Ending, round_trip: Duration, was_resent: Bool) -> Observation? {
+  match ending {
+    :answered => if was_resent { none } else { :sample(round_trip) }
+    :failed(:timeout) => :timeout
+    :failed(:error(_) | :rejection(_)) | :overtaken => none
   }
+}
+
+// `cache` already has the wait that this ending leaves the server with.
+fn Server.end_wait(edit self, ticket: Ticket, ending: Ending, cache: Cache, now: MonotonicTime) {
+  @tickets -= 1
+  if ending is :failed(_) { @failures += 1 }
+  match ending {
+    :answered => @health.recover()
+    :failed(:timeout | :error(_)) => {
+      wait = cache.estimate(ticket.server).wait
+      @health.set_back(now, ticket.wait, wait, cache.timing.ceiling, ending is :failed(:timeout))
+    }
+    :failed(:rejection(_)) | :overtaken => {}
+  }
+}
+
+fn Query.end_wait(edit self, server: Int, ending: Ending, health: Health) {
+  _ = @awaited.swap_remove(server)
+  :failed(failure) = ending else return
+  @has_failed = true
+  if failure is :rejection(_) { @rejections[server] = health.latest_answer }
 }
 
 // True if this server rejected the query, and has answered nothing since.

@@ -51,6 +51,11 @@ fn Bench.delay_for(edit self, edit query: Query) -> Duration? {
   if @scheduler.begin(edit query, @now) is :ask_later(delay) { delay } else { none }
 }
 
+fn Bench.numbers(self, server: Int) -> (Duration, Duration, Duration) {
+  known = @scheduler.cache.estimate(server)
+  (known.smoothed, known.variance, known.wait)
+}
+
 test "each server is measured once, and then the fastest is used" {
   var bench = Bench.new([100, 100, 100])
   expect bench.send_new(:answered, 50ms) == 0
@@ -66,6 +71,18 @@ test "a query that has moved to another server after a timeout isn't a sample th
   expect bench.scheduler.cache.estimate(1) == estimate.Estimate.initial(timing)
   expect bench.scheduler.servers.map(server => (server.requests, server.failures))
     == [(1, 1), (1, 0)]
+}
+
+test "a doubled wait outlasts errors and answers to resent requests" {
+  var bench = Bench.new([100]), resent = Query.new()
+  _ = bench.send_new(:answered, 100ms)
+  _ = bench.send(edit resent, timeout, 300ms)
+  _ = bench.send_new(error, 0s)
+  _ = bench.send(edit resent, :answered, 1ms)
+  expect bench.numbers(0) == (100ms, 50ms, 600ms)
+
+  _ = bench.send_new(:answered, 100ms)
+  expect bench.numbers(0) == (100ms, 37500us, 250ms)
 }
 
 test "a query is given up once every server has had its attempts" {
