@@ -7,7 +7,7 @@ import tasks
 import web
 import ./flights { Ended, Flights, Job }
 import ./identity { Source }
-import ./outcome { Failure, Outcome, Verdict }
+import ./outcome { Outcome, Verdict }
 import ./pace { Rate }
 import ./registry { Gate, Redirect }
 import ./room { Room }
@@ -107,7 +107,7 @@ pub fn run(
 // lookup ends at the first record or the 404 that's enough, or else once every request has closed.
 fn look_up(mirrors: [Mirror], name: Str, policy: Policy) -> Lookup {
   with Requests = Flights.new(policy.quorum, mirrors.size) {
-    (query, last_failure) = queue.Queue<Job>.new(1).feed_workers(
+    query = queue.Queue<Job>.new(1).feed_workers(
       max_tasks: tasks.unlimited,
       start => run_query(start),
       job => ask(mirrors, name, job, policy),
@@ -115,16 +115,11 @@ fn look_up(mirrors: [Mirror], name: Str, policy: Policy) -> Lookup {
       panic("a request's task was stopped")
     }
 
-    conclude(mirrors, name, query, last_failure)
+    conclude(mirrors, name, query)
   }
 }
 
-fn conclude(
-  mirrors: [Mirror],
-  name: Str,
-  query: Query,
-  take last_failure: (Int, Failure)?,
-) -> Lookup {
+fn conclude(mirrors: [Mirror], name: Str, query: Query) -> Lookup {
   claim result.name == name
 
   // A name that's settled is reported with its final answer, and with the server that gave that.
@@ -152,11 +147,11 @@ fn conclude(
   (server, outcome): (Int, Verdict) = match (
     Requests.take_final_answer(),
     missing_at.last(),
-    last_failure,
+    query.last_failure,
   ) {
     (some(final), _, _) => (final.server, :answer(take final.answer))
     (none, some(latest), _) => (latest, :unconfirmed)
-    (none, none, some((asked, failure))) => (asked, :unanswered(failure))
+    (none, none, some(failed)) => (failed.server, :unanswered(failed.failure))
     else => panic("a query with no answer has failed at every server before it's given up")
   }
 
@@ -170,8 +165,7 @@ fn conclude(
 
 // Ends each of a name's waits when it's over, and sends the name whenever none is running and the
 // scheduler says to. It goes on until no wait is left, and the name is settled or given up.
-// Returns its query, and the last server whose wait ended without an answer, and why.
-fn run_query(start: fn(take Job) -> Bool) -> (Query, (Int, Failure)?) {
+fn run_query(start: fn(take Job) -> Bool) -> Query {
   // It stops only once the name is settled, or the scheduler has given it up.
   claim Requests.is_settled returned true
     or any Schedule.begin(_, _) returned turn { turn is :give_up }
@@ -221,15 +215,10 @@ fn run_query(start: fn(take Job) -> Bool) -> (Query, (Int, Failure)?) {
   }
 
   changed = Requests.changed()
-  var query = Query.new(), last_failure: (Int, Failure)? = none
+  var query = Query.new()
   while Requests.has_wait() or not Requests.is_settled() {
     if Requests.next_wait(Clock.monotonic()) is some(next) {
-      if next.left > 0s {
-        _ = changed.wait(next.left)
-      } else if end_wait(edit query, next.number) is some(failure) {
-        last_failure = failure
-      }
-
+      if next.left > 0s { _ = changed.wait(next.left) } else { end_wait(edit query, next.number) }
       continue
     }
 
@@ -248,7 +237,7 @@ fn run_query(start: fn(take Job) -> Bool) -> (Query, (Int, Failure)?) {
     }
   }
 
-  (query, last_failure)
+  query
 }
 
 // A ticket is good for one request, which has a task and a socket of its own.
@@ -262,8 +251,8 @@ fn send(take ticket: Ticket, take place: Place, start: fn(take Job) -> Bool) {
   if not start(Requests.add(ticket, place)) { panic("nothing cancels a batch") }
 }
 
-// Tells the scheduler how a request's wait ended. Returns its server and why, if it was a failure.
-fn end_wait(edit query: Query, number: Int) -> (Int, Failure)? {
+// Tells the scheduler how a request's wait ended.
+fn end_wait(edit query: Query, number: Int) {
   claim Requests.end_wait.calls.size == 1 and Schedule.end.calls.size == 1
 
   // It's given that request's ticket, and a time that was read once the wait had ended.
@@ -277,12 +266,9 @@ fn end_wait(edit query: Query, number: Int) -> (Int, Failure)? {
   }
 
   Ended { ticket, ending, held, place } = Requests.end_wait(number)
-  server = ticket.server
   Schedule.end(edit query, ticket, ending, Clock.monotonic(), held)
   schedule_changed.wake_all()
   release(place)
-  :failed(failure) = ending else return none
-  (server, failure)
 }
 
 fn ask(mirrors: [Mirror], name: Str, job: Job, policy: Policy) {

@@ -4,7 +4,7 @@ import ./cache { Cache, Capacity }
 import ./choice { Candidate, Standing }
 import ./estimate { Estimate, Observation, Timing }
 import ./health { Census, Health, Setback }
-import ./outcome { Ending }
+import ./outcome { Ending, Failure }
 import ./pace { Pace, Rate }
 import ./quorum { Quorum }
 import ./redirect { MaxRedirects }
@@ -65,18 +65,20 @@ pub type Scheduler {
 // How often a query has gone to one server, and when the latest of those waits runs out.
 data Sends { count: Int, deadline: MonotonicTime }
 
+pub data FailedWait { server: Int, failure: Failure }
+
 // The lookup of one name. It has more than one ticket only if one of its requests has been held.
 pub type Query {
   sends: Map<Int, Sends> = Map(),
-  awaited: Set<Int> = Set(),  // the servers that it has a ticket for
+  awaited: Set<Int> = Set(),          // the servers that it has a ticket for
   rejections: Map<Int, Int> = Map(),  // the servers that rejected it, and their latest answers then
-  pub readonly has_failed: Bool = false,  // it has had a timeout, an error or a rejection
+  pub readonly last_failure: FailedWait? = none,
   pub sending_at: Set<Int> = Set(),  // the servers that are sending its record now
   pub missing_at: Set<Int> = Set(),  // the servers that have answered 404 for it
 }
 
 pub fn Query.new() -> Query {
-  claim result.sends.is_empty() and not result.has_failed and result.missing_at.is_empty()
+  claim result.sends.is_empty() and result.last_failure is none and result.missing_at.is_empty()
   claim result.rejections.is_empty() and result.awaited.is_empty()
 
   Query {}
@@ -194,7 +196,8 @@ spec fn Scheduler.is_free_for(self, query: Query, server: Int, now: MonotonicTim
 pub fn Scheduler.begin(edit self, edit query: Query, now: MonotonicTime) -> Turn {
   claim (result is :give_up) == every server in 0..@servers.size { @is_used_up(old query, server) }
   claim if result is :send(ticket, _) { not @is_ruled_out(old query, ticket.server) }
-  claim query.has_failed == (old query).has_failed and query.missing_at == (old query).missing_at
+  claim query.last_failure == (old query).last_failure
+  claim query.missing_at == (old query).missing_at
   claim if result is not :send(_, _) { identical(self, old self) and identical(query, old query) }
 
   // A query is never kept from a server that could take it and isn't passed over.
@@ -306,12 +309,18 @@ pub fn Scheduler.end(
   claim @cache.is_after_use(old @cache, used)
   claim @keeps_other_servers(old self, used)
 
-  // The query never forgets a timeout or an error, and nothing else marks it.
-  claim query.has_failed == ((old query).has_failed or ending is :failed(_))
+  // The query keeps its latest failure, and nothing else changes that.
+  claim query.last_failure
+    == if ending is :failed(failure) {
+      some(FailedWait { server: used, failure })
+    } else {
+      (old query).last_failure
+    }
+
   claim identical(query, Query {
     ..old query,
     awaited: query.awaited,
-    has_failed: query.has_failed,
+    last_failure: query.last_failure,
     rejections: query.rejections,
   })
 
@@ -331,7 +340,7 @@ pub fn Scheduler.end(
 
   // Karn's rule, and the doubling of the wait. A sample is the time since the request began, less
   // any for which it was held.
-  claim if ending is :answered and not (old query).has_failed {
+  claim if ending is :answered and (old query).last_failure is none {
     after = @cache.estimate(used)
     after.has_learned(before, now - (old ticket).begun_at - held)
       and after.wait == estimate.computed_wait(after.smoothed, after.variance, @cache.timing)
@@ -349,7 +358,7 @@ pub fn Scheduler.end(
   }
 
   // Trouble never makes the tool less patient with a server.
-  claim if ending is not :answered or (old query).has_failed {
+  claim if ending is not :answered or (old query).last_failure is not none {
     @cache.estimate(used).wait >= before.wait
   }
 
@@ -401,7 +410,7 @@ pub fn Scheduler.end(
   claim every server in 0..@servers.size { identical(@pace(server), (old self).pace(server)) }
 
   round_trip = now - ticket.begun_at - held
-  match observation_of(ending, round_trip, was_resent: query.has_failed) {
+  match observation_of(ending, round_trip, was_resent: query.last_failure is not none) {
     some(observation) => @cache.record(ticket.server, observation)
     none => @cache.mark_used(ticket.server)
   }
@@ -437,7 +446,7 @@ fn Server.end_wait(edit self, ticket: Ticket, ending: Ending, cache: Cache, now:
 fn Query.end_wait(edit self, server: Int, ending: Ending, health: Health) {
   _ = @awaited.swap_remove(server)
   :failed(failure) = ending else return
-  @has_failed = true
+  @last_failure = FailedWait { server, failure }
   if failure is :rejection(_) { @rejections[server] = health.latest_answer }
 }
 
