@@ -20,9 +20,9 @@ pub type Parallel = Int where 1 <= it <= 512
 
 // `server` is the URL of the server that gave the answer, or else the latest 404, or else of the
 // last one that was asked. `missing_at` has those that answered 404, in the order that they did.
-pub data Lookup { name: Text, server: Text, outcome: Verdict, missing_at: List<Int> = [] }
+pub data Lookup { name: Text, server: Text, verdict: Verdict, missing_at: List<Int> = [] }
 
-pub fn Lookup.is_found(self) -> Bool { @outcome is :answer(:record(_, _, _)) }
+pub fn Lookup.is_found(self) -> Bool { @verdict is :answer(:record(_, _, _)) }
 
 // Both lists are in the operator's order.
 pub data Results { lookups: List<Lookup>, servers: List<Summary> }
@@ -126,7 +126,7 @@ fn conclude(mirrors: [Mirror], name: Str, query: Query) -> Lookup {
   claim Requests.take_final_answer.calls.size == 1
   claim every Requests.take_final_answer() returned first {
     first is not some(final)
-      or (result.server == mirrors[final.server].url and result.outcome == :answer(final.answer))
+      or (result.server == mirrors[final.server].url and result.verdict == :answer(final.answer))
   }
 
   // Any other is never found or missing. It's unconfirmed just if it had a 404.
@@ -134,17 +134,17 @@ fn conclude(mirrors: [Mirror], name: Str, query: Query) -> Lookup {
   claim every Requests.take_final_answer() returned first {
     first is not none
       or if result.missing_at.last() is some(latest) {
-        result.outcome is :unconfirmed and result.server == mirrors[latest].url
+        result.verdict is :unconfirmed and result.server == mirrors[latest].url
       } else {
-        result.outcome is :unanswered(_)
+        result.verdict is :unanswered(_)
       }
   }
 
   // Rejections count against their servers just if the name is settled.
-  claim (result.outcome is :answer(_)) == Schedule.blame called
+  claim (result.verdict is :answer(_)) == Schedule.blame called
 
   missing_at = Requests.servers_lacking()
-  (server, outcome): (Int, Verdict) = match (
+  (server, verdict): (Int, Verdict) = match (
     Requests.take_final_answer(),
     missing_at.last(),
     query.last_failure,
@@ -155,12 +155,12 @@ fn conclude(mirrors: [Mirror], name: Str, query: Query) -> Lookup {
     else => panic("a query with no answer has failed at every server before it's given up")
   }
 
-  if outcome is :answer(_) {
+  if verdict is :answer(_) {
     Schedule.blame(query, Clock.monotonic())
     schedule_changed.wake_all()
   }
 
-  Lookup { name, server: mirrors[server].url, outcome, missing_at }
+  Lookup { name, server: mirrors[server].url, verdict, missing_at }
 }
 
 // Ends each of a name's waits when it's over, and sends the name whenever none is running and the

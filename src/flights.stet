@@ -353,8 +353,8 @@ pub fn Flights.next_wait(self, now: MonotonicTime) -> Running? {
 }
 
 // A request that's still connecting could leave at any moment. Keeping its place would delay the
-// resends, so it's dropped, unless it's the name's last chance at that server. One that's following
-// a redirect has left, so it isn't dropped either.
+// resends, so it's dropped, unless it's the name's last chance at that server. One that has been
+// redirected or put off isn't dropped.
 pub fn Flights.end_wait(edit self, number: Int) -> Ended {
   require @flights[number].is_awaited()
   claim identical(some(result.ticket), (old @flights)[number].ticket)

@@ -18,6 +18,7 @@ pub port Gate {
   mark_receiving()
 
   // A request that's held gives up its place in the limit, and can't leave until it has resumed.
+  // No claim names `hold`, since the prover would have to follow it through the HTTP client.
   hold()
   is_held() -> Bool
 

@@ -32,7 +32,7 @@ data ServerLine is Json {
 // `missing_at` has the URLs to list, if there are any.
 pub fn name_line(lookup: Lookup, take missing_at: List<Text> = []) -> Text {
   var line = NameLine { name: lookup.name, status: :unanswered, server: lookup.server }
-  match lookup.outcome {
+  match lookup.verdict {
     :answer(:record(body, may_be_cut_short, fetched_from)) => {
       line.status = :found
       line.fetched_from = fetched_from

@@ -1,12 +1,12 @@
 import ./estimate { Estimate, Timing }
 import ./outcome { Verdict }
 
-fn line_for(outcome: Verdict) -> Text {
-  line = name_line(Lookup { name: "a", server: "s", outcome })
+fn line_for(verdict: Verdict) -> Text {
+  line = name_line(Lookup { name: "a", server: "s", verdict })
   line.strip_suffix("\n") else panic("a line ends with a newline")
 }
 
-test "each outcome has its line" {
+test "each verdict has its line" {
   expect line_for(:answer(:record(copy "v=1\n".bytes, false, none)))
     == `{"name":"a","status":"found","server":"s","record":"v=1\n"}`
   expect line_for(:answer(:record([], true, none)))
@@ -28,7 +28,7 @@ test "a record that came by a redirect has its address, after its server" {
 }
 
 test "the servers that lacked a record end its line" {
-  lookup = Lookup { name: "a", server: "s", outcome: :answer(:record([], true, none)) }
+  lookup = Lookup { name: "a", server: "s", verdict: :answer(:record([], true, none)) }
   expect name_line(lookup, ["t", "u"])
     .ends_with(`"may_be_cut_short":true,"missing_at":["t","u"]}` + "\n")
 }

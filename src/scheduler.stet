@@ -87,7 +87,7 @@ pub fn Query.new() -> Query {
 pub fn Query.times_sent_to(self, server: Int) -> Int { @sends.get(server)?.count else 0 }
 
 // Permission to send one request, which goes back to `Scheduler.end` when its wait ends. That can
-// only happen once, so a reply that comes later can't change an estimate.
+// only happen once, so an answer that comes later can't change an estimate.
 pub unique type Ticket {
   pub readonly server: Int,
   pub readonly wait: Duration,

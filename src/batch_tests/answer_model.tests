@@ -33,7 +33,7 @@ pub fn expect_missing_just_if_settled(run: Run, lookup: Lookup, quorum: Quorum) 
     ways = ways.flat_map(way => denials.map(denial => way + [denial]))
   }
 
-  is_missing = lookup.outcome is :answer(:no_such_record)
+  is_missing = lookup.verdict is :answer(:no_such_record)
   expect ways.any(way => is_settled(way, quorum, run.results.servers.size) == is_missing)
 }
 

@@ -175,7 +175,7 @@ test "whatever the servers do, each name ends as their answers say, and none is 
     expect lookup.missing_at
       == heard.filter(each => each.reaction is :not_found(_)).map(each => each.server)
     expect lookup.is_found() == heard.any(answer => answer.has_record())
-    expect (lookup.outcome is :unconfirmed)
+    expect (lookup.verdict is :unconfirmed)
       == (not heard.is_empty() and not is_settled(heard, quorum, server_count))
     if heard.last() is some(last) { expect lookup.server == url_of(last.server) }
 
@@ -205,7 +205,7 @@ test "wherever redirects lead, a record is hidden only by an origin or by enough
 
   run = run_batch(fakes, count, parallel, Policy { ..policy, quorum })
   for lookup in run.results.lookups {
-    expect lookup.outcome is :answer(_)
+    expect lookup.verdict is :answer(_)
     expect_missing_just_if_settled(run, lookup, quorum)
   }
 }
@@ -220,5 +220,5 @@ test "in any order of tasks, servers that lag behind hide no record" {
 test "whatever the network loses, a name is never missing while too few servers lack it" {
   fakes = [lacking(10), lacking(950), Fake { script: [:ignore, :reply(50)] }]
   run = simulate(() => play(fakes, 3, 3, confirming(3)))
-  expect run.results.lookups.all(lookup => lookup.outcome is not :answer(:no_such_record))
+  expect run.results.lookups.all(lookup => lookup.verdict is not :answer(:no_such_record))
 }

@@ -32,13 +32,13 @@ test "a name is found when there are more slow servers than the cache holds" {
 test "a 404 that comes after the last wait has run out is the answer" {
   fake = Fake { script: [:not_found(1200)], rate: 100 }
   run = run_batch([fake], 1, rules: Policy { ..defaults, attempts: 1 })
-  expect run.results.lookups[0].outcome == :answer(:no_such_record) and run.route() == [0]
+  expect run.results.lookups[0].verdict == :answer(:no_such_record) and run.route() == [0]
 }
 
 test "a reply that takes longer than the ceiling isn't waited for" {
   rules = Policy { ..defaults, timing: Timing { ..timing, ceiling: 1s }, attempts: 2 }
   run = run_batch([Fake { script: [:reply(1500)], rate: 100 }], 1, rules: rules)
-  expect run.results.lookups[0].outcome == :unanswered(:timeout) and run.took == 1900ms
+  expect run.results.lookups[0].verdict == :unanswered(:timeout) and run.took == 1900ms
   expect run.numbers(0) == (300ms, 150ms, 1s, 2) and run.results.servers[0].requests == 2
 }
 
@@ -72,7 +72,7 @@ test "a late reply is taken while its name is kept waiting, or after the resends
 test "a request that breaks after its wait is one failure, and isn't waited for any longer" {
   fake = Fake { script: [:hang_up], dials: [:delay(2000)] }
   run = run_batch([fake], 1, rules: Policy { ..policy, attempts: 1 })
-  expect run.results.lookups[0].outcome == :unanswered(:timeout) and run.took == 2005ms
+  expect run.results.lookups[0].verdict == :unanswered(:timeout) and run.took == 2005ms
   expect run.numbers(0) == (300ms, 150ms, 1800ms, 1)
 }
 
@@ -92,7 +92,7 @@ test "the first answer is reported, and the request that it overtakes isn't a fa
   run = run_batch([Fake { script: [:not_found(1000)] }, Fake { script: [:reply(101)] }], 1)
   expect run.times() == [0, 900] and run.took == 1s
   expect run.results.lookups == [
-    Lookup { name: "n0", server: url_of(0), outcome: :answer(:no_such_record), missing_at: [0] },
+    Lookup { name: "n0", server: url_of(0), verdict: :answer(:no_such_record), missing_at: [0] },
   ]
   expect run.numbers(1) == (300ms, 150ms, 900ms, 0)
 }
@@ -155,9 +155,9 @@ test "a name is answered if any server answers it within the ceiling, whatever e
   run = run_batch(fakes, max(count, name + 1), parallel, rules, sockets else 1000)
   lookup = run.results.lookups[name]
   if has_record or quorum.size == 1 {
-    expect lookup.outcome is :answer(_)
+    expect lookup.verdict is :answer(_)
   } else {
-    expect lookup.outcome is :answer(_) or lookup.missing_at.has(server % server_count)
+    expect lookup.verdict is :answer(_) or lookup.missing_at.has(server % server_count)
   }
 
   // The record is found, unless an origin or enough servers were seen to answer 404.

@@ -21,7 +21,7 @@ test "a redirect to https waits until TLS has room, and that isn't part of its w
   secure = [Leg { after_ms: 400, is_https: true }]
   fake = Fake { script: [:reply(1300), :ignore, :reply(900)], trips: [[], secure, []] }
   run = run_batch([fake], 3, 2, Policy { ..policy, attempts: 1 }, sockets)
-  expect run.results.lookups.map(lookup => lookup.outcome is :unanswered(:error(_)))
+  expect run.results.lookups.map(lookup => lookup.verdict is :unanswered(:error(_)))
     == [false, true, false]
   expect run.took == took
 }

@@ -79,12 +79,12 @@ test "whatever the servers do, none is flooded and every name is accounted for" 
       expect times_asked <= attempts
 
       // A request that times out while it's connecting never arrives.
-      if lookup.outcome is not :answer(_) and fake.dials.is_empty() {
+      if lookup.verdict is not :answer(_) and fake.dials.is_empty() {
         expect times_asked == attempts
       }
     }
 
-    :answer(answer) = lookup.outcome else continue
+    :answer(answer) = lookup.verdict else continue
     answers += 1
     sources = requests.filter(request => {
       lookup.server == url_of(request.server) and match answer {

@@ -81,7 +81,7 @@ test "wherever redirects lead, no server is flooded, and each record has its tru
   for attempt in 0..run.arrivals.size { expect run.hops.count(hop => hop.attempt == attempt) <= 2 }
 
   for lookup in run.results.lookups {
-    :answer(:record(body, _, fetched_from)) = lookup.outcome else continue
+    :answer(:record(body, _, fetched_from)) = lookup.verdict else continue
     var addresses = List<Text?>()
     for number, attempt in run.arrivals {
       if attempt.name != lookup.name or url_of(attempt.server) != lookup.server { continue }

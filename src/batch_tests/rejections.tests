@@ -14,7 +14,7 @@ test "a few names that every server rejects don't hold up the others" {
   run = run_batch(fakes, 1000, parallel: 8, rules: defaults)
   unfound = run.results.lookups.filter(lookup => not lookup.is_found())
   expect unfound.map(lookup => lookup.name) == private
-  expect unfound.all(lookup => lookup.outcome is :unanswered(:rejection(_)))
+  expect unfound.all(lookup => lookup.verdict is :unanswered(:rejection(_)))
   expect run.took < 35s and run.failures() == List.filled(16, 40)
 }
 

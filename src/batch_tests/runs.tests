@@ -164,13 +164,13 @@ pub fn Run.numbers(self, server: Int) -> (Duration, Duration, Duration, Int) {
 }
 
 pub fn Run.found_all(self) -> Bool {
-  @results.lookups.all(lookup => lookup.outcome is :answer(:record(_, _, _)))
+  @results.lookups.all(lookup => lookup.verdict is :answer(:record(_, _, _)))
 }
 
 // How the first name ended, at which server, and which servers had answered 404 for it.
 pub fn Run.verdict(self) -> (Verdict, Text, List<Int>) {
   lookup = @results.lookups[0]
-  (lookup.outcome, lookup.server, lookup.missing_at)
+  (lookup.verdict, lookup.server, lookup.missing_at)
 }
 
 pub fn Run.requests(self) -> List<Int> { @results.servers.map(summary => summary.requests) }

@@ -18,7 +18,7 @@ test "a silent server's wait doubles up to the ceiling, and then the name is giv
   run = run_batch([Fake { script: [:ignore] }], 1, rules: Policy { ..policy, attempts: 6 })
   expect run.times() == [0, 900, 2700, 6300, 11_300, 16_300]
   expect run.results.lookups
-    == [Lookup { name: "n0", server: url_of(0), outcome: :unanswered(:timeout) }]
+    == [Lookup { name: "n0", server: url_of(0), verdict: :unanswered(:timeout) }]
   expect run.numbers(0) == (300ms, 150ms, timing.ceiling, 6)
 }
 
