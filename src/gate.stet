@@ -20,10 +20,9 @@ pub port Gate {
   // A request that's held gives up its place in the limit, and can't leave until it has resumed.
   // No claim names `hold`, since the prover would have to follow it through the HTTP client.
   hold()
-  is_held() -> Bool
 
   // Waits until a held request may follow `next`, or with none, go where it was going. It says
-  // `stop` if the request is dropped first.
+  // `stop` if the request isn't held, or is dropped first.
   wait_to_resume(next: Redirect?) within forever -> go | stop
 }
 

@@ -21,12 +21,6 @@ RequestGate is Gate {
 
   fn hold(self) { release(Requests.hold(@number, Clock.monotonic())) }
 
-  fn is_held(self) -> Bool {
-    claim last Requests.is_held(number) returned held and number == @number and held == result
-
-    Requests.is_held(@number)
-  }
-
   fn wait_to_resume(self, next: Redirect?) -> Gate.wait_to_resume {
     claim before end_hold(_, held, source) {
       held == @number
@@ -36,7 +30,9 @@ RequestGate is Gate {
     }
 
     claim (result is :go) == end_hold returned true
+    claim if result is :go { Requests.is_held returned true }
 
+    if not Requests.is_held(@number) { return :stop }
     has_files = next?.is_https != true or wait_for_tls_room()
     may_go = has_files and end_hold(@server, @number, @destination(next))
 

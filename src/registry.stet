@@ -127,9 +127,7 @@ fn send_timed(site: web.Site, path: Url, limit: Duration) -> Timed {
     identical(to, site)
       and asked == path
       and given == limit
-      and after send_with_socket(_, _, _) returned _ {
-        Gate.is_held returned true and Gate.wait_to_resume(none) returned :go
-      }
+      and after send_with_socket(_, _, _) returned _ { Gate.wait_to_resume(none) returned :go }
   }
 
   // A response is never lost or made up.
@@ -143,8 +141,7 @@ fn send_timed(site: web.Site, path: Url, limit: Duration) -> Timed {
     invariant every send_with_socket(_, _, _) returned earlier { earlier.sent is not :response(_) }
 
     timed = send_with_socket(site, path, limit)
-    if timed.sent is :response(_) or not Gate.is_held() { return timed }
-    if Gate.wait_to_resume(none) is not :go { return timed }
+    if timed.sent is :response(_) or Gate.wait_to_resume(none) is not :go { return timed }
   }
 }
 

@@ -5,7 +5,7 @@ import test_peers { Step, response_steps, send, with_peers }
 // `asked_at` has the time of each call of `may_leave`.
 shared type FakeGate {
   is_open: Bool = true,
-  holds: Bool = false,
+  is_held: Bool = false,
   asked_at: List<MonotonicTime> = [],
   sent: Int = 0,
 }
@@ -15,20 +15,17 @@ FakeGate is Gate {
 
   fn may_leave(edit self) -> Bool {
     @asked_at.push(Clock.monotonic())
-    @is_open and not @holds
+    @is_open and not @is_held
   }
 
   fn mark_sent(edit self) { @sent += 1 }
 
   fn mark_receiving(self) {}
 
-  fn hold(edit self) { @holds = true }
-
-  fn is_held(self) -> Bool { @holds }
+  fn hold(edit self) { @is_held = true }
 
   fn wait_to_resume(edit self, _next: Redirect?) -> Gate.wait_to_resume {
-    @holds = false
-    :go
+    if replace(edit @is_held, false) { :go } else { :stop }
   }
 }
 
@@ -305,7 +302,7 @@ test "a redirect is held, and isn't followed without leave" {
   Gate.wait_to_resume.answer_next(:stop)
   expect trip([moved("/7")])
     == Trip { outcome: :failed(:timeout), asked: ["http://a/r/alpha?key=1"] }
-  expect Gate.is_held()
+  expect Gate.is_held
 }
 
 test "every refusal has the word redirect" {
