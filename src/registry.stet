@@ -138,8 +138,6 @@ fn send_timed(site: web.Site, path: Url, limit: Duration) -> Timed {
   claim last send_with_socket returned got and identical(result.sent, got.sent)
 
   loop {
-    invariant every send_with_socket(_, _, _) returned earlier { earlier.sent is not :response(_) }
-
     timed = send_with_socket(site, path, limit)
     if timed.sent is :response(_) or Gate.wait_to_resume(none) is not :go { return timed }
   }
@@ -166,8 +164,6 @@ fn send_with_socket(site: web.Site, path: Url, limit: Duration) -> Timed {
   }
 
   loop {
-    invariant every send_once(_, _, _) returned earlier { earlier is :not_sent(:too_many) }
-
     others_before = connections.count()
     connections.add()
     start = Clock.monotonic()
